@@ -1,0 +1,32 @@
+// These tests run the real server beside an empty database, on a simulated network and clock.
+import keys { FakeKeys }
+import tasks
+import server/db { Schema }
+import server/scenarios {
+  Reply, TestClient, anonymous, as_user, becomes_true, day, kill, start, wait,
+}
+import server/test_db
+
+with scenarios
+
+const admin_token: Str = "the admin's token for tests"
+
+// The test database accepts any client, so its password is empty.
+with Keys, KeyChecks =
+  FakeKeys.with_keys([("DATABASE_URL", "".bytes), ("ADMIN_TOKEN", admin_token.bytes)])
+
+fn with_server(scene: fn()) { test_db.run(main, database.Migrations.steps, scene) }
+
+fn with_token(name: Str, token: Str) -> TestClient {
+  as_user(name).with_header("authorization", "Bearer {token}")
+}
+
+fn admin() -> TestClient { with_token("admin", admin_token) }
+
+test "only staff add a meeting" {
+  with_server(() => {
+    expect anonymous().post("/meetings", `{"title":"March"}`).status() == 401
+    expect admin().post("/meetings", `{"title":"March"}`).int_at("id") == 1
+    expect admin().post("/meetings", `{"title":" "}`).status() == 400
+  })
+}
