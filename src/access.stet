@@ -1,5 +1,4 @@
-// Who is calling, and which rows they may reach. A statement takes each table from one of these
-// functions, and the library adds the owner's condition, so a handler can't forget it.
+// Who is calling, and which tables they may reach.
 
 import json { Json }
 import keys
@@ -9,16 +8,15 @@ import server/http { Staff }
 import server/tables
 
 // ## Callers
-// A handler's first parameter is a SignedIn, a Staff or a MaybeStaff. For another check, such as a
-// third role or a customer's own key, give a type a line for `verbs.Caller`
-// (`stet doc ROUTES.own`).
 
 // In order of rank, since the library knows a role by its number.
-pub type Role = member | staff
+pub type Role = member | chair | clerk
 pub Role is Json
 pub Role is Row
 
-// The first migration adds this account, which is staff.
+pub type Clerk = Staff<Text>
+
+// The first migration adds this account, which is a clerk's.
 const admin_id: Str = "1"
 
 data TokenOwner is Row { id: Int, role: Role }
@@ -30,7 +28,7 @@ pub fn sign_in(request: http.SignInRequest, admin_token: keys.Key) -> auth.SignI
   }
 
   if proof is not none {
-    return auth.by_proof_lookup(proof, _ => :found(copy admin_id, Int(Role.staff)))
+    return auth.by_proof_lookup(proof, _ => :found(copy admin_id, Int(Role.clerk)))
   }
 
   auth.by_hash(request.bearer(), hash => {
@@ -40,21 +38,17 @@ pub fn sign_in(request: http.SignInRequest, admin_token: keys.Key) -> auth.SignI
 }
 
 // ## Tables
-// Each has a line that says whose its rows are. Here that's one member's or nobody's. For an
-// organization's, see `stet doc POSTGRES.tables`, and for several parties', `POSTGRES.several`.
+// The service is for one council, so no row has an owner.
 
 pub type Accounts {}
 
-Accounts is tables.OfMember {
+Accounts is tables.Shared {
   name = "account"
-  member_column = "id"
+  fixed = ["name", "role"]
 }
 
-pub fn accounts_for_staff(staff: Staff<Text>) -> sql.Writable<Accounts, sql.Everyone> {
-  Accounts.whole().for_staff(staff)
-}
+pub fn accounts(_: Clerk) -> sql.Writable<Accounts, sql.Everyone> { Accounts.rows() }
 
-// The service is for one council, so a meeting has no owner.
 pub type Meetings {}
 Meetings is tables.Shared { name = "meeting" }
 

@@ -18,9 +18,9 @@ pub Migrations is db.Schema {
         create table account (
           id bigserial primary key,
           name text not null,
-          role text not null,
+          role text not null check (role in ('member', 'chair', 'clerk')),
           token_hash bytea unique);
-        insert into account (name, role) values ('admin', 'staff')
+        insert into account (name, role) values ('admin', 'clerk')
         """,
     ),
     db.step(

@@ -2,10 +2,10 @@
 import json { Json }
 import sql { Row }
 import server/db { Tx }
-import server/http { Created, Staff }
+import server/http { Created }
 import server/row
 import server/verbs { Verbs }
-import ./access
+import ./access { Clerk }
 
 pub fn add_routes(edit router: http.Router<Text>) { router.change("POST /meetings", add_meeting) }
 
@@ -15,7 +15,7 @@ pub type Title = Text
 data NewMeeting is Json { title: Title }
 data Added is Json, Row { id: Int }
 
-fn add_meeting(_: Staff<Text>, edit tx: Tx, new: NewMeeting) -> Created<Added> {
+fn add_meeting(_: Clerk, edit tx: Tx, new: NewMeeting) -> Created<Added> {
   Created(
     row.required(
       tx.execute_one<Added>(
