@@ -1,0 +1,165 @@
+// One meeting's proposals, and what has become of each. Nothing here uses a port.
+
+// Proposals are numbered from 1, in the order that they were submitted to their meeting.
+pub type Number = Int where it >= 1
+
+pub data Proposal {
+  title: Text,
+  mover: Int,  // an account's id
+  // What it amends, from the motion down to its own parent. A motion has none.
+  ancestors: List<Number>,
+}
+
+pub fn Proposal.parent(self) -> Number? { @ancestors.last() }
+
+// How a proposal was settled. A step is one vote or withdrawal, with all that fell by it. Steps are
+// numbered from 1.
+pub data Fate { step: Int, outcome: Outcome }
+pub type Outcome = carried | rejected | withdrawn | fell(Cause)
+
+// `because` is the proposal whose fate brought this one down.
+pub data Cause { because: Number, link: Link }
+pub type Link = amends
+
+pub type Refusal = settled(Number) | not_ready(Number)
+
+// A proposal is open for as long as it has no fate.
+pub type Agenda {
+  pub readonly proposals: List<Proposal> = [],
+  pub readonly fates: List<Fate?> = [],
+  pub readonly steps: Size = 0,
+}
+  claim @fates.size == @proposals.size
+  claim every at, proposal in @proposals { refers_back(proposal, at) }
+  claim every fate in @fates {
+    if fate is some(it) { it.step <= @steps }
+  }
+
+  // An amendment is always settled before the proposal that it amends.
+  claim every at, proposal in @proposals {
+    every above in proposal.ancestors { is_settled_first(@fates[at], @fates[above - 1]) }
+  }
+
+  // A proposal only falls by a real link to one that was settled in the same step.
+  claim every at in 0..@fates.size { is_justified(@proposals, @fates, at) }
+
+fn refers_back(proposal: Proposal, count: Int) -> Bool {
+  proposal.ancestors.all(number => number <= count)
+}
+
+// A vote comes strictly after its amendments are settled. What's withdrawn or falls takes its open
+// amendments with it, in the same step.
+fn is_settled_first(amendment: Fate?, amended: Fate?) -> Bool {
+  later = amended else return true
+  first = amendment else return false
+  if later.outcome is :carried | :rejected {
+    first.step < later.step
+  } else {
+    first.step <= later.step
+  }
+}
+
+fn is_justified(proposals: [Proposal], fates: [Fate?], at: Size) -> Bool {
+  fate = fates[at] else return true
+  :fell(cause) = fate.outcome else return true
+  if cause.because > fates.size { return false }
+  earlier = fates[cause.because - 1] else return false
+  earlier.step == fate.step and match cause.link {
+    :amends =>
+      proposals[at].ancestors.has(cause.because) and earlier.outcome is :withdrawn | :fell(_)
+  }
+}
+
+// ## Looking things up
+
+pub fn Agenda.has(self, number: Number) -> Bool { number <= @proposals.size }
+pub fn Agenda.proposal(self, number: Number) -> read Proposal { @proposals[number - 1] }
+pub fn Agenda.fate(self, number: Number) -> Fate? { @fates[number - 1] }
+pub fn Agenda.is_open(self, number: Number) -> Bool { @fate(number) is none }
+
+// Returns the proposal, then the one that it fell because of, and so on.
+pub fn Agenda.chain(self, number: Number) -> List<Number> {
+  require @has(number)
+
+  // The chain always ends, at the vote or the withdrawal of the step that settled this proposal.
+  claim terminates
+  claim result.first() == number
+  claim if @fate(number) is some(own) {
+    result.last() is some(origin)
+      and @has(origin)
+      and @fate(origin) is some(root)
+      and root.step == own.step
+      and root.outcome is not :fell(_)
+  }
+
+  var chain: List<Number> = [number], last = number
+  while @fate(last) is some(fate) and fate.outcome is :fell(cause) {
+    decreases last
+
+    last = cause.because
+    chain.push(last)
+  }
+
+  chain
+}
+
+// ## Changing it
+
+// Returns the new proposal's number.
+pub fn Agenda.add(edit self, take proposal: Proposal) -> Number {
+  require refers_back(proposal, @proposals.size)
+  claim if fails { identical(self, old self) }
+
+  if proposal.ancestors.last_where(above => not @is_open(above)) is some(above) {
+    fail Refusal.settled(above)
+  }
+
+  @proposals.push(proposal)
+  @fates.push(none)
+  @proposals.size
+}
+
+pub fn Agenda.is_ready_for_vote(self, number: Number) -> Bool {
+  every at, other in @proposals { @fates[at] is not none or not other.ancestors.has(number) }
+}
+
+pub fn Agenda.vote(edit self, number: Number, is_carried: Bool) {
+  require @has(number)
+  claim if fails { identical(self, old self) }
+
+  if not @is_open(number) { fail Refusal.settled(number) }
+  if not @is_ready_for_vote(number) { fail Refusal.not_ready(number) }
+  @settle(number, if is_carried { :carried } else { :rejected })
+}
+
+pub fn Agenda.withdraw(edit self, number: Number) {
+  require @has(number)
+  claim if fails { identical(self, old self) }
+
+  if not @is_open(number) { fail Refusal.settled(number) }
+  @settle(number, :withdrawn)
+}
+
+fn Agenda.settle(edit self, number: Number, outcome: Outcome) {
+  proved require @has(number) and @is_open(number) and outcome is not :fell(_)
+  proved require outcome is :withdrawn or @is_ready_for_vote(number)
+
+  step = @steps + 1
+  var fates = copy @fates
+  fates[number - 1] = Fate { step, outcome }
+
+  // One pass is enough, since a fall only spreads to proposals that were submitted later.
+  for at in 0..fates.size {
+    if fates[at] is none and cause_to_fall(@proposals, fates, at) is some(cause) {
+      fates[at] = Fate { step, outcome: :fell(cause) }
+    }
+  }
+
+  @fates = fates
+  @steps = step
+}
+
+fn cause_to_fall(proposals: [Proposal], fates: [Fate?], at: Size) -> Cause? {
+  above = try proposals[at].ancestors.last_where(above => fates[above - 1] is not none)
+  Cause { because: above, link: :amends }
+}
