@@ -1,4 +1,5 @@
 // One meeting's proposals, and what has become of each. Nothing here uses a port.
+import ./clauses { Change, ClauseNumber }
 
 // Proposals are numbered from 1, in the order that they were submitted to their meeting.
 pub type Number = Int where it >= 1
@@ -8,6 +9,8 @@ pub data Proposal {
   mover: Int,  // an account's id
   // What it amends, from the motion down to its own parent. A motion has none.
   ancestors: List<Number>,
+  // Its changes to the text that its parent would leave. A motion adds clauses to an empty text.
+  changes: Map<ClauseNumber, Change>,
 }
 
 pub fn Proposal.parent(self) -> Number? { @ancestors.last() }
@@ -77,6 +80,24 @@ pub fn Agenda.proposal(self, number: Number) -> read Proposal { @proposals[numbe
 pub fn Agenda.fate(self, number: Number) -> Fate? { @fates[number - 1] }
 pub fn Agenda.is_open(self, number: Number) -> Bool { @fate(number) is none }
 
+pub fn Agenda.motion_of(self, number: Number) -> Number {
+  @proposal(number).ancestors.first() else number
+}
+
+// Whether it was carried at every level, supposing that those in `assumed` are.
+pub fn Agenda.would_take_effect(self, number: Number, assumed: [Number] = []) -> Bool {
+  is_secured(@proposals, @fates, number, assumed)
+}
+
+fn is_secured(proposals: [Proposal], fates: [Fate?], number: Number, assumed: [Number]) -> Bool {
+  (is_carried(fates[number - 1]) or assumed.has(number))
+    and proposals[number - 1].ancestors.all(
+      above => is_carried(fates[above - 1]) or assumed.has(above)
+    )
+}
+
+fn is_carried(fate: Fate?) -> Bool { fate is some(it) and it.outcome is :carried }
+
 // Returns the proposal, then the one that it fell because of, and so on.
 pub fn Agenda.chain(self, number: Number) -> List<Number> {
   require @has(number)
@@ -105,6 +126,8 @@ pub fn Agenda.chain(self, number: Number) -> List<Number> {
 
 // ## Changing it
 
+pub fn Agenda.new() -> Agenda { Agenda {} }
+
 // Returns the new proposal's number.
 pub fn Agenda.add(edit self, take proposal: Proposal) -> Number {
   require refers_back(proposal, @proposals.size)
@@ -123,13 +146,13 @@ pub fn Agenda.is_ready_for_vote(self, number: Number) -> Bool {
   every at, other in @proposals { @fates[at] is not none or not other.ancestors.has(number) }
 }
 
-pub fn Agenda.vote(edit self, number: Number, is_carried: Bool) {
+pub fn Agenda.vote(edit self, number: Number, carries: Bool) {
   require @has(number)
   claim if fails { identical(self, old self) }
 
   if not @is_open(number) { fail Refusal.settled(number) }
   if not @is_ready_for_vote(number) { fail Refusal.not_ready(number) }
-  @settle(number, if is_carried { :carried } else { :rejected })
+  @settle(number, if carries { :carried } else { :rejected })
 }
 
 pub fn Agenda.withdraw(edit self, number: Number) {

@@ -1,13 +1,11 @@
-fn Agenda.propose(edit self, ancestors: List<Number> = []) {
-  _ = @add(Proposal { title: "A proposal", mover: 1, ancestors })
-}
+import ./drafts { draft }
 
 // A motion (1), an amendment to it (2), and an amendment to that (3).
 fn three_levels() -> Agenda {
   var agenda = Agenda {}
-  agenda.propose()
-  agenda.propose([1])
-  agenda.propose([1, 2])
+  _ = agenda.add(draft([]))
+  _ = agenda.add(draft([1]))
+  _ = agenda.add(draft([1, 2]))
   agenda
 }
 
@@ -24,7 +22,7 @@ test "what's settled can't be voted on, withdrawn or amended" {
   agenda.vote(3, each(true, false))
   expect agenda.vote(3, true) fails Refusal.settled(3)
   expect agenda.withdraw(3) fails Refusal.settled(3)
-  expect agenda.propose([1, 2, 3]) fails Refusal.settled(3)
+  expect agenda.add(draft([1, 2, 3])) fails Refusal.settled(3)
 }
 
 test "a withdrawal takes the open amendments with it, level by level" {

@@ -1,0 +1,49 @@
+// Numbered clauses, and the changes that a proposal makes to them.
+
+// Clauses are numbered as in a statute, and are never renumbered, so that a reference to "clause 3"
+// stays right. A clause that's inserted after 2 is 2A, and 2AA goes between 2A and 2B.
+pub type ClauseNumber = Text
+  where is_clause_number(it),
+    "must be a number from 0 to 9999 and up to four capital letters, as in 2 or 2A"
+
+fn is_clause_number(text: Str) -> Bool {
+  (digits, letters) = split_number(text)
+  1 <= digits.size <= 4
+    and (digits == "0" or not digits.starts_with("0"))
+    and letters.size <= 4
+    and letters.bytes.all(letter => letter is 'A'..='Z')
+}
+
+const digit = ascii_set("0123456789")
+
+fn split_number(text: Str) -> (Str, Str) {
+  end = text.skip(0, digit)
+  (text[..end], text[end..])
+}
+
+// A key that sorts clauses in the order that they're read. With no leading zeros, a number that has
+// fewer digits is smaller.
+pub fn position(number: Str) -> (Int, Text) { (split_number(number).0.size, copy number) }
+
+pub type Wording = Text
+  where not it.is_blank() and it.size <= 20_000, "must have 1 to 20,000 bytes of text"
+
+pub type Change = add(Wording) | replace(Wording) | remove
+
+// What the clause says after the change, or none if it's gone.
+pub fn Change.wording(self) -> Str? {
+  match self {
+    :add(wording) | :replace(wording) => wording
+    :remove => none
+  }
+}
+
+test "a clause has one spelling" {
+  expect is_clause_number(each("1", "0A", "12", "2AB", "9999ZZZZ"))
+  expect not is_clause_number(each("", "A", "01", "2a", "2A1", " 2", "-1", "10000", "1AAAAA", "2É"))
+}
+
+test "an inserted clause is read between its neighbors" {
+  in_order = ["0A", "1", "2", "2A", "2AA", "2B", "3", "9Z", "10", "10A", "11"]
+  expect in_order.reversed().sorted_by(position) == in_order
+}

@@ -1,0 +1,26 @@
+// Short ways for tests to write proposals.
+import ./agenda { Agenda, Number, Proposal }
+import ./clauses { Change, ClauseNumber }
+
+// `changes` is like "+4=trees 2=noon -3", which adds clause 4, replaces 2 and removes 3.
+pub fn draft(take ancestors: List<Number>, changes: Str = "") -> Proposal {
+  Proposal {
+    title: "A proposal",
+    mover: 1,
+    ancestors,
+    changes: Map.of_pairs(changes.words().map(change)),
+  }
+}
+
+fn change(word: Str) -> (ClauseNumber, Change) {
+  (clause, text) = word.cut('=')
+  wording = text else return (copy clause[1..], :remove)
+  if clause.strip_prefix("+") is some(added) { return (copy added, :add(copy wording)) }
+  (copy clause, :replace(copy wording))
+}
+
+pub fn agenda_of(proposals: [Proposal]) -> Agenda {
+  var built = Agenda.new()
+  for proposal in proposals { _ = built.add(proposal) }
+  built
+}

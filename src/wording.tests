@@ -1,0 +1,53 @@
+import ./drafts { agenda_of, draft }
+
+fn shown(text: [Clause]) -> Text {
+  text.map(clause => "{clause.number}={clause.text}/{clause.source}").join(" ")
+}
+
+fn park() -> Agenda {
+  agenda_of([
+    draft([], "+1=park +2=dawn +3=dogs"),
+    draft([1], "2=noon +2A=trees"),
+    draft([1, 2], "2A=oaks -3"),
+  ])
+}
+
+test "the final text has a change only if it was carried at every level" {
+  (lowest, middle, top) = (each(true, false), each(true, false), each(true, false))
+  var meeting = park()
+  meeting.vote(3, lowest)
+  meeting.vote(2, middle)
+  expect final_text(meeting, 1).is_empty()
+  meeting.vote(1, top)
+  expect shown(final_text(meeting, 1)) == match (top, middle, lowest) {
+    (false, _, _) => ""
+    (true, false, _) => "1=park/1 2=dawn/1 3=dogs/1"
+    (true, true, false) => "1=park/1 2=noon/2 2A=trees/2 3=dogs/1"
+    (true, true, true) => "1=park/1 2=noon/2 2A=oaks/3"
+  }
+}
+
+test "a proposal is read against the proposals above it, and with its own carried amendments" {
+  var meeting = park()
+  expect shown(text_without(meeting, 3)) == "1=park/1 2=noon/2 2A=trees/2 3=dogs/1"
+  expect shown(text_with(meeting, 3)) == "1=park/1 2=noon/2 2A=oaks/3"
+
+  meeting.vote(3, true)
+  expect shown(text_without(meeting, 2)) == "1=park/1 2=dawn/1 3=dogs/1"
+  expect shown(text_with(meeting, 2)) == "1=park/1 2=noon/2 2A=oaks/3"
+  expect text_without(meeting, 1).is_empty()
+}
+
+test "an amendment to an amendment can bring a clause back, or take a new one out" {
+  var meeting =
+    agenda_of([draft([], "+1=park +2=dawn"), draft([1], "-2 +3=dogs"), draft([1, 2], "+2=dusk -3")])
+  for number in reverse 1..=3 { meeting.vote(number, true) }
+  expect shown(final_text(meeting, 1)) == "1=park/1 2=dusk/3"
+}
+
+test "one motion's clauses stay out of another's text" {
+  var meeting = agenda_of([draft([], "+1=park +2=dawn"), draft([], "+1=pool")])
+  for number in 1..=2 { meeting.vote(number, true) }
+  expect shown(final_text(meeting, 1)) == "1=park/1 2=dawn/1"
+  expect shown(final_text(meeting, 2)) == "1=pool/2"
+}
