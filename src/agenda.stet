@@ -11,6 +11,7 @@ pub data Proposal {
   ancestors: List<Number>,
   // Its changes to the text that its parent would leave. A motion adds clauses to an empty text.
   changes: Map<ClauseNumber, Change>,
+  depends_on: List<Number> = [],
 }
 
 pub fn Proposal.parent(self) -> Number? { @ancestors.last() }
@@ -22,9 +23,12 @@ pub type Outcome = carried | rejected | withdrawn | fell(Cause)
 
 // `because` is the proposal whose fate brought this one down.
 pub data Cause { because: Number, link: Link }
-pub type Link = amends
 
-pub type Refusal = settled(Number) | not_ready(Number)
+pub type Link =
+  | amends              // `because` is above it.
+  | depends_on(Number)  // `because` is what it depends on, or is above that.
+
+pub type Refusal = settled(Number) | not_ready(Number) | would_fall(Cause)
 
 // A proposal is open for as long as it has no fate.
 pub type Agenda {
@@ -46,8 +50,21 @@ pub type Agenda {
   // A proposal only falls by a real link to one that was settled in the same step.
   claim every at in 0..@fates.size { is_justified(@proposals, @fates, at) }
 
+  // Nothing stays open once something that it depends on is lost.
+  claim every at, proposal in @proposals {
+    every needed in proposal.depends_on {
+      @fates[at] is not none or lost_by(@proposals, @fates, needed) is none
+    }
+  }
+
+  // What's carried has all that it depends on, provided that the proposals above it are carried.
+  claim every at, proposal in @proposals {
+    if is_carried(@fates[at]) { has_dependencies(@proposals, @fates, at + 1) }
+  }
+
 fn refers_back(proposal: Proposal, count: Int) -> Bool {
   proposal.ancestors.all(number => number <= count)
+    and proposal.depends_on.all(number => number <= count)
 }
 
 // A vote comes strictly after its amendments are settled. What's withdrawn or falls takes its open
@@ -70,6 +87,9 @@ fn is_justified(proposals: [Proposal], fates: [Fate?], at: Size) -> Bool {
   earlier.step == fate.step and match cause.link {
     :amends =>
       proposals[at].ancestors.has(cause.because) and earlier.outcome is :withdrawn | :fell(_)
+    :depends_on(needed) => proposals[at].depends_on.has(needed)
+      and is_within(proposals, needed, cause.because)
+      and earlier.outcome is not :carried
   }
 }
 
@@ -97,6 +117,24 @@ fn is_secured(proposals: [Proposal], fates: [Fate?], number: Number, assumed: [N
 }
 
 fn is_carried(fate: Fate?) -> Bool { fate is some(it) and it.outcome is :carried }
+fn is_defeated(fate: Fate?) -> Bool { fate is some(it) and it.outcome is not :carried }
+
+// Whether `inner` is `outer`, or amends it at any depth.
+fn is_within(proposals: [Proposal], inner: Number, outer: Number) -> Bool {
+  inner == outer or proposals[inner - 1].ancestors.has(outer)
+}
+
+// Returns the proposal whose defeat keeps this one from ever taking effect: itself, or one above
+// it.
+fn lost_by(proposals: [Proposal], fates: [Fate?], number: Number) -> Number? {
+  if is_defeated(fates[number - 1]) { return number }
+  proposals[number - 1].ancestors.last_where(above => is_defeated(fates[above - 1]))
+}
+
+fn has_dependencies(proposals: [Proposal], fates: [Fate?], number: Number) -> Bool {
+  proposal = proposals[number - 1]
+  proposal.depends_on.all(needed => is_secured(proposals, fates, needed, proposal.ancestors))
+}
 
 // Returns the proposal, then the one that it fell because of, and so on.
 pub fn Agenda.chain(self, number: Number) -> List<Number> {
@@ -137,13 +175,16 @@ pub fn Agenda.add(edit self, take proposal: Proposal) -> Number {
     fail Refusal.settled(above)
   }
 
+  if lost_dependency(@proposals, @fates, proposal) is some(cause) { fail Refusal.would_fall(cause) }
+
   @proposals.push(proposal)
   @fates.push(none)
   @proposals.size
 }
 
 pub fn Agenda.is_ready_for_vote(self, number: Number) -> Bool {
-  every at, other in @proposals { @fates[at] is not none or not other.ancestors.has(number) }
+  has_dependencies(@proposals, @fates, number)
+    and every at, other in @proposals { @fates[at] is not none or not other.ancestors.has(number) }
 }
 
 pub fn Agenda.vote(edit self, number: Number, carries: Bool) {
@@ -183,6 +224,21 @@ fn Agenda.settle(edit self, number: Number, outcome: Outcome) {
 }
 
 fn cause_to_fall(proposals: [Proposal], fates: [Fate?], at: Size) -> Cause? {
-  above = try proposals[at].ancestors.last_where(above => fates[above - 1] is not none)
+  proposal = proposals[at]
+  lost_parent(fates, proposal) else lost_dependency(proposals, fates, proposal)
+}
+
+fn lost_parent(fates: [Fate?], proposal: Proposal) -> Cause? {
+  above = try proposal.ancestors.last_where(above => fates[above - 1] is not none)
   Cause { because: above, link: :amends }
+}
+
+fn lost_dependency(proposals: [Proposal], fates: [Fate?], proposal: Proposal) -> Cause? {
+  for needed in proposal.depends_on {
+    if lost_by(proposals, fates, needed) is some(because) {
+      return Cause { because, link: :depends_on(needed) }
+    }
+  }
+
+  none
 }

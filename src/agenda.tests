@@ -1,13 +1,7 @@
-import ./drafts { draft }
+import ./drafts { agenda_of, draft }
 
 // A motion (1), an amendment to it (2), and an amendment to that (3).
-fn three_levels() -> Agenda {
-  var agenda = Agenda {}
-  _ = agenda.add(draft([]))
-  _ = agenda.add(draft([1]))
-  _ = agenda.add(draft([1, 2]))
-  agenda
-}
+fn three_levels() -> Agenda { agenda_of([draft([]), draft([1]), draft([1, 2])]) }
 
 test "nothing is voted on while an amendment to it is open" {
   var agenda = three_levels()
@@ -38,4 +32,56 @@ test "an amendment that was already carried keeps its result" {
   agenda.withdraw(2)
   expect agenda.fate(3) == Fate { step: 1, outcome: :carried }
   expect agenda.is_open(1)
+}
+
+fn Agenda.cause(self, number: Number) -> Cause? {
+  :fell(cause) = (try @fate(number)).outcome else return none
+  cause
+}
+
+// The three levels, and then an amendment (4) that depends on 3, an amendment to that (5), and a
+// motion (6) that depends on 5.
+fn with_dependents() -> Agenda {
+  agenda_of(
+    three_levels().proposals
+      + [draft([1], depends_on: [3]), draft([1, 4]), draft([], depends_on: [5])]
+  )
+}
+
+test "a defeat is followed through dependencies and amendments, into other motions" {
+  var agenda = with_dependents()
+  if each(true, false) { agenda.withdraw(3) } else { agenda.vote(3, false) }
+  expect agenda.cause(4) == Cause { because: 3, link: :depends_on(3) }
+  expect agenda.chain(6) == [6, 5, 4, 3]
+  expect agenda.is_open(1) and agenda.is_open(2)
+}
+
+test "a dependency that was carried is still lost if the proposal above it is rejected" {
+  var agenda = with_dependents()
+  agenda.vote(3, true)
+  agenda.vote(2, false)
+  expect agenda.cause(4) == Cause { because: 2, link: :depends_on(3) }
+}
+
+test "a vote waits until what it depends on is part of the text that it amends" {
+  var agenda = with_dependents()
+  agenda.vote(5, true)
+  expect agenda.vote(4, true) fails Refusal.not_ready(4)
+  agenda.vote(3, true)
+  expect agenda.vote(4, true) fails Refusal.not_ready(4)
+  agenda.vote(2, true)
+  agenda.vote(4, true)
+  expect agenda.vote(6, true) fails Refusal.not_ready(6)
+  agenda.vote(1, true)
+  agenda.vote(6, true)
+}
+
+test "a new proposal can't depend on one that's lost" {
+  var agenda = three_levels()
+  agenda.vote(3, true)
+  agenda.withdraw(2)
+  expect agenda.add(draft([1], depends_on: [3])) fails Refusal.would_fall(Cause {
+    because: 2,
+    link: :depends_on(3),
+  })
 }

@@ -3,12 +3,17 @@ import ./agenda { Agenda, Number, Proposal }
 import ./clauses { Change, ClauseNumber }
 
 // `changes` is like "+4=trees 2=noon -3", which adds clause 4, replaces 2 and removes 3.
-pub fn draft(take ancestors: List<Number>, changes: Str = "") -> Proposal {
+pub fn draft(
+  take ancestors: List<Number>,
+  changes: Str = "",
+  take depends_on: List<Number> = [],
+) -> Proposal {
   Proposal {
     title: "A proposal",
     mover: 1,
     ancestors,
     changes: Map.of_pairs(changes.words().map(change)),
+    depends_on,
   }
 }
 
