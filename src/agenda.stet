@@ -12,6 +12,7 @@ pub data Proposal {
   // Its changes to the text that its parent would leave. A motion adds clauses to an empty text.
   changes: Map<ClauseNumber, Change>,
   depends_on: List<Number> = [],
+  conflicts_with: List<Number> = [],
 }
 
 pub fn Proposal.parent(self) -> Number? { @ancestors.last() }
@@ -25,10 +26,14 @@ pub type Outcome = carried | rejected | withdrawn | fell(Cause)
 pub data Cause { because: Number, link: Link }
 
 pub type Link =
-  | amends              // `because` is above it.
-  | depends_on(Number)  // `because` is what it depends on, or is above that.
+  | amends               // `because` is above it.
+  | depends_on(Number)   // `because` is what it depends on, or is above that.
+  | conflicts(Conflict)  // `because` was carried, and is the rival or is above it.
 
-pub type Refusal = settled(Number) | not_ready(Number) | would_fall(Cause)
+// `own` is the proposal that loses, or an amendment that was carried into it.
+pub data Conflict { own: Number, rival: Number }
+
+pub type Refusal = settled(Number) | not_ready(Number) | would_fall(Cause) | outvoted(Number)
 
 // A proposal is open for as long as it has no fate.
 pub type Agenda {
@@ -62,9 +67,21 @@ pub type Agenda {
     if is_carried(@fates[at]) { has_dependencies(@proposals, @fates, at + 1) }
   }
 
+  // Two rivals are never both carried into the same text.
+  claim every a in 1..=@proposals.size {
+    every b in 1..a { are_kept_apart(@proposals, @fates, a, b) }
+  }
+
+fn are_kept_apart(proposals: [Proposal], fates: [Fate?], a: Number, b: Number) -> Bool {
+  not (is_secured(proposals, fates, a, proposals[b - 1].ancestors)
+    and is_secured(proposals, fates, b, proposals[a - 1].ancestors)
+    and are_rivals(proposals, a, b))
+}
+
 fn refers_back(proposal: Proposal, count: Int) -> Bool {
   proposal.ancestors.all(number => number <= count)
     and proposal.depends_on.all(number => number <= count)
+    and proposal.conflicts_with.all(number => number <= count)
 }
 
 // A vote comes strictly after its amendments are settled. What's withdrawn or falls takes its open
@@ -90,6 +107,11 @@ fn is_justified(proposals: [Proposal], fates: [Fate?], at: Size) -> Bool {
     :depends_on(needed) => proposals[at].depends_on.has(needed)
       and is_within(proposals, needed, cause.because)
       and earlier.outcome is not :carried
+    :conflicts(conflict) => conflict.own <= fates.size
+      and conflict.rival <= fates.size
+      and is_lost_conflict(proposals, fates, at + 1, conflict)
+      and is_within(proposals, conflict.rival, cause.because)
+      and earlier.outcome is :carried
   }
 }
 
@@ -100,8 +122,10 @@ pub fn Agenda.proposal(self, number: Number) -> read Proposal { @proposals[numbe
 pub fn Agenda.fate(self, number: Number) -> Fate? { @fates[number - 1] }
 pub fn Agenda.is_open(self, number: Number) -> Bool { @fate(number) is none }
 
-pub fn Agenda.motion_of(self, number: Number) -> Number {
-  @proposal(number).ancestors.first() else number
+pub fn Agenda.motion_of(self, number: Number) -> Number { motion_of(@proposals, number) }
+
+fn motion_of(proposals: [Proposal], number: Number) -> Number {
+  proposals[number - 1].ancestors.first() else number
 }
 
 // Whether it was carried at every level, supposing that those in `assumed` are.
@@ -134,6 +158,39 @@ fn lost_by(proposals: [Proposal], fates: [Fate?], number: Number) -> Number? {
 fn has_dependencies(proposals: [Proposal], fates: [Fate?], number: Number) -> Bool {
   proposal = proposals[number - 1]
   proposal.depends_on.all(needed => is_secured(proposals, fates, needed, proposal.ancestors))
+}
+
+// Whether `inner` is `outer`, or was carried into it at every level between them.
+fn is_part_of(proposals: [Proposal], fates: [Fate?], inner: Number, outer: Number) -> Bool {
+  inner == outer
+    or (is_carried(fates[inner - 1])
+      and proposals[inner - 1].ancestors.has(outer)
+      and proposals[inner - 1].ancestors.all(
+        above => above <= outer or is_carried(fates[above - 1])
+      ))
+}
+
+// Two proposals are rivals if either says so, or if they change the same clause of the same motion.
+// A proposal is never a rival of what it amends.
+fn are_rivals(proposals: [Proposal], a: Number, b: Number) -> Bool {
+  if is_within(proposals, a, b) or is_within(proposals, b, a) { return false }
+  proposals[a - 1].conflicts_with.has(b)
+    or proposals[b - 1].conflicts_with.has(a)
+    or (motion_of(proposals, a) == motion_of(proposals, b)
+      and proposals[a - 1].changes.any((clause, _) => proposals[b - 1].changes.has(clause)))
+}
+
+// A rival only wins once it's in the text that the proposal amends. Until then, it may yet be lost
+// with a proposal above it.
+fn is_lost_conflict(
+  proposals: [Proposal],
+  fates: [Fate?],
+  number: Number,
+  conflict: Conflict,
+) -> Bool {
+  is_secured(proposals, fates, conflict.rival, proposals[number - 1].ancestors)
+    and is_part_of(proposals, fates, conflict.own, number)
+    and are_rivals(proposals, conflict.own, conflict.rival)
 }
 
 // Returns the proposal, then the one that it fell because of, and so on.
@@ -177,13 +234,21 @@ pub fn Agenda.add(edit self, take proposal: Proposal) -> Number {
 
   if lost_dependency(@proposals, @fates, proposal) is some(cause) { fail Refusal.would_fall(cause) }
 
-  @proposals.push(proposal)
-  @fates.push(none)
+  var proposals = copy @proposals, fates = copy @fates
+  proposals.push(proposal)
+  fates.push(none)
+  if lost_conflict(proposals, fates, proposals.size, carried(fates)) is some(conflict) {
+    fail Refusal.outvoted(conflict.rival)
+  }
+
+  @proposals = proposals
+  @fates = fates
   @proposals.size
 }
 
-pub fn Agenda.is_ready_for_vote(self, number: Number) -> Bool {
+fn Agenda.is_ready_for_vote(self, number: Number) -> Bool {
   has_dependencies(@proposals, @fates, number)
+    and lost_conflict(@proposals, @fates, number, carried(@fates)) is none
     and every at, other in @proposals { @fates[at] is not none or not other.ancestors.has(number) }
 }
 
@@ -212,20 +277,31 @@ fn Agenda.settle(edit self, number: Number, outcome: Outcome) {
   var fates = copy @fates
   fates[number - 1] = Fate { step, outcome }
 
+  winners =
+    carried(fates).filter(other => outcome is :carried and is_within(@proposals, other, number))
+
   // One pass is enough, since a fall only spreads to proposals that were submitted later.
-  for at in 0..fates.size {
-    if fates[at] is none and cause_to_fall(@proposals, fates, at) is some(cause) {
-      fates[at] = Fate { step, outcome: :fell(cause) }
-    }
+  for at, proposal in @proposals {
+    if fates[at] is not none { continue }
+    cause = lost_parent(fates, proposal)
+      else lost_dependency(@proposals, fates, proposal)
+      else lost_conflict(@proposals, fates, at + 1, winners)
+        .map(conflict => Cause { because: number, link: :conflicts(conflict) })
+      else continue
+    fates[at] = Fate { step, outcome: :fell(cause) }
   }
 
   @fates = fates
   @steps = step
 }
 
-fn cause_to_fall(proposals: [Proposal], fates: [Fate?], at: Size) -> Cause? {
-  proposal = proposals[at]
-  lost_parent(fates, proposal) else lost_dependency(proposals, fates, proposal)
+fn carried(fates: [Fate?]) -> List<Number> {
+  var numbers = List<Number>()
+  for at, fate in fates {
+    if is_carried(fate) { numbers.push(at + 1) }
+  }
+
+  numbers
 }
 
 fn lost_parent(fates: [Fate?], proposal: Proposal) -> Cause? {
@@ -237,6 +313,25 @@ fn lost_dependency(proposals: [Proposal], fates: [Fate?], proposal: Proposal) ->
   for needed in proposal.depends_on {
     if lost_by(proposals, fates, needed) is some(because) {
       return Cause { because, link: :depends_on(needed) }
+    }
+  }
+
+  none
+}
+
+// Returns a conflict that this proposal has lost to one of `winners`.
+fn lost_conflict(
+  proposals: [Proposal],
+  fates: [Fate?],
+  number: Number,
+  winners: [Number],
+) -> Conflict? {
+  for own in number..fates.size + 1 {
+    if not is_part_of(proposals, fates, own, number) { continue }
+    for rival in winners {
+      if is_lost_conflict(proposals, fates, number, Conflict { own, rival }) {
+        return Conflict { own, rival }
+      }
     }
   }
 

@@ -85,3 +85,60 @@ test "a new proposal can't depend on one that's lost" {
     link: :depends_on(3),
   })
 }
+
+fn lost_to(because: Number, own: Number, rival: Number) -> Cause {
+  Cause { because, link: :conflicts(Conflict { own, rival }) }
+}
+
+test "a conflict works both ways, and only when one side is carried" {
+  (first, second) = each((1, 2), (2, 1))
+  var agenda = agenda_of([draft([]), draft([], conflicts_with: [1])])
+  carries = each(true, false)
+  agenda.vote(first, carries)
+  expect agenda.cause(second) == if carries { some(lost_to(first, second, first)) } else { none }
+}
+
+test "amendments to the same clause are rivals, but not across motions" {
+  var agenda = agenda_of([
+    draft([], "+1=park +2=dawn"),
+    draft([1], "2=noon"),
+    draft([1], "-2"),
+    draft([1], "1=pool"),
+    draft([], "+1=bus +2=tram"),
+    draft([5], "2=train"),
+  ])
+  agenda.vote(2, true)
+  expect agenda.cause(3) == lost_to(2, own: 3, rival: 2)
+  expect agenda.is_open(1) and agenda.is_open(4) and agenda.is_open(6)
+  expect agenda.add(draft([1], "2=dusk")) fails Refusal.outvoted(2)
+  expect agenda.add(draft([1, 4], "2=dusk")) fails Refusal.outvoted(2)
+  expect agenda.add(draft([5], conflicts_with: [2])) == 7
+}
+
+// Amendments 2 and 3 have nothing in common, but the amendments to them, 4 and 5, are rivals.
+fn with_rival_cousins() -> Agenda {
+  agenda_of([
+    draft([], "+1=park +2=dawn +3=dogs"),
+    draft([1], "1=pool"),
+    draft([1], "2=noon"),
+    draft([1, 2], "3=cats"),
+    draft([1, 3], "-3"),
+  ])
+}
+
+test "a carried rival brings nothing down until the proposal above it is carried too" {
+  var agenda = with_rival_cousins()
+  agenda.vote(4, true)
+  expect agenda.is_open(5)
+  carries = each(true, false)
+  agenda.vote(2, carries)
+  expect agenda.cause(5) == if carries { some(lost_to(2, own: 5, rival: 4)) } else { none }
+  expect agenda.is_open(3)
+}
+
+test "a proposal falls if an amendment that was carried into it loses a conflict" {
+  var agenda = with_rival_cousins()
+  for number in [5, 4, 2] { agenda.vote(number, true) }
+  expect agenda.cause(3) == lost_to(2, own: 5, rival: 4)
+  expect agenda.chain(3) == [3, 2]
+}

@@ -7,6 +7,7 @@ pub fn draft(
   take ancestors: List<Number>,
   changes: Str = "",
   take depends_on: List<Number> = [],
+  take conflicts_with: List<Number> = [],
 ) -> Proposal {
   Proposal {
     title: "A proposal",
@@ -14,6 +15,7 @@ pub fn draft(
     ancestors,
     changes: Map.of_pairs(changes.words().map(change)),
     depends_on,
+    conflicts_with,
   }
 }
 
