@@ -117,6 +117,7 @@ fn is_justified(proposals: [Proposal], fates: [Fate?], at: Size) -> Bool {
 
 // ## Looking things up
 
+pub fn Agenda.numbers(self) -> List<Number> { List.filled_by(@proposals.size, at => at + 1) }
 pub fn Agenda.has(self, number: Number) -> Bool { number <= @proposals.size }
 pub fn Agenda.proposal(self, number: Number) -> read Proposal { @proposals[number - 1] }
 pub fn Agenda.fate(self, number: Number) -> Fate? { @fates[number - 1] }

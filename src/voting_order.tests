@@ -1,0 +1,58 @@
+import ./drafts { agenda_of, draft }
+
+fn four_amendments() -> Agenda {
+  agenda_of([
+    draft([], "+1=park +2=dawn +3=dogs +10=fees"),
+    draft([1], "10=free"),
+    draft([1], "3=cats +2A=trees"),
+    draft([1], "-3"),
+    draft([1], "2=noon 10=cheap"),
+    draft([], "+1=bus"),
+  ])
+}
+
+test "the council's rule orders the amendments, and the motions stay as submitted" {
+  expect remaining(four_amendments(), :as_submitted) == [2, 3, 4, 5, 1, 6]
+  expect remaining(four_amendments(), :latest_first) == [5, 4, 3, 2, 1, 6]
+  expect remaining(four_amendments(), :by_clause) == [5, 3, 4, 2, 1, 6]
+  expect remaining(four_amendments(), :furthest_first) == [4, 3, 5, 2, 1, 6]
+}
+
+test "an amendment's own amendments come just before it, and what's settled is left out" {
+  var meeting = four_amendments()
+  for text in ["elms", "oaks"] { _ = meeting.add(draft([1, 3], "2A={text}")) }
+  meeting.withdraw(4)
+  expect remaining(meeting, :as_submitted) == [2, 7, 8, 3, 5, 1, 6]
+  expect remaining(meeting, :latest_first) == [5, 8, 7, 3, 2, 1, 6]
+  expect remaining(Agenda.new(), each(AmendmentOrder.all)).is_empty()
+}
+
+test "a dependency is voted on first, whatever the rule" {
+  var meeting = four_amendments()
+  _ = meeting.add(draft([1], "1=pool", depends_on: [2]))
+  expect remaining(meeting, :latest_first) == [2, 7, 5, 4, 3, 1, 6]
+}
+
+test "a dependency in a later motion brings that whole motion forward" {
+  meeting = agenda_of([
+    draft([], "+1=park"),
+    draft([], "+1=bus"),
+    draft([2], "1=tram"),
+    draft([1], "1=depot", depends_on: [3]),
+  ])
+  expect remaining(meeting, :as_submitted) == [3, 2, 4, 1]
+}
+
+test "a dependency is circular only if it waits for the new proposal's parent" {
+  meeting = agenda_of([
+    draft([], "+1=park"),
+    draft([], "+1=bus", depends_on: [1]),
+    draft([], "+1=fees", depends_on: [2]),
+    draft([], "+1=pool"),
+    draft([1], "1=zoo"),
+  ])
+  expect circular_dependency(meeting, draft([1], depends_on: [4, 3])) == 3
+  expect circular_dependency(meeting, draft([1, 5], depends_on: [2])) == 2
+  expect circular_dependency(meeting, draft([1], depends_on: [1, 4, 5])) is none
+  expect circular_dependency(meeting, draft([], depends_on: [3])) is none
+}
