@@ -125,6 +125,17 @@ pub fn Agenda.is_open(self, number: Number) -> Bool { @fate(number) is none }
 
 pub fn Agenda.motion_of(self, number: Number) -> Number { motion_of(@proposals, number) }
 
+// The proposals that all have to be carried for this one to take effect, from the motion down.
+pub fn Agenda.levels(self, number: Number) -> List<Number> {
+  @proposal(number).ancestors + [number]
+}
+
+pub fn Agenda.is_lost(self, number: Number) -> Bool {
+  lost_by(@proposals, @fates, number) is not none
+}
+
+pub fn Agenda.are_rivals(self, a: Number, b: Number) -> Bool { are_rivals(@proposals, a, b) }
+
 fn motion_of(proposals: [Proposal], number: Number) -> Number {
   proposals[number - 1].ancestors.first() else number
 }

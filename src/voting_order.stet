@@ -56,7 +56,7 @@ fn Walk.visit(edit self, number: Number) {
 // Returns the open proposal whose vote would bring `needed` into the text that `dependent` amends.
 // That's the highest one, from `needed` up, that isn't also above `dependent`.
 fn deciding_vote(agenda: Agenda, dependent: Proposal, needed: Number) -> Number? {
-  levels = agenda.proposal(needed).ancestors + [needed]
+  levels = agenda.levels(needed)
   highest = try levels.first_where(level => not dependent.ancestors.has(level))
   if agenda.is_open(highest) { highest } else { none }
 }

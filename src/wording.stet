@@ -15,7 +15,7 @@ pub fn text_without(agenda: Agenda, number: Number) -> List<Clause> {
 
 // Returns that same text with the proposal's changes, as they've been amended so far.
 pub fn text_with(agenda: Agenda, number: Number) -> List<Clause> {
-  text(agenda, agenda.motion_of(number), agenda.proposal(number).ancestors + [number])
+  text(agenda, agenda.motion_of(number), agenda.levels(number))
 }
 
 // Returns the motion's text as it would be if the proposals in `assumed` were carried too.

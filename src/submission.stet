@@ -1,0 +1,76 @@
+// What a new proposal has to meet before it joins the agenda.
+import ./agenda { Agenda, Number, Proposal }
+import ./clauses { ClauseNumber }
+import ./voting_order
+import ./wording
+
+pub type Flaw =
+  | unknown_proposal(Number)
+  | clause_exists(ClauseNumber)
+  | clause_missing(ClauseNumber)
+  | clause_taken(ClauseNumber, Number)  // That proposal adds a clause with the same number.
+  | conflicts_with_parent(Number)
+  | depends_on_rival(Number)
+  | circular_dependency(Number)
+
+// Returns the agenda with the proposal at its end.
+pub fn submit(take agenda: Agenda, take proposal: Proposal) -> Agenda {
+  for linked in proposal.depends_on + proposal.conflicts_with {
+    if not agenda.has(linked) { fail Flaw.unknown_proposal(linked) }
+  }
+
+  circular = voting_order.circular_dependency(agenda, proposal)
+  number = agenda.add(proposal)
+  check_changes(agenda, number)
+  check_conflicts(agenda, number)
+  if circular is some(needed) { fail Flaw.circular_dependency(needed) }
+  agenda
+}
+
+// Changes that fit now will fit at the vote, since whatever else changes those clauses is a rival.
+fn check_changes(agenda: Agenda, number: Number) {
+  present = Set.of(wording.text_without(agenda, number).map(clause => copy clause.number))
+  for clause, change in agenda.proposal(number).changes {
+    if change is :add(_) {
+      if present.has(clause) { fail Flaw.clause_exists(clause) }
+      if also_added_by(agenda, number, clause) is some(other) {
+        fail Flaw.clause_taken(clause, other)
+      }
+    } else if not present.has(clause) {
+      fail Flaw.clause_missing(clause)
+    }
+  }
+}
+
+// Two members who each add "clause 4" seldom mean them as alternatives, yet the first to be carried
+// would bring down the other. So the second has to choose another number, or declare the conflict.
+fn also_added_by(agenda: Agenda, number: Number, clause: ClauseNumber) -> Number? {
+  proposal = agenda.proposal(number)
+  for other in 1..number {
+    if agenda.motion_of(other) == agenda.motion_of(number)
+        and agenda.proposal(other).changes.get(clause) is some(:add(_))
+        and not agenda.is_lost(other)
+        and not proposal.ancestors.has(other)
+        and not proposal.conflicts_with.has(other) {
+      return other
+    }
+  }
+
+  none
+}
+
+fn check_conflicts(agenda: Agenda, number: Number) {
+  proposal = agenda.proposal(number)
+  if proposal.conflicts_with.first_where(other => proposal.ancestors.has(other)) is some(above) {
+    fail Flaw.conflicts_with_parent(above)
+  }
+
+  // Such a proposal would fall whichever way its dependency went.
+  for needed in proposal.depends_on {
+    for level in agenda.levels(needed) {
+      if agenda.levels(number).any(own => agenda.are_rivals(own, level)) {
+        fail Flaw.depends_on_rival(needed)
+      }
+    }
+  }
+}

@@ -1,0 +1,45 @@
+import ./drafts { agenda_of, draft }
+
+fn park() -> Agenda {
+  agenda_of([
+    draft([], "+1=park +2=dawn +3=dogs"),
+    draft([1], "-2 +4=trees"),
+    draft([1], "1=pool"),
+    draft([], "+1=bus", depends_on: [1]),
+  ])
+}
+
+fn accepts(proposal: Proposal) -> Bool { submit(park(), proposal).proposal(5) == proposal }
+
+test "a change has to fit the text that its parent would leave" {
+  expect submit(park(), draft([1], "+2=noon")) fails Flaw.clause_exists("2")
+  expect submit(park(), draft([1], "4=oaks")) fails Flaw.clause_missing("4")
+  expect submit(park(), draft([1, 2], "-2")) fails Flaw.clause_missing("2")
+  expect accepts(draft([1, 2], "+2=noon 4=oaks -3"))
+}
+
+test "a new clause's number is only shared on purpose" {
+  expect submit(park(), draft([1], "+4=benches")) fails Flaw.clause_taken("4", 2)
+  expect accepts(draft([1], "+4A=benches"))
+  expect accepts(draft([1], "+4=benches", conflicts_with: [2]))
+  expect accepts(draft([4], "+4=benches"))
+
+  var meeting = park()
+  meeting.vote(2, false)
+  expect submit(meeting, draft([1], "+4=benches")).is_open(5)
+}
+
+test "links have to name earlier proposals" {
+  expect submit(park(), draft([1], "-3", depends_on: [5])) fails Flaw.unknown_proposal(5)
+  expect submit(park(), draft([1], "-3", conflicts_with: [9])) fails Flaw.unknown_proposal(9)
+}
+
+test "links that contradict each other are refused" {
+  expect submit(park(), draft([1, 2], "-3", conflicts_with: [1])) fails Flaw.conflicts_with_parent(
+    1
+  )
+  expect submit(park(), draft([1], "-3", [3], conflicts_with: [3])) fails Flaw.depends_on_rival(3)
+  expect submit(park(), draft([1], "1=zoo", depends_on: [3])) fails Flaw.depends_on_rival(3)
+  expect submit(park(), draft([1], "-3", depends_on: [4])) fails Flaw.circular_dependency(4)
+  expect accepts(draft([1, 2], "-3", depends_on: [3]))
+}
