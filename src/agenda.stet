@@ -63,7 +63,7 @@ pub type Agenda {
   }
 
   // What's carried has all that it depends on, provided that the proposals above it are carried.
-  claim every at, proposal in @proposals {
+  claim every at in 0..@proposals.size {
     if is_carried(@fates[at]) { has_dependencies(@proposals, @fates, at + 1) }
   }
 

@@ -25,7 +25,12 @@ pub Migrations is db.Schema {
     ),
     db.step(
       "create_meeting",
-      "create table meeting (id bigserial primary key, title text not null)",
+      """
+        create table meeting (
+          id bigserial primary key,
+          title text not null,
+          amendment_order text not null)
+        """,
     ),
   ]
 }

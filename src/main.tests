@@ -54,3 +54,14 @@ test "only a clerk adds a meeting" {
     expect clerk().post("/meetings", `{"title":" "}`).status() == 400
   })
 }
+
+test "anyone can list the meetings, newest first, with the rule that each follows" {
+  with_server(() => {
+    _ = clerk().post("/meetings", `{"title":"March"}`)
+    _ = clerk().post("/meetings", `{"title":"April","amendment_order":"by_clause"}`)
+    expect clerk().post("/meetings", `{"title":"May","amendment_order":"by_lot"}`).status() == 400
+    expect anonymous().get("/meetings").json_at("items.0")
+      == `{"id":2,"title":"April","amendment_order":"by_clause"}`
+    expect anonymous().get("/meetings").text_at("items.1.amendment_order") == "as_submitted"
+  })
+}

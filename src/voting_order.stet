@@ -1,4 +1,6 @@
 // The order in which the open proposals are voted on.
+import json { Json }
+import sql { Row }
 import ./agenda { Agenda, Number, Proposal }
 import ./clauses
 
@@ -8,6 +10,9 @@ pub type AmendmentOrder =
   | latest_first
   | by_clause       // by the first clause that each changes
   | furthest_first  // by how many clauses each removes, and then by how many it changes
+
+pub AmendmentOrder is Json
+pub AmendmentOrder is Row
 
 // Returns every open proposal. Each comes after what it depends on, and then after its amendments.
 pub fn remaining(agenda: Agenda, rule: AmendmentOrder) -> List<Number> {
