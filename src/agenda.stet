@@ -1,4 +1,6 @@
 // One meeting's proposals, and what has become of each. Nothing here uses a port.
+part agenda/links, agenda/proofs, agenda/restoring, agenda/rules
+
 import ./clauses { Change, ClauseNumber }
 
 // Proposals are numbered from 1, in the order that they were submitted to their meeting.
@@ -41,79 +43,24 @@ pub type Agenda {
   pub readonly fates: List<Fate?> = [],
   pub readonly steps: Size = 0,
 }
-  claim @fates.size == @proposals.size
-  claim every at, proposal in @proposals { refers_back(proposal, at) }
-  claim every fate in @fates {
-    if fate is some(it) { it.step <= @steps }
-  }
+  claim well_formed(@proposals, @fates, @steps)
 
   // An amendment is always settled before the proposal that it amends.
-  claim every at, proposal in @proposals {
-    every above in proposal.ancestors { is_settled_first(@fates[at], @fates[above - 1]) }
-  }
+  claim amendments_go_first(@proposals, @fates)
 
   // A proposal only falls by a real link to one that was settled in the same step.
-  claim every at in 0..@fates.size { is_justified(@proposals, @fates, at) }
+  claim falls_are_justified(@proposals, @fates)
 
   // Nothing stays open once something that it depends on is lost.
-  claim every at, proposal in @proposals {
-    every needed in proposal.depends_on {
-      @fates[at] is not none or lost_by(@proposals, @fates, needed) is none
-    }
-  }
+  claim open_proposals_have_purpose(@proposals, @fates)
 
   // What's carried has all that it depends on, provided that the proposals above it are carried.
-  claim every at in 0..@proposals.size {
-    if is_carried(@fates[at]) { has_dependencies(@proposals, @fates, at + 1) }
-  }
+  claim dependencies_are_met(@proposals, @fates)
 
   // Two rivals are never both carried into the same text.
-  claim every a in 1..=@proposals.size {
-    every b in 1..a { are_kept_apart(@proposals, @fates, a, b) }
-  }
+  claim rivals_are_kept_apart(@proposals, @fates)
 
-fn are_kept_apart(proposals: [Proposal], fates: [Fate?], a: Number, b: Number) -> Bool {
-  not (is_secured(proposals, fates, a, proposals[b - 1].ancestors)
-    and is_secured(proposals, fates, b, proposals[a - 1].ancestors)
-    and are_rivals(proposals, a, b))
-}
-
-fn refers_back(proposal: Proposal, count: Int) -> Bool {
-  proposal.ancestors.all(number => number <= count)
-    and proposal.depends_on.all(number => number <= count)
-    and proposal.conflicts_with.all(number => number <= count)
-}
-
-// A vote comes strictly after its amendments are settled. What's withdrawn or falls takes its open
-// amendments with it, in the same step.
-fn is_settled_first(amendment: Fate?, amended: Fate?) -> Bool {
-  later = amended else return true
-  first = amendment else return false
-  if later.outcome is :carried | :rejected {
-    first.step < later.step
-  } else {
-    first.step <= later.step
-  }
-}
-
-fn is_justified(proposals: [Proposal], fates: [Fate?], at: Size) -> Bool {
-  fate = fates[at] else return true
-  :fell(cause) = fate.outcome else return true
-  if cause.because > fates.size { return false }
-  earlier = fates[cause.because - 1] else return false
-  earlier.step == fate.step and match cause.link {
-    :amends =>
-      proposals[at].ancestors.has(cause.because) and earlier.outcome is :withdrawn | :fell(_)
-    :depends_on(needed) => proposals[at].depends_on.has(needed)
-      and is_within(proposals, needed, cause.because)
-      and earlier.outcome is not :carried
-    :conflicts(conflict) => conflict.own <= fates.size
-      and conflict.rival <= fates.size
-      and is_lost_conflict(proposals, fates, at + 1, conflict)
-      and is_within(proposals, conflict.rival, cause.because)
-      and earlier.outcome is :carried
-  }
-}
+pub fn Agenda.new() -> Agenda { Agenda {} }
 
 // ## Looking things up
 
@@ -123,7 +70,9 @@ pub fn Agenda.proposal(self, number: Number) -> read Proposal { @proposals[numbe
 pub fn Agenda.fate(self, number: Number) -> Fate? { @fates[number - 1] }
 pub fn Agenda.is_open(self, number: Number) -> Bool { @fate(number) is none }
 
-pub fn Agenda.motion_of(self, number: Number) -> Number { motion_of(@proposals, number) }
+pub fn Agenda.motion_of(self, number: Number) -> Number {
+  @proposal(number).ancestors.first() else number
+}
 
 // The proposals that all have to be carried for this one to take effect, from the motion down.
 pub fn Agenda.levels(self, number: Number) -> List<Number> {
@@ -136,73 +85,9 @@ pub fn Agenda.is_lost(self, number: Number) -> Bool {
 
 pub fn Agenda.are_rivals(self, a: Number, b: Number) -> Bool { are_rivals(@proposals, a, b) }
 
-fn motion_of(proposals: [Proposal], number: Number) -> Number {
-  proposals[number - 1].ancestors.first() else number
-}
-
 // Whether it was carried at every level, supposing that those in `assumed` are.
 pub fn Agenda.would_take_effect(self, number: Number, assumed: [Number] = []) -> Bool {
   is_secured(@proposals, @fates, number, assumed)
-}
-
-fn is_secured(proposals: [Proposal], fates: [Fate?], number: Number, assumed: [Number]) -> Bool {
-  (is_carried(fates[number - 1]) or assumed.has(number))
-    and proposals[number - 1].ancestors.all(
-      above => is_carried(fates[above - 1]) or assumed.has(above)
-    )
-}
-
-fn is_carried(fate: Fate?) -> Bool { fate is some(it) and it.outcome is :carried }
-fn is_defeated(fate: Fate?) -> Bool { fate is some(it) and it.outcome is not :carried }
-
-// Whether `inner` is `outer`, or amends it at any depth.
-fn is_within(proposals: [Proposal], inner: Number, outer: Number) -> Bool {
-  inner == outer or proposals[inner - 1].ancestors.has(outer)
-}
-
-// Returns the proposal whose defeat keeps this one from ever taking effect: itself, or one above
-// it.
-fn lost_by(proposals: [Proposal], fates: [Fate?], number: Number) -> Number? {
-  if is_defeated(fates[number - 1]) { return number }
-  proposals[number - 1].ancestors.last_where(above => is_defeated(fates[above - 1]))
-}
-
-fn has_dependencies(proposals: [Proposal], fates: [Fate?], number: Number) -> Bool {
-  proposal = proposals[number - 1]
-  proposal.depends_on.all(needed => is_secured(proposals, fates, needed, proposal.ancestors))
-}
-
-// Whether `inner` is `outer`, or was carried into it at every level between them.
-fn is_part_of(proposals: [Proposal], fates: [Fate?], inner: Number, outer: Number) -> Bool {
-  inner == outer
-    or (is_carried(fates[inner - 1])
-      and proposals[inner - 1].ancestors.has(outer)
-      and proposals[inner - 1].ancestors.all(
-        above => above <= outer or is_carried(fates[above - 1])
-      ))
-}
-
-// Two proposals are rivals if either says so, or if they change the same clause of the same motion.
-// A proposal is never a rival of what it amends.
-fn are_rivals(proposals: [Proposal], a: Number, b: Number) -> Bool {
-  if is_within(proposals, a, b) or is_within(proposals, b, a) { return false }
-  proposals[a - 1].conflicts_with.has(b)
-    or proposals[b - 1].conflicts_with.has(a)
-    or (motion_of(proposals, a) == motion_of(proposals, b)
-      and proposals[a - 1].changes.any((clause, _) => proposals[b - 1].changes.has(clause)))
-}
-
-// A rival only wins once it's in the text that the proposal amends. Until then, it may yet be lost
-// with a proposal above it.
-fn is_lost_conflict(
-  proposals: [Proposal],
-  fates: [Fate?],
-  number: Number,
-  conflict: Conflict,
-) -> Bool {
-  is_secured(proposals, fates, conflict.rival, proposals[number - 1].ancestors)
-    and is_part_of(proposals, fates, conflict.own, number)
-    and are_rivals(proposals, conflict.own, conflict.rival)
 }
 
 // Returns the proposal, then the one that it fell because of, and so on.
@@ -222,7 +107,9 @@ pub fn Agenda.chain(self, number: Number) -> List<Number> {
 
   var chain: List<Number> = [number], last = number
   while @fate(last) is some(fate) and fate.outcome is :fell(cause) {
-    decreases last
+    invariant @has(last) and chain.first() == number and chain.last() == last
+    invariant @fate(last)?.step == @fate(number)?.step
+    decreases if was_carried(@fates, last) { 0 } else { last }
 
     last = cause.because
     chain.push(last)
@@ -233,11 +120,9 @@ pub fn Agenda.chain(self, number: Number) -> List<Number> {
 
 // ## Changing it
 
-pub fn Agenda.new() -> Agenda { Agenda {} }
-
 // Returns the new proposal's number.
 pub fn Agenda.add(edit self, take proposal: Proposal) -> Number {
-  require refers_back(proposal, @proposals.size)
+  require can_follow(@proposals, @proposals.size, proposal)
   claim if fails { identical(self, old self) }
 
   if proposal.ancestors.last_where(above => not @is_open(above)) is some(above) {
@@ -259,6 +144,9 @@ pub fn Agenda.add(edit self, take proposal: Proposal) -> Number {
 }
 
 fn Agenda.is_ready_for_vote(self, number: Number) -> Bool {
+  require @has(number)
+  claim if result { ready(@proposals, @fates, number) }
+
   has_dependencies(@proposals, @fates, number)
     and lost_conflict(@proposals, @fates, number, carried(@fates)) is none
     and every at, other in @proposals { @fates[at] is not none or not other.ancestors.has(number) }
@@ -283,7 +171,7 @@ pub fn Agenda.withdraw(edit self, number: Number) {
 
 fn Agenda.settle(edit self, number: Number, outcome: Outcome) {
   proved require @has(number) and @is_open(number) and outcome is not :fell(_)
-  proved require outcome is :withdrawn or @is_ready_for_vote(number)
+  proved require outcome is :withdrawn or ready(@proposals, @fates, number)
 
   step = @steps + 1
   var fates = copy @fates
@@ -294,6 +182,22 @@ fn Agenda.settle(edit self, number: Number, outcome: Outcome) {
 
   // One pass is enough, since a fall only spreads to proposals that were submitted later.
   for at, proposal in @proposals {
+    invariant fates.size == @fates.size and fates[number - 1] == Fate { step, outcome }
+    invariant every i, fate in fates {
+      i == number - 1
+        or fate == @fates[i]
+        or (@fates[i] is none and fate is some(it) and it.step == step and it.outcome is :fell(_))
+    }
+
+    invariant every i in at..fates.size { i == number - 1 or fates[i] == @fates[i] }
+    invariant falls_are_justified(@proposals, fates)
+    invariant every i in 0..at {
+      if fates[i] is none {
+        (every above in @proposals[i].ancestors { fate_of(fates, above) is none })
+          and every needed in @proposals[i].depends_on { not lost(@proposals, fates, needed) }
+      }
+    }
+
     if fates[at] is not none { continue }
     cause = lost_parent(fates, proposal)
       else lost_dependency(@proposals, fates, proposal)
@@ -303,49 +207,7 @@ fn Agenda.settle(edit self, number: Number, outcome: Outcome) {
     fates[at] = Fate { step, outcome: :fell(cause) }
   }
 
+  proof rivals_stay_apart(@proposals, @fates, fates, @steps, number)
   @fates = fates
   @steps = step
-}
-
-fn carried(fates: [Fate?]) -> List<Number> {
-  var numbers = List<Number>()
-  for at, fate in fates {
-    if is_carried(fate) { numbers.push(at + 1) }
-  }
-
-  numbers
-}
-
-fn lost_parent(fates: [Fate?], proposal: Proposal) -> Cause? {
-  above = try proposal.ancestors.last_where(above => fates[above - 1] is not none)
-  Cause { because: above, link: :amends }
-}
-
-fn lost_dependency(proposals: [Proposal], fates: [Fate?], proposal: Proposal) -> Cause? {
-  for needed in proposal.depends_on {
-    if lost_by(proposals, fates, needed) is some(because) {
-      return Cause { because, link: :depends_on(needed) }
-    }
-  }
-
-  none
-}
-
-// Returns a conflict that this proposal has lost to one of `winners`.
-fn lost_conflict(
-  proposals: [Proposal],
-  fates: [Fate?],
-  number: Number,
-  winners: [Number],
-) -> Conflict? {
-  for own in number..fates.size + 1 {
-    if not is_part_of(proposals, fates, own, number) { continue }
-    for rival in winners {
-      if is_lost_conflict(proposals, fates, number, Conflict { own, rival }) {
-        return Conflict { own, rival }
-      }
-    }
-  }
-
-  none
 }

@@ -142,3 +142,21 @@ test "a proposal falls if an amendment that was carried into it loses a conflict
   expect agenda.cause(3) == lost_to(2, own: 5, rival: 4)
   expect agenda.chain(3) == [3, 2]
 }
+
+fn at_step(step: Int, outcome: Outcome = :carried) -> Fate? { Fate { step, outcome } }
+
+test "a saved agenda that breaks a rule is refused" {
+  amended = [draft([]), draft([1])]
+  dependent = [draft([]), draft([], depends_on: [1])]
+  rivals = [draft([]), draft([], conflicts_with: [1])]
+  expect Agenda.restore(amended, [at_step(2), at_step(1)], 2) is not none
+
+  expect Agenda.restore([draft([1])], [none], 0) is none
+  expect Agenda.restore(amended, [at_step(1), none], 1) is none
+  expect Agenda.restore(amended, [at_step(1), at_step(2)], 2) is none
+  expect Agenda.restore(amended, [none, at_step(1, :fell(Cause { because: 1, link: :amends }))], 1)
+    is none
+  expect Agenda.restore(dependent, [at_step(1, :rejected), none], 1) is none
+  expect Agenda.restore(dependent, [none, at_step(1)], 1) is none
+  expect Agenda.restore(rivals, [at_step(1), at_step(2)], 2) is none
+}

@@ -90,6 +90,7 @@ fn vote_on_next(edit rng: Rng, edit meeting: Agenda, edit desk: Desk, number: Nu
 }
 
 fn expect_agreement(meeting: Agenda, desk: Desk) {
+  expect Agenda.restore(meeting.proposals, meeting.fates, meeting.steps) == meeting
   for number in meeting.numbers() {
     state: State = match meeting.fate(number)?.outcome {
       none => :open

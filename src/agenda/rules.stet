@@ -1,0 +1,180 @@
+// What Agenda's claims mean. These call none of the code that they judge.
+part of agenda
+
+// ## Terms
+
+pub spec fn fate_of(fates: [Fate?], number: Int) -> Fate? {
+  if 1 <= number <= fates.size { fates[number - 1] } else { none }
+}
+
+pub spec fn was_carried(fates: [Fate?], number: Int) -> Bool {
+  fate_of(fates, number) is some(fate) and fate.outcome is :carried
+}
+
+pub spec fn was_defeated(fates: [Fate?], number: Int) -> Bool {
+  fate_of(fates, number) is some(fate) and fate.outcome is not :carried
+}
+
+pub spec fn levels_above(proposals: [Proposal], number: Int) -> [Number] {
+  if 1 <= number <= proposals.size { proposals[number - 1].ancestors } else { [] }
+}
+
+pub spec fn within(proposals: [Proposal], inner: Int, outer: Int) -> Bool {
+  inner == outer or levels_above(proposals, inner).has(outer)
+}
+
+// It was carried at every level, leaving aside the levels in `assumed`.
+pub spec fn secured(proposals: [Proposal], fates: [Fate?], number: Int, assumed: [Number]) -> Bool {
+  (was_carried(fates, number) or assumed.has(number))
+    and every above in levels_above(proposals, number) {
+      was_carried(fates, above) or assumed.has(above)
+    }
+}
+
+pub spec fn lost(proposals: [Proposal], fates: [Fate?], number: Int) -> Bool {
+  was_defeated(fates, number)
+    or any above in levels_above(proposals, number) { was_defeated(fates, above) }
+}
+
+spec fn part_of(proposals: [Proposal], fates: [Fate?], inner: Int, outer: Int) -> Bool {
+  inner == outer
+    or (was_carried(fates, inner)
+      and levels_above(proposals, inner).has(outer)
+      and every above in levels_above(proposals, inner) {
+        above <= outer or was_carried(fates, above)
+      })
+}
+
+pub spec fn share_a_clause(a: Proposal, b: Proposal) -> Bool {
+  a.ancestors.size > 0
+    and b.ancestors.size > 0
+    and a.ancestors[0] == b.ancestors[0]
+    and any clause, _ in a.changes { b.changes.has(clause) }
+}
+
+pub spec fn rivals(proposals: [Proposal], a: Int, b: Int) -> Bool {
+  1 <= a <= proposals.size
+    and 1 <= b <= proposals.size
+    and not within(proposals, a, b)
+    and not within(proposals, b, a)
+    and (proposals[a - 1].conflicts_with.has(b)
+      or proposals[b - 1].conflicts_with.has(a)
+      or share_a_clause(proposals[a - 1], proposals[b - 1]))
+}
+
+spec fn beaten(proposals: [Proposal], fates: [Fate?], number: Int, own: Int, rival: Int) -> Bool {
+  secured(proposals, fates, rival, levels_above(proposals, number))
+    and part_of(proposals, fates, own, number)
+    and rivals(proposals, own, rival)
+}
+
+// ## Rules
+
+spec fn well_formed(proposals: [Proposal], fates: [Fate?], steps: Int) -> Bool {
+  fates.size == proposals.size
+    and (every at, proposal in proposals { follows(proposals, at, proposal) })
+    and every fate in fates {
+      if fate is some(it) { it.step <= steps }
+    }
+}
+
+// It only names the first `count` proposals, and its ancestors are a path down from a motion.
+spec fn follows(proposals: [Proposal], count: Int, proposal: Proposal) -> Bool {
+  (every needed in proposal.depends_on { needed <= count })
+    and (every other in proposal.conflicts_with { other <= count })
+    and every depth, above in proposal.ancestors {
+      above <= count and levels_above(proposals, above) == proposal.ancestors[..depth]
+    }
+}
+
+spec fn amendments_go_first(proposals: [Proposal], fates: [Fate?]) -> Bool {
+  every at, proposal in proposals {
+    every above in proposal.ancestors {
+      settled_first(fate_of(fates, at + 1), fate_of(fates, above))
+    }
+  }
+}
+
+// A vote comes strictly after its amendments are settled. What's withdrawn or falls takes its open
+// amendments with it, in the same step.
+spec fn settled_first(amendment: Fate?, amended: Fate?) -> Bool {
+  later = amended else return true
+  first = amendment else return false
+  if later.outcome is :carried | :rejected {
+    first.step < later.step
+  } else {
+    first.step <= later.step
+  }
+}
+
+spec fn falls_are_justified(proposals: [Proposal], fates: [Fate?]) -> Bool {
+  every at, fate in fates {
+    if fate is some(it) and it.outcome is :fell(cause) {
+      justified(proposals, fates, at + 1, it.step, cause)
+    }
+  }
+}
+
+spec fn justified(
+  proposals: [Proposal],
+  fates: [Fate?],
+  number: Int,
+  step: Int,
+  cause: Cause,
+) -> Bool {
+  earlier = fate_of(fates, cause.because) else return false
+  1 <= number <= proposals.size and earlier.step == step and match cause.link {
+    :amends => levels_above(proposals, number).has(cause.because)
+      and earlier.outcome is :withdrawn | :fell(_)
+    :depends_on(needed) => proposals[number - 1].depends_on.has(needed)
+      and within(proposals, needed, cause.because)
+      and earlier.outcome is not :carried
+    :conflicts(conflict) => beaten(proposals, fates, number, conflict.own, conflict.rival)
+      and within(proposals, conflict.rival, cause.because)
+      and earlier.outcome is :carried
+  }
+}
+
+spec fn open_proposals_have_purpose(proposals: [Proposal], fates: [Fate?]) -> Bool {
+  every at, proposal in proposals {
+    every needed in proposal.depends_on {
+      fate_of(fates, at + 1) is not none or not lost(proposals, fates, needed)
+    }
+  }
+}
+
+spec fn dependencies_are_met(proposals: [Proposal], fates: [Fate?]) -> Bool {
+  every at, proposal in proposals {
+    every needed in proposal.depends_on {
+      if was_carried(fates, at + 1) { secured(proposals, fates, needed, proposal.ancestors) }
+    }
+  }
+}
+
+spec fn rivals_are_kept_apart(proposals: [Proposal], fates: [Fate?]) -> Bool {
+  every a in 1..proposals.size + 1 {
+    every b in 1..proposals.size + 1 { kept_apart(proposals, fates, a, b) }
+  }
+}
+
+spec fn kept_apart(proposals: [Proposal], fates: [Fate?], a: Int, b: Int) -> Bool {
+  not (rivals(proposals, a, b)
+    and secured(proposals, fates, a, levels_above(proposals, b))
+    and secured(proposals, fates, b, levels_above(proposals, a)))
+}
+
+// Its amendments are settled, what it depends on is secured, and no rival has beaten it.
+spec fn ready(proposals: [Proposal], fates: [Fate?], number: Int) -> Bool {
+  1 <= number <= proposals.size
+    and (every at, other in proposals {
+      if other.ancestors.has(number) { fate_of(fates, at + 1) is not none }
+    })
+    and (every needed in proposals[number - 1].depends_on {
+      secured(proposals, fates, needed, levels_above(proposals, number))
+    })
+    and every own in number..proposals.size + 1 {
+      every rival in 1..proposals.size + 1 {
+        not (was_carried(fates, rival) and beaten(proposals, fates, number, own, rival))
+      }
+    }
+}
