@@ -60,6 +60,28 @@ pub type Agenda {
   // Two rivals are never both carried into the same text.
   claim rivals_are_kept_apart(@proposals, @fates)
 
+  // No proposal is ever lost or reworded, and no result ever changes.
+  claim every method {
+    (old @proposals).size <= @proposals.size and every at, proposal in old @proposals {
+      identical(@proposals[at], proposal)
+        and ((old @fates)[at] is none or @fates[at] == (old @fates)[at])
+    }
+  }
+
+// It and every proposal above it were carried.
+pub spec fn Agenda.took_effect(self, number: Int) -> Bool {
+  secured(@proposals, @fates, number, [])
+}
+
+// Nothing takes effect without what it depends on, or together with what it conflicts with.
+pub proof fn links_are_honored(agenda: Agenda, number: Number) {
+  require agenda.has(number), agenda.took_effect(number)
+  claim every needed in agenda.proposals[number - 1].depends_on { agenda.took_effect(needed) }
+  claim every other in agenda.proposals[number - 1].conflicts_with {
+    within(agenda.proposals, number, other) or not agenda.took_effect(other)
+  }
+}
+
 pub fn Agenda.new() -> Agenda { Agenda {} }
 
 // ## Looking things up
@@ -124,6 +146,9 @@ pub fn Agenda.chain(self, number: Number) -> List<Number> {
 pub fn Agenda.add(edit self, take proposal: Proposal) -> Number {
   require can_follow(@proposals, @proposals.size, proposal)
   claim if fails { identical(self, old self) }
+  claim if succeeds {
+    result == @proposals.size and @fates == old @fates + [none] and @steps == old @steps
+  }
 
   if proposal.ancestors.last_where(above => not @is_open(above)) is some(above) {
     fail Refusal.settled(above)
@@ -154,6 +179,14 @@ fn Agenda.is_ready_for_vote(self, number: Number) -> Bool {
 
 pub fn Agenda.vote(edit self, number: Number, carries: Bool) {
   require @has(number)
+  claim if succeeds {
+    @steps == old @steps + 1
+      and @fate(number) is some(fate)
+      and fate.step == @steps
+      and fate.outcome == if carries { :carried } else { :rejected }
+  }
+
+  claim only_others_fall(old @fates, @fates, number)
   claim if fails { identical(self, old self) }
 
   if not @is_open(number) { fail Refusal.settled(number) }
@@ -163,6 +196,9 @@ pub fn Agenda.vote(edit self, number: Number, carries: Bool) {
 
 pub fn Agenda.withdraw(edit self, number: Number) {
   require @has(number)
+  claim succeeds == (old self).is_open(number)
+  claim if succeeds { @fate(number) is some(fate) and fate.outcome is :withdrawn }
+  claim only_others_fall(old @fates, @fates, number)
   claim if fails { identical(self, old self) }
 
   if not @is_open(number) { fail Refusal.settled(number) }
@@ -172,6 +208,8 @@ pub fn Agenda.withdraw(edit self, number: Number) {
 fn Agenda.settle(edit self, number: Number, outcome: Outcome) {
   proved require @has(number) and @is_open(number) and outcome is not :fell(_)
   proved require outcome is :withdrawn or ready(@proposals, @fates, number)
+  claim @steps == old @steps + 1 and @fate(number) == Fate { step: @steps, outcome }
+  claim only_others_fall(old @fates, @fates, number)
 
   step = @steps + 1
   var fates = copy @fates

@@ -157,7 +157,7 @@ spec fn rivals_are_kept_apart(proposals: [Proposal], fates: [Fate?]) -> Bool {
   }
 }
 
-spec fn kept_apart(proposals: [Proposal], fates: [Fate?], a: Int, b: Int) -> Bool {
+pub spec fn kept_apart(proposals: [Proposal], fates: [Fate?], a: Int, b: Int) -> Bool {
   not (rivals(proposals, a, b)
     and secured(proposals, fates, a, levels_above(proposals, b))
     and secured(proposals, fates, b, levels_above(proposals, a)))
@@ -177,4 +177,11 @@ spec fn ready(proposals: [Proposal], fates: [Fate?], number: Int) -> Bool {
         not (was_carried(fates, rival) and beaten(proposals, fates, number, own, rival))
       }
     }
+}
+
+// Apart from `decided`, a proposal either stays as it was or falls.
+spec fn only_others_fall(before: [Fate?], after: [Fate?], decided: Int) -> Bool {
+  after.size == before.size and every at, fate in after {
+    at + 1 == decided or fate == before[at] or (fate is some(it) and it.outcome is :fell(_))
+  }
 }
