@@ -1,11 +1,13 @@
 // Who is calling, and which tables they may reach.
 
+import error
 import json { Json }
 import keys
 import sql { Row }
 import server/auth
-import server/http { Staff }
+import server/http { SignedIn, Staff }
 import server/tables
+import server/verbs
 
 // ## Callers
 
@@ -15,6 +17,25 @@ pub Role is Json
 pub Role is Row
 
 pub type Clerk = Staff<Text>
+
+// Someone who may submit proposals. The chair is a member of the council, and a clerk isn't.
+pub check Mover { pub readonly id: Int }
+
+pub Mover is verbs.Caller<Text> {
+  checks = ["not a clerk"]
+
+  fn admit(take by: SignedIn<Text>, _given: (), edit _tx: verbs.NoDatabase) -> Mover {
+    if by.role == Int(Role.clerk) {
+      fail error.forbidden("only the council's members submit proposals")
+    }
+
+    Mover { id: account_id(by) }
+  }
+}
+
+pub fn account_id(caller: SignedIn<Text>) -> Int {
+  caller.id.to_int() else panic("sign_in gives an account's id")
+}
 
 // The first migration adds this account, which is a clerk's.
 const admin_id: Str = "1"
@@ -49,7 +70,21 @@ Accounts is tables.Shared {
 
 pub fn accounts(_: Clerk) -> sql.Writable<Accounts, sql.Everyone> { Accounts.rows() }
 
+pub data AccountName is Row { id: Int, name: Text }
+
+pub fn account_names() -> sql.Rows<AccountName> { "select id, name from {Accounts.rows()}" }
+
 pub type Meetings {}
 Meetings is tables.Shared { name = "meeting" }
 
 pub fn meetings() -> sql.Writable<Meetings, sql.Everyone> { Meetings.rows() }
+
+pub type Proposals {}
+Proposals is tables.Shared { name = "proposal" }
+
+pub fn proposals() -> sql.Writable<Proposals, sql.Everyone> { Proposals.rows() }
+
+pub type Changes {}
+Changes is tables.Shared { name = "clause_change" }
+
+pub fn changes() -> sql.Writable<Changes, sql.Everyone> { Changes.rows() }

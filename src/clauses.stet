@@ -1,4 +1,6 @@
 // Numbered clauses, and the changes that a proposal makes to them.
+import json { Json }
+import sql { Row }
 
 // Clauses are numbered as in a statute, and are never renumbered, so that a reference to "clause 3"
 // stays right. A clause that's inserted after 2 is 2A, and 2AA goes between 2A and 2B.
@@ -36,6 +38,39 @@ pub fn Change.wording(self) -> Str? {
     :add(wording) | :replace(wording) => wording
     :remove => none
   }
+}
+
+// A motion's clauses, as additions to an empty text.
+pub fn numbered(texts: [Wording]) -> Map<ClauseNumber, Change> {
+  var changes = Map<ClauseNumber, Change>()
+  for at, text in texts { changes["{at + 1}"] = :add(text) }
+  changes
+}
+
+// ## As requests, replies and rows have them
+
+pub type Action = add | replace | remove
+
+pub data WrittenChange { action: Action, clause: ClauseNumber, text: Wording? = none }
+  where (text is none) == (action is :remove), "needs a text, unless it's a removal, which has none"
+
+pub WrittenChange is Json
+pub WrittenChange is Row
+
+pub fn WrittenChange.change(self) -> Change {
+  text = @text else return :remove
+  if @action is :add { :add(text) } else { :replace(text) }
+}
+
+// Lists changes in the order of their clauses.
+pub fn written(changes: Map<ClauseNumber, Change>) -> List<WrittenChange> {
+  listed = changes.map((clause, change) => match change {
+    :add(text) => WrittenChange { action: :add, clause, text }
+    :replace(text) => WrittenChange { action: :replace, clause, text }
+    :remove => WrittenChange { action: :remove, clause }
+  })
+
+  listed.sorted_by(change => position(change.clause))
 }
 
 test "a clause has one spelling" {

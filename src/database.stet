@@ -29,7 +29,31 @@ pub Migrations is db.Schema {
         create table meeting (
           id bigserial primary key,
           title text not null,
-          amendment_order text not null)
+          amendment_order text not null,
+          changed_at timestamptz not null default now())
+        """,
+    ),
+    db.step(
+      "create_proposal",
+      """
+        create table proposal (
+          meeting_id bigint not null references meeting,
+          number bigint not null check (number >= 1),
+          parent bigint check (parent < number),
+          title text not null,
+          mover bigint not null references account,
+          depends_on bigint[] not null,
+          conflicts_with bigint[] not null,
+          primary key (meeting_id, number),
+          foreign key (meeting_id, parent) references proposal);
+        create table clause_change (
+          meeting_id bigint not null,
+          proposal bigint not null,
+          clause text not null,
+          action text not null check (action in ('add', 'replace', 'remove')),
+          text text check ((text is null) = (action = 'remove')),
+          primary key (meeting_id, proposal, clause),
+          foreign key (meeting_id, proposal) references proposal)
         """,
     ),
   ]

@@ -12,10 +12,12 @@ import ./access { Role }
 import ./accounts
 import ./database
 import ./meetings
+import ./proposals
 
 fn add_routes(edit router: http.Router<Text>) {
   accounts.add_routes(edit router)
   meetings.add_routes(edit router)
+  proposals.add_routes(edit router)
   router.health("/healthz", () => true)
 }
 

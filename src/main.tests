@@ -65,3 +65,53 @@ test "anyone can list the meetings, newest first, with the rule that each follow
     expect anonymous().get("/meetings").text_at("items.1.amendment_order") == "as_submitted"
   })
 }
+
+// ## Proposals
+
+const motions: Str = "/meetings/1/motions"
+
+const park: Str =
+  `{"title":"The park","clauses":["Build a park.","Open it at dawn.","Allow dogs."]}`
+
+// Starts meeting 1, and returns the member who has submitted its first motion.
+fn start_meeting() -> TestClient {
+  _ = clerk().post("/meetings", `{"title":"March"}`)
+  ann = add_account("Ann")
+  expect ann.post(motions, park).int_at("number") == 1
+  ann
+}
+
+test "a member's motion is saved, with its clauses numbered" {
+  with_server(() => {
+    ann = start_meeting()
+    expect ann.post(motions, `{"title":"A bus","clauses":["Run a bus."],"depends_on":[1]}`).status()
+      == 201
+    kill()
+    start([])
+    listed = clerk().get("/meetings/1/proposals")
+    expect listed.json_at("proposals.0.changes.2")
+      == `{"action":"add","clause":"3","text":"Allow dogs."}`
+    expect listed.text_at("proposals.1.mover") == "Ann"
+      and listed.json_at("proposals.1.depends_on") == "[1]"
+  })
+}
+
+test "only members and the chair submit, and only those with an account read what's submitted" {
+  with_server(() => {
+    ann = start_meeting()
+    expect add_account("Cy", "chair").post(motions, park).int_at("number") == 2
+    expect clerk().post(motions, park).status() == 403
+    expect anonymous().post(motions, park).status() == 401
+    expect anonymous().get("/meetings/1/proposals").status() == 401
+    expect ann.post("/meetings/2/motions", park).status() == 404
+    expect ann.post(motions, `{"title":"Nothing","clauses":[]}`).status() == 400
+  })
+}
+
+test "motions that are submitted at once each get a number of their own" {
+  with_server(() => {
+    members = [start_meeting(), add_account("Bo"), add_account("Di")]
+    numbers = tasks.map_index(3, at => members[at].post(motions, park).int_at("number"))
+    expect numbers.sorted() == [2, 3, 4]
+  })
+}

@@ -1,0 +1,55 @@
+// The routes by which members submit proposals, and read them.
+import error
+import json { Json }
+import server/db { Tx }
+import server/http { Created, SignedIn }
+import server/verbs { Verbs }
+import ./access { Mover }
+import ./agenda { Number, Proposal }
+import ./clauses { Wording }
+import ./meetings { Title }
+import ./storage
+import ./views { ProposalView }
+
+pub fn add_routes(edit router: http.Router<Text>) {
+  router.change("POST /meetings/:id/motions", submit_motion)
+  router.query("GET /meetings/:id/proposals", list_proposals)
+}
+
+type Links = List<Number> where it.size <= 100, "must have at most 100 proposals"
+type Clauses = List<Wording> where 1 <= it.size <= 500, "must have 1 to 500 clauses"
+
+data NewMotion is Json {
+  title: Title,
+  clauses: Clauses,
+  depends_on: Links = [],
+  conflicts_with: Links = [],
+}
+
+data Submitted is Json { number: Int }
+
+fn submit_motion(mover: Mover, edit tx: Tx, id: Int, new: NewMotion) -> Created<Submitted> {
+  saved = storage.change(edit tx, id, proceedings => {
+    proceedings.submit(Proposal {
+      title: new.title,
+      mover: mover.id,
+      ancestors: [],
+      changes: clauses.numbered(new.clauses),
+      depends_on: new.depends_on,
+      conflicts_with: new.conflicts_with,
+    }) catch _ {
+      fail error.conflict()
+    }
+  })
+
+  Created(Submitted { number: saved.proceedings.agenda.proposals.size })
+}
+
+data Listed is Json { proposals: List<ProposalView> }
+
+fn list_proposals(_: SignedIn<Text>, edit tx: Tx, id: Int) -> Listed {
+  meeting = storage.load(edit tx, id)
+  Listed {
+    proposals: meeting.proceedings.agenda.numbers().map(number => views.proposal(meeting, number)),
+  }
+}
