@@ -115,3 +115,67 @@ test "motions that are submitted at once each get a number of their own" {
     expect numbers.sorted() == [2, 3, 4]
   })
 }
+
+fn replacing(clause: Str, text: Str) -> Text {
+  json.object().text("action", "replace").text("clause", clause).text("text", text).finish()
+}
+
+// `links` is more of the body, such as `,"depends_on":[2]`.
+fn amend(member: TestClient, number: Int, changes: Str, links: Str = "") -> Reply {
+  body = `{"title":"An amendment","changes":[` + changes + "]" + links + "}"
+  member.post("/meetings/1/proposals/{number}/amendments", body)
+}
+
+fn refusal(reply: Reply) -> Text { "{reply.status()} {reply.text_at("code")}" }
+
+const add_trees: Str = `{"action":"add","clause":"2A","text":"Plant trees."}`
+const remove_dogs: Str = `{"action":"remove","clause":"3"}`
+
+test "an amendment can be amended in turn" {
+  with_server(() => {
+    ann = start_meeting()
+    expect amend(ann, 1, "{remove_dogs},{add_trees}").int_at("number") == 2
+    expect amend(ann, 2, replacing("2A", "Plant oaks.")).int_at("number") == 3
+    listed = ann.get("/meetings/1/proposals")
+    expect listed.json_at("proposals.1.changes") == "[{add_trees},{remove_dogs}]"
+    expect listed.int_at("proposals.2.amends") == 2
+  })
+}
+
+test "a malformed amendment is refused" {
+  with_server(() => {
+    ann = start_meeting()
+    for changes in [
+      "",
+      "{remove_dogs},{remove_dogs}",
+      `{"action":"remove","clause":"3","text":"No dogs."}`,
+      `{"action":"replace","clause":"3"}`,
+      replacing("3", " "),
+      replacing("3", "No\u{0}dogs."),
+      replacing("03", "No dogs."),
+    ] {
+      expect amend(ann, 1, changes).status() == 400
+    }
+
+    for number in [0, 2] { expect amend(ann, number, remove_dogs).status() == 404 }
+    expect ann.get("/meetings/1/proposals").int_at("proposals.size") == 1
+  })
+}
+
+test "a refusal says which clause or link is at fault" {
+  with_server(() => {
+    ann = start_meeting()
+    _ = amend(ann, 1, add_trees)
+    _ = ann.post(motions, `{"title":"A bus","clauses":["Run a bus."],"depends_on":[1]}`)
+    missing = amend(ann, 1, replacing("2A", "Plant oaks."))
+    expect refusal(missing) == "409 clause_missing" and missing.text_at("field") == "clause 2A"
+    expect refusal(amend(ann, 2, add_trees)) == "409 clause_exists"
+    expect refusal(amend(ann, 1, add_trees)) == "409 clause_taken"
+    expect refusal(amend(ann, 1, remove_dogs, `,"depends_on":[4]`)) == "400 unknown_proposal"
+    expect refusal(amend(ann, 1, remove_dogs, `,"depends_on":[3]`)) == "409 circular_dependency"
+    expect refusal(amend(ann, 1, remove_dogs, `,"conflicts_with":[1]`))
+      == "409 conflicts_with_parent"
+    expect refusal(amend(ann, 1, remove_dogs, `,"depends_on":[2],"conflicts_with":[2]`))
+      == "409 depends_on_rival"
+  })
+}

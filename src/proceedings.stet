@@ -1,6 +1,7 @@
 // How a meeting stands. Each request that changes a meeting calls one method here.
-import ./agenda { Agenda, Number, Proposal }
-import ./submission
+import ./agenda { Agenda, Number, Proposal, Refusal }
+import ./refusals
+import ./submission { Flaw }
 import ./voting_order { AmendmentOrder }
 
 pub type Proceedings { pub readonly rule: AmendmentOrder, pub readonly agenda: Agenda }
@@ -10,5 +11,11 @@ pub fn Proceedings.new(rule: AmendmentOrder, take agenda: Agenda) -> Proceedings
 }
 
 pub fn Proceedings.submit(edit self, take proposal: Proposal) {
-  @agenda = submission.submit(copy @agenda, proposal)  // A refusal leaves it as it was.
+  // It's given a copy, so that a refusal leaves the agenda as it was.
+  @agenda = submission.submit(copy @agenda, proposal) catch e {
+    fail match e {
+      Refusal(refusal) => refusals.of_agenda(refusal)
+      Flaw(flaw) => refusals.of_submission(flaw)
+    }
+  }
 }

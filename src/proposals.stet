@@ -6,13 +6,14 @@ import server/http { Created, SignedIn }
 import server/verbs { Verbs }
 import ./access { Mover }
 import ./agenda { Number, Proposal }
-import ./clauses { Wording }
+import ./clauses { Wording, WrittenChange }
 import ./meetings { Title }
 import ./storage
 import ./views { ProposalView }
 
 pub fn add_routes(edit router: http.Router<Text>) {
   router.change("POST /meetings/:id/motions", submit_motion)
+  router.change("POST /meetings/:id/proposals/:number/amendments", submit_amendment)
   router.query("GET /meetings/:id/proposals", list_proposals)
 }
 
@@ -37,11 +38,47 @@ fn submit_motion(mover: Mover, edit tx: Tx, id: Int, new: NewMotion) -> Created<
       changes: clauses.numbered(new.clauses),
       depends_on: new.depends_on,
       conflicts_with: new.conflicts_with,
-    }) catch _ {
-      fail error.conflict()
-    }
+    })
   })
 
+  submitted(saved)
+}
+
+type Changes = List<WrittenChange> where 1 <= it.size <= 500, "must have 1 to 500 changes"
+
+data NewAmendment is Json {
+  title: Title,
+  changes: Changes,
+  depends_on: Links = [],
+  conflicts_with: Links = [],
+}
+
+fn submit_amendment(
+  mover: Mover,
+  edit tx: Tx,
+  id: Int,
+  number: Number,
+  new: NewAmendment,
+) -> Created<Submitted> {
+  changes = Map.of(new.changes, written => (copy written.clause, written.change()))
+  if changes.size < new.changes.size { fail error.bad_request("it changes the same clause twice") }
+
+  saved = storage.change(edit tx, id, proceedings => {
+    if not proceedings.agenda.has(number) { fail error.not_found() }
+    proceedings.submit(Proposal {
+      title: new.title,
+      mover: mover.id,
+      ancestors: proceedings.agenda.levels(number),
+      changes,
+      depends_on: new.depends_on,
+      conflicts_with: new.conflicts_with,
+    })
+  })
+
+  submitted(saved)
+}
+
+fn submitted(saved: storage.Meeting) -> Created<Submitted> {
   Created(Submitted { number: saved.proceedings.agenda.proposals.size })
 }
 
