@@ -33,6 +33,12 @@ pub Mover is verbs.Caller<Text> {
   }
 }
 
+pub fn check_may_withdraw(caller: SignedIn<Text>, mover: Int) {
+  if account_id(caller) != mover and caller.role != Int(Role.clerk) {
+    fail error.forbidden("only its mover or a clerk may withdraw a proposal")
+  }
+}
+
 pub fn account_id(caller: SignedIn<Text>) -> Int {
   caller.id.to_int() else panic("sign_in gives an account's id")
 }
@@ -88,3 +94,13 @@ pub type Changes {}
 Changes is tables.Shared { name = "clause_change" }
 
 pub fn changes() -> sql.Writable<Changes, sql.Everyone> { Changes.rows() }
+
+pub type Minutes {}
+Minutes is tables.Shared { name = "minute" }
+
+pub fn minutes() -> sql.Writable<Minutes, sql.Everyone> { Minutes.rows() }
+
+pub type Fates {}
+Fates is tables.Shared { name = "fate" }
+
+pub fn fates() -> sql.Writable<Fates, sql.Everyone> { Fates.rows() }

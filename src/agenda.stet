@@ -1,6 +1,8 @@
 // One meeting's proposals, and what has become of each. Nothing here uses a port.
 part agenda/links, agenda/proofs, agenda/restoring, agenda/rules
 
+import json { Json }
+import sql { Row }
 import ./clauses { Change, ClauseNumber }
 
 // Proposals are numbered from 1, in the order that they were submitted to their meeting.
@@ -23,6 +25,10 @@ pub fn Proposal.parent(self) -> Number? { @ancestors.last() }
 // numbered from 1.
 pub data Fate { step: Int, outcome: Outcome }
 pub type Outcome = carried | rejected | withdrawn | fell(Cause)
+
+pub type Status = open | carried | rejected | withdrawn | fell
+pub Status is Json
+pub Status is Row
 
 // `because` is the proposal whose fate brought this one down.
 pub data Cause { because: Number, link: Link }
@@ -91,6 +97,26 @@ pub fn Agenda.has(self, number: Number) -> Bool { number <= @proposals.size }
 pub fn Agenda.proposal(self, number: Number) -> read Proposal { @proposals[number - 1] }
 pub fn Agenda.fate(self, number: Number) -> Fate? { @fates[number - 1] }
 pub fn Agenda.is_open(self, number: Number) -> Bool { @fate(number) is none }
+
+pub fn Agenda.status(self, number: Number) -> Status {
+  fate = @fate(number) else return :open
+  match fate.outcome {
+    :carried => :carried
+    :rejected => :rejected
+    :withdrawn => :withdrawn
+    :fell(_) => :fell
+  }
+}
+
+// Why it fell, if it did.
+pub fn Agenda.cause(self, number: Number) -> Cause? {
+  :fell(cause) = (try @fate(number)).outcome else return none
+  cause
+}
+
+pub fn Agenda.settled_in(self, step: Int) -> List<Number> {
+  @numbers().filter(number => @fate(number)?.step == step)
+}
 
 pub fn Agenda.motion_of(self, number: Number) -> Number {
   @proposal(number).ancestors.first() else number

@@ -34,11 +34,6 @@ test "an amendment that was already carried keeps its result" {
   expect agenda.is_open(1)
 }
 
-fn Agenda.cause(self, number: Number) -> Cause? {
-  :fell(cause) = (try @fate(number)).outcome else return none
-  cause
-}
-
 // The three levels, and then an amendment (4) that depends on 3, an amendment to that (5), and a
 // motion (6) that depends on 5.
 fn with_dependents() -> Agenda {

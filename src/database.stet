@@ -56,5 +56,29 @@ pub Migrations is db.Schema {
           foreign key (meeting_id, proposal) references proposal)
         """,
     ),
+    db.step(
+      "create_fate",
+      """
+        create table minute (
+          meeting_id bigint not null references meeting,
+          step bigint not null check (step >= 1),
+          recorded_by bigint not null references account,
+          at timestamptz not null,
+          primary key (meeting_id, step));
+        create table fate (
+          meeting_id bigint not null,
+          proposal bigint not null,
+          step bigint not null,
+          status text not null check (status in ('carried', 'rejected', 'withdrawn', 'fell')),
+          because bigint check ((because is not null) = (status = 'fell')),
+          needed bigint,
+          own bigint,
+          rival bigint check ((rival is null) = (own is null)),
+          primary key (meeting_id, proposal),
+          foreign key (meeting_id, proposal) references proposal,
+          foreign key (meeting_id, step) references minute,
+          foreign key (meeting_id, because) references fate deferrable initially deferred)
+        """,
+    ),
   ]
 }

@@ -13,11 +13,13 @@ import ./accounts
 import ./database
 import ./meetings
 import ./proposals
+import ./votes
 
 fn add_routes(edit router: http.Router<Text>) {
   accounts.add_routes(edit router)
   meetings.add_routes(edit router)
   proposals.add_routes(edit router)
+  votes.add_routes(edit router)
   router.health("/healthz", () => true)
 }
 

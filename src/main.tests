@@ -179,3 +179,56 @@ test "a refusal says which clause or link is at fault" {
       == "409 depends_on_rival"
   })
 }
+
+// ## Withdrawals
+
+fn withdraw(client: TestClient, number: Int) -> Reply {
+  client.post("/meetings/1/proposals/{number}/withdrawal", "")
+}
+
+fn statuses() -> Text {
+  listed = clerk().get("/meetings/1/proposals")
+  List
+    .filled_by(listed.int_at("proposals.size"), at => listed.text_at("proposals.{at}.status"))
+    .join(" ")
+}
+
+test "a withdrawal is saved, and says what fell by it" {
+  with_server(() => {
+    ann = start_meeting()
+    _ = amend(ann, 1, add_trees)
+    _ = amend(ann, 2, replacing("2A", "Plant oaks."))
+    _ = amend(ann, 1, remove_dogs, `,"depends_on":[3]`)
+    step = withdraw(ann, 2)
+    expect step.text_at("result") == "withdrawn" and step.text_at("recorded_by") == "Ann"
+    expect step.text_at("fell.0.reason") == "It amends proposal 2, which was withdrawn."
+    expect step.text_at("fell.1.reason") == "It depends on proposal 3, which fell."
+    expect statuses() == "open withdrawn fell fell"
+
+    expect refusal(withdraw(ann, 3)) == "409 settled"
+    expect refusal(amend(ann, 2, remove_dogs)) == "409 settled"
+    expect refusal(amend(ann, 1, remove_dogs, `,"depends_on":[4]`)) == "409 dependency_lost"
+  })
+}
+
+test "only its mover or a clerk withdraws a proposal" {
+  with_server(() => {
+    _ = start_meeting()
+    expect withdraw(add_account("Bo"), 1).status() == 403
+    expect withdraw(add_account("Cy", "chair"), 1).status() == 403
+    expect withdraw(anonymous(), 1).status() == 401
+    expect withdraw(clerk(), 2).status() == 404
+    expect withdraw(clerk(), 1).text_at("recorded_by") == "admin"
+  })
+}
+
+test "an amendment that races its parent's withdrawal either falls or is refused" {
+  with_server(() => {
+    (ann, bo) = (start_meeting(), add_account("Bo"))
+    replies = simulate(only: [], () => tasks.map_index(2, at => {
+      if at == 0 { amend(bo, 1, add_trees) } else { withdraw(ann, 1) }
+    }))
+
+    expect (replies[0].status(), statuses()) is (201, "withdrawn fell") | (409, "withdrawn")
+  })
+}

@@ -3,9 +3,9 @@ import error
 import sql { Row }
 import server/db { Tx }
 import ./access
-import ./agenda { Agenda, Fate, Number, Proposal }
+import ./agenda { Agenda, Cause, Conflict, Fate, Link, Number, Outcome, Proposal, Status }
 import ./clauses { Action, Change, ClauseNumber, WrittenChange }
-import ./proceedings { Proceedings }
+import ./proceedings { Minute, Proceedings }
 import ./voting_order { AmendmentOrder }
 
 // `names` has those of the accounts that the proceedings mention.
@@ -25,8 +25,25 @@ data ProposalRow is Row {
 
 data ChangeRow is Row { meeting_id: Int, proposal: Number, change: WrittenChange }
 
+data MinuteRow is Row { meeting_id: Int, step: Int, minute: Minute }
+
+// A fall has `because`. It also has `needed` if it was by a dependency, or `own` and `rival` if it
+// was by a conflict.
+data FateRow is Row {
+  meeting_id: Int,
+  proposal: Number,
+  step: Int,
+  status: Status,
+  because: Number? = none,
+  needed: Number? = none,
+  own: Number? = none,
+  rival: Number? = none,
+}
+
 pub fn load(edit tx: Tx, id: Int) -> Meeting {
-  load_rest(edit tx, error.found(tx.find<MeetingRow>(access.meetings(), id)))
+  row = error.found(tx.find<MeetingRow>(access.meetings(), id))
+  proceedings = load_proceedings(edit tx, row)
+  with_names(edit tx, row, proceedings)
 }
 
 // Every change to a meeting goes through here. Returns the meeting as it's now saved.
@@ -37,26 +54,30 @@ pub fn change(edit tx: Tx, id: Int, apply: pure fn(edit Proceedings) fails error
       "update {access.meetings()} set changed_at = now() where id = {id} returning *"
     )
   )
-  var meeting = load_rest(edit tx, row)
-  before = copy meeting.proceedings
-  apply(edit meeting.proceedings)
-  save_proposals(edit tx, id, before.agenda, meeting.proceedings.agenda)
-  meeting
+  before = load_proceedings(edit tx, row)
+  var after = copy before
+  apply(edit after)
+  save_proposals(edit tx, id, before.agenda, after.agenda)
+  save_steps(edit tx, id, before, after)
+  with_names(edit tx, row, after)
 }
 
-fn load_rest(edit tx: Tx, row: MeetingRow) -> Meeting {
+fn load_proceedings(edit tx: Tx, row: MeetingRow) -> Proceedings {
   proposals = load_proposals(edit tx, row.id)
-  movers = proposals.map(proposal => proposal.mover)
-  names =
-    tx.all<access.AccountName>("select * from {access.account_names()} where id = any({movers})")
-  fates = List.filled<Fate?>(proposals.size, none)
-  agenda = Agenda.restore(proposals, fates, 0) else fail damaged(row.id)
-  Meeting {
-    id: row.id,
-    title: row.title,
-    proceedings: Proceedings.new(row.amendment_order, agenda),
-    names: Map.of(names, account => (account.id, copy account.name)),
-  }
+  fates = load_fates(edit tx, row.id, proposals.size)
+  minutes =
+    tx.all<Minute>("select * from {access.minutes()} where meeting_id = {row.id} order by step")
+  restored = Agenda.restore(proposals, fates, minutes.size) else fail damaged(row.id)
+  Proceedings.new(row.amendment_order, restored, minutes)
+}
+
+fn with_names(edit tx: Tx, row: MeetingRow, take proceedings: Proceedings) -> Meeting {
+  ids = proceedings.agenda.proposals.map(proposal => proposal.mover)
+    + proceedings.minutes.map(minute => minute.recorded_by)
+  accounts =
+    tx.all<access.AccountName>("select * from {access.account_names()} where id = any({ids})")
+  names = Map.of(accounts, account => (account.id, copy account.name))
+  Meeting { id: row.id, title: row.title, proceedings, names }
 }
 
 fn damaged(id: Int) -> error.Error { error.other("the rows of meeting {id} break its rules") }
@@ -107,5 +128,57 @@ fn save_proposals(edit tx: Tx, meeting_id: Int, before: Agenda, after: Agenda) {
     rows = clauses.written(proposal.changes)
       .map(change => ChangeRow { meeting_id, proposal: number, change })
     _ = tx.insert_all(access.changes(), rows)
+  }
+}
+
+// ## Votes, withdrawals and falls
+
+fn load_fates(edit tx: Tx, id: Int, count: Size) -> List<Fate?> {
+  var fates = List.filled<Fate?>(count, none)
+  for row in tx.all<FateRow>("select * from {access.fates()} where meeting_id = {id}") {
+    fates[row.proposal - 1] = Fate { step: row.step, outcome: row.outcome() else fail damaged(id) }
+  }
+
+  fates
+}
+
+fn FateRow.outcome(self) -> Outcome? {
+  match @status {
+    :open => none
+    :carried => :carried
+    :rejected => :rejected
+    :withdrawn => :withdrawn
+    :fell => :fell(Cause { because: try @because, link: @link() })
+  }
+}
+
+fn FateRow.link(self) -> Link {
+  if @needed is some(needed) { return :depends_on(needed) }
+  if @own is some(own) and @rival is some(rival) { return :conflicts(Conflict { own, rival }) }
+  :amends
+}
+
+fn FateRow.set_cause(edit self, cause: Cause) {
+  @because = cause.because
+  match cause.link {
+    :amends => {}
+    :depends_on(needed) => @needed = needed
+    :conflicts(conflict) => {
+      @own = conflict.own
+      @rival = conflict.rival
+    }
+  }
+}
+
+fn save_steps(edit tx: Tx, meeting_id: Int, before: Proceedings, after: Proceedings) {
+  for step in before.minutes.size + 1..=after.minutes.size {
+    tx.insert(access.minutes(), MinuteRow { meeting_id, step, minute: after.minutes[step - 1] })
+    rows = after.agenda.settled_in(step).map(proposal => {
+      var row = FateRow { meeting_id, proposal, step, status: after.agenda.status(proposal) }
+      if after.agenda.cause(proposal) is some(cause) { row.set_cause(cause) }
+      row
+    })
+
+    _ = tx.insert_all(access.fates(), rows)
   }
 }

@@ -1,6 +1,7 @@
-// What replies say of proposals.
+// What replies say of proposals, and of how they were settled.
 import json { Json }
-import ./agenda { Number }
+import server/row_ids
+import ./agenda { Agenda, Cause, Conflict, Number, Status }
 import ./clauses { WrittenChange }
 import ./storage { Meeting }
 
@@ -9,6 +10,7 @@ pub data ProposalView is Json {
   number: Number,
   title: Text,
   mover: Text,
+  status: Status,
   amends: Number?,
   changes: List<WrittenChange>,
   depends_on: List<Number>,
@@ -21,9 +23,85 @@ pub fn proposal(meeting: Meeting, number: Number) -> ProposalView {
     number,
     title: submitted.title,
     mover: meeting.names[submitted.mover],
+    status: meeting.proceedings.agenda.status(number),
     amends: submitted.parent(),
     changes: clauses.written(submitted.changes),
     depends_on: submitted.depends_on,
     conflicts_with: submitted.conflicts_with,
   }
+}
+
+// A vote or a withdrawal, with all that fell by it.
+pub data StepView is Json {
+  step: Int,
+  proposal: Number,
+  title: Text,
+  result: Status,
+  recorded_by: Text,
+  at: Moment,
+  fell: List<Fall>,
+}
+
+// The rows that these come from are never deleted, so a repeated request may be shown them again.
+pub StepView is row_ids.Searchable {
+  skip title
+  skip recorded_by
+  skip fell
+}
+
+// `because` is the step's own proposal, or another that fell in that step.
+pub data Fall is Json { proposal: Number, title: Text, because: Number, reason: Text }
+
+pub fn step(meeting: Meeting, step: Int) -> StepView {
+  (papers, minute) = (meeting.proceedings.agenda, meeting.proceedings.minutes[step - 1])
+  settled = papers.settled_in(step)
+  decided = settled.first_where(number => papers.status(number) != :fell)
+    else panic("a step begins with a vote or a withdrawal")
+  StepView {
+    step,
+    proposal: decided,
+    title: papers.proposal(decided).title,
+    result: papers.status(decided),
+    recorded_by: meeting.names[minute.recorded_by],
+    at: minute.at,
+    fell: settled.filter_map(number => fall(papers, number)),
+  }
+}
+
+pub fn fall(agenda: Agenda, number: Number) -> Fall? {
+  cause = try agenda.cause(number)
+  Fall {
+    proposal: number,
+    title: agenda.proposal(number).title,
+    because: cause.because,
+    reason: reason(agenda, number, cause),
+  }
+}
+
+fn reason(agenda: Agenda, number: Number, cause: Cause) -> Text {
+  because = cause.because
+  status = agenda.status(because)
+  ended: Text = if status == :fell { "fell" } else { "was {status.name}" }
+  match cause.link {
+    :amends => "It amends proposal {because}, which {ended}."
+    :depends_on(needed) if needed == because => "It depends on proposal {needed}, which {ended}."
+    :depends_on(needed) =>
+      "It depends on proposal {needed}, which was lost when proposal {because} {ended}."
+    :conflicts(conflict) if conflict.rival == because =>
+      "{clash(agenda, number, conflict)}, which was carried."
+    :conflicts(conflict) =>
+      "{clash(agenda, number, conflict)}, which was carried as part of proposal {because}."
+  }
+}
+
+fn clash(agenda: Agenda, number: Number, conflict: Conflict) -> Text {
+  (own, rival) = (agenda.proposal(conflict.own), agenda.proposal(conflict.rival))
+  subject: Text = if conflict.own == number { "It" } else { "Its amendment {conflict.own}" }
+  if own.conflicts_with.has(conflict.rival) or rival.conflicts_with.has(conflict.own) {
+    return "{subject} conflicts with proposal {conflict.rival}"
+  }
+
+  shared = own.changes.keys().filter(clause => rival.changes.has(clause))
+  first = shared.min_by(clause => clauses.position(clause)) else panic("rivals share a clause")
+  "{subject} changes clause {first}, as does proposal {conflict.rival}"
 }
