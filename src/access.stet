@@ -18,6 +18,17 @@ pub Role is Row
 
 pub type Clerk = Staff<Text>
 
+pub check ChairOrClerk {}
+
+pub ChairOrClerk is verbs.Caller<Text> {
+  checks = ["chair or clerk"]
+  role = Int(Role.chair)
+
+  fn admit(take _by: SignedIn<Text>, _given: (), edit _tx: verbs.NoDatabase) -> ChairOrClerk {
+    ChairOrClerk {}
+  }
+}
+
 // Someone who may submit proposals. The chair is a member of the council, and a clerk isn't.
 pub check Mover { pub readonly id: Int }
 

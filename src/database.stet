@@ -80,5 +80,9 @@ pub Migrations is db.Schema {
           foreign key (meeting_id, because) references fate deferrable initially deferred)
         """,
     ),
+    db.step(
+      "add_question",
+      "alter table meeting add question bigint, add foreign key (id, question) references proposal",
+    ),
   ]
 }

@@ -13,12 +13,14 @@ import ./accounts
 import ./database
 import ./meetings
 import ./proposals
+import ./questions
 import ./votes
 
 fn add_routes(edit router: http.Router<Text>) {
   accounts.add_routes(edit router)
   meetings.add_routes(edit router)
   proposals.add_routes(edit router)
+  questions.add_routes(edit router)
   votes.add_routes(edit router)
   router.health("/healthz", () => true)
 }

@@ -232,3 +232,68 @@ test "an amendment that races its parent's withdrawal either falls or is refused
     expect (replies[0].status(), statuses()) is (201, "withdrawn fell") | (409, "withdrawn")
   })
 }
+
+// ## The question
+
+const question: Str = "/meetings/1/question"
+
+fn put(client: TestClient, number: Int) -> Reply {
+  client.put(question, json.object().int("proposal", number).finish())
+}
+
+test "the chair gets the next proposal's exact wording, and what each result would bring down" {
+  with_server(() => {
+    (ann, chair) = (start_meeting(), add_account("Cy", "chair"))
+    _ = amend(ann, 1, "{remove_dogs},{add_trees}")
+    _ = amend(ann, 1, replacing("3", "Allow cats."))
+    _ = amend(ann, 1, replacing("1", "Build a wood."), `,"depends_on":[2]`)
+
+    asked = chair.get(question)
+    expect asked.int_at("proposal.number") == 2 and asked.json_at("is_put") == "false"
+    expect asked.json_at("changes")
+      == `[{"clause":"2A","before":null,"after":"Plant trees."},{"clause":"3","before":"Allow dogs.","after":null}]`
+    expect asked.int_at("text.size") == 3
+    expect asked.json_at("text.2") == `{"number":"2A","text":"Plant trees.","source":2}`
+    expect asked.json_at("falls_if_carried") == "[3]"
+      and asked.json_at("falls_if_rejected") == "[4]"
+    expect put(chair, 2).body == asked.body.replace(`"is_put":false`, `"is_put":true`)
+  })
+}
+
+test "only the chair or a clerk puts the question, and only on the next proposal" {
+  with_server(() => {
+    ann = start_meeting()
+    _ = amend(ann, 1, add_trees)
+    expect put(ann, 2).status() == 403 and ann.delete(question).status() == 403
+    expect anonymous().get(question).status() == 401
+    for number in [1, 3] { expect refusal(put(clerk(), number)) == "409 not_next" }
+    _ = withdraw(ann, 1)
+    expect ann.get(question).status() == 404 and refusal(put(clerk(), 1)) == "409 not_next"
+  })
+}
+
+test "nothing is submitted or withdrawn while a question is put, even after a restart" {
+  with_server(() => {
+    ann = start_meeting()
+    expect put(clerk(), 1).status() == 200
+    kill()
+    start([])
+    expect put(clerk(), 1).status() == 200
+    expect refusal(amend(ann, 1, add_trees)) == "409 vote_in_progress"
+    expect refusal(withdraw(ann, 1)) == "409 vote_in_progress"
+    expect clerk().delete(question).status() == 204
+    expect amend(ann, 1, add_trees).status() == 201
+  })
+}
+
+test "when an amendment races the question, exactly one of them gets in" {
+  with_server(() => {
+    ann = start_meeting()
+    results = simulate(only: [], () => tasks.map_index(2, at => {
+      if at == 0 { amend(ann, 1, add_trees).status() } else { put(clerk(), 1).status() }
+    }))
+
+    expect (results[0], results[1], ann.get(question).int_at("proposal.number")) is (201, 409, 2)
+      | (409, 200, 1)
+  })
+}

@@ -11,7 +11,7 @@ import ./voting_order { AmendmentOrder }
 // `names` has those of the accounts that the proceedings mention.
 pub data Meeting { id: Int, title: Text, proceedings: Proceedings, names: Map<Int, Text> }
 
-data MeetingRow is Row { id: Int, title: Text, amendment_order: AmendmentOrder }
+data MeetingRow is Row { id: Int, title: Text, amendment_order: AmendmentOrder, question: Number? }
 
 data ProposalRow is Row {
   meeting_id: Int,
@@ -59,6 +59,7 @@ pub fn change(edit tx: Tx, id: Int, apply: pure fn(edit Proceedings) fails error
   apply(edit after)
   save_proposals(edit tx, id, before.agenda, after.agenda)
   save_steps(edit tx, id, before, after)
+  tx.must_change("update {access.meetings()} set question = {after.question} where id = {id}")
   with_names(edit tx, row, after)
 }
 
@@ -68,7 +69,7 @@ fn load_proceedings(edit tx: Tx, row: MeetingRow) -> Proceedings {
   minutes =
     tx.all<Minute>("select * from {access.minutes()} where meeting_id = {row.id} order by step")
   restored = Agenda.restore(proposals, fates, minutes.size) else fail damaged(row.id)
-  Proceedings.new(row.amendment_order, restored, minutes)
+  Proceedings.new(row.amendment_order, restored, minutes, row.question)
 }
 
 fn with_names(edit tx: Tx, row: MeetingRow, take proceedings: Proceedings) -> Meeting {

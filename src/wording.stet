@@ -1,11 +1,13 @@
 // What a motion says, given the results so far.
 part wording/proofs
 
+import json { Json }
 import ./agenda { Agenda, Number, kept_apart, secured }
 import ./clauses { Change, ClauseNumber }
 
 // `source` is the proposal that gave the clause these words.
 pub data Clause { number: ClauseNumber, text: Text, source: Number }
+pub Clause is Json
 
 // Returns the text that the council adopted, which is empty unless the motion was carried.
 pub fn final_text(agenda: Agenda, motion: Number) -> List<Clause> {

@@ -1,0 +1,90 @@
+// The routes by which the chair gets the wording that's before the room, and puts it to a vote.
+import error
+import json { Json }
+import server/db { Tx }
+import server/http { SignedIn }
+import server/row_ids
+import server/verbs { Verbs }
+import ./access { ChairOrClerk }
+import ./agenda { Agenda, Number }
+import ./clauses { ClauseNumber }
+import ./storage { Meeting }
+import ./views { ProposalView }
+import ./wording { Clause }
+
+pub fn add_routes(edit router: http.Router<Text>) {
+  router.query("GET /meetings/:id/question", show_question)
+  router.change("DELETE /meetings/:id/question", take_question_back)
+
+  // A repeat mustn't be shown a question that has since been decided.
+  router.change("PUT /meetings/:id/question", put_question, key: :ignored)
+}
+
+// `changes` are what carrying it would do, with its own carried amendments worked in. `text` is the
+// whole motion as it would then read, supposing that the proposals above it are carried too.
+data Question is Json {
+  is_put: Bool,
+  proposal: ProposalView,
+  changes: List<Difference>,
+  text: List<Clause>,
+  falls_if_carried: List<Number>,
+  falls_if_rejected: List<Number>,
+}
+
+Question is row_ids.Searchable {
+  skip proposal
+  skip changes
+  skip text
+}
+
+data Difference { clause: ClauseNumber, before: Text?, after: Text? }
+Difference is Json { writes_null = true }
+
+fn show_question(_: SignedIn<Text>, edit tx: Tx, id: Int) -> Question {
+  question(storage.load(edit tx, id))
+}
+
+data Putting is Json { proposal: Number }
+
+fn put_question(_: ChairOrClerk, edit tx: Tx, id: Int, body: Putting) -> Question {
+  question(storage.change(edit tx, id, proceedings => proceedings.put_question(body.proposal)))
+}
+
+fn take_question_back(_: ChairOrClerk, edit tx: Tx, id: Int) {
+  _ = storage.change(edit tx, id, proceedings => proceedings.take_question_back())
+}
+
+fn question(meeting: Meeting) -> Question {
+  papers = meeting.proceedings.agenda
+  number = meeting.proceedings.next_vote() else fail error.not_found("no proposal is open")
+  text = wording.text_with(papers, number)
+  Question {
+    is_put: meeting.proceedings.question is not none,
+    proposal: views.proposal(meeting, number),
+    changes: differences(wording.text_without(papers, number), text),
+    text,
+    falls_if_carried: would_fall(papers, number, carries: true),
+    falls_if_rejected: would_fall(papers, number, carries: false),
+  }
+}
+
+fn would_fall(take agenda: Agenda, number: Number, carries: Bool) -> List<Number> {
+  agenda.vote(number, carries) catch _ { panic("the next proposal is ready for its vote") }
+  agenda.settled_in(agenda.steps).filter(other => other != number)
+}
+
+fn differences(before: [Clause], after: [Clause]) -> List<Difference> {
+  var found = Map.of(
+    before,
+    it => (copy it.number, Difference { clause: it.number, before: it.text, after: none }),
+  )
+  for it in after {
+    found.get_or_insert(it.number, Difference {
+      clause: it.number,
+      before: none,
+      after: none,
+    }).after = it.text
+  }
+
+  found.values().filter(it => it.before != it.after).sorted_by(it => clauses.position(it.clause))
+}
