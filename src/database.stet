@@ -84,5 +84,9 @@ pub Migrations is db.Schema {
       "add_question",
       "alter table meeting add question bigint, add foreign key (id, question) references proposal",
     ),
+    db.step(
+      "add_tally",
+      "alter table minute add in_favor bigint, add against bigint, add abstained bigint",
+    ),
   ]
 }

@@ -297,3 +297,100 @@ test "when an amendment races the question, exactly one of them gets in" {
       | (409, 200, 1)
   })
 }
+
+// ## Votes
+
+// `tally` is more of the body.
+fn record(client: TestClient, number: Int, result: Str, tally: Str = "") -> Reply {
+  client.post("/meetings/1/votes", `{"proposal":` + "{number},\"result\":\"{result}\"{tally}" + "}")
+}
+
+fn vote(number: Int, result: Str) -> Reply {
+  expect put(clerk(), number).status() == 200
+  step = record(clerk(), number, result)
+  expect step.status() == 201
+  step
+}
+
+test "a carried amendment is worked into the next question" {
+  with_server(() => {
+    ann = start_meeting()
+    _ = amend(ann, 1, add_trees)
+    _ = amend(ann, 2, replacing("2A", "Plant oaks."))
+    _ = vote(3, "carried")
+    expect ann.get(question).json_at("changes")
+      == `[{"clause":"2A","before":null,"after":"Plant oaks."}]`
+    _ = vote(2, "rejected")
+    expect ann.get(question).int_at("proposal.number") == 1
+      and not ann.get(question).contains("oaks")
+  })
+}
+
+test "the clerk is told which proposals fall after each result, and why" {
+  with_server(() => {
+    ann = start_meeting()
+    _ = amend(ann, 1, add_trees)
+    _ = amend(ann, 2, remove_dogs)
+    _ = amend(ann, 1, replacing("3", "Allow cats."))
+    _ = amend(ann, 1, replacing("1", "Build a lawn."), `,"conflicts_with":[2]`)
+    _ = ann.post(motions, `{"title":"Signs","clauses":["Put up signs."],"depends_on":[3]}`)
+    expect vote(3, "carried").json_at("fell") == "[]"
+
+    step = vote(2, "carried")
+    expect step.text_at("fell.0.reason")
+      == "It changes clause 3, as does proposal 3, which was carried as part of proposal 2."
+    expect step.text_at("fell.1.reason") == "It conflicts with proposal 2, which was carried."
+    expect refusal(amend(ann, 1, replacing("2A", "Plant elms."))) == "409 rival_carried"
+    expect vote(1, "rejected").json_at("fell")
+      == `[{"proposal":6,"title":"Signs","because":1,"reason":"It depends on proposal 3, which was lost when proposal 1 was rejected."}]`
+    expect statuses() == "rejected carried carried fell fell fell"
+  })
+}
+
+test "only a clerk records a result, and only for the question that's put" {
+  with_server(() => {
+    (ann, chair) = (start_meeting(), add_account("Cy", "chair"))
+    _ = amend(ann, 1, add_trees)
+    expect refusal(record(clerk(), 2, "carried")) == "409 not_put"
+    _ = put(chair, 2)
+    for client in [ann, chair] { expect record(client, 2, "carried").status() == 403 }
+    for number in [1, 3] {
+      expect refusal(record(clerk(), number, "carried")) == "409 not_put"
+    }
+
+    expect record(clerk(), 2, "fell").status() == 400
+    expect record(clerk(), 2, "carried", `,"tally":{"in_favor":4,"against":5}`).status() == 400
+    expect record(clerk(), 2, "rejected", `,"tally":{"in_favor":-1,"against":5}`).status() == 400
+    expect record(clerk(), 2, "carried", `,"tally":{"in_favor":5,"against":5}`).json_at("tally")
+      == `{"in_favor":5,"against":5,"abstained":0}`
+  })
+}
+
+test "when two clerks record different results at once, only one counts" {
+  with_server(() => {
+    _ = start_meeting()
+    (clerks, results) = ([clerk(), add_account("Di", "clerk")], ["carried", "rejected"])
+    _ = put(clerk(), 1)
+    codes = simulate(
+      only: [],
+      () => tasks.map_index(2, at => record(clerks[at], 1, results[at]).status()),
+    )
+    expect (codes[0], codes[1], statuses()) is (201, 409, "carried") | (409, 201, "rejected")
+  })
+}
+
+test "whatever fails, a vote is saved whole, and its retry gets the same answer" {
+  set_time_limit(120s)
+  with_server(() => {
+    ann = start_meeting()
+    for text in ["Allow cats.", "Allow birds."] { _ = amend(ann, 1, replacing("3", text)) }
+    _ = put(clerk(), 2)
+    keyed = clerk().with_header("idempotency-key", "vote on 2")
+    _ = simulate(() => record(keyed, 2, "carried"))
+    expect statuses() is "open open open" | "open carried fell"
+
+    retried = record(keyed, 2, "carried")
+    expect retried.int_at("step") == 1 and retried.int_at("fell.0.proposal") == 3
+    expect statuses() == "open carried fell"
+  })
+}

@@ -1,13 +1,16 @@
 // How a meeting stands. Each request that changes a meeting calls one method here.
 import error
-import sql { Row }
-import ./agenda { Agenda, Number, Proposal, Refusal }
+import json { Json }
+import ./agenda { Agenda, Fate, Number, Proposal, Refusal, fate_of }
 import ./refusals
 import ./submission { Flaw }
 import ./voting_order { AmendmentOrder }
 
-// Who recorded a vote or a withdrawal, and when.
-pub data Minute is Row { recorded_by: Int, at: Moment }
+pub type Count = Int where it >= 0
+pub data Tally is Json { in_favor: Count, against: Count, abstained: Count = 0 }
+
+// Who recorded a vote or a withdrawal, and when. A vote has a tally if it was counted.
+pub data Minute { recorded_by: Int, at: Moment, tally: Tally? = none }
 
 pub type Proceedings {
   pub readonly rule: AmendmentOrder,
@@ -16,6 +19,31 @@ pub type Proceedings {
   // The proposal that has been put to the room. The agenda is frozen until its result is recorded,
   // so that a late amendment or withdrawal can't change what's being voted on.
   pub readonly question: Number?,
+}
+  // While a question is put, the only change to the agenda is the vote on that question.
+  claim every method {
+    if old @question is some(put) {
+      identical(@agenda, old @agenda)
+        or (@question is none and is_vote_on(old @agenda, @agenda, put))
+    }
+  }
+
+  // Nothing is carried or rejected unless it was put.
+  claim every method {
+    every at, fate in @agenda.fates {
+      if is_vote(fate) {
+        old @question == at + 1 or (old @agenda).fates.get(at) == some(fate)
+      }
+    }
+  }
+
+spec fn is_vote(fate: Fate?) -> Bool { fate is some(it) and it.outcome is :carried | :rejected }
+
+spec fn is_vote_on(before: Agenda, after: Agenda, number: Number) -> Bool {
+  identical(after.proposals, before.proposals)
+    and after.steps == before.steps + 1
+    and fate_of(before.fates, number) is none
+    and is_vote(fate_of(after.fates, number))
 }
 
 pub fn Proceedings.new(
@@ -41,6 +69,16 @@ pub fn Proceedings.put_question(edit self, number: Number) {
 }
 
 pub fn Proceedings.take_question_back(edit self) { @question = none }
+
+pub fn Proceedings.record_vote(edit self, number: Number, carries: Bool, minute: Minute) {
+  if @question != number {
+    fail error.conflict("proposal {number} isn't the question that's put", code: "not_put")
+  }
+
+  @agenda.vote(number, carries) catch refusal { fail refusals.of_agenda(refusal) }
+  @minutes.push(minute)
+  @question = none
+}
 
 fn Proceedings.check_not_frozen(self) {
   if @question is some(number) {

@@ -5,7 +5,7 @@ import server/db { Tx }
 import ./access
 import ./agenda { Agenda, Cause, Conflict, Fate, Link, Number, Outcome, Proposal, Status }
 import ./clauses { Action, Change, ClauseNumber, WrittenChange }
-import ./proceedings { Minute, Proceedings }
+import ./proceedings { Count, Minute, Proceedings, Tally }
 import ./voting_order { AmendmentOrder }
 
 // `names` has those of the accounts that the proceedings mention.
@@ -25,7 +25,15 @@ data ProposalRow is Row {
 
 data ChangeRow is Row { meeting_id: Int, proposal: Number, change: WrittenChange }
 
-data MinuteRow is Row { meeting_id: Int, step: Int, minute: Minute }
+data MinuteRow is Row {
+  meeting_id: Int,
+  step: Int,
+  recorded_by: Int,
+  at: Moment,
+  in_favor: Count?,
+  against: Count?,
+  abstained: Count?,
+}
 
 // A fall has `because`. It also has `needed` if it was by a dependency, or `own` and `rival` if it
 // was by a conflict.
@@ -66,8 +74,7 @@ pub fn change(edit tx: Tx, id: Int, apply: pure fn(edit Proceedings) fails error
 fn load_proceedings(edit tx: Tx, row: MeetingRow) -> Proceedings {
   proposals = load_proposals(edit tx, row.id)
   fates = load_fates(edit tx, row.id, proposals.size)
-  minutes =
-    tx.all<Minute>("select * from {access.minutes()} where meeting_id = {row.id} order by step")
+  minutes = load_minutes(edit tx, row.id)
   restored = Agenda.restore(proposals, fates, minutes.size) else fail damaged(row.id)
   Proceedings.new(row.amendment_order, restored, minutes, row.question)
 }
@@ -134,6 +141,15 @@ fn save_proposals(edit tx: Tx, meeting_id: Int, before: Agenda, after: Agenda) {
 
 // ## Votes, withdrawals and falls
 
+fn load_minutes(edit tx: Tx, id: Int) -> List<Minute> {
+  rows = tx.all<MinuteRow>("select * from {access.minutes()} where meeting_id = {id} order by step")
+  rows.map(row => Minute { recorded_by: row.recorded_by, at: row.at, tally: row.tally() })
+}
+
+fn MinuteRow.tally(self) -> Tally? {
+  Tally { in_favor: try @in_favor, against: try @against, abstained: try @abstained }
+}
+
 fn load_fates(edit tx: Tx, id: Int, count: Size) -> List<Fate?> {
   var fates = List.filled<Fate?>(count, none)
   for row in tx.all<FateRow>("select * from {access.fates()} where meeting_id = {id}") {
@@ -173,7 +189,17 @@ fn FateRow.set_cause(edit self, cause: Cause) {
 
 fn save_steps(edit tx: Tx, meeting_id: Int, before: Proceedings, after: Proceedings) {
   for step in before.minutes.size + 1..=after.minutes.size {
-    tx.insert(access.minutes(), MinuteRow { meeting_id, step, minute: after.minutes[step - 1] })
+    minute = after.minutes[step - 1]
+    tx.insert(access.minutes(), MinuteRow {
+      meeting_id,
+      step,
+      recorded_by: minute.recorded_by,
+      at: minute.at,
+      in_favor: minute.tally?.in_favor,
+      against: minute.tally?.against,
+      abstained: minute.tally?.abstained,
+    })
+
     rows = after.agenda.settled_in(step).map(proposal => {
       var row = FateRow { meeting_id, proposal, step, status: after.agenda.status(proposal) }
       if after.agenda.cause(proposal) is some(cause) { row.set_cause(cause) }

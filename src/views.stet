@@ -3,6 +3,7 @@ import json { Json }
 import server/row_ids
 import ./agenda { Agenda, Cause, Conflict, Number, Status }
 import ./clauses { WrittenChange }
+import ./proceedings { Tally }
 import ./storage { Meeting }
 
 // `changes` are as they were submitted.
@@ -37,6 +38,7 @@ pub data StepView is Json {
   proposal: Number,
   title: Text,
   result: Status,
+  tally: Tally?,
   recorded_by: Text,
   at: Moment,
   fell: List<Fall>,
@@ -62,6 +64,7 @@ pub fn step(meeting: Meeting, step: Int) -> StepView {
     proposal: decided,
     title: papers.proposal(decided).title,
     result: papers.status(decided),
+    tally: minute.tally,
     recorded_by: meeting.names[minute.recorded_by],
     at: minute.at,
     fell: settled.filter_map(number => fall(papers, number)),

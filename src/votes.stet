@@ -1,16 +1,43 @@
 // The routes that settle proposals.
 import error
+import json { Json }
 import server/db { Tx }
 import server/http { Created, SignedIn }
 import server/verbs { Verbs }
-import ./access
+import ./access { Clerk }
 import ./agenda { Number }
-import ./proceedings { Minute }
+import ./proceedings { Minute, Tally }
 import ./storage { Meeting }
 import ./views { StepView }
 
 pub fn add_routes(edit router: http.Router<Text>) {
+  router.change("POST /meetings/:id/votes", record_vote)
   router.change("POST /meetings/:id/proposals/:number/withdrawal", withdraw)
+}
+
+type VoteResult = carried | rejected
+data NewVote is Json { proposal: Number, result: VoteResult, tally: Tally? = none }
+
+// The clerk gives the result, since a tie or a special majority can leave a tally open to either.
+fn record_vote(clerk: Clerk, edit tx: Tx, id: Int, vote: NewVote) -> Created<StepView> {
+  carries = vote.result == :carried
+  if carries and vote.tally is some(tally) and tally.in_favor < tally.against {
+    fail error.bad_request("it can't be carried with more votes against it than in favor")
+  }
+
+  minute = Minute {
+    recorded_by: access.account_id(http.caller_of_staff(clerk)),
+    at: Clock.now(),
+    tally: vote.tally,
+  }
+
+  last_step(
+    storage.change(
+      edit tx,
+      id,
+      proceedings => proceedings.record_vote(vote.proposal, carries, minute),
+    )
+  )
 }
 
 fn withdraw(caller: SignedIn<Text>, edit tx: Tx, id: Int, number: Number) -> Created<StepView> {
