@@ -394,3 +394,34 @@ test "whatever fails, a vote is saved whole, and its retry gets the same answer"
     expect statuses() == "open carried fell"
   })
 }
+
+// ## The order of votes
+
+fn order() -> List<Int> {
+  listed = clerk().get("/meetings/1/order")
+  List.filled_by(listed.int_at("votes.size"), at => listed.int_at("votes.{at}.number"))
+}
+
+fn choose(client: TestClient, rule: Str) -> Reply {
+  client.put("/meetings/1/rules", json.object().text("amendment_order", rule).finish())
+}
+
+test "the clerk sees the votes in the council's order, which is fixed once voting begins" {
+  with_server(() => {
+    ann = start_meeting()
+    for changes in [add_trees, remove_dogs, replacing("1", "Build a wood.")] {
+      _ = amend(ann, 1, changes)
+    }
+
+    expect order() == [2, 3, 4, 1] and anonymous().get("/meetings/1/order").status() == 401
+    expect choose(ann, "by_clause").status() == 403
+    expect choose(clerk(), "by_clause").status() == 204 and order() == [4, 2, 3, 1]
+    expect choose(clerk(), "furthest_first").status() == 204 and order() == [3, 2, 4, 1]
+
+    _ = put(clerk(), 3)
+    expect refusal(choose(clerk(), "latest_first")) == "409 voting_begun"
+    _ = record(clerk(), 3, "rejected")
+    expect refusal(choose(clerk(), "latest_first")) == "409 voting_begun"
+    expect order() == [2, 4, 1]
+  })
+}

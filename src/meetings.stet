@@ -1,17 +1,21 @@
-// The routes for meetings.
+// The routes for meetings, and for the order of their votes.
 import json { Json }
 import sql { Row }
 import server/db { Page, Tx }
-import server/http { Anyone, Created }
+import server/http { Anyone, Created, SignedIn }
 import server/owned
 import server/row
 import server/verbs { Verbs }
 import ./access { Clerk }
+import ./storage
+import ./views { Heading }
 import ./voting_order { AmendmentOrder }
 
 pub fn add_routes(edit router: http.Router<Text>) {
   router.read("GET /meetings", list_meetings)
   router.change("POST /meetings", add_meeting)
+  router.change("PUT /meetings/:id/rules", choose_rules)
+  router.query("GET /meetings/:id/order", show_order)
 }
 
 data Listed is Json, Row { id: Int, title: Text, amendment_order: AmendmentOrder }
@@ -31,4 +35,21 @@ fn add_meeting(_: Clerk, edit tx: Tx, new: NewMeeting) -> Created<Added> {
     insert into {access.meetings()} (title, amendment_order)
     values ({new.title}, {new.amendment_order}) returning id
     """)))
+}
+
+data Rules is Json { amendment_order: AmendmentOrder }
+
+fn choose_rules(_: Clerk, edit tx: Tx, id: Int, rules: Rules) {
+  _ = storage.change(edit tx, id, proceedings => proceedings.choose_rule(rules.amendment_order))
+}
+
+// The first of `votes` is next. Any of the others may fall before its turn.
+data Order is Json { amendment_order: AmendmentOrder, votes: List<Heading> }
+
+fn show_order(_: SignedIn<Text>, edit tx: Tx, id: Int) -> Order {
+  meeting = storage.load(edit tx, id)
+  Order {
+    amendment_order: meeting.proceedings.rule,
+    votes: meeting.proceedings.remaining_votes().map(number => views.heading(meeting, number)),
+  }
 }

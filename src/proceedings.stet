@@ -55,9 +55,18 @@ pub fn Proceedings.new(
   Proceedings { rule, agenda, minutes, question }
 }
 
-pub fn Proceedings.next_vote(self) -> Number? {
-  @question else voting_order.remaining(@agenda, @rule).first()
+pub fn Proceedings.choose_rule(edit self, rule: AmendmentOrder) {
+  has_voted = @agenda.numbers().any(number => @agenda.status(number) is :carried | :rejected)
+  if has_voted or @question is not none {
+    fail error.conflict("the rules can't change once voting has begun", code: "voting_begun")
+  }
+
+  @rule = rule
 }
+
+pub fn Proceedings.remaining_votes(self) -> List<Number> { voting_order.remaining(@agenda, @rule) }
+
+pub fn Proceedings.next_vote(self) -> Number? { @question else @remaining_votes().first() }
 
 pub fn Proceedings.put_question(edit self, number: Number) {
   next = @next_vote() else fail error.conflict("no proposal is open", code: "not_next")

@@ -67,7 +67,10 @@ pub fn change(edit tx: Tx, id: Int, apply: pure fn(edit Proceedings) fails error
   apply(edit after)
   save_proposals(edit tx, id, before.agenda, after.agenda)
   save_steps(edit tx, id, before, after)
-  tx.must_change("update {access.meetings()} set question = {after.question} where id = {id}")
+  tx.must_change("""
+    update {access.meetings()} set amendment_order = {after.rule}, question = {after.question}
+    where id = {id}
+    """)
   with_names(edit tx, row, after)
 }
 

@@ -6,6 +6,19 @@ import ./clauses { WrittenChange }
 import ./proceedings { Tally }
 import ./storage { Meeting }
 
+pub data Heading is Json { number: Number, title: Text, status: Status, amends: Number? }
+
+pub fn heading(meeting: Meeting, number: Number) -> Heading {
+  papers = meeting.proceedings.agenda
+  submitted = papers.proposal(number)
+  Heading {
+    number,
+    title: submitted.title,
+    status: papers.status(number),
+    amends: submitted.parent(),
+  }
+}
+
 // `changes` are as they were submitted.
 pub data ProposalView is Json {
   number: Number,
