@@ -13,6 +13,7 @@ import ./accounts
 import ./database
 import ./meetings
 import ./proposals
+import ./public
 import ./questions
 import ./votes
 
@@ -22,6 +23,7 @@ fn add_routes(edit router: http.Router<Text>) {
   proposals.add_routes(edit router)
   questions.add_routes(edit router)
   votes.add_routes(edit router)
+  public.add_routes(edit router)
   router.health("/healthz", () => true)
 }
 

@@ -425,3 +425,68 @@ test "the clerk sees the votes in the council's order, which is fixed once votin
     expect order() == [2, 4, 1]
   })
 }
+
+// ## The public record
+
+test "the public gets the final text with its history, once the motion is settled" {
+  with_server(() => {
+    ann = start_meeting()
+    _ = amend(ann, 1, add_trees)
+    _ = amend(ann, 2, replacing("2A", "Plant oaks."))
+    _ = amend(ann, 1, replacing("2", "Open it at noon."))
+    _ = amend(ann, 4, remove_dogs)
+    for number in [3, 2, 5] { _ = vote(number, "carried") }
+    _ = vote(4, "rejected")
+    expect anonymous().get("/meetings/1").json_at("motions") == "[]"
+    expect anonymous().get("/meetings/1/motions/1").status() == 404
+
+    _ = put(clerk(), 1)
+    read_out = clerk().get(question).json_at("text")
+    _ = record(clerk(), 1, "carried", `,"tally":{"in_favor":7,"against":2,"abstained":1}`)
+    expect anonymous().get("/meetings/1").json_at("motions")
+      == `[{"number":1,"title":"The park","status":"carried"}]`
+    for number in [2, 6] {
+      expect anonymous().get("/meetings/1/motions/{number}").status() == 404
+    }
+
+    motion = anonymous().get("/meetings/1/motions/1")
+    expect motion.json_at("final_text") == read_out
+    expect List.filled_by(
+      motion.int_at("final_text.size"),
+      at => motion.text_at("final_text.{at}.text"),
+    ) == ["Build a park.", "Open it at dawn.", "Plant oaks.", "Allow dogs."]
+    expect motion.json_at("took_effect") == "[1,2,3]" and motion.int_at("proposals.size") == 5
+    expect List.filled_by(5, at => motion.int_at("history.{at}.proposal")) == [3, 2, 5, 4, 1]
+    expect motion.json_at("history.4.tally") == `{"in_favor":7,"against":2,"abstained":1}`
+  })
+}
+
+test "a motion that fell has no final text, and its history leads into the motion that's to blame" {
+  with_server(() => {
+    ann = start_meeting()
+    _ = amend(ann, 1, add_trees)
+    _ = ann.post(motions, `{"title":"Rakes","clauses":["Buy rakes."],"depends_on":[2]}`)
+    _ = vote(2, "rejected")
+    motion = anonymous().get("/meetings/1/motions/3")
+    expect motion.text_at("status") == "fell" and not motion.contains("final_text")
+    expect motion.int_at("history.0.proposal") == 2
+      and motion.int_at("history.0.fell.0.because") == 2
+    expect not motion.contains("Build a park.")
+  })
+}
+
+test "one meeting's proposals and results stay out of another's" {
+  with_server(() => {
+    ann = start_meeting()
+    _ = clerk().post("/meetings", `{"title":"April"}`)
+    expect ann.post("/meetings/2/motions", `{"title":"A bus","clauses":["Run a bus."]}`)
+        .int_at("number")
+      == 1
+    _ = put(clerk(), 1)
+    expect ann.get("/meetings/2/question").json_at("is_put") == "false"
+    _ = record(clerk(), 1, "carried")
+    expect ann.get("/meetings/2/question").json_at("text")
+      == `[{"number":"1","text":"Run a bus.","source":1}]`
+    expect anonymous().get("/meetings/2/motions/1").status() == 404
+  })
+}
