@@ -145,6 +145,7 @@ pub fn Agenda.chain(self, number: Number) -> List<Number> {
   // The chain always ends, at the vote or the withdrawal of the step that settled this proposal.
   claim terminates
   claim result.first() == number
+  claim every at in 1..result.size { fell_because(@fates, result[at - 1], result[at]) }
   claim if @fate(number) is some(own) {
     result.last() is some(origin)
       and @has(origin)
@@ -156,6 +157,7 @@ pub fn Agenda.chain(self, number: Number) -> List<Number> {
   var chain: List<Number> = [number], last = number
   while @fate(last) is some(fate) and fate.outcome is :fell(cause) {
     invariant @has(last) and chain.first() == number and chain.last() == last
+    invariant every at in 1..chain.size { fell_because(@fates, chain[at - 1], chain[at]) }
     invariant @fate(last)?.step == @fate(number)?.step
     decreases if was_carried(@fates, last) { 0 } else { last }
 

@@ -233,6 +233,25 @@ test "an amendment that races its parent's withdrawal either falls or is refused
   })
 }
 
+test "a proposal shows its wording while it's open, and its chain once it has fallen" {
+  with_server(() => {
+    ann = start_meeting()
+    _ = amend(ann, 1, add_trees)
+    _ = amend(ann, 1, remove_dogs, `,"depends_on":[2]`)
+    _ = amend(ann, 3, replacing("1", "Build a wood."))
+    open = ann.get("/meetings/1/proposals/4")
+    expect open.int_at("text.size") == 2 and open.text_at("text.0.text") == "Build a wood."
+    expect ann.get("/meetings/1/proposals/5").status() == 404
+    expect anonymous().get("/meetings/1/proposals/4").status() == 401
+
+    _ = withdraw(ann, 2)
+    fallen = ann.get("/meetings/1/proposals/4")
+    expect fallen.int_at("chain.size") == 2 and not fallen.contains("Open it at dawn.")
+    expect (fallen.int_at("chain.0.because"), fallen.int_at("chain.1.because")) == (3, 2)
+    expect fallen.int_at("step.proposal") == 2 and fallen.text_at("step.result") == "withdrawn"
+  })
+}
+
 // ## The question
 
 const question: Str = "/meetings/1/question"

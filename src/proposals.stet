@@ -9,12 +9,14 @@ import ./agenda { Number, Proposal }
 import ./clauses { Wording, WrittenChange }
 import ./meetings { Title }
 import ./storage
-import ./views { ProposalView }
+import ./views { Fall, ProposalView, StepView }
+import ./wording { Clause }
 
 pub fn add_routes(edit router: http.Router<Text>) {
   router.change("POST /meetings/:id/motions", submit_motion)
   router.change("POST /meetings/:id/proposals/:number/amendments", submit_amendment)
   router.query("GET /meetings/:id/proposals", list_proposals)
+  router.query("GET /meetings/:id/proposals/:number", show_proposal)
 }
 
 type Links = List<Number> where it.size <= 100, "must have at most 100 proposals"
@@ -88,5 +90,24 @@ fn list_proposals(_: SignedIn<Text>, edit tx: Tx, id: Int) -> Listed {
   meeting = storage.load(edit tx, id)
   Listed {
     proposals: meeting.proceedings.agenda.numbers().map(number => views.proposal(meeting, number)),
+  }
+}
+
+data Detail is Json {
+  proposal: ProposalView,
+  text: List<Clause>?,  // While it's open, this is the text that an amendment to it has to fit.
+  chain: List<Fall>,    // If it fell, this leads from it back to the proposal that `step` decided.
+  step: StepView?,
+}
+
+fn show_proposal(_: SignedIn<Text>, edit tx: Tx, id: Int, number: Number) -> Detail {
+  meeting = storage.load(edit tx, id)
+  papers = meeting.proceedings.agenda
+  if not papers.has(number) { fail error.not_found() }
+  Detail {
+    proposal: views.proposal(meeting, number),
+    text: if papers.is_open(number) { wording.text_with(papers, number) } else { none },
+    chain: papers.chain(number).filter_map(link => views.fall(papers, link)),
+    step: papers.fate(number).map(fate => views.step(meeting, fate.step)),
   }
 }

@@ -15,6 +15,10 @@ pub spec fn was_defeated(fates: [Fate?], number: Int) -> Bool {
   fate_of(fates, number) is some(fate) and fate.outcome is not :carried
 }
 
+pub spec fn fell_because(fates: [Fate?], number: Int, because: Int) -> Bool {
+  fate_of(fates, number) is some(fate) and fate.outcome is :fell(cause) and cause.because == because
+}
+
 pub spec fn levels_above(proposals: [Proposal], number: Int) -> [Number] {
   if 1 <= number <= proposals.size { proposals[number - 1].ancestors } else { [] }
 }
