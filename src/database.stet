@@ -1,5 +1,6 @@
 // The tables.
 import server/db
+import server/db_rules
 import server/idempotency_sql
 
 pub type Migrations {}
@@ -88,5 +89,15 @@ pub Migrations is db.Schema {
       "add_tally",
       "alter table minute add in_favor bigint, add against bigint, add abstained bigint",
     ),
+
+    // The record is only ever added to.
+    db_rules.on_update("proposal_is_final", "proposal", "false"),
+    db_rules.on_delete("proposal_is_kept", "proposal", "false"),
+    db_rules.on_update("clause_change_is_final", "clause_change", "false"),
+    db_rules.on_delete("clause_change_is_kept", "clause_change", "false"),
+    db_rules.on_update("minute_is_final", "minute", "false"),
+    db_rules.on_delete("minute_is_kept", "minute", "false"),
+    db_rules.on_update("fate_is_final", "fate", "false"),
+    db_rules.on_delete("fate_is_kept", "fate", "false"),
   ]
 }

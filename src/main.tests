@@ -1,6 +1,7 @@
 // These tests run the real server beside an empty database, on a simulated network and clock.
 import json
 import keys { FakeKeys }
+import sql
 import tasks
 import server/db { Schema }
 import server/scenarios {
@@ -507,5 +508,42 @@ test "one meeting's proposals and results stay out of another's" {
     expect ann.get("/meetings/2/question").json_at("text")
       == `[{"number":"1","text":"Run a bus.","source":1}]`
     expect anonymous().get("/meetings/2/motions/1").status() == 404
+  })
+}
+
+// ## The database
+
+// Returns whether a statement that's sent past the server is saved.
+fn tamper(statement: sql.Statement) -> Bool {
+  with db.Pool = db.new_pool(), db.Db = test_db.of_scene() {
+    _ = db.execute(statement) catch _ { return false }
+  }
+
+  true
+}
+
+test "the database refuses to rewrite the record" {
+  with_server(() => {
+    _ = start_meeting()
+    _ = vote(1, "carried")
+    expect tamper("update {access.meetings()} set title = 'April'")
+    expect not tamper("update {access.proposals()} set title = 'The pool'")
+    expect not tamper("update {access.changes()} set text = 'Build a pool.'")
+    expect not tamper("delete from {access.changes()}")
+    expect not tamper("update {access.minutes()} set in_favor = 9")
+    expect not tamper("update {access.fates()} set status = 'rejected'")
+    expect not tamper("delete from {access.fates()}")
+  })
+}
+
+test "a meeting whose rows break a rule is an error, and not a wrong answer" {
+  with_server(() => {
+    ann = start_meeting()
+    _ = vote(1, "carried")
+    expect tamper("""
+      insert into {access.proposals()} (meeting_id, number, parent, title, mover, depends_on, conflicts_with)
+      values (1, 2, 1, 'Too late', 2, array[]::bigint[], array[]::bigint[])
+      """)
+    expect ann.get("/meetings/1/order").status() == 500
   })
 }
