@@ -2,6 +2,7 @@
 import error
 import json { Json }
 import ./agenda { Agenda, Fate, Number, Proposal, Refusal, fate_of }
+import ./quotas
 import ./refusals
 import ./submission { Flaw }
 import ./voting_order { AmendmentOrder }
@@ -97,6 +98,7 @@ fn Proceedings.check_not_frozen(self) {
 
 pub fn Proceedings.submit(edit self, take proposal: Proposal) {
   @check_not_frozen()
+  quotas.check(@agenda, proposal)
 
   // It's given a copy, so that a refusal leaves the agenda as it was.
   @agenda = submission.submit(copy @agenda, proposal) catch e {

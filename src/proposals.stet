@@ -13,8 +13,11 @@ import ./views { Fall, ProposalView, StepView }
 import ./wording { Clause }
 
 pub fn add_routes(edit router: http.Router<Text>) {
-  router.change("POST /meetings/:id/motions", submit_motion)
-  router.change("POST /meetings/:id/proposals/:number/amendments", submit_amendment)
+  router.with(http.Options { max_body: 1 << 20 }, group => {
+    group.change("POST /meetings/:id/motions", submit_motion)
+    group.change("POST /meetings/:id/proposals/:number/amendments", submit_amendment)
+  })
+
   router.query("GET /meetings/:id/proposals", list_proposals)
   router.query("GET /meetings/:id/proposals/:number", show_proposal)
 }

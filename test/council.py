@@ -1,0 +1,59 @@
+"""Starts the built server, for the scripts in this folder to call."""
+import contextlib
+import json
+import os
+import subprocess
+import time
+import urllib.error
+import urllib.request
+
+CLERK = "a token for the scripts' clerk"
+
+
+@contextlib.contextmanager
+def server(port):
+    settings = dict(os.environ, ADMIN_TOKEN=CLERK, PORT=str(port))
+    process = subprocess.Popen([os.environ["PROGRAM"]], env=settings)
+    try:
+        client = Client(port, CLERK)
+        for _ in range(600):
+            assert process.poll() is None, "the server stopped"
+            with contextlib.suppress(OSError):
+                urllib.request.urlopen(f"http://127.0.0.1:{port}/healthz")
+                break
+            time.sleep(0.1)
+        yield client
+    finally:
+        process.terminate()
+        process.wait()
+
+
+class Client:
+    def __init__(self, port, token=None):
+        self.port, self.token = port, token
+
+    def send(self, method, path, body=None):
+        """Returns the status and the reply's JSON."""
+        headers = {"content-type": "application/json"}
+        if self.token:
+            headers["authorization"] = f"Bearer {self.token}"
+        data = None if body is None else json.dumps(body).encode()
+        request = urllib.request.Request(f"http://127.0.0.1:{self.port}{path}", data, headers, method=method)
+        try:
+            reply = urllib.request.urlopen(request, timeout=60)
+        except urllib.error.HTTPError as refusal:
+            reply = refusal
+        return reply.status, json.loads(reply.read() or "null")
+
+    def call(self, method, path, body=None):
+        status, reply = self.send(method, path, body)
+        assert status < 300, (method, path, status, reply)
+        return reply
+
+    def add_member(self, name):
+        account = self.call("POST", "/accounts", {"name": name, "role": "member"})["id"]
+        return Client(self.port, self.call("POST", f"/accounts/{account}/token")["token"])
+
+    def vote(self, meeting, number, result):
+        self.call("PUT", f"{meeting}/question", {"proposal": number})
+        return self.call("POST", f"{meeting}/votes", {"proposal": number, "result": result})

@@ -1,0 +1,69 @@
+#!/usr/bin/env python3
+"""Fills meetings to their limits, and sends each route through them."""
+import os
+import sys
+
+sys.path.insert(0, os.path.dirname(os.path.abspath(__file__)))
+from council import Client, server
+
+port = int(os.environ["PORT"])
+public = Client(port)
+
+
+def amendment(clause, text="Some words.", action="add", **links):
+    return {"title": "An amendment", "changes": [{"action": action, "clause": clause, "text": text}], **links}
+
+
+def new_meeting():
+    return f"/meetings/{clerk.call('POST', '/meetings', {'title': 'Budget'})['id']}"
+
+
+def longest_texts():
+    meeting = new_meeting()
+    motion = {"title": "Long", "clauses": ["x" * 20_000] * 24}
+    for member in members[:4]:
+        member.call("POST", f"{meeting}/motions", motion)
+    assert members[0].send("POST", f"{meeting}/motions", motion)[1]["code"] == "over_quota"
+    assert members[4].send("POST", f"{meeting}/motions", motion)[1]["code"] == "meeting_full"
+    assert len(clerk.call("GET", f"{meeting}/proposals")["proposals"]) == 4
+    clerk.vote(meeting, 1, "carried")
+    assert len(public.call("GET", f"{meeting}/motions/1")["final_text"]) == 24
+
+
+def deepest_amendment():
+    meeting = new_meeting()
+    members[0].call("POST", f"{meeting}/motions", {"title": "Deep", "clauses": ["Words."] * 500})
+    for level in range(1, 11):
+        members[0].call("POST", f"{meeting}/proposals/{level}/amendments", amendment("1", f"Level {level}.", "replace"))
+    assert members[0].send("POST", f"{meeting}/proposals/11/amendments", amendment("1A"))[1]["code"] == "too_deep"
+    for number in range(11, 0, -1):
+        clerk.vote(meeting, number, "carried")
+    text = public.call("GET", f"{meeting}/motions/1")["final_text"]
+    assert len(text) == 500 and text[0] == {"number": "1", "text": "Level 10.", "source": 11}
+
+
+def longest_chain():
+    """Each amendment depends on the one before, and the rule asks for the last one first."""
+    meeting = new_meeting()
+    clerk.call("PUT", f"{meeting}/rules", {"amendment_order": "latest_first"})
+    members[0].call("POST", f"{meeting}/motions", {"title": "Wide", "clauses": ["Words."]})
+    amendments = f"{meeting}/proposals/1/amendments"
+    for number in range(2, 1001):
+        members[number % 5].call("POST", amendments, amendment(str(number), depends_on=[number - 1]))
+    assert members[0].send("POST", amendments, amendment("1A"))[1]["code"] == "meeting_full"
+
+    assert [vote["number"] for vote in clerk.call("GET", f"{meeting}/order")["votes"]] == [*range(2, 1001), 1]
+    clerk.vote(meeting, 2, "carried")
+    assert len(clerk.call("GET", f"{meeting}/question")["falls_if_rejected"]) == 997
+    assert len(members[3].call("POST", f"{meeting}/proposals/3/withdrawal")["fell"]) == 997
+    assert len(clerk.call("GET", f"{meeting}/proposals/1000")["chain"]) == 997
+    clerk.vote(meeting, 1, "carried")
+    assert len(public.call("GET", meeting)["motions"]) == 1
+    assert public.call("GET", f"{meeting}/motions/1")["took_effect"] == [1, 2]
+
+
+with server(port) as clerk:
+    members = [clerk.add_member(f"Member {number}") for number in range(5)]
+    longest_texts()
+    deepest_amendment()
+    longest_chain()
