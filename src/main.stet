@@ -37,7 +37,8 @@ fn main() {
     fail config.invalid("ADMIN_TOKEN", "it's under 16 bytes, so it could be guessed")
   }
 
-  http_config = http.Config { max_body: 65_536, staff_role: Int(Role.clerk) }
+  // In the fullest meeting, a request computes for about a tenth of a second (slow/most_rivals.py).
+  http_config = http.Config { max_body: 65_536, cpu: 2s, staff_role: Int(Role.clerk) }
 
   // Check the settings first, since a migration can't be undone.
   http_config.validate(host)
