@@ -3,10 +3,9 @@ import json
 import keys { FakeKeys }
 import sql
 import tasks
+import server/access_test { Customer }
 import server/db { Schema }
-import server/scenarios {
-  Reply, TestClient, anonymous, as_user, becomes_true, day, kill, start, wait,
-}
+import server/scenarios { Reply, TestClient, anonymous, as_user, kill, start }
 import server/test_db
 
 with scenarios
@@ -546,4 +545,37 @@ test "a meeting whose rows break a rule is an error, and not a wrong answer" {
       """)
     expect ann.get("/meetings/1/order").status() == 500
   })
+}
+
+// ## Every route
+
+fn set_up_member(name: Str) -> Customer {
+  (member, chair) = (add_account(name), add_account("{name}'s chair", "chair"))
+  meeting = "/meetings/{clerk().post("/meetings", `{"title":"March"}`).int_at("id")}"
+  for _ in 0..3 { _ = member.post("{meeting}/motions", park) }
+  _ = member.post(
+    "{meeting}/proposals/2/amendments",
+    `{"title":"No dogs","changes":[` + remove_dogs + "]}",
+  )
+  _ = clerk().put("{meeting}/rules", `{"amendment_order":"by_clause"}`)
+  _ = chair.put("{meeting}/question", `{"proposal":1}`)
+  _ = clerk().post("{meeting}/votes", `{"proposal":1,"result":"carried"}`)
+  _ = anonymous().get("{meeting}/motions/1")
+  _ = member.post("{meeting}/proposals/3/withdrawal", "")
+  Customer {
+    people: [chair, member],
+    staff: [clerk()],
+    staff_only: ["/accounts/*", "POST /meetings", "/meetings/:id/rules", "/meetings/:id/votes"],
+    refused: [(member, "PUT DELETE /meetings/*")],
+  }
+}
+
+// This finds each route by itself, including any that's added later. The council shares its data,
+// so it tests roles and forged tokens.
+test "each route keeps to its roles" {
+  set_time_limit(5m)
+  access_test.run(with_server, set_up_member, [
+    :shared("/*"),
+    :shared_reply("GET /meetings/:id/motions/:number"),  // The public history names each mover.
+  ])
 }

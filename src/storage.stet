@@ -9,7 +9,7 @@ import ./proceedings { Count, Minute, Proceedings, Tally }
 import ./voting_order { AmendmentOrder }
 
 // `names` has those of the accounts that the proceedings mention.
-pub data Meeting { id: Int, title: Text, proceedings: Proceedings, names: Map<Int, Text> }
+pub data Meeting { title: Text, proceedings: Proceedings, names: Map<Int, Text> }
 
 data MeetingRow is Row { id: Int, title: Text, amendment_order: AmendmentOrder, question: Number? }
 
@@ -88,7 +88,7 @@ fn with_names(edit tx: Tx, row: MeetingRow, take proceedings: Proceedings) -> Me
   accounts =
     tx.all<access.AccountName>("select * from {access.account_names()} where id = any({ids})")
   names = Map.of(accounts, account => (account.id, copy account.name))
-  Meeting { id: row.id, title: row.title, proceedings, names }
+  Meeting { title: row.title, proceedings, names }
 }
 
 fn damaged(id: Int) -> error.Error { error.other("the rows of meeting {id} break its rules") }
