@@ -18,3 +18,20 @@ SPEC.md is a short brief. These are the choices that its owner is likeliest to w
 5. The wording that's voted on is the wording that the chair was given.
 6. Once a proposal is settled, its result never changes.
 7. While any proposal is open, there's a next vote.
+
+## Other rules
+- A dependency on an amendment is met once that is part of the text that the dependent amends. So the proposals above it may be voted on early, even a whole later motion.
+- An amendment that was carried keeps that result if its parent is then defeated, but it has no effect.
+- If an amendment has been carried into a proposal, and then loses to a rival, that whole proposal falls.
+- An amendment to an amendment may change clauses that its parent doesn't touch.
+- Once a change to a clause has been carried into a text, no new amendment to that text may change the clause again.
+- A proposal is refused if it would fall at once, conflicts with what it amends, depends on its own rival or on a rival of what it amends, or would make votes wait for each other in a circle.
+- An amendment may not add a clause under a number that another live amendment adds, unless it amends that one or lists it in `conflicts_with`.
+- Amendments are ranked as they were submitted, without their own amendments, and a tie goes to the earlier one.
+- A proposal can't be edited. Its mover may withdraw it, even after it has been amended.
+- A tally is optional. A result of `carried` is refused if more voted against than in favor.
+- A meeting never closes, so a motion may be added after the others are settled.
+- A settled motion's public history names its movers and whoever recorded each step. It also gives the title of any other motion's proposal that was settled in one of those steps.
+- An account is never deleted or given another role. The first clerk's ADMIN_TOKEN works for as long as it's set.
+- A meeting holds 1,000 proposals and 2 MB, and one member may use a quarter of each. Withdrawn proposals count, and each change or link counts as 200 bytes besides its text.
+- Amendments go 10 levels deep. A proposal has up to 500 clauses or changes, 100 links of each kind and a title of 200 characters. A clause has up to 20,000 bytes.
