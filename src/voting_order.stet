@@ -44,6 +44,7 @@ type Walk {
 
 fn Walk.new(agenda: Agenda, rule: AmendmentOrder) -> Walk { Walk { agenda, rule } }
 
+// allow(may-not-terminate): a proposal is visited once, so this goes no deeper than a meeting's quota
 fn Walk.visit(edit self, number: Number) {
   if @seen.has(number) { return }
   @seen.add(number)
