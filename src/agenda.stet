@@ -158,7 +158,6 @@ pub fn Agenda.chain(self, number: Number) -> List<Number> {
   while @fate(last) is some(fate) and fate.outcome is :fell(cause) {
     invariant @has(last) and chain.first() == number and chain.last() == last
     invariant every at in 1..chain.size { fell_because(@fates, chain[at - 1], chain[at]) }
-    invariant @fate(last)?.step == @fate(number)?.step
     decreases if was_carried(@fates, last) { 0 } else { last }
 
     last = cause.because

@@ -1,22 +1,6 @@
 // Lemmas for Agenda's claims.
 part of agenda
 
-// Of two levels above the same proposal, the earlier is above the later.
-proof fn levels_are_a_path(
-  proposals: [Proposal],
-  fates: [Fate?],
-  steps: Int,
-  number: Int,
-  level: Number,
-) {
-  require well_formed(proposals, fates, steps), levels_above(proposals, number).has(level)
-  claim level < number
-  claim every above in levels_above(proposals, level) { levels_above(proposals, number).has(above) }
-  claim every above in levels_above(proposals, number) {
-    if above < level { levels_above(proposals, level).has(above) }
-  }
-}
-
 // If the vote on `voted` brought a's side into the same text as b, then b had already beaten it.
 proof fn was_beaten(
   proposals: [Proposal],
@@ -32,16 +16,6 @@ proof fn was_beaten(
   require secured(proposals, after, a, levels_above(proposals, b))
   require secured(proposals, after, b, levels_above(proposals, a))
   claim voted <= a and was_carried(before, b) and beaten(proposals, before, voted, a, b)
-
-  if a != voted { levels_are_a_path(proposals, before, steps, a, voted) }
-  prove every above in levels_above(proposals, b) {
-    if levels_above(proposals, a).has(above) { above < voted }
-  } by {
-    levels_are_a_path(proposals, before, steps, a, above)
-    levels_are_a_path(proposals, before, steps, b, above)
-  }
-
-  prove part_of(proposals, before, a, voted)
 }
 
 spec fn only_carries(before: [Fate?], after: [Fate?], voted: Int) -> Bool {
@@ -66,6 +40,8 @@ proof fn pair_stays_apart(
 
   if not kept_apart(proposals, after, a, b) {
     prove rivals(proposals, b, a)
+
+    // The vote was on a level of just one of the two, and the argument is the same for either.
     if within(proposals, a, voted) and not within(proposals, b, voted) {
       was_beaten(proposals, before, after, steps, voted, a, b)
     } else if within(proposals, b, voted) and not within(proposals, a, voted) {

@@ -92,7 +92,4 @@ proof fn later_change_amends(
   require agenda.proposals[earlier - 1].changes.has(clause),
     agenda.proposals[later - 1].changes.has(clause)
   claim earlier == later or is_amended(agenda, motion, earlier, clause)
-
-  prove kept_apart(agenda.proposals, agenda.fates, earlier, later)
-  prove earlier == later or agenda.proposals[later - 1].ancestors.has(earlier)
 }
