@@ -21,6 +21,7 @@ SPEC.md is a short brief. These are the choices that its owner is likeliest to w
 
 ## Other rules
 - A dependency on an amendment is met once that is part of the text that the dependent amends. So the proposals above it may be voted on early, even a whole later motion.
+- If a proposal has several dependencies, they are taken in the order of their numbers.
 - An amendment that was carried keeps that result if its parent is then defeated, but it has no effect.
 - If an amendment has been carried into a proposal, and then loses to a rival, that whole proposal falls.
 - An amendment to an amendment may change clauses that its parent doesn't touch.

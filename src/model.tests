@@ -1,16 +1,16 @@
 // A plain model of a meeting, as a clerk would keep it on paper: a carried amendment is pasted into
 // its parent, and the papers are then looked through until nothing more falls.
-import ./agenda { Proposal }
-
-pub type State = open | carried | defeated
+import ./agenda { Proposal, Status }
+import ./voting_order { AmendmentOrder }
 
 pub data Paper {
+  submitted: Proposal,
   parent: Int?,
   edits: Map<Text, Text?>,  // None strikes a clause out.
   pasted_in: List<Int>,     // its own number too
   needs: List<Int>,
   excludes: List<Int>,
-  state: State = :open,
+  status: Status = :open,
 }
 
 pub data Desk { papers: Map<Int, Paper> = Map() }
@@ -26,6 +26,7 @@ pub fn Desk.submit(edit self, proposal: Proposal) {
   }
 
   @papers[number] = Paper {
+    submitted: proposal,
     parent: proposal.ancestors.last(),
     edits,
     pasted_in: [number],
@@ -35,14 +36,14 @@ pub fn Desk.submit(edit self, proposal: Proposal) {
 }
 
 pub fn Desk.carry(edit self, number: Int) {
-  @papers[number].state = :carried
+  @papers[number].status = :carried
   winner = copy @papers[number]
   for other in @papers.keys() {
-    if @papers[other].state != :open or not @is_under(other, winner.parent) { continue }
+    if @papers[other].status != :open or not @is_under(other, winner.parent) { continue }
     overlaps = winner.parent is not none
       and winner.edits.any((clause, _) => @papers[other].edits.has(clause))
     if overlaps or @excludes(number, other) or @excludes(other, number) {
-      @papers[other].state = :defeated
+      @papers[other].status = :fell
     }
   }
 
@@ -54,24 +55,24 @@ pub fn Desk.carry(edit self, number: Int) {
   @clear_out()
 }
 
-pub fn Desk.defeat(edit self, number: Int) {
-  @papers[number].state = :defeated
+pub fn Desk.defeat(edit self, number: Int, status: Status) {
+  @papers[number].status = status
   @clear_out()
 }
 
 pub fn Desk.clear_out(edit self) {
   while @papers.keys().first_where(number => @is_pointless(number)) is some(number) {
-    @papers[number].state = :defeated
+    @papers[number].status = :fell
   }
 }
 
 fn Desk.is_pointless(self, number: Int) -> Bool {
   paper = @papers[number]
-  paper.state == :open and (@is_in_bin(number) or paper.needs.any(other => @is_in_bin(other)))
+  paper.status == :open and (@is_in_bin(number) or paper.needs.any(other => @is_in_bin(other)))
 }
 
 fn Desk.is_in_bin(self, number: Int) -> Bool {
-  @papers[number].state == :defeated
+  @papers[number].status is :rejected | :withdrawn | :fell
     or (@papers[number].parent is some(parent) and @is_in_bin(parent))
 }
 
@@ -96,4 +97,61 @@ pub fn Desk.text(self, number: Int) -> Map<Text, Text> {
   }
 
   text
+}
+
+// ## The order of votes
+
+// Strikes one paper after another off the list. Each time, the clerk starts again at the first
+// motion, and follows what each paper waits for until one waits for nothing.
+pub fn Desk.order(self, rule: AmendmentOrder) -> List<Int> {
+  var left = @open_papers(), order = List<Int>()
+  while left.first_where(number => @papers[number].parent is none) is some(motion) {
+    var next = motion
+    while @waits_for(next, left, rule) is some(other) { next = other }
+    order.push(next)
+    left.retain(number => number != next)
+  }
+
+  order
+}
+
+pub fn Desk.open_papers(self) -> List<Int> {
+  @papers.keys().filter(number => @papers[number].status == :open)
+}
+
+// Of the papers that are `left`, the first that has to be settled before this one.
+fn Desk.waits_for(self, number: Int, left: [Int], rule: AmendmentOrder) -> Int? {
+  for needed in @papers[number].needs.sorted() {
+    if @bundle_of(needed, number) is some(bundle) and left.has(bundle) { return bundle }
+  }
+
+  amendments = left.filter(other => @papers[other].parent == number)
+  amendments.first_where(a => amendments.all(b => a == b or @goes_first(a, b, rule)))
+}
+
+// The paper that would be pasted, with `needed` in it, into the text that `dependent` amends.
+fn Desk.bundle_of(self, needed: Int, dependent: Int) -> Int? {
+  if @is_under(dependent, needed) { return none }
+  parent = @papers[needed].parent else return needed
+  @bundle_of(parent, dependent) else needed
+}
+
+fn Desk.goes_first(self, a: Int, b: Int, rule: AmendmentOrder) -> Bool {
+  (first, second) = (@papers[a].submitted, @papers[b].submitted)
+  match rule {
+    :as_submitted => a < b
+    :latest_first => a > b
+    :by_clause => (first_place(first), a) < (first_place(second), b)
+    :furthest_first =>
+      (removals(first), first.changes.size, b) > (removals(second), second.changes.size, a)
+  }
+}
+
+fn removals(proposal: Proposal) -> Int { proposal.changes.values().count(it => it is :remove) }
+
+// Every clause number that the random meetings use, as they're read.
+pub const clauses_in_order: List<Text> = ["1", "2", "2A", "3", "4", "10"]
+
+fn first_place(proposal: Proposal) -> Int {
+  clauses_in_order.find_where(clause => proposal.changes.has(clause)) else panic("a known clause")
 }

@@ -1,6 +1,6 @@
 import random { Rng }
 import ./drafts { agenda_of, draft }
-import ./model { Desk, State }
+import ./model { Desk, clauses_in_order }
 import ./voting_order { AmendmentOrder }
 import ./wording { Clause }
 
@@ -64,7 +64,7 @@ fn random_proposal(edit rng: Rng, meeting: Agenda) -> Proposal {
   }
 
   changes = List.filled_by(rng.below(2) + 1, _ => {
-    clause = rng.below(6) + 1
+    clause = clauses_in_order[rng.below(clauses_in_order.size)]
     ["+{clause}=by{count}", "{clause}=by{count}", "{clause}=by{count}", "-{clause}"][rng.below(4)]
   })
 
@@ -86,20 +86,12 @@ fn vote_on_next(edit rng: Rng, edit meeting: Agenda, edit desk: Desk, number: Nu
 
   carries = rng.below(4) > 0
   meeting.vote(number, carries)
-  if carries { desk.carry(number) } else { desk.defeat(number) }
+  if carries { desk.carry(number) } else { desk.defeat(number, :rejected) }
 }
 
 fn expect_agreement(meeting: Agenda, desk: Desk) {
   expect Agenda.restore(meeting.proposals, meeting.fates, meeting.steps) == meeting
-  for number in meeting.numbers() {
-    state: State = match meeting.fate(number)?.outcome {
-      none => :open
-      some(:carried) => :carried
-      some(_) => :defeated
-    }
-
-    expect state == desk.papers[number].state
-  }
+  for number in meeting.numbers() { expect meeting.status(number) == desk.papers[number].status }
 }
 
 test "a meeting agrees with the model, and can always go on to its end" (
@@ -110,6 +102,7 @@ test "a meeting agrees with the model, and can always go on to its end" (
   for turn in 0..200 {
     order = voting_order.remaining(meeting, rule)
     expect order.sorted() == meeting.numbers().filter(number => meeting.is_open(number))
+    expect order.map(number => Int(number)) == desk.order(rule)
 
     // Proposals come first, then they're mixed with votes, and then the room only votes.
     if turn < 25 or (turn < 60 and rng.below(2) == 0) {
@@ -119,7 +112,7 @@ test "a meeting agrees with the model, and can always go on to its end" (
       desk.clear_out()
     } else if rng.below(12) == 0 and rng.choice(order) is some(number) {
       meeting.withdraw(number)
-      desk.defeat(number)
+      desk.defeat(number, :withdrawn)
     } else if order.first() is some(number) {
       vote_on_next(edit rng, edit meeting, edit desk, number)
     } else if turn >= 60 {
@@ -130,7 +123,7 @@ test "a meeting agrees with the model, and can always go on to its end" (
   }
 
   for number in meeting.numbers().filter(number => meeting.motion_of(number) == number) {
-    expected = if desk.papers[number].state == :carried { desk.text(number) } else { Map() }
+    expected = if desk.papers[number].status == :carried { desk.text(number) } else { Map() }
     expect not meeting.is_open(number)
       and by_number(wording.final_text(meeting, number)) == expected
   }
