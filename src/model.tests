@@ -1,6 +1,8 @@
 // A plain model of a meeting, as a clerk would keep it on paper: a carried amendment is pasted into
 // its parent, and the papers are then looked through until nothing more falls.
-import ./agenda { Proposal, Status }
+import random { Rng }
+import ./agenda { Number, Proposal, Status }
+import ./drafts { draft }
 import ./voting_order { AmendmentOrder }
 
 pub data Paper {
@@ -37,16 +39,11 @@ pub fn Desk.submit(edit self, proposal: Proposal) {
 
 pub fn Desk.carry(edit self, number: Int) {
   @papers[number].status = :carried
-  winner = copy @papers[number]
-  for other in @papers.keys() {
-    if @papers[other].status != :open or not @is_under(other, winner.parent) { continue }
-    overlaps = winner.parent is not none
-      and winner.edits.any((clause, _) => @papers[other].edits.has(clause))
-    if overlaps or @excludes(number, other) or @excludes(other, number) {
-      @papers[other].status = :fell
-    }
+  for other in @open_papers() {
+    if @beats(number, other) { @papers[other].status = :fell }
   }
 
+  winner = copy @papers[number]
   if winner.parent is some(parent) {
     for clause, text in winner.edits { @papers[parent].edits[clause] = text }
     @papers[parent].pasted_in.extend(winner.pasted_in)
@@ -55,12 +52,22 @@ pub fn Desk.carry(edit self, number: Int) {
   @clear_out()
 }
 
+// Whether one paper has been carried into a text that the other amends, and leaves no room for it.
+fn Desk.beats(self, number: Int, other: Int) -> Bool {
+  winner = @papers[number]
+  overlaps =
+    winner.parent is not none and winner.edits.any((clause, _) => @papers[other].edits.has(clause))
+  winner.status == :carried
+    and @is_under(other, winner.parent)
+    and (overlaps or @excludes(number, other) or @excludes(other, number))
+}
+
 pub fn Desk.defeat(edit self, number: Int, status: Status) {
   @papers[number].status = status
   @clear_out()
 }
 
-pub fn Desk.clear_out(edit self) {
+fn Desk.clear_out(edit self) {
   while @papers.keys().first_where(number => @is_pointless(number)) is some(number) {
     @papers[number].status = :fell
   }
@@ -154,4 +161,101 @@ pub const clauses_in_order: List<Text> = ["1", "2", "2A", "3", "4", "10"]
 
 fn first_place(proposal: Proposal) -> Int {
   clauses_in_order.find_where(clause => proposal.changes.has(clause)) else panic("a known clause")
+}
+
+// ## What's refused
+
+// Returns the code of each rule that a new proposal breaks.
+pub fn Desk.objections(self, proposal: Proposal) -> Set<Text> {
+  if (proposal.depends_on + proposal.conflicts_with).any(other => not @papers.has(other)) {
+    return Set.of(["unknown_proposal"])
+  }
+
+  var trial = copy self
+  trial.submit(proposal)
+  new = trial.papers.size
+  paper = trial.papers[new]
+  text = if paper.parent is some(parent) { @text(parent) } else { Map<Text, Text>() }
+  rules = [
+    ("too_deep", trial.stack(new).size > 11),
+    ("settled", paper.parent is some(parent) and @papers[parent].status != :open),
+    ("dependency_lost", paper.needs.any(other => @is_in_bin(other))),
+    ("rival_carried", @papers.keys().any(other => trial.beats(other, new))),
+    ("clause_exists", paper.edits.any((clause, _) => paper.adds(clause) and text.has(clause))),
+    (
+      "clause_missing",
+      paper.edits.any((clause, _) => not (paper.adds(clause) or text.has(clause))),
+    ),
+    ("clause_taken", @papers.keys().any(other => trial.takes_number_of(new, other))),
+    ("conflicts_with_parent", paper.excludes.any(other => trial.is_under(new, other))),
+    ("depends_on_rival", paper.needs.any(other => trial.are_at_odds(new, other))),
+    ("circular_dependency", trial.gets_stuck()),
+  ]
+  Set.of(rules.filter(rule => rule.1).map(rule => copy rule.0))
+}
+
+fn Paper.adds(self, clause: Str) -> Bool {
+  @submitted.changes.any((number, change) => number == clause and change is :add(_))
+}
+
+// The paper, and then each one above it.
+fn Desk.stack(self, number: Int) -> List<Int> {
+  parent = @papers[number].parent else return [number]
+  [number] + @stack(parent)
+}
+
+fn Desk.share_a_motion(self, a: Int, b: Int) -> Bool { @stack(a).last() == @stack(b).last() }
+
+fn Desk.takes_number_of(self, new: Int, other: Int) -> Bool {
+  @share_a_motion(new, other)
+    and not (@is_in_bin(other) or @is_under(new, other) or @papers[new].excludes.has(other))
+    and clauses_in_order.any(clause => @papers[new].adds(clause) and @papers[other].adds(clause))
+}
+
+// Whether, as they were submitted, one of these or a paper above it is a rival of the other or of a
+// paper above that.
+fn Desk.are_at_odds(self, a: Int, b: Int) -> Bool {
+  ours = @stack(a).filter(number => not @stack(b).has(number))
+  theirs = @stack(b).filter(number => not @stack(a).has(number))
+  ours.any(one => theirs.any(other => {
+    (first, second) = (@papers[one].submitted, @papers[other].submitted)
+    overlap = @share_a_motion(a, b) and first.changes.any((clause, _) => second.changes.has(clause))
+    overlap or @papers[one].excludes.has(other) or @papers[other].excludes.has(one)
+  }))
+}
+
+// Whether some papers are never reached, in whatever order the votes are taken.
+fn Desk.gets_stuck(self) -> Bool {
+  var left = @open_papers()
+  while left.first_where(number => @waits_for(number, left, :as_submitted) is none) is some(next) {
+    left.retain(number => number != next)
+  }
+
+  not left.is_empty()
+}
+
+// ## Random proposals
+
+fn random_links(edit rng: Rng, count: Size) -> List<Number> {
+  if rng.below(100) == 0 { return [count + 1] }
+  if count == 0 or rng.below(3) > 0 { return [] }
+  List.filled_by(rng.below(2) + 1, _ => rng.below(count) + 1)
+}
+
+// It may well break a rule.
+pub fn Desk.random_proposal(self, edit rng: Rng) -> Proposal {
+  count = @papers.size
+  (needs, excludes) = (random_links(edit rng, count), random_links(edit rng, count))
+  parents = if rng.below(30) == 0 { @papers.keys() } else { @open_papers() }
+  if parents.is_empty() or rng.below(8) == 0 {
+    return draft([], "+1=a +2=b +3=c +4=d", needs, excludes)
+  }
+
+  changes = List.filled_by(rng.below(2) + 1, _ => {
+    clause = clauses_in_order[rng.below(clauses_in_order.size)]
+    ["+{clause}=by{count}", "{clause}=by{count}", "{clause}=by{count}", "-{clause}"][rng.below(4)]
+  })
+
+  ancestors = @stack(parents[rng.below(parents.size)]).reversed().map(number => Number(number))
+  draft(ancestors, changes.join(" "), needs, excludes)
 }

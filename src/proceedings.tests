@@ -1,0 +1,102 @@
+// Whole meetings, run at random beside the model.
+import random { Rng }
+import ./model { Desk }
+import ./wording { Clause }
+
+fn by_number(text: [Clause]) -> Map<Text, Text> {
+  Map.of(text, clause => ("{clause.number}", copy clause.text))
+}
+
+fn a_minute() -> Minute { Minute { recorded_by: 1, at: Moment.epoch() } }
+
+// Returns the refusal's code, if there was one.
+fn submit_one(edit rng: Rng, edit meeting: Proceedings, edit desk: Desk) -> Text? {
+  proposal = desk.random_proposal(edit rng)
+  objections = desk.objections(proposal)
+  meeting.submit(proposal) catch refusal {
+    expect objections.has(refusal.code)
+    return some(copy refusal.code)
+  }
+
+  expect objections.keys() == []
+  desk.submit(proposal)
+  none
+}
+
+fn vote_on_next(edit rng: Rng, edit meeting: Proceedings, edit desk: Desk, number: Number) {
+  meeting.put_question(number)
+  expect by_number(wording.text_with(meeting.agenda, number)) == desk.text(number)
+
+  // The clauses that it was written against are still there, and the ones that it adds still
+  // aren't.
+  before = by_number(wording.text_without(meeting.agenda, number))
+  expect meeting.agenda.proposal(number).changes
+    .all((clause, change) => before.has(clause) != (change is :add(_)))
+
+  carries = rng.below(4) > 0
+  meeting.record_vote(number, carries, a_minute())
+  if carries { desk.carry(number) } else { desk.defeat(number, :rejected) }
+}
+
+fn expect_agreement(papers: Agenda, desk: Desk) {
+  expect Agenda.restore(papers.proposals, papers.fates, papers.steps) == papers
+  expect papers.numbers().map(number => papers.status(number))
+    == desk.papers.values().map(paper => paper.status)
+}
+
+// Returns the codes of the refusals that it met.
+fn run_meeting(seed: u64, rule: AmendmentOrder) -> Set<Text> {
+  var rng = random.new(seed), desk = Desk {}, codes = Set<Text>()
+  var meeting = Proceedings.new(rule, Agenda.new(), [], none)
+  for turn in 0..200 {
+    order = meeting.remaining_votes()
+    expect order.sorted().map(number => Int(number)) == desk.open_papers()
+    expect order.map(number => Int(number)) == desk.order(rule)
+
+    // Proposals come first, then they're mixed with votes, and then the room only votes.
+    if turn < 25 or (turn < 60 and rng.below(2) == 0) {
+      if submit_one(edit rng, edit meeting, edit desk) is some(code) { codes.add(code) }
+    } else if rng.below(12) == 0 and rng.choice(order) is some(number) {
+      meeting.withdraw(number, a_minute())
+      desk.defeat(number, :withdrawn)
+    } else if order.first() is some(number) {
+      vote_on_next(edit rng, edit meeting, edit desk, number)
+    } else if turn >= 60 {
+      break
+    }
+
+    expect_agreement(meeting.agenda, desk)
+  }
+
+  papers = meeting.agenda
+  for number in papers.numbers().filter(number => papers.motion_of(number) == number) {
+    expected = if desk.papers[number].status == :carried { desk.text(number) } else { Map() }
+    expect not papers.is_open(number) and by_number(wording.final_text(papers, number)) == expected
+  }
+
+  codes
+}
+
+test "a meeting agrees with the model, and can always go on to its end" (
+  seed: u64,
+  rule: AmendmentOrder,
+) {
+  _ = run_meeting(seed, rule)
+}
+
+test "the random meetings meet each kind of refusal" {
+  var codes = Set<Text>()
+  for seed in 0..100 { codes.add_all(run_meeting(u64(seed), :as_submitted)) }
+  expect codes.keys().sorted() == [
+    "circular_dependency",
+    "clause_exists",
+    "clause_missing",
+    "clause_taken",
+    "conflicts_with_parent",
+    "dependency_lost",
+    "depends_on_rival",
+    "rival_carried",
+    "settled",
+    "unknown_proposal",
+  ]
+}
