@@ -60,6 +60,9 @@ pub type Agenda {
   // Nothing stays open once something that it depends on is lost.
   claim open_proposals_have_purpose(@proposals, @fates)
 
+  // Nothing stays open once a rival has been carried into the text that it amends.
+  claim losers_have_fallen(@proposals, @fates)
+
   // What's carried has all that it depends on, provided that the proposals above it are carried.
   claim dependencies_are_met(@proposals, @fates)
 
@@ -77,6 +80,11 @@ pub type Agenda {
 // It and every proposal above it were carried.
 pub spec fn Agenda.took_effect(self, number: Int) -> Bool {
   secured(@proposals, @fates, number, [])
+}
+
+// It's open, and nothing that it waits for is.
+pub spec fn Agenda.can_be_voted_on(self, number: Int) -> Bool {
+  ready(@proposals, @fates, number) and fate_of(@fates, number) is none
 }
 
 // Nothing takes effect without what it depends on, or together with what it conflicts with.
@@ -197,15 +205,15 @@ pub fn Agenda.add(edit self, take proposal: Proposal) -> Number {
 
 fn Agenda.is_ready_for_vote(self, number: Number) -> Bool {
   require @has(number)
-  claim if result { ready(@proposals, @fates, number) }
+  claim result == ready(@proposals, @fates, number)
 
   has_dependencies(@proposals, @fates, number)
-    and lost_conflict(@proposals, @fates, number, carried(@fates)) is none
     and every at, other in @proposals { @fates[at] is not none or not other.ancestors.has(number) }
 }
 
 pub fn Agenda.vote(edit self, number: Number, carries: Bool) {
   require @has(number)
+  claim succeeds == (old self).can_be_voted_on(number)
   claim if succeeds {
     @steps == old @steps + 1
       and @fate(number) is some(fate)
@@ -263,6 +271,10 @@ fn Agenda.settle(edit self, number: Number, outcome: Outcome) {
       }
     }
 
+    invariant every i in 0..at {
+      if fates[i] is none { not_beaten_by(@proposals, fates, i + 1, winners) }
+    }
+
     if fates[at] is not none { continue }
     cause = lost_parent(fates, proposal)
       else lost_dependency(@proposals, fates, proposal)
@@ -273,6 +285,7 @@ fn Agenda.settle(edit self, number: Number, outcome: Outcome) {
   }
 
   proof rivals_stay_apart(@proposals, @fates, fates, @steps, number)
+  proof no_loser_is_left(@proposals, @fates, fates, @steps, number, winners)
   @fates = fates
   @steps = step
 }

@@ -154,4 +154,5 @@ test "a saved agenda that breaks a rule is refused" {
   expect Agenda.restore(dependent, [at_step(1, :rejected), none], 1) is none
   expect Agenda.restore(dependent, [none, at_step(1)], 1) is none
   expect Agenda.restore(rivals, [at_step(1), at_step(2)], 2) is none
+  expect Agenda.restore(rivals, [at_step(1), none], 1) is none
 }

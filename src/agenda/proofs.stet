@@ -34,7 +34,7 @@ proof fn pair_stays_apart(
   b: Int,
 ) {
   require well_formed(proposals, before, steps), only_carries(before, after, voted)
-  require not was_carried(after, voted) or ready(proposals, before, voted)
+  require not was_carried(after, voted) or unbeaten(proposals, before, voted)
   require kept_apart(proposals, before, a, b)
   claim kept_apart(proposals, after, a, b)
 
@@ -58,7 +58,7 @@ proof fn rivals_stay_apart(
   voted: Number,
 ) {
   require well_formed(proposals, before, steps), only_carries(before, after, voted)
-  require not was_carried(after, voted) or ready(proposals, before, voted)
+  require not was_carried(after, voted) or unbeaten(proposals, before, voted)
   require rivals_are_kept_apart(proposals, before)
   claim rivals_are_kept_apart(proposals, after)
 
@@ -67,4 +67,72 @@ proof fn rivals_stay_apart(
   } by {
     pair_stays_apart(proposals, before, after, steps, voted, a, b)
   }
+}
+
+spec fn not_beaten_by(
+  proposals: [Proposal],
+  fates: [Fate?],
+  number: Int,
+  winners: [Number],
+) -> Bool {
+  every own in number..proposals.size + 1 {
+    every rival in winners { not beaten(proposals, fates, number, own, rival) }
+  }
+}
+
+// A step only has to look at the rivals that its vote carried. Any other had either beaten the
+// proposal already, or had beaten the amendment that was voted on.
+proof fn no_loser_is_left(
+  proposals: [Proposal],
+  before: [Fate?],
+  after: [Fate?],
+  steps: Int,
+  voted: Number,
+  winners: [Number],
+) {
+  require well_formed(proposals, before, steps), only_carries(before, after, voted)
+  require losers_have_fallen(proposals, before), voted <= proposals.size, before[voted - 1] is none
+  require every rival in 1..proposals.size + 1 {
+    if was_carried(after, voted) and was_carried(after, rival) and within(proposals, rival, voted) {
+      winners.has(rival)
+    }
+  }
+
+  require every at, fate in after {
+    if fate is none {
+      before[at] is none and not_beaten_by(proposals, after, at + 1, winners)
+    }
+  }
+
+  claim losers_have_fallen(proposals, after)
+
+  prove every number in 1..proposals.size + 1 {
+    every own in number..proposals.size + 1 {
+      every rival in 1..proposals.size + 1 {
+        if after[number - 1] is none { not beaten(proposals, after, number, own, rival) }
+      }
+    }
+  } by {
+    if beaten(proposals, after, number, own, rival) {
+      was_beaten_before(proposals, before, after, steps, voted, number, own, rival)
+    }
+  }
+}
+
+proof fn was_beaten_before(
+  proposals: [Proposal],
+  before: [Fate?],
+  after: [Fate?],
+  steps: Int,
+  voted: Number,
+  number: Int,
+  own: Int,
+  rival: Int,
+) {
+  require well_formed(proposals, before, steps), only_carries(before, after, voted)
+  require not was_carried(before, voted), beaten(proposals, after, number, own, rival)
+  claim was_carried(after, rival)
+  claim (was_carried(after, voted) and within(proposals, rival, voted))
+    or beaten(proposals, before, number, own, rival)
+    or (voted <= own and beaten(proposals, before, voted, own, rival))
 }

@@ -15,6 +15,7 @@ pub fn Agenda.restore(
   is_sound = is_well_formed(proposals, fates, steps)
     and (every at in 0..fates.size { fits_its_links(proposals, fates, at + 1) })
     and (every at in 0..fates.size { is_justified(proposals, fates, at + 1) })
+    and have_losers_fallen(proposals, fates)
     and are_rivals_kept_apart(proposals, fates)
   if is_sound { Agenda { proposals, fates, steps } } else { none }
 }
@@ -56,6 +57,17 @@ fn is_justified(proposals: [Proposal], fates: [Fate?], number: Number) -> Bool {
       and is_lost_conflict(proposals, fates, number, conflict)
       and is_within(proposals, conflict.rival, cause.because)
       and earlier.outcome is :carried
+  }
+}
+
+fn have_losers_fallen(proposals: [Proposal], fates: [Fate?]) -> Bool {
+  proved require fates.size == proposals.size
+    and every at, proposal in proposals { follows(proposals, at, proposal) }
+  claim result == losers_have_fallen(proposals, fates)
+
+  winners = carried(fates)
+  every at, fate in fates {
+    fate is not none or lost_conflict(proposals, fates, at + 1, winners) is none
   }
 }
 

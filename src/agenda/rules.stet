@@ -147,6 +147,18 @@ spec fn open_proposals_have_purpose(proposals: [Proposal], fates: [Fate?]) -> Bo
   }
 }
 
+spec fn losers_have_fallen(proposals: [Proposal], fates: [Fate?]) -> Bool {
+  every number in 1..proposals.size + 1 {
+    if fate_of(fates, number) is none { unbeaten(proposals, fates, number) }
+  }
+}
+
+spec fn unbeaten(proposals: [Proposal], fates: [Fate?], number: Int) -> Bool {
+  every own in number..proposals.size + 1 {
+    every rival in 1..proposals.size + 1 { not beaten(proposals, fates, number, own, rival) }
+  }
+}
+
 spec fn dependencies_are_met(proposals: [Proposal], fates: [Fate?]) -> Bool {
   every at, proposal in proposals {
     every needed in proposal.depends_on {
@@ -167,7 +179,7 @@ pub spec fn kept_apart(proposals: [Proposal], fates: [Fate?], a: Int, b: Int) ->
     and secured(proposals, fates, b, levels_above(proposals, a)))
 }
 
-// Its amendments are settled, what it depends on is secured, and no rival has beaten it.
+// Its amendments are settled, and what it depends on is secured.
 spec fn ready(proposals: [Proposal], fates: [Fate?], number: Int) -> Bool {
   1 <= number <= proposals.size
     and (every at, other in proposals {
@@ -176,11 +188,6 @@ spec fn ready(proposals: [Proposal], fates: [Fate?], number: Int) -> Bool {
     and (every needed in proposals[number - 1].depends_on {
       secured(proposals, fates, needed, levels_above(proposals, number))
     })
-    and every own in number..proposals.size + 1 {
-      every rival in 1..proposals.size + 1 {
-        not (was_carried(fates, rival) and beaten(proposals, fates, number, own, rival))
-      }
-    }
 }
 
 // Apart from `decided`, a proposal either stays as it was or falls.
