@@ -51,6 +51,9 @@ pub type Agenda {
 }
   claim well_formed(@proposals, @fates, @steps)
 
+  // Each step is exactly one vote or withdrawal.
+  claim each_step_decides_one(@fates, @steps)
+
   // An amendment is always settled before the proposal that it amends.
   claim amendments_go_first(@proposals, @fates)
 

@@ -156,3 +156,11 @@ test "a saved agenda that breaks a rule is refused" {
   expect Agenda.restore(rivals, [at_step(1), at_step(2)], 2) is none
   expect Agenda.restore(rivals, [at_step(1), none], 1) is none
 }
+
+test "a saved agenda is refused unless each step is one vote or withdrawal" {
+  motions = [draft([]), draft([])]
+  expect Agenda.restore(motions, [at_step(2), at_step(1, :withdrawn)], 2) is not none
+  expect Agenda.restore(motions, [at_step(1), at_step(1)], 1) is none
+  expect Agenda.restore(motions, [at_step(2), none], 2) is none
+  expect Agenda.restore(motions, [at_step(0), none], 0) is none
+}

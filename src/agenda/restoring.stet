@@ -12,7 +12,15 @@ pub fn Agenda.restore(
     identical(it.proposals, proposals) and it.fates == fates and it.steps == steps
   }
 
+  // The tests ask no more than the rules do, so they never lock a meeting that was run by them.
+  claim every saved: Agenda {
+    if identical(saved.proposals, proposals) and saved.fates == fates and saved.steps == steps {
+      result is not none
+    }
+  }
+
   is_sound = is_well_formed(proposals, fates, steps)
+    and has_one_decision_a_step(fates, steps)
     and (every at in 0..fates.size { fits_its_links(proposals, fates, at + 1) })
     and (every at in 0..fates.size { is_justified(proposals, fates, at + 1) })
     and have_losers_fallen(proposals, fates)
@@ -25,7 +33,22 @@ fn is_well_formed(proposals: [Proposal], fates: [Fate?], steps: Size) -> Bool {
 
   fates.size == proposals.size
     and (every at, proposal in proposals { can_follow(proposals, at, proposal) })
-    and fates.all(fate => fate is none or (fate is some(it) and it.step <= steps))
+    and fates.all(fate => fate is none or (fate is some(it) and 1 <= it.step <= steps))
+}
+
+fn has_one_decision_a_step(fates: [Fate?], steps: Size) -> Bool {
+  claim result == each_step_decides_one(fates, steps)
+
+  var counts = List.filled(steps, 0)
+  for at, fate in fates {
+    invariant counts.size == steps and every step in 1..steps + 1 {
+      counts[step - 1] == fates[..at].count(done => decided_in(done) == step)
+    }
+
+    if fate is some(it) and it.outcome is not :fell(_) { counts[it.step - 1] += 1 }
+  }
+
+  counts.all(count => count == 1)
 }
 
 fn fits_its_links(proposals: [Proposal], fates: [Fate?], number: Number) -> Bool {
@@ -72,7 +95,7 @@ fn have_losers_fallen(proposals: [Proposal], fates: [Fate?]) -> Bool {
 }
 
 fn are_rivals_kept_apart(proposals: [Proposal], fates: [Fate?]) -> Bool {
-  claim if result { rivals_are_kept_apart(proposals, fates) }
+  claim result == rivals_are_kept_apart(proposals, fates)
 
   every a in 1..proposals.size + 1 {
     every b in 1..a {

@@ -78,7 +78,7 @@ spec fn well_formed(proposals: [Proposal], fates: [Fate?], steps: Int) -> Bool {
   fates.size == proposals.size
     and (every at, proposal in proposals { follows(proposals, at, proposal) })
     and every fate in fates {
-      if fate is some(it) { it.step <= steps }
+      if fate is some(it) { 1 <= it.step <= steps }
     }
 }
 
@@ -89,6 +89,15 @@ spec fn follows(proposals: [Proposal], count: Int, proposal: Proposal) -> Bool {
     and every depth, above in proposal.ancestors {
       above <= count and levels_above(proposals, above) == proposal.ancestors[..depth]
     }
+}
+
+// The step in which it was voted on or withdrawn.
+spec fn decided_in(fate: Fate?) -> Int? {
+  if fate is some(it) and it.outcome is not :fell(_) { it.step } else { none }
+}
+
+spec fn each_step_decides_one(fates: [Fate?], steps: Int) -> Bool {
+  every step in 1..steps + 1 { fates.count(fate => decided_in(fate) == step) == 1 }
 }
 
 spec fn amendments_go_first(proposals: [Proposal], fates: [Fate?]) -> Bool {
