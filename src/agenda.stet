@@ -99,6 +99,39 @@ pub proof fn links_are_honored(agenda: Agenda, number: Number) {
   }
 }
 
+// They're all open, and of any two, one amends the other.
+pub spec fn Agenda.is_open_branch(self, numbers: [Number]) -> Bool {
+  every a in numbers {
+    a <= @fates.size
+      and @fates[a - 1] is none
+      and every b in numbers { a < b or within(@proposals, a, b) }
+  }
+}
+
+// Nor do two rivals ever meet in a wording that's put to the room.
+pub proof fn rivals_never_share_a_text(agenda: Agenda, assumed: [Number], a: Number, b: Number) {
+  require agenda.is_open_branch(assumed)
+  require secured(agenda.proposals, agenda.fates, a, assumed),
+    secured(agenda.proposals, agenda.fates, b, assumed)
+  claim not rivals(agenda.proposals, a, b)
+
+  (proposals, fates) = (agenda.proposals, agenda.fates)
+  if rivals(proposals, a, b) {
+    prove rivals(proposals, b, a) and kept_apart(proposals, fates, a, b)
+
+    // If an assumed proposal is over just one of them, the lowest such would have fallen.
+    lowest = assumed.filter(it => within(proposals, a, it) != within(proposals, b, it)).max()
+    if lowest is some(loser) {
+      prove unbeaten(proposals, fates, loser)
+      if within(proposals, a, loser) {
+        prove beaten(proposals, fates, loser, a, b)
+      } else {
+        prove beaten(proposals, fates, loser, b, a)
+      }
+    }
+  }
+}
+
 pub fn Agenda.new() -> Agenda { Agenda {} }
 
 // ## Looking things up

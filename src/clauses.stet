@@ -82,3 +82,15 @@ test "an inserted clause is read between its neighbors" {
   in_order = ["0A", "1", "2", "2A", "2AA", "2B", "3", "9Z", "10", "10A", "11"]
   expect in_order.reversed().sorted_by(position) == in_order
 }
+
+type Digits = Int where 0 <= it <= 9999
+type Letter = u8 where 'A' <= it <= 'Z'
+type Letters = List<Letter> where it.size <= 4
+
+test "clauses are read by their numbers, and then by their letters" (
+  a: (Digits, Letters),
+  b: (Digits, Letters),
+) {
+  spelled = [a, b].map(((digits, letters)) => "{digits}{letters.map(it => "{Char(it)}").join("")}")
+  expect (position(spelled[0]) < position(spelled[1])) == (a < b)
+}

@@ -1,8 +1,8 @@
 // What a motion says, given the results so far.
-part wording/proofs
+part wording/proofs, wording/rules
 
 import json { Json }
-import ./agenda { Agenda, Number, kept_apart, secured }
+import ./agenda { Agenda, Number, levels_above, rivals_never_share_a_text, secured }
 import ./clauses { Change, ClauseNumber }
 
 // `source` is the proposal that gave the clause these words.
@@ -11,35 +11,41 @@ pub Clause is Json
 
 // Returns the text that the council adopted, which is empty unless the motion was carried.
 pub fn final_text(agenda: Agenda, motion: Number) -> List<Clause> {
-  // Each clause has the words of a change that took effect, and that no later one replaced.
-  claim every clause in result { is_adopted(agenda, motion, clause) }
+  claim is_text(agenda, motion, [], result)
+  claim loses_no_change(agenda, motion, [], result)
 
-  // Each change that took effect is there, unless an amendment to that very proposal changed the
-  // clause again, and took effect too.
-  claim every at, proposal in agenda.proposals {
-    every number, change in proposal.changes {
-      if counts(agenda, motion, [], at + 1) {
-        shows(result, at + 1, number, change) or is_amended(agenda, motion, at + 1, number)
-      }
-    }
-  }
-
-  sources = last_changes(agenda, motion, [])
-  proof only_amendments_override(agenda, motion, sources)
-  clauses_from(agenda, sources)
+  text_assuming(agenda, motion, [])
 }
 
 // Returns the text that a proposal changes, as the proposals above it have it now.
 pub fn text_without(agenda: Agenda, number: Number) -> List<Clause> {
-  clauses_from(
-    agenda,
-    last_changes(agenda, agenda.motion_of(number), agenda.proposal(number).ancestors),
-  )
+  require agenda.has(number)
+  spec motion = motion_over(agenda, number)
+  spec above = levels_above(agenda.proposals, number)
+  claim is_text(agenda, motion, above, result)
+  claim if agenda.is_open(number) { loses_no_change(agenda, motion, above, result) }
+
+  text_assuming(agenda, agenda.motion_of(number), agenda.proposal(number).ancestors)
 }
 
 // Returns that same text with the proposal's changes, as they've been amended so far.
 pub fn text_with(agenda: Agenda, number: Number) -> List<Clause> {
-  clauses_from(agenda, last_changes(agenda, agenda.motion_of(number), agenda.levels(number)))
+  require agenda.has(number)
+  spec motion = motion_over(agenda, number)
+  spec levels = levels_above(agenda.proposals, number) + [number]
+  claim is_text(agenda, motion, levels, result)
+  claim if agenda.is_open(number) { loses_no_change(agenda, motion, levels, result) }
+
+  text_assuming(agenda, agenda.motion_of(number), agenda.levels(number))
+}
+
+fn text_assuming(agenda: Agenda, motion: Number, assumed: [Number]) -> List<Clause> {
+  claim is_text(agenda, motion, assumed, result)
+  claim if agenda.is_open_branch(assumed) { loses_no_change(agenda, motion, assumed, result) }
+
+  sources = last_changes(agenda, motion, assumed)
+  proof only_amendments_override(agenda, motion, assumed, sources)
+  clauses_from(agenda, sources)
 }
 
 // For each clause, the proposal that has the last word on it.
@@ -85,12 +91,16 @@ fn clauses_from(agenda: Agenda, sources: Sources) -> List<Clause> {
       or any clause in result { clause.number == number }
   }
 
+  claim is_in_order(result)
+
   var found = List<Clause>()
   for number, source in sources {
     invariant every clause in found {
       sources.get(clause.number) == clause.source and has_its_words(agenda, clause)
     }
 
+    invariant found.all_distinct(clause => clause.number)
+    invariant every clause in found { not _rest.has(clause.number) }
     invariant every done, by in sources {
       _rest.has(done)
         or change_by(agenda, by, done) is some(:remove)

@@ -182,7 +182,7 @@ spec fn rivals_are_kept_apart(proposals: [Proposal], fates: [Fate?]) -> Bool {
   }
 }
 
-pub spec fn kept_apart(proposals: [Proposal], fates: [Fate?], a: Int, b: Int) -> Bool {
+spec fn kept_apart(proposals: [Proposal], fates: [Fate?], a: Int, b: Int) -> Bool {
   not (rivals(proposals, a, b)
     and secured(proposals, fates, a, levels_above(proposals, b))
     and secured(proposals, fates, b, levels_above(proposals, a)))
