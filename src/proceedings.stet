@@ -1,11 +1,12 @@
 // How a meeting stands. Each request that changes a meeting calls one method here.
 import error
 import json { Json }
-import ./agenda { Agenda, Fate, Number, Proposal, Refusal, fate_of }
+import ./agenda { Agenda, Fate, Number, Proposal, Refusal, fate_of, was_carried }
 import ./quotas
 import ./refusals
 import ./submission { Flaw }
 import ./voting_order { AmendmentOrder }
+import ./wording
 
 pub type Count = Int where it >= 0
 pub data Tally is Json { in_favor: Count, against: Count, abstained: Count = 0 }
@@ -45,6 +46,73 @@ spec fn is_vote_on(before: Agenda, after: Agenda, number: Number) -> Bool {
     and after.steps == before.steps + 1
     and fate_of(before.fates, number) is none
     and is_vote(fate_of(after.fates, number))
+    and every other in 1..after.proposals.size + 1 {
+      other == number or was_carried(after.fates, other) == was_carried(before.fates, other)
+    }
+}
+
+// A motion that's carried has, as its final text, the very text that was put.
+pub proof fn final_text_is_what_was_put(before: Agenda, after: Agenda, motion: Number) {
+  require is_vote_on(before, after, motion), was_carried(after.fates, motion)
+  require before.has(motion), before.proposal(motion).ancestors.is_empty()
+  claim if wording.text_with(before, motion) returns put
+      and wording.final_text(after, motion) returns adopted {
+    adopted == put
+  } by {
+    wording.texts_agree(
+      motion,
+      before,
+      [motion],
+      wording.text_with(before, motion),
+      after,
+      [],
+      wording.final_text(after, motion),
+    )
+  }
+}
+
+// The vote on an amendment leaves its parent with one of the two texts that the room was shown.
+pub proof fn parent_reads_as_was_put(
+  before: Agenda,
+  after: Agenda,
+  number: Number,
+  parent: Number,
+) {
+  require is_vote_on(before, after, number),
+    before.has(number),
+    before.proposal(number).ancestors.last() == parent
+
+  spec motion = wording.motion_over(before, number)
+  spec above = before.proposals[number - 1].ancestors
+  claim if wording.text_with(before, number) returns if_carried
+      and wording.text_without(before, number) returns if_rejected
+      and wording.text_with(after, parent) returns text {
+    text == if was_carried(after.fates, number) { if_carried } else { if_rejected }
+  } by {
+    left = wording.text_with(after, parent)
+    prove after.proposals[parent - 1].ancestors + [parent] == above
+    if was_carried(after.fates, number) {
+      wording.texts_agree(
+        motion,
+        after,
+        above,
+        left,
+        before,
+        above + [number],
+        wording.text_with(before, number),
+      )
+    } else {
+      wording.texts_agree(
+        motion,
+        after,
+        above,
+        left,
+        before,
+        above,
+        wording.text_without(before, number),
+      )
+    }
+  }
 }
 
 pub fn Proceedings.new(

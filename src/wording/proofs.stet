@@ -58,3 +58,65 @@ proof fn later_change_amends(
 
   rivals_never_share_a_text(agenda, assumed, earlier, later)
 }
+
+// ## From one text to the next
+
+// The words of a text are fixed by which proposals count.
+pub proof fn texts_agree(
+  motion: Int,
+  a: Agenda,
+  assumed_in_a: [Number],
+  text_of_a: [Clause],
+  b: Agenda,
+  assumed_in_b: [Number],
+  text_of_b: [Clause],
+) {
+  require is_text(a, motion, assumed_in_a, text_of_a), is_text(b, motion, assumed_in_b, text_of_b)
+  require count_the_same(motion, a, assumed_in_a, b, assumed_in_b)
+  require count_the_same(motion, b, assumed_in_b, a, assumed_in_a)
+  claim text_of_a == text_of_b
+
+  has_each_clause(motion, a, assumed_in_a, text_of_a, b, assumed_in_b, text_of_b)
+  has_each_clause(motion, b, assumed_in_b, text_of_b, a, assumed_in_a, text_of_a)
+  same_members_sorted(
+    text_of_a,
+    text_of_b,
+    (x, y) => clauses.position(x.number) < clauses.position(y.number),
+  )
+}
+
+// Whatever counts in `a` counts in `b`, and makes the same changes there.
+spec fn count_the_same(
+  motion: Int,
+  a: Agenda,
+  assumed_in_a: [Number],
+  b: Agenda,
+  assumed_in_b: [Number],
+) -> Bool {
+  every at, proposal in a.proposals {
+    if counts(a, motion, assumed_in_a, at + 1) {
+      counts(b, motion, assumed_in_b, at + 1) and identical(b.proposals[at], proposal)
+    }
+  }
+}
+
+proof fn has_each_clause(
+  motion: Int,
+  a: Agenda,
+  assumed_in_a: [Number],
+  text_of_a: [Clause],
+  b: Agenda,
+  assumed_in_b: [Number],
+  text_of_b: [Clause],
+) {
+  require is_text(a, motion, assumed_in_a, text_of_a), is_text(b, motion, assumed_in_b, text_of_b)
+  require count_the_same(motion, a, assumed_in_a, b, assumed_in_b)
+  require count_the_same(motion, b, assumed_in_b, a, assumed_in_a)
+  claim every clause in text_of_a { text_of_b.has(clause) } by {
+    prove is_last(b, motion, assumed_in_b, clause.source, clause.number)
+    prove has_its_words(b, clause)
+    prove any other in text_of_b {
+      other.number == clause.number and other.source == clause.source
+    }
+  }
+}
