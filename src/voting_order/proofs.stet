@@ -1,0 +1,67 @@
+// What a walk keeps true, and the lemmas for the order's claims.
+part of voting_order
+
+spec fn Walk.is_sound(self) -> Bool {
+  (every number: Number { @listed.has(number) == @order.has(number) })
+    and @path.all_distinct(number => number)
+    and (every number in @path { is_open(@agenda, number) and not @listed.has(number) })
+    and if @found_circle { not has_no_circle(@agenda) } else { can_go_first(@agenda, @order) }
+}
+
+spec fn Walk.goes_on_from(self, before: Walk) -> Bool {
+  identical(@agenda, before.agenda)
+    and @path == before.path
+    and (@found_circle or not before.found_circle)
+    and every number in before.listed { @listed.has(number) }
+}
+
+// Each proposal on the path waits for another on it, or for `next`.
+spec fn leads_to(agenda: Agenda, path: [Number], next: Number) -> Bool {
+  every number in path {
+    waits_for(agenda, number, next) or any other in path { waits_for(agenda, number, other) }
+  }
+}
+
+// Whatever the proposal waits for is one of `votes`, or amends one.
+spec fn covers_all_waits(agenda: Agenda, number: Number, votes: [Number]) -> Bool {
+  every other in 1..agenda.proposals.size + 1 {
+    if is_open(agenda, other) and waits_for(agenda, number, other) {
+      any vote in votes { within(agenda.proposals, other, vote) }
+    }
+  }
+}
+
+proof fn can_come_next(agenda: Agenda, order: [Number], number: Number, votes: [Number]) {
+  require can_go_first(agenda, order), is_open(agenda, number), not order.has(number)
+  require covers_all_waits(agenda, number, votes), every vote in votes { order.has(vote) }
+  claim can_go_first(agenda, order + [number])
+}
+
+// An open proposal's motion is open too, and waits for it.
+proof fn motions_bring_everything(agenda: Agenda, order: [Number]) {
+  require can_go_first(agenda, order)
+  require every at, proposal in agenda.proposals {
+    if is_open(agenda, at + 1) and proposal.ancestors.is_empty() { order.has(at + 1) }
+  }
+
+  claim is_voting_order(agenda, order)
+}
+
+proof fn order_rules_out_circles(agenda: Agenda, order: [Number]) {
+  require is_voting_order(agenda, order)
+  claim has_no_circle(agenda)
+
+  prove every stuck: List<Number> { not is_circle(agenda, stuck) } by {
+    if is_circle(agenda, stuck) { listed_are_not_stuck(agenda, order, stuck) }
+  }
+}
+
+// The first of them to be listed would wait for one that's listed earlier still.
+proof fn listed_are_not_stuck(agenda: Agenda, order: [Number], stuck: [Number]) {
+  require can_go_first(agenda, order), is_circle(agenda, stuck)
+  claim every number in order { not stuck.has(number) }
+
+  if order.find_where(number => stuck.has(number)) is some(first) {
+    prove any other in stuck { waits_for(agenda, order[first], other) }
+  }
+}

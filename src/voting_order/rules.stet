@@ -1,0 +1,46 @@
+// What the claims about the order of votes mean. These call none of the code that they judge.
+part of voting_order
+
+pub spec fn is_open(agenda: Agenda, number: Int) -> Bool {
+  1 <= number <= agenda.fates.size and agenda.fates[number - 1] is none
+}
+
+// A proposal waits for its amendments at any depth, and for what it depends on.
+spec fn waits_for(agenda: Agenda, number: Int, other: Int) -> Bool {
+  1 <= number <= agenda.proposals.size
+    and (levels_above(agenda.proposals, other).has(number)
+      or any needed in agenda.proposals[number - 1].depends_on {
+        holds_back(agenda, agenda.proposals[number - 1], needed, other)
+      })
+}
+
+// `other` has to be carried before `needed` is part of the text that `dependent` amends.
+spec fn holds_back(agenda: Agenda, dependent: Proposal, needed: Int, other: Int) -> Bool {
+  within(agenda.proposals, needed, other) and not dependent.ancestors.has(other)
+}
+
+// Each of these waits for another of them, so none could ever be put to a vote.
+spec fn is_circle(agenda: Agenda, stuck: [Number]) -> Bool {
+  stuck.size > 0 and every number in stuck {
+    is_open(agenda, number) and any other in stuck { waits_for(agenda, number, other) }
+  }
+}
+
+pub spec fn has_no_circle(agenda: Agenda) -> Bool {
+  every stuck: List<Number> { not is_circle(agenda, stuck) }
+}
+
+// It lists each open proposal once, after every open one that it waits for.
+pub spec fn is_voting_order(agenda: Agenda, order: [Number]) -> Bool {
+  can_go_first(agenda, order) and every number in 1..agenda.proposals.size + 1 {
+    if is_open(agenda, number) { order.has(number) }
+  }
+}
+
+spec fn can_go_first(agenda: Agenda, order: [Number]) -> Bool {
+  order.all_distinct(number => number) and every at, number in order {
+    is_open(agenda, number) and every other in 1..agenda.proposals.size + 1 {
+      if is_open(agenda, other) and waits_for(agenda, number, other) { order[..at].has(other) }
+    }
+  }
+}
