@@ -27,11 +27,37 @@ pub fn remaining(agenda: Agenda, rule: AmendmentOrder) -> List<Number> {
 // Returns a dependency of a new proposal that can't be voted on until that proposal's parent has
 // been. The parent has to wait for its new amendment, so none of them could ever be put to a vote.
 pub fn circular_dependency(agenda: Agenda, proposal: Proposal) -> Number? {
-  parent = try proposal.parent()
+  claim if result is none and has_no_circle(agenda) {
+    every after: Agenda {
+      if is_addition(agenda, proposal, after) { has_no_circle(after) }
+    }
+  }
+
+  parent = proposal.parent() else {
+    prove every after: Agenda {
+      if has_no_circle(agenda) and is_addition(agenda, proposal, after) { has_no_circle(after) }
+    } by {
+      motion_makes_no_circle(agenda, proposal, after)
+    }
+
+    return none
+  }
+
   var walk = Walk.new(agenda, :as_submitted)
-  for needed in proposal.depends_on {
+  for at, needed in proposal.depends_on {
+    invariant identical(walk.agenda, agenda) and walk.path.is_empty() and walk.is_sound()
+    invariant not walk.listed.has(parent)
+    invariant walk.found_circle
+      or has_votes_for(agenda, proposal, proposal.depends_on[..at], walk.order)
+
     walk.visit(deciding_vote(agenda, proposal, needed) else continue)
     if walk.listed.has(parent) { return needed }
+  }
+
+  prove every after: Agenda {
+    if has_no_circle(agenda) and is_addition(agenda, proposal, after) { has_no_circle(after) }
+  } by {
+    amendment_makes_no_circle(agenda, proposal, after, walk.order)
   }
 
   none

@@ -65,3 +65,81 @@ proof fn listed_are_not_stuck(agenda: Agenda, order: [Number], stuck: [Number]) 
     prove any other in stuck { waits_for(agenda, order[first], other) }
   }
 }
+
+// ## A new proposal
+
+// `order` has each open proposal that keeps one of `needs` out of the text that `dependent` amends.
+spec fn has_votes_for(
+  agenda: Agenda,
+  dependent: Proposal,
+  needs: [Number],
+  order: [Number],
+) -> Bool {
+  every needed in needs {
+    every other in 1..agenda.proposals.size + 1 {
+      if is_open(agenda, other) and holds_back(agenda, dependent, needed, other) {
+        order.has(other)
+      }
+    }
+  }
+}
+
+// Only what it amends waits for the new proposal, and the other waits are as they were.
+proof fn waits_after_addition(before: Agenda, proposal: Proposal, after: Agenda) {
+  require is_addition(before, proposal, after)
+
+  spec new = after.proposals.size
+  claim every number in 1..new + 1 {
+    waits_for(after, number, new) == proposal.ancestors.has(number)
+  }
+
+  claim not proposal.ancestors.has(new)
+  claim every number in 1..new {
+    every other in 1..new {
+      waits_for(after, number, other) == waits_for(before, number, other)
+    }
+  }
+}
+
+proof fn motion_makes_no_circle(before: Agenda, motion: Proposal, after: Agenda) {
+  require has_no_circle(before), is_addition(before, motion, after), motion.ancestors.is_empty()
+  claim has_no_circle(after)
+
+  waits_after_addition(before, motion, after)
+  prove every stuck: List<Number> { not is_circle(after, stuck) } by {
+    if is_circle(after, stuck) {
+      others = stuck.filter(number => number != after.proposals.size)
+      prove any other in stuck { waits_for(after, stuck[0], other) and others.has(other) }
+      prove is_circle(before, others)
+    }
+  }
+}
+
+// All that it waits for can be voted on before its parent, so it can be too.
+proof fn amendment_makes_no_circle(
+  before: Agenda,
+  amendment: Proposal,
+  after: Agenda,
+  order: [Number],
+) {
+  require has_no_circle(before), is_addition(before, amendment, after), can_go_first(before, order)
+  require amendment.ancestors.last() is some(parent) and not order.has(parent)
+  require has_votes_for(before, amendment, amendment.depends_on, order)
+  claim has_no_circle(after)
+
+  waits_after_addition(before, amendment, after)
+  new = after.proposals.size
+  prove every above in amendment.ancestors { not order.has(above) }
+  prove can_go_first(after, order)
+  prove every other in 1..new + 1 {
+    if is_open(after, other) and waits_for(after, new, other) { order.has(other) }
+  }
+
+  prove every stuck: List<Number> { not is_circle(after, stuck) } by {
+    if is_circle(after, stuck) {
+      listed_are_not_stuck(after, order, stuck)
+      prove not stuck.has(new)
+      prove is_circle(before, stuck)
+    }
+  }
+}

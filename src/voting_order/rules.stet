@@ -44,3 +44,7 @@ spec fn can_go_first(agenda: Agenda, order: [Number]) -> Bool {
     }
   }
 }
+
+spec fn is_addition(before: Agenda, proposal: Proposal, after: Agenda) -> Bool {
+  identical(after.proposals, before.proposals + [proposal]) and after.fates == before.fates + [none]
+}
