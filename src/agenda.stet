@@ -239,7 +239,7 @@ pub fn Agenda.add(edit self, take proposal: Proposal) -> Number {
   @proposals.size
 }
 
-fn Agenda.is_ready_for_vote(self, number: Number) -> Bool {
+pub fn Agenda.is_ready_for_vote(self, number: Number) -> Bool {
   require @has(number)
   claim result == ready(@proposals, @fates, number)
 

@@ -547,6 +547,15 @@ test "a meeting whose rows break a rule is an error, and not a wrong answer" {
   })
 }
 
+test "a meeting whose saved question is already settled is an error" {
+  with_server(() => {
+    ann = start_meeting()
+    _ = vote(1, "carried")
+    expect tamper("update {access.meetings()} set question = 1")
+    expect ann.get("/meetings/1/order").status() == 500
+  })
+}
+
 // ## Every route
 
 fn set_up_member(name: Str) -> Customer {

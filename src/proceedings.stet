@@ -5,7 +5,7 @@ import ./agenda { Agenda, Fate, Number, Proposal, Refusal, fate_of, was_carried 
 import ./quotas
 import ./refusals
 import ./submission { Flaw }
-import ./voting_order { AmendmentOrder }
+import ./voting_order { AmendmentOrder, has_no_circle, is_voting_order }
 import ./wording
 
 pub type Count = Int where it >= 0
@@ -17,11 +17,13 @@ pub data Minute { recorded_by: Int, at: Moment, tally: Tally? = none }
 pub type Proceedings {
   pub readonly rule: AmendmentOrder,
   pub readonly agenda: Agenda,
-  pub readonly minutes: List<Minute>,  // one for each of the agenda's steps
+  pub readonly minutes: List<Minute>,
   // The proposal that has been put to the room. The agenda is frozen until its result is recorded,
   // so that a late amendment or withdrawal can't change what's being voted on.
   pub readonly question: Number?,
 }
+  claim keeps_its_rules(@agenda, @minutes, @question)
+
   // While a question is put, the only change to the agenda is the vote on that question.
   claim every method {
     if old @question is some(put) {
@@ -38,6 +40,14 @@ pub type Proceedings {
       }
     }
   }
+
+// Each step has its minute, no votes wait for each other in a circle, and a question that's put is
+// open and ready for its vote.
+pub spec fn keeps_its_rules(agenda: Agenda, minutes: [Minute], question: Number?) -> Bool {
+  minutes.size == agenda.steps
+    and has_no_circle(agenda)
+    and (question is none or (question is some(put) and agenda.can_be_voted_on(put)))
+}
 
 spec fn is_vote(fate: Fate?) -> Bool { fate is some(it) and it.outcome is :carried | :rejected }
 
@@ -115,12 +125,27 @@ pub proof fn parent_reads_as_was_put(
   }
 }
 
-pub fn Proceedings.new(
+// Returns none if what was saved breaks a rule.
+pub fn Proceedings.restore(
   rule: AmendmentOrder,
   take agenda: Agenda,
   take minutes: List<Minute>,
   question: Number?,
-) -> Proceedings {
+) -> Proceedings? {
+  claim (result is not none) == keeps_its_rules(agenda, minutes, question)
+  claim if result is some(it) {
+    it.rule == rule
+      and identical(it.agenda, agenda)
+      and it.minutes == minutes
+      and it.question == question
+  }
+
+  if minutes.size != agenda.steps or voting_order.has_circle(agenda) { return none }
+  if question is some(put)
+      and not (agenda.has(put) and agenda.is_open(put) and agenda.is_ready_for_vote(put)) {
+    return none
+  }
+
   Proceedings { rule, agenda, minutes, question }
 }
 
@@ -133,11 +158,26 @@ pub fn Proceedings.choose_rule(edit self, rule: AmendmentOrder) {
   @rule = rule
 }
 
-pub fn Proceedings.remaining_votes(self) -> List<Number> { voting_order.remaining(@agenda, @rule) }
+pub fn Proceedings.remaining_votes(self) -> List<Number> {
+  claim is_voting_order(@agenda, result)
 
-pub fn Proceedings.next_vote(self) -> Number? { @question else @remaining_votes().first() }
+  voting_order.remaining(@agenda, @rule)
+}
+
+// While any proposal is open, there's a next vote.
+pub fn Proceedings.next_vote(self) -> Number? {
+  claim terminates
+  claim (result is none) == @agenda.fates.all(fate => fate is not none)
+  claim if result is some(next) { @agenda.can_be_voted_on(next) }
+  claim @question is none or result == @question
+
+  @question else @remaining_votes().first()
+}
 
 pub fn Proceedings.put_question(edit self, number: Number) {
+  claim if (old self).next_vote() returns next { succeeds == (next == number) }
+  claim if succeeds { @question == number }
+
   next = @next_vote() else fail error.conflict("no proposal is open", code: "not_next")
   if number != next {
     fail error.conflict("proposal {next} is the next to be voted on", code: "not_next")
@@ -149,6 +189,11 @@ pub fn Proceedings.put_question(edit self, number: Number) {
 pub fn Proceedings.take_question_back(edit self) { @question = none }
 
 pub fn Proceedings.record_vote(edit self, number: Number, carries: Bool, minute: Minute) {
+  claim succeeds == (old @question == number)
+  claim if succeeds {
+    is_vote_on(old @agenda, @agenda, number) and was_carried(@agenda.fates, number) == carries
+  }
+
   if @question != number {
     fail error.conflict("proposal {number} isn't the question that's put", code: "not_put")
   }

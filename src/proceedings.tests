@@ -1,13 +1,31 @@
-// Whole meetings, run at random beside the model.
 import random { Rng }
+import ./drafts { agenda_of, draft }
 import ./model { Desk }
 import ./wording { Clause }
+
+fn a_minute() -> Minute { Minute { recorded_by: 1, at: Moment.epoch() } }
+
+test "a saved question has to be open, and ready for its vote" {
+  var papers = agenda_of([draft([]), draft([1]), draft([1]), draft([], depends_on: [1])])
+  papers.vote(2, true)
+  number = each(1..6)
+  restored = Proceedings.restore(:as_submitted, papers, [a_minute()], number)
+  expect (restored is not none) == (number == 3)
+}
+
+test "a saved meeting is refused if it lacks a minute, or if its votes wait in a circle" {
+  var papers = agenda_of([draft([]), draft([], depends_on: [1]), draft([1], depends_on: [2])])
+  expect Proceedings.restore(:as_submitted, papers, [], none) is none
+  papers.withdraw(3)
+  expect Proceedings.restore(:as_submitted, papers, [], none) is none
+  expect Proceedings.restore(:as_submitted, papers, [a_minute()], none) is not none
+}
+
+// ## Whole meetings, run at random beside the model
 
 fn by_number(text: [Clause]) -> Map<Text, Text> {
   Map.of(text, clause => ("{clause.number}", copy clause.text))
 }
-
-fn a_minute() -> Minute { Minute { recorded_by: 1, at: Moment.epoch() } }
 
 // Returns the refusal's code, if there was one.
 fn submit_one(edit rng: Rng, edit meeting: Proceedings, edit desk: Desk) -> Text? {
@@ -47,7 +65,7 @@ fn expect_agreement(papers: Agenda, desk: Desk) {
 // Returns the codes of the refusals that it met.
 fn run_meeting(seed: u64, rule: AmendmentOrder) -> Set<Text> {
   var rng = random.new(seed), desk = Desk {}, codes = Set<Text>()
-  var meeting = Proceedings.new(rule, Agenda.new(), [], none)
+  var meeting = Proceedings.restore(rule, Agenda.new(), [], none) else panic("it has no proposals")
   for turn in 0..200 {
     order = meeting.remaining_votes()
     expect order.sorted().map(number => Int(number)) == desk.open_papers()

@@ -69,6 +69,9 @@ fn question(meeting: Meeting) -> Question {
 }
 
 fn would_fall(take agenda: Agenda, number: Number, carries: Bool) -> List<Number> {
+  proved require agenda.can_be_voted_on(number)
+  claim Agenda.vote never failed
+
   agenda.vote(number, carries) catch _ { panic("the next proposal is ready for its vote") }
   agenda.settled_in(agenda.steps).filter(other => other != number)
 }

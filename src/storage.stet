@@ -79,7 +79,8 @@ fn load_proceedings(edit tx: Tx, row: MeetingRow) -> Proceedings {
   fates = load_fates(edit tx, row.id, proposals.size)
   minutes = load_minutes(edit tx, row.id)
   restored = Agenda.restore(proposals, fates, minutes.size) else fail damaged(row.id)
-  Proceedings.new(row.amendment_order, restored, minutes, row.question)
+  Proceedings.restore(row.amendment_order, restored, minutes, row.question)
+    else fail damaged(row.id)
 }
 
 fn with_names(edit tx: Tx, row: MeetingRow, take proceedings: Proceedings) -> Meeting {

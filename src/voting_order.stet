@@ -20,8 +20,20 @@ pub AmendmentOrder is Row
 pub fn remaining(agenda: Agenda, rule: AmendmentOrder) -> List<Number> {
   claim terminates
   claim if has_no_circle(agenda) { is_voting_order(agenda, result) }
+  claim if has_no_circle(agenda) and result.first() is some(next) { agenda.can_be_voted_on(next) }
 
-  Walk.through(agenda, rule).order
+  walk = Walk.through(agenda, rule)
+  proof if not walk.found_circle and walk.order.first() is some(next) {
+    ready_if_nothing_is_awaited(agenda, next)
+  }
+
+  walk.order
+}
+
+pub fn has_circle(agenda: Agenda) -> Bool {
+  claim result != has_no_circle(agenda)
+
+  Walk.through(agenda, :as_submitted).found_circle
 }
 
 // Returns a dependency of a new proposal that can't be voted on until that proposal's parent has

@@ -189,7 +189,7 @@ spec fn kept_apart(proposals: [Proposal], fates: [Fate?], a: Int, b: Int) -> Boo
 }
 
 // Its amendments are settled, and what it depends on is secured.
-spec fn ready(proposals: [Proposal], fates: [Fate?], number: Int) -> Bool {
+pub spec fn ready(proposals: [Proposal], fates: [Fate?], number: Int) -> Bool {
   1 <= number <= proposals.size
     and (every at, other in proposals {
       if other.ancestors.has(number) { fate_of(fates, at + 1) is not none }

@@ -47,6 +47,15 @@ proof fn motions_bring_everything(agenda: Agenda, order: [Number]) {
   claim is_voting_order(agenda, order)
 }
 
+proof fn ready_if_nothing_is_awaited(agenda: Agenda, number: Number) {
+  require is_open(agenda, number)
+  require every other in 1..agenda.proposals.size + 1 {
+    not (is_open(agenda, other) and waits_for(agenda, number, other))
+  }
+
+  claim agenda.can_be_voted_on(number)
+}
+
 proof fn order_rules_out_circles(agenda: Agenda, order: [Number]) {
   require is_voting_order(agenda, order)
   claim has_no_circle(agenda)
@@ -64,6 +73,13 @@ proof fn listed_are_not_stuck(agenda: Agenda, order: [Number], stuck: [Number]) 
   if order.find_where(number => stuck.has(number)) is some(first) {
     prove any other in stuck { waits_for(agenda, order[first], other) }
   }
+}
+
+// A vote or a withdrawal only takes waits away.
+pub proof fn settling_makes_no_circle(before: Agenda, after: Agenda) {
+  require has_no_circle(before), identical(after.proposals, before.proposals)
+  require every at, fate in after.fates { fate is not none or before.fates[at] is none }
+  claim has_no_circle(after)
 }
 
 // ## A new proposal
