@@ -55,6 +55,22 @@ fn take_question_back(_: ChairOrClerk, edit tx: Tx, id: Int) {
 }
 
 fn question(meeting: Meeting) -> Question {
+  spec agenda = meeting.proceedings.agenda
+  spec put = meeting.proceedings.question
+  claim succeeds == agenda.fates.has(none)
+  claim if succeeds {
+    result.is_put == (put is not none) and (put is none or put == result.proposal.number)
+  }
+
+  claim if succeeds { agenda.can_be_voted_on(result.proposal.number) }
+  claim if succeeds and wording.text_with(agenda, result.proposal.number) returns text {
+    result.text == text
+  }
+
+  claim if succeeds and wording.text_without(agenda, result.proposal.number) returns text {
+    are_differences(text, result.text, result.changes)
+  }
+
   papers = meeting.proceedings.agenda
   number = meeting.proceedings.next_vote() else fail error.not_found("no proposal is open")
   text = wording.text_with(papers, number)
@@ -76,12 +92,46 @@ fn would_fall(take agenda: Agenda, number: Number, carries: Bool) -> List<Number
   agenda.settled_in(agenda.steps).filter(other => other != number)
 }
 
+// It has each clause whose words differ, with its words on both sides, and no other.
+spec fn are_differences(before: [Clause], after: [Clause], listed: [Difference]) -> Bool {
+  (every it in listed {
+    it.before != it.after
+      and reads(before, it.clause, it.before)
+      and reads(after, it.clause, it.after)
+  })
+    and (every it in before {
+      reads(after, it.number, it.text) or any found in listed { found.clause == it.number }
+    })
+    and every it in after {
+      reads(before, it.number, it.text) or any found in listed { found.clause == it.number }
+    }
+}
+
+spec fn reads(text: [Clause], number: ClauseNumber, words: Text?) -> Bool {
+  if words is none {
+    return every clause in text { clause.number != number }
+  }
+
+  any clause in text { clause.number == number and words == clause.text }
+}
+
 fn differences(before: [Clause], after: [Clause]) -> List<Difference> {
+  proved require before.all_distinct(it => it.number) and after.all_distinct(it => it.number)
+  claim are_differences(before, after, result)
+
   var found = Map.of(
     before,
     it => (copy it.number, Difference { clause: it.number, before: it.text, after: none }),
   )
-  for it in after {
+  for at, it in after {
+    invariant every number, entry in found {
+      entry.clause == number
+        and reads(before, number, entry.before)
+        and reads(after[..at], number, entry.after)
+    }
+
+    invariant every clause in before + after[..at] { found.has(clause.number) }
+
     found.get_or_insert(it.number, Difference {
       clause: it.number,
       before: none,
