@@ -30,6 +30,15 @@ pub type Status = open | carried | rejected | withdrawn | fell
 pub Status is Json
 pub Status is Row
 
+pub fn Outcome.status(self) -> Status {
+  match self {
+    :carried => :carried
+    :rejected => :rejected
+    :withdrawn => :withdrawn
+    :fell(_) => :fell
+  }
+}
+
 // `because` is the proposal whose fate brought this one down.
 pub data Cause { because: Number, link: Link }
 
@@ -144,12 +153,7 @@ pub fn Agenda.is_open(self, number: Number) -> Bool { @fate(number) is none }
 
 pub fn Agenda.status(self, number: Number) -> Status {
   fate = @fate(number) else return :open
-  match fate.outcome {
-    :carried => :carried
-    :rejected => :rejected
-    :withdrawn => :withdrawn
-    :fell(_) => :fell
-  }
+  fate.outcome.status()
 }
 
 // Why it fell, if it did.

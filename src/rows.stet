@@ -1,0 +1,201 @@
+// A meeting's record as rows, and back again. Nothing here uses a port.
+import sql { Row }
+import ./agenda { Agenda, Cause, Conflict, Fate, Link, Number, Outcome, Proposal, Status }
+import ./clauses { WrittenChange }
+import ./proceedings { Count, Minute, Proceedings, Tally }
+import ./voting_order { AmendmentOrder }
+
+// Proposals and minutes are in order, and the others may be in any.
+pub data Rows {
+  proposals: List<ProposalRow> = [],
+  changes: List<ChangeRow> = [],
+  minutes: List<MinuteRow> = [],
+  fates: List<FateRow> = [],
+}
+
+pub data ProposalRow is Row {
+  meeting_id: Int,
+  number: Number,
+  parent: Number?,
+  title: Text,
+  mover: Int,
+  depends_on: List<Number>,
+  conflicts_with: List<Number>,
+}
+
+pub data ChangeRow is Row { meeting_id: Int, proposal: Number, change: WrittenChange }
+
+pub data MinuteRow is Row {
+  meeting_id: Int,
+  step: Int,
+  recorded_by: Int,
+  at: Moment,
+  in_favor: Count?,
+  against: Count?,
+  abstained: Count?,
+}
+
+// A fall has `because`. It also has `needed` if it was by a dependency, or `own` and `rival` if it
+// was by a conflict.
+pub data FateRow is Row {
+  meeting_id: Int,
+  proposal: Number,
+  step: Int,
+  status: Status,
+  because: Number? = none,
+  needed: Number? = none,
+  own: Number? = none,
+  rival: Number? = none,
+}
+
+// Returns the rows that a change adds to those that are saved.
+pub fn added(meeting_id: Int, before: Proceedings, after: Proceedings) -> Rows {
+  Rows {
+    proposals: proposal_rows(
+      meeting_id,
+      after.agenda.proposals,
+      from: before.agenda.proposals.size,
+    ),
+    changes: change_rows(meeting_id, after.agenda.proposals, from: before.agenda.proposals.size),
+    minutes: minute_rows(meeting_id, after.minutes, from: before.minutes.size),
+    fates: fate_rows(meeting_id, after.agenda.fates, after_step: before.agenda.steps),
+  }
+}
+
+// Returns none if the rows break a rule.
+pub fn restore(rule: AmendmentOrder, question: Number?, rows: Rows) -> Proceedings? {
+  var proposals = try proposals_of(rows.proposals)
+  for row in rows.changes {
+    proposals[row.proposal - 1].changes[row.change.clause] = row.change.change()
+  }
+
+  fates = try fates_of(rows.fates, proposals.size)
+  minutes = try minutes_of(rows.minutes)
+  restored = try Agenda.restore(proposals, fates, minutes.size)
+  Proceedings.restore(rule, restored, minutes, question)
+}
+
+// ## Proposals
+
+fn proposal_rows(meeting_id: Int, proposals: [Proposal], from: Size) -> List<ProposalRow> {
+  List.filled_by(proposals.size - from, at => {
+    proposal = proposals[from + at]
+    ProposalRow {
+      meeting_id,
+      number: from + at + 1,
+      parent: proposal.parent(),
+      title: proposal.title,
+      mover: proposal.mover,
+      depends_on: proposal.depends_on,
+      conflicts_with: proposal.conflicts_with,
+    }
+  })
+}
+
+// They have no changes yet.
+fn proposals_of(rows: [ProposalRow]) -> List<Proposal>? {
+  var proposals = List<Proposal>()
+  for at, row in rows {
+    if row.number != at + 1 { return none }
+    proposals.push(Proposal {
+      title: row.title,
+      mover: row.mover,
+      ancestors: if row.parent is some(parent) {
+        proposals[parent - 1].ancestors + [parent]
+      } else {
+        []
+      },
+      changes: Map(),
+      depends_on: row.depends_on,
+      conflicts_with: row.conflicts_with,
+    })
+  }
+
+  proposals
+}
+
+fn change_rows(meeting_id: Int, proposals: [Proposal], from: Size) -> List<ChangeRow> {
+  var rows = List<ChangeRow>()
+  for at in from..proposals.size {
+    rows.append(clauses.written(proposals[at].changes)
+      .map(change => ChangeRow { meeting_id, proposal: at + 1, change }))
+  }
+
+  rows
+}
+
+// ## Votes, withdrawals and falls
+
+fn minute_rows(meeting_id: Int, minutes: [Minute], from: Size) -> List<MinuteRow> {
+  List.filled_by(minutes.size - from, at => {
+    minute = minutes[from + at]
+    MinuteRow {
+      meeting_id,
+      step: from + at + 1,
+      recorded_by: minute.recorded_by,
+      at: minute.at,
+      in_favor: minute.tally?.in_favor,
+      against: minute.tally?.against,
+      abstained: minute.tally?.abstained,
+    }
+  })
+}
+
+fn minutes_of(rows: [MinuteRow]) -> List<Minute>? {
+  if any at, row in rows { row.step != at + 1 } { return none }
+  rows.map(row => Minute { recorded_by: row.recorded_by, at: row.at, tally: row.tally() })
+}
+
+fn MinuteRow.tally(self) -> Tally? {
+  Tally { in_favor: try @in_favor, against: try @against, abstained: try @abstained }
+}
+
+fn fate_rows(meeting_id: Int, fates: [Fate?], after_step: Int) -> List<FateRow> {
+  var rows = List<FateRow>()
+  for at, fate in fates {
+    if fate is some(it) and it.step > after_step { rows.push(FateRow.of(meeting_id, at + 1, it)) }
+  }
+
+  rows
+}
+
+fn fates_of(rows: [FateRow], count: Size) -> List<Fate?>? {
+  var fates = List.filled<Fate?>(count, none)
+  for row in rows {
+    fates[row.proposal - 1] = Fate { step: row.step, outcome: try row.outcome() }
+  }
+
+  fates
+}
+
+fn FateRow.of(meeting_id: Int, proposal: Number, fate: Fate) -> FateRow {
+  var row = FateRow { meeting_id, proposal, step: fate.step, status: fate.outcome.status() }
+  :fell(cause) = fate.outcome else return row
+  row.because = cause.because
+  match cause.link {
+    :amends => {}
+    :depends_on(needed) => row.needed = needed
+    :conflicts(conflict) => {
+      row.own = conflict.own
+      row.rival = conflict.rival
+    }
+  }
+
+  row
+}
+
+fn FateRow.outcome(self) -> Outcome? {
+  match @status {
+    :open => none
+    :carried => :carried
+    :rejected => :rejected
+    :withdrawn => :withdrawn
+    :fell => :fell(Cause { because: try @because, link: @link() })
+  }
+}
+
+fn FateRow.link(self) -> Link {
+  if @needed is some(needed) { return :depends_on(needed) }
+  if @own is some(own) and @rival is some(rival) { return :conflicts(Conflict { own, rival }) }
+  :amends
+}

@@ -1,0 +1,49 @@
+import ./drafts { draft }
+
+fn empty_meeting() -> Proceedings {
+  restore(:as_submitted, none, Rows {}) else panic("it has no rows")
+}
+
+// It has each kind of result, and each kind of fall.
+fn full_meeting() -> Proceedings {
+  var meeting = empty_meeting()
+  for proposal in [
+    draft([], "+1=park +2=dawn"),
+    draft([1], "2=noon +2A=trees"),
+    draft([1], "-2"),
+    draft([1, 3], "1=pool"),
+    draft([], "+1=bus", depends_on: [3]),
+    draft([], "+1=tram", conflicts_with: [5]),
+  ] {
+    meeting.submit(proposal)
+  }
+
+  minute = Minute { recorded_by: 7, at: Moment.epoch() }
+  meeting.put_question(2)
+  meeting.record_vote(2, true, Minute {
+    ..minute,
+    tally: Tally { in_favor: 5, against: 3, abstained: 1 },
+  })
+
+  meeting.withdraw(6, minute)
+  meeting.put_question(1)
+  meeting.record_vote(1, false, minute)
+  meeting
+}
+
+test "a meeting is restored from its rows, whichever way its changes and results are listed" {
+  var saved = added(1, empty_meeting(), full_meeting())
+  if each(true, false) {
+    saved.changes.reverse()
+    saved.fates.reverse()
+  }
+
+  expect restore(:as_submitted, none, saved) == full_meeting()
+  expect added(1, full_meeting(), full_meeting()) == Rows {}
+}
+
+test "a gap in the proposals or the minutes is refused" {
+  var saved = added(1, empty_meeting(), full_meeting())
+  if each(true, false) { saved.proposals[5].number = 7 } else { saved.minutes[2].step = 4 }
+  expect restore(:as_submitted, none, saved) is none
+}
