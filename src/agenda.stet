@@ -261,7 +261,7 @@ pub fn Agenda.vote(edit self, number: Number, carries: Bool) {
       and fate.outcome == if carries { :carried } else { :rejected }
   }
 
-  claim only_others_fall(old @fates, @fates, number)
+  claim only_others_fall(old @fates, @fates, number, @steps)
   claim if fails { identical(self, old self) }
 
   if not @is_open(number) { fail Refusal.settled(number) }
@@ -272,8 +272,11 @@ pub fn Agenda.vote(edit self, number: Number, carries: Bool) {
 pub fn Agenda.withdraw(edit self, number: Number) {
   require @has(number)
   claim succeeds == (old self).is_open(number)
-  claim if succeeds { @fate(number) is some(fate) and fate.outcome is :withdrawn }
-  claim only_others_fall(old @fates, @fates, number)
+  claim if succeeds {
+    @steps == old @steps + 1 and @fate(number) == Fate { step: @steps, outcome: :withdrawn }
+  }
+
+  claim only_others_fall(old @fates, @fates, number, @steps)
   claim if fails { identical(self, old self) }
 
   if not @is_open(number) { fail Refusal.settled(number) }
@@ -284,7 +287,7 @@ fn Agenda.settle(edit self, number: Number, outcome: Outcome) {
   proved require @has(number) and @is_open(number) and outcome is not :fell(_)
   proved require outcome is :withdrawn or ready(@proposals, @fates, number)
   claim @steps == old @steps + 1 and @fate(number) == Fate { step: @steps, outcome }
-  claim only_others_fall(old @fates, @fates, number)
+  claim only_others_fall(old @fates, @fates, number, @steps)
 
   step = @steps + 1
   var fates = copy @fates

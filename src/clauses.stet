@@ -57,13 +57,31 @@ pub data WrittenChange { action: Action, clause: ClauseNumber, text: Wording? = 
 pub WrittenChange is Json
 pub WrittenChange is Row
 
+pub spec fn spells(written: WrittenChange, change: Change) -> Bool {
+  match change {
+    :add(text) => written.action is :add and written.text == text
+    :replace(text) => written.action is :replace and written.text == text
+    :remove => written.action is :remove
+  }
+}
+
 pub fn WrittenChange.change(self) -> Change {
+  claim spells(self, result)
+
   text = @text else return :remove
   if @action is :add { :add(text) } else { :replace(text) }
 }
 
 // Lists changes in the order of their clauses.
 pub fn written(changes: Map<ClauseNumber, Change>) -> List<WrittenChange> {
+  claim every it in result {
+    changes.get(it.clause) is some(change) and spells(it, change)
+  }
+
+  claim every clause, _ in changes {
+    any it in result { it.clause == clause }
+  }
+
   listed = changes.map((clause, change) => match change {
     :add(text) => WrittenChange { action: :add, clause, text }
     :replace(text) => WrittenChange { action: :replace, clause, text }

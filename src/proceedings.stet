@@ -24,6 +24,8 @@ pub type Proceedings {
 }
   claim keeps_its_rules(@agenda, @minutes, @question)
 
+  claim every method { adds_to(old self, self) }
+
   // While a question is put, the only change to the agenda is the vote on that question.
   claim every method {
     if old @question is some(put) {
@@ -47,6 +49,21 @@ pub spec fn keeps_its_rules(agenda: Agenda, minutes: [Minute], question: Number?
   minutes.size == agenda.steps
     and has_no_circle(agenda)
     and (question is none or (question is some(put) and agenda.can_be_voted_on(put)))
+}
+
+// The record was only added to, and each new result is in a new step.
+pub spec fn adds_to(before: Proceedings, after: Proceedings) -> Bool {
+  before.agenda.proposals.size <= after.agenda.proposals.size
+    and before.minutes.is_prefix_of(after.minutes)
+    and (every at, proposal in before.agenda.proposals {
+      identical(after.agenda.proposals[at], proposal)
+    })
+    and every number in 1..after.agenda.proposals.size + 1 {
+      fate_of(after.agenda.fates, number) == fate_of(before.agenda.fates, number)
+        or (fate_of(before.agenda.fates, number) is none
+          and fate_of(after.agenda.fates, number) is some(fate)
+          and fate.step > before.agenda.steps)
+    }
 }
 
 spec fn is_vote(fate: Fate?) -> Bool { fate is some(it) and it.outcome is :carried | :rejected }

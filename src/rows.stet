@@ -1,8 +1,10 @@
 // A meeting's record as rows, and back again. Nothing here uses a port.
+part rows/rules
+
 import sql { Row }
-import ./agenda { Agenda, Cause, Conflict, Fate, Link, Number, Outcome, Proposal, Status }
+import ./agenda { Agenda, Cause, Conflict, Fate, Link, Number, Outcome, Proposal, Status, fate_of }
 import ./clauses { WrittenChange }
-import ./proceedings { Count, Minute, Proceedings, Tally }
+import ./proceedings { Count, Minute, Proceedings, Tally, adds_to }
 import ./voting_order { AmendmentOrder }
 
 // Proposals and minutes are in order, and the others may be in any.
@@ -50,6 +52,13 @@ pub data FateRow is Row {
 
 // Returns the rows that a change adds to those that are saved.
 pub fn added(meeting_id: Int, before: Proceedings, after: Proceedings) -> Rows {
+  proved require adds_to(before, after)
+  claim every saved: Rows {
+    every all: Rows {
+      if are_record_of(saved, before) and is_union(all, saved, result) { are_record_of(all, after) }
+    }
+  }
+
   Rows {
     proposals: proposal_rows(
       meeting_id,
@@ -64,11 +73,13 @@ pub fn added(meeting_id: Int, before: Proceedings, after: Proceedings) -> Rows {
 
 // Returns none if the rows break a rule.
 pub fn restore(rule: AmendmentOrder, question: Number?, rows: Rows) -> Proceedings? {
-  var proposals = try proposals_of(rows.proposals)
-  for row in rows.changes {
-    proposals[row.proposal - 1].changes[row.change.clause] = row.change.change()
+  claim every saved: Proceedings {
+    if are_record_of(rows, saved) and saved.rule == rule and saved.question == question {
+      result == saved
+    }
   }
 
+  proposals = with_changes(try proposals_of(rows.proposals), rows.changes)
   fates = try fates_of(rows.fates, proposals.size)
   minutes = try minutes_of(rows.minutes)
   restored = try Agenda.restore(proposals, fates, minutes.size)
@@ -78,6 +89,8 @@ pub fn restore(rule: AmendmentOrder, question: Number?, rows: Rows) -> Proceedin
 // ## Proposals
 
 fn proposal_rows(meeting_id: Int, proposals: [Proposal], from: Size) -> List<ProposalRow> {
+  claim list_proposals(result, proposals, from)
+
   List.filled_by(proposals.size - from, at => {
     proposal = proposals[from + at]
     ProposalRow {
@@ -94,8 +107,18 @@ fn proposal_rows(meeting_id: Int, proposals: [Proposal], from: Size) -> List<Pro
 
 // They have no changes yet.
 fn proposals_of(rows: [ProposalRow]) -> List<Proposal>? {
+  claim every saved: Agenda {
+    if list_proposals(rows, saved.proposals, 0) {
+      result is some(it) and are_outlines(it, saved.proposals)
+    }
+  }
+
   var proposals = List<Proposal>()
   for at, row in rows {
+    invariant proposals.size == at and every saved: Agenda {
+      if list_proposals(rows, saved.proposals, 0) { are_outlines(proposals, saved.proposals[..at]) }
+    }
+
     if row.number != at + 1 { return none }
     proposals.push(Proposal {
       title: row.title,
@@ -115,8 +138,13 @@ fn proposals_of(rows: [ProposalRow]) -> List<Proposal>? {
 }
 
 fn change_rows(meeting_id: Int, proposals: [Proposal], from: Size) -> List<ChangeRow> {
+  require from <= proposals.size
+  claim list_changes(result, proposals, from)
+
   var rows = List<ChangeRow>()
   for at in from..proposals.size {
+    invariant list_changes(rows, proposals[..at], from)
+
     rows.append(clauses.written(proposals[at].changes)
       .map(change => ChangeRow { meeting_id, proposal: at + 1, change }))
   }
@@ -124,9 +152,38 @@ fn change_rows(meeting_id: Int, proposals: [Proposal], from: Size) -> List<Chang
   rows
 }
 
+fn with_changes(outlines: [Proposal], rows: [ChangeRow]) -> List<Proposal> {
+  claim every saved: List<Proposal> {
+    if are_outlines(outlines, saved) and list_changes(rows, saved, 0) { result == saved }
+  }
+
+  var proposals = copy outlines
+  for done, row in rows {
+    invariant proposals.size == outlines.size
+      and every at, proposal in proposals { same_but_for_changes(proposal, outlines[at]) }
+    invariant every it in rows[..done] {
+      it.proposal <= proposals.size and proposals[it.proposal - 1].changes.has(it.change.clause)
+    }
+
+    invariant every at, proposal in proposals {
+      every clause, change in proposal.changes {
+        outlines[at].changes.has(clause) or any it in rows {
+          it.proposal == at + 1 and it.change.clause == clause and clauses.spells(it.change, change)
+        }
+      }
+    }
+
+    proposals[row.proposal - 1].changes[row.change.clause] = row.change.change()
+  }
+
+  proposals
+}
+
 // ## Votes, withdrawals and falls
 
 fn minute_rows(meeting_id: Int, minutes: [Minute], from: Size) -> List<MinuteRow> {
+  claim list_minutes(result, minutes, from)
+
   List.filled_by(minutes.size - from, at => {
     minute = minutes[from + at]
     MinuteRow {
@@ -142,6 +199,10 @@ fn minute_rows(meeting_id: Int, minutes: [Minute], from: Size) -> List<MinuteRow
 }
 
 fn minutes_of(rows: [MinuteRow]) -> List<Minute>? {
+  claim every saved: List<Minute> {
+    if list_minutes(rows, saved, 0) { result == saved }
+  }
+
   if any at, row in rows { row.step != at + 1 } { return none }
   rows.map(row => Minute { recorded_by: row.recorded_by, at: row.at, tally: row.tally() })
 }
@@ -150,9 +211,13 @@ fn MinuteRow.tally(self) -> Tally? {
   Tally { in_favor: try @in_favor, against: try @against, abstained: try @abstained }
 }
 
-fn fate_rows(meeting_id: Int, fates: [Fate?], after_step: Int) -> List<FateRow> {
+fn fate_rows(meeting_id: Int, fates: [Fate?], after_step: Size) -> List<FateRow> {
+  claim list_fates(result, fates, after_step)
+
   var rows = List<FateRow>()
   for at, fate in fates {
+    invariant list_fates(rows, fates[..at], after_step)
+
     if fate is some(it) and it.step > after_step { rows.push(FateRow.of(meeting_id, at + 1, it)) }
   }
 
@@ -160,8 +225,20 @@ fn fate_rows(meeting_id: Int, fates: [Fate?], after_step: Int) -> List<FateRow> 
 }
 
 fn fates_of(rows: [FateRow], count: Size) -> List<Fate?>? {
+  claim every saved: Agenda {
+    if saved.fates.size == count and list_fates(rows, saved.fates, 0) { result == saved.fates }
+  }
+
   var fates = List.filled<Fate?>(count, none)
-  for row in rows {
+  for done, row in rows {
+    invariant fates.size == count
+    invariant every it in rows[..done] { fate_of(fates, it.proposal) is not none }
+    invariant every saved: Agenda {
+      if saved.fates.size == count and list_fates(rows, saved.fates, 0) {
+        every at, fate in fates { fate is none or fate == saved.fates[at] }
+      }
+    }
+
     fates[row.proposal - 1] = Fate { step: row.step, outcome: try row.outcome() }
   }
 

@@ -4,7 +4,7 @@ import sql { Row }
 import server/db { Tx }
 import ./access
 import ./agenda { Number }
-import ./proceedings { Proceedings }
+import ./proceedings { Proceedings, adds_to }
 import ./rows { ChangeRow, FateRow, MinuteRow, ProposalRow, Rows }
 import ./voting_order { AmendmentOrder }
 
@@ -29,13 +29,24 @@ pub fn change(edit tx: Tx, id: Int, apply: pure fn(edit Proceedings) fails error
   )
   before = load_proceedings(edit tx, row)
   var after = copy before
-  apply(edit after)
+  keeping_the_rules(edit after, apply)
   save(edit tx, rows.added(id, before, after))
   tx.must_change("""
     update {access.meetings()} set amendment_order = {after.rule}, question = {after.question}
     where id = {id}
     """)
   with_names(edit tx, row, after)
+}
+
+// These claims are proved of each closure that a route passes, so they cover routes that are added
+// later.
+fn keeping_the_rules(
+  edit meeting: Proceedings,
+  apply: pure fn(edit Proceedings) fails error.Error,
+) {
+  claim if succeeds { adds_to(old meeting, meeting) }
+
+  apply(edit meeting)
 }
 
 fn load_proceedings(edit tx: Tx, meeting: MeetingRow) -> Proceedings {

@@ -136,3 +136,37 @@ proof fn was_beaten_before(
     or beaten(proposals, before, number, own, rival)
     or (voted <= own and beaten(proposals, before, voted, own, rival))
 }
+
+spec fn keeps_every_rule(proposals: [Proposal], fates: [Fate?], steps: Int) -> Bool {
+  well_formed(proposals, fates, steps)
+    and each_step_decides_one(fates, steps)
+    and amendments_go_first(proposals, fates)
+    and falls_are_justified(proposals, fates)
+    and open_proposals_have_purpose(proposals, fates)
+    and losers_have_fallen(proposals, fates)
+    and dependencies_are_met(proposals, fates)
+    and rivals_are_kept_apart(proposals, fates)
+}
+
+// Equal proposals may list their changes in different orders, as they do once they're loaded.
+proof fn order_of_changes_is_ignored(saved: Agenda, proposals: [Proposal]) {
+  require saved.proposals == proposals
+  claim keeps_every_rule(proposals, saved.fates, saved.steps)
+
+  prove every at, proposal in proposals {
+    proposal.ancestors == saved.proposals[at].ancestors
+      and proposal.depends_on == saved.proposals[at].depends_on
+      and proposal.conflicts_with == saved.proposals[at].conflicts_with
+  }
+
+  prove every a in 1..proposals.size + 1 {
+    every b in 1..proposals.size + 1 { rivals(proposals, a, b) == rivals(saved.proposals, a, b) }
+  }
+
+  prove well_formed(proposals, saved.fates, saved.steps)
+  prove amendments_go_first(proposals, saved.fates)
+  prove falls_are_justified(proposals, saved.fates)
+  prove open_proposals_have_purpose(proposals, saved.fates)
+  prove losers_have_fallen(proposals, saved.fates)
+  prove dependencies_are_met(proposals, saved.fates)
+}

@@ -14,9 +14,15 @@ pub fn Agenda.restore(
 
   // The tests ask no more than the rules do, so they never lock a meeting that was run by them.
   claim every saved: Agenda {
-    if identical(saved.proposals, proposals) and saved.fates == fates and saved.steps == steps {
+    if saved.proposals == proposals and saved.fates == fates and saved.steps == steps {
       result is not none
     }
+  }
+
+  prove every saved: Agenda {
+    if saved.proposals == proposals { keeps_every_rule(proposals, saved.fates, saved.steps) }
+  } by {
+    order_of_changes_is_ignored(saved, proposals)
   }
 
   is_sound = is_well_formed(proposals, fates, steps)

@@ -199,9 +199,11 @@ pub spec fn ready(proposals: [Proposal], fates: [Fate?], number: Int) -> Bool {
     })
 }
 
-// Apart from `decided`, a proposal either stays as it was or falls.
-spec fn only_others_fall(before: [Fate?], after: [Fate?], decided: Int) -> Bool {
+// Apart from `decided`, a proposal either stays as it was or falls in this step.
+spec fn only_others_fall(before: [Fate?], after: [Fate?], decided: Int, step: Int) -> Bool {
   after.size == before.size and every at, fate in after {
-    at + 1 == decided or fate == before[at] or (fate is some(it) and it.outcome is :fell(_))
+    at + 1 == decided
+      or fate == before[at]
+      or (fate is some(it) and it.step == step and it.outcome is :fell(_))
   }
 }

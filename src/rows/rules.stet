@@ -1,0 +1,94 @@
+// What it means for rows to be a meeting's record. These call none of the code that they judge.
+part of rows
+
+spec fn are_record_of(rows: Rows, meeting: Proceedings) -> Bool {
+  list_proposals(rows.proposals, meeting.agenda.proposals, 0)
+    and list_changes(rows.changes, meeting.agenda.proposals, 0)
+    and list_minutes(rows.minutes, meeting.minutes, 0)
+    and list_fates(rows.fates, meeting.agenda.fates, 0)
+}
+
+spec fn is_union(all: Rows, saved: Rows, added: Rows) -> Bool {
+  all.proposals == saved.proposals + added.proposals
+    and all.minutes == saved.minutes + added.minutes
+    and is_permutation(all.changes, saved.changes + added.changes)
+    and is_permutation(all.fates, saved.fates + added.fates)
+}
+
+// Each of these four leaves out the first `skipped` proposals or steps.
+spec fn list_proposals(rows: [ProposalRow], proposals: [Proposal], skipped: Size) -> Bool {
+  skipped + rows.size == proposals.size and every at, row in rows {
+    row.number == skipped + at + 1 and is_proposal(row, proposals[skipped + at])
+  }
+}
+
+spec fn list_changes(rows: [ChangeRow], proposals: [Proposal], skipped: Size) -> Bool {
+  (every row in rows {
+    skipped < row.proposal <= proposals.size
+      and proposals[row.proposal - 1].changes.get(row.change.clause) is some(change)
+      and clauses.spells(row.change, change)
+  })
+    and every at, proposal in proposals {
+      every clause, _ in proposal.changes {
+        at < skipped or any row in rows { row.proposal == at + 1 and row.change.clause == clause }
+      }
+    }
+}
+
+spec fn list_minutes(rows: [MinuteRow], minutes: [Minute], skipped: Size) -> Bool {
+  skipped + rows.size == minutes.size and every at, row in rows {
+    row.step == skipped + at + 1 and is_minute(row, minutes[skipped + at])
+  }
+}
+
+spec fn list_fates(rows: [FateRow], fates: [Fate?], skipped: Size) -> Bool {
+  (every row in rows {
+    fate_of(fates, row.proposal) is some(fate) and fate.step > skipped and is_fate(row, fate)
+  })
+    and every at, fate in fates {
+      if fate is some(it) and it.step > skipped {
+        any row in rows { row.proposal == at + 1 }
+      }
+    }
+}
+
+spec fn is_proposal(row: ProposalRow, proposal: Proposal) -> Bool {
+  row.parent == proposal.ancestors.last()
+    and row.title == proposal.title
+    and row.mover == proposal.mover
+    and row.depends_on == proposal.depends_on
+    and row.conflicts_with == proposal.conflicts_with
+}
+
+spec fn is_minute(row: MinuteRow, minute: Minute) -> Bool {
+  row.recorded_by == minute.recorded_by
+    and row.at == minute.at
+    and row.in_favor == minute.tally?.in_favor
+    and row.against == minute.tally?.against
+    and row.abstained == minute.tally?.abstained
+}
+
+spec fn is_fate(row: FateRow, fate: Fate) -> Bool {
+  row.step == fate.step and match fate.outcome {
+    :carried => row.status is :carried
+    :rejected => row.status is :rejected
+    :withdrawn => row.status is :withdrawn
+    :fell(cause) => row.status is :fell and row.because == cause.because and match cause.link {
+      :amends => row.needed is none and row.own is none
+      :depends_on(needed) => row.needed == needed
+      :conflicts(conflict) =>
+        row.needed is none and row.own == conflict.own and row.rival == conflict.rival
+    }
+  }
+}
+
+// They're the proposals, with their changes left out.
+spec fn are_outlines(outlines: [Proposal], proposals: [Proposal]) -> Bool {
+  outlines.size == proposals.size and every at, outline in outlines {
+    outline.changes.is_empty() and same_but_for_changes(outline, proposals[at])
+  }
+}
+
+spec fn same_but_for_changes(a: Proposal, b: Proposal) -> Bool {
+  identical(a, Proposal { ..b, changes: a.changes })
+}
