@@ -99,5 +99,15 @@ pub Migrations is db.Schema {
     db_rules.on_delete("minute_is_kept", "minute", "false"),
     db_rules.on_update("fate_is_final", "fate", "false"),
     db_rules.on_delete("fate_is_kept", "fate", "false"),
+
+    // A late row would reword a proposal, and loading couldn't tell.
+    db_rules.on_insert(
+      "clause_change_is_in_time",
+      "clause_change",
+      """
+        not exists (select from fate where meeting_id = new.meeting_id and proposal = new.proposal)
+        and not exists (select from meeting where id = new.meeting_id and question is not null)
+        """,
+    ),
   ]
 }

@@ -15,7 +15,17 @@ import ./meetings
 import ./proposals
 import ./public
 import ./questions
+import ./storage
 import ./votes
+
+// Once a meeting has been added, it's only written by the function that keeps its rules.
+claim never uses Db.write except [
+  storage.change,
+  meetings.add_meeting,
+  accounts.add_account,
+  accounts.replace_token,
+  accounts.revoke_token,
+]
 
 fn add_routes(edit router: http.Router<Text>) {
   accounts.add_routes(edit router)

@@ -535,6 +535,24 @@ test "the database refuses to rewrite the record" {
   })
 }
 
+fn slip_in_clause(clause: Str) -> Bool {
+  tamper("""
+    insert into {access.changes()} (meeting_id, proposal, clause, action, text)
+    values (1, 1, {clause}, 'add', 'Charge a fee.')
+    """)
+}
+
+test "the database refuses a new clause for a proposal that has been put, or settled" {
+  with_server(() => {
+    _ = start_meeting()
+    expect slip_in_clause("4")
+    _ = put(clerk(), 1)
+    expect not slip_in_clause("5")
+    _ = record(clerk(), 1, "carried")
+    expect not slip_in_clause("6")
+  })
+}
+
 test "a meeting whose rows break a rule is an error, and not a wrong answer" {
   with_server(() => {
     ann = start_meeting()

@@ -25,23 +25,8 @@ pub type Proceedings {
   claim keeps_its_rules(@agenda, @minutes, @question)
 
   claim every method { adds_to(old self, self) }
-
-  // While a question is put, the only change to the agenda is the vote on that question.
-  claim every method {
-    if old @question is some(put) {
-      identical(@agenda, old @agenda)
-        or (@question is none and is_vote_on(old @agenda, @agenda, put))
-    }
-  }
-
-  // Nothing is carried or rejected unless it was put.
-  claim every method {
-    every at, fate in @agenda.fates {
-      if is_vote(fate) {
-        old @question == at + 1 or (old @agenda).fates.get(at) == some(fate)
-      }
-    }
-  }
+  claim every method { keeps_the_freeze(old self, self) }
+  claim every method { votes_were_put(old self, self) }
 
 // Each step has its minute, no votes wait for each other in a circle, and a question that's put is
 // open and ready for its vote.
@@ -64,6 +49,22 @@ pub spec fn adds_to(before: Proceedings, after: Proceedings) -> Bool {
           and fate_of(after.agenda.fates, number) is some(fate)
           and fate.step > before.agenda.steps)
     }
+}
+
+// While a question is put, the only change to the agenda is the vote on that question.
+pub spec fn keeps_the_freeze(before: Proceedings, after: Proceedings) -> Bool {
+  put = before.question else return true
+  identical(after.agenda, before.agenda)
+    or (after.question is none and is_vote_on(before.agenda, after.agenda, put))
+}
+
+// Nothing is carried or rejected unless it was put.
+pub spec fn votes_were_put(before: Proceedings, after: Proceedings) -> Bool {
+  every at, fate in after.agenda.fates {
+    if is_vote(fate) {
+      before.question == at + 1 or before.agenda.fates.get(at) == some(fate)
+    }
+  }
 }
 
 spec fn is_vote(fate: Fate?) -> Bool { fate is some(it) and it.outcome is :carried | :rejected }

@@ -4,7 +4,7 @@ import sql { Row }
 import server/db { Tx }
 import ./access
 import ./agenda { Number }
-import ./proceedings { Proceedings, adds_to }
+import ./proceedings { Proceedings, adds_to, keeps_the_freeze, votes_were_put }
 import ./rows { ChangeRow, FateRow, MinuteRow, ProposalRow, Rows }
 import ./voting_order { AmendmentOrder }
 
@@ -45,6 +45,8 @@ fn keeping_the_rules(
   apply: pure fn(edit Proceedings) fails error.Error,
 ) {
   claim if succeeds { adds_to(old meeting, meeting) }
+  claim if succeeds { keeps_the_freeze(old meeting, meeting) }
+  claim if succeeds { votes_were_put(old meeting, meeting) }
 
   apply(edit meeting)
 }
