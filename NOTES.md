@@ -8,7 +8,7 @@ SPEC.md is a short brief. These are the choices that its owner is likeliest to w
 - **Do two amendments that change the same clause conflict, even if nobody says so?** Yes, unless one amends the other. Otherwise the later would wipe out a change that had been carried.
 - **Can a motion change an earlier text, such as a bylaw?** No. A motion brings its own clauses, and only amendments replace, add or remove them.
 - **Which rules may the council choose?** The order in which amendments to the same proposal are taken. Majorities, quorums and casting votes are left to the clerk, who records the result.
-- **Are proposals public before they're settled?** No. Until then, only people with an account see them.
+- **Are proposals public before they're settled?** No. Until then, only people with an account see them. The public can still tell that there are some, from gaps in the numbers of settled proposals and from their links.
 
 ## Rules that must always hold
 1. An amendment is always settled before the proposal that it amends.
@@ -18,6 +18,7 @@ SPEC.md is a short brief. These are the choices that its owner is likeliest to w
 5. The wording that's voted on is the wording that the chair was given.
 6. Once a proposal is settled, its result never changes.
 7. While any proposal is open, there's a next vote.
+8. The public is shown nothing of an open proposal, beyond its number.
 
 ## Other rules
 - A dependency on an amendment is met once that is part of the text that the dependent amends. So the proposals above it may be voted on early, even a whole later motion.

@@ -7,6 +7,7 @@ import server/access_test { Customer }
 import server/db { Schema }
 import server/scenarios { Reply, TestClient, anonymous, as_user, kill, start }
 import server/test_db
+import server/two_worlds
 
 with scenarios
 
@@ -491,6 +492,55 @@ test "a motion that fell has no final text, and its history leads into the motio
     expect motion.int_at("history.0.proposal") == 2
       and motion.int_at("history.0.fell.0.because") == 2
     expect not motion.contains("Build a park.")
+  })
+}
+
+// Motion 1 is carried, and brings down an amendment (3) to motion 2, which stays open.
+fn settle_the_park(ann: TestClient) {
+  _ = ann.post(motions, `{"title":"A bus","clauses":["Run a bus."]}`)
+  _ = amend(ann, 2, add_trees, `,"conflicts_with":[1]`)
+  expect vote(1, "carried").int_at("fell.0.proposal") == 3
+}
+
+const public_paths: List<Text> = [
+  "/meetings/1",
+  "/meetings/1/motions/1",
+  "/meetings/1/motions/2",
+  "/meetings/1/motions/3",
+  "/meetings/1/motions/4",
+]
+
+test "the public can't tell that a proposal has been submitted, or put" {
+  set_time_limit(120s)
+  secret = each("motion", "amendment", "question")
+  two_worlds.run(with_server, worlds => {
+    ann = start_meeting()
+    settle_the_park(ann)
+    _ = worlds.secretly(owner: ann, outsiders: [anonymous()], () => match secret {
+      "motion" => ann.post(motions, `{"title":"Fees","clauses":["Charge a fee."],"depends_on":[1]}`)
+      "amendment" => amend(ann, 2, replacing("1", "Run a tram."))
+      else => put(clerk(), 2)
+    })
+
+    worlds.also_get(public_paths)
+  })
+}
+
+test "the public can't tell what an open proposal says, even if a settled one names it" {
+  set_time_limit(120s)
+  two_worlds.run(with_server, worlds => {
+    (ann, bo) = (start_meeting(), add_account("Bo"))
+    _ = worlds.secretly_either(
+      owner: ann,
+      outsiders: [anonymous()],
+      () => ann.post(motions, `{"title":"A bus","clauses":["Run a bus."]}`),
+      () => bo.post(motions, `{"title":"Fees","clauses":["Charge.","Fine."],"depends_on":[1]}`),
+    )
+    _ = amend(ann, 2, add_trees, `,"conflicts_with":[1]`)
+    _ = ann.post(motions, `{"title":"Signs","clauses":["Put up signs."],"depends_on":[2]}`)
+    expect withdraw(ann, 4).status() == 201
+    expect vote(1, "carried").int_at("fell.0.proposal") == 3
+    worlds.also_get(public_paths)
   })
 }
 
