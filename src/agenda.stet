@@ -145,7 +145,15 @@ pub fn Agenda.new() -> Agenda { Agenda {} }
 
 // ## Looking things up
 
-pub fn Agenda.numbers(self) -> List<Number> { List.filled_by(@proposals.size, at => at + 1) }
+pub fn Agenda.numbers(self) -> List<Number> {
+  claim is_ascending(result)
+  claim every number: Number { result.has(number) == (number <= @proposals.size) }
+
+  numbers: List<Number> = List.filled_by(@proposals.size, at => at + 1)
+  prove every number in 1..@proposals.size + 1 { numbers[number - 1] == number }
+  numbers
+}
+
 pub fn Agenda.has(self, number: Number) -> Bool { number <= @proposals.size }
 pub fn Agenda.proposal(self, number: Number) -> read Proposal { @proposals[number - 1] }
 pub fn Agenda.fate(self, number: Number) -> Fate? { @fates[number - 1] }
@@ -163,6 +171,11 @@ pub fn Agenda.cause(self, number: Number) -> Cause? {
 }
 
 pub fn Agenda.settled_in(self, step: Int) -> List<Number> {
+  claim is_ascending(result)
+  claim every number: Number {
+    result.has(number) == (fate_of(@fates, number)?.step == step)
+  }
+
   @numbers().filter(number => @fate(number)?.step == step)
 }
 

@@ -110,7 +110,7 @@ fn show_proposal(_: SignedIn<Text>, edit tx: Tx, id: Int, number: Number) -> Det
   Detail {
     proposal: views.proposal(meeting, number),
     text: if papers.is_open(number) { wording.text_with(papers, number) } else { none },
-    chain: papers.chain(number).filter_map(link => views.fall(papers, link)),
+    chain: views.falls(papers, papers.chain(number)),
     step: papers.fate(number).map(fate => views.step(meeting, fate.step)),
   }
 }

@@ -1,11 +1,13 @@
 // What anyone may read: each motion once it's settled, with its final text and its history.
+part public/privacy
+
 import error
 import json { Json }
 import server/db { Tx }
 import server/http { Anyone }
 import server/verbs { Verbs }
-import ./agenda { Agenda, Number, Status }
-import ./storage
+import ./agenda { Agenda, Number, Status, fate_of, is_ascending, was_carried }
+import ./storage { Meeting }
 import ./views { Heading, ProposalView, StepView }
 import ./voting_order { AmendmentOrder }
 import ./wording { Clause }
@@ -20,6 +22,13 @@ fn is_published(agenda: Agenda, number: Number) -> Bool {
   agenda.has(number) and agenda.motion_of(number) == number and not agenda.is_open(number)
 }
 
+fn published(agenda: Agenda) -> List<Number> {
+  claim is_ascending(result)
+  claim every number: Number { result.has(number) == is_settled_motion(agenda, number) }
+
+  agenda.numbers().filter(number => is_published(agenda, number))
+}
+
 data MeetingView is Json {
   id: Int,
   title: Text,
@@ -28,14 +37,16 @@ data MeetingView is Json {
 }
 
 fn show_meeting(_: Anyone, edit tx: Tx, id: Int) -> MeetingView {
-  meeting = storage.load(edit tx, id)
+  meeting_view(storage.load(edit tx, id), id)
+}
+
+fn meeting_view(meeting: Meeting, id: Int) -> MeetingView {
   papers = meeting.proceedings.agenda
-  published = papers.numbers().filter(number => is_published(papers, number))
   MeetingView {
     id,
     title: meeting.title,
     amendment_order: meeting.proceedings.rule,
-    motions: published.map(number => views.heading(meeting, number)),
+    motions: published(papers).map(number => views.heading(meeting, number)),
   }
 }
 
@@ -52,12 +63,47 @@ data MotionView is Json {
 }
 
 fn show_motion(_: Anyone, edit tx: Tx, id: Int, number: Number) -> MotionView {
-  meeting = storage.load(edit tx, id)
-  papers = meeting.proceedings.agenda
-  if not is_published(papers, number) { fail error.not_found() }
+  error.found(motion_view(storage.load(edit tx, id), number))
+}
 
-  family = papers.numbers().filter(other => papers.motion_of(other) == number)
-  steps = Set.of(family.filter_map(other => papers.fate(other)?.step)).keys().sorted()
+// The motion and its amendments.
+fn family_of(agenda: Agenda, motion: Number) -> List<Number> {
+  claim is_ascending(result)
+  claim every number: Number {
+    result.has(number)
+      == (number <= agenda.proposals.size and wording.motion_over(agenda, number) == motion)
+  }
+
+  agenda.numbers().filter(other => agenda.motion_of(other) == motion)
+}
+
+fn in_effect(agenda: Agenda, numbers: [Number]) -> List<Number> {
+  claim result == numbers.filter(number => agenda.took_effect(number))
+
+  numbers.filter(number => agenda.would_take_effect(number))
+}
+
+// The steps that settled them, in order.
+fn steps_of(agenda: Agenda, numbers: [Number]) -> List<Int> {
+  claim result.strictly_sorted((a, b) => a < b)
+  claim every step: Int {
+    result.has(step) == any number in numbers { fate_of(agenda.fates, number)?.step == step }
+  }
+
+  Set.of(numbers.filter_map(number => agenda.fate(number)?.step)).keys().sorted()
+}
+
+fn motion_view(meeting: Meeting, number: Number) -> MotionView? {
+  spec agenda = meeting.proceedings.agenda
+  claim (result is not none) == is_settled_motion(agenda, number)
+  claim if result is some(view) and wording.final_text(agenda, number) returns text {
+    view.final_text == if was_carried(agenda.fates, number) { some(text) } else { none }
+  }
+
+  papers = meeting.proceedings.agenda
+  if not is_published(papers, number) { return none }
+
+  family = family_of(papers, number)
   MotionView {
     number,
     title: papers.proposal(number).title,
@@ -68,7 +114,7 @@ fn show_motion(_: Anyone, edit tx: Tx, id: Int, number: Number) -> MotionView {
       none
     },
     proposals: family.map(other => views.proposal(meeting, other)),
-    took_effect: family.filter(other => papers.would_take_effect(other)),
-    history: steps.map(step => views.step(meeting, step)),
+    took_effect: in_effect(papers, family),
+    history: steps_of(papers, family).map(step => views.step(meeting, step)),
   }
 }

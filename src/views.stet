@@ -80,8 +80,13 @@ pub fn step(meeting: Meeting, step: Int) -> StepView {
     tally: minute.tally,
     recorded_by: meeting.names[minute.recorded_by],
     at: minute.at,
-    fell: settled.filter_map(number => fall(papers, number)),
+    fell: falls(papers, settled),
   }
+}
+
+// Says why each of these fell, and leaves out any that didn't.
+pub fn falls(agenda: Agenda, numbers: [Number]) -> List<Fall> {
+  numbers.filter_map(number => fall(agenda, number))
 }
 
 pub fn fall(agenda: Agenda, number: Number) -> Fall? {

@@ -193,9 +193,8 @@ fn open_amendments(agenda: Agenda, parent: Number?) -> List<Number> {
       == (is_open(agenda, number) and levels_above(agenda.proposals, number).last() == parent)
   }
 
-  numbers = agenda.numbers()
-  prove every number in 1..agenda.proposals.size + 1 { numbers[number - 1] == number }
-  numbers.filter(number => agenda.is_open(number) and agenda.proposal(number).parent() == parent)
+  agenda.numbers()
+    .filter(number => agenda.is_open(number) and agenda.proposal(number).parent() == parent)
 }
 
 // An amendment is ranked as it was submitted, so amending it doesn't move it. The sorts are stable,

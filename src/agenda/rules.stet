@@ -3,6 +3,8 @@ part of agenda
 
 // ## Terms
 
+pub spec fn is_ascending(numbers: [Number]) -> Bool { numbers.strictly_sorted((a, b) => a < b) }
+
 pub spec fn fate_of(fates: [Fate?], number: Int) -> Fate? {
   if 1 <= number <= fates.size { fates[number - 1] } else { none }
 }

@@ -1,0 +1,154 @@
+// Proves that what the public is shown doesn't depend on any open proposal. Nothing calls this
+// code.
+part of public
+
+// The two may have different open proposals, and more or fewer, and a different question.
+spec fn settled_alike(a: Meeting, b: Meeting) -> Bool {
+  a.title == b.title
+    and a.proceedings.rule == b.proceedings.rule
+    and a.proceedings.minutes == b.proceedings.minutes
+    and (every minute in a.proceedings.minutes {
+      a.names.get(minute.recorded_by) == b.names.get(minute.recorded_by)
+    })
+    and have_same_record(a.proceedings.agenda, b.proceedings.agenda)
+    and every at, proposal in a.proceedings.agenda.proposals {
+      a.proceedings.agenda.fates[at] is none
+        or a.names.get(proposal.mover) == b.names.get(proposal.mover)
+    }
+}
+
+spec fn have_same_record(a: Agenda, b: Agenda) -> Bool {
+  every number: Number {
+    fate_of(a.fates, number) == fate_of(b.fates, number)
+      and (fate_of(a.fates, number) is none
+        or identical(a.proposals[number - 1], b.proposals[number - 1]))
+  }
+}
+
+spec fn is_settled_motion(agenda: Agenda, number: Number) -> Bool {
+  fate_of(agenda.fates, number) is not none and agenda.proposals[number - 1].ancestors.is_empty()
+}
+
+pub proof fn meeting_hides_open_proposals(a: Meeting, b: Meeting, id: Int) {
+  require settled_alike(a, b)
+  claim if meeting_view(a, id) returns first and meeting_view(b, id) returns second {
+    first == second
+  } by {
+    same_members_sorted(
+      published(a.proceedings.agenda),
+      published(b.proceedings.agenda),
+      (x, y) => x < y,
+    )
+  }
+}
+
+pub proof fn motion_hides_open_proposals(a: Meeting, b: Meeting, number: Number) {
+  require settled_alike(a, b)
+  claim if motion_view(a, number) returns first and motion_view(b, number) returns second {
+    first == second
+  } by {
+    (papers, others) = (a.proceedings.agenda, b.proceedings.agenda)
+    if is_settled_motion(papers, number) {
+      families_agree(papers, others, number)
+      effects_agree(papers, others, family_of(papers, number))
+      lists_of_steps_agree(papers, others, family_of(papers, number))
+      prove every other in family_of(papers, number) {
+        if views.proposal(a, other) returns x and views.proposal(b, other) returns y { x == y }
+      }
+
+      wording.texts_agree(
+        number,
+        papers,
+        [],
+        wording.final_text(papers, number),
+        others,
+        [],
+        wording.final_text(others, number),
+      )
+      prove every step: Int {
+        if views.step(a, step) returns x and views.step(b, step) returns y { x == y }
+      } by {
+        steps_agree(a, b, step)
+      }
+
+      if motion_view(a, number) is some(p) and motion_view(b, number) is some(q) {
+        prove p.title == q.title and p.status == q.status and p.final_text == q.final_text
+        prove p.took_effect == q.took_effect
+        prove p.proposals == q.proposals
+        prove p.history == q.history
+      }
+    }
+  }
+}
+
+proof fn families_agree(a: Agenda, b: Agenda, motion: Number) {
+  require have_same_record(a, b), is_settled_motion(a, motion)
+  claim if family_of(a, motion) returns first and family_of(b, motion) returns second {
+    first == second and every number in first { fate_of(a.fates, number) is not none }
+  } by {
+    same_members_sorted(family_of(a, motion), family_of(b, motion), (x, y) => x < y)
+  }
+}
+
+proof fn steps_agree(a: Meeting, b: Meeting, step: Int) {
+  require settled_alike(a, b)
+  claim if views.step(a, step) returns first and views.step(b, step) returns second {
+    first == second
+  } by {
+    (papers, others) = (a.proceedings.agenda, b.proceedings.agenda)
+    same_members_sorted(papers.settled_in(step), others.settled_in(step), (x, y) => x < y)
+    lists_of_falls_agree(papers, others, papers.settled_in(step))
+  }
+}
+
+// Each proposal that a fall's reason mentions is settled.
+proof fn falls_agree(a: Agenda, b: Agenda, number: Number) {
+  require have_same_record(a, b), fate_of(a.fates, number) is not none
+  claim if views.fall(a, number) returns first and views.fall(b, number) returns second {
+    first == second
+  }
+}
+
+spec fn are_settled(agenda: Agenda, numbers: [Number]) -> Bool {
+  every number in numbers { fate_of(agenda.fates, number) is not none }
+}
+
+proof fn lists_of_falls_agree(a: Agenda, b: Agenda, numbers: [Number]) {
+  require have_same_record(a, b), are_settled(a, numbers)
+  claim if views.falls(a, numbers) returns first and views.falls(b, numbers) returns second {
+    first == second
+  } by {
+    prove every number in numbers { identical(views.fall(a, number), views.fall(b, number)) } by {
+      falls_agree(a, b, number)
+    }
+
+    filter_map_same(numbers, number => views.fall(a, number), number => views.fall(b, number))
+  }
+}
+
+proof fn lists_of_steps_agree(a: Agenda, b: Agenda, numbers: [Number]) {
+  require have_same_record(a, b), are_settled(a, numbers)
+  claim if steps_of(a, numbers) returns first and steps_of(b, numbers) returns second {
+    first == second
+  } by {
+    (ours, theirs) = (steps_of(a, numbers), steps_of(b, numbers))
+    prove every number in numbers { fate_of(a.fates, number) == fate_of(b.fates, number) }
+    prove every step in ours { theirs.has(step) }
+    prove every step in theirs { ours.has(step) }
+    same_members_sorted(ours, theirs, (x, y) => x < y)
+  }
+}
+
+proof fn effects_agree(a: Agenda, b: Agenda, numbers: [Number]) {
+  require have_same_record(a, b), are_settled(a, numbers)
+  claim if in_effect(a, numbers) returns first and in_effect(b, numbers) returns second {
+    first == second
+  } by {
+    filter_same(numbers, number => a.took_effect(number), number => b.took_effect(number))
+  }
+}
+
+proof fn filter_map_same<T: Exact, U: Exact>(items: [T], f: fn(T) -> U?, g: fn(T) -> U?) {
+  require every item in items { identical(f(item), g(item)) }
+  claim identical(items.filter_map(f), items.filter_map(g))
+}
