@@ -1,6 +1,7 @@
 // These tests run the real server beside an empty database, on a simulated network and clock.
 import json
 import keys { FakeKeys }
+import random { Rng }
 import sql
 import tasks
 import server/access_test { Customer }
@@ -8,6 +9,10 @@ import server/db { Schema }
 import server/scenarios { Reply, TestClient, anonymous, as_user, kill, start }
 import server/test_db
 import server/two_worlds
+import ./agenda { Proposal, Status }
+import ./clauses
+import ./model { Desk, clauses_in_order }
+import ./voting_order { AmendmentOrder }
 
 with scenarios
 
@@ -557,6 +562,96 @@ test "one meeting's proposals and results stay out of another's" {
     expect ann.get("/meetings/2/question").json_at("text")
       == `[{"number":"1","text":"Run a bus.","source":1}]`
     expect anonymous().get("/meetings/2/motions/1").status() == 404
+  })
+}
+
+// ## Random meetings, beside the model
+
+fn send(member: TestClient, proposal: Proposal) -> Reply {
+  body = json.object()
+    .text("title", proposal.title)
+    .put("depends_on", proposal.depends_on)
+    .put("conflicts_with", proposal.conflicts_with)
+  changes = clauses.written(proposal.changes)
+  parent = proposal.parent() else return member.post(
+    motions,
+    body.put("clauses", changes.filter_map(it => copy it.text)).finish(),
+  )
+
+  member.post("/meetings/1/proposals/{parent}/amendments", body.put("changes", changes).finish())
+}
+
+fn submit_one(edit rng: Rng, edit desk: Desk, member: TestClient) {
+  proposal = desk.random_proposal(edit rng)
+  (objections, reply) = (desk.objections(proposal), send(member, proposal))
+  if objections.is_empty() {
+    desk.submit(proposal)
+    expect reply.int_at("number") == desk.papers.size
+  } else {
+    expect objections.has(reply.text_at("code"))
+  }
+}
+
+fn expect_text(reply: Reply, field: Str, text: Map<Text, Text>) {
+  shown = List.filled_by(
+    reply.int_at("{field}.size"),
+    at => (reply.text_at("{field}.{at}.number"), reply.text_at("{field}.{at}.text")),
+  )
+  expect shown == clauses_in_order.filter_map(clause => (copy clause, copy try text.get(clause)))
+}
+
+fn fallen_since(before: Desk, after: Desk) -> List<Int> {
+  before.open_papers().filter(number => after.papers[number].status == :fell)
+}
+
+fn vote_on(edit desk: Desk, number: Int, carries: Bool) {
+  var if_carried = copy desk, if_rejected = copy desk
+  if_carried.carry(number)
+  if_rejected.defeat(number, :rejected)
+  asked = put(clerk(), number)
+  expect_text(asked, "text", desk.text(number))
+  expect asked.json_at("falls_if_carried") == json.encode(fallen_since(desk, if_carried))
+  expect asked.json_at("falls_if_rejected") == json.encode(fallen_since(desk, if_rejected))
+
+  step = record(clerk(), number, if carries { "carried" } else { "rejected" })
+  after = if carries { if_carried } else { if_rejected }
+  expect List.filled_by(step.int_at("fell.size"), at => step.int_at("fell.{at}.proposal"))
+    == fallen_since(desk, after)
+  desk = after
+}
+
+// Each request loads the meeting afresh, so this also tests the statements that save and load it.
+test "the server agrees with the model" {
+  set_time_limit(120s)
+  (rule, seed) = (each(AmendmentOrder.all), each(0..3))
+  with_server(() => {
+    _ = clerk().post(
+      "/meetings",
+      json.object().text("title", "March").text("amendment_order", rule.name).finish(),
+    )
+    ann = add_account("Ann")
+    var rng = random.new(u64(Int(rule) * 3 + seed)), desk = Desk {}
+    for _ in 0..40 { submit_one(edit rng, edit desk, ann) }
+    var late_submissions = 10
+    while desk.order(rule).first() is some(next) {
+      expect order() == desk.order(rule)
+      if late_submissions > 0 and rng.below(2) == 0 {
+        late_submissions -= 1
+        submit_one(edit rng, edit desk, ann)
+      } else if rng.below(12) == 0 and rng.choice(desk.open_papers()) is some(number) {
+        expect withdraw(ann, number).status() == 201
+        desk.defeat(number, :withdrawn)
+      } else {
+        vote_on(edit desk, next, carries: rng.below(4) > 0)
+      }
+    }
+
+    expect statuses() == desk.papers.values().map(paper => paper.status.name).join(" ")
+    for number, paper in desk.papers {
+      if paper.parent is none and paper.status == :carried {
+        expect_text(anonymous().get("{motions}/{number}"), "final_text", desk.text(number))
+      }
+    }
   })
 }
 
