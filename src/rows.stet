@@ -143,8 +143,6 @@ fn change_rows(meeting_id: Int, proposals: [Proposal], from: Size) -> List<Chang
 
   var rows = List<ChangeRow>()
   for at in from..proposals.size {
-    invariant list_changes(rows, proposals[..at], from)
-
     rows.append(clauses.written(proposals[at].changes)
       .map(change => ChangeRow { meeting_id, proposal: at + 1, change }))
   }
@@ -216,8 +214,6 @@ fn fate_rows(meeting_id: Int, fates: [Fate?], after_step: Size) -> List<FateRow>
 
   var rows = List<FateRow>()
   for at, fate in fates {
-    invariant list_fates(rows, fates[..at], after_step)
-
     if fate is some(it) and it.step > after_step { rows.push(FateRow.of(meeting_id, at + 1, it)) }
   }
 
@@ -231,7 +227,6 @@ fn fates_of(rows: [FateRow], count: Size) -> List<Fate?>? {
 
   var fates = List.filled<Fate?>(count, none)
   for done, row in rows {
-    invariant fates.size == count
     invariant every it in rows[..done] { fate_of(fates, it.proposal) is not none }
     invariant every saved: Agenda {
       if saved.fates.size == count and list_fates(rows, saved.fates, 0) {

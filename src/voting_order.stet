@@ -22,12 +22,7 @@ pub fn remaining(agenda: Agenda, rule: AmendmentOrder) -> List<Number> {
   claim if has_no_circle(agenda) { is_voting_order(agenda, result) }
   claim if has_no_circle(agenda) and result.first() is some(next) { agenda.can_be_voted_on(next) }
 
-  walk = Walk.through(agenda, rule)
-  proof if not walk.found_circle and walk.order.first() is some(next) {
-    ready_if_nothing_is_awaited(agenda, next)
-  }
-
-  walk.order
+  Walk.through(agenda, rule).order
 }
 
 pub fn has_circle(agenda: Agenda) -> Bool {
@@ -57,8 +52,6 @@ pub fn circular_dependency(agenda: Agenda, proposal: Proposal) -> Number? {
 
   var walk = Walk.new(agenda, :as_submitted)
   for at, needed in proposal.depends_on {
-    invariant identical(walk.agenda, agenda) and walk.path.is_empty() and walk.is_sound()
-    invariant not walk.listed.has(parent)
     invariant walk.found_circle
       or has_votes_for(agenda, proposal, proposal.depends_on[..at], walk.order)
 
@@ -94,7 +87,6 @@ fn Walk.through(agenda: Agenda, rule: AmendmentOrder) -> Walk {
   var walk = Walk.new(agenda, rule)
   motions = open_amendments(agenda, none)
   for at, motion in motions {
-    invariant identical(walk.agenda, agenda) and walk.path.is_empty() and walk.is_sound()
     invariant walk.found_circle or every done in motions[..at] { walk.listed.has(done) }
 
     walk.visit(motion)
@@ -118,6 +110,7 @@ fn Walk.visit(edit self, number: Number) {
 
   if @listed.has(number) { return }
   if @path.has(number) {
+    // Each on the path waits for the next, and the last waits for this one.
     prove is_circle(@agenda, @path)
     @found_circle = true
     return

@@ -39,8 +39,6 @@ proof fn pair_stays_apart(
   claim kept_apart(proposals, after, a, b)
 
   if not kept_apart(proposals, after, a, b) {
-    prove rivals(proposals, b, a)
-
     // The vote was on a level of just one of the two, and the argument is the same for either.
     if within(proposals, a, voted) and not within(proposals, b, voted) {
       was_beaten(proposals, before, after, steps, voted, a, b)

@@ -47,15 +47,6 @@ proof fn motions_bring_everything(agenda: Agenda, order: [Number]) {
   claim is_voting_order(agenda, order)
 }
 
-proof fn ready_if_nothing_is_awaited(agenda: Agenda, number: Number) {
-  require is_open(agenda, number)
-  require every other in 1..agenda.proposals.size + 1 {
-    not (is_open(agenda, other) and waits_for(agenda, number, other))
-  }
-
-  claim agenda.can_be_voted_on(number)
-}
-
 proof fn order_rules_out_circles(agenda: Agenda, order: [Number]) {
   require is_voting_order(agenda, order)
   claim has_no_circle(agenda)

@@ -77,6 +77,8 @@ pub proof fn texts_agree(
   claim text_of_a == text_of_b
 
   has_each_clause(motion, a, assumed_in_a, text_of_a, b, assumed_in_b, text_of_b)
+
+  // The same holds the other way round, and both are in order.
   has_each_clause(motion, b, assumed_in_b, text_of_b, a, assumed_in_a, text_of_a)
   same_members_sorted(
     text_of_a,
@@ -112,11 +114,5 @@ proof fn has_each_clause(
   require is_text(a, motion, assumed_in_a, text_of_a), is_text(b, motion, assumed_in_b, text_of_b)
   require count_the_same(motion, a, assumed_in_a, b, assumed_in_b)
   require count_the_same(motion, b, assumed_in_b, a, assumed_in_a)
-  claim every clause in text_of_a { text_of_b.has(clause) } by {
-    prove is_last(b, motion, assumed_in_b, clause.source, clause.number)
-    prove has_its_words(b, clause)
-    prove any other in text_of_b {
-      other.number == clause.number and other.source == clause.source
-    }
-  }
+  claim every clause in text_of_a { text_of_b.has(clause) } by { prove has_its_words(b, clause) }
 }
