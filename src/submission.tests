@@ -29,6 +29,14 @@ test "a new clause's number is only shared on purpose" {
   expect submit(meeting, draft([1], "+4=benches")).is_open(5)
 }
 
+test "a number is free again once the amendment that added it is lost with its parent" {
+  var meeting = submit(park(), draft([1, 3], "+5=slides"))
+  meeting.vote(5, true)
+  expect submit(meeting, draft([1], "+5=swings")) fails Flaw.clause_taken("5", 5)
+  meeting.vote(3, false)
+  expect submit(meeting, draft([1], "+5=swings")).is_open(6)
+}
+
 test "links have to name earlier proposals" {
   expect submit(park(), draft([1], "-3", depends_on: [5])) fails Flaw.unknown_proposal(5)
   expect submit(park(), draft([1], "-3", conflicts_with: [9])) fails Flaw.unknown_proposal(9)
