@@ -1,5 +1,5 @@
 // One meeting's proposals, and what has become of each. Nothing here uses a port.
-part agenda/links, agenda/proofs, agenda/restoring, agenda/rules
+part agenda/links, agenda/proofs, agenda/restoring, agenda/restoring_rivals, agenda/rules
 
 import json { Json }
 import sql { Row }

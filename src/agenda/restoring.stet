@@ -29,8 +29,7 @@ pub fn Agenda.restore(
     and has_one_decision_a_step(fates, steps)
     and (every at in 0..fates.size { fits_its_links(proposals, fates, at + 1) })
     and (every at in 0..fates.size { is_justified(proposals, fates, at + 1) })
-    and have_losers_fallen(proposals, fates)
-    and are_rivals_kept_apart(proposals, fates)
+    and are_conflicts_settled(proposals, fates)
   if is_sound { Agenda { proposals, fates, steps } } else { none }
 }
 
@@ -86,28 +85,5 @@ fn is_justified(proposals: [Proposal], fates: [Fate?], number: Number) -> Bool {
       and is_lost_conflict(proposals, fates, number, conflict)
       and is_within(proposals, conflict.rival, cause.because)
       and earlier.outcome is :carried
-  }
-}
-
-fn have_losers_fallen(proposals: [Proposal], fates: [Fate?]) -> Bool {
-  proved require fates.size == proposals.size
-    and every at, proposal in proposals { follows(proposals, at, proposal) }
-  claim result == losers_have_fallen(proposals, fates)
-
-  winners = carried(fates)
-  every at, fate in fates {
-    fate is not none or lost_conflict(proposals, fates, at + 1, winners) is none
-  }
-}
-
-fn are_rivals_kept_apart(proposals: [Proposal], fates: [Fate?]) -> Bool {
-  claim result == rivals_are_kept_apart(proposals, fates)
-
-  every a in 1..proposals.size + 1 {
-    every b in 1..a {
-      not (is_secured(proposals, fates, a, proposals[b - 1].ancestors)
-        and is_secured(proposals, fates, b, proposals[a - 1].ancestors)
-        and are_rivals(proposals, a, b))
-    }
   }
 }
