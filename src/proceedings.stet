@@ -79,6 +79,26 @@ spec fn is_vote_on(before: Agenda, after: Agenda, number: Number) -> Bool {
     }
 }
 
+// A question is put in one request and voted on in another, which loads an equal agenda.
+pub proof fn question_reads_the_same_when_loaded(saved: Agenda, loaded: Agenda, number: Number) {
+  require loaded == saved, saved.has(number)
+  claim if wording.text_with(saved, number) returns put
+      and wording.text_with(loaded, number) returns text {
+    text == put
+  } by {
+    levels = saved.proposals[number - 1].ancestors + [number]
+    wording.texts_agree(
+      wording.motion_over(saved, number),
+      saved,
+      levels,
+      wording.text_with(saved, number),
+      loaded,
+      levels,
+      wording.text_with(loaded, number),
+    )
+  }
+}
+
 // A motion that's carried has, as its final text, the very text that was put.
 pub proof fn final_text_is_what_was_put(before: Agenda, after: Agenda, motion: Number) {
   require is_vote_on(before, after, motion), was_carried(after.fates, motion)

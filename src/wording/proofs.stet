@@ -97,7 +97,7 @@ spec fn count_the_same(
 ) -> Bool {
   every at, proposal in a.proposals {
     if counts(a, motion, assumed_in_a, at + 1) {
-      counts(b, motion, assumed_in_b, at + 1) and identical(b.proposals[at], proposal)
+      counts(b, motion, assumed_in_b, at + 1) and b.proposals[at] == proposal
     }
   }
 }
