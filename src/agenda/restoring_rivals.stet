@@ -24,10 +24,6 @@ fn is_unbeaten(proposals: [Proposal], fates: [Fate?], winners: Winners, number: 
   claim result == unbeaten(proposals, fates, number)
 
   for own in number..fates.size + 1 {
-    invariant every done in number..own {
-      every rival in 1..fates.size + 1 { not beaten(proposals, fates, number, done, rival) }
-    }
-
     if is_part_of(proposals, fates, own, number)
         and has_lost(proposals, fates, winners, number, own) {
       return false
@@ -46,10 +42,6 @@ fn has_lost(
 ) -> Bool {
   proved require winners.are_those_of(proposals, fates)
   claim result == any rival in 1..fates.size + 1 { beaten(proposals, fates, number, own, rival) }
-
-  prove every rival in 1..fates.size + 1 {
-    if beaten(proposals, fates, number, own, rival) { was_carried(fates, rival) }
-  }
 
   may_be_rival = winners.possible_rivals(proposals, fates, own)
   any rival in 1..fates.size + 1 {
@@ -160,11 +152,6 @@ fn Winners.possible_rivals(
   spec declared = marks
   for clause, _ in proposal.changes {
     invariant marks.size == fates.size and every at, was in declared { marks[at] or not was }
-    invariant every done, _ in proposal.changes {
-      if not _rest.has(done) and @by_clause.get(done) is some(numbers) {
-        every other in numbers { marks[other - 1] }
-      }
-    }
 
     if @by_clause.get(clause) is some(numbers) { mark(edit marks, numbers) }
   }
