@@ -655,6 +655,60 @@ test "the server agrees with the model" {
   })
 }
 
+// ## Revoking a token while it's in use
+
+// Locks the rows that `lock` selects for a second, as a slow request would. Meanwhile it sends two
+// requests, one just after the other, and returns their replies.
+fn while_locked(lock: sql.Statement<Int>, send: fn(Int) -> Reply) -> List<Reply> {
+  replies = tasks.map_index(3, at => {
+    if at < 2 {
+      _ = tasks.sleep(100ms * (at + 1))
+      return some(send(at))
+    }
+
+    with db.Pool = db.new_pool(), db.Db = test_db.of_scene() {
+      db.transaction_no_retry(tx => {
+        _ = tx.all<Int>(lock)
+        _ = tasks.sleep(1s)
+      })
+    }
+
+    none
+  })
+
+  replies.filter_map(reply => copy reply)
+}
+
+test "a clerk can't outrun a revocation by asking for a new token" {
+  with_server(() => {
+    deputy = add_account("Di", "clerk")
+    replies = while_locked("select id from account where id = 2 for update", at => {
+      if at == 0 {
+        clerk().delete("/accounts/2/token")
+      } else {
+        deputy.post("/accounts/2/token", "")
+      }
+    })
+
+    expect replies.map(reply => reply.status()) == [204, 401]
+  })
+}
+
+test "no result is recorded with a token once its revocation has been answered" {
+  with_server(() => {
+    deputy = add_account("Di", "clerk")
+    _ = start_meeting()
+    _ = put(clerk(), 1)
+    replies = while_locked("select id from meeting for update", at => {
+      if at == 0 { return record(deputy, 1, "carried") }
+      expect clerk().delete("/accounts/2/token").status() == 204
+      clerk().get("/meetings/1/proposals")
+    })
+
+    expect replies[1].text_at("proposals.0.status") == statuses()
+  })
+}
+
 // ## The database
 
 // Returns whether a statement that's sent past the server is saved.
