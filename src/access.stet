@@ -5,6 +5,7 @@ import json { Json }
 import keys
 import sql { Row }
 import server/auth
+import server/db { Tx }
 import server/http { SignedIn, Staff }
 import server/tables
 import server/verbs
@@ -16,15 +17,31 @@ pub type Role = member | chair | clerk
 pub Role is Json
 pub Role is Row
 
-pub type Clerk = Staff<Text>
+// Who signed in. There's no hash if they used ADMIN_TOKEN.
+pub type Bearer { account: Int, token_hash: [u8; 32]? }
+
+// Fails if the caller's token has been revoked or replaced since they signed in. Otherwise it locks
+// their account, so that a revocation waits for this transaction to end.
+pub fn hold_token(edit tx: Tx, bearer: Bearer) {
+  hash = bearer.token_hash else return
+  held = tx.one<Int>("""
+    select id from {Accounts.rows()} where id = {bearer.account} and token_hash = {hash}
+    for no key update
+    """)
+  if held is none {
+    fail error.new(401, "the token has been revoked or replaced")
+  }
+}
+
+pub type Clerk = Staff<Bearer>
 
 pub check ChairOrClerk {}
 
-pub ChairOrClerk is verbs.Caller<Text> {
+pub ChairOrClerk is verbs.Caller<Bearer> {
   checks = ["chair or clerk"]
   role = Int(Role.chair)
 
-  fn admit(take _by: SignedIn<Text>, _given: (), edit _tx: verbs.NoDatabase) -> ChairOrClerk {
+  fn admit(take _by: SignedIn<Bearer>, _given: (), edit _tx: verbs.NoDatabase) -> ChairOrClerk {
     ChairOrClerk {}
   }
 }
@@ -32,10 +49,10 @@ pub ChairOrClerk is verbs.Caller<Text> {
 // Someone who may submit proposals. The chair is a member of the council, and a clerk isn't.
 pub check Mover { pub readonly id: Int }
 
-pub Mover is verbs.Caller<Text> {
+pub Mover is verbs.Caller<Bearer> {
   checks = ["not a clerk"]
 
-  fn admit(take by: SignedIn<Text>, _given: (), edit _tx: verbs.NoDatabase) -> Mover {
+  fn admit(take by: SignedIn<Bearer>, _given: (), edit _tx: verbs.NoDatabase) -> Mover {
     if by.role == Int(Role.clerk) {
       fail error.forbidden("only the council's members submit proposals")
     }
@@ -44,36 +61,39 @@ pub Mover is verbs.Caller<Text> {
   }
 }
 
-pub fn check_may_withdraw(caller: SignedIn<Text>, mover: Int) {
+pub fn check_may_withdraw(caller: SignedIn<Bearer>, mover: Int) {
   if account_id(caller) != mover and caller.role != Int(Role.clerk) {
     fail error.forbidden("only its mover or a clerk may withdraw a proposal")
   }
 }
 
-pub fn account_id(caller: SignedIn<Text>) -> Int {
-  caller.id.to_int() else panic("sign_in gives an account's id")
-}
+pub fn account_id(caller: SignedIn<Bearer>) -> Int { caller.id.account }
 
 // The first migration adds this account, which is a clerk's.
-const admin_id: Str = "1"
+const admin_id = 1
 
 data TokenOwner is Row { id: Int, role: Role }
 
 // The admin's token is a setting. Every other is stored, as its hash.
-pub fn sign_in(request: http.SignInRequest, admin_token: keys.Key) -> auth.SignIn<Text> {
+pub fn sign_in(request: http.SignInRequest, admin_token: keys.Key) -> auth.SignIn<Bearer> {
   proof = auth.verify_key("ADMIN_TOKEN", request.bearer(), admin_token) catch e {
     return auth.key_unavailable(e)
   }
 
   if proof is not none {
-    return auth.by_proof_lookup(proof, _ => :found(copy admin_id, Int(Role.clerk)))
+    admin = Bearer { account: admin_id, token_hash: none }
+    return auth.by_proof_lookup_with_id(proof, _ => :found(admin, Int(Role.clerk)), id_of)
   }
 
-  auth.by_hash(request.bearer(), hash => {
-    owner = Accounts.whole().find_by_token<TokenOwner>("token_hash", hash) else return :unknown
-    :found("{owner.id}", Int(owner.role))
-  })
+  auth.by_hash_with_id(request.bearer(), find_bearer, id_of)
 }
+
+fn find_bearer(hash: [u8; 32]) -> auth.LookupResult<Bearer> {
+  owner = Accounts.whole().find_by_token<TokenOwner>("token_hash", hash) else return :unknown
+  :found(Bearer { account: owner.id, token_hash: hash }, Int(owner.role))
+}
+
+fn id_of(bearer: Bearer) -> Text { "{bearer.account}" }
 
 // ## Tables
 // The service is for one council, so no row has an owner.

@@ -8,7 +8,7 @@ import system
 import server/config
 import server/db { Db, Tx }
 import server/http
-import ./access { Role }
+import ./access { Bearer, Role }
 import ./accounts
 import ./database
 import ./meetings
@@ -27,7 +27,10 @@ claim never uses Db.write except [
   accounts.revoke_token,
 ]
 
-fn add_routes(edit router: http.Router<Text>) {
+// Nothing is saved unless the caller's token is still good in that same transaction.
+claim before Db.write inside db.change { access.hold_token returned _ }
+
+fn add_routes(edit router: http.Router<Bearer>) {
   accounts.add_routes(edit router)
   meetings.add_routes(edit router)
   proposals.add_routes(edit router)

@@ -6,12 +6,12 @@ import server/http { Anyone, Created, SignedIn }
 import server/owned
 import server/row
 import server/verbs { Verbs }
-import ./access { Clerk }
+import ./access { Bearer, Clerk }
 import ./storage
 import ./views { Heading }
 import ./voting_order { AmendmentOrder }
 
-pub fn add_routes(edit router: http.Router<Text>) {
+pub fn add_routes(edit router: http.Router<Bearer>) {
   router.read("GET /meetings", list_meetings)
   router.change("POST /meetings", add_meeting)
   router.change("PUT /meetings/:id/rules", choose_rules)
@@ -46,7 +46,7 @@ fn choose_rules(_: Clerk, edit tx: Tx, id: Int, rules: Rules) {
 // The first of `votes` is next. Any of the others may fall before its turn.
 data Order is Json { amendment_order: AmendmentOrder, votes: List<Heading> }
 
-fn show_order(_: SignedIn<Text>, edit tx: Tx, id: Int) -> Order {
+fn show_order(_: SignedIn<Bearer>, edit tx: Tx, id: Int) -> Order {
   meeting = storage.load(edit tx, id)
   Order {
     amendment_order: meeting.proceedings.rule,

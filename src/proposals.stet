@@ -4,7 +4,7 @@ import json { Json }
 import server/db { Tx }
 import server/http { Created, SignedIn }
 import server/verbs { Verbs }
-import ./access { Mover }
+import ./access { Bearer, Mover }
 import ./agenda { Number, Proposal }
 import ./clauses { Wording, WrittenChange }
 import ./meetings { Title }
@@ -12,7 +12,7 @@ import ./storage
 import ./views { Fall, ProposalView, StepView }
 import ./wording { Clause }
 
-pub fn add_routes(edit router: http.Router<Text>) {
+pub fn add_routes(edit router: http.Router<Bearer>) {
   router.with(http.Options { max_body: 1 << 20 }, group => {
     group.change("POST /meetings/:id/motions", submit_motion)
     group.change("POST /meetings/:id/proposals/:number/amendments", submit_amendment)
@@ -89,7 +89,7 @@ fn submitted(saved: storage.Meeting) -> Created<Submitted> {
 
 data Listed is Json { proposals: List<ProposalView> }
 
-fn list_proposals(_: SignedIn<Text>, edit tx: Tx, id: Int) -> Listed {
+fn list_proposals(_: SignedIn<Bearer>, edit tx: Tx, id: Int) -> Listed {
   meeting = storage.load(edit tx, id)
   Listed {
     proposals: meeting.proceedings.agenda.numbers().map(number => views.proposal(meeting, number)),
@@ -103,7 +103,7 @@ data Detail is Json {
   step: StepView?,
 }
 
-fn show_proposal(_: SignedIn<Text>, edit tx: Tx, id: Int, number: Number) -> Detail {
+fn show_proposal(_: SignedIn<Bearer>, edit tx: Tx, id: Int, number: Number) -> Detail {
   meeting = storage.load(edit tx, id)
   papers = meeting.proceedings.agenda
   if not papers.has(number) { fail error.not_found() }

@@ -6,13 +6,14 @@ import json { Json }
 import server/db { Tx }
 import server/http { Anyone }
 import server/verbs { Verbs }
+import ./access { Bearer }
 import ./agenda { Agenda, Number, Status, fate_of, is_ascending, was_carried }
 import ./storage { Meeting }
 import ./views { Heading, ProposalView, StepView }
 import ./voting_order { AmendmentOrder }
 import ./wording { Clause }
 
-pub fn add_routes(edit router: http.Router<Text>) {
+pub fn add_routes(edit router: http.Router<Bearer>) {
   router.query("GET /meetings/:id", show_meeting)
   router.query("GET /meetings/:id/motions/:number", show_motion)
 }

@@ -5,14 +5,14 @@ import server/db { Tx }
 import server/http { SignedIn }
 import server/row_ids
 import server/verbs { Verbs }
-import ./access { ChairOrClerk }
+import ./access { Bearer, ChairOrClerk }
 import ./agenda { Agenda, Number }
 import ./clauses { ClauseNumber }
 import ./storage { Meeting }
 import ./views { ProposalView }
 import ./wording { Clause }
 
-pub fn add_routes(edit router: http.Router<Text>) {
+pub fn add_routes(edit router: http.Router<Bearer>) {
   router.query("GET /meetings/:id/question", show_question)
   router.change("DELETE /meetings/:id/question", take_question_back)
 
@@ -40,7 +40,7 @@ Question is row_ids.Searchable {
 data Difference { clause: ClauseNumber, before: Text?, after: Text? }
 Difference is Json { writes_null = true }
 
-fn show_question(_: SignedIn<Text>, edit tx: Tx, id: Int) -> Question {
+fn show_question(_: SignedIn<Bearer>, edit tx: Tx, id: Int) -> Question {
   question(storage.load(edit tx, id))
 }
 

@@ -4,13 +4,13 @@ import json { Json }
 import server/db { Tx }
 import server/http { Created, SignedIn }
 import server/verbs { Verbs }
-import ./access { Clerk }
+import ./access { Bearer, Clerk }
 import ./agenda { Number }
 import ./proceedings { Minute, Tally }
 import ./storage { Meeting }
 import ./views { StepView }
 
-pub fn add_routes(edit router: http.Router<Text>) {
+pub fn add_routes(edit router: http.Router<Bearer>) {
   router.change("POST /meetings/:id/votes", record_vote)
   router.change("POST /meetings/:id/proposals/:number/withdrawal", withdraw)
 }
@@ -40,7 +40,7 @@ fn record_vote(clerk: Clerk, edit tx: Tx, id: Int, vote: NewVote) -> Created<Ste
   )
 }
 
-fn withdraw(caller: SignedIn<Text>, edit tx: Tx, id: Int, number: Number) -> Created<StepView> {
+fn withdraw(caller: SignedIn<Bearer>, edit tx: Tx, id: Int, number: Number) -> Created<StepView> {
   minute = Minute { recorded_by: access.account_id(caller), at: Clock.now() }
   last_step(storage.change(edit tx, id, proceedings => {
     if not proceedings.agenda.has(number) { fail error.not_found() }
