@@ -19,6 +19,7 @@ SPEC.md is a short brief. These are the choices that its owner is likeliest to w
 6. Once a proposal is settled, its result never changes.
 7. While any proposal is open, there's a next vote.
 8. The public is shown nothing of an open proposal, beyond its number.
+9. Once a token has been revoked or replaced, nothing more is saved with it.
 
 ## Other rules
 - A dependency on an amendment is met once that is part of the text that the dependent amends. So the proposals above it may be voted on early, even a whole later motion.

@@ -18,7 +18,7 @@ pub Role is Json
 pub Role is Row
 
 // Who signed in. There's no hash if they used ADMIN_TOKEN.
-pub type Bearer { account: Int, token_hash: [u8; 32]? }
+pub type Bearer { pub readonly account: Int, token_hash: [u8; 32]? }
 
 // Fails if the caller's token has been revoked or replaced since they signed in. Otherwise it locks
 // their account, so that a revocation waits for this transaction to end.
@@ -35,19 +35,21 @@ pub fn hold_token(edit tx: Tx, bearer: Bearer) {
 
 pub type Clerk = Staff<Bearer>
 
-pub check ChairOrClerk {}
+pub fn bearer_of(clerk: Clerk) -> Bearer { http.caller_of_staff(clerk).id }
+
+pub check ChairOrClerk { pub readonly bearer: Bearer }
 
 pub ChairOrClerk is verbs.Caller<Bearer> {
   checks = ["chair or clerk"]
   role = Int(Role.chair)
 
-  fn admit(take _by: SignedIn<Bearer>, _given: (), edit _tx: verbs.NoDatabase) -> ChairOrClerk {
-    ChairOrClerk {}
+  fn admit(take by: SignedIn<Bearer>, _given: (), edit _tx: verbs.NoDatabase) -> ChairOrClerk {
+    ChairOrClerk { bearer: by.id }
   }
 }
 
 // Someone who may submit proposals. The chair is a member of the council, and a clerk isn't.
-pub check Mover { pub readonly id: Int }
+pub check Mover { pub readonly bearer: Bearer }
 
 pub Mover is verbs.Caller<Bearer> {
   checks = ["not a clerk"]
@@ -57,17 +59,15 @@ pub Mover is verbs.Caller<Bearer> {
       fail error.forbidden("only the council's members submit proposals")
     }
 
-    Mover { id: account_id(by) }
+    Mover { bearer: by.id }
   }
 }
 
 pub fn check_may_withdraw(caller: SignedIn<Bearer>, mover: Int) {
-  if account_id(caller) != mover and caller.role != Int(Role.clerk) {
+  if caller.id.account != mover and caller.role != Int(Role.clerk) {
     fail error.forbidden("only its mover or a clerk may withdraw a proposal")
   }
 }
-
-pub fn account_id(caller: SignedIn<Bearer>) -> Int { caller.id.account }
 
 // The first migration adds this account, which is a clerk's.
 const admin_id = 1

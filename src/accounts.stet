@@ -30,6 +30,7 @@ data NewAccount is Json { name: Name, role: Role }
 data Added is Json, Row { id: Int }
 
 fn add_account(clerk: Clerk, edit tx: Tx, new: NewAccount) -> Created<Added> {
+  access.hold_token(edit tx, access.bearer_of(clerk))
   Created(
     row.required(
       tx.execute_one<Added>(
@@ -41,6 +42,7 @@ fn add_account(clerk: Clerk, edit tx: Tx, new: NewAccount) -> Created<Added> {
 
 // The account's last token stops working.
 fn replace_token(clerk: Clerk, edit tx: Tx, id: Int) -> http.Response {
+  access.hold_token(edit tx, access.bearer_of(clerk))
   token = auth.new_token()
   tx.must_change("update {access.accounts(clerk)} set token_hash = {token.hash} where id = {id}")
   http.json_with_token(201, "token", token)
@@ -48,5 +50,6 @@ fn replace_token(clerk: Clerk, edit tx: Tx, id: Int) -> http.Response {
 
 // The account stays, since the record names whoever moved each proposal.
 fn revoke_token(clerk: Clerk, edit tx: Tx, id: Int) {
+  access.hold_token(edit tx, access.bearer_of(clerk))
   tx.must_change("update {access.accounts(clerk)} set token_hash = null where id = {id}")
 }

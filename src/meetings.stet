@@ -30,7 +30,8 @@ pub type Title = Text
 data NewMeeting is Json { title: Title, amendment_order: AmendmentOrder = :as_submitted }
 data Added is Json, Row { id: Int }
 
-fn add_meeting(_: Clerk, edit tx: Tx, new: NewMeeting) -> Created<Added> {
+fn add_meeting(clerk: Clerk, edit tx: Tx, new: NewMeeting) -> Created<Added> {
+  access.hold_token(edit tx, access.bearer_of(clerk))
   Created(row.required(tx.execute_one<Added>("""
     insert into {access.meetings()} (title, amendment_order)
     values ({new.title}, {new.amendment_order}) returning id
@@ -39,8 +40,10 @@ fn add_meeting(_: Clerk, edit tx: Tx, new: NewMeeting) -> Created<Added> {
 
 data Rules is Json { amendment_order: AmendmentOrder }
 
-fn choose_rules(_: Clerk, edit tx: Tx, id: Int, rules: Rules) {
-  _ = storage.change(edit tx, id, proceedings => proceedings.choose_rule(rules.amendment_order))
+fn choose_rules(clerk: Clerk, edit tx: Tx, id: Int, rules: Rules) {
+  _ = storage.change(edit tx, access.bearer_of(clerk), id, proceedings => {
+    proceedings.choose_rule(rules.amendment_order)
+  })
 }
 
 // The first of `votes` is next. Any of the others may fall before its turn.

@@ -35,10 +35,10 @@ data NewMotion is Json {
 data Submitted is Json { number: Int }
 
 fn submit_motion(mover: Mover, edit tx: Tx, id: Int, new: NewMotion) -> Created<Submitted> {
-  saved = storage.change(edit tx, id, proceedings => {
+  saved = storage.change(edit tx, mover.bearer, id, proceedings => {
     proceedings.submit(Proposal {
       title: new.title,
-      mover: mover.id,
+      mover: mover.bearer.account,
       ancestors: [],
       changes: clauses.numbered(new.clauses),
       depends_on: new.depends_on,
@@ -68,11 +68,11 @@ fn submit_amendment(
   changes = Map.of(new.changes, written => (copy written.clause, written.change()))
   if changes.size < new.changes.size { fail error.bad_request("it changes the same clause twice") }
 
-  saved = storage.change(edit tx, id, proceedings => {
+  saved = storage.change(edit tx, mover.bearer, id, proceedings => {
     if not proceedings.agenda.has(number) { fail error.not_found() }
     proceedings.submit(Proposal {
       title: new.title,
-      mover: mover.id,
+      mover: mover.bearer.account,
       ancestors: proceedings.agenda.levels(number),
       changes,
       depends_on: new.depends_on,

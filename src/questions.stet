@@ -46,12 +46,14 @@ fn show_question(_: SignedIn<Bearer>, edit tx: Tx, id: Int) -> Question {
 
 data Putting is Json { proposal: Number }
 
-fn put_question(_: ChairOrClerk, edit tx: Tx, id: Int, body: Putting) -> Question {
-  question(storage.change(edit tx, id, proceedings => proceedings.put_question(body.proposal)))
+fn put_question(caller: ChairOrClerk, edit tx: Tx, id: Int, body: Putting) -> Question {
+  question(storage.change(edit tx, caller.bearer, id, proceedings => {
+    proceedings.put_question(body.proposal)
+  }))
 }
 
-fn take_question_back(_: ChairOrClerk, edit tx: Tx, id: Int) {
-  _ = storage.change(edit tx, id, proceedings => proceedings.take_question_back())
+fn take_question_back(caller: ChairOrClerk, edit tx: Tx, id: Int) {
+  _ = storage.change(edit tx, caller.bearer, id, proceedings => proceedings.take_question_back())
 }
 
 fn question(meeting: Meeting) -> Question {

@@ -2,7 +2,7 @@
 import error
 import sql { Row }
 import server/db { Tx }
-import ./access
+import ./access { Bearer }
 import ./agenda { Number }
 import ./proceedings { Proceedings, adds_to, keeps_the_freeze, votes_were_put }
 import ./rows { ChangeRow, FateRow, MinuteRow, ProposalRow, Rows }
@@ -20,7 +20,14 @@ pub fn load(edit tx: Tx, id: Int) -> Meeting {
 }
 
 // Every change to a meeting goes through here. Returns the meeting as it's now saved.
-pub fn change(edit tx: Tx, id: Int, apply: pure fn(edit Proceedings) fails error.Error) -> Meeting {
+pub fn change(
+  edit tx: Tx,
+  by: Bearer,
+  id: Int,
+  apply: pure fn(edit Proceedings) fails error.Error,
+) -> Meeting {
+  access.hold_token(edit tx, by)
+
   // Each change writes the meeting's row, so that changes to one meeting take turns.
   row = error.found(
     tx.execute_one<MeetingRow>(

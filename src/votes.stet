@@ -25,24 +25,16 @@ fn record_vote(clerk: Clerk, edit tx: Tx, id: Int, vote: NewVote) -> Created<Ste
     fail error.bad_request("it can't be carried with more votes against it than in favor")
   }
 
-  minute = Minute {
-    recorded_by: access.account_id(http.caller_of_staff(clerk)),
-    at: Clock.now(),
-    tally: vote.tally,
-  }
-
-  last_step(
-    storage.change(
-      edit tx,
-      id,
-      proceedings => proceedings.record_vote(vote.proposal, carries, minute),
-    )
-  )
+  bearer = access.bearer_of(clerk)
+  minute = Minute { recorded_by: bearer.account, at: Clock.now(), tally: vote.tally }
+  last_step(storage.change(edit tx, bearer, id, proceedings => {
+    proceedings.record_vote(vote.proposal, carries, minute)
+  }))
 }
 
 fn withdraw(caller: SignedIn<Bearer>, edit tx: Tx, id: Int, number: Number) -> Created<StepView> {
-  minute = Minute { recorded_by: access.account_id(caller), at: Clock.now() }
-  last_step(storage.change(edit tx, id, proceedings => {
+  minute = Minute { recorded_by: caller.id.account, at: Clock.now() }
+  last_step(storage.change(edit tx, caller.id, id, proceedings => {
     if not proceedings.agenda.has(number) { fail error.not_found() }
     access.check_may_withdraw(caller, proceedings.agenda.proposal(number).mover)
     proceedings.withdraw(number, minute)
