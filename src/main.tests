@@ -52,6 +52,15 @@ test "only a clerk hands out tokens, and a replaced or revoked one stops working
   })
 }
 
+test "a clerk is told that ADMIN_TOKEN can't be revoked or replaced by a request" {
+  with_server(() => {
+    deputy = add_account("Di", "clerk")
+    for reply in [deputy.delete("/accounts/1/token"), deputy.post("/accounts/1/token", "")] {
+      expect reply.status() == 409 and reply.text_at("code") == "token_is_a_setting"
+    }
+  })
+}
+
 test "only a clerk adds a meeting" {
   with_server(() => {
     expect anonymous().post("/meetings", `{"title":"March"}`).status() == 401
