@@ -9,6 +9,7 @@ import server/db { Schema }
 import server/scenarios { Reply, TestClient, anonymous, as_user, kill, start }
 import server/test_db
 import server/two_worlds
+import ./access { Role }
 import ./agenda { Proposal, Status }
 import ./clauses
 import ./model { Desk, clauses_in_order }
@@ -49,6 +50,19 @@ test "only a clerk hands out tokens, and a replaced or revoked one stops working
     expect deputy.get("/accounts").status() == 401 and renewed.get("/accounts").status() == 200
     expect clerk().delete("/accounts/2/token").status() == 204
     expect renewed.get("/accounts").status() == 401
+  })
+}
+
+test "an account's token stops working exactly if revoking or replacing it is reported as done" {
+  with_server(() => {
+    holders = [clerk()] + Role.all.map(role => add_account("A {role.name}", role.name))
+    at = each(0..holders.size)
+    path = "/accounts/{at + 1}/token"
+    reply = if each(true, false) { clerk().delete(path) } else { clerk().post(path, "") }
+    for other, holder in holders {
+      is_refused = holder.get("/meetings/1/order").status() == 401
+      expect is_refused == (other == at and reply.status() < 300)
+    }
   })
 }
 
