@@ -35,6 +35,6 @@ SPEC.md is a short brief. These are the choices that its owner is likeliest to w
 - A tally is optional. A result of `carried` is refused if more voted against than in favor.
 - A meeting never closes, so a motion may be added after the others are settled.
 - A settled motion's public history names its movers and whoever recorded each step. It also gives the title of any other motion's proposal that was settled in one of those steps.
-- An account is never deleted or given another role. The first clerk's ADMIN_TOKEN works for as long as it's set.
+- An account is never deleted or given another role. The first clerk's only token is ADMIN_TOKEN. A request to revoke or replace it is refused, so change the setting and restart each copy.
 - A meeting holds 1,000 proposals and 2 MB, and one member may use a quarter of each. Withdrawn proposals count, and each change or link counts as 200 bytes besides its text.
 - Amendments go 10 levels deep. A proposal has up to 500 clauses or changes, 100 links of each kind and a title of 200 characters. A clause has up to 20,000 bytes.

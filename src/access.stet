@@ -69,8 +69,8 @@ pub fn check_may_withdraw(caller: SignedIn<Bearer>, mover: Int) {
   }
 }
 
-// The first migration adds this account, which is a clerk's.
-const admin_id = 1
+// The first migration adds this account, which is a clerk's. Its only token is ADMIN_TOKEN.
+pub const admin_id = 1
 
 data TokenOwner is Row { id: Int, role: Role }
 

@@ -1,4 +1,5 @@
 // Clerks add accounts, and hand out their tokens.
+import error
 import json { Json }
 import sql { Row }
 import server/auth
@@ -43,6 +44,7 @@ fn add_account(clerk: Clerk, edit tx: Tx, new: NewAccount) -> Created<Added> {
 // The account's last token stops working.
 fn replace_token(clerk: Clerk, edit tx: Tx, id: Int) -> http.Response {
   access.hold_token(edit tx, access.bearer_of(clerk))
+  check_token_is_stored(id)
   token = auth.new_token()
   tx.must_change("update {access.accounts(clerk)} set token_hash = {token.hash} where id = {id}")
   http.json_with_token(201, "token", token)
@@ -51,5 +53,15 @@ fn replace_token(clerk: Clerk, edit tx: Tx, id: Int) -> http.Response {
 // The account stays, since the record names whoever moved each proposal.
 fn revoke_token(clerk: Clerk, edit tx: Tx, id: Int) {
   access.hold_token(edit tx, access.bearer_of(clerk))
+  check_token_is_stored(id)
   tx.must_change("update {access.accounts(clerk)} set token_hash = null where id = {id}")
+}
+
+fn check_token_is_stored(id: Int) {
+  if id == access.admin_id {
+    fail error.conflict(
+      "this account's token is ADMIN_TOKEN, so change that setting and restart the server",
+      code: "token_is_a_setting",
+    )
+  }
 }

@@ -109,5 +109,15 @@ pub Migrations is db.Schema {
         and not exists (select from meeting where id = new.meeting_id and question is not null)
         """,
     ),
+
+    // No request can revoke the first clerk's token, so it mustn't have one besides ADMIN_TOKEN.
+    db.step(
+      "admin_has_no_stored_token",
+      """
+        update account set token_hash = null where id = 1;
+        alter table account add constraint admin_has_no_stored_token
+          check (id <> 1 or token_hash is null)
+        """,
+    ).ignorable(),
   ]
 }

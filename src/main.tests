@@ -757,6 +757,19 @@ test "the database refuses to rewrite the record" {
   })
 }
 
+test "a token that an older build issued to the first clerk is revoked, and the others are kept" {
+  older = database.Migrations.steps[..17]
+  issued: List<Sql> = [
+    "insert into account (name, role) values ('Di', 'clerk')",
+    "update account set token_hash = sha256(('the old token of ' || name)::bytea)",
+  ]
+  test_db.run(main, older, inserts: issued, () => {
+    expect with_token("old admin", "the old token of admin").get("/accounts").status() == 401
+    expect with_token("Di", "the old token of Di").get("/accounts").status() == 200
+    expect not tamper("update account set token_hash = 'x' where id = 1")
+  })
+}
+
 fn slip_in_clause(clause: Str) -> Bool {
   tamper("""
     insert into {access.changes()} (meeting_id, proposal, clause, action, text)
