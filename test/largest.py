@@ -30,6 +30,11 @@ def longest_texts():
     assert len(public.call("GET", f"{meeting}/motions/1")["final_text"]) == 24
 
 
+def long_motion_in_greek():
+    """Python, like many clients, writes each of these letters as a six-byte escape."""
+    members[0].call("POST", f"{new_meeting()}/motions", {"title": "Long", "clauses": ["α" * 9_000] * 20})
+
+
 def deepest_amendment():
     meeting = new_meeting()
     members[0].call("POST", f"{meeting}/motions", {"title": "Deep", "clauses": ["Words."] * 500})
@@ -65,5 +70,6 @@ def longest_chain():
 with server(port) as clerk:
     members = [clerk.add_member(f"Member {number}") for number in range(5)]
     longest_texts()
+    long_motion_in_greek()
     deepest_amendment()
     longest_chain()
