@@ -33,11 +33,11 @@ class Client:
         self.port, self.token = port, token
 
     def send(self, method, path, body=None):
-        """Returns the status and the reply's JSON."""
+        """Returns the status and the reply's JSON. A body of bytes is sent as it is."""
         headers = {"content-type": "application/json"}
         if self.token:
             headers["authorization"] = f"Bearer {self.token}"
-        data = None if body is None else json.dumps(body).encode()
+        data = body if body is None or isinstance(body, bytes) else json.dumps(body).encode()
         request = urllib.request.Request(f"http://127.0.0.1:{self.port}{path}", data, headers, method=method)
         try:
             reply = urllib.request.urlopen(request, timeout=60)

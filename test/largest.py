@@ -1,6 +1,8 @@
 #!/usr/bin/env python3
 """Fills meetings to their limits, and sends each route through them."""
+import json
 import os
+import re
 import sys
 
 sys.path.insert(0, os.path.dirname(os.path.abspath(__file__)))
@@ -33,6 +35,30 @@ def longest_texts():
 def long_motion_in_greek():
     """Python, like many clients, writes each of these letters as a six-byte escape."""
     members[0].call("POST", f"{new_meeting()}/motions", {"title": "Long", "clauses": ["α" * 9_000] * 20})
+
+
+def spelled_out(body):
+    """The longest way to write it in JSON, apart from padding: each character is an escape."""
+    def escape(string):
+        return '"' + "".join(f"\\u{ord(letter):04x}" for letter in string[1]) + '"'
+
+    return re.sub('"(.*?)"', escape, json.dumps(body, indent=4)).encode()
+
+
+def only_the_quota_limits_a_proposal():
+    """It may have a member's whole share, and not a byte more, however its JSON is written."""
+    for count in (25, 500):
+        meeting = new_meeting()
+        texts = ["x" * (500_000 // count - 200)] * count
+        texts[0] = texts[0][1:]  # which leaves one byte for the title
+        changes = [{"action": "replace", "clause": str(at + 1), "text": text} for at, text in enumerate(texts)]
+        for member, path, body in [
+            (members[0], f"{meeting}/motions", {"clauses": texts}),
+            (members[1], f"{meeting}/proposals/1/amendments", {"changes": changes}),
+        ]:
+            status, refusal = member.send("POST", path, spelled_out({"title": "AB", **body}))
+            assert refusal.get("code") == "over_quota", (status, refusal)
+            member.call("POST", path, spelled_out({"title": "A", **body}))
 
 
 def deepest_amendment():
@@ -70,6 +96,7 @@ def longest_chain():
 with server(port) as clerk:
     members = [clerk.add_member(f"Member {number}") for number in range(5)]
     longest_texts()
+    only_the_quota_limits_a_proposal()
     long_motion_in_greek()
     deepest_amendment()
     longest_chain()
