@@ -8,12 +8,13 @@ import ./access { Bearer, Mover }
 import ./agenda { Number, Proposal }
 import ./clauses { Wording, WrittenChange }
 import ./meetings { Title }
+import ./quotas
 import ./storage
 import ./views { Fall, ProposalView, StepView }
 import ./wording { Clause }
 
 pub fn add_routes(edit router: http.Router<Bearer>) {
-  router.with(http.Options { max_body: 1 << 20 }, group => {
+  router.with(http.Options { max_body: quotas.max_body }, group => {
     group.change("POST /meetings/:id/motions", submit_motion)
     group.change("POST /meetings/:id/proposals/:number/amendments", submit_amendment)
   })

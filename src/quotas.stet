@@ -14,6 +14,10 @@ const shares = 4
 // What a change or a link counts for, besides any text.
 const bytes_per_item = 200
 
+// A request has room for a member's whole share, even if its JSON writes each byte as a six-byte
+// escape. What each item counts for covers the names and punctuation.
+pub const max_body = 6 * max_bytes / shares
+
 pub fn check(agenda: Agenda, new: Proposal) {
   if new.ancestors.size > max_depth {
     fail error.conflict("amendments go at most {max_depth} levels deep", code: "too_deep")
