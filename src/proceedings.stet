@@ -5,7 +5,7 @@ import ./agenda { Agenda, Fate, Number, Proposal, Refusal, fate_of, was_carried 
 import ./quotas
 import ./refusals
 import ./submission { Flaw }
-import ./voting_order { AmendmentOrder, has_no_circle, is_voting_order }
+import ./voting_order { AmendmentOrder, has_no_circle, is_addition, is_voting_order }
 import ./wording
 
 pub type Count = Int where it >= 0
@@ -27,6 +27,7 @@ pub type Proceedings {
   claim every method { adds_to(old self, self) }
   claim every method { keeps_the_freeze(old self, self) }
   claim every method { votes_were_put(old self, self) }
+  claim every method { keeps_the_chosen_rule(old self, self) }
 
 // Each step has its minute, no votes wait for each other in a circle, and a question that's put is
 // open and ready for its vote.
@@ -65,6 +66,12 @@ pub spec fn votes_were_put(before: Proceedings, after: Proceedings) -> Bool {
       before.question == at + 1 or before.agenda.fates.get(at) == some(fate)
     }
   }
+}
+
+// The council's rule stays as it is while a question is put, and after the first vote.
+pub spec fn keeps_the_chosen_rule(before: Proceedings, after: Proceedings) -> Bool {
+  after.rule == before.rule
+    or (before.question is none and every fate in before.agenda.fates { not is_vote(fate) })
 }
 
 spec fn is_vote(fate: Fate?) -> Bool { fate is some(it) and it.outcome is :carried | :rejected }
@@ -208,6 +215,7 @@ pub fn Proceedings.next_vote(self) -> Number? {
   claim (result is none) == @agenda.fates.all(fate => fate is not none)
   claim if result is some(next) { @agenda.can_be_voted_on(next) }
   claim @question is none or result == @question
+  claim if @question is none and @remaining_votes() returns order { result == order.first() }
 
   @question else @remaining_votes().first()
 }
@@ -232,6 +240,8 @@ pub fn Proceedings.record_vote(edit self, number: Number, carries: Bool, minute:
     is_vote_on(old @agenda, @agenda, number) and was_carried(@agenda.fates, number) == carries
   }
 
+  claim if succeeds { @minutes == old @minutes + [minute] }
+
   if @question != number {
     fail error.conflict("proposal {number} isn't the question that's put", code: "not_put")
   }
@@ -248,6 +258,8 @@ fn Proceedings.check_not_frozen(self) {
 }
 
 pub fn Proceedings.submit(edit self, take proposal: Proposal) {
+  claim if succeeds { is_addition(old @agenda, old proposal, @agenda) }
+
   @check_not_frozen()
   quotas.check(@agenda, proposal)
 
@@ -261,6 +273,12 @@ pub fn Proceedings.submit(edit self, take proposal: Proposal) {
 }
 
 pub fn Proceedings.withdraw(edit self, number: Number, minute: Minute) {
+  claim succeeds == (old @question is none and fate_of(old @agenda.fates, number) is none)
+  claim if succeeds {
+    fate_of(@agenda.fates, number) == Fate { step: old @agenda.steps + 1, outcome: :withdrawn }
+      and @minutes == old @minutes + [minute]
+  }
+
   @check_not_frozen()
   @agenda.withdraw(number) catch refusal { fail refusals.of_agenda(refusal) }
   @minutes.push(minute)

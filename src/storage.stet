@@ -4,7 +4,9 @@ import sql { Row }
 import server/db { Tx }
 import ./access { Bearer }
 import ./agenda { Number }
-import ./proceedings { Proceedings, adds_to, keeps_the_freeze, votes_were_put }
+import ./proceedings {
+  Proceedings, adds_to, keeps_the_chosen_rule, keeps_the_freeze, votes_were_put,
+}
 import ./rows { ChangeRow, FateRow, MinuteRow, ProposalRow, Rows }
 import ./voting_order { AmendmentOrder }
 
@@ -54,6 +56,7 @@ fn keeping_the_rules(
   claim if succeeds { adds_to(old meeting, meeting) }
   claim if succeeds { keeps_the_freeze(old meeting, meeting) }
   claim if succeeds { votes_were_put(old meeting, meeting) }
+  claim if succeeds { keeps_the_chosen_rule(old meeting, meeting) }
 
   apply(edit meeting)
 }

@@ -1,7 +1,7 @@
 // What a new proposal has to meet before it joins the agenda.
 import ./agenda { Agenda, Number, Proposal }
 import ./clauses { ClauseNumber }
-import ./voting_order { has_no_circle }
+import ./voting_order { has_no_circle, is_addition }
 import ./wording
 
 pub type Flaw =
@@ -16,6 +16,7 @@ pub type Flaw =
 // Returns the agenda with the proposal at its end.
 pub fn submit(take agenda: Agenda, take proposal: Proposal) -> Agenda {
   claim if succeeds and has_no_circle(old agenda) { has_no_circle(result) }
+  claim if succeeds { is_addition(old agenda, old proposal, result) }
 
   for linked in proposal.depends_on + proposal.conflicts_with {
     if not agenda.has(linked) { fail Flaw.unknown_proposal(linked) }

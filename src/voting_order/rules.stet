@@ -45,6 +45,7 @@ spec fn can_go_first(agenda: Agenda, order: [Number]) -> Bool {
   }
 }
 
-spec fn is_addition(before: Agenda, proposal: Proposal, after: Agenda) -> Bool {
+// The proposal is at the end, open and just as it was given, and nothing else has changed.
+pub spec fn is_addition(before: Agenda, proposal: Proposal, after: Agenda) -> Bool {
   identical(after.proposals, before.proposals + [proposal]) and after.fates == before.fates + [none]
 }
