@@ -3,12 +3,16 @@
 ## Open questions
 SPEC.md is a short brief. These are the choices that its owner is likeliest to want otherwise.
 
+- **May a dependency overrule the council's order?** Today it does, so any member can bring their own proposal forward, by amending an earlier one with something that depends on it. That can put it ahead of its rival, which then falls without a vote. Only a direct dependency on the rival is refused. Instead, the dependent could wait for its dependency's own turn, or the chair could have to admit it.
+- **Should a result name the wording that it's for?** Today it names only the proposal. If a question is taken back, amended and put again, a clerk who missed all that records their result against the new wording. Instead, each putting could have a number that the result has to quote.
+- **Does an amendment that ends up changing nothing still bring down its rivals?** Yes. If its own amendment restores a clause's words, carrying it still settles that clause. Instead, its rivals could stay open.
 - **What if a proposal is withdrawn, or falls, while amendments to it are open?** They fall in the same step. So "settled before" is strict for a vote, and otherwise means that no amendment is left open.
 - **Can the clerk correct a result?** Not today. A result is final, since later proposals and votes build on it.
 - **Do two amendments that change the same clause conflict, even if nobody says so?** Yes, unless one amends the other. Otherwise the later would wipe out a change that had been carried.
 - **Can a motion change an earlier text, such as a bylaw?** No. A motion brings its own clauses, and only amendments replace, add or remove them.
 - **Which rules may the council choose?** The order in which amendments to the same proposal are taken. Majorities, quorums and casting votes are left to the clerk, who records the result.
 - **Are proposals public before they're settled?** No. Until then, only people with an account see them. The public can still tell that there are some, from gaps in the numbers of settled proposals and from their links.
+- **Is a withdrawn motion public?** Yes, in full. So a member can publish any text for good, in any meeting, by submitting and withdrawing it. Instead, a motion could stay private unless the room voted on some part of it.
 
 ## Rules that must always hold
 1. An amendment is always settled before the proposal that it amends.
@@ -28,13 +32,14 @@ SPEC.md is a short brief. These are the choices that its owner is likeliest to w
 - If an amendment has been carried into a proposal, and then loses to a rival, that whole proposal falls.
 - An amendment to an amendment may change clauses that its parent doesn't touch.
 - Once a change to a clause has been carried into a text, no new amendment to that text may change the clause again.
-- A proposal is refused if it would fall at once, conflicts with what it amends, depends on its own rival or on a rival of what it amends, or would make votes wait for each other in a circle.
+- A proposal is refused if it would fall at once, conflicts with what it amends, depends directly on its own rival or on a rival of what it amends, or would make votes wait for each other in a circle.
 - An amendment may not add a clause under a number that another live amendment adds, unless it amends that one or lists it in `conflicts_with`.
 - Amendments are ranked as they were submitted, without their own amendments, and a tie goes to the earlier one.
 - A proposal can't be edited. Its mover may withdraw it, even after it has been amended.
 - A tally is optional. A result of `carried` is refused if more voted against than in favor.
 - A meeting never closes, so a motion may be added after the others are settled.
 - A settled motion's public history names its movers and whoever recorded each step. It also gives the title of any other motion's proposal that was settled in one of those steps.
+- A write that's under way when its token is revoked is either saved before the revocation is answered, or gets 401.
 - An account is never deleted or given another role. The first clerk's only token is ADMIN_TOKEN. A request to revoke or replace it is refused, so change the setting and restart each copy.
 - A meeting holds 1,000 proposals and 2 MB, and one member may use a quarter of each. Withdrawn proposals count, and each change or link counts as 200 bytes besides its text.
 - Amendments go 10 levels deep. A proposal has up to 500 clauses or changes, 100 links of each kind and a title of 200 characters. A clause has up to 20,000 bytes.
