@@ -6,13 +6,6 @@ SPEC.md is a short brief. These are the choices that its owner is likeliest to w
 - **May a dependency overrule the council's order?** Today it does, so any member can bring their own proposal forward, by amending an earlier one with something that depends on it. That can put it ahead of its rival, which then falls without a vote. Only a direct dependency on the rival is refused. Instead, the dependent could wait for its dependency's own turn, or the chair could have to admit it.
 - **Should a result name the wording that it's for?** Today it names only the proposal. If a question is taken back, amended and put again, a clerk who missed all that records their result against the new wording. Instead, each putting could have a number that the result has to quote.
 - **Does an amendment that ends up changing nothing still bring down its rivals?** Yes. If its own amendment restores a clause's words, carrying it still settles that clause. Instead, its rivals could stay open.
-- **What if a proposal is withdrawn, or falls, while amendments to it are open?** They fall in the same step. So "settled before" is strict for a vote, and otherwise means that no amendment is left open.
-- **Can the clerk correct a result?** Not today. A result is final, since later proposals and votes build on it.
-- **Do two amendments that change the same clause conflict, even if nobody says so?** Yes, unless one amends the other. Otherwise the later would wipe out a change that had been carried.
-- **Can a motion change an earlier text, such as a bylaw?** No. A motion brings its own clauses, and only amendments replace, add or remove them.
-- **Which rules may the council choose?** The order in which amendments to the same proposal are taken. Majorities, quorums and casting votes are left to the clerk, who records the result.
-- **Are proposals public before they're settled?** No. Until then, only people with an account see them. The public can still tell that there are some, from gaps in the numbers of settled proposals and from their links.
-- **Is a withdrawn motion public?** Yes, in full. So a member can publish any text for good, in any meeting, by submitting and withdrawing it. Instead, a motion could stay private unless the room voted on some part of it.
 
 ## Rules that must always hold
 1. An amendment is always settled before the proposal that it amends.
@@ -26,6 +19,13 @@ SPEC.md is a short brief. These are the choices that its owner is likeliest to w
 9. Once a token has been revoked or replaced, nothing more is saved with it.
 
 ## Other rules
+- If a proposal is withdrawn, or falls, its open amendments fall in the same step. So "settled before" is strict for a vote, and otherwise means that no amendment is left open.
+- A result is final. The clerk can't correct it, since later proposals and votes build on it.
+- Two amendments that change the same clause conflict, even if nobody says so, unless one amends the other.
+- A motion brings its own clauses, and can't change an earlier text such as a bylaw. Only amendments replace, add or remove clauses.
+- The council only chooses the order of amendments to the same proposal. Majorities, quorums and casting votes are left to the clerk, who records the result.
+- Only people with an account see a proposal before it's settled. The public can still tell that there are some, from gaps in the numbers of settled proposals and from their links.
+- A withdrawn motion is public, in full. So a member can publish any text for good by submitting and withdrawing it.
 - A dependency on an amendment is met once that is part of the text that the dependent amends. So the proposals above it may be voted on early, even a whole later motion.
 - If a proposal has several dependencies, they are taken in the order of their numbers.
 - An amendment that was carried keeps that result if its parent is then defeated, but it has no effect.
