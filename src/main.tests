@@ -474,6 +474,57 @@ test "the clerk sees the votes in the council's order, which is fixed once votin
   })
 }
 
+// Starts meeting 1 under this rule, and returns the member who has submitted its first motion.
+fn start_budget(rule: Str = "as_submitted") -> TestClient {
+  body = json.object().text("title", "March").text("amendment_order", rule).finish()
+  _ = clerk().post("/meetings", body)
+  ann = add_account("Ann")
+  motion = `{"title":"The park","clauses":["Build a park.","Spend 100.","Open in May."]}`
+  expect ann.post(motions, motion).int_at("number") == 1
+  ann
+}
+
+fn fallen(step: Reply) -> List<Int> {
+  List.filled_by(step.int_at("fell.size"), at => step.int_at("fell.{at}.proposal"))
+}
+
+test "an amendment is refused if what it amends would have to wait for its dependency" {
+  with_server(() => {
+    ann = start_budget()
+    _ = amend(ann, 1, replacing("1", "Build a pool."))
+    for text in ["Spend 80.", "Spend 120."] { _ = amend(ann, 1, replacing("2", text)) }
+    late = amend(ann, 2, replacing("1", "Build a lido."), `,"depends_on":[1,4]`)
+    expect order() == [2, 3, 4, 1]
+    expect refusal(late) == "409 dependency_too_late" and late.contains("proposal 4")
+    expect refusal(amend(ann, 2, replacing("1", "Build a lido."), `,"depends_on":[4]`))
+      == "409 dependency_too_late"
+    expect refusal(amend(ann, 2, replacing("9", "Build a lido."), `,"depends_on":[4]`))
+      == "409 clause_missing"
+  })
+}
+
+test "a dependency keeps its turn, and the dependent waits with its amendments" {
+  with_server(() => {
+    ann = start_budget("latest_first")
+    for text in ["Spend 80.", "Spend 120."] { _ = amend(ann, 1, replacing("2", text)) }
+    _ = amend(ann, 1, replacing("3", "Open in June."), `,"depends_on":[2]`)
+    _ = amend(ann, 4, replacing("3", "Open in July."))
+    expect order() == [3, 2, 5, 4, 1]
+    expect fallen(vote(3, "carried")) == [2, 4, 5]
+  })
+}
+
+test "if a change of rule makes an amendment's dependency late, what it amends waits too" {
+  with_server(() => {
+    ann = start_budget()
+    for clause in ["1", "2", "3"] { _ = amend(ann, 1, replacing(clause, "Other words.")) }
+    expect amend(ann, 4, replacing("3", "Open in July."), `,"depends_on":[2]`).status() == 201
+    expect order() == [2, 3, 5, 4, 1]
+    expect choose(clerk(), "latest_first").status() == 204
+    expect order() == [3, 2, 5, 4, 1]
+  })
+}
+
 // ## The public record
 
 test "the public gets the final text with its history, once the motion is settled" {
@@ -638,8 +689,7 @@ fn vote_on(edit desk: Desk, number: Int, carries: Bool) {
 
   step = record(clerk(), number, if carries { "carried" } else { "rejected" })
   after = if carries { if_carried } else { if_rejected }
-  expect List.filled_by(step.int_at("fell.size"), at => step.int_at("fell.{at}.proposal"))
-    == fallen_since(desk, after)
+  expect fallen(step) == fallen_since(desk, after)
   desk = after
 }
 
