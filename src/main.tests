@@ -655,9 +655,9 @@ fn send(member: TestClient, proposal: Proposal) -> Reply {
   member.post("/meetings/1/proposals/{parent}/amendments", body.put("changes", changes).finish())
 }
 
-fn submit_one(edit rng: Rng, edit desk: Desk, member: TestClient) {
+fn submit_one(edit rng: Rng, edit desk: Desk, rule: AmendmentOrder, member: TestClient) {
   proposal = desk.random_proposal(edit rng)
-  (objections, reply) = (desk.objections(proposal), send(member, proposal))
+  (objections, reply) = (desk.objections(proposal, rule), send(member, proposal))
   if objections.is_empty() {
     desk.submit(proposal)
     expect reply.int_at("number") == desk.papers.size
@@ -704,13 +704,13 @@ test "the server agrees with the model" {
     )
     ann = add_account("Ann")
     var rng = random.new(u64(Int(rule) * 3 + seed)), desk = Desk {}
-    for _ in 0..40 { submit_one(edit rng, edit desk, ann) }
+    for _ in 0..40 { submit_one(edit rng, edit desk, rule, ann) }
     var late_submissions = 10
     while desk.order(rule).first() is some(next) {
       expect order() == desk.order(rule)
       if late_submissions > 0 and rng.below(2) == 0 {
         late_submissions -= 1
-        submit_one(edit rng, edit desk, ann)
+        submit_one(edit rng, edit desk, rule, ann)
       } else if rng.below(12) == 0 and rng.choice(desk.open_papers()) is some(number) {
         expect withdraw(ann, number).status() == 201
         desk.defeat(number, :withdrawn)

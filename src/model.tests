@@ -108,13 +108,10 @@ pub fn Desk.text(self, number: Int) -> Map<Text, Text> {
 
 // ## The order of votes
 
-// Strikes one paper after another off the list. Each time, the clerk starts again at the first
-// motion, and follows what each paper waits for until one waits for nothing.
+// Writes the papers out by the council's rule, and keeps striking off the first that isn't waiting.
 pub fn Desk.order(self, rule: AmendmentOrder) -> List<Int> {
-  var left = @open_papers(), order = List<Int>()
-  while left.first_where(number => @papers[number].parent is none) is some(motion) {
-    var next = motion
-    while @waits_for(next, left, rule) is some(other) { next = other }
+  var left = @by_the_rule(none, rule), order = List<Int>()
+  while left.first_where(number => not @is_waiting(number, left)) is some(next) {
     order.push(next)
     left.retain(number => number != next)
   }
@@ -126,14 +123,23 @@ pub fn Desk.open_papers(self) -> List<Int> {
   @papers.keys().filter(number => @papers[number].status == :open)
 }
 
-// Of the papers that are `left`, the first that has to be settled before this one.
-fn Desk.waits_for(self, number: Int, left: [Int], rule: AmendmentOrder) -> Int? {
-  for needed in @papers[number].needs.sorted() {
-    if @bundle_of(needed, number) is some(bundle) and left.has(bundle) { return bundle }
-  }
+// The open papers under this one, as they'd be taken if none had a dependency.
+fn Desk.by_the_rule(self, parent: Int?, rule: AmendmentOrder) -> List<Int> {
+  var papers = @open_papers().filter(number => @papers[number].parent == parent)
+  if parent is not none { papers.sort_with((a, b) => @goes_first(a, b, rule)) }
+  papers.flat_map(number => @by_the_rule(number, rule) + [number])
+}
 
-  amendments = left.filter(other => @papers[other].parent == number)
-  amendments.first_where(a => amendments.all(b => a == b or @goes_first(a, b, rule)))
+fn Desk.is_waiting(self, number: Int, left: [Int]) -> Bool {
+  @has_amendment(number, left) or @stack(number).any(level => @lacks_dependency(level, left))
+}
+
+fn Desk.has_amendment(self, number: Int, left: [Int]) -> Bool {
+  left.any(other => @papers[other].parent == number)
+}
+
+fn Desk.lacks_dependency(self, number: Int, left: [Int]) -> Bool {
+  @papers[number].needs.any(needed => @bundle_of(needed, number) is some(it) and left.has(it))
 }
 
 // The paper that would be pasted, with `needed` in it, into the text that `dependent` amends.
@@ -165,8 +171,8 @@ fn first_place(proposal: Proposal) -> Int {
 
 // ## What's refused
 
-// Returns the code of each rule that a new proposal breaks.
-pub fn Desk.objections(self, proposal: Proposal) -> Set<Text> {
+// Returns each code that a new proposal could be refused with.
+pub fn Desk.objections(self, proposal: Proposal, rule: AmendmentOrder) -> Set<Text> {
   if (proposal.depends_on + proposal.conflicts_with).any(other => not @papers.has(other)) {
     return Set.of(["unknown_proposal"])
   }
@@ -176,7 +182,7 @@ pub fn Desk.objections(self, proposal: Proposal) -> Set<Text> {
   new = trial.papers.size
   paper = trial.papers[new]
   text = if paper.parent is some(parent) { @text(parent) } else { Map<Text, Text>() }
-  rules = [
+  checks = [
     ("too_deep", trial.stack(new).size > 11),
     ("settled", paper.parent is some(parent) and @papers[parent].status != :open),
     ("dependency_lost", paper.needs.any(other => @is_in_bin(other))),
@@ -191,7 +197,14 @@ pub fn Desk.objections(self, proposal: Proposal) -> Set<Text> {
     ("depends_on_rival", paper.needs.any(other => trial.are_at_odds(new, other))),
     ("circular_dependency", trial.gets_stuck()),
   ]
-  Set.of(rules.filter(rule => rule.1).map(rule => copy rule.0))
+  codes = Set.of(checks.filter(it => it.1).map(it => copy it.0))
+  if codes.is_empty() and paper.parent is some(parent) {
+    order = @order(rule)
+    after_parent = order[(order.find(parent) else panic("it's open")) + 1..]
+    if trial.lacks_dependency(new, after_parent) { return Set.of(["dependency_too_late"]) }
+  }
+
+  codes
 }
 
 fn Paper.adds(self, clause: Str) -> Bool {
@@ -225,9 +238,10 @@ fn Desk.are_at_odds(self, a: Int, b: Int) -> Bool {
 }
 
 // Whether some papers are never reached, in whatever order the votes are taken.
-fn Desk.gets_stuck(self) -> Bool {
+pub fn Desk.gets_stuck(self) -> Bool {
   var left = @open_papers()
-  while left.first_where(number => @waits_for(number, left, :as_submitted) is none) is some(next) {
+  while left.first_where(it => not (@has_amendment(it, left) or @lacks_dependency(it, left)))
+      is some(next) {
     left.retain(number => number != next)
   }
 

@@ -30,12 +30,15 @@ fn by_number(text: [Clause]) -> Map<Text, Text> {
 // Returns the refusal's code, if there was one.
 fn submit_one(edit rng: Rng, edit meeting: Proceedings, edit desk: Desk) -> Text? {
   proposal = desk.random_proposal(edit rng)
-  objections = desk.objections(proposal)
+  objections = desk.objections(proposal, meeting.rule)
+  listed = meeting.remaining_votes()
   meeting.submit(proposal) catch refusal {
     expect objections.has(refusal.code)
     return some(copy refusal.code)
   }
 
+  // Whatever the model says, a new proposal never changes the order of those already listed.
+  expect meeting.remaining_votes().filter(number => listed.has(number)) == listed
   expect objections.keys() == []
   desk.submit(proposal)
   none
@@ -67,9 +70,10 @@ fn run_meeting(seed: u64, rule: AmendmentOrder) -> Set<Text> {
   var rng = random.new(seed), desk = Desk {}, codes = Set<Text>()
   var meeting = Proceedings.restore(rule, Agenda.new(), [], none) else panic("it has no proposals")
   for turn in 0..200 {
+    if turn == 15 and rng.choice(AmendmentOrder.all) is some(other) { meeting.choose_rule(other) }
     order = meeting.remaining_votes()
     expect order.sorted().map(number => Int(number)) == desk.open_papers()
-    expect order.map(number => Int(number)) == desk.order(rule)
+    expect order.map(number => Int(number)) == desk.order(meeting.rule)
 
     // Proposals come first, then they're mixed with votes, and then the room only votes.
     if turn < 25 or (turn < 60 and rng.below(2) == 0) {
@@ -112,9 +116,31 @@ test "the random meetings meet each kind of refusal" {
     "clause_taken",
     "conflicts_with_parent",
     "dependency_lost",
+    "dependency_too_late",
     "depends_on_rival",
     "rival_carried",
     "settled",
     "unknown_proposal",
   ]
+}
+
+// An earlier build accepted any dependency that made no circle.
+test "a stored meeting opens and is ordered as the model says, however late its dependencies are" (
+  seed: u64,
+  rule: AmendmentOrder,
+) {
+  var rng = random.new(seed), desk = Desk {}, papers = Agenda.new()
+  for _ in 0..25 {
+    proposal = desk.random_proposal(edit rng)
+    if desk.objections(proposal, rule).has("unknown_proposal") { continue }
+    var with_it = copy papers, trial = copy desk
+    _ = with_it.add(proposal)
+    trial.submit(proposal)
+    restored = Proceedings.restore(rule, with_it, [], none)
+    expect (restored is none) == trial.gets_stuck()
+    meeting = restored else continue
+    expect meeting.remaining_votes().map(number => Int(number)) == trial.order(rule)
+    papers = with_it
+    desk = trial
+  }
 }
