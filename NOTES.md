@@ -3,7 +3,6 @@
 ## Open questions
 SPEC.md is a short brief. These are the choices that its owner is likeliest to want otherwise.
 
-- **May a dependency overrule the council's order?** Today it does, so any member can bring their own proposal forward, by amending an earlier one with something that depends on it. That can put it ahead of its rival, which then falls without a vote. Only a direct dependency on the rival is refused. Instead, the dependent could wait for its dependency's own turn, or the chair could have to admit it.
 - **Should a result name the wording that it's for?** Today it names only the proposal. If a question is taken back, amended and put again, a clerk who missed all that records their result against the new wording. Instead, each putting could have a number that the result has to quote.
 - **Does an amendment that ends up changing nothing still bring down its rivals?** Yes. If its own amendment restores a clause's words, carrying it still settles that clause. Instead, its rivals could stay open.
 
@@ -17,6 +16,7 @@ SPEC.md is a short brief. These are the choices that its owner is likeliest to w
 7. While any proposal is open, there's a next vote.
 8. The public is shown nothing of an open proposal, beyond its number.
 9. Once a token has been revoked or replaced, nothing more is saved with it.
+10. A new proposal never changes the order among the votes that were already listed.
 
 ## Other rules
 - If a proposal is withdrawn, or falls, its open amendments fall in the same step. So "settled before" is strict for a vote, and otherwise means that no amendment is left open.
@@ -26,13 +26,13 @@ SPEC.md is a short brief. These are the choices that its owner is likeliest to w
 - The council only chooses the order of amendments to the same proposal. Majorities, quorums and casting votes are left to the clerk, who records the result.
 - Only people with an account see a proposal before it's settled. The public can still tell that there are some, from gaps in the numbers of settled proposals and from their links.
 - A withdrawn motion is public, in full. So a member can publish any text for good by submitting and withdrawing it.
-- A dependency on an amendment is met once that is part of the text that the dependent amends. So the proposals above it may be voted on early, even a whole later motion.
-- If a proposal has several dependencies, they are taken in the order of their numbers.
+- A dependency on an amendment is met once that is part of the text that the dependent amends. So the dependent also waits for the proposals above that one, which may be a whole motion.
 - An amendment that was carried keeps that result if its parent is then defeated, but it has no effect.
 - If an amendment has been carried into a proposal, and then loses to a rival, that whole proposal falls.
 - An amendment to an amendment may change clauses that its parent doesn't touch.
 - Once a change to a clause has been carried into a text, no new amendment to that text may change the clause again.
 - A proposal is refused if it would fall at once, conflicts with what it amends, depends directly on its own rival or on a rival of what it amends, or would make votes wait for each other in a circle.
+- `dependency_too_late` is only given if nothing else is wrong, and names the first late dependency in `depends_on`.
 - An amendment may not add a clause under a number that another live amendment adds, unless it amends that one or lists it in `conflicts_with`.
 - Amendments are ranked as they were submitted, without their own amendments, and a tie goes to the earlier one.
 - A proposal can't be edited. Its mover may withdraw it, even after it has been amended.

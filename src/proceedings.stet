@@ -264,7 +264,7 @@ pub fn Proceedings.submit(edit self, take proposal: Proposal) {
   quotas.check(@agenda, proposal)
 
   // It's given a copy, so that a refusal leaves the agenda as it was.
-  @agenda = submission.submit(copy @agenda, proposal) catch e {
+  @agenda = submission.submit(copy @agenda, @rule, proposal) catch e {
     fail match e {
       Refusal(refusal) => refusals.of_agenda(refusal)
       Flaw(flaw) => refusals.of_submission(flaw)

@@ -48,6 +48,10 @@ pub fn of_submission(flaw: Flaw) -> Error {
       "it depends on proposal {needed}, which has to wait for what this amends",
       code: "circular_dependency",
     )
+    :dependency_too_late(needed) => error.conflict(
+      "it depends on proposal {needed}, and that wouldn't be met until after the vote on what this amends",
+      code: "dependency_too_late",
+    )
   }
 }
 

@@ -83,6 +83,12 @@ pub fn restore(rule: AmendmentOrder, question: Number?, rows: Rows) -> Proceedin
   fates = try fates_of(rows.fates, proposals.size)
   minutes = try minutes_of(rows.minutes)
   restored = try Agenda.restore(proposals, fates, minutes.size)
+  prove every saved: Proceedings {
+    if restored == saved.agenda { voting_order.has_no_circle(restored) }
+  } by {
+    voting_order.loading_makes_no_circle(saved.agenda, restored)
+  }
+
   Proceedings.restore(rule, restored, minutes, question)
 }
 

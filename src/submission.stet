@@ -1,7 +1,7 @@
 // What a new proposal has to meet before it joins the agenda.
 import ./agenda { Agenda, Number, Proposal }
 import ./clauses { ClauseNumber }
-import ./voting_order { has_no_circle, is_addition }
+import ./voting_order { AmendmentOrder, has_no_circle, is_addition }
 import ./wording
 
 pub type Flaw =
@@ -12,9 +12,10 @@ pub type Flaw =
   | conflicts_with_parent(Number)
   | depends_on_rival(Number)
   | circular_dependency(Number)
+  | dependency_too_late(Number)
 
 // Returns the agenda with the proposal at its end.
-pub fn submit(take agenda: Agenda, take proposal: Proposal) -> Agenda {
+pub fn submit(take agenda: Agenda, rule: AmendmentOrder, take proposal: Proposal) -> Agenda {
   claim if succeeds and has_no_circle(old agenda) { has_no_circle(result) }
   claim if succeeds { is_addition(old agenda, old proposal, result) }
 
@@ -23,10 +24,14 @@ pub fn submit(take agenda: Agenda, take proposal: Proposal) -> Agenda {
   }
 
   circular = voting_order.circular_dependency(agenda, proposal)
+  late = voting_order.late_dependency(agenda, rule, proposal)
+  spec before = agenda
   number = agenda.add(proposal)
+  proof voting_order.addition_makes_no_circle(before, old proposal, agenda)
   check_changes(agenda, number)
   check_conflicts(agenda, number)
   if circular is some(needed) { fail Flaw.circular_dependency(needed) }
+  if late is some(needed) { fail Flaw.dependency_too_late(needed) }
   agenda
 }
 

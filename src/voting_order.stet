@@ -16,193 +16,207 @@ pub type AmendmentOrder =
 pub AmendmentOrder is Json
 pub AmendmentOrder is Row
 
-// Returns every open proposal. Each comes after what it depends on, and then after its amendments.
+// Returns every open proposal, in the council's order except where one has to wait.
 pub fn remaining(agenda: Agenda, rule: AmendmentOrder) -> List<Number> {
   claim terminates
   claim if has_no_circle(agenda) { is_voting_order(agenda, result) }
   claim if has_no_circle(agenda) and result.first() is some(next) { agenda.can_be_voted_on(next) }
 
-  Walk.through(agenda, rule).order
+  votes = by_the_rule(agenda, rule)
+  order = in_turn(agenda, votes)
+  proof only_a_circle_is_left_out(agenda, votes, order)
+  order
 }
 
 pub fn has_circle(agenda: Agenda) -> Bool {
   claim result != has_no_circle(agenda)
 
-  Walk.through(agenda, :as_submitted).found_circle
+  open = open_proposals(agenda)
+  order = in_turn(agenda, open)
+  proof only_a_circle_is_left_out(agenda, open, order)
+  proof if is_voting_order(agenda, order) { order_rules_out_circles(agenda, order) }
+  open.any(number => not order.has(number))
 }
 
-// Returns a dependency of a new proposal that can't be voted on until that proposal's parent has
-// been. The parent has to wait for its new amendment, so none of them could ever be put to a vote.
+// ## A new amendment's dependencies
+
+// Returns one that wouldn't be met until after the vote on the amendment's parent. The parent has
+// to wait for its new amendment, so it would lose its place.
+pub fn late_dependency(agenda: Agenda, rule: AmendmentOrder, proposal: Proposal) -> Number? {
+  claim if result is none and has_no_circle(agenda) { is_in_time(agenda, proposal) }
+
+  if proposal.depends_on.is_empty() { return none }
+  parent = try proposal.parent()
+  order = remaining(agenda, rule)
+  earlier = order[..try order.find(parent)]
+  prove if has_no_circle(agenda) { can_go_first(agenda, earlier) and not earlier.has(parent) }
+  first_unmet(agenda, proposal, earlier)
+}
+
+// Returns one that has to wait for the amendment's parent, and so would be late in any order.
 pub fn circular_dependency(agenda: Agenda, proposal: Proposal) -> Number? {
-  claim if result is none and has_no_circle(agenda) {
-    every after: Agenda {
-      if is_addition(agenda, proposal, after) { has_no_circle(after) }
-    }
-  }
-
-  parent = proposal.parent() else {
-    prove every after: Agenda {
-      if has_no_circle(agenda) and is_addition(agenda, proposal, after) { has_no_circle(after) }
-    } by {
-      motion_makes_no_circle(agenda, proposal, after)
-    }
-
-    return none
-  }
-
-  var walk = Walk.new(agenda, :as_submitted)
-  for at, needed in proposal.depends_on {
-    invariant walk.found_circle
-      or has_votes_for(agenda, proposal, proposal.depends_on[..at], walk.order)
-
-    walk.visit(deciding_vote(agenda, proposal, needed) else continue)
-    if walk.listed.has(parent) { return needed }
-  }
-
-  prove every after: Agenda {
-    if has_no_circle(agenda) and is_addition(agenda, proposal, after) { has_no_circle(after) }
-  } by {
-    amendment_makes_no_circle(agenda, proposal, after, walk.order)
-  }
-
-  none
+  if proposal.depends_on.is_empty() { return none }
+  parent = try proposal.parent()
+  others = open_proposals(agenda).filter(number => number != parent)
+  first_unmet(agenda, proposal, in_turn(agenda, others))
 }
 
-// A depth-first walk, which lists a proposal after all that it waits for.
-type Walk {
-  agenda: read Agenda,
-  rule: AmendmentOrder,
-  order: List<Number> = [],
-  listed: Set<Number> = Set(),  // what's in `order`
-  path: List<Number> = [],      // the visits that are under way, each waiting for the next
-  found_circle: Bool = false,
+// Returns the first dependency that needs some other vote than these.
+fn first_unmet(agenda: Agenda, dependent: Proposal, votes: [Number]) -> Number? {
+  claim (result is none) == has_votes_for(agenda, dependent, votes)
+
+  dependent.depends_on.first_where(needed => {
+    votes_to_meet(agenda, dependent, needed).any(vote => not votes.has(vote))
+  })
 }
 
-fn Walk.new(agenda: Agenda, rule: AmendmentOrder) -> Walk { Walk { agenda, rule } }
-
-fn Walk.through(agenda: Agenda, rule: AmendmentOrder) -> Walk {
-  claim result.found_circle != has_no_circle(agenda)
-  claim result.found_circle or is_voting_order(agenda, result.order)
-
-  var walk = Walk.new(agenda, rule)
-  motions = open_amendments(agenda, none)
-  for at, motion in motions {
-    invariant walk.found_circle or every done in motions[..at] { walk.listed.has(done) }
-
-    walk.visit(motion)
+// Returns the open proposals that have to be carried to bring `needed` into the text that
+// `dependent` amends.
+fn votes_to_meet(agenda: Agenda, dependent: Proposal, needed: Number) -> List<Number> {
+  claim every other: Number {
+    result.has(other) == (is_open(agenda, other) and holds_back(agenda, dependent, needed, other))
   }
 
-  proof if not walk.found_circle {
-    motions_bring_everything(agenda, walk.order)
-    order_rules_out_circles(agenda, walk.order)
-  }
-
-  walk
+  agenda.levels(needed)
+    .filter(level => agenda.is_open(level) and not dependent.ancestors.has(level))
 }
 
-// allow(deep-input): a proposal is on the path once, so this goes no deeper than a meeting's quota
-fn Walk.visit(edit self, number: Number) {
-  proved require @is_sound() and is_open(@agenda, number) and leads_to(@agenda, @path, number)
+// ## Waiting
+
+// Keeps taking the first of `votes` that isn't waiting, and leaves out any that never stops.
+fn in_turn(agenda: Agenda, votes: [Number]) -> List<Number> {
+  proved require votes.all_distinct(number => number)
+    and every number in votes { is_open(agenda, number) }
   claim terminates
-  decreases @agenda.proposals.size - @path.size
-  claim @is_sound() and @goes_on_from(old self)
-  claim @found_circle or @listed.has(number)
+  claim can_go_first(agenda, result)
+  claim every number in votes { result.has(number) or is_waiting(agenda, number, result) }
 
-  if @listed.has(number) { return }
-  if @path.has(number) {
-    // Each on the path waits for the next, and the last waits for this one.
-    prove is_circle(@agenda, @path)
-    @found_circle = true
-    return
+  var waits = Waits.of(agenda), left = copy votes, order = List<Number>()
+  while left.find_where(number => not waits.hold(agenda, number)) is some(at) {
+    invariant waits.are_left_after(agenda, order) and can_go_first(agenda, order)
+    invariant left.all_distinct(number => number)
+    invariant every number in left { votes.has(number) and not order.has(number) }
+    invariant every number in votes { left.has(number) or order.has(number) }
+    decreases left.size
+
+    next = left.remove(at)
+    waits.strike_off(next)
+    order.push(next)
   }
 
-  @path.push(number)
-  proof pigeonhole_in_range(@path, it => it, 1, @agenda.proposals.size + 1)
-  spec entered = self
-  earlier_votes = waits_directly_for(@agenda, number, @rule)
-  for at, earlier in earlier_votes {
-    invariant @is_sound() and @goes_on_from(entered)
-    invariant @found_circle or every done in earlier_votes[..at] { @listed.has(done) }
-
-    @visit(earlier)
-  }
-
-  proof if not @found_circle { can_come_next(@agenda, @order, number, earlier_votes) }
-  _ = @path.pop()
-  @listed.add(number)
-  @order.push(number)
+  order
 }
 
-// Dependencies go first, so that the room doesn't polish a proposal that's about to fall.
-fn waits_directly_for(agenda: Agenda, number: Number, rule: AmendmentOrder) -> List<Number> {
-  proved require is_open(agenda, number)
-  claim every other in result { is_open(agenda, other) and waits_for(agenda, number, other) }
-  claim covers_all_waits(agenda, number, result)
+// For each proposal, the votes that it's still waiting for.
+type Waits { amendments: List<Set<Number>>, dependencies: List<Set<Number>> }
 
-  proposal = agenda.proposal(number)
-  dependencies =
-    proposal.depends_on.sorted().filter_map(needed => deciding_vote(agenda, proposal, needed))
-  amendments = arranged(agenda, open_amendments(agenda, number), rule)
-  prove every needed in proposal.depends_on {
-    if deciding_vote(agenda, proposal, needed) is some(vote) { dependencies.has(vote) }
+fn Waits.of(agenda: Agenda) -> Waits {
+  claim result.are_left_after(agenda, [])
+
+  Waits {
+    amendments: open_amendments(agenda),
+    dependencies: agenda.proposals.map(proposal => votes_needed(agenda, proposal)),
   }
-
-  prove every at, other in agenda.proposals {
-    if is_open(agenda, at + 1) and other.ancestors.has(number) {
-      any child in amendments { within(agenda.proposals, at + 1, child) }
-    }
-  } by {
-    depth = proposal.ancestors.size
-    child = other.ancestors.get(depth + 1) else at + 1
-    prove is_open(agenda, child) and levels_above(agenda.proposals, child).last() == number
-    prove amendments.has(child)
-  }
-
-  dependencies + amendments
 }
 
-// Returns the open proposal whose vote would bring `needed` into the text that `dependent` amends.
-// That's the highest one, from `needed` up, that isn't also above `dependent`.
-fn deciding_vote(agenda: Agenda, dependent: Proposal, needed: Number) -> Number? {
-  claim if result is some(vote) {
-    is_open(agenda, vote) and holds_back(agenda, dependent, needed, vote)
-  }
+// For each proposal, its open amendments at any depth.
+fn open_amendments(agenda: Agenda) -> List<Set<Number>> {
+  claim are_open_amendments(agenda, agenda.proposals.size, result)
 
-  claim every other in 1..agenda.proposals.size + 1 {
-    if is_open(agenda, other) and holds_back(agenda, dependent, needed, other) {
-      result is some(vote) and within(agenda.proposals, other, vote)
+  var found = List.filled(agenda.proposals.size, Set<Number>())
+  for at, proposal in agenda.proposals {
+    invariant are_open_amendments(agenda, at, found)
+
+    if not agenda.is_open(at + 1) { continue }
+    spec before = found
+    for depth, above in proposal.ancestors {
+      invariant found.size == before.size and every i in 0..found.size {
+        every other: Number {
+          found[i].has(other)
+            == (before[i].has(other)
+              or (other == at + 1 and proposal.ancestors[..depth].has(i + 1)))
+        }
+      }
+
+      found[above - 1].add(at + 1)
     }
   }
 
-  levels = agenda.levels(needed)
-  highest = try levels.first_where(level => not dependent.ancestors.has(level))
-  if agenda.is_open(highest) { highest } else { none }
+  found
 }
 
-// With no parent, these are the open motions.
-fn open_amendments(agenda: Agenda, parent: Number?) -> List<Number> {
-  claim every number: Number {
-    result.has(number)
-      == (is_open(agenda, number) and levels_above(agenda.proposals, number).last() == parent)
+fn votes_needed(agenda: Agenda, dependent: Proposal) -> Set<Number> {
+  claim every other: Number {
+    result.has(other) == (is_open(agenda, other) and needs(agenda, dependent, other))
   }
 
-  agenda.numbers()
-    .filter(number => agenda.is_open(number) and agenda.proposal(number).parent() == parent)
+  Set.of(dependent.depends_on.flat_map(needed => votes_to_meet(agenda, dependent, needed)))
 }
 
-// An amendment is ranked as it was submitted, so amending it doesn't move it. The sorts are stable,
-// so a tie goes to the earlier one.
-fn arranged(agenda: Agenda, amendments: [Number], rule: AmendmentOrder) -> List<Number> {
-  claim is_permutation(result, amendments)
+// An amendment also waits for the dependencies of the proposals above it, so that the room doesn't
+// polish one that's about to fall.
+fn Waits.hold(self, agenda: Agenda, number: Number) -> Bool {
+  claim every taken: List<Number> {
+    if @are_left_after(agenda, taken) { result == is_waiting(agenda, number, taken) }
+  }
 
+  not @amendments[number - 1].is_empty()
+    or not @dependencies[number - 1].is_empty()
+    or agenda.proposal(number).ancestors.any(above => not @dependencies[above - 1].is_empty())
+}
+
+fn Waits.strike_off(edit self, vote: Number) {
+  strike_off(edit @amendments, vote)
+  strike_off(edit @dependencies, vote)
+}
+
+fn strike_off(edit sets: List<Set<Number>>, vote: Number) {
+  claim sets.size == (old sets).size and every at, was in old sets {
+    every other: Number { sets[at].has(other) == (was.has(other) and other != vote) }
+  }
+
+  for edit votes in sets { votes.swap_remove(vote) }
+}
+
+// ## The council's rule
+
+fn open_proposals(agenda: Agenda) -> List<Number> {
+  claim lists_the_open(agenda, result)
+
+  agenda.numbers().filter(number => agenda.is_open(number))
+}
+
+// Returns the open proposals in the order that they'd have with no dependencies. Each is sorted by
+// the ranks of its levels, and then by one that puts it after its own amendments.
+fn by_the_rule(agenda: Agenda, rule: AmendmentOrder) -> List<Number> {
+  claim lists_the_open(agenda, result)
+
+  ranks = agenda.numbers().map(number => rank(agenda.proposal(number), number, rule))
+  open_proposals(agenda).sorted_by(number => {
+    agenda.levels(number).map(level => ranks[level - 1]) + [Rank { is_last: true, number }]
+  })
+}
+
+// Of two motions, or two amendments to the same proposal, the one with the lower rank goes first.
+// The fields are compared in order, so a tie goes to the earlier proposal.
+data Rank is Ordered {
+  is_last: Bool = false,
+  weight: (Int, Int) = (0, 0),
+  clause: (Int, Text) = (0, ""),
+  number: Int,
+}
+
+// An amendment is ranked as it was submitted, so amending it doesn't move it.
+fn rank(proposal: Proposal, number: Number, rule: AmendmentOrder) -> Rank {
+  if proposal.ancestors.is_empty() { return Rank { number } }
   match rule {
-    :as_submitted => copy amendments
-    :latest_first => amendments.reversed()
-    :by_clause => amendments.sorted_by(number => first_clause(agenda.proposal(number)))
-    :furthest_first => amendments.sorted_by(number => {
-      changes = agenda.proposal(number).changes
-      (-changes.count((_, change) => change is :remove), -changes.size)
-    })
+    :as_submitted => Rank { number }
+    :latest_first => Rank { number: -number }
+    :by_clause => Rank { clause: first_clause(proposal), number }
+    :furthest_first => {
+      removals = proposal.changes.count((_, change) => change is :remove)
+      Rank { weight: (-removals, -proposal.changes.size), number }
+    }
   }
 }
 

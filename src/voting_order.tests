@@ -27,20 +27,22 @@ test "an amendment's own amendments come just before it, and what's settled is l
   expect remaining(Agenda.new(), each(AmendmentOrder.all)).is_empty()
 }
 
-test "a dependency is voted on first, whatever the rule" {
+test "a dependent waits for its dependency's own turn" {
   var meeting = four_amendments()
   _ = meeting.add(draft([1], "1=pool", depends_on: [2]))
-  expect remaining(meeting, :latest_first) == [2, 7, 5, 4, 3, 1, 6]
+  expect remaining(meeting, :latest_first) == [5, 4, 3, 2, 7, 1, 6]
 }
 
-test "a dependency in a later motion brings that whole motion forward" {
+test "a stored amendment that depends on a later motion holds back only its own motion" {
   meeting = agenda_of([
     draft([], "+1=park"),
     draft([], "+1=bus"),
     draft([2], "1=tram"),
     draft([1], "1=depot", depends_on: [3]),
+    draft([1], "1=pool"),
+    draft([], "+1=fees"),
   ])
-  expect remaining(meeting, :as_submitted) == [3, 2, 4, 1]
+  expect remaining(meeting, :as_submitted) == [5, 3, 2, 4, 1, 6]
 }
 
 test "a dependency is circular only if it waits for the new proposal's parent" {

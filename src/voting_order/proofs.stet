@@ -1,50 +1,44 @@
-// What a walk keeps true, and the lemmas for the order's claims.
+// Lemmas for the order's claims.
 part of voting_order
 
-spec fn Walk.is_sound(self) -> Bool {
-  (every number: Number { @listed.has(number) == @order.has(number) })
-    and @path.all_distinct(number => number)
-    and (every number in @path { is_open(@agenda, number) and not @listed.has(number) })
-    and if @found_circle { not has_no_circle(@agenda) } else { can_go_first(@agenda, @order) }
+spec fn lists_the_open(agenda: Agenda, votes: [Number]) -> Bool {
+  votes.all_distinct(number => number)
+    and every number: Number { votes.has(number) == is_open(agenda, number) }
 }
 
-spec fn Walk.goes_on_from(self, before: Walk) -> Bool {
-  identical(@agenda, before.agenda)
-    and @path == before.path
-    and (@found_circle or not before.found_circle)
-    and every number in before.listed { @listed.has(number) }
-}
-
-// Each proposal on the path waits for another on it, or for `next`.
-spec fn leads_to(agenda: Agenda, path: [Number], next: Number) -> Bool {
-  every number in path {
-    waits_for(agenda, number, next) or any other in path { waits_for(agenda, number, other) }
-  }
-}
-
-// Whatever the proposal waits for is one of `votes`, or amends one.
-spec fn covers_all_waits(agenda: Agenda, number: Number, votes: [Number]) -> Bool {
-  every other in 1..agenda.proposals.size + 1 {
-    if is_open(agenda, other) and waits_for(agenda, number, other) {
-      any vote in votes { within(agenda.proposals, other, vote) }
+// For each proposal, `found` has its open amendments among the first `count` proposals.
+spec fn are_open_amendments(agenda: Agenda, count: Int, found: [Set<Number>]) -> Bool {
+  found.size == agenda.proposals.size and every at, amendments in found {
+    every other: Number {
+      amendments.has(other)
+        == (other <= count
+          and is_open(agenda, other)
+          and levels_above(agenda.proposals, other).has(at + 1))
     }
   }
 }
 
-proof fn can_come_next(agenda: Agenda, order: [Number], number: Number, votes: [Number]) {
-  require can_go_first(agenda, order), is_open(agenda, number), not order.has(number)
-  require covers_all_waits(agenda, number, votes), every vote in votes { order.has(vote) }
-  claim can_go_first(agenda, order + [number])
+spec fn Waits.are_left_after(self, agenda: Agenda, taken: [Number]) -> Bool {
+  @amendments.size == agenda.proposals.size
+    and @dependencies.size == agenda.proposals.size
+    and every at, proposal in agenda.proposals {
+      every other: Number {
+        is_left = is_open(agenda, other) and not taken.has(other)
+        @amendments[at].has(other)
+            == (is_left and levels_above(agenda.proposals, other).has(at + 1))
+          and @dependencies[at].has(other) == (is_left and needs(agenda, proposal, other))
+      }
+    }
 }
 
-// An open proposal's motion is open too, and waits for it.
-proof fn motions_bring_everything(agenda: Agenda, order: [Number]) {
-  require can_go_first(agenda, order)
-  require every at, proposal in agenda.proposals {
-    if is_open(agenda, at + 1) and proposal.ancestors.is_empty() { order.has(at + 1) }
-  }
+// Each that's left out waits for another that's left out.
+proof fn only_a_circle_is_left_out(agenda: Agenda, votes: [Number], order: [Number]) {
+  require lists_the_open(agenda, votes), can_go_first(agenda, order)
+  require every number in votes { order.has(number) or is_waiting(agenda, number, order) }
+  claim if has_no_circle(agenda) { is_voting_order(agenda, order) }
 
-  claim is_voting_order(agenda, order)
+  stuck = votes.filter(number => not order.has(number))
+  prove stuck.size == 0 or is_circle(agenda, stuck)
 }
 
 proof fn order_rules_out_circles(agenda: Agenda, order: [Number]) {
@@ -73,21 +67,50 @@ pub proof fn settling_makes_no_circle(before: Agenda, after: Agenda) {
   claim has_no_circle(after)
 }
 
+// Equal proposals may list their changes in different orders, as they do once they're loaded.
+pub proof fn loading_makes_no_circle(saved: Agenda, loaded: Agenda) {
+  require has_no_circle(saved), loaded == saved
+  claim has_no_circle(loaded)
+
+  prove every at, proposal in loaded.proposals {
+    proposal.ancestors == saved.proposals[at].ancestors
+      and proposal.depends_on == saved.proposals[at].depends_on
+  }
+
+  prove every number in 1..saved.proposals.size + 1 {
+    every other in 1..saved.proposals.size + 1 {
+      needs(loaded, loaded.proposals[number - 1], other)
+        == needs(saved, saved.proposals[number - 1], other)
+    }
+  }
+
+  prove every number in 1..saved.proposals.size + 1 {
+    every other in 1..saved.proposals.size + 1 {
+      waits_for(loaded, number, other) == waits_for(saved, number, other)
+    }
+  }
+
+  prove every stuck: List<Number> { not is_circle(loaded, stuck) } by {
+    prove not is_circle(saved, stuck)
+  }
+}
+
 // ## A new proposal
 
-// `order` has each open proposal that keeps one of `needs` out of the text that `dependent` amends.
-spec fn has_votes_for(
-  agenda: Agenda,
-  dependent: Proposal,
-  needs: [Number],
-  order: [Number],
-) -> Bool {
-  every needed in needs {
-    every other in 1..agenda.proposals.size + 1 {
-      if is_open(agenda, other) and holds_back(agenda, dependent, needed, other) {
-        order.has(other)
-      }
-    }
+// `votes` has each open proposal that keeps a dependency out of the text that `dependent` amends.
+spec fn has_votes_for(agenda: Agenda, dependent: Proposal, votes: [Number]) -> Bool {
+  every other in 1..agenda.proposals.size + 1 {
+    if is_open(agenda, other) and needs(agenda, dependent, other) { votes.has(other) }
+  }
+}
+
+// If it amends an open proposal, its dependencies can all be voted on before that is.
+pub spec fn is_in_time(agenda: Agenda, proposal: Proposal) -> Bool {
+  parent = proposal.ancestors.last() else return true
+  not is_open(agenda, parent) or proposal.depends_on.size == 0 or any earlier: List<Number> {
+    can_go_first(agenda, earlier)
+      and not earlier.has(parent)
+      and has_votes_for(agenda, proposal, earlier)
   }
 }
 
@@ -104,6 +127,29 @@ proof fn waits_after_addition(before: Agenda, proposal: Proposal, after: Agenda)
   claim every number in 1..new {
     every other in 1..new {
       waits_for(after, number, other) == waits_for(before, number, other)
+    }
+  }
+}
+
+pub proof fn addition_makes_no_circle(before: Agenda, proposal: Proposal, after: Agenda) {
+  require is_addition(before, proposal, after)
+  claim if has_no_circle(before) and is_in_time(before, proposal) { has_no_circle(after) }
+
+  if has_no_circle(before) and is_in_time(before, proposal) {
+    if proposal.ancestors.last() is some(parent) {
+      prove is_open(before, parent)
+      if proposal.depends_on.size == 0 { amendment_makes_no_circle(before, proposal, after, []) }
+      prove every earlier: List<Number> {
+        if can_go_first(before, earlier)
+            and not earlier.has(parent)
+            and has_votes_for(before, proposal, earlier) {
+          has_no_circle(after)
+        }
+      } by {
+        amendment_makes_no_circle(before, proposal, after, earlier)
+      }
+    } else {
+      motion_makes_no_circle(before, proposal, after)
     }
   }
 }
@@ -131,22 +177,65 @@ proof fn amendment_makes_no_circle(
 ) {
   require has_no_circle(before), is_addition(before, amendment, after), can_go_first(before, order)
   require amendment.ancestors.last() is some(parent) and not order.has(parent)
-  require has_votes_for(before, amendment, amendment.depends_on, order)
+  require has_votes_for(before, amendment, order)
   claim has_no_circle(after)
 
   waits_after_addition(before, amendment, after)
   new = after.proposals.size
   prove every above in amendment.ancestors { not order.has(above) }
   prove can_go_first(after, order)
+  parent = amendment.ancestors[amendment.ancestors.size - 1]
   prove every other in 1..new + 1 {
-    if is_open(after, other) and waits_for(after, new, other) { order.has(other) }
+    if is_open(after, other) and waits_for(after, new, other) {
+      order.has(other) or (other < new and waits_for(before, parent, other))
+    }
   }
 
   prove every stuck: List<Number> { not is_circle(after, stuck) } by {
     if is_circle(after, stuck) {
       listed_are_not_stuck(after, order, stuck)
-      prove not stuck.has(new)
-      prove is_circle(before, stuck)
+      parent_is_stuck_too(before, amendment, after, parent, stuck)
     }
+  }
+}
+
+// If a new amendment is only stuck behind what its parent waits for, there was a circle without it.
+proof fn parent_is_stuck_too(
+  before: Agenda,
+  amendment: Proposal,
+  after: Agenda,
+  parent: Number,
+  stuck: [Number],
+) {
+  require is_addition(before, amendment, after),
+    amendment.ancestors.last() == parent,
+    is_circle(after, stuck)
+
+  spec new = after.proposals.size
+
+  require every other in stuck {
+    if waits_for(after, new, other) { other < new and waits_for(before, parent, other) }
+  }
+
+  claim not has_no_circle(before)
+
+  waits_after_addition(before, amendment, after)
+  prove is_open(before, parent)
+  prove every above in amendment.ancestors { above == parent or waits_for(before, above, parent) }
+  if stuck.has(new) {
+    others = stuck.filter(number => number != new) + [parent]
+    prove others.has(parent) and every number in stuck { number == new or others.has(number) }
+    prove any other in others { waits_for(before, parent, other) }
+    prove every number in stuck {
+      number == new or any other in others { waits_for(before, number, other) }
+    } by {
+      if number != new and not waits_for(after, number, new) {
+        prove any other in stuck { other != new and waits_for(before, number, other) }
+      }
+    }
+
+    prove is_circle(before, others)
+  } else {
+    prove is_circle(before, stuck)
   }
 }

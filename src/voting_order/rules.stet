@@ -5,13 +5,26 @@ pub spec fn is_open(agenda: Agenda, number: Int) -> Bool {
   1 <= number <= agenda.fates.size and agenda.fates[number - 1] is none
 }
 
-// A proposal waits for its amendments at any depth, and for what it depends on.
+// A proposal waits for its amendments at any depth, and for what it or a proposal above it depends
+// on.
 spec fn waits_for(agenda: Agenda, number: Int, other: Int) -> Bool {
   1 <= number <= agenda.proposals.size
     and (levels_above(agenda.proposals, other).has(number)
-      or any needed in agenda.proposals[number - 1].depends_on {
-        holds_back(agenda, agenda.proposals[number - 1], needed, other)
+      or needs(agenda, agenda.proposals[number - 1], other)
+      or any above in agenda.proposals[number - 1].ancestors {
+        needs(agenda, agenda.proposals[above - 1], other)
       })
+}
+
+// It waits for an open proposal that isn't among those `taken`.
+spec fn is_waiting(agenda: Agenda, number: Int, taken: [Number]) -> Bool {
+  any other in 1..agenda.proposals.size + 1 {
+    is_open(agenda, other) and waits_for(agenda, number, other) and not taken.has(other)
+  }
+}
+
+spec fn needs(agenda: Agenda, dependent: Proposal, other: Int) -> Bool {
+  any needed in dependent.depends_on { holds_back(agenda, dependent, needed, other) }
 }
 
 // `other` has to be carried before `needed` is part of the text that `dependent` amends.
