@@ -348,9 +348,9 @@ test "when an amendment races the question, exactly one of them gets in" {
 
 // ## Votes
 
-// `tally` is more of the body.
-fn record(client: TestClient, number: Int, result: Str, tally: Str = "") -> Reply {
-  client.post("/meetings/1/votes", `{"proposal":` + "{number},\"result\":\"{result}\"{tally}" + "}")
+// `more` is more of the body, such as a tally.
+fn record(client: TestClient, number: Int, result: Str, more: Str = "") -> Reply {
+  client.post("/meetings/1/votes", `{"proposal":` + "{number},\"result\":\"{result}\"{more}" + "}")
 }
 
 fn vote(number: Int, result: Str) -> Reply {
@@ -522,6 +522,34 @@ test "if a change of rule makes an amendment's dependency late, what it amends w
     expect order() == [2, 3, 5, 4, 1]
     expect choose(clerk(), "latest_first").status() == 204
     expect order() == [3, 2, 5, 4, 1]
+  })
+}
+
+// ## Putting a question again
+
+fn record_for(putting: Int, number: Int, result: Str) -> Reply {
+  record(clerk(), number, result, ",\"putting\":{putting}")
+}
+
+test "a result is refused if its question has been taken back and put again" {
+  with_server(() => {
+    (ann, chair) = (start_budget(), add_account("Cy", "chair"))
+    first = [put(chair, 1), put(chair, 1)]
+    expect chair.delete(question).status() == 204
+    _ = amend(ann, 1, replacing("2", "Spend 900."))
+    amendment = put(chair, 2)
+    expect record(clerk(), 2, "carried").status() == 201
+    second = put(chair, 1)
+
+    late = record(clerk(), 1, "carried")
+    expect statuses() == "open carried"
+    for reply in [late, record_for(1, 1, "carried"), record_for(3, 1, "carried")] {
+      expect refusal(reply) == "409 wrong_putting" and reply.contains("put again")
+    }
+
+    expect (first[..] + [amendment, second]).map(reply => reply.int_at("putting")) == [1, 1, 1, 2]
+    expect ann.get(question).body == second.body
+    expect record_for(2, 1, "carried").status() == 201
   })
 }
 
