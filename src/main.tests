@@ -553,6 +553,61 @@ test "a result is refused if its question has been taken back and put again" {
   })
 }
 
+// What the room was read at one putting.
+data Reading { proposal: Int, putting: Int, text: Text }
+
+// The chair puts questions and takes them back, a member amends, the server restarts, and the clerk
+// sends results for any of the puttings so far.
+test "a result is recorded exactly if it's for the putting that's before the room" {
+  set_time_limit(120s)
+  seed = each(0..6)
+  with_server(() => {
+    ann = start_budget("latest_first")
+    var rng = random.new(u64(seed)), readings = List<Reading>(), current: Reading? = none
+    for turn in 0..60 {
+      next = order().first() else break
+      match rng.below(10) {
+        0..=2 => {
+          asked = put(clerk(), next)
+          if current is none {
+            putting = readings.count(it => it.proposal == next) + 1
+            readings.push(Reading { proposal: next, putting, text: asked.json_at("text") })
+            current = readings.last()
+          }
+        }
+        3..=5 => {
+          expect clerk().delete(question).status() == 204
+          current = none
+        }
+        6 => _ = amend(ann, 1, add_trees.replace("2A", "{turn + 4}"))
+        7 => {
+          kill()
+          start([])
+        }
+        else => {
+          heard = rng.choice(readings) else continue
+          before = ann.get(question)
+          reply = if heard.putting == 1 {
+            record(clerk(), heard.proposal, "carried")
+          } else {
+            record_for(heard.putting, heard.proposal, "carried")
+          }
+
+          expect (reply.status() == 201) == (current == heard)
+          if current == heard {
+            expect before.json_at("text") == heard.text
+            current = none
+          } else {
+            expect reply.text_at("code")
+              == if current?.proposal == heard.proposal { "wrong_putting" } else { "not_put" }
+            expect ann.get(question).body == before.body
+          }
+        }
+      }
+    }
+  })
+}
+
 // ## The public record
 
 test "the public gets the final text with its history, once the motion is settled" {
