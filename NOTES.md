@@ -3,7 +3,6 @@
 ## Open questions
 SPEC.md is a short brief. These are the choices that its owner is likeliest to want otherwise.
 
-- **Should a result name the wording that it's for?** Today it names only the proposal. If a question is taken back, amended and put again, a clerk who missed all that records their result against the new wording. Instead, each putting could have a number that the result has to quote.
 - **Does an amendment that ends up changing nothing still bring down its rivals?** Yes. If its own amendment restores a clause's words, carrying it still settles that clause. Instead, its rivals could stay open.
 
 ## Rules that must always hold
@@ -17,6 +16,7 @@ SPEC.md is a short brief. These are the choices that its owner is likeliest to w
 8. The public is shown nothing of an open proposal, beyond its number.
 9. Once a token has been revoked or replaced, nothing more is saved with it.
 10. A new proposal never changes the order among the votes that were already listed.
+11. A result is recorded only for the putting that it names.
 
 ## Other rules
 - If a proposal is withdrawn, or falls, its open amendments fall in the same step. So "settled before" is strict for a vote, and otherwise means that no amendment is left open.
@@ -36,6 +36,8 @@ SPEC.md is a short brief. These are the choices that its owner is likeliest to w
 - An amendment may not add a clause under a number that another live amendment adds, unless it amends that one or lists it in `conflicts_with`.
 - Amendments are ranked as they were submitted, without their own amendments, and a tie goes to the earlier one.
 - A proposal can't be edited. Its mover may withdraw it, even after it has been amended.
+- `wrong_putting` is only given if nothing else is wrong. It says that the question was put again whenever the count is over 1.
+- In a meeting that an earlier build stored, earlier puttings are forgotten, so a question that's put counts as 1.
 - A tally is optional. A result of `carried` is refused if more voted against than in favor.
 - A meeting never closes, so a motion may be added after the others are settled.
 - A settled motion's public history names its movers and whoever recorded each step. It also gives the title of any other motion's proposal that was settled in one of those steps.

@@ -135,3 +135,8 @@ pub type Fates {}
 Fates is tables.Shared { name = "fate" }
 
 pub fn fates() -> sql.Writable<Fates, sql.Everyone> { Fates.rows() }
+
+pub type TakenBack {}
+TakenBack is tables.Shared { name = "taken_back" }
+
+pub fn taken_back() -> sql.Writable<TakenBack, sql.Everyone> { TakenBack.rows() }

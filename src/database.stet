@@ -119,5 +119,18 @@ pub Migrations is db.Schema {
           check (id <> 1 or token_hash is null)
         """,
     ).ignorable(),
+
+    // A proposal has no row until its question is taken back, so it starts at its first putting.
+    db.step(
+      "create_taken_back",
+      """
+        create table taken_back (
+          meeting_id bigint not null,
+          proposal bigint not null,
+          times bigint not null check (times >= 1),
+          primary key (meeting_id, proposal),
+          foreign key (meeting_id, proposal) references proposal)
+        """,
+    ),
   ]
 }

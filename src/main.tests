@@ -304,7 +304,7 @@ test "the chair gets the next proposal's exact wording, and what each result wou
     expect asked.json_at("text.2") == `{"number":"2A","text":"Plant trees.","source":2}`
     expect asked.json_at("falls_if_carried") == "[3]"
       and asked.json_at("falls_if_rejected") == "[4]"
-    expect put(chair, 2).body == asked.body.replace(`"is_put":false`, `"is_put":true`)
+    expect put(chair, 2).body == asked.body.replace(`"is_put":false`, `"is_put":true,"putting":1`)
   })
 }
 
@@ -553,18 +553,63 @@ test "a result is refused if its question has been taken back and put again" {
   })
 }
 
+test "a result for a putting that there hasn't been is refused, after the other refusals" {
+  with_server(() => {
+    _ = start_budget()
+    expect refusal(record_for(2, 1, "carried")) == "409 not_put"
+    expect clerk().delete(question).status() == 204 and put(clerk(), 1).int_at("putting") == 1
+    for putting in [-1, 0, 2] {
+      reply = record_for(putting, 1, "carried")
+      expect refusal(reply) == "409 wrong_putting" and not reply.contains("again")
+    }
+
+    expect record(clerk(), 1, "carried", `,"putting":2,"tally":{"in_favor":4,"against":5}`).status()
+      == 400
+    expect record_for(1, 1, "carried").status() == 201
+  })
+}
+
+test "a result that races a new putting is only recorded for the one that it names" {
+  with_server(() => {
+    (_, chair) = (start_budget(), add_account("Cy", "chair"))
+    _ = put(chair, 1)
+    codes = simulate(only: [], () => tasks.map_index(2, at => {
+      if at == 0 { return record(clerk(), 1, "carried").status() }
+      _ = chair.delete(question)
+      put(chair, 1).status()
+    }))
+
+    expect (codes[0], codes[1], statuses()) is (201, 409, "carried") | (409, 200, "open")
+  })
+}
+
+test "a question that an older build put is at its first putting, and only in its own meeting" {
+  stored: List<Sql> = [
+    "insert into meeting (title, amendment_order) values ('March', 'by_clause'), ('May', 'by_clause')",
+    "insert into proposal select id, 1, null, 'The park', 1, array[]::bigint[], array[]::bigint[] from meeting",
+    "insert into clause_change select id, 1, '1', 'add', 'Build a park.' from meeting",
+    "update meeting set question = 1",
+  ]
+  test_db.run(main, database.Migrations.steps[..18], inserts: stored, () => {
+    expect clerk().get(question).int_at("putting") == 1
+    _ = clerk().delete(question)
+    expect put(clerk(), 1).int_at("putting") == 2
+    expect clerk().get("/meetings/2/question").int_at("putting") == 1
+  })
+}
+
 // What the room was read at one putting.
 data Reading { proposal: Int, putting: Int, text: Text }
 
 // The chair puts questions and takes them back, a member amends, the server restarts, and the clerk
-// sends results for any of the puttings so far.
+// sends results for any of the last few puttings.
 test "a result is recorded exactly if it's for the putting that's before the room" {
   set_time_limit(120s)
   seed = each(0..6)
   with_server(() => {
     ann = start_budget("latest_first")
     var rng = random.new(u64(seed)), readings = List<Reading>(), current: Reading? = none
-    for turn in 0..60 {
+    for turn in 0..100 {
       next = order().first() else break
       match rng.below(10) {
         0..=2 => {
@@ -574,6 +619,8 @@ test "a result is recorded exactly if it's for the putting that's before the roo
             readings.push(Reading { proposal: next, putting, text: asked.json_at("text") })
             current = readings.last()
           }
+
+          expect asked.int_at("putting") == current?.putting
         }
         3..=5 => {
           expect clerk().delete(question).status() == 204
@@ -585,7 +632,7 @@ test "a result is recorded exactly if it's for the putting that's before the roo
           start([])
         }
         else => {
-          heard = rng.choice(readings) else continue
+          heard = rng.choice(readings.last_items(3)) else continue
           before = ann.get(question)
           reply = if heard.putting == 1 {
             record(clerk(), heard.proposal, "carried")

@@ -14,6 +14,9 @@ pub data Tally is Json { in_favor: Count, against: Count, abstained: Count = 0 }
 // Who recorded a vote or a withdrawal, and when. A vote has a tally if it was counted.
 pub data Minute { recorded_by: Int, at: Moment, tally: Tally? = none }
 
+// How many times each proposal's question has been taken back, if it has been.
+pub type TakenBack = Map<Number, Count>
+
 pub type Proceedings {
   pub readonly rule: AmendmentOrder,
   pub readonly agenda: Agenda,
@@ -21,6 +24,7 @@ pub type Proceedings {
   // The proposal that has been put to the room. The agenda is frozen until its result is recorded,
   // so that a late amendment or withdrawal can't change what's being voted on.
   pub readonly question: Number?,
+  pub readonly taken_back: TakenBack,
 }
   claim keeps_its_rules(@agenda, @minutes, @question)
 
@@ -28,6 +32,7 @@ pub type Proceedings {
   claim every method { keeps_the_freeze(old self, self) }
   claim every method { votes_were_put(old self, self) }
   claim every method { keeps_the_chosen_rule(old self, self) }
+  claim every method { never_reuses_a_putting(old self, self) }
 
 // Each step has its minute, no votes wait for each other in a circle, and a question that's put is
 // open and ready for its vote.
@@ -72,6 +77,21 @@ pub spec fn votes_were_put(before: Proceedings, after: Proceedings) -> Bool {
 pub spec fn keeps_the_chosen_rule(before: Proceedings, after: Proceedings) -> Bool {
   after.rule == before.rule
     or (before.question is none and every fate in before.agenda.fates { not is_vote(fate) })
+}
+
+// A proposal's count never goes down, and a question that's dropped without a vote uses up its
+// putting. With the freeze, that leaves one wording for each putting.
+pub spec fn never_reuses_a_putting(before: Proceedings, after: Proceedings) -> Bool {
+  (every number: Number { putting_of(before, number) <= putting_of(after, number) })
+    and if before.question is some(put)
+        and after.question != put
+        and fate_of(after.agenda.fates, put) is none {
+          putting_of(before, put) < putting_of(after, put)
+        }
+}
+
+pub spec fn putting_of(meeting: Proceedings, number: Number) -> Int {
+  if meeting.taken_back.get(number) is some(times) { times + 1 } else { 1 }
 }
 
 spec fn is_vote(fate: Fate?) -> Bool { fate is some(it) and it.outcome is :carried | :rejected }
@@ -176,6 +196,7 @@ pub fn Proceedings.restore(
   take agenda: Agenda,
   take minutes: List<Minute>,
   question: Number?,
+  take taken_back: TakenBack,
 ) -> Proceedings? {
   claim (result is not none) == keeps_its_rules(agenda, minutes, question)
   claim if result is some(it) {
@@ -183,6 +204,7 @@ pub fn Proceedings.restore(
       and identical(it.agenda, agenda)
       and it.minutes == minutes
       and it.question == question
+      and identical(it.taken_back, taken_back)
   }
 
   if minutes.size != agenda.steps or voting_order.has_circle(agenda) { return none }
@@ -191,7 +213,7 @@ pub fn Proceedings.restore(
     return none
   }
 
-  Proceedings { rule, agenda, minutes, question }
+  Proceedings { rule, agenda, minutes, question, taken_back }
 }
 
 pub fn Proceedings.choose_rule(edit self, rule: AmendmentOrder) {
@@ -223,6 +245,7 @@ pub fn Proceedings.next_vote(self) -> Number? {
 pub fn Proceedings.put_question(edit self, number: Number) {
   claim if (old self).next_vote() returns next { succeeds == (next == number) }
   claim if succeeds { @question == number }
+  claim identical(@taken_back, old @taken_back)
 
   next = @next_vote() else fail error.conflict("no proposal is open", code: "not_next")
   if number != next {
@@ -232,10 +255,30 @@ pub fn Proceedings.put_question(edit self, number: Number) {
   @question = number
 }
 
-pub fn Proceedings.take_question_back(edit self) { @question = none }
+// How many times a proposal has been put, counting the time that it's put now, or will be next.
+pub fn Proceedings.putting(self, number: Number) -> Int { (@taken_back.get(number) else 0) + 1 }
 
-pub fn Proceedings.record_vote(edit self, number: Number, carries: Bool, minute: Minute) {
-  claim succeeds == (old @question == number)
+pub fn Proceedings.take_question_back(edit self) {
+  claim @question is none
+  claim every number: Number {
+    putting_of(self, number)
+      == putting_of(old self, number) + if old @question == number { 1 } else { 0 }
+  }
+
+  put = @question else return
+  @taken_back.get_or_insert(put, 0) += 1
+  @question = none
+}
+
+pub fn Proceedings.record_vote(
+  edit self,
+  number: Number,
+  putting: Int,
+  carries: Bool,
+  minute: Minute,
+) {
+  claim succeeds == (old @question == number and putting_of(old self, number) == putting)
+  claim if fails { identical(self, old self) }
   claim if succeeds {
     is_vote_on(old @agenda, @agenda, number) and was_carried(@agenda.fates, number) == carries
   }
@@ -246,6 +289,7 @@ pub fn Proceedings.record_vote(edit self, number: Number, carries: Bool, minute:
     fail error.conflict("proposal {number} isn't the question that's put", code: "not_put")
   }
 
+  if putting != @putting(number) { fail refusals.of_putting(number, @putting(number)) }
   @agenda.vote(number, carries) catch refusal { fail refusals.of_agenda(refusal) }
   @minutes.push(minute)
   @question = none

@@ -9,16 +9,16 @@ test "a saved question has to be open, and ready for its vote" {
   var papers = agenda_of([draft([]), draft([1]), draft([1]), draft([], depends_on: [1])])
   papers.vote(2, true)
   number = each(1..6)
-  restored = Proceedings.restore(:as_submitted, papers, [a_minute()], number)
+  restored = Proceedings.restore(:as_submitted, papers, [a_minute()], number, Map())
   expect (restored is not none) == (number == 3)
 }
 
 test "a saved meeting is refused if it lacks a minute, or if its votes wait in a circle" {
   var papers = agenda_of([draft([]), draft([], depends_on: [1]), draft([1], depends_on: [2])])
-  expect Proceedings.restore(:as_submitted, papers, [], none) is none
+  expect Proceedings.restore(:as_submitted, papers, [], none, Map()) is none
   papers.withdraw(3)
-  expect Proceedings.restore(:as_submitted, papers, [], none) is none
-  expect Proceedings.restore(:as_submitted, papers, [a_minute()], none) is not none
+  expect Proceedings.restore(:as_submitted, papers, [], none, Map()) is none
+  expect Proceedings.restore(:as_submitted, papers, [a_minute()], none, Map()) is not none
 }
 
 // ## Whole meetings, run at random beside the model
@@ -55,7 +55,7 @@ fn vote_on_next(edit rng: Rng, edit meeting: Proceedings, edit desk: Desk, numbe
     .all((clause, change) => before.has(clause) != (change is :add(_)))
 
   carries = rng.below(4) > 0
-  meeting.record_vote(number, carries, a_minute())
+  meeting.record_vote(number, 1, carries, a_minute())
   if carries { desk.carry(number) } else { desk.defeat(number, :rejected) }
 }
 
@@ -68,7 +68,8 @@ fn expect_agreement(papers: Agenda, desk: Desk) {
 // Returns the codes of the refusals that it met.
 fn run_meeting(seed: u64, rule: AmendmentOrder) -> Set<Text> {
   var rng = random.new(seed), desk = Desk {}, codes = Set<Text>()
-  var meeting = Proceedings.restore(rule, Agenda.new(), [], none) else panic("it has no proposals")
+  var meeting =
+    Proceedings.restore(rule, Agenda.new(), [], none, Map()) else panic("it has no proposals")
   for turn in 0..200 {
     if turn == 15 and rng.choice(AmendmentOrder.all) is some(other) { meeting.choose_rule(other) }
     order = meeting.remaining_votes()
@@ -136,7 +137,7 @@ test "a stored meeting opens and is ordered as the model says, however late its 
     var with_it = copy papers, trial = copy desk
     _ = with_it.add(proposal)
     trial.submit(proposal)
-    restored = Proceedings.restore(rule, with_it, [], none)
+    restored = Proceedings.restore(rule, with_it, [], none, Map())
     expect (restored is none) == trial.gets_stuck()
     meeting = restored else continue
     expect meeting.remaining_votes().map(number => Int(number)) == trial.order(rule)

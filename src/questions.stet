@@ -8,6 +8,7 @@ import server/verbs { Verbs }
 import ./access { Bearer, ChairOrClerk }
 import ./agenda { Agenda, Number }
 import ./clauses { ClauseNumber }
+import ./proceedings { putting_of }
 import ./storage { Meeting }
 import ./views { ProposalView }
 import ./wording { Clause }
@@ -24,6 +25,7 @@ pub fn add_routes(edit router: http.Router<Bearer>) {
 // whole motion as it would then read, supposing that the proposals above it are carried too.
 data Question is Json {
   is_put: Bool,
+  putting: Int?,  // While it's put, this is how many times it has been. A result has to give it.
   proposal: ProposalView,
   changes: List<Difference>,
   text: List<Clause>,
@@ -44,9 +46,9 @@ fn show_question(_: SignedIn<Bearer>, edit tx: Tx, id: Int) -> Question {
   question(storage.load(edit tx, id))
 }
 
-data Putting is Json { proposal: Number }
+data NewQuestion is Json { proposal: Number }
 
-fn put_question(caller: ChairOrClerk, edit tx: Tx, id: Int, body: Putting) -> Question {
+fn put_question(caller: ChairOrClerk, edit tx: Tx, id: Int, body: NewQuestion) -> Question {
   question(storage.change(edit tx, caller.bearer, id, proceedings => {
     proceedings.put_question(body.proposal)
   }))
@@ -64,6 +66,10 @@ fn question(meeting: Meeting) -> Question {
     result.is_put == (put is not none) and (put is none or put == result.proposal.number)
   }
 
+  claim if succeeds {
+    result.putting == if put is some(it) { some(putting_of(meeting.proceedings, it)) } else { none }
+  }
+
   claim if succeeds { agenda.can_be_voted_on(result.proposal.number) }
   claim if succeeds and wording.text_with(agenda, result.proposal.number) returns text {
     result.text == text
@@ -78,6 +84,7 @@ fn question(meeting: Meeting) -> Question {
   text = wording.text_with(papers, number)
   Question {
     is_put: meeting.proceedings.question is not none,
+    putting: meeting.proceedings.question.map(it => meeting.proceedings.putting(it)),
     proposal: views.proposal(meeting, number),
     changes: differences(wording.text_without(papers, number), text),
     text,

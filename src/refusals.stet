@@ -1,6 +1,6 @@
 // What a caller is told when the rules refuse a request.
 import error { Error }
-import ./agenda { Refusal }
+import ./agenda { Number, Refusal }
 import ./submission { Flaw }
 
 pub fn of_agenda(refusal: Refusal) -> Error {
@@ -53,6 +53,18 @@ pub fn of_submission(flaw: Flaw) -> Error {
       code: "dependency_too_late",
     )
   }
+}
+
+// `current` is how many times the proposal has been put.
+pub fn of_putting(number: Number, current: Int) -> Error {
+  if current == 1 {
+    return error.conflict("proposal {number} has only been put once", code: "wrong_putting")
+  }
+
+  error.conflict(
+    "the question was put again, and this isn't a result for putting {current} of proposal {number}",
+    code: "wrong_putting",
+  )
 }
 
 fn about(clause: Str, take problem: Error) -> Error { error.with_field(problem, "clause {clause}") }

@@ -4,7 +4,7 @@ part rows/rules
 import sql { Row }
 import ./agenda { Agenda, Cause, Conflict, Fate, Link, Number, Outcome, Proposal, Status, fate_of }
 import ./clauses { WrittenChange }
-import ./proceedings { Count, Minute, Proceedings, Tally, adds_to }
+import ./proceedings { Count, Minute, Proceedings, TakenBack, Tally, adds_to }
 import ./voting_order { AmendmentOrder }
 
 // Proposals and minutes are in order, and the others may be in any.
@@ -72,9 +72,17 @@ pub fn added(meeting_id: Int, before: Proceedings, after: Proceedings) -> Rows {
 }
 
 // Returns none if the rows break a rule.
-pub fn restore(rule: AmendmentOrder, question: Number?, rows: Rows) -> Proceedings? {
+pub fn restore(
+  rule: AmendmentOrder,
+  question: Number?,
+  take taken_back: TakenBack,
+  rows: Rows,
+) -> Proceedings? {
   claim every saved: Proceedings {
-    if are_record_of(rows, saved) and saved.rule == rule and saved.question == question {
+    if are_record_of(rows, saved)
+        and saved.rule == rule
+        and saved.question == question
+        and saved.taken_back == taken_back {
       result == saved
     }
   }
@@ -89,7 +97,7 @@ pub fn restore(rule: AmendmentOrder, question: Number?, rows: Rows) -> Proceedin
     voting_order.loading_makes_no_circle(saved.agenda, restored)
   }
 
-  Proceedings.restore(rule, restored, minutes, question)
+  Proceedings.restore(rule, restored, minutes, question, taken_back)
 }
 
 // ## Proposals

@@ -1,7 +1,7 @@
 import ./drafts { draft }
 
 fn empty_meeting() -> Proceedings {
-  restore(:as_submitted, none, Rows {}) else panic("it has no rows")
+  restore(:as_submitted, none, Map(), Rows {}) else panic("it has no rows")
 }
 
 // It has each kind of result, and each kind of fall.
@@ -20,14 +20,14 @@ fn full_meeting() -> Proceedings {
 
   minute = Minute { recorded_by: 7, at: Moment.epoch() }
   meeting.put_question(2)
-  meeting.record_vote(2, true, Minute {
+  meeting.record_vote(2, 1, true, Minute {
     ..minute,
     tally: Tally { in_favor: 5, against: 3, abstained: 1 },
   })
 
   meeting.withdraw(6, minute)
   meeting.put_question(1)
-  meeting.record_vote(1, false, minute)
+  meeting.record_vote(1, 1, false, minute)
   meeting
 }
 
@@ -38,12 +38,12 @@ test "a meeting is restored from its rows, whichever way its changes and results
     saved.fates.reverse()
   }
 
-  expect restore(:as_submitted, none, saved) == full_meeting()
+  expect restore(:as_submitted, none, Map(), saved) == full_meeting()
   expect added(1, full_meeting(), full_meeting()) == Rows {}
 }
 
 test "a gap in the proposals or the minutes is refused" {
   var saved = added(1, empty_meeting(), full_meeting())
   if each(true, false) { saved.proposals[5].number = 7 } else { saved.minutes[2].step = 4 }
-  expect restore(:as_submitted, none, saved) is none
+  expect restore(:as_submitted, none, Map(), saved) is none
 }

@@ -5,7 +5,8 @@ import server/db { Tx }
 import ./access { Bearer }
 import ./agenda { Number }
 import ./proceedings {
-  Proceedings, adds_to, keeps_the_chosen_rule, keeps_the_freeze, votes_were_put,
+  Count, Proceedings, adds_to, keeps_the_chosen_rule, keeps_the_freeze, never_reuses_a_putting,
+  votes_were_put,
 }
 import ./rows { ChangeRow, FateRow, MinuteRow, ProposalRow, Rows }
 import ./voting_order { AmendmentOrder }
@@ -14,6 +15,8 @@ import ./voting_order { AmendmentOrder }
 pub data Meeting { title: Text, proceedings: Proceedings, names: Map<Int, Text> }
 
 data MeetingRow is Row { id: Int, title: Text, amendment_order: AmendmentOrder, question: Number? }
+
+data TakenBackRow is Row { proposal: Number, times: Count }
 
 pub fn load(edit tx: Tx, id: Int) -> Meeting {
   row = error.found(tx.find<MeetingRow>(access.meetings(), id))
@@ -40,6 +43,7 @@ pub fn change(
   var after = copy before
   keeping_the_rules(edit after, apply)
   save(edit tx, rows.added(id, before, after))
+  save_taken_back(edit tx, id, before, after)
   tx.must_change("""
     update {access.meetings()} set amendment_order = {after.rule}, question = {after.question}
     where id = {id}
@@ -57,6 +61,7 @@ fn keeping_the_rules(
   claim if succeeds { keeps_the_freeze(old meeting, meeting) }
   claim if succeeds { votes_were_put(old meeting, meeting) }
   claim if succeeds { keeps_the_chosen_rule(old meeting, meeting) }
+  claim if succeeds { never_reuses_a_putting(old meeting, meeting) }
 
   apply(edit meeting)
 }
@@ -74,7 +79,9 @@ fn load_proceedings(edit tx: Tx, meeting: MeetingRow) -> Proceedings {
     fates: tx.all<FateRow>("select * from {access.fates()} where meeting_id = {id}"),
   }
 
-  rows.restore(meeting.amendment_order, meeting.question, saved)
+  counts = tx.all<TakenBackRow>("select * from {access.taken_back()} where meeting_id = {id}")
+  taken_back = Map.of(counts, row => (row.proposal, row.times))
+  rows.restore(meeting.amendment_order, meeting.question, taken_back, saved)
     else fail error.other("the rows of meeting {id} break its rules")
 }
 
@@ -83,6 +90,16 @@ fn save(edit tx: Tx, added: Rows) {
   if not added.changes.is_empty() { _ = tx.insert_all(access.changes(), added.changes) }
   for row in added.minutes { tx.insert(access.minutes(), row) }
   if not added.fates.is_empty() { _ = tx.insert_all(access.fates(), added.fates) }
+}
+
+fn save_taken_back(edit tx: Tx, id: Int, before: Proceedings, after: Proceedings) {
+  for proposal, times in after.taken_back {
+    if before.taken_back.get(proposal) == times { continue }
+    tx.execute("""
+      insert into {access.taken_back()} (meeting_id, proposal, times) values ({id}, {proposal}, {times})
+      on conflict (meeting_id, proposal) do update set times = excluded.times
+      """)
+  }
 }
 
 fn with_names(edit tx: Tx, row: MeetingRow, take proceedings: Proceedings) -> Meeting {

@@ -16,7 +16,13 @@ pub fn add_routes(edit router: http.Router<Bearer>) {
 }
 
 type VoteResult = carried | rejected
-data NewVote is Json { proposal: Number, result: VoteResult, tally: Tally? = none }
+
+data NewVote is Json {
+  proposal: Number,
+  putting: Int = 1,
+  result: VoteResult,
+  tally: Tally? = none,
+}
 
 // The clerk gives the result, since a tie or a special majority can leave a tally open to either.
 fn record_vote(clerk: Clerk, edit tx: Tx, id: Int, vote: NewVote) -> Created<StepView> {
@@ -28,7 +34,7 @@ fn record_vote(clerk: Clerk, edit tx: Tx, id: Int, vote: NewVote) -> Created<Ste
   bearer = access.bearer_of(clerk)
   minute = Minute { recorded_by: bearer.account, at: Clock.now(), tally: vote.tally }
   last_step(storage.change(edit tx, bearer, id, proceedings => {
-    proceedings.record_vote(vote.proposal, carries, minute)
+    proceedings.record_vote(vote.proposal, vote.putting, carries, minute)
   }))
 }
 
