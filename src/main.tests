@@ -655,6 +655,70 @@ test "a result is recorded exactly if it's for the putting that's before the roo
   })
 }
 
+// ## Clauses that a carried amendment leaves as they were
+
+fn final_words() -> List<Text> {
+  shown = anonymous().get("{motions}/1")
+  List.filled_by(shown.int_at("final_text.size"), at => shown.text_at("final_text.{at}.text"))
+}
+
+fn spend_80_in_june() -> Text {
+  replacing("2", "Spend 80.") + "," + replacing("3", "Open in June.")
+}
+
+test "a carried amendment brings nothing down over a clause whose words were restored" {
+  with_server(() => {
+    ann = start_budget()
+    _ = amend(ann, 1, spend_80_in_june())
+    _ = amend(ann, 1, replacing("3", "Open in July."))
+    _ = amend(ann, 2, replacing("3", "Open in May."))
+    _ = amend(ann, 1, replacing("2", "Spend 120."))
+    _ = vote(4, "carried")
+    asked = ann.get(question)
+    expect asked.json_at("changes") == `[{"clause":"2","before":"Spend 100.","after":"Spend 80."}]`
+    expect asked.json_at("falls_if_carried") == "[5]"
+    expect fallen(vote(2, "carried")) == [5]
+    for number in [3, 1] { _ = vote(number, "carried") }
+    expect final_words() == ["Build a park.", "Spend 80.", "Open in July."]
+  })
+}
+
+test "an amendment that comes to nothing keeps its declared conflicts, and frees its clause's number" {
+  with_server(() => {
+    ann = start_budget()
+    _ = amend(ann, 1, `{"action":"add","clause":"2A","text":"Add a cafe."}`)
+    _ = amend(ann, 2, `{"action":"remove","clause":"2A"}`)
+    _ = amend(ann, 1, replacing("1", "Build a pool."), `,"conflicts_with":[2]`)
+    _ = vote(3, "carried")
+    expect fallen(vote(2, "carried")) == [4]
+    expect amend(ann, 1, `{"action":"add","clause":"2A","text":"Add a kiosk."}`).status() == 201
+  })
+}
+
+test "a new amendment is only refused over a clause that a carried one altered" {
+  with_server(() => {
+    ann = start_budget()
+    _ = amend(ann, 1, replacing("1", "Build a pool."))
+    _ = amend(ann, 2, replacing("3", "Open in May."))
+    for number in [3, 2] { _ = vote(number, "carried") }
+    links = each("", `,"depends_on":[3]`)
+    expect amend(ann, 1, replacing("3", "Open in July."), links).status() == 201
+    expect refusal(amend(ann, 1, replacing("1", "Build a lido."))) == "409 rival_carried"
+  })
+}
+
+test "an open amendment counts as changing every clause that it names" {
+  with_server(() => {
+    ann = start_budget("latest_first")
+    _ = amend(ann, 1, spend_80_in_june())
+    _ = amend(ann, 2, replacing("3", "Open in May."))
+    _ = vote(3, "carried")
+    _ = amend(ann, 1, replacing("3", "Open in July."))
+    expect order() == [4, 2, 1]
+    expect fallen(vote(4, "carried")) == [2]
+  })
+}
+
 // ## The public record
 
 test "the public gets the final text with its history, once the motion is settled" {
@@ -680,10 +744,7 @@ test "the public gets the final text with its history, once the motion is settle
 
     motion = anonymous().get("/meetings/1/motions/1")
     expect motion.json_at("final_text") == read_out
-    expect List.filled_by(
-      motion.int_at("final_text.size"),
-      at => motion.text_at("final_text.{at}.text"),
-    ) == ["Build a park.", "Open it at dawn.", "Plant oaks.", "Allow dogs."]
+    expect final_words() == ["Build a park.", "Open it at dawn.", "Plant oaks.", "Allow dogs."]
     expect motion.json_at("took_effect") == "[1,2,3]" and motion.int_at("proposals.size") == 5
     expect List.filled_by(5, at => motion.int_at("history.{at}.proposal")) == [3, 2, 5, 4, 1]
     expect motion.json_at("history.4.tally") == `{"in_favor":7,"against":2,"abstained":1}`
