@@ -875,6 +875,8 @@ fn vote_on(edit desk: Desk, number: Int, carries: Bool) {
   if_rejected.defeat(number, :rejected)
   asked = put(clerk(), number)
   expect_text(asked, "text", desk.text(number))
+  expect List.filled_by(asked.int_at("changes.size"), at => asked.text_at("changes.{at}.clause"))
+    == desk.altered_by(number)
   expect asked.json_at("falls_if_carried") == json.encode(fallen_since(desk, if_carried))
   expect asked.json_at("falls_if_rejected") == json.encode(fallen_since(desk, if_rejected))
 

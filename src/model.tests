@@ -9,6 +9,7 @@ pub data Paper {
   submitted: Proposal,
   parent: Int?,
   edits: Map<Text, Text?>,  // None strikes a clause out.
+  changing: List<Text>,     // the clauses that it still counts as changing, of those that it names
   pasted_in: List<Int>,     // its own number too
   needs: List<Int>,
   excludes: List<Int>,
@@ -30,6 +31,7 @@ pub fn Desk.submit(edit self, proposal: Proposal) {
   @papers[number] = Paper {
     submitted: proposal,
     parent: proposal.ancestors.last(),
+    changing: edits.keys(),
     edits,
     pasted_in: [number],
     needs: proposal.depends_on.map(other => Int(other)),
@@ -39,6 +41,14 @@ pub fn Desk.submit(edit self, proposal: Proposal) {
 
 pub fn Desk.carry(edit self, number: Int) {
   @papers[number].status = :carried
+  if @papers[number].parent is not none {
+    altered = @altered_by(number)
+    @papers[number].edits.retain((clause, _) => altered.has(clause))
+    for part in copy @papers[number].pasted_in {
+      @papers[part].changing.retain(clause => altered.has(clause))
+    }
+  }
+
   for other in @open_papers() {
     if @beats(number, other) { @papers[other].status = :fell }
   }
@@ -50,6 +60,13 @@ pub fn Desk.carry(edit self, number: Int) {
   }
 
   @clear_out()
+}
+
+// The clauses that would read differently if this paper were pasted in.
+pub fn Desk.altered_by(self, number: Int) -> List<Text> {
+  before = if @papers[number].parent is some(parent) { @text(parent) } else { Map<Text, Text>() }
+  after = @text(number)
+  clauses_in_order.filter(clause => before.get(clause) != after.get(clause))
 }
 
 // Whether one paper has been carried into a text that the other amends, and leaves no room for it.
@@ -208,7 +225,8 @@ pub fn Desk.objections(self, proposal: Proposal, rule: AmendmentOrder) -> Set<Te
 }
 
 fn Paper.adds(self, clause: Str) -> Bool {
-  @submitted.changes.any((number, change) => number == clause and change is :add(_))
+  @changing.has(clause)
+    and @submitted.changes.any((number, change) => number == clause and change is :add(_))
 }
 
 // The paper, and then each one above it.
@@ -225,14 +243,14 @@ fn Desk.takes_number_of(self, new: Int, other: Int) -> Bool {
     and clauses_in_order.any(clause => @papers[new].adds(clause) and @papers[other].adds(clause))
 }
 
-// Whether, as they were submitted, one of these or a paper above it is a rival of the other or of a
+// Whether, by their own changes, one of these or a paper above it is a rival of the other or of a
 // paper above that.
 fn Desk.are_at_odds(self, a: Int, b: Int) -> Bool {
   ours = @stack(a).filter(number => not @stack(b).has(number))
   theirs = @stack(b).filter(number => not @stack(a).has(number))
   ours.any(one => theirs.any(other => {
-    (first, second) = (@papers[one].submitted, @papers[other].submitted)
-    overlap = @share_a_motion(a, b) and first.changes.any((clause, _) => second.changes.has(clause))
+    (first, second) = (@papers[one].changing, @papers[other].changing)
+    overlap = @share_a_motion(a, b) and first.any(clause => second.has(clause))
     overlap or @papers[one].excludes.has(other) or @papers[other].excludes.has(one)
   }))
 }
@@ -262,14 +280,23 @@ pub fn Desk.random_proposal(self, edit rng: Rng) -> Proposal {
   (needs, excludes) = (random_links(edit rng, count), random_links(edit rng, count))
   parents = if rng.below(30) == 0 { @papers.keys() } else { @open_papers() }
   if parents.is_empty() or rng.below(8) == 0 {
-    return draft([], "+1=a +2=b +3=c +4=d", needs, excludes)
+    return draft([], "+1=was1 +2=was2 +3=was3 +4=was4", needs, excludes)
   }
 
+  // Many take up a clause of their parent's, and many give a clause the motion's own words.
+  parent = parents[rng.below(parents.size)]
   changes = List.filled_by(rng.below(2) + 1, _ => {
-    clause = clauses_in_order[rng.below(clauses_in_order.size)]
-    ["+{clause}=by{count}", "{clause}=by{count}", "{clause}=by{count}", "-{clause}"][rng.below(4)]
+    choices = if rng.below(3) == 0 {
+      @papers[parent].submitted.changes.map((it, _) => "{it}")
+    } else {
+      copy clauses_in_order
+    }
+
+    clause = choices[rng.below(choices.size)]
+    words = if rng.below(2) == 0 { "was{clause}" } else { "by{count}" }
+    ["+{clause}={words}", "{clause}={words}", "{clause}={words}", "-{clause}"][rng.below(4)]
   })
 
-  ancestors = @stack(parents[rng.below(parents.size)]).reversed().map(number => Number(number))
+  ancestors = @stack(parent).reversed().map(number => Number(number))
   draft(ancestors, changes.join(" "), needs, excludes)
 }

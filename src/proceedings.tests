@@ -44,6 +44,17 @@ fn submit_one(edit rng: Rng, edit meeting: Proceedings, edit desk: Desk) -> Text
   none
 }
 
+// Whatever the model says, a conflict that nobody declared is over a clause that the vote altered.
+fn expect_fair_falls(papers: Agenda, before: Map<Text, Text>, after: Map<Text, Text>) {
+  for number in papers.settled_in(papers.steps) {
+    :conflicts(conflict) = (papers.cause(number) else continue).link else continue
+    (own, rival) = (papers.proposal(conflict.own), papers.proposal(conflict.rival))
+    expect own.conflicts_with.has(conflict.rival)
+      or rival.conflicts_with.has(conflict.own)
+      or own.changes.any((clause, _) => before.get(clause) != after.get(clause))
+  }
+}
+
 fn vote_on_next(edit rng: Rng, edit meeting: Proceedings, edit desk: Desk, number: Number) {
   meeting.put_question(number)
   expect by_number(wording.text_with(meeting.agenda, number)) == desk.text(number)
@@ -55,7 +66,9 @@ fn vote_on_next(edit rng: Rng, edit meeting: Proceedings, edit desk: Desk, numbe
     .all((clause, change) => before.has(clause) != (change is :add(_)))
 
   carries = rng.below(4) > 0
+  after = by_number(wording.text_with(meeting.agenda, number))
   meeting.record_vote(number, 1, carries, a_minute())
+  expect_fair_falls(meeting.agenda, before, after)
   if carries { desk.carry(number) } else { desk.defeat(number, :rejected) }
 }
 
