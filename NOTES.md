@@ -1,9 +1,7 @@
 # Notes
 
 ## Open questions
-SPEC.md is a short brief. These are the choices that its owner is likeliest to want otherwise.
-
-- **Does an amendment that ends up changing nothing still bring down its rivals?** Yes. If its own amendment restores a clause's words, carrying it still settles that clause. Instead, its rivals could stay open.
+- **Which proposal is the `source` of a clause whose words were restored?** The one that gave it those words before the carried amendment, since that no longer counts as changing it. So the public text of a stored meeting can show another `source` than it did, though never other words. Instead, the amendment that restored them could stay the source until the clause is changed again.
 
 ## Rules that must always hold
 1. An amendment is always settled before the proposal that it amends.
@@ -17,6 +15,7 @@ SPEC.md is a short brief. These are the choices that its owner is likeliest to w
 9. Once a token has been revoked or replaced, nothing more is saved with it.
 10. A new proposal never changes the order among the votes that were already listed.
 11. A result is recorded only for the putting that it names.
+12. A carried amendment brings nothing down over a clause whose words it didn't alter.
 
 ## Other rules
 - If a proposal is withdrawn, or falls, its open amendments fall in the same step. So "settled before" is strict for a vote, and otherwise means that no amendment is left open.
@@ -30,10 +29,11 @@ SPEC.md is a short brief. These are the choices that its owner is likeliest to w
 - An amendment that was carried keeps that result if its parent is then defeated, but it has no effect.
 - If an amendment has been carried into a proposal, and then loses to a rival, that whole proposal falls.
 - An amendment to an amendment may change clauses that its parent doesn't touch.
-- Once a change to a clause has been carried into a text, no new amendment to that text may change the clause again.
+- Once an amendment that alters a clause has been carried into a text, no new amendment to that text may change the clause again.
+- A fall stands, with its reason, even if a later vote restores the clause's words. So does one that an earlier build recorded over an unaltered clause, but that amendment can now be submitted again.
 - A proposal is refused if it would fall at once, conflicts with what it amends, depends directly on its own rival or on a rival of what it amends, or would make votes wait for each other in a circle.
 - `dependency_too_late` is only given if nothing else is wrong, and names the first late dependency in `depends_on`.
-- An amendment may not add a clause under a number that another live amendment adds, unless it amends that one or lists it in `conflicts_with`.
+- An amendment may not add a clause under a number that another live amendment counts as adding, unless it amends that one or lists it in `conflicts_with`.
 - Amendments are ranked as they were submitted, without their own amendments, and a tie goes to the earlier one.
 - A proposal can't be edited. Its mover may withdraw it, even after it has been amended.
 - `wrong_putting` is only given if nothing else is wrong. It says that the question was put again whenever the count is over 1.

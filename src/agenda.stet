@@ -4,6 +4,7 @@ part agenda/links, agenda/proofs, agenda/restoring, agenda/restoring_rivals, age
 import json { Json }
 import sql { Row }
 import ./clauses { Change, ClauseNumber }
+import ./wording
 
 // Proposals are numbered from 1, in the order that they were submitted to their meeting.
 pub type Number = Int where it >= 1
@@ -23,7 +24,14 @@ pub fn Proposal.parent(self) -> Number? { @ancestors.last() }
 
 // How a proposal was settled. A step is one vote or withdrawal, with all that fell by it. Steps are
 // numbered from 1.
-pub data Fate { step: Int, outcome: Outcome }
+pub data Fate {
+  step: Int,
+  outcome: Outcome,
+  // A carried amendment spares the clauses that it names but leaves as they were. Neither it nor
+  // any amendment below it counts as changing those any more.
+  spared: List<ClauseNumber> = [],
+}
+
 pub type Outcome = carried | rejected | withdrawn | fell(Cause)
 
 pub type Status = open | carried | rejected | withdrawn | fell
@@ -47,8 +55,9 @@ pub type Link =
   | depends_on(Number)   // `because` is what it depends on, or is above that.
   | conflicts(Conflict)  // `because` was carried, and is the rival or is above it.
 
-// `own` is the proposal that loses, or an amendment that was carried into it.
-pub data Conflict { own: Number, rival: Number }
+// `own` is the proposal that loses, or an amendment that was carried into it. `clause` is the
+// first that they both changed. A declared conflict has none, and older builds didn't record it.
+pub data Conflict { own: Number, rival: Number, clause: ClauseNumber? = none }
 
 pub type Refusal = settled(Number) | not_ready(Number) | would_fall(Cause) | outvoted(Number)
 
@@ -122,11 +131,11 @@ pub proof fn rivals_never_share_a_text(agenda: Agenda, assumed: [Number], a: Num
   require agenda.is_open_branch(assumed)
   require secured(agenda.proposals, agenda.fates, a, assumed),
     secured(agenda.proposals, agenda.fates, b, assumed)
-  claim not rivals(agenda.proposals, a, b)
+  claim not rivals(agenda.proposals, agenda.fates, a, b)
 
   (proposals, fates) = (agenda.proposals, agenda.fates)
-  if rivals(proposals, a, b) {
-    prove rivals(proposals, b, a) and kept_apart(proposals, fates, a, b)
+  if rivals(proposals, fates, a, b) {
+    prove rivals(proposals, fates, b, a) and kept_apart(proposals, fates, a, b)
 
     // If an assumed proposal is over just one of them, the lowest such would have fallen.
     lowest = assumed.filter(it => within(proposals, a, it) != within(proposals, b, it)).max()
@@ -156,7 +165,7 @@ pub fn Agenda.numbers(self) -> List<Number> {
 
 pub fn Agenda.has(self, number: Number) -> Bool { number <= @proposals.size }
 pub fn Agenda.proposal(self, number: Number) -> read Proposal { @proposals[number - 1] }
-pub fn Agenda.fate(self, number: Number) -> Fate? { @fates[number - 1] }
+pub fn Agenda.fate(self, number: Number) -> read Fate? { @fates[number - 1] }
 pub fn Agenda.is_open(self, number: Number) -> Bool { @fate(number) is none }
 
 pub fn Agenda.status(self, number: Number) -> Status {
@@ -192,7 +201,14 @@ pub fn Agenda.is_lost(self, number: Number) -> Bool {
   lost_by(@proposals, @fates, number) is not none
 }
 
-pub fn Agenda.are_rivals(self, a: Number, b: Number) -> Bool { are_rivals(@proposals, a, b) }
+pub fn Agenda.are_rivals(self, a: Number, b: Number) -> Bool {
+  are_rivals(@proposals, @fates, a, b)
+}
+
+// Whether it names the clause, and still counts as changing it.
+pub fn Agenda.is_changing(self, number: Number, clause: ClauseNumber) -> Bool {
+  is_changing(@proposals, @fates, number, clause)
+}
 
 // Whether it was carried at every level, supposing that those in `assumed` are.
 pub fn Agenda.would_take_effect(self, number: Number, assumed: [Number] = []) -> Bool {
@@ -251,6 +267,7 @@ pub fn Agenda.add(edit self, take proposal: Proposal) -> Number {
     fail Refusal.outvoted(conflict.rival)
   }
 
+  proof addition_beats_nothing(self, proposals, fates)
   @proposals = proposals
   @fates = fates
   @proposals.size
@@ -274,12 +291,20 @@ pub fn Agenda.vote(edit self, number: Number, carries: Bool) {
       and fate.outcome == if carries { :carried } else { :rejected }
   }
 
+  claim if succeeds { spares_the_unaltered(old self, @fates, number) }
+
+  // A vote brings nothing down over a clause whose words it didn't alter.
+  claim if succeeds { falls_are_over_altered_clauses(old self, @fates, number) }
+
   claim only_others_fall(old @fates, @fates, number, @steps)
   claim if fails { identical(self, old self) }
 
   if not @is_open(number) { fail Refusal.settled(number) }
   if not @is_ready_for_vote(number) { fail Refusal.not_ready(number) }
-  @settle(number, if carries { :carried } else { :rejected })
+  is_amendment = @proposal(number).parent() is not none
+  spared = if carries and is_amendment { wording.unaltered_by(self, number) } else { [] }
+  @settle(number, if carries { :carried } else { :rejected }, spared)
+  proof live_conflicts_are_over_altered_clauses(old self, self, number)
 }
 
 pub fn Agenda.withdraw(edit self, number: Number) {
@@ -296,30 +321,36 @@ pub fn Agenda.withdraw(edit self, number: Number) {
   @settle(number, :withdrawn)
 }
 
-fn Agenda.settle(edit self, number: Number, outcome: Outcome) {
+fn Agenda.settle(edit self, number: Number, outcome: Outcome, spared: [ClauseNumber] = []) {
   proved require @has(number) and @is_open(number) and outcome is not :fell(_)
   proved require outcome is :withdrawn or ready(@proposals, @fates, number)
-  claim @steps == old @steps + 1 and @fate(number) == Fate { step: @steps, outcome }
+  claim @steps == old @steps + 1 and @fate(number) == Fate { step: @steps, outcome, spared }
   claim only_others_fall(old @fates, @fates, number, @steps)
+  claim conflicts_are_live(@proposals, old @fates, @fates, number)
 
   step = @steps + 1
   var fates = copy @fates
-  fates[number - 1] = Fate { step, outcome }
+  fates[number - 1] = Fate { step, outcome, spared }
 
   winners =
     carried(fates).filter(other => outcome is :carried and is_within(@proposals, other, number))
 
   // One pass is enough, since a fall only spreads to proposals that were submitted later.
   for at, proposal in @proposals {
-    invariant fates.size == @fates.size and fates[number - 1] == Fate { step, outcome }
+    invariant fates.size == @fates.size and fates[number - 1] == Fate { step, outcome, spared }
     invariant every i, fate in fates {
       i == number - 1
         or fate == @fates[i]
-        or (@fates[i] is none and fate is some(it) and it.step == step and it.outcome is :fell(_))
+        or (@fates[i] is none
+          and fate is some(it)
+          and it.step == step
+          and it.outcome is :fell(_)
+          and it.spared.is_empty())
     }
 
     invariant every i in at..fates.size { i == number - 1 or fates[i] == @fates[i] }
     invariant falls_are_justified(@proposals, fates)
+    invariant conflicts_are_live(@proposals, @fates, fates, number)
     invariant every i in 0..at {
       if fates[i] is none {
         (every above in @proposals[i].ancestors { fate_of(fates, above) is none })
@@ -337,7 +368,10 @@ fn Agenda.settle(edit self, number: Number, outcome: Outcome) {
       else lost_conflict(@proposals, fates, at + 1, winners)
         .map(conflict => Cause { because: number, link: :conflicts(conflict) })
       else continue
+    spec earlier = fates
+    spec why = cause
     fates[at] = Fate { step, outcome: :fell(cause) }
+    proof fall_keeps_the_reasons(@proposals, @fates, earlier, fates, number, at + 1, step, why)
   }
 
   proof rivals_stay_apart(@proposals, @fates, fates, @steps, number)

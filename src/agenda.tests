@@ -81,8 +81,8 @@ test "a new proposal can't depend on one that's lost" {
   })
 }
 
-fn lost_to(because: Number, own: Number, rival: Number) -> Cause {
-  Cause { because, link: :conflicts(Conflict { own, rival }) }
+fn lost_to(because: Number, own: Number, rival: Number, clause: ClauseNumber? = none) -> Cause {
+  Cause { because, link: :conflicts(Conflict { own, rival, clause }) }
 }
 
 test "a conflict works both ways, and only when one side is carried" {
@@ -103,7 +103,7 @@ test "amendments to the same clause are rivals, but not across motions" {
     draft([5], "2=train"),
   ])
   agenda.vote(2, true)
-  expect agenda.cause(3) == lost_to(2, own: 3, rival: 2)
+  expect agenda.cause(3) == lost_to(2, own: 3, rival: 2, clause: "2")
   expect agenda.is_open(1) and agenda.is_open(4) and agenda.is_open(6)
   expect agenda.add(draft([1], "2=dusk")) fails Refusal.outvoted(2)
   expect agenda.add(draft([1, 4], "2=dusk")) fails Refusal.outvoted(2)
@@ -127,14 +127,15 @@ test "a carried rival brings nothing down until the proposal above it is carried
   expect agenda.is_open(5)
   carries = each(true, false)
   agenda.vote(2, carries)
-  expect agenda.cause(5) == if carries { some(lost_to(2, own: 5, rival: 4)) } else { none }
+  expect agenda.cause(5)
+    == if carries { some(lost_to(2, own: 5, rival: 4, clause: "3")) } else { none }
   expect agenda.is_open(3)
 }
 
 test "a proposal falls if an amendment that was carried into it loses a conflict" {
   var agenda = with_rival_cousins()
   for number in [5, 4, 2] { agenda.vote(number, true) }
-  expect agenda.cause(3) == lost_to(2, own: 5, rival: 4)
+  expect agenda.cause(3) == lost_to(2, own: 5, rival: 4, clause: "3")
   expect agenda.chain(3) == [3, 2]
 }
 

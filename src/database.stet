@@ -132,5 +132,56 @@ pub Migrations is db.Schema {
           foreign key (meeting_id, proposal) references proposal)
         """,
     ),
+
+    // An older build would count the spared changes, and so could show the wrong text.
+    db.step(
+      "add_spared",
+      """
+        alter table fate
+          add spared text[] not null default array[]::text[] check (status = 'carried' or cardinality(spared) = 0),
+          add clause text check (clause is null or own is not null)
+        """,
+    ).block_rollback(),
+
+    // This works out what each amendment that's already carried has spared. Until now, a clause's
+    // words before such a vote came from the last proposal above it to name the clause, and its
+    // words afterwards from the last of its parts to do so. A removal's text is null.
+    db_rules.drop("fate_is_final"),
+    db.step(
+      "fill_spared",
+      """
+        with recursive
+          carried as (
+            select meeting_id, number, parent from proposal join fate using (meeting_id)
+            where fate.proposal = number and status = 'carried' and parent is not null),
+          part (meeting_id, whole, number) as (
+            select meeting_id, number, number from carried
+            union all
+            select part.meeting_id, whole, carried.number from part
+            join carried on carried.meeting_id = part.meeting_id and carried.parent = part.number),
+          above (meeting_id, whole, number) as (
+            select meeting_id, number, parent from carried
+            union all
+            select meeting_id, whole, parent from above join proposal using (meeting_id, number)
+            where parent is not null),
+          words_after as (
+            select distinct on (meeting_id, whole, clause) meeting_id, whole, clause, text
+            from part join clause_change using (meeting_id) where proposal = number
+            order by meeting_id, whole, clause, number desc),
+          words_before as (
+            select distinct on (meeting_id, whole, clause) meeting_id, whole, clause, clause_change.text
+            from words_after join above using (meeting_id, whole)
+            join clause_change using (meeting_id, clause) where proposal = number
+            order by meeting_id, whole, clause, number desc),
+          unaltered as (
+            select meeting_id, whole, array_agg(clause) as clauses
+            from words_after left join words_before using (meeting_id, whole, clause)
+            where words_after.text is not distinct from words_before.text
+            group by meeting_id, whole)
+        update fate set spared = clauses from unaltered
+        where fate.meeting_id = unaltered.meeting_id and fate.proposal = whole
+        """,
+    ),
+    db_rules.on_update("fate_is_final_again", "fate", "false"),
   ]
 }

@@ -719,6 +719,74 @@ test "an open amendment counts as changing every clause that it names" {
   })
 }
 
+test "a fall's reason names a clause that was altered, even once a later vote has spared that" {
+  with_server(() => {
+    ann = start_budget()
+    (same, other) = (replacing("1", "Build a park."), replacing("1", "Build a pool."))
+    _ = amend(ann, 1, replacing("2", "Spend 80."))
+    _ = amend(ann, 2, same + "," + replacing("2", "Spend 100."))
+    _ = amend(ann, 2, other + "," + replacing("2", "Spend 90."))
+    reason = "It changes clause 2, as does proposal 3, which was carried."
+    expect vote(3, "carried").text_at("fell.0.reason") == reason
+    _ = vote(2, "carried")
+    expect ann.get("/meetings/1/proposals/4").text_at("chain.0.reason") == reason
+  })
+}
+
+// In each of two meetings, 4 restores the date and takes out the cafe, and is carried into 2. Then
+// 2 is carried, and brings down 3 and 5. Only the first meeting's motion has been carried since.
+const older_record: List<Sql> = [
+  "insert into meeting (title, amendment_order) values ('March', 'as_submitted'), ('May', 'as_submitted')",
+  """
+    insert into proposal
+    select id, number, parent, 'A proposal', 1, array[]::bigint[], array[]::bigint[]
+    from meeting, (values (1, null), (2, 1), (3, 1), (4, 2), (5, 1), (6, 2)) row (number, parent)
+    """,
+  """
+    insert into clause_change select id, row.* from meeting, (values
+      (1, '1', 'add', 'Build a park.'), (1, '2', 'add', 'Spend 100.'), (1, '3', 'add', 'Open in May.'),
+      (2, '1', 'replace', 'Build a park.'), (2, '2', 'replace', 'Spend 80.'),
+      (2, '2A', 'add', 'Add a cafe.'), (2, '3', 'replace', 'Open in June.'),
+      (3, '3', 'replace', 'Open in July.'),
+      (4, '2A', 'remove', null), (4, '3', 'replace', 'Open in May.'),
+      (5, '1', 'replace', 'Build a pool.'), (5, '2', 'replace', 'Spend 120.'),
+      (6, '2', 'replace', 'Spend 100.')) row
+    """,
+  "insert into minute select id, step, 1, now() from meeting, generate_series(1, 5 - id) step",
+  """
+    insert into fate (meeting_id, proposal, step, status, because, own, rival)
+    select id, row.* from meeting, (values
+      (4, 1, 'carried', null, null, null), (6, 2, 'rejected', null, null, null),
+      (2, 3, 'carried', null, null, null), (3, 3, 'fell', 2, 3, 2), (5, 3, 'fell', 2, 5, 2),
+      (1, 4, 'carried', null, null, null)) row (proposal, step)
+    where step <= 5 - id
+    """,
+]
+
+test "an older build's results, falls and words stand, and the clauses that it left alone are free" {
+  test_db.run(main, database.Migrations.steps[..19], inserts: older_record, () => {
+    expect statuses() == "carried carried fell carried fell rejected"
+    expect final_words() == ["Build a park.", "Spend 80.", "Open in May."]
+    for at, clause in ["3", "1"] {
+      expect anonymous().get("{motions}/1").text_at("history.2.fell.{at}.reason")
+        == "It changes clause {clause}, as does proposal 2, which was carried."
+    }
+
+    ann = add_account("Ann")
+    for (change, status) in [
+      (replacing("1", "Build a lido."), 201),
+      (replacing("2", "Spend 90."), 409),
+      (add_trees, 201),
+      (replacing("3", "Open in July."), 201),
+    ] {
+      body = `{"title":"Again","changes":[` + change + "]}"
+      expect ann.post("/meetings/2/proposals/1/amendments", body).status() == status
+    }
+
+    expect not tamper("update {access.fates()} set spared = array[]::text[]")
+  })
+}
+
 // ## The public record
 
 test "the public gets the final text with its history, once the motion is settled" {

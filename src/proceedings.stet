@@ -1,7 +1,9 @@
 // How a meeting stands. Each request that changes a meeting calls one method here.
 import error
 import json { Json }
-import ./agenda { Agenda, Fate, Number, Proposal, Refusal, fate_of, was_carried }
+import ./agenda {
+  Agenda, Fate, Number, Proposal, Refusal, fate_of, is_vote, is_vote_on, was_carried,
+}
 import ./quotas
 import ./refusals
 import ./submission { Flaw }
@@ -94,18 +96,6 @@ pub spec fn putting_of(meeting: Proceedings, number: Number) -> Int {
   if meeting.taken_back.get(number) is some(times) { times + 1 } else { 1 }
 }
 
-spec fn is_vote(fate: Fate?) -> Bool { fate is some(it) and it.outcome is :carried | :rejected }
-
-spec fn is_vote_on(before: Agenda, after: Agenda, number: Number) -> Bool {
-  identical(after.proposals, before.proposals)
-    and after.steps == before.steps + 1
-    and fate_of(before.fates, number) is none
-    and is_vote(fate_of(after.fates, number))
-    and every other in 1..after.proposals.size + 1 {
-      other == number or was_carried(after.fates, other) == was_carried(before.fates, other)
-    }
-}
-
 // A question is put in one request and voted on in another, which loads an equal agenda.
 pub proof fn question_reads_the_same_when_loaded(saved: Agenda, loaded: Agenda, number: Number) {
   require loaded == saved, saved.has(number)
@@ -146,7 +136,8 @@ pub proof fn final_text_is_what_was_put(before: Agenda, after: Agenda, motion: N
   }
 }
 
-// The vote on an amendment leaves its parent with one of the two texts that the room was shown.
+// The vote on an amendment leaves its parent with one of the two texts that the room was shown. A
+// clause whose words it doesn't alter may keep the source that it had.
 pub proof fn parent_reads_as_was_put(
   before: Agenda,
   after: Agenda,
@@ -162,19 +153,22 @@ pub proof fn parent_reads_as_was_put(
   claim if wording.text_with(before, number) returns if_carried
       and wording.text_without(before, number) returns if_rejected
       and wording.text_with(after, parent) returns text {
-    text == if was_carried(after.fates, number) { if_carried } else { if_rejected }
+    if was_carried(after.fates, number) {
+      wording.has_the_clauses(before, number, text, if_carried)
+        and wording.has_the_clauses(before, number, if_carried, text)
+    } else {
+      text == if_rejected
+    }
   } by {
     left = wording.text_with(after, parent)
     prove after.proposals[parent - 1].ancestors + [parent] == above
     if was_carried(after.fates, number) {
-      wording.texts_agree(
-        motion,
-        after,
-        above,
-        left,
+      wording.sparing_keeps_the_words(
         before,
-        above + [number],
+        after,
+        number,
         wording.text_with(before, number),
+        left,
       )
     } else {
       wording.texts_agree(

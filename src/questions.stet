@@ -6,12 +6,12 @@ import server/http { SignedIn }
 import server/row_ids
 import server/verbs { Verbs }
 import ./access { Bearer, ChairOrClerk }
-import ./agenda { Agenda, Number }
+import ./agenda { Agenda, Number, levels_above }
 import ./clauses { ClauseNumber }
 import ./proceedings { putting_of }
 import ./storage { Meeting }
 import ./views { ProposalView }
-import ./wording { Clause }
+import ./wording { Clause, reads }
 
 pub fn add_routes(edit router: http.Router<Bearer>) {
   router.query("GET /meetings/:id/question", show_question)
@@ -79,14 +79,24 @@ fn question(meeting: Meeting) -> Question {
     are_differences(text, result.text, result.changes)
   }
 
+  // So the chair is shown just the clauses that the amendment will count as changing.
+  claim if succeeds {
+    every clause: ClauseNumber {
+      wording.alters(agenda, result.proposal.number, clause)
+        == any it in result.changes { it.clause == clause }
+    }
+  }
+
   papers = meeting.proceedings.agenda
   number = meeting.proceedings.next_vote() else fail error.not_found("no proposal is open")
-  text = wording.text_with(papers, number)
+  (before, text) = (wording.text_without(papers, number), wording.text_with(papers, number))
+  changes = differences(before, text)
+  proof differences_are_what_it_alters(papers, number, before, text, changes)
   Question {
     is_put: meeting.proceedings.question is not none,
     putting: meeting.proceedings.question.map(it => meeting.proceedings.putting(it)),
     proposal: views.proposal(meeting, number),
-    changes: differences(wording.text_without(papers, number), text),
+    changes,
     text,
     falls_if_carried: would_fall(papers, number, carries: true),
     falls_if_rejected: would_fall(papers, number, carries: false),
@@ -116,12 +126,26 @@ spec fn are_differences(before: [Clause], after: [Clause], listed: [Difference])
     }
 }
 
-spec fn reads(text: [Clause], number: ClauseNumber, words: Text?) -> Bool {
-  if words is none {
-    return every clause in text { clause.number != number }
-  }
+proof fn differences_are_what_it_alters(
+  agenda: Agenda,
+  number: Number,
+  before: [Clause],
+  after: [Clause],
+  listed: [Difference],
+) {
+  spec motion = wording.motion_over(agenda, number)
+  spec above = levels_above(agenda.proposals, number)
 
-  any clause in text { clause.number == number and words == clause.text }
+  require wording.is_text(agenda, motion, above, before),
+    wording.is_text(agenda, motion, above + [number], after)
+  require are_differences(before, after, listed)
+
+  claim every clause: ClauseNumber {
+    wording.alters(agenda, number, clause) == any it in listed { it.clause == clause }
+  } by {
+    wording.text_has_the_words(agenda, motion, above, before, clause)
+    wording.text_has_the_words(agenda, motion, above + [number], after, clause)
+  }
 }
 
 fn differences(before: [Clause], after: [Clause]) -> List<Difference> {

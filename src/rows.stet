@@ -3,7 +3,7 @@ part rows/rules
 
 import sql { Row }
 import ./agenda { Agenda, Cause, Conflict, Fate, Link, Number, Outcome, Proposal, Status, fate_of }
-import ./clauses { WrittenChange }
+import ./clauses { ClauseNumber, WrittenChange }
 import ./proceedings { Count, Minute, Proceedings, TakenBack, Tally, adds_to }
 import ./voting_order { AmendmentOrder }
 
@@ -37,17 +37,19 @@ pub data MinuteRow is Row {
   abstained: Count?,
 }
 
-// A fall has `because`. It also has `needed` if it was by a dependency, or `own` and `rival` if it
-// was by a conflict.
+// A fall has `because`. It also has `needed` if it was by a dependency, or `own`, `rival` and
+// perhaps `clause` if it was by a conflict.
 pub data FateRow is Row {
   meeting_id: Int,
   proposal: Number,
   step: Int,
   status: Status,
+  spared: List<ClauseNumber> = [],
   because: Number? = none,
   needed: Number? = none,
   own: Number? = none,
   rival: Number? = none,
+  clause: ClauseNumber? = none,
 }
 
 // Returns the rows that a change adds to those that are saved.
@@ -248,14 +250,25 @@ fn fates_of(rows: [FateRow], count: Size) -> List<Fate?>? {
       }
     }
 
-    fates[row.proposal - 1] = Fate { step: row.step, outcome: try row.outcome() }
+    fates[row.proposal - 1] = Fate {
+      step: row.step,
+      outcome: try row.outcome(),
+      spared: row.spared,
+    }
   }
 
   fates
 }
 
 fn FateRow.of(meeting_id: Int, proposal: Number, fate: Fate) -> FateRow {
-  var row = FateRow { meeting_id, proposal, step: fate.step, status: fate.outcome.status() }
+  var row = FateRow {
+    meeting_id,
+    proposal,
+    step: fate.step,
+    status: fate.outcome.status(),
+    spared: fate.spared,
+  }
+
   :fell(cause) = fate.outcome else return row
   row.because = cause.because
   match cause.link {
@@ -264,6 +277,7 @@ fn FateRow.of(meeting_id: Int, proposal: Number, fate: Fate) -> FateRow {
     :conflicts(conflict) => {
       row.own = conflict.own
       row.rival = conflict.rival
+      row.clause = conflict.clause
     }
   }
 
@@ -282,6 +296,9 @@ fn FateRow.outcome(self) -> Outcome? {
 
 fn FateRow.link(self) -> Link {
   if @needed is some(needed) { return :depends_on(needed) }
-  if @own is some(own) and @rival is some(rival) { return :conflicts(Conflict { own, rival }) }
+  if @own is some(own) and @rival is some(rival) {
+    return :conflicts(Conflict { own, rival, clause: @clause })
+  }
+
   :amends
 }

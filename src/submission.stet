@@ -57,6 +57,7 @@ fn also_added_by(agenda: Agenda, number: Number, clause: ClauseNumber) -> Number
   for other in 1..number {
     if agenda.motion_of(other) == agenda.motion_of(number)
         and agenda.proposal(other).changes.get(clause) is some(:add(_))
+        and agenda.is_changing(other, clause)
         and not agenda.is_lost(other)
         and not proposal.ancestors.has(other)
         and not proposal.conflicts_with.has(other) {

@@ -122,7 +122,10 @@ fn clash(agenda: Agenda, number: Number, conflict: Conflict) -> Text {
     return "{subject} conflicts with proposal {conflict.rival}"
   }
 
+  // In an older build's record, every clause that they both name counted.
   shared = own.changes.keys().filter(clause => rival.changes.has(clause))
-  first = shared.min_by(clause => clauses.position(clause)) else panic("rivals share a clause")
+  first = conflict.clause
+    else shared.min_by(clause => clauses.position(clause))
+    else panic("rivals share a clause")
   "{subject} changes clause {first}, as does proposal {conflict.rival}"
 }

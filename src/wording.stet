@@ -2,7 +2,10 @@
 part wording/proofs, wording/rules
 
 import json { Json }
-import ./agenda { Agenda, Number, levels_above, rivals_never_share_a_text, secured }
+import ./agenda {
+  Agenda, Number, both_change_a_clause, changes, is_vote_on, levels_above,
+  rivals_never_share_a_text, secured, spares, was_carried, within,
+}
 import ./clauses { Change, ClauseNumber }
 
 // `source` is the proposal that gave the clause these words.
@@ -39,6 +42,47 @@ pub fn text_with(agenda: Agenda, number: Number) -> List<Clause> {
   text_assuming(agenda, agenda.motion_of(number), agenda.levels(number))
 }
 
+// Returns the clauses that a proposal, with its carried amendments, would leave as they are
+// although it changes them.
+pub fn unaltered_by(agenda: Agenda, number: Number) -> List<ClauseNumber> {
+  require agenda.has(number), agenda.is_open(number)
+  claim every clause: ClauseNumber {
+    result.has(clause)
+      == (brings_a_change(agenda, number, clause) and not alters(agenda, number, clause))
+  }
+
+  motion = agenda.motion_of(number)
+  (above, levels) = (agenda.proposal(number).ancestors, agenda.levels(number))
+  (before, after) = (last_changes(agenda, motion, above), last_changes(agenda, motion, levels))
+  proof sources_give_the_words(agenda, motion, above, before)
+  proof sources_give_the_words(agenda, motion, levels, after)
+  proof its_changes_come_last(agenda, number, levels, after)
+
+  var unaltered = List<ClauseNumber>()
+  for clause, source in after {
+    invariant every it: ClauseNumber {
+      unaltered.has(it)
+        == (not _rest.has(it)
+          and brings_a_change(agenda, number, it)
+          and not alters(agenda, number, it))
+    }
+
+    is_its_own = source == number or agenda.proposal(source).ancestors.has(number)
+    if is_its_own and words_from(agenda, after, clause) == words_from(agenda, before, clause) {
+      unaltered.push(clause)
+    }
+  }
+
+  unaltered
+}
+
+fn words_from(agenda: Agenda, sources: Sources, clause: ClauseNumber) -> Str? {
+  claim result
+    == if sources.get(clause) is some(source) { words_by(agenda, source, clause) } else { none }
+
+  agenda.proposal(try sources.get(clause)).changes[clause].wording()
+}
+
 fn text_assuming(agenda: Agenda, motion: Number, assumed: [Number]) -> List<Clause> {
   claim is_text(agenda, motion, assumed, result)
   claim if agenda.is_open_branch(assumed) { loses_no_change(agenda, motion, assumed, result) }
@@ -66,14 +110,14 @@ fn last_changes(agenda: Agenda, motion: Number, assumed: [Number]) -> Sources {
       for clause, _ in proposal.changes {
         invariant every key: ClauseNumber {
           sources.get(key)
-            == if proposal.changes.has(key) and not _rest.has(key) {
+            == if changes(agenda.proposals, agenda.fates, number, key) and not _rest.has(key) {
               some(number)
             } else {
               before.get(key)
             }
         }
 
-        sources[clause] = number
+        if agenda.is_changing(number, clause) { sources[clause] = number }
       }
     }
   }

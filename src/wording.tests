@@ -51,3 +51,16 @@ test "one motion's clauses stay out of another's text" {
   expect shown(final_text(meeting, 1)) == "1=park/1 2=dawn/1"
   expect shown(final_text(meeting, 2)) == "1=pool/2"
 }
+
+test "an unaltered clause keeps its source, and doesn't undo a change that's carried after it" {
+  var meeting = agenda_of([
+    draft([], "+1=park +2=dawn"),
+    draft([1], "2=noon"),
+    draft([1], "1=pool"),
+    draft([1, 3], "2=dawn"),
+  ])
+  meeting.vote(4, true)
+  expect shown(text_with(meeting, 3)) == "1=pool/3 2=dawn/1"
+  for number in [2, 3, 1] { meeting.vote(number, true) }
+  expect shown(final_text(meeting, 1)) == "1=pool/3 2=noon/2"
+}

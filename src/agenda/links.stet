@@ -57,32 +57,75 @@ fn has_dependencies(proposals: [Proposal], fates: [Fate?], number: Number) -> Bo
   proposal.depends_on.all(needed => is_secured(proposals, fates, needed, proposal.ancestors))
 }
 
-// Two proposals are rivals if either says so, or if they change the same clause of the same motion.
-// A proposal is never a rival of what it amends.
-fn are_rivals(proposals: [Proposal], a: Number, b: Number) -> Bool {
-  claim result == rivals(proposals, a, b)
+fn is_changing(
+  proposals: [Proposal],
+  fates: [Fate?],
+  number: Number,
+  clause: ClauseNumber,
+) -> Bool {
+  claim result == changes(proposals, fates, number, clause)
+
+  proposals[number - 1].changes.has(clause)
+    and not is_sparing(fates[number - 1], clause)
+    and not proposals[number - 1].ancestors.any(above => is_sparing(fates[above - 1], clause))
+}
+
+fn is_sparing(fate: Fate?, clause: ClauseNumber) -> Bool {
+  fate is some(it) and it.spared.has(clause)
+}
+
+fn is_declared(proposals: [Proposal], a: Number, b: Number) -> Bool {
+  proposals[a - 1].conflicts_with.has(b) or proposals[b - 1].conflicts_with.has(a)
+}
+
+// Two proposals could be rivals if either says so, or if they name the same clause of the same
+// motion. A proposal is never a rival of what it amends.
+fn could_be_rivals(proposals: [Proposal], a: Number, b: Number) -> Bool {
+  claim result == submitted_as_rivals(proposals, a, b)
 
   if is_within(proposals, a, b) or is_within(proposals, b, a) { return false }
-  proposals[a - 1].conflicts_with.has(b)
-    or proposals[b - 1].conflicts_with.has(a)
+  is_declared(proposals, a, b)
     or (proposals[a - 1].ancestors.first() is some(motion)
       and proposals[b - 1].ancestors.first() == motion
       and proposals[a - 1].changes.any((clause, _) => proposals[b - 1].changes.has(clause)))
 }
 
+// They are, unless a vote has spared each clause that they share.
+fn are_rivals(proposals: [Proposal], fates: [Fate?], a: Number, b: Number) -> Bool {
+  claim result == rivals(proposals, fates, a, b)
+
+  could_be_rivals(proposals, a, b)
+    and (is_declared(proposals, a, b) or first_contested(proposals, fates, a, b) is not none)
+}
+
+// Returns the first clause that both count as changing.
+fn first_contested(proposals: [Proposal], fates: [Fate?], a: Number, b: Number) -> ClauseNumber? {
+  claim (result is not none) == both_change_a_clause(proposals, fates, a, b)
+  claim if result is some(clause) {
+    changes(proposals, fates, a, clause) and changes(proposals, fates, b, clause)
+  }
+
+  contested = proposals[a - 1].changes.keys().filter(clause => {
+    is_changing(proposals, fates, b, clause) and is_changing(proposals, fates, a, clause)
+  })
+
+  copy try contested.min_by(clause => clauses.position(clause))
+}
+
 // A rival only wins once it's in the text that the proposal amends. Until then, it may yet be lost
 // with a proposal above it.
-fn is_lost_conflict(
+fn is_beaten(
   proposals: [Proposal],
   fates: [Fate?],
   number: Number,
-  conflict: Conflict,
+  own: Number,
+  rival: Number,
 ) -> Bool {
-  claim result == beaten(proposals, fates, number, conflict.own, conflict.rival)
+  claim result == beaten(proposals, fates, number, own, rival)
 
-  is_secured(proposals, fates, conflict.rival, proposals[number - 1].ancestors)
-    and is_part_of(proposals, fates, conflict.own, number)
-    and are_rivals(proposals, conflict.own, conflict.rival)
+  is_secured(proposals, fates, rival, proposals[number - 1].ancestors)
+    and is_part_of(proposals, fates, own, number)
+    and are_rivals(proposals, fates, own, rival)
 }
 
 // ## Finding why a proposal falls
@@ -134,7 +177,9 @@ fn lost_conflict(
   winners: [Number],
 ) -> Conflict? {
   claim if result is some(conflict) {
-    winners.has(conflict.rival) and beaten(proposals, fates, number, conflict.own, conflict.rival)
+    winners.has(conflict.rival)
+      and beaten(proposals, fates, number, conflict.own, conflict.rival)
+      and is_live(proposals, fates, conflict)
   }
 
   claim if result is none {
@@ -146,9 +191,9 @@ fn lost_conflict(
   for own in number..fates.size + 1 {
     if not is_part_of(proposals, fates, own, number) { continue }
     for rival in winners {
-      if is_lost_conflict(proposals, fates, number, Conflict { own, rival }) {
-        return Conflict { own, rival }
-      }
+      if not is_beaten(proposals, fates, number, own, rival) { continue }
+      if is_declared(proposals, own, rival) { return Conflict { own, rival } }
+      return Conflict { own, rival, clause: first_contested(proposals, fates, own, rival) }
     }
   }
 

@@ -12,7 +12,9 @@ proof fn was_beaten(
   b: Int,
 ) {
   require well_formed(proposals, before, steps), only_carries(before, after, voted)
-  require rivals(proposals, a, b), within(proposals, a, voted), not within(proposals, b, voted)
+  require rivals(proposals, after, a, b),
+    within(proposals, a, voted),
+    not within(proposals, b, voted)
   require secured(proposals, after, a, levels_above(proposals, b))
   require secured(proposals, after, b, levels_above(proposals, a))
   claim voted <= a and was_carried(before, b) and beaten(proposals, before, voted, a, b)
@@ -20,7 +22,10 @@ proof fn was_beaten(
 
 spec fn only_carries(before: [Fate?], after: [Fate?], voted: Int) -> Bool {
   after.size == before.size and every number in 1..after.size + 1 {
-    if number != voted { was_carried(after, number) == was_carried(before, number) }
+    (number == voted or was_carried(after, number) == was_carried(before, number))
+      and every clause: ClauseNumber {
+        spares(after, number, clause) or not spares(before, number, clause)
+      }
   }
 }
 
@@ -158,7 +163,10 @@ proof fn order_of_changes_is_ignored(saved: Agenda, proposals: [Proposal]) {
   }
 
   prove every a in 1..proposals.size + 1 {
-    every b in 1..proposals.size + 1 { rivals(proposals, a, b) == rivals(saved.proposals, a, b) }
+    every b in 1..proposals.size + 1 {
+      submitted_as_rivals(proposals, a, b) == submitted_as_rivals(saved.proposals, a, b)
+        and rivals(proposals, saved.fates, a, b) == rivals(saved.proposals, saved.fates, a, b)
+    }
   }
 
   prove well_formed(proposals, saved.fates, saved.steps)
@@ -167,4 +175,129 @@ proof fn order_of_changes_is_ignored(saved: Agenda, proposals: [Proposal]) {
   prove open_proposals_have_purpose(proposals, saved.fates)
   prove losers_have_fallen(proposals, saved.fates)
   prove dependencies_are_met(proposals, saved.fates)
+}
+
+// ## Falls over a clause
+
+// Each conflict that has been lost since `before` is with a part of the proposal that was carried.
+spec fn conflicts_are_live(
+  proposals: [Proposal],
+  before: [Fate?],
+  after: [Fate?],
+  voted: Int,
+) -> Bool {
+  every number in 1..after.size + 1 {
+    if fate_of(before, number) is none and lost_in(after, number) is some(conflict) {
+      fell_because(after, number, voted) and is_live(proposals, after, conflict)
+    }
+  }
+}
+
+// The winner still counts as changing the clause, so the vote didn't spare it.
+proof fn live_conflicts_are_over_altered_clauses(before: Agenda, after: Agenda, voted: Number) {
+  require before.can_be_voted_on(voted), identical(after.proposals, before.proposals)
+  require only_carries(before.fates, after.fates, voted),
+    spares_the_unaltered(before, after.fates, voted)
+  require conflicts_are_live(after.proposals, before.fates, after.fates, voted)
+  claim falls_are_over_altered_clauses(before, after.fates, voted)
+
+  proposals = before.proposals
+  prove every number in 1..after.fates.size + 1 {
+    if fate_of(before.fates, number) is none
+        and lost_in(after.fates, number) is some(conflict)
+        and conflict.clause is some(clause) {
+      changes(proposals, before.fates, conflict.own, clause)
+        and wording.alters(before, voted, clause)
+    }
+  } by {
+    if lost_in(after.fates, number) is some(conflict) and conflict.clause is some(clause) {
+      prove was_carried(after.fates, voted) and within(proposals, conflict.rival, voted)
+      prove faces(proposals, after.fates, number, conflict.own, conflict.rival)
+      prove not within(proposals, number, voted)
+      prove not within(proposals, conflict.own, voted)
+      prove share_a_clause(proposals[conflict.own - 1], proposals[conflict.rival - 1])
+      prove levels_above(proposals, voted).size > 0
+      prove secured(
+        proposals,
+        before.fates,
+        conflict.rival,
+        levels_above(proposals, voted) + [voted],
+      )
+      prove changes(proposals, before.fates, conflict.rival, clause)
+      prove wording.motion_over(before, conflict.rival) == wording.motion_over(before, voted)
+      prove wording.brings_a_change(before, voted, clause)
+      prove not spares(after.fates, voted, clause)
+    }
+  }
+}
+
+// A fall carries nothing and spares nothing, so the reasons for the others still hold.
+proof fn fall_keeps_the_reasons(
+  proposals: [Proposal],
+  first: [Fate?],
+  before: [Fate?],
+  after: [Fate?],
+  voted: Number,
+  number: Number,
+  step: Int,
+  cause: Cause,
+) {
+  require after.size == before.size, number <= before.size, before[number - 1] is none
+  require after[number - 1] is some(it)
+    and it.step == step
+    and it.outcome == :fell(cause)
+    and it.spared.size == 0
+  require every at, fate in after { at == number - 1 or fate == before[at] }
+  require falls_are_justified(proposals, before), justified(proposals, before, number, step, cause)
+  require conflicts_are_live(proposals, first, before, voted)
+  require if cause.link is :conflicts(conflict) {
+    cause.because == voted and is_live(proposals, before, conflict)
+  }
+
+  claim falls_are_justified(proposals, after) and conflicts_are_live(proposals, first, after, voted)
+
+  prove every other: Int { was_carried(after, other) == was_carried(before, other) }
+  prove every other: Int {
+    every clause: ClauseNumber {
+      spares(after, other, clause) == spares(before, other, clause)
+    }
+  }
+
+  prove every conflict: Conflict {
+    is_live(proposals, after, conflict) == is_live(proposals, before, conflict)
+  }
+
+  prove every other in 1..after.size + 1 {
+    every conflict: Conflict {
+      faces(proposals, after, other, conflict.own, conflict.rival)
+        == faces(proposals, before, other, conflict.own, conflict.rival)
+    }
+  }
+
+  prove falls_are_justified(proposals, after)
+}
+
+// A new proposal hasn't been carried, so it's neither a winner nor part of another proposal.
+proof fn addition_beats_nothing(before: Agenda, proposals: [Proposal], fates: [Fate?]) {
+  require fates == before.fates + [none], proposals.size == fates.size
+  require every at, proposal in before.proposals { identical(proposals[at], proposal) }
+  claim every number in 1..fates.size {
+    if fates[number - 1] is none { unbeaten(proposals, fates, number) }
+  }
+
+  prove every other: Int {
+    identical(fate_of(fates, other), fate_of(before.fates, other))
+  }
+
+  prove every a in 1..fates.size {
+    every clause: ClauseNumber {
+      changes(proposals, fates, a, clause) == changes(before.proposals, before.fates, a, clause)
+    }
+  }
+
+  prove every a in 1..fates.size {
+    every b in 1..fates.size {
+      rivals(proposals, fates, a, b) == rivals(before.proposals, before.fates, a, b)
+    }
+  }
 }

@@ -82,7 +82,9 @@ fn is_justified(proposals: [Proposal], fates: [Fate?], number: Number) -> Bool {
       and earlier.outcome is not :carried
     :conflicts(conflict) => conflict.own <= fates.size
       and conflict.rival <= fates.size
-      and is_lost_conflict(proposals, fates, number, conflict)
+      and is_secured(proposals, fates, conflict.rival, proposals[number - 1].ancestors)
+      and is_part_of(proposals, fates, conflict.own, number)
+      and could_be_rivals(proposals, conflict.own, conflict.rival)
       and is_within(proposals, conflict.rival, cause.because)
       and earlier.outcome is :carried
   }

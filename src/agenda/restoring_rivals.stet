@@ -45,7 +45,7 @@ fn has_lost(
 
   may_be_rival = winners.possible_rivals(proposals, fates, own)
   any rival in 1..fates.size + 1 {
-    may_be_rival[rival - 1] and is_lost_conflict(proposals, fates, number, Conflict { own, rival })
+    may_be_rival[rival - 1] and is_beaten(proposals, fates, number, own, rival)
   }
 }
 
@@ -67,7 +67,7 @@ fn meets_earlier_rival(proposals: [Proposal], fates: [Fate?], winners: Winners, 
     may_be_rival[b - 1]
       and is_secured(proposals, fates, a, proposals[b - 1].ancestors)
       and is_secured(proposals, fates, b, proposals[a - 1].ancestors)
-      and are_rivals(proposals, a, b)
+      and are_rivals(proposals, fates, a, b)
   }
 }
 
@@ -101,7 +101,10 @@ spec fn indexes_clauses(
   })
     and every at, proposal in proposals {
       every clause, _ in proposal.changes {
-        if at < count and was_carried(fates, at + 1) and proposal.ancestors.size > 0 {
+        if at < count
+            and was_carried(fates, at + 1)
+            and proposal.ancestors.size > 0
+            and changes(proposals, fates, at + 1, clause) {
           index.get(clause) is some(numbers) and numbers.has(at + 1)
         }
       }
@@ -121,10 +124,14 @@ fn Winners.of(proposals: [Proposal], fates: [Fate?]) -> Winners {
     for clause, _ in proposal.changes {
       invariant indexes_clauses(by_clause, proposals, fates, at)
       invariant every done, _ in proposal.changes {
-        _rest.has(done) or (by_clause.get(done) is some(numbers) and numbers.has(at + 1))
+        _rest.has(done)
+          or not changes(proposals, fates, at + 1, done)
+          or (by_clause.get(done) is some(numbers) and numbers.has(at + 1))
       }
 
-      by_clause.get_or_insert(clause, []).push(at + 1)
+      if is_changing(proposals, fates, at + 1, clause) {
+        by_clause.get_or_insert(clause, []).push(at + 1)
+      }
     }
   }
 
@@ -142,18 +149,31 @@ fn Winners.possible_rivals(
 ) -> List<Bool> {
   proved require @are_those_of(proposals, fates)
   claim result.size == fates.size and every other in 1..fates.size + 1 {
-    if was_carried(fates, other) and rivals(proposals, number, other) { result[other - 1] }
+    if was_carried(fates, other) and rivals(proposals, fates, number, other) { result[other - 1] }
   }
 
   proposal = proposals[number - 1]
   var marks = List.filled(fates.size, false)
   mark(edit marks, proposal.conflicts_with)
   mark(edit marks, @with_conflicts)
-  spec declared = marks
+  spec listed = marks
   for clause, _ in proposal.changes {
-    invariant marks.size == fates.size and every at, was in declared { marks[at] or not was }
+    invariant marks.size == fates.size and every at, was in listed { marks[at] or not was }
+    invariant every done, _ in proposal.changes {
+      if not _rest.has(done) and @by_clause.get(done) is some(numbers) {
+        every other in numbers { marks[other - 1] }
+      }
+    }
 
     if @by_clause.get(clause) is some(numbers) { mark(edit marks, numbers) }
+  }
+
+  prove every other in 1..fates.size + 1 {
+    if was_carried(fates, other)
+        and proposals[other - 1].ancestors.size > 0
+        and both_change_a_clause(proposals, fates, number, other) {
+      marks[other - 1]
+    }
   }
 
   marks

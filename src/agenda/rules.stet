@@ -58,20 +58,64 @@ pub spec fn share_a_clause(a: Proposal, b: Proposal) -> Bool {
     and any clause, _ in a.changes { b.changes.has(clause) }
 }
 
-pub spec fn rivals(proposals: [Proposal], a: Int, b: Int) -> Bool {
+spec fn declared(proposals: [Proposal], a: Int, b: Int) -> Bool {
+  1 <= a <= proposals.size
+    and 1 <= b <= proposals.size
+    and (proposals[a - 1].conflicts_with.has(b) or proposals[b - 1].conflicts_with.has(a))
+}
+
+spec fn submitted_as_rivals(proposals: [Proposal], a: Int, b: Int) -> Bool {
   1 <= a <= proposals.size
     and 1 <= b <= proposals.size
     and not within(proposals, a, b)
     and not within(proposals, b, a)
-    and (proposals[a - 1].conflicts_with.has(b)
-      or proposals[b - 1].conflicts_with.has(a)
-      or share_a_clause(proposals[a - 1], proposals[b - 1]))
+    and (declared(proposals, a, b) or share_a_clause(proposals[a - 1], proposals[b - 1]))
+}
+
+pub spec fn spares(fates: [Fate?], number: Int, clause: ClauseNumber) -> Bool {
+  fate_of(fates, number) is some(fate) and fate.spared.has(clause)
+}
+
+// It names the clause, and no vote on it, or on a proposal above it, has spared that.
+pub spec fn changes(
+  proposals: [Proposal],
+  fates: [Fate?],
+  number: Int,
+  clause: ClauseNumber,
+) -> Bool {
+  1 <= number <= proposals.size
+    and proposals[number - 1].changes.has(clause)
+    and not spares(fates, number, clause)
+    and every above in proposals[number - 1].ancestors { not spares(fates, above, clause) }
+}
+
+pub spec fn both_change_a_clause(proposals: [Proposal], fates: [Fate?], a: Int, b: Int) -> Bool {
+  1 <= a <= proposals.size and any clause, _ in proposals[a - 1].changes {
+    changes(proposals, fates, a, clause) and changes(proposals, fates, b, clause)
+  }
+}
+
+pub spec fn rivals(proposals: [Proposal], fates: [Fate?], a: Int, b: Int) -> Bool {
+  submitted_as_rivals(proposals, a, b)
+    and (declared(proposals, a, b) or both_change_a_clause(proposals, fates, a, b))
+}
+
+// `rival` is in the text that the proposal amends, and `own` is part of the proposal.
+spec fn faces(proposals: [Proposal], fates: [Fate?], number: Int, own: Int, rival: Int) -> Bool {
+  secured(proposals, fates, rival, levels_above(proposals, number))
+    and part_of(proposals, fates, own, number)
 }
 
 spec fn beaten(proposals: [Proposal], fates: [Fate?], number: Int, own: Int, rival: Int) -> Bool {
-  secured(proposals, fates, rival, levels_above(proposals, number))
-    and part_of(proposals, fates, own, number)
-    and rivals(proposals, own, rival)
+  faces(proposals, fates, number, own, rival) and rivals(proposals, fates, own, rival)
+}
+
+// It was declared, or else both sides count as changing its clause.
+spec fn is_live(proposals: [Proposal], fates: [Fate?], conflict: Conflict) -> Bool {
+  clause = conflict.clause else return declared(proposals, conflict.own, conflict.rival)
+  not declared(proposals, conflict.own, conflict.rival)
+    and changes(proposals, fates, conflict.own, clause)
+    and changes(proposals, fates, conflict.rival, clause)
 }
 
 // ## Rules
@@ -144,7 +188,9 @@ spec fn justified(
     :depends_on(needed) => proposals[number - 1].depends_on.has(needed)
       and within(proposals, needed, cause.because)
       and earlier.outcome is not :carried
-    :conflicts(conflict) => beaten(proposals, fates, number, conflict.own, conflict.rival)
+    // A fall stands even if a later vote spares its clause, or if an older build recorded it.
+    :conflicts(conflict) => faces(proposals, fates, number, conflict.own, conflict.rival)
+      and submitted_as_rivals(proposals, conflict.own, conflict.rival)
       and within(proposals, conflict.rival, cause.because)
       and earlier.outcome is :carried
   }
@@ -185,7 +231,7 @@ spec fn rivals_are_kept_apart(proposals: [Proposal], fates: [Fate?]) -> Bool {
 }
 
 spec fn kept_apart(proposals: [Proposal], fates: [Fate?], a: Int, b: Int) -> Bool {
-  not (rivals(proposals, a, b)
+  not (rivals(proposals, fates, a, b)
     and secured(proposals, fates, a, levels_above(proposals, b))
     and secured(proposals, fates, b, levels_above(proposals, a)))
 }
@@ -206,6 +252,57 @@ spec fn only_others_fall(before: [Fate?], after: [Fate?], decided: Int, step: In
   after.size == before.size and every at, fate in after {
     at + 1 == decided
       or fate == before[at]
-      or (fate is some(it) and it.step == step and it.outcome is :fell(_))
+      or (fate is some(it) and it.step == step and it.outcome is :fell(_) and it.spared.size == 0)
   }
+}
+
+pub spec fn is_vote(fate: Fate?) -> Bool { fate is some(it) and it.outcome is :carried | :rejected }
+
+pub spec fn is_vote_on(before: Agenda, after: Agenda, number: Number) -> Bool {
+  identical(after.proposals, before.proposals)
+    and after.steps == before.steps + 1
+    and fate_of(before.fates, number) is none
+    and is_vote(fate_of(after.fates, number))
+    and spares_the_unaltered(before, after.fates, number)
+    and every other in 1..after.proposals.size + 1 {
+      other == number
+        or (was_carried(after.fates, other) == was_carried(before.fates, other)
+          and every clause: ClauseNumber {
+            spares(after.fates, other, clause) == spares(before.fates, other, clause)
+          })
+    }
+}
+
+// A carried amendment spares the clauses that it, or something carried into it, would change to the
+// words that they have already. No other vote spares anything.
+spec fn spares_the_unaltered(before: Agenda, fates: [Fate?], voted: Number) -> Bool {
+  every clause: ClauseNumber {
+    spares(fates, voted, clause)
+      == (was_carried(fates, voted)
+        and levels_above(before.proposals, voted).size > 0
+        and wording.brings_a_change(before, voted, clause)
+        and not wording.alters(before, voted, clause))
+  }
+}
+
+// Each conflict that's lost by this vote was declared, or is over a clause that the loser changes
+// and whose words the vote alters.
+spec fn falls_are_over_altered_clauses(before: Agenda, fates: [Fate?], voted: Number) -> Bool {
+  every number in 1..fates.size + 1 {
+    if fate_of(before.fates, number) is none and lost_in(fates, number) is some(conflict) {
+      if conflict.clause is some(clause) {
+        changes(before.proposals, before.fates, conflict.own, clause)
+          and wording.alters(before, voted, clause)
+      } else {
+        declared(before.proposals, conflict.own, conflict.rival)
+      }
+    }
+  }
+}
+
+// The conflict by which it fell, if it did.
+spec fn lost_in(fates: [Fate?], number: Int) -> Conflict? {
+  :fell(cause) = (try fate_of(fates, number)).outcome else return none
+  :conflicts(conflict) = cause.link else return none
+  conflict
 }

@@ -69,15 +69,17 @@ spec fn is_minute(row: MinuteRow, minute: Minute) -> Bool {
 }
 
 spec fn is_fate(row: FateRow, fate: Fate) -> Bool {
-  row.step == fate.step and match fate.outcome {
+  row.step == fate.step and row.spared == fate.spared and match fate.outcome {
     :carried => row.status is :carried
     :rejected => row.status is :rejected
     :withdrawn => row.status is :withdrawn
     :fell(cause) => row.status is :fell and row.because == cause.because and match cause.link {
       :amends => row.needed is none and row.own is none
       :depends_on(needed) => row.needed == needed
-      :conflicts(conflict) =>
-        row.needed is none and row.own == conflict.own and row.rival == conflict.rival
+      :conflicts(conflict) => row.needed is none
+        and row.own == conflict.own
+        and row.rival == conflict.rival
+        and row.clause == conflict.clause
     }
   }
 }

@@ -21,7 +21,7 @@ pub spec fn is_text(agenda: Agenda, motion: Int, assumed: [Number], text: [Claus
 spec fn loses_no_change(agenda: Agenda, motion: Int, assumed: [Number], text: [Clause]) -> Bool {
   every at, proposal in agenda.proposals {
     every number, change in proposal.changes {
-      if counts(agenda, motion, assumed, at + 1) {
+      if change_counts(agenda, motion, assumed, at + 1, number) {
         shows(text, at + 1, number, change) or is_amended(agenda, motion, assumed, at + 1, number)
       }
     }
@@ -48,7 +48,19 @@ spec fn counts(agenda: Agenda, motion: Int, assumed: [Number], number: Int) -> B
     and secured(agenda.proposals, agenda.fates, number, assumed)
 }
 
-// It counts, and no later proposal that counts changes the clause.
+// It counts, and so does its change to this clause.
+spec fn change_counts(
+  agenda: Agenda,
+  motion: Int,
+  assumed: [Number],
+  number: Int,
+  clause: ClauseNumber,
+) -> Bool {
+  counts(agenda, motion, assumed, number)
+    and changes(agenda.proposals, agenda.fates, number, clause)
+}
+
+// Its change to the clause counts, and no later one does.
 spec fn is_last(
   agenda: Agenda,
   motion: Int,
@@ -56,9 +68,10 @@ spec fn is_last(
   number: Int,
   clause: ClauseNumber,
 ) -> Bool {
-  counts(agenda, motion, assumed, number) and every at, other in agenda.proposals {
-    if other.changes.has(clause) and counts(agenda, motion, assumed, at + 1) { at + 1 <= number }
-  }
+  change_counts(agenda, motion, assumed, number, clause)
+    and every other in 1..agenda.proposals.size + 1 {
+      if change_counts(agenda, motion, assumed, other, clause) { other <= number }
+    }
 }
 
 spec fn change_by(agenda: Agenda, number: Int, clause: ClauseNumber) -> Change? {
@@ -90,8 +103,64 @@ spec fn is_amended(
   clause: ClauseNumber,
 ) -> Bool {
   any at, other in agenda.proposals {
-    other.ancestors.has(number)
-      and other.changes.has(clause)
-      and counts(agenda, motion, assumed, at + 1)
+    other.ancestors.has(number) and change_counts(agenda, motion, assumed, at + 1, clause)
+  }
+}
+
+// ## What a vote would alter
+
+// What the clause says, or none if the text doesn't have it.
+pub spec fn words_of(
+  agenda: Agenda,
+  motion: Int,
+  assumed: [Number],
+  clause: ClauseNumber,
+) -> Text? {
+  last = try range_list(1, agenda.proposals.size + 1)
+    .last_where(it => change_counts(agenda, motion, assumed, it, clause))
+  words_by(agenda, last, clause)
+}
+
+spec fn words_by(agenda: Agenda, number: Int, clause: ClauseNumber) -> Text? {
+  if change_by(agenda, number, clause) is some(:add(words) | :replace(words)) {
+    words
+  } else {
+    none
+  }
+}
+
+// `words` are what the text has for the clause, which is none if it's left out.
+pub spec fn reads(text: [Clause], number: ClauseNumber, words: Text?) -> Bool {
+  if words is none {
+    return every clause in text { clause.number != number }
+  }
+
+  any clause in text { clause.number == number and words == clause.text }
+}
+
+// Carrying the proposal would give the clause other words, or add it, or remove it.
+pub spec fn alters(agenda: Agenda, number: Number, clause: ClauseNumber) -> Bool {
+  (motion, above) = (motion_over(agenda, number), levels_above(agenda.proposals, number))
+  words_of(agenda, motion, above + [number], clause) != words_of(agenda, motion, above, clause)
+}
+
+// The proposal, or an amendment that was carried into it, counts as changing the clause.
+pub spec fn brings_a_change(agenda: Agenda, number: Number, clause: ClauseNumber) -> Bool {
+  (motion, above) = (motion_over(agenda, number), levels_above(agenda.proposals, number))
+  any part in 1..agenda.proposals.size + 1 {
+    within(agenda.proposals, part, number)
+      and change_counts(agenda, motion, above + [number], part, clause)
+  }
+}
+
+// `text` has each clause of `other`. Its source may only differ if the proposal doesn't alter it.
+pub spec fn has_the_clauses(
+  agenda: Agenda,
+  number: Number,
+  text: [Clause],
+  other: [Clause],
+) -> Bool {
+  every it in other {
+    text.has(it) or (not alters(agenda, number, it.number) and reads(text, it.number, it.text))
   }
 }
