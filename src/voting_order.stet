@@ -100,49 +100,29 @@ fn in_turn(agenda: Agenda, votes: [Number]) -> List<Number> {
     decreases left.size
 
     next = left.remove(at)
-    waits.strike_off(next)
+    waits.strike_off(agenda, next)
     order.push(next)
   }
 
   order
 }
 
-// For each proposal, the votes that it's still waiting for.
-type Waits { amendments: List<Set<Number>>, dependencies: List<Set<Number>> }
+// Each list has an entry for every proposal.
+type Waits {
+  amendments: List<Set<Number>>,    // its amendments that are still to be voted on, at any depth
+  dependencies: List<Set<Number>>,  // the votes that its dependencies still need
+  holds_up: List<Set<Number>>,      // the proposals whose dependencies need its vote
+}
 
 fn Waits.of(agenda: Agenda) -> Waits {
   claim result.are_left_after(agenda, [])
 
-  Waits {
-    amendments: open_amendments(agenda),
-    dependencies: agenda.proposals.map(proposal => votes_needed(agenda, proposal)),
-  }
-}
+  amended = List.filled_by(agenda.proposals.size, at => {
+    if agenda.is_open(at + 1) { Set.of(agenda.proposals[at].ancestors) } else { Set<Number>() }
+  })
 
-// For each proposal, its open amendments at any depth.
-fn open_amendments(agenda: Agenda) -> List<Set<Number>> {
-  claim are_open_amendments(agenda, agenda.proposals.size, result)
-
-  var found = List.filled(agenda.proposals.size, Set<Number>())
-  for at, proposal in agenda.proposals {
-    invariant are_open_amendments(agenda, at, found)
-
-    if not agenda.is_open(at + 1) { continue }
-    spec before = found
-    for depth, above in proposal.ancestors {
-      invariant found.size == before.size and every i in 0..found.size {
-        every other: Number {
-          found[i].has(other)
-            == (before[i].has(other)
-              or (other == at + 1 and proposal.ancestors[..depth].has(i + 1)))
-        }
-      }
-
-      found[above - 1].add(at + 1)
-    }
-  }
-
-  found
+  dependencies = agenda.proposals.map(proposal => votes_needed(agenda, proposal))
+  Waits { amendments: inverse(amended), holds_up: inverse(dependencies), dependencies }
 }
 
 fn votes_needed(agenda: Agenda, dependent: Proposal) -> Set<Number> {
@@ -151,6 +131,31 @@ fn votes_needed(agenda: Agenda, dependent: Proposal) -> Set<Number> {
   }
 
   Set.of(dependent.depends_on.flat_map(needed => votes_to_meet(agenda, dependent, needed)))
+}
+
+// Given the proposals that each links to, returns those that link to each.
+fn inverse(links: [Set<Number>]) -> List<Set<Number>> {
+  claim is_inverse(result, links, links.size)
+
+  var found = List.filled(links.size, Set<Number>())
+  for at, targets in links {
+    invariant is_inverse(found, links, at)
+
+    spec before = found
+    for target in targets {
+      invariant found.size == before.size and every i in 0..found.size {
+        every other: Number {
+          found[i].has(other)
+            == (before[i].has(other)
+              or (other == at + 1 and targets.has(i + 1) and not _rest.has(i + 1)))
+        }
+      }
+
+      found[target - 1].add(at + 1)
+    }
+  }
+
+  found
 }
 
 // An amendment also waits for the dependencies of the proposals above it, so that the room doesn't
@@ -165,17 +170,23 @@ fn Waits.hold(self, agenda: Agenda, number: Number) -> Bool {
     or agenda.proposal(number).ancestors.any(above => not @dependencies[above - 1].is_empty())
 }
 
-fn Waits.strike_off(edit self, vote: Number) {
-  strike_off(edit @amendments, vote)
-  strike_off(edit @dependencies, vote)
-}
-
-fn strike_off(edit sets: List<Set<Number>>, vote: Number) {
-  claim sets.size == (old sets).size and every at, was in old sets {
-    every other: Number { sets[at].has(other) == (was.has(other) and other != vote) }
+fn Waits.strike_off(edit self, agenda: Agenda, vote: Number) {
+  claim every taken: List<Number> {
+    if (old self).are_left_after(agenda, taken) { @are_left_after(agenda, taken + [vote]) }
   }
 
-  for edit votes in sets { votes.swap_remove(vote) }
+  remove_from(edit @amendments, agenda.proposal(vote).ancestors, vote)
+  remove_from(edit @dependencies, @holds_up[vote - 1].keys(), vote)
+}
+
+fn remove_from(edit sets: List<Set<Number>>, owners: [Number], vote: Number) {
+  claim sets.size == (old sets).size and every at, was in old sets {
+    every other: Number {
+      sets[at].has(other) == (was.has(other) and not (other == vote and owners.has(at + 1)))
+    }
+  }
+
+  for owner in owners { sets[owner - 1].swap_remove(vote) }
 }
 
 // ## The council's rule

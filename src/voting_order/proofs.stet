@@ -6,14 +6,11 @@ spec fn lists_the_open(agenda: Agenda, votes: [Number]) -> Bool {
     and every number: Number { votes.has(number) == is_open(agenda, number) }
 }
 
-// For each proposal, `found` has its open amendments among the first `count` proposals.
-spec fn are_open_amendments(agenda: Agenda, count: Int, found: [Set<Number>]) -> Bool {
-  found.size == agenda.proposals.size and every at, amendments in found {
+// It has the first `count` proposals' links, turned around.
+spec fn is_inverse(found: [Set<Number>], links: [Set<Number>], count: Int) -> Bool {
+  found.size == links.size and every at, sources in found {
     every other: Number {
-      amendments.has(other)
-        == (other <= count
-          and is_open(agenda, other)
-          and levels_above(agenda.proposals, other).has(at + 1))
+      sources.has(other) == (other <= count and links[other - 1].has(at + 1))
     }
   }
 }
@@ -21,6 +18,14 @@ spec fn are_open_amendments(agenda: Agenda, count: Int, found: [Set<Number>]) ->
 spec fn Waits.are_left_after(self, agenda: Agenda, taken: [Number]) -> Bool {
   @amendments.size == agenda.proposals.size
     and @dependencies.size == agenda.proposals.size
+    and @holds_up.size == agenda.proposals.size
+    and (every at, proposal in agenda.proposals {
+      every vote: Number {
+        if is_open(agenda, vote) and needs(agenda, proposal, vote) {
+          @holds_up[vote - 1].has(at + 1)
+        }
+      }
+    })
     and every at, proposal in agenda.proposals {
       every other: Number {
         is_left = is_open(agenda, other) and not taken.has(other)
