@@ -7,7 +7,7 @@ import ./agenda {
 import ./quotas
 import ./refusals
 import ./submission { Flaw }
-import ./voting_order { AmendmentOrder, has_no_circle, is_addition, is_voting_order }
+import ./voting_order { AmendmentOrder, has_no_circle, is_addition, is_insertion, is_voting_order }
 import ./wording
 
 pub type Count = Int where it >= 0
@@ -297,6 +297,13 @@ fn Proceedings.check_not_frozen(self) {
 
 pub fn Proceedings.submit(edit self, take proposal: Proposal) {
   claim if succeeds { is_addition(old @agenda, old proposal, @agenda) }
+
+  // A new proposal never changes the order among the votes that were already listed.
+  claim if succeeds
+      and (old self).remaining_votes() returns listed
+      and @remaining_votes() returns order {
+    is_insertion(listed, @agenda.proposals.size, order)
+  }
 
   @check_not_frozen()
   quotas.check(@agenda, proposal)

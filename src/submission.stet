@@ -1,7 +1,7 @@
 // What a new proposal has to meet before it joins the agenda.
 import ./agenda { Agenda, Number, Proposal }
 import ./clauses { ClauseNumber }
-import ./voting_order { AmendmentOrder, has_no_circle, is_addition }
+import ./voting_order { AmendmentOrder, has_no_circle, is_addition, is_insertion }
 import ./wording
 
 pub type Flaw =
@@ -18,6 +18,12 @@ pub type Flaw =
 pub fn submit(take agenda: Agenda, rule: AmendmentOrder, take proposal: Proposal) -> Agenda {
   claim if succeeds and has_no_circle(old agenda) { has_no_circle(result) }
   claim if succeeds { is_addition(old agenda, old proposal, result) }
+  claim if succeeds
+      and has_no_circle(old agenda)
+      and voting_order.remaining(old agenda, rule) returns listed
+      and voting_order.remaining(result, rule) returns order {
+    is_insertion(listed, result.proposals.size, order)
+  }
 
   for linked in proposal.depends_on + proposal.conflicts_with {
     if not agenda.has(linked) { fail Flaw.unknown_proposal(linked) }
@@ -32,6 +38,10 @@ pub fn submit(take agenda: Agenda, rule: AmendmentOrder, take proposal: Proposal
   check_conflicts(agenda, number)
   if circular is some(needed) { fail Flaw.circular_dependency(needed) }
   if late is some(needed) { fail Flaw.dependency_too_late(needed) }
+  proof if has_no_circle(before) {
+    voting_order.addition_keeps_the_order(before, rule, old proposal, agenda)
+  }
+
   agenda
 }
 

@@ -1,5 +1,5 @@
 // The order in which the open proposals are voted on.
-part voting_order/proofs, voting_order/rules
+part voting_order/keeping, voting_order/proofs, voting_order/rules
 
 import json { Json }
 import sql { Row }
@@ -21,8 +21,9 @@ pub fn remaining(agenda: Agenda, rule: AmendmentOrder) -> List<Number> {
   claim terminates
   claim if has_no_circle(agenda) { is_voting_order(agenda, result) }
   claim if has_no_circle(agenda) and result.first() is some(next) { agenda.can_be_voted_on(next) }
+  claim if ranks_of(agenda, rule) returns ranks { takes_turns(agenda, ranks, result) }
 
-  votes = by_the_rule(agenda, rule)
+  votes = by_the_rule(agenda, ranks_of(agenda, rule))
   order = in_turn(agenda, votes)
   proof only_a_circle_is_left_out(agenda, votes, order)
   order
@@ -44,6 +45,9 @@ pub fn has_circle(agenda: Agenda) -> Bool {
 // to wait for its new amendment, so it would lose its place.
 pub fn late_dependency(agenda: Agenda, rule: AmendmentOrder, proposal: Proposal) -> Number? {
   claim if result is none and has_no_circle(agenda) { is_in_time(agenda, proposal) }
+  claim if has_no_circle(agenda) and remaining(agenda, rule) returns listed {
+    (result is none) == is_met_before_parent(agenda, proposal, listed)
+  }
 
   if proposal.depends_on.is_empty() { return none }
   parent = try proposal.parent()
@@ -88,7 +92,8 @@ fn in_turn(agenda: Agenda, votes: [Number]) -> List<Number> {
   proved require votes.all_distinct(number => number)
     and every number in votes { is_open(agenda, number) }
   claim terminates
-  claim can_go_first(agenda, result)
+  claim can_go_first(agenda, result) and result.all(number => votes.has(number))
+  claim takes_the_first(agenda, votes, result)
   claim every number in votes { result.has(number) or is_waiting(agenda, number, result) }
 
   var waits = Waits.of(agenda), left = copy votes, order = List<Number>()
@@ -97,6 +102,12 @@ fn in_turn(agenda: Agenda, votes: [Number]) -> List<Number> {
     invariant left.all_distinct(number => number)
     invariant every number in left { votes.has(number) and not order.has(number) }
     invariant every number in votes { left.has(number) or order.has(number) }
+    invariant every number in order { votes.has(number) }
+    invariant every later in 0..left.size {
+      every i in 0..later { precedes(votes, left[i], left[later]) }
+    }
+
+    invariant takes_the_first(agenda, votes, order)
     decreases left.size
 
     next = left.remove(at)
@@ -197,15 +208,36 @@ fn open_proposals(agenda: Agenda) -> List<Number> {
   agenda.numbers().filter(number => agenda.is_open(number))
 }
 
-// Returns the open proposals in the order that they'd have with no dependencies. Each is sorted by
-// the ranks of its levels, and then by one that puts it after its own amendments.
-fn by_the_rule(agenda: Agenda, rule: AmendmentOrder) -> List<Number> {
+// Returns the open proposals in the order that they'd have with no dependencies.
+fn by_the_rule(agenda: Agenda, ranks: [Rank]) -> List<Number> {
+  require ranks.size == agenda.proposals.size
   claim lists_the_open(agenda, result)
+  claim every later in 0..result.size {
+    every at in 0..later { goes_before(agenda, ranks, result[at], result[later]) }
+  }
 
-  ranks = agenda.numbers().map(number => rank(agenda.proposal(number), number, rule))
-  open_proposals(agenda).sorted_by(number => {
-    agenda.levels(number).map(level => ranks[level - 1]) + [Rank { is_last: true, number }]
-  })
+  keys = List.filled_by(ranks.size, at => sort_key(agenda, ranks, at + 1))
+  prove every at, key in keys { key == place(agenda, ranks, at + 1) }
+  var open = open_proposals(agenda)
+  prove is_strict_weak_order(open, (a, b) => keys[a - 1] < keys[b - 1])
+  open.sort_with((a, b) => keys[a - 1] < keys[b - 1])
+  prove every later in 0..open.size {
+    every at in 0..later { goes_before(agenda, ranks, open[at], open[later]) }
+  } by {
+    prove open[at] != open[later]
+    prove not (keys[open[later] - 1] < keys[open[at] - 1])
+    prove not goes_before(agenda, ranks, open[later], open[at])
+    rule_is_a_total_order(agenda, ranks, open[at], open[later], open[at])
+  }
+
+  open
+}
+
+// The ranks of its levels, and then one that puts it after its own amendments.
+fn sort_key(agenda: Agenda, ranks: [Rank], number: Number) -> List<Rank> {
+  claim result == place(agenda, ranks, number)
+
+  agenda.levels(number).map(level => ranks[level - 1]) + [Rank { is_last: true, number }]
 }
 
 // Of two motions, or two amendments to the same proposal, the one with the lower rank goes first.
@@ -215,6 +247,13 @@ data Rank is Ordered {
   weight: (Int, Int) = (0, 0),
   clause: (Int, Text) = (0, ""),
   number: Int,
+}
+
+fn ranks_of(agenda: Agenda, rule: AmendmentOrder) -> List<Rank> {
+  claim result.size == agenda.proposals.size
+  claim every at, proposal in agenda.proposals { result[at] == rank(proposal, at + 1, rule) }
+
+  List.filled_by(agenda.proposals.size, at => rank(agenda.proposals[at], at + 1, rule))
 }
 
 // An amendment is ranked as it was submitted, so amending it doesn't move it.

@@ -36,6 +36,29 @@ spec fn Waits.are_left_after(self, agenda: Agenda, taken: [Number]) -> Bool {
     }
 }
 
+proof fn rule_is_a_total_order(agenda: Agenda, ranks: [Rank], a: Number, b: Number, c: Number) {
+  require ranks.size == agenda.proposals.size, a <= ranks.size, b <= ranks.size, c <= ranks.size
+  claim a == b or goes_before(agenda, ranks, a, b) != goes_before(agenda, ranks, b, a)
+  claim if goes_before(agenda, ranks, a, b) and goes_before(agenda, ranks, b, c) {
+    goes_before(agenda, ranks, a, c)
+  }
+}
+
+spec fn precedes(votes: [Number], a: Number, b: Number) -> Bool {
+  votes.find(a) is some(first) and votes.find(b) is some(second) and first < second
+}
+
+// Each vote in `order` precedes all the others that were left then, apart from those that waited.
+spec fn takes_the_first(agenda: Agenda, votes: [Number], order: [Number]) -> Bool {
+  every at, chosen in order {
+    every other in votes {
+      order[..at + 1].has(other)
+        or precedes(votes, chosen, other)
+        or is_waiting(agenda, other, order[..at])
+    }
+  }
+}
+
 // Each that's left out waits for another that's left out.
 proof fn only_a_circle_is_left_out(agenda: Agenda, votes: [Number], order: [Number]) {
   require lists_the_open(agenda, votes), can_go_first(agenda, order)
@@ -132,6 +155,18 @@ proof fn waits_after_addition(before: Agenda, proposal: Proposal, after: Agenda)
   claim every number in 1..new {
     every other in 1..new {
       waits_for(after, number, other) == waits_for(before, number, other)
+    }
+  }
+}
+
+// Apart from its own dependencies, a new amendment only waits for what its parent does.
+proof fn waits_of_amendment(before: Agenda, amendment: Proposal, after: Agenda, parent: Number) {
+  require is_addition(before, amendment, after), amendment.ancestors.last() == parent
+
+  spec new = after.proposals.size
+  claim every other in 1..new + 1 {
+    if waits_for(after, new, other) {
+      other < new and (needs(before, amendment, other) or waits_for(before, parent, other))
     }
   }
 }

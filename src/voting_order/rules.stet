@@ -62,3 +62,34 @@ spec fn can_go_first(agenda: Agenda, order: [Number]) -> Bool {
 pub spec fn is_addition(before: Agenda, proposal: Proposal, after: Agenda) -> Bool {
   identical(after.proposals, before.proposals + [proposal]) and after.fates == before.fates + [none]
 }
+
+// A vote only goes ahead of one that the council's rule puts first if that one is waiting.
+spec fn takes_turns(agenda: Agenda, ranks: [Rank], order: [Number]) -> Bool {
+  every later in 0..order.size {
+    every at in 0..later {
+      goes_before(agenda, ranks, order[at], order[later])
+        or is_waiting(agenda, order[later], order[..at])
+    }
+  }
+}
+
+spec fn goes_before(agenda: Agenda, ranks: [Rank], a: Number, b: Number) -> Bool {
+  place(agenda, ranks, a) < place(agenda, ranks, b)
+}
+
+spec fn place(agenda: Agenda, ranks: [Rank], number: Number) -> [Rank] {
+  (levels_above(agenda.proposals, number) + [number]).map(level => ranks[level - 1])
+    + [Rank { is_last: true, number }]
+}
+
+// In this order, the proposal's dependencies are all met before the vote on what it amends.
+spec fn is_met_before_parent(agenda: Agenda, proposal: Proposal, order: [Number]) -> Bool {
+  every at, number in order {
+    if proposal.ancestors.last() == number { has_votes_for(agenda, proposal, order[..at]) }
+  }
+}
+
+// `order` is `listed`, with `new` put in somewhere.
+pub spec fn is_insertion(listed: [Number], new: Int, order: [Number]) -> Bool {
+  order.find(new) is some(at) and order[..at] + order[at + 1..] == listed
+}
