@@ -93,6 +93,21 @@ def longest_chain():
     assert public.call("GET", f"{meeting}/motions/1")["took_effect"] == [1, 2]
 
 
+def most_left_unaltered():
+    """Each amendment gives all 500 clauses the words that they have, and lists a conflict."""
+    meeting = new_meeting()
+    for count in (500, 1):
+        members[2].call("POST", f"{meeting}/motions", {"title": "Wide", "clauses": ["x"] * count})
+    clerk.call("POST", f"{meeting}/proposals/2/withdrawal")
+    changes = [{"action": "replace", "clause": str(at + 1), "text": "x"} for at in range(500)]
+    for number in range(3, 21):
+        body = {"title": "The same", "changes": changes, "conflicts_with": [2]}
+        members[number % 5].call("POST", f"{meeting}/proposals/1/amendments", body)
+    for number in [*range(3, 21), 1]:
+        assert clerk.vote(meeting, number, "carried")["fell"] == []
+    assert {clause["source"] for clause in public.call("GET", f"{meeting}/motions/1")["final_text"]} == {1}
+
+
 with server(port) as clerk:
     members = [clerk.add_member(f"Member {number}") for number in range(5)]
     longest_texts()
@@ -100,3 +115,4 @@ with server(port) as clerk:
     long_motion_in_greek()
     deepest_amendment()
     longest_chain()
+    most_left_unaltered()

@@ -95,7 +95,18 @@ fn are_rivals(proposals: [Proposal], fates: [Fate?], a: Number, b: Number) -> Bo
   claim result == rivals(proposals, fates, a, b)
 
   could_be_rivals(proposals, a, b)
-    and (is_declared(proposals, a, b) or first_contested(proposals, fates, a, b) is not none)
+    and (is_declared(proposals, a, b)
+      or proposals[a - 1].changes.any((clause, _) => is_contested(proposals, fates, a, b, clause)))
+}
+
+fn is_contested(
+  proposals: [Proposal],
+  fates: [Fate?],
+  a: Number,
+  b: Number,
+  clause: ClauseNumber,
+) -> Bool {
+  is_changing(proposals, fates, b, clause) and is_changing(proposals, fates, a, clause)
 }
 
 // Returns the first clause that both count as changing.
@@ -105,10 +116,8 @@ fn first_contested(proposals: [Proposal], fates: [Fate?], a: Number, b: Number) 
     changes(proposals, fates, a, clause) and changes(proposals, fates, b, clause)
   }
 
-  contested = proposals[a - 1].changes.keys().filter(clause => {
-    is_changing(proposals, fates, b, clause) and is_changing(proposals, fates, a, clause)
-  })
-
+  contested =
+    proposals[a - 1].changes.keys().filter(clause => is_contested(proposals, fates, a, b, clause))
   copy try contested.min_by(clause => clauses.position(clause))
 }
 
