@@ -158,9 +158,7 @@ pub fn Agenda.numbers(self) -> List<Number> {
   claim is_ascending(result)
   claim every number: Number { result.has(number) == (number <= @proposals.size) }
 
-  numbers: List<Number> = List.filled_by(@proposals.size, at => at + 1)
-  prove every number in 1..@proposals.size + 1 { numbers[number - 1] == number }
-  numbers
+  List.filled_by(@proposals.size, at => at + 1)
 }
 
 pub fn Agenda.has(self, number: Number) -> Bool { number <= @proposals.size }

@@ -52,9 +52,7 @@ pub fn late_dependency(agenda: Agenda, rule: AmendmentOrder, proposal: Proposal)
   if proposal.depends_on.is_empty() { return none }
   parent = try proposal.parent()
   order = remaining(agenda, rule)
-  earlier = order[..try order.find(parent)]
-  prove if has_no_circle(agenda) { can_go_first(agenda, earlier) and not earlier.has(parent) }
-  first_unmet(agenda, proposal, earlier)
+  first_unmet(agenda, proposal, order[..try order.find(parent)])
 }
 
 // Returns one that has to wait for the amendment's parent, and so would be late in any order.
@@ -217,16 +215,13 @@ fn by_the_rule(agenda: Agenda, ranks: [Rank]) -> List<Number> {
   }
 
   keys = List.filled_by(ranks.size, at => sort_key(agenda, ranks, at + 1))
-  prove every at, key in keys { key == place(agenda, ranks, at + 1) }
   var open = open_proposals(agenda)
   prove is_strict_weak_order(open, (a, b) => keys[a - 1] < keys[b - 1])
   open.sort_with((a, b) => keys[a - 1] < keys[b - 1])
   prove every later in 0..open.size {
     every at in 0..later { goes_before(agenda, ranks, open[at], open[later]) }
   } by {
-    prove open[at] != open[later]
     prove not (keys[open[later] - 1] < keys[open[at] - 1])
-    prove not goes_before(agenda, ranks, open[later], open[at])
     rule_is_a_total_order(agenda, ranks, open[at], open[later], open[at])
   }
 

@@ -267,13 +267,6 @@ proof fn fall_keeps_the_reasons(
     is_live(proposals, after, conflict) == is_live(proposals, before, conflict)
   }
 
-  prove every other in 1..after.size + 1 {
-    every conflict: Conflict {
-      faces(proposals, after, other, conflict.own, conflict.rival)
-        == faces(proposals, before, other, conflict.own, conflict.rival)
-    }
-  }
-
   prove falls_are_justified(proposals, after)
 }
 

@@ -118,8 +118,6 @@ fn Winners.of(proposals: [Proposal], fates: [Fate?]) -> Winners {
 
   var by_clause = Map<ClauseNumber, List<Number>>()
   for at, proposal in proposals {
-    invariant indexes_clauses(by_clause, proposals, fates, at)
-
     if not is_carried(fates[at]) or proposal.ancestors.is_empty() { continue }
     for clause, _ in proposal.changes {
       invariant indexes_clauses(by_clause, proposals, fates, at)
@@ -159,11 +157,6 @@ fn Winners.possible_rivals(
   spec listed = marks
   for clause, _ in proposal.changes {
     invariant marks.size == fates.size and every at, was in listed { marks[at] or not was }
-    invariant every done, _ in proposal.changes {
-      if not _rest.has(done) and @by_clause.get(done) is some(numbers) {
-        every other in numbers { marks[other - 1] }
-      }
-    }
 
     if @by_clause.get(clause) is some(numbers) { mark(edit marks, numbers) }
   }

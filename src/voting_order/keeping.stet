@@ -17,8 +17,6 @@ pub proof fn addition_keeps_the_order(
   } by {
     addition_makes_no_circle(before, proposal, after)
     (earlier, later) = (ranks_of(before, rule), ranks_of(after, rule))
-    prove every at, it in earlier { later[at] == it }
-    prove not later[later.size - 1].is_last
     ranks_are_kept(before, earlier, proposal, after, later)
     orders_agree(
       Turns { agenda: before, ranks: earlier, order: remaining(before, rule) },
@@ -86,12 +84,9 @@ proof fn orders_agree(before: Turns, proposal: Proposal, after: Turns) {
   claim is_insertion(before.order, after.agenda.proposals.size, after.order)
 
   new = after.agenda.proposals.size
-  prove is_open(after.agenda, new) and after.order.has(new)
   if after.order.find(new) is some(place_of_new) {
     others = after.order[..place_of_new] + after.order[place_of_new + 1..]
-    prove others.all_distinct(it => it)
     prove every it in others { it != new and before.order.has(it) }
-    prove every it in before.order { it != new and after.order.has(it) and others.has(it) }
 
     // There's no first place at which they differ.
     count = min(others.size, before.order.size)
@@ -101,15 +96,12 @@ proof fn orders_agree(before: Turns, proposal: Proposal, after: Turns) {
       prove every i in 0..at { others[i] == before.order[i] }
       shifted = if at < place_of_new { at } else { at + 1 }
       prove after.order[shifted] == others[at]
-      prove every it in before.order[..at] { after.order[..shifted].has(it) }
-      prove every it in after.order[..shifted] { it == new or before.order[..at].has(it) }
       next_votes_agree(before, proposal, after, at, shifted)
     }
 
     prove every at in 0..count { others[at] == before.order[at] }
     if others.size > count { prove before.order.has(others[count]) }
     if before.order.size > count { prove others.has(before.order[count]) }
-    prove others.size == before.order.size
   }
 }
 
@@ -161,8 +153,4 @@ proof fn rule_chose(turns: Turns, at: Int, other: Number) {
   require is_open(turns.agenda, other), other != turns.order[at], not turns.order[..at].has(other)
   claim goes_before(turns.agenda, turns.ranks, turns.order[at], other)
     or is_waiting(turns.agenda, other, turns.order[..at])
-
-  prove turns.order.has(other)
-
-  if turns.order.find(other) is some(later) { prove at < later }
 }

@@ -100,11 +100,6 @@ pub proof fn loading_makes_no_circle(saved: Agenda, loaded: Agenda) {
   require has_no_circle(saved), loaded == saved
   claim has_no_circle(loaded)
 
-  prove every at, proposal in loaded.proposals {
-    proposal.ancestors == saved.proposals[at].ancestors
-      and proposal.depends_on == saved.proposals[at].depends_on
-  }
-
   prove every number in 1..saved.proposals.size + 1 {
     every other in 1..saved.proposals.size + 1 {
       needs(loaded, loaded.proposals[number - 1], other)
@@ -116,10 +111,6 @@ pub proof fn loading_makes_no_circle(saved: Agenda, loaded: Agenda) {
     every other in 1..saved.proposals.size + 1 {
       waits_for(loaded, number, other) == waits_for(saved, number, other)
     }
-  }
-
-  prove every stuck: List<Number> { not is_circle(loaded, stuck) } by {
-    prove not is_circle(saved, stuck)
   }
 }
 
@@ -177,8 +168,9 @@ pub proof fn addition_makes_no_circle(before: Agenda, proposal: Proposal, after:
 
   if has_no_circle(before) and is_in_time(before, proposal) {
     if proposal.ancestors.last() is some(parent) {
-      prove is_open(before, parent)
       if proposal.depends_on.size == 0 { amendment_makes_no_circle(before, proposal, after, []) }
+
+      // Otherwise the votes that its dependencies need can all be taken before its parent's.
       prove every earlier: List<Number> {
         if can_go_first(before, earlier)
             and not earlier.has(parent)

@@ -97,9 +97,6 @@ proof fn sources_give_the_words(
       == if sources.get(clause) is some(source) { words_by(agenda, source, clause) } else { none }
   } by {
     last_change_gives_the_words(agenda, motion, assumed, clause)
-    if sources.get(clause) is some(source) {
-      prove is_last(agenda, motion, assumed, source, clause)
-    }
   }
 }
 
