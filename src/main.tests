@@ -443,6 +443,22 @@ test "whatever fails, a vote is saved whole, and its retry gets the same answer"
   })
 }
 
+const steps: Str = "/meetings/1/steps"
+
+test "any account can list the steps, in order and as they were answered" {
+  with_server(() => {
+    ann = start_meeting()
+    expect ann.get(steps).json_at("steps") == "[]"
+    for text in ["Allow cats.", "Allow birds."] { _ = amend(ann, 1, replacing("3", text)) }
+    (first, second) = (vote(2, "carried"), withdraw(ann, 1))
+    for client in [ann, add_account("Cy", "chair"), clerk()] {
+      expect client.get(steps).json_at("steps") == "[{first.body},{second.body}]"
+    }
+
+    expect anonymous().get(steps).status() == 401 and ann.get("/meetings/2/steps").status() == 404
+  })
+}
+
 // ## The order of votes
 
 fn order() -> List<Int> {

@@ -1,4 +1,4 @@
-// The routes that settle proposals.
+// The routes that settle proposals, and that list those steps.
 import error
 import json { Json }
 import server/db { Tx }
@@ -13,6 +13,7 @@ import ./views { StepView }
 pub fn add_routes(edit router: http.Router<Bearer>) {
   router.change("POST /meetings/:id/votes", record_vote)
   router.change("POST /meetings/:id/proposals/:number/withdrawal", withdraw)
+  router.query("GET /meetings/:id/steps", list_steps)
 }
 
 type VoteResult = carried | rejected
@@ -49,4 +50,13 @@ fn withdraw(caller: SignedIn<Bearer>, edit tx: Tx, id: Int, number: Number) -> C
 
 fn last_step(meeting: Meeting) -> Created<StepView> {
   Created(views.step(meeting, meeting.proceedings.agenda.steps))
+}
+
+data Listed is Json { steps: List<StepView> }
+
+fn list_steps(_: SignedIn<Bearer>, edit tx: Tx, id: Int) -> Listed {
+  meeting = storage.load(edit tx, id)
+  Listed {
+    steps: List.filled_by(meeting.proceedings.agenda.steps, at => views.step(meeting, at + 1)),
+  }
 }
