@@ -1,5 +1,10 @@
 // One meeting's proposals, and what has become of each. Nothing here uses a port.
-part agenda/links, agenda/proofs, agenda/restoring, agenda/restoring_rivals, agenda/rules
+part agenda/links
+part agenda/proofs
+part agenda/reopening
+part agenda/restoring
+part agenda/restoring_rivals
+part agenda/rules
 
 import json { Json }
 import sql { Row }
@@ -59,9 +64,15 @@ pub type Link =
 // first that they both changed. A declared conflict has none, and older builds didn't record it.
 pub data Conflict { own: Number, rival: Number, clause: ClauseNumber? = none }
 
-pub type Refusal = settled(Number) | not_ready(Number) | would_fall(Cause) | outvoted(Number)
+pub type Refusal =
+  | settled(Number)
+  | not_ready(Number)
+  | would_fall(Cause)
+  | outvoted(Number)
+  | built_on(Int)
 
-// A proposal is open for as long as it has no fate.
+// A proposal is open for as long as it has no fate. `steps` also counts those that have been
+// annulled, but only the steps that stand have fates here.
 pub type Agenda {
   pub readonly proposals: List<Proposal> = [],
   pub readonly fates: List<Fate?> = [],
@@ -69,7 +80,7 @@ pub type Agenda {
 }
   claim well_formed(@proposals, @fates, @steps)
 
-  // Each step is exactly one vote or withdrawal.
+  // Each step that stands is exactly one vote or withdrawal.
   claim each_step_decides_one(@fates, @steps)
 
   // An amendment is always settled before the proposal that it amends.
@@ -90,12 +101,14 @@ pub type Agenda {
   // Two rivals are never both carried into the same text.
   claim rivals_are_kept_apart(@proposals, @fates)
 
-  // No proposal is ever lost or reworded, and no result ever changes.
+  // No proposal is ever lost or reworded, and a result only changes if its step is reopened.
   claim every method {
-    (old @proposals).size <= @proposals.size and every at, proposal in old @proposals {
-      identical(@proposals[at], proposal)
-        and ((old @fates)[at] is none or @fates[at] == (old @fates)[at])
-    }
+    (old @proposals).size <= @proposals.size
+      and every at, proposal in old @proposals { identical(@proposals[at], proposal) }
+  }
+
+  claim every method except [reopen] {
+    every at, fate in old @fates { fate is none or fate_of(@fates, at + 1) == fate }
   }
 
 // It and every proposal above it were carried.

@@ -158,10 +158,93 @@ test "a saved agenda that breaks a rule is refused" {
   expect Agenda.restore(rivals, [at_step(1), none], 1) is none
 }
 
-test "a saved agenda is refused unless each step is one vote or withdrawal" {
+test "a saved agenda is refused unless each step that stands is one vote or withdrawal" {
   motions = [draft([]), draft([])]
   expect Agenda.restore(motions, [at_step(2), at_step(1, :withdrawn)], 2) is not none
   expect Agenda.restore(motions, [at_step(1), at_step(1)], 1) is none
-  expect Agenda.restore(motions, [at_step(2), none], 2) is none
   expect Agenda.restore(motions, [at_step(0), none], 0) is none
+}
+
+// ## Reopening a step
+
+test "reopening a step opens all that it settled, leaves the rest, and uses up its number" {
+  var agenda = agenda_of(with_dependents().proposals + [draft([])])
+  agenda.withdraw(3)
+  agenda.vote(7, true)
+  agenda.reopen(1)
+  expect agenda.fates == [none, none, none, none, none, none, at_step(2)]
+  agenda.vote(3, true)
+  expect agenda.fate(3) == at_step(3)
+}
+
+test "a step rests on another if it settled a proposal above one that would be reopened" {
+  var agenda = three_levels()
+  agenda.vote(3, each(true, false))
+  match each(0..3) {
+    0 => agenda.vote(2, each(true, false))
+    1 => agenda.withdraw(2)
+    else => agenda.withdraw(1)
+  }
+
+  expect agenda.reopen(1) fails Refusal.built_on(2)
+  for step in [2, 1] { agenda.reopen(step) }
+  expect agenda.fates == three_levels().fates
+}
+
+test "each step that defeated a reopened proposal's dependency rests on it, and the latest is named" {
+  var agenda = with_dependents()
+  agenda.withdraw(4)
+  agenda.vote(3, false)
+  agenda.withdraw(2)
+  for later in [3, 2] {
+    expect agenda.reopen(1) fails Refusal.built_on(later)
+    agenda.reopen(later)
+  }
+
+  agenda.reopen(1)
+}
+
+test "a carried rival only rests on a step once it's in the text that the reopened proposal amends" {
+  var agenda = with_rival_cousins()
+  agenda.withdraw(5)
+  agenda.vote(4, true)
+  if each(true, false) {
+    agenda.vote(2, true)
+    expect agenda.reopen(1) fails Refusal.built_on(3)
+  } else {
+    agenda.reopen(1)
+  }
+}
+
+test "a reopened proposal would lose by an amendment that was carried into it" {
+  var agenda = with_rival_cousins()
+  agenda.vote(5, true)
+  agenda.vote(3, false)
+  for number in [4, 2] { agenda.vote(number, true) }
+  expect agenda.reopen(2) fails Refusal.built_on(4)
+}
+
+test "a reopened amendment counts as changing a clause that a vote on its parent spared" {
+  var agenda = agenda_of([draft([], "+1=park"), draft([1], "1=park"), draft([1, 2], "1=pool")])
+  agenda.vote(3, false)
+  agenda.vote(2, true)
+  agenda.vote(agenda.add(draft([1], "1=lido")), true)
+  expect agenda.reopen(1) fails Refusal.built_on(3)
+}
+
+test "a vote rests on the step that met its own dependency, but a vote on its amendment doesn't" {
+  var agenda = agenda_of([draft([]), draft([], depends_on: [1]), draft([2])])
+  for number in [1, 3] { agenda.vote(number, true) }
+  match each(0..3) {
+    0 => {}
+    1 => agenda.withdraw(2)
+    else => {
+      agenda.vote(2, each(true, false))
+      expect agenda.reopen(1) fails Refusal.built_on(3)
+      agenda.reopen(3)
+    }
+  }
+
+  agenda.reopen(1)
+  expect agenda.is_open(1) and agenda.fate(3) == at_step(2)
 }

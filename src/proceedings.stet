@@ -202,6 +202,7 @@ pub fn Proceedings.restore(
   }
 
   if minutes.size != agenda.steps or voting_order.has_circle(agenda) { return none }
+  if Set.of(agenda.fates.filter_map(fate => fate?.step)).size != agenda.steps { return none }
   if question is some(put)
       and not (agenda.has(put) and agenda.is_open(put) and agenda.is_ready_for_vote(put)) {
     return none

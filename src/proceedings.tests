@@ -21,6 +21,12 @@ test "a saved meeting is refused if it lacks a minute, or if its votes wait in a
   expect Proceedings.restore(:as_submitted, papers, [a_minute()], none, Map()) is not none
 }
 
+test "a saved meeting is refused if one of its steps settled nothing" {
+  fates: List<Fate?> = [Fate { step: 2, outcome: :carried }, none]
+  papers = Agenda.restore([draft([]), draft([])], fates, 2) else panic("step 1 may be annulled")
+  expect Proceedings.restore(:as_submitted, papers, [a_minute(), a_minute()], none, Map()) is none
+}
+
 // ## Whole meetings, run at random beside the model
 
 fn by_number(text: [Clause]) -> Map<Text, Text> {

@@ -16,6 +16,8 @@ pub fn of_agenda(refusal: Refusal) -> Error {
       "it conflicts with proposal {rival}, or changes the same clause, and that has been carried",
       code: "rival_carried",
     )
+    :built_on(step) =>
+      error.conflict("step {step} rests on this one, so annul that first", code: "built_on")
   }
 }
 

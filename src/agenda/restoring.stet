@@ -53,7 +53,7 @@ fn has_one_decision_a_step(fates: [Fate?], steps: Size) -> Bool {
     if fate is some(it) and it.outcome is not :fell(_) { counts[it.step - 1] += 1 }
   }
 
-  counts.all(count => count == 1)
+  fates.all(fate => fate is none or (fate is some(it) and counts[it.step - 1] == 1))
 }
 
 fn fits_its_links(proposals: [Proposal], fates: [Fate?], number: Number) -> Bool {

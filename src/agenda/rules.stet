@@ -142,8 +142,15 @@ spec fn decided_in(fate: Fate?) -> Int? {
   if fate is some(it) and it.outcome is not :fell(_) { it.step } else { none }
 }
 
+// Something is settled by it.
+pub spec fn stands(fates: [Fate?], step: Int) -> Bool {
+  any fate in fates { fate?.step == step }
+}
+
 spec fn each_step_decides_one(fates: [Fate?], steps: Int) -> Bool {
-  every step in 1..steps + 1 { fates.count(fate => decided_in(fate) == step) == 1 }
+  every step in 1..steps + 1 {
+    if stands(fates, step) { fates.count(fate => decided_in(fate) == step) == 1 }
+  }
 }
 
 spec fn amendments_go_first(proposals: [Proposal], fates: [Fate?]) -> Bool {
@@ -305,4 +312,71 @@ spec fn lost_in(fates: [Fate?], number: Int) -> Conflict? {
   :fell(cause) = (try fate_of(fates, number)).outcome else return none
   :conflicts(conflict) = cause.link else return none
   conflict
+}
+
+// ## Reopening a step
+
+// What the step settled is open, and nothing else has changed.
+pub spec fn is_reopening(before: Agenda, after: Agenda, step: Int) -> Bool {
+  identical(after.proposals, before.proposals)
+    and after.steps == before.steps
+    and after.fates == without_step(before.fates, step)
+}
+
+spec fn without_step(fates: [Fate?], step: Int) -> [Fate?] {
+  fates.map(fate => if fate?.step == step { none } else { fate })
+}
+
+pub spec fn is_built_on(agenda: Agenda, step: Int) -> Bool {
+  any later in 1..agenda.steps + 1 { rests_on(agenda, later, step) }
+}
+
+spec fn rests_on(agenda: Agenda, later: Int, step: Int) -> Bool {
+  later != step and any other in 1..agenda.proposals.size + 1 {
+    fate_of(agenda.fates, other)?.step == later and is_in_the_way(agenda, other, step)
+  }
+}
+
+// Its result can't stand if the step is reopened.
+spec fn is_in_the_way(agenda: Agenda, other: Int, step: Int) -> Bool {
+  is_vote_that_needs(agenda, other, step) or any number in 1..agenda.proposals.size + 1 {
+    fate_of(agenda.fates, number)?.step == step
+      and (within(agenda.proposals, number, other) or would_bring_down(agenda, other, number, step))
+  }
+}
+
+// It's defeated and has what `number` depends on, or else it has a rival that beats `number`.
+spec fn would_bring_down(agenda: Agenda, other: Int, number: Int, step: Int) -> Bool {
+  (proposals, size) = (agenda.proposals, agenda.proposals.size)
+  1 <= number <= size
+    and ((was_defeated(agenda.fates, other)
+        and any needed in proposals[number - 1].depends_on { within(proposals, needed, other) })
+      or any rival in 1..size + 1 {
+        within(proposals, rival, other)
+          and loses_to(proposals, opened_up(agenda, step), number, rival)
+      })
+}
+
+spec fn loses_to(proposals: [Proposal], fates: [Fate?], number: Int, rival: Int) -> Bool {
+  any own in number..proposals.size + 1 { beaten(proposals, fates, number, own, rival) }
+}
+
+// The fates as they'd be if what the step settled were open, along with all that's above that.
+spec fn opened_up(agenda: Agenda, step: Int) -> [Fate?] {
+  range_list(1, agenda.proposals.size + 1).map(other => {
+    is_over_it = any number in 1..agenda.proposals.size + 1 {
+      fate_of(agenda.fates, number)?.step == step and within(agenda.proposals, number, other)
+    }
+
+    if is_over_it { none } else { fate_of(agenda.fates, other) }
+  })
+}
+
+// It was voted on, and one of its own dependencies is only met while the step stands.
+spec fn is_vote_that_needs(agenda: Agenda, number: Int, step: Int) -> Bool {
+  (proposals, above) = (agenda.proposals, levels_above(agenda.proposals, number))
+  is_vote(fate_of(agenda.fates, number)) and any needed in proposals[number - 1].depends_on {
+    secured(proposals, agenda.fates, needed, above)
+      and not secured(proposals, without_step(agenda.fates, step), needed, above)
+  }
 }
