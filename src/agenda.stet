@@ -199,6 +199,20 @@ pub fn Agenda.settled_in(self, step: Int) -> List<Number> {
   @numbers().filter(number => @fate(number)?.step == step)
 }
 
+pub fn Agenda.fates_of_step(self, step: Int) -> Map<Number, Fate> {
+  claim every number: Number {
+    fate = fate_of(@fates, number)
+    result.get(number) == if fate?.step == step { fate } else { none }
+  }
+
+  var found = Map<Number, Fate>()
+  for at, fate in @fates {
+    if fate is some(it) and it.step == step { found[at + 1] = it }
+  }
+
+  found
+}
+
 pub fn Agenda.motion_of(self, number: Number) -> Number {
   @proposal(number).ancestors.first() else number
 }

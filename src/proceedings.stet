@@ -2,8 +2,10 @@
 import error
 import json { Json }
 import ./agenda {
-  Agenda, Fate, Number, Proposal, Refusal, fate_of, is_vote, is_vote_on, was_carried,
+  Agenda, Fate, Number, Proposal, Refusal, fate_of, is_built_on, is_reopening, is_vote, is_vote_on,
+  was_carried,
 }
+import ./annulments { Annulled, AnnulledStep, Annulment }
 import ./quotas
 import ./refusals
 import ./submission { Flaw }
@@ -16,7 +18,7 @@ pub data Tally is Json { in_favor: Count, against: Count, abstained: Count = 0 }
 // Who recorded a vote or a withdrawal, and when. A vote has a tally if it was counted.
 pub data Minute { recorded_by: Int, at: Moment, tally: Tally? = none }
 
-// How many times each proposal's question has been taken back, if it has been.
+// How many times each proposal's question has been taken back or its vote annulled, if ever.
 pub type TakenBack = Map<Number, Count>
 
 pub type Proceedings {
@@ -27,36 +29,66 @@ pub type Proceedings {
   // so that a late amendment or withdrawal can't change what's being voted on.
   pub readonly question: Number?,
   pub readonly taken_back: TakenBack,
+  pub readonly annulled: Annulled,
 }
-  claim keeps_its_rules(@agenda, @minutes, @question)
+  claim keeps_its_rules(@agenda, @minutes, @question, @annulled)
 
   claim every method { adds_to(old self, self) }
+  claim every method { annuls_nothing_in_use(old self, self) }
   claim every method { keeps_the_freeze(old self, self) }
   claim every method { votes_were_put(old self, self) }
   claim every method { keeps_the_chosen_rule(old self, self) }
   claim every method { never_reuses_a_putting(old self, self) }
 
-// Each step has its minute, no votes wait for each other in a circle, and a question that's put is
-// open and ready for its vote.
-pub spec fn keeps_its_rules(agenda: Agenda, minutes: [Minute], question: Number?) -> Bool {
+// Each step has its minute, and either stands or is annulled. No votes wait for each other in a
+// circle, and a question that's put is open and ready for its vote.
+pub spec fn keeps_its_rules(
+  agenda: Agenda,
+  minutes: [Minute],
+  question: Number?,
+  annulled: Annulled,
+) -> Bool {
   minutes.size == agenda.steps
+    and annulments.complete_the_record(annulled, agenda)
     and has_no_circle(agenda)
     and (question is none or (question is some(put) and agenda.can_be_voted_on(put)))
 }
 
-// The record was only added to, and each new result is in a new step.
+// What a step did to a proposal, whether or not it has been annulled since.
+pub spec fn recorded(meeting: Proceedings, step: Int, number: Number) -> Fate? {
+  if meeting.annulled.get(step) is some(it) { return it.fates.get(number) }
+  fate = fate_of(meeting.agenda.fates, number)
+  if fate?.step == step { fate } else { none }
+}
+
+// The record was only added to. Each earlier step reads as it did, each new result is in a new
+// step, and a result only stops counting if its step is annulled.
 pub spec fn adds_to(before: Proceedings, after: Proceedings) -> Bool {
   before.agenda.proposals.size <= after.agenda.proposals.size
     and before.minutes.is_prefix_of(after.minutes)
     and (every at, proposal in before.agenda.proposals {
       identical(after.agenda.proposals[at], proposal)
     })
+    and (every step, it in before.annulled { after.annulled.get(step)?.annulment == it.annulment })
+    and (every step, _ in after.annulled { step <= before.agenda.steps })
+    and (every step in 1..before.agenda.steps + 1 {
+      every number: Number {
+        recorded(after, step, number) == recorded(before, step, number)
+      }
+    })
     and every number in 1..after.agenda.proposals.size + 1 {
-      fate_of(after.agenda.fates, number) == fate_of(before.agenda.fates, number)
-        or (fate_of(before.agenda.fates, number) is none
-          and fate_of(after.agenda.fates, number) is some(fate)
-          and fate.step > before.agenda.steps)
+      (was, now) = (fate_of(before.agenda.fates, number), fate_of(after.agenda.fates, number))
+      now == was
+        or (was is none and now is some(fate) and fate.step > before.agenda.steps)
+        or (now is none and was is some(fate) and after.annulled.has(fate.step))
     }
+}
+
+// No step is annulled while a question is put, or while a step that stands rests on it.
+pub spec fn annuls_nothing_in_use(before: Proceedings, after: Proceedings) -> Bool {
+  every step, _ in after.annulled {
+    before.annulled.has(step) or (before.question is none and not is_built_on(before.agenda, step))
+  }
 }
 
 // While a question is put, the only change to the agenda is the vote on that question.
@@ -75,16 +107,25 @@ pub spec fn votes_were_put(before: Proceedings, after: Proceedings) -> Bool {
   }
 }
 
-// The council's rule stays as it is while a question is put, and after the first vote.
+// The council's rule stays as it is while a question is put, and after the first vote, even if
+// that's annulled.
 pub spec fn keeps_the_chosen_rule(before: Proceedings, after: Proceedings) -> Bool {
   after.rule == before.rule
-    or (before.question is none and every fate in before.agenda.fates { not is_vote(fate) })
+    or (before.question is none
+      and not annulments.have_a_vote(before.annulled)
+      and every fate in before.agenda.fates { not is_vote(fate) })
 }
 
 // A proposal's count never goes down, and a question that's dropped without a vote uses up its
-// putting. With the freeze, that leaves one wording for each putting.
+// putting, as does a vote that's annulled. With the freeze, that leaves one wording for each.
 pub spec fn never_reuses_a_putting(before: Proceedings, after: Proceedings) -> Bool {
   (every number: Number { putting_of(before, number) <= putting_of(after, number) })
+    and (every number: Number {
+      if is_vote(fate_of(before.agenda.fates, number))
+          and fate_of(after.agenda.fates, number) is none {
+        putting_of(before, number) < putting_of(after, number)
+      }
+    })
     and if before.question is some(put)
         and after.question != put
         and fate_of(after.agenda.fates, put) is none {
@@ -191,28 +232,31 @@ pub fn Proceedings.restore(
   take minutes: List<Minute>,
   question: Number?,
   take taken_back: TakenBack,
+  take annulled: Annulled = Map(),
 ) -> Proceedings? {
-  claim (result is not none) == keeps_its_rules(agenda, minutes, question)
+  claim (result is not none) == keeps_its_rules(agenda, minutes, question, annulled)
   claim if result is some(it) {
     it.rule == rule
       and identical(it.agenda, agenda)
       and it.minutes == minutes
       and it.question == question
       and identical(it.taken_back, taken_back)
+      and identical(it.annulled, annulled)
   }
 
   if minutes.size != agenda.steps or voting_order.has_circle(agenda) { return none }
-  if Set.of(agenda.fates.filter_map(fate => fate?.step)).size != agenda.steps { return none }
+  if not annulments.are_sound(annulled, agenda) { return none }
   if question is some(put)
       and not (agenda.has(put) and agenda.is_open(put) and agenda.is_ready_for_vote(put)) {
     return none
   }
 
-  Proceedings { rule, agenda, minutes, question, taken_back }
+  Proceedings { rule, agenda, minutes, question, taken_back, annulled }
 }
 
 pub fn Proceedings.choose_rule(edit self, rule: AmendmentOrder) {
   has_voted = @agenda.numbers().any(number => @agenda.status(number) is :carried | :rejected)
+    or @annulled.any((_, it) => it.voted_on() is not none)
   if has_voted or @question is not none {
     fail error.conflict("the rules can't change once voting has begun", code: "voting_begun")
   }
@@ -328,4 +372,56 @@ pub fn Proceedings.withdraw(edit self, number: Number, minute: Minute) {
   @check_not_frozen()
   @agenda.withdraw(number) catch refusal { fail refusals.of_agenda(refusal) }
   @minutes.push(minute)
+}
+
+pub fn Proceedings.annul(edit self, step: Int, take annulment: Annulment) {
+  claim if fails { identical(self, old self) }
+  claim if succeeds {
+    is_reopening(old @agenda, @agenda, step) and @annulled.get(step)?.annulment == old annulment
+  }
+
+  // It's only refused for one of these reasons, and always is for any of them.
+  claim succeeds
+    == (1 <= step <= old @agenda.steps
+      and old @question is none
+      and not (old @annulled).has(step)
+      and not is_built_on(old @agenda, step)
+      and reopens_no_circle(old @agenda, step)
+      and (old @annulled).size < 100)
+
+  claim if succeeds {
+    every number: Number {
+      was = fate_of(old @agenda.fates, number)
+      putting_of(self, number)
+        == putting_of(old self, number) + if is_vote(was) and was?.step == step { 1 } else { 0 }
+    }
+  }
+
+  if not (1 <= step <= @agenda.steps) { fail error.not_found() }
+  @check_not_frozen()
+  if @annulled.has(step) {
+    fail error.conflict("step {step} has already been annulled", code: "already_annulled")
+  }
+
+  // It's tried on a copy, so that a refusal leaves the agenda as it was.
+  var reopened = copy @agenda
+  reopened.reopen(step) catch refusal { fail refusals.of_agenda(refusal) }
+  if voting_order.has_circle(reopened) {
+    fail error.conflict("votes would wait for each other in a circle", code: "circular_dependency")
+  }
+
+  if @annulled.size >= quotas.max_annulments {
+    fail error.conflict("a meeting holds {quotas.max_annulments} annulments", code: "meeting_full")
+  }
+
+  kept = AnnulledStep { annulment, fates: @agenda.fates_of_step(step) }
+  if kept.voted_on() is some(number) { @taken_back.get_or_insert(number, 0) += 1 }
+  @annulled[step] = kept
+  @agenda = reopened
+}
+
+spec fn reopens_no_circle(agenda: Agenda, step: Int) -> Bool {
+  every after: Agenda {
+    if is_reopening(agenda, after, step) { has_no_circle(after) }
+  }
 }

@@ -21,10 +21,94 @@ test "a saved meeting is refused if it lacks a minute, or if its votes wait in a
   expect Proceedings.restore(:as_submitted, papers, [a_minute()], none, Map()) is not none
 }
 
-test "a saved meeting is refused if one of its steps settled nothing" {
+test "a saved meeting is refused if a step that isn't annulled settled nothing" {
   fates: List<Fate?> = [Fate { step: 2, outcome: :carried }, none]
   papers = Agenda.restore([draft([]), draft([])], fates, 2) else panic("step 1 may be annulled")
   expect Proceedings.restore(:as_submitted, papers, [a_minute(), a_minute()], none, Map()) is none
+}
+
+// ## Annulling a step
+
+fn an_annulment() -> Annulment {
+  Annulment { reason: "Misheard.", recorded_by: 1, at: Moment.epoch() }
+}
+
+fn meeting_of(proposals: [Proposal]) -> Proceedings {
+  Proceedings.restore(:as_submitted, agenda_of(proposals), [], none, Map())
+    else panic("nothing is settled")
+}
+
+// Returns the refusal's code, if there was one.
+fn Proceedings.try_annul(edit self, step: Int) -> Text? {
+  before = copy self
+  @annul(step, an_annulment()) catch refusal {
+    expect self == before
+    return some(copy refusal.code)
+  }
+
+  none
+}
+
+test "an annulled step is kept, and only a vote uses up a putting and fixes the rule" {
+  var meeting = meeting_of([draft([]), draft([], depends_on: [1])])
+  is_a_vote = each(true, false)
+  if is_a_vote {
+    meeting.put_question(1)
+    meeting.record_vote(1, 1, false, a_minute())
+  } else {
+    meeting.withdraw(1, a_minute())
+  }
+
+  fates = copy meeting.agenda.fates
+  expect meeting.try_annul(1) is none and meeting.remaining_votes() == [1, 2]
+  expect meeting.annulled[1].fates.values().map(fate => some(copy fate)) == fates
+  expect (meeting.putting(1), meeting.putting(2)) == (if is_a_vote { 2 } else { 1 }, 1)
+  if is_a_vote {
+    expect meeting.choose_rule(:by_clause) fails error.Error { status: 409, .. }
+  } else {
+    meeting.choose_rule(:by_clause)
+  }
+}
+
+test "a meeting holds 100 annulments, and each other refusal is given ahead of that" {
+  var meeting = meeting_of([draft([]), draft([1]), draft([1]), draft([1, 3], depends_on: [2])])
+  for step in 1..=100 {
+    meeting.withdraw(1, a_minute())
+    expect meeting.try_annul(step) is none
+  }
+
+  meeting.withdraw(4, a_minute())
+  expect meeting.try_annul(101) == "meeting_full"
+  meeting.choose_rule(:latest_first)
+  meeting.submit(draft([1, 2], depends_on: [3]))
+  expect meeting.try_annul(101) == "circular_dependency"
+  meeting.withdraw(3, a_minute())
+  expect meeting.try_annul(101) == "built_on" and meeting.try_annul(100) == "already_annulled"
+  meeting.put_question(2)
+  expect meeting.try_annul(each(100, 101)) == "vote_in_progress"
+  expect meeting.annul(each(0, 103), an_annulment()) fails error.Error { status: 404, .. }
+}
+
+test "a saved meeting is refused if an annulled step stands too, or names what it didn't settle" {
+  var meeting = meeting_of([draft([]), draft([1]), draft([1], conflicts_with: [2])])
+  meeting.put_question(2)
+  meeting.record_vote(2, 1, true, a_minute())
+  var papers = copy meeting.agenda
+  meeting.annul(1, an_annulment())
+  var annulled = copy meeting.annulled
+  fault = each(0..6)
+  if fault > 0 { papers = meeting.agenda }
+  match fault {
+    1 => annulled[2] = meeting.annulled[1]
+    2 => _ = annulled[1].fates.swap_remove(2)
+    3 => annulled[1].fates[4] = meeting.annulled[1].fates[2]
+    4 => annulled[1].fates[3].outcome =
+      :fell(agenda.Cause { because: 2, link: :conflicts(agenda.Conflict { own: 3, rival: 1 }) })
+    else => {}
+  }
+
+  restored = Proceedings.restore(meeting.rule, papers, meeting.minutes, none, Map(), annulled)
+  expect (restored is not none) == (fault == 5)
 }
 
 // ## Whole meetings, run at random beside the model

@@ -4,6 +4,7 @@ import ./agenda { Agenda, Proposal }
 
 const max_proposals = 1_000
 const max_bytes = 2_000_000
+pub const max_annulments = 100
 
 // A motion may be amended this many levels down.
 const max_depth = 10

@@ -5,8 +5,8 @@ import server/db { Tx }
 import ./access { Bearer }
 import ./agenda { Number }
 import ./proceedings {
-  Count, Proceedings, adds_to, keeps_the_chosen_rule, keeps_the_freeze, never_reuses_a_putting,
-  votes_were_put,
+  Count, Proceedings, adds_to, annuls_nothing_in_use, keeps_the_chosen_rule, keeps_the_freeze,
+  never_reuses_a_putting, votes_were_put,
 }
 import ./rows { ChangeRow, FateRow, MinuteRow, ProposalRow, Rows }
 import ./voting_order { AmendmentOrder }
@@ -58,6 +58,7 @@ fn keeping_the_rules(
   apply: pure fn(edit Proceedings) fails error.Error,
 ) {
   claim if succeeds { adds_to(old meeting, meeting) }
+  claim if succeeds { annuls_nothing_in_use(old meeting, meeting) }
   claim if succeeds { keeps_the_freeze(old meeting, meeting) }
   claim if succeeds { votes_were_put(old meeting, meeting) }
   claim if succeeds { keeps_the_chosen_rule(old meeting, meeting) }
