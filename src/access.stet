@@ -136,6 +136,11 @@ Fates is tables.Shared { name = "fate" }
 
 pub fn fates() -> sql.Writable<Fates, sql.Everyone> { Fates.rows() }
 
+pub type Annulments {}
+Annulments is tables.Shared { name = "annulment" }
+
+pub fn annulments() -> sql.Writable<Annulments, sql.Everyone> { Annulments.rows() }
+
 pub type TakenBack {}
 TakenBack is tables.Shared { name = "taken_back" }
 

@@ -183,5 +183,46 @@ pub Migrations is db.Schema {
         """,
     ),
     db_rules.on_update("fate_is_final_again", "fate", "false"),
+
+    // An older build would count an annulled result, and show the public a motion that's open.
+    db.step(
+      "create_annulment",
+      """
+        create table annulment (
+          meeting_id bigint not null,
+          step bigint not null,
+          reason text not null,
+          recorded_by bigint not null references account,
+          at timestamptz not null,
+          primary key (meeting_id, step),
+          foreign key (meeting_id, step) references minute)
+        """,
+    ).block_rollback(),
+    db_rules.on_update("annulment_is_final", "annulment", "false"),
+    db_rules.on_delete("annulment_is_kept", "annulment", "false"),
+
+    // A proposal can now have a fate in several steps, but only in one that stands.
+    db.step(
+      "key_fate_by_step",
+      """
+        alter table fate
+          drop constraint fate_meeting_id_because_fkey,
+          drop constraint fate_pkey,
+          add constraint fate_pkey primary key (meeting_id, proposal, step);
+        alter table fate add constraint fate_meeting_id_because_fkey
+          foreign key (meeting_id, because, step) references fate deferrable initially deferred
+        """,
+    ),
+    db_rules.on_insert(
+      "fate_stands_alone",
+      "fate",
+      """
+        not exists (select from annulment where meeting_id = new.meeting_id and step = new.step)
+        and not exists (
+          select from fate
+          where meeting_id = new.meeting_id and proposal = new.proposal and step <> new.step
+            and step not in (select step from annulment where meeting_id = new.meeting_id))
+        """,
+    ),
   ]
 }

@@ -1084,6 +1084,32 @@ test "the database refuses to rewrite the record" {
   })
 }
 
+fn slip_in_result(proposal: Int, step: Int) -> Bool {
+  tamper("""
+    insert into {access.fates()} (meeting_id, proposal, step, status)
+    values (1, {proposal}, {step}, 'rejected')
+    """)
+}
+
+test "the database keeps each annulment, and allows a proposal one result that stands" {
+  with_server(() => {
+    _ = start_meeting().post(motions, park)
+    _ = vote(1, "carried")
+    expect tamper(
+      "insert into {access.minutes()} (meeting_id, step, recorded_by, at) values (1, 2, 1, now())"
+    )
+    expect not slip_in_result(1, step: 1) and not slip_in_result(1, step: 2)
+    expect tamper("""
+      insert into {access.annulments()} (meeting_id, step, reason, recorded_by, at)
+      values (1, 1, 'Misheard.', 1, now())
+      """)
+    expect not slip_in_result(2, step: 1) and slip_in_result(1, step: 2)
+    expect statuses() == "rejected open"
+    expect not tamper("update {access.annulments()} set reason = 'None.'")
+    expect not tamper("delete from {access.annulments()}")
+  })
+}
+
 test "a token that an older build issued to the first clerk is revoked, and the others are kept" {
   older = database.Migrations.steps[..17]
   issued: List<Sql> = [

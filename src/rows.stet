@@ -3,16 +3,19 @@ part rows/rules
 
 import sql { Row }
 import ./agenda { Agenda, Cause, Conflict, Fate, Link, Number, Outcome, Proposal, Status, fate_of }
+import ./annulments { Annulled, AnnulledStep, Annulment }
 import ./clauses { ClauseNumber, WrittenChange }
-import ./proceedings { Count, Minute, Proceedings, TakenBack, Tally, adds_to }
+import ./proceedings { Count, Minute, Proceedings, TakenBack, Tally, adds_to, recorded }
 import ./voting_order { AmendmentOrder }
 
-// Proposals and minutes are in order, and the others may be in any.
+// Proposals and minutes are in order, and the others may be in any. An annulled step keeps its
+// minute and its fates.
 pub data Rows {
   proposals: List<ProposalRow> = [],
   changes: List<ChangeRow> = [],
   minutes: List<MinuteRow> = [],
   fates: List<FateRow> = [],
+  annulments: List<AnnulmentRow> = [],
 }
 
 pub data ProposalRow is Row {
@@ -52,6 +55,14 @@ pub data FateRow is Row {
   clause: ClauseNumber? = none,
 }
 
+pub data AnnulmentRow is Row {
+  meeting_id: Int,
+  step: Int,
+  reason: Text,
+  recorded_by: Int,
+  at: Moment,
+}
+
 // Returns the rows that a change adds to those that are saved.
 pub fn added(meeting_id: Int, before: Proceedings, after: Proceedings) -> Rows {
   proved require adds_to(before, after)
@@ -70,6 +81,7 @@ pub fn added(meeting_id: Int, before: Proceedings, after: Proceedings) -> Rows {
     changes: change_rows(meeting_id, after.agenda.proposals, from: before.agenda.proposals.size),
     minutes: minute_rows(meeting_id, after.minutes, from: before.minutes.size),
     fates: fate_rows(meeting_id, after.agenda.fates, after_step: before.agenda.steps),
+    annulments: annulment_rows(meeting_id, after.annulled, saved: before.annulled),
   }
 }
 
@@ -90,7 +102,8 @@ pub fn restore(
   }
 
   proposals = with_changes(try proposals_of(rows.proposals), rows.changes)
-  fates = try fates_of(rows.fates, proposals.size)
+  annulled = try with_fates(annulments_of(rows.annulments), rows.fates)
+  fates = try fates_of(rows.fates, proposals.size, annulled)
   minutes = try minutes_of(rows.minutes)
   restored = try Agenda.restore(proposals, fates, minutes.size)
   prove every saved: Proceedings {
@@ -99,7 +112,7 @@ pub fn restore(
     voting_order.loading_makes_no_circle(saved.agenda, restored)
   }
 
-  Proceedings.restore(rule, restored, minutes, question, taken_back)
+  Proceedings.restore(rule, restored, minutes, question, taken_back, annulled)
 }
 
 // ## Proposals
@@ -236,25 +249,31 @@ fn fate_rows(meeting_id: Int, fates: [Fate?], after_step: Size) -> List<FateRow>
   rows
 }
 
-fn fates_of(rows: [FateRow], count: Size) -> List<Fate?>? {
-  claim every saved: Agenda {
-    if saved.fates.size == count and list_fates(rows, saved.fates, 0) { result == saved.fates }
+// Returns those that stand.
+fn fates_of(rows: [FateRow], count: Size, annulled: Annulled) -> List<Fate?>? {
+  claim every saved: Proceedings {
+    if saved.agenda.fates.size == count
+        and saved.annulled == annulled
+        and list_every_fate(rows, saved) {
+      result == saved.agenda.fates
+    }
   }
 
   var fates = List.filled<Fate?>(count, none)
   for done, row in rows {
-    invariant every it in rows[..done] { fate_of(fates, it.proposal) is not none }
-    invariant every saved: Agenda {
-      if saved.fates.size == count and list_fates(rows, saved.fates, 0) {
-        every at, fate in fates { fate is none or fate == saved.fates[at] }
+    invariant every it in rows[..done] {
+      annulled.has(it.step) or fate_of(fates, it.proposal) is not none
+    }
+
+    invariant every saved: Proceedings {
+      if saved.agenda.fates.size == count
+          and saved.annulled == annulled
+          and list_every_fate(rows, saved) {
+        every at, fate in fates { fate is none or fate == saved.agenda.fates[at] }
       }
     }
 
-    fates[row.proposal - 1] = Fate {
-      step: row.step,
-      outcome: try row.outcome(),
-      spared: row.spared,
-    }
+    if not annulled.has(row.step) { fates[row.proposal - 1] = try row.fate() }
   }
 
   fates
@@ -284,6 +303,10 @@ fn FateRow.of(meeting_id: Int, proposal: Number, fate: Fate) -> FateRow {
   row
 }
 
+fn FateRow.fate(self) -> Fate? {
+  Fate { step: @step, outcome: try @outcome(), spared: @spared }
+}
+
 fn FateRow.outcome(self) -> Outcome? {
   match @status {
     :open => none
@@ -301,4 +324,31 @@ fn FateRow.link(self) -> Link {
   }
 
   :amends
+}
+
+// ## Annulments
+
+fn annulment_rows(meeting_id: Int, annulled: Annulled, saved: Annulled) -> List<AnnulmentRow> {
+  claim list_annulments(result, annulled, saved.keys())
+
+  annulled.keys().filter(step => not saved.has(step)).map(step => {
+    it = annulled[step].annulment
+    AnnulmentRow { meeting_id, step, reason: it.reason, recorded_by: it.recorded_by, at: it.at }
+  })
+}
+
+// They have no fates yet.
+fn annulments_of(rows: [AnnulmentRow]) -> Annulled {
+  Map.of(rows, row => {
+    annulment = Annulment { reason: row.reason, recorded_by: row.recorded_by, at: row.at }
+    (row.step, AnnulledStep { annulment, fates: Map() })
+  })
+}
+
+fn with_fates(take annulled: Annulled, rows: [FateRow]) -> Annulled? {
+  for row in rows {
+    if edit annulled.get(row.step) is some(it) { it.fates[row.proposal] = try row.fate() }
+  }
+
+  annulled
 }

@@ -42,6 +42,23 @@ test "a meeting is restored from its rows, whichever way its changes and results
   expect added(1, full_meeting(), full_meeting()) == Rows {}
 }
 
+test "an annulment only adds its own row, and a proposal that's settled again is restored" {
+  var meeting = full_meeting(), saved = added(1, empty_meeting(), full_meeting())
+  annulment = Annulment { reason: "Misheard.", recorded_by: 8, at: Moment.epoch() }
+  for step in [3, 1] { meeting.annul(step, annulment) }
+  annulling = added(1, full_meeting(), meeting)
+  expect annulling == Rows { annulments: annulling.annulments } and annulling.annulments.size == 2
+
+  before = copy meeting
+  meeting.withdraw(1, Minute { recorded_by: 7, at: Moment.epoch() })
+  later = added(1, before, meeting)
+  saved.annulments = annulling.annulments + later.annulments
+  saved.minutes += later.minutes
+  saved.fates += later.fates
+  if each(true, false) { saved.fates.reverse() }
+  expect restore(:as_submitted, none, meeting.taken_back, saved) == meeting
+}
+
 test "a gap in the proposals or the minutes is refused" {
   var saved = added(1, empty_meeting(), full_meeting())
   if each(true, false) { saved.proposals[5].number = 7 } else { saved.minutes[2].step = 4 }

@@ -8,7 +8,7 @@ import ./proceedings {
   Count, Proceedings, adds_to, annuls_nothing_in_use, keeps_the_chosen_rule, keeps_the_freeze,
   never_reuses_a_putting, votes_were_put,
 }
-import ./rows { ChangeRow, FateRow, MinuteRow, ProposalRow, Rows }
+import ./rows { AnnulmentRow, ChangeRow, FateRow, MinuteRow, ProposalRow, Rows }
 import ./voting_order { AmendmentOrder }
 
 // `names` has those of the accounts that the proceedings mention.
@@ -78,6 +78,7 @@ fn load_proceedings(edit tx: Tx, meeting: MeetingRow) -> Proceedings {
       "select * from {access.minutes()} where meeting_id = {id} order by step"
     ),
     fates: tx.all<FateRow>("select * from {access.fates()} where meeting_id = {id}"),
+    annulments: tx.all<AnnulmentRow>("select * from {access.annulments()} where meeting_id = {id}"),
   }
 
   counts = tx.all<TakenBackRow>("select * from {access.taken_back()} where meeting_id = {id}")
@@ -91,6 +92,7 @@ fn save(edit tx: Tx, added: Rows) {
   if not added.changes.is_empty() { _ = tx.insert_all(access.changes(), added.changes) }
   for row in added.minutes { tx.insert(access.minutes(), row) }
   if not added.fates.is_empty() { _ = tx.insert_all(access.fates(), added.fates) }
+  for row in added.annulments { tx.insert(access.annulments(), row) }
 }
 
 fn save_taken_back(edit tx: Tx, id: Int, before: Proceedings, after: Proceedings) {
@@ -106,6 +108,7 @@ fn save_taken_back(edit tx: Tx, id: Int, before: Proceedings, after: Proceedings
 fn with_names(edit tx: Tx, row: MeetingRow, take proceedings: Proceedings) -> Meeting {
   ids = proceedings.agenda.proposals.map(proposal => proposal.mover)
     + proceedings.minutes.map(minute => minute.recorded_by)
+    + proceedings.annulled.map((_, it) => it.annulment.recorded_by)
   accounts =
     tx.all<access.AccountName>("select * from {access.account_names()} where id = any({ids})")
   names = Map.of(accounts, account => (account.id, copy account.name))

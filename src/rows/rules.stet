@@ -5,7 +5,8 @@ spec fn are_record_of(rows: Rows, meeting: Proceedings) -> Bool {
   list_proposals(rows.proposals, meeting.agenda.proposals, 0)
     and list_changes(rows.changes, meeting.agenda.proposals, 0)
     and list_minutes(rows.minutes, meeting.minutes, 0)
-    and list_fates(rows.fates, meeting.agenda.fates, 0)
+    and list_every_fate(rows.fates, meeting)
+    and list_annulments(rows.annulments, meeting.annulled, [])
 }
 
 spec fn is_union(all: Rows, saved: Rows, added: Rows) -> Bool {
@@ -13,6 +14,7 @@ spec fn is_union(all: Rows, saved: Rows, added: Rows) -> Bool {
     and all.minutes == saved.minutes + added.minutes
     and is_permutation(all.changes, saved.changes + added.changes)
     and is_permutation(all.fates, saved.fates + added.fates)
+    and is_permutation(all.annulments, saved.annulments + added.annulments)
 }
 
 // Each of these four leaves out the first `skipped` proposals or steps.
@@ -50,6 +52,34 @@ spec fn list_fates(rows: [FateRow], fates: [Fate?], skipped: Size) -> Bool {
         any row in rows { row.proposal == at + 1 }
       }
     }
+}
+
+// They have what each step settled, whether or not it stands.
+spec fn list_every_fate(rows: [FateRow], meeting: Proceedings) -> Bool {
+  (every row in rows {
+    recorded(meeting, row.step, row.proposal) is some(fate) and is_fate(row, fate)
+  })
+    and every step in 1..meeting.agenda.steps + 1 {
+      every number: Number {
+        recorded(meeting, step, number) is none
+          or any row in rows { row.step == step and row.proposal == number }
+      }
+    }
+}
+
+spec fn list_annulments(rows: [AnnulmentRow], annulled: Annulled, skipped: [Int]) -> Bool {
+  (every row in rows {
+    annulled.get(row.step) is some(it) and is_annulment(row, it.annulment)
+  })
+    and every step, _ in annulled {
+      skipped.has(step) or any row in rows { row.step == step }
+    }
+}
+
+spec fn is_annulment(row: AnnulmentRow, annulment: Annulment) -> Bool {
+  row.reason == annulment.reason
+    and row.recorded_by == annulment.recorded_by
+    and row.at == annulment.at
 }
 
 spec fn is_proposal(row: ProposalRow, proposal: Proposal) -> Bool {
