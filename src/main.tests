@@ -914,6 +914,172 @@ test "one meeting's proposals and results stay out of another's" {
   })
 }
 
+// ## Annulling a step
+
+fn annul(step: Int, client: TestClient = clerk(), reason: Str = "Misheard.") -> Reply {
+  client.post("{steps}/{step}/annulment", json.object().text("reason", reason).finish())
+}
+
+fn is_built_on(reply: Reply, later: Int) -> Bool {
+  refusal(reply) == "409 built_on" and reply.text_at("error").starts_with("step {later} ")
+}
+
+fn vote_again(number: Int, result: Str) {
+  expect put(clerk(), number).int_at("putting") == 2
+  expect record_for(2, number, result).status() == 201
+}
+
+fn move(member: TestClient, clause: Str, depends_on: [Int] = []) -> Reply {
+  body =
+    json.object().text("title", "A motion").put("clauses", [clause]).put("depends_on", depends_on)
+  member.post(motions, body.finish())
+}
+
+test "a misheard vote is annulled and taken again, and the business done since stands" {
+  with_server(() => {
+    (ann, deputy) = (start_budget(), add_account("Di", "clerk"))
+    for text in ["Spend 80.", "Spend 120."] { _ = amend(ann, 1, replacing("2", text)) }
+    _ = amend(ann, 1, replacing("3", "Open in June."))
+    _ = put(clerk(), 2)
+    misheard = record(clerk(), 2, "carried", `,"tally":{"in_favor":5,"against":4}`)
+    _ = vote(4, "carried")
+
+    annulled = annul(1, deputy)
+    expect annulled.status() == 201 and refusal(annul(1)) == "409 already_annulled"
+    note = annulled.json_at("annulled")
+    expect note.starts_with(`{"reason":"Misheard.","recorded_by":"Di","at":"`)
+    expect annulled.body.replace(",\"annulled\":{note}", "") == misheard.body
+    expect order() == [2, 3, 1] and statuses() == "open open open carried"
+    reopened = ann.get("/meetings/1/proposals/3")
+    expect reopened.json_at("chain") == "[]" and not reopened.contains(`"step"`)
+
+    expect put(clerk(), 2).int_at("putting") == 2
+    expect refusal(record(clerk(), 2, "rejected")) == "409 wrong_putting"
+    expect record_for(2, 2, "rejected").int_at("step") == 3
+    for number in [3, 1] { _ = vote(number, "carried") }
+    expect final_words() == ["Build a park.", "Spend 120.", "Open in June."]
+    expect anonymous().get("{motions}/1").json_at("took_effect") == "[1,3,4]"
+    expect ann.get("/meetings/1/proposals/2").int_at("step.step") == 3
+
+    listed = ann.get(steps)
+    expect listed.json_at("steps.0") == annulled.body and listed.body.count(`"annulled"`) == 1
+    expect listed.text_at("steps.0.result") == "carried" and listed.int_at("steps.size") == 5
+    expect listed.text_at("steps.0.fell.0.reason")
+      == "It changes clause 2, as does proposal 2, which was carried."
+  })
+}
+
+test "a motion's vote is annulled before its amendment's, and the rule stays fixed" {
+  with_server(() => {
+    _ = amend(start_budget(), 1, replacing("2", "Spend 80."))
+    for number in [2, 1] { _ = vote(number, "carried") }
+    expect is_built_on(annul(1), 2) and annul(2).status() == 201
+    expect anonymous().get("{motions}/1").status() == 404
+    expect annul(1).status() == 201
+    expect refusal(choose(clerk(), "latest_first")) == "409 voting_begun"
+    vote_again(2, "rejected")
+    vote_again(1, "carried")
+    expect final_words() == ["Build a park.", "Spend 100.", "Open in May."]
+  })
+}
+
+test "a rejection can't be annulled once a rival has been carried" {
+  with_server(() => {
+    ann = start_budget()
+    for text in ["Spend 80.", "Spend 120."] { _ = amend(ann, 1, replacing("2", text)) }
+    _ = vote(2, "rejected")
+    if each(true, false) {
+      _ = vote(3, "carried")
+      expect is_built_on(annul(1), 2)
+    } else {
+      _ = vote(3, "rejected")
+      expect annul(1).status() == 201 and order() == [2, 1] and statuses() == "open open rejected"
+    }
+  })
+}
+
+test "a vote on a dependent rests on its dependency's, and another motion is left alone" {
+  with_server(() => {
+    ann = start_budget()
+    _ = (move(ann, "Hire a keeper.", depends_on: [1]), move(ann, "Buy buses."))
+    _ = (vote(1, "carried"), vote(2, "rejected"), vote(3, "carried"))
+    buses = anonymous().get("{motions}/3")
+    expect is_built_on(annul(1), 2)
+    for step in [2, 1] { expect annul(step).status() == 201 }
+    expect order() == [1, 2]
+    expect buses.status() == 200 and anonymous().get("{motions}/3").body == buses.body
+  })
+}
+
+test "an annulled withdrawal reopens what fell by it, and uses up no putting" {
+  with_server(() => {
+    ann = start_budget()
+    _ = move(ann, "Hire a keeper.", depends_on: [1])
+    expect fallen(withdraw(ann, 1)) == [2]
+    expect annul(1).status() == 201 and statuses() == "open open"
+    expect withdraw(ann, 2).int_at("step") == 2 and ann.get(steps).int_at("steps.size") == 2
+    expect put(clerk(), 1).int_at("putting") == 1
+    expect record(clerk(), 1, "carried").int_at("step") == 3
+    expect ann.get(steps).text_at("steps.0.fell.0.reason")
+      == "It depends on proposal 1, which was withdrawn."
+  })
+}
+
+test "a reopened amendment counts as changing every clause that it names" {
+  with_server(() => {
+    ann = start_budget()
+    _ = amend(ann, 1, replacing("1", "Build a pool.") + "," + replacing("3", "Open in May."))
+    _ = vote(2, "carried")
+    expect amend(ann, 1, replacing("3", "Open in July.")).int_at("number") == 3
+    if each(true, false) {
+      expect annul(1).status() == 201 and order() == [2, 3, 1]
+    } else {
+      _ = vote(3, "carried")
+      expect is_built_on(annul(1), 2)
+    }
+  })
+}
+
+test "an annulment is refused if votes would wait for each other in a circle" {
+  with_server(() => {
+    ann = start_budget()
+    for clause in ["1", "2"] { _ = amend(ann, 1, replacing(clause, "Other words.")) }
+    _ = amend(ann, 3, replacing("2", "Spend 80."), `,"depends_on":[2]`)
+    expect withdraw(ann, 4).status() == 201 and choose(clerk(), "latest_first").status() == 204
+    expect amend(ann, 2, replacing("1", "Build a lido."), `,"depends_on":[3]`).status() == 201
+    expect refusal(annul(1)) == "409 circular_dependency"
+    expect withdraw(ann, 5).int_at("step") == 2
+    expect annul(1).status() == 201 and order() == [2, 4, 3, 1]
+  })
+}
+
+test "only a clerk annuls, with a reason and between votes, and it's saved once" {
+  with_server(() => {
+    (ann, chair) = (start_budget(), add_account("Cy", "chair"))
+    _ = amend(ann, 1, replacing("1", "Build a pool."))
+    _ = vote(2, "carried")
+    for client in [ann, chair] { expect annul(1, client).status() == 403 }
+    expect annul(1, anonymous()).status() == 401
+    for reason in ["", "   ", "\u{a0}\n", "Mis\u{0}heard.", "é".repeat(501)] {
+      for step in [1, 2] { expect annul(step, reason: reason).status() == 400 }
+    }
+
+    _ = put(chair, 1)
+    for step in [-1, 0, 2] { expect annul(step).status() == 404 }
+    expect refusal(annul(1)) == "409 vote_in_progress"
+    _ = chair.delete(question)
+
+    keyed = clerk().with_header("idempotency-key", "annul 1")
+    (first, again) = (annul(1, keyed, "é".repeat(500)), annul(1, keyed, "é".repeat(500)))
+    expect (first.status(), again.status()) == (201, 201) and again.body == first.body
+    listed = ann.get(steps)
+    kill()
+    start([])
+    expect ann.get(steps).body == listed.body and listed.json_at("steps") == "[{first.body}]"
+    expect order() == [2, 1] and put(chair, 2).int_at("putting") == 2
+  })
+}
+
 // ## Random meetings, beside the model
 
 fn send(member: TestClient, proposal: Proposal) -> Reply {
@@ -1177,10 +1343,14 @@ fn set_up_member(name: Str) -> Customer {
   _ = clerk().post("{meeting}/votes", `{"proposal":1,"result":"carried"}`)
   _ = anonymous().get("{meeting}/motions/1")
   _ = member.post("{meeting}/proposals/3/withdrawal", "")
+  _ = clerk().post("{meeting}/steps/2/annulment", `{"reason":"Misheard."}`)
   Customer {
     people: [chair, member],
     staff: [clerk()],
-    staff_only: ["/accounts/*", "POST /meetings", "/meetings/:id/rules", "/meetings/:id/votes"],
+    staff_only: [
+      "/accounts/*", "POST /meetings", "/meetings/:id/rules", "/meetings/:id/votes",
+      "/meetings/:id/steps/:step/annulment",
+    ],
     refused: [(member, "PUT DELETE /meetings/*")],
   }
 }

@@ -2,8 +2,8 @@
 import error
 import json { Json }
 import ./agenda {
-  Agenda, Fate, Number, Proposal, Refusal, fate_of, is_built_on, is_reopening, is_vote, is_vote_on,
-  was_carried,
+  Agenda, Fate, Number, Outcome, Proposal, Refusal, fate_of, is_ascending, is_built_on,
+  is_reopening, is_vote, is_vote_on, was_carried,
 }
 import ./annulments { Annulled, AnnulledStep, Annulment }
 import ./quotas
@@ -252,6 +252,26 @@ pub fn Proceedings.restore(
   }
 
   Proceedings { rule, agenda, minutes, question, taken_back, annulled }
+}
+
+// What a step settled, whether or not it has been annulled since.
+pub fn Proceedings.settled_in(self, step: Int) -> List<Number> {
+  claim is_ascending(result)
+  claim every number: Number {
+    result.has(number) == (recorded(self, step, number) is not none)
+  }
+
+  annulled = @annulled.get(step) else return @agenda.settled_in(step)
+  @agenda.numbers().filter(number => annulled.fates.has(number))
+}
+
+// How that step settled one of those.
+pub fn Proceedings.outcome_in(self, step: Int, number: Number) -> Outcome {
+  claim recorded(self, step, number)?.outcome == result
+
+  if @annulled.get(step) is some(annulled) { return annulled.fates[number].outcome }
+  if @agenda.fate(number) is some(fate) and fate.step == step { return fate.outcome }
+  panic("the step settled it")
 }
 
 pub fn Proceedings.choose_rule(edit self, rule: AmendmentOrder) {

@@ -108,10 +108,15 @@ fn show_proposal(_: SignedIn<Bearer>, edit tx: Tx, id: Int, number: Number) -> D
   meeting = storage.load(edit tx, id)
   papers = meeting.proceedings.agenda
   if not papers.has(number) { fail error.not_found() }
+  settled_in = papers.fate(number)?.step
   Detail {
     proposal: views.proposal(meeting, number),
     text: if papers.is_open(number) { wording.text_with(papers, number) } else { none },
-    chain: views.falls(papers, papers.chain(number)),
-    step: papers.fate(number).map(fate => views.step(meeting, fate.step)),
+    chain: if settled_in is some(step) {
+      views.falls(meeting.proceedings, step, papers.chain(number))
+    } else {
+      []
+    },
+    step: settled_in.map(step => views.step(meeting, step)),
   }
 }

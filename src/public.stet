@@ -8,6 +8,7 @@ import server/http { Anyone }
 import server/verbs { Verbs }
 import ./access { Bearer }
 import ./agenda { Agenda, Number, Status, fate_of, is_ascending, was_carried }
+import ./proceedings { Proceedings, recorded }
 import ./storage { Meeting }
 import ./views { Heading, ProposalView, StepView }
 import ./voting_order { AmendmentOrder }

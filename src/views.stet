@@ -3,7 +3,7 @@ import json { Json }
 import server/row_ids
 import ./agenda { Agenda, Cause, Conflict, Number, Status }
 import ./clauses { WrittenChange }
-import ./proceedings { Tally }
+import ./proceedings { Proceedings, Tally }
 import ./storage { Meeting }
 
 pub data Heading is Json { number: Number, title: Text, status: Status, amends: Number? }
@@ -45,7 +45,7 @@ pub fn proposal(meeting: Meeting, number: Number) -> ProposalView {
   }
 }
 
-// A vote or a withdrawal, with all that fell by it.
+// A vote or a withdrawal, with all that fell by it. It reads the same once it's annulled.
 pub data StepView is Json {
   step: Int,
   proposal: Number,
@@ -55,53 +55,63 @@ pub data StepView is Json {
   recorded_by: Text,
   at: Moment,
   fell: List<Fall>,
+  annulled: AnnulmentView?,
 }
+
+pub data AnnulmentView is Json { reason: Text, recorded_by: Text, at: Moment }
 
 // The rows that these come from are never deleted, so a repeated request may be shown them again.
 pub StepView is row_ids.Searchable {
   skip title
   skip recorded_by
   skip fell
+  skip annulled
 }
 
 // `because` is the step's own proposal, or another that fell in that step.
 pub data Fall is Json { proposal: Number, title: Text, because: Number, reason: Text }
 
 pub fn step(meeting: Meeting, step: Int) -> StepView {
-  (papers, minute) = (meeting.proceedings.agenda, meeting.proceedings.minutes[step - 1])
-  settled = papers.settled_in(step)
-  decided = settled.first_where(number => papers.status(number) != :fell)
+  (record, minute) = (meeting.proceedings, meeting.proceedings.minutes[step - 1])
+  settled = record.settled_in(step)
+  decided = settled.first_where(number => record.outcome_in(step, number) is not :fell(_))
     else panic("a step begins with a vote or a withdrawal")
   StepView {
     step,
     proposal: decided,
-    title: papers.proposal(decided).title,
-    result: papers.status(decided),
+    title: record.agenda.proposal(decided).title,
+    result: record.outcome_in(step, decided).status(),
     tally: minute.tally,
     recorded_by: meeting.names[minute.recorded_by],
     at: minute.at,
-    fell: falls(papers, settled),
+    fell: falls(record, step, settled),
+    annulled: annulment(meeting, step),
   }
 }
 
-// Says why each of these fell, and leaves out any that didn't.
-pub fn falls(agenda: Agenda, numbers: [Number]) -> List<Fall> {
-  numbers.filter_map(number => fall(agenda, number))
+fn annulment(meeting: Meeting, step: Int) -> AnnulmentView? {
+  it = (try meeting.proceedings.annulled.get(step)).annulment
+  AnnulmentView { reason: it.reason, recorded_by: meeting.names[it.recorded_by], at: it.at }
 }
 
-pub fn fall(agenda: Agenda, number: Number) -> Fall? {
-  cause = try agenda.cause(number)
+// Says why each of these fell in the step that settled them, and leaves out any that didn't.
+pub fn falls(record: Proceedings, step: Int, numbers: [Number]) -> List<Fall> {
+  numbers.filter_map(number => fall(record, step, number))
+}
+
+pub fn fall(record: Proceedings, step: Int, number: Number) -> Fall? {
+  :fell(cause) = record.outcome_in(step, number) else return none
   Fall {
     proposal: number,
-    title: agenda.proposal(number).title,
+    title: record.agenda.proposal(number).title,
     because: cause.because,
-    reason: reason(agenda, number, cause),
+    reason: reason(record.agenda, number, cause, record.outcome_in(step, cause.because).status()),
   }
 }
 
-fn reason(agenda: Agenda, number: Number, cause: Cause) -> Text {
+// `status` is what became of the cause in that step.
+fn reason(agenda: Agenda, number: Number, cause: Cause, status: Status) -> Text {
   because = cause.because
-  status = agenda.status(because)
   ended: Text = if status == :fell { "fell" } else { "was {status.name}" }
   match cause.link {
     :amends => "It amends proposal {because}, which {ended}."

@@ -1,4 +1,4 @@
-// The routes that settle proposals, and that list those steps.
+// The routes that settle proposals, and that list and annul those steps.
 import error
 import json { Json }
 import server/db { Tx }
@@ -6,6 +6,7 @@ import server/http { Created, SignedIn }
 import server/verbs { Verbs }
 import ./access { Bearer, Clerk }
 import ./agenda { Number }
+import ./annulments { Annulment }
 import ./proceedings { Minute, Tally }
 import ./storage { Meeting }
 import ./views { StepView }
@@ -14,6 +15,7 @@ pub fn add_routes(edit router: http.Router<Bearer>) {
   router.change("POST /meetings/:id/votes", record_vote)
   router.change("POST /meetings/:id/proposals/:number/withdrawal", withdraw)
   router.query("GET /meetings/:id/steps", list_steps)
+  router.change("POST /meetings/:id/steps/:step/annulment", annul)
 }
 
 type VoteResult = carried | rejected
@@ -59,4 +61,18 @@ fn list_steps(_: SignedIn<Bearer>, edit tx: Tx, id: Int) -> Listed {
   Listed {
     steps: List.filled_by(meeting.proceedings.agenda.steps, at => views.step(meeting, at + 1)),
   }
+}
+
+// The database would refuse a NUL too, but only after the refusals that should come later.
+type Reason = Text
+  where not it.is_blank() and it.char_count() <= 500 and not it.has(0),
+    "must have 1 to 500 characters, with no NUL"
+
+data NewAnnulment is Json { reason: Reason }
+
+fn annul(clerk: Clerk, edit tx: Tx, id: Int, step: Int, new: NewAnnulment) -> Created<StepView> {
+  bearer = access.bearer_of(clerk)
+  annulment = Annulment { reason: new.reason, recorded_by: bearer.account, at: Clock.now() }
+  saved = storage.change(edit tx, bearer, id, proceedings => proceedings.annul(step, annulment))
+  Created(views.step(saved, step))
 }

@@ -91,20 +91,31 @@ proof fn families_agree(a: Agenda, b: Agenda, motion: Number) {
 }
 
 proof fn steps_agree(a: Meeting, b: Meeting, step: Int) {
-  require settled_alike(a, b)
+  require settled_alike(a, b),
+    not a.proceedings.annulled.has(step),
+    not b.proceedings.annulled.has(step)
   claim if views.step(a, step) returns first and views.step(b, step) returns second {
     first == second
   } by {
-    (papers, others) = (a.proceedings.agenda, b.proceedings.agenda)
-    same_members_sorted(papers.settled_in(step), others.settled_in(step), (x, y) => x < y)
-    lists_of_falls_agree(papers, others, papers.settled_in(step))
+    (ours, theirs) = (a.proceedings, b.proceedings)
+    same_members_sorted(ours.settled_in(step), theirs.settled_in(step), (x, y) => x < y)
+    lists_of_falls_agree(ours, theirs, step, ours.settled_in(step))
+  }
+}
+
+// The step did the same in both, and all that it settled is settled now.
+spec fn have_same_step(a: Proceedings, b: Proceedings, step: Int) -> Bool {
+  have_same_record(a.agenda, b.agenda) and every number: Number {
+    recorded(a, step, number) == recorded(b, step, number)
+      and (recorded(a, step, number) is none or fate_of(a.agenda.fates, number) is not none)
   }
 }
 
 // Each proposal that a fall's reason mentions is settled.
-proof fn falls_agree(a: Agenda, b: Agenda, number: Number) {
-  require have_same_record(a, b), fate_of(a.fates, number) is not none
-  claim if views.fall(a, number) returns first and views.fall(b, number) returns second {
+proof fn falls_agree(a: Proceedings, b: Proceedings, step: Int, number: Number) {
+  require have_same_step(a, b, step)
+  claim if views.fall(a, step, number) returns first
+      and views.fall(b, step, number) returns second {
     first == second
   }
 }
@@ -113,16 +124,23 @@ spec fn are_settled(agenda: Agenda, numbers: [Number]) -> Bool {
   every number in numbers { fate_of(agenda.fates, number) is not none }
 }
 
-proof fn lists_of_falls_agree(a: Agenda, b: Agenda, numbers: [Number]) {
-  require have_same_record(a, b), are_settled(a, numbers)
-  claim if views.falls(a, numbers) returns first and views.falls(b, numbers) returns second {
+proof fn lists_of_falls_agree(a: Proceedings, b: Proceedings, step: Int, numbers: [Number]) {
+  require have_same_step(a, b, step)
+  claim if views.falls(a, step, numbers) returns first
+      and views.falls(b, step, numbers) returns second {
     first == second
   } by {
-    prove every number in numbers { identical(views.fall(a, number), views.fall(b, number)) } by {
-      falls_agree(a, b, number)
+    prove every number in numbers {
+      identical(views.fall(a, step, number), views.fall(b, step, number))
+    } by {
+      falls_agree(a, b, step, number)
     }
 
-    filter_map_same(numbers, number => views.fall(a, number), number => views.fall(b, number))
+    filter_map_same(
+      numbers,
+      number => views.fall(a, step, number),
+      number => views.fall(b, step, number),
+    )
   }
 }
 
