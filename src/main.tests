@@ -935,6 +935,13 @@ fn move(member: TestClient, clause: Str, depends_on: [Int] = []) -> Reply {
   member.post(motions, body.finish())
 }
 
+fn history(motion: Int) -> List<Int> {
+  shown = anonymous().get("{motions}/{motion}")
+  List.filled_by(shown.int_at("history.size"), at => shown.int_at("history.{at}.step"))
+}
+
+fn reopened_motions() -> Text { anonymous().get("/meetings/1").json_at("reopened") }
+
 test "a misheard vote is annulled and taken again, and the business done since stands" {
   with_server(() => {
     (ann, deputy) = (start_budget(), add_account("Di", "clerk"))
@@ -966,6 +973,8 @@ test "a misheard vote is annulled and taken again, and the business done since s
     expect listed.text_at("steps.0.result") == "carried" and listed.int_at("steps.size") == 5
     expect listed.text_at("steps.0.fell.0.reason")
       == "It changes clause 2, as does proposal 2, which was carried."
+    expect history(1) == [1, 2, 3, 4, 5]
+    expect anonymous().get("{motions}/1").json_at("history") == listed.json_at("steps")
   })
 }
 
@@ -975,11 +984,13 @@ test "a motion's vote is annulled before its amendment's, and the rule stays fix
     for number in [2, 1] { _ = vote(number, "carried") }
     expect is_built_on(annul(1), 2) and annul(2).status() == 201
     expect anonymous().get("{motions}/1").status() == 404
-    expect annul(1).status() == 201
+    expect anonymous().get("/meetings/1").json_at("motions") == "[]" and reopened_motions() == "[1]"
+    expect annul(1).status() == 201 and reopened_motions() == "[1]"
     expect refusal(choose(clerk(), "latest_first")) == "409 voting_begun"
     vote_again(2, "rejected")
     vote_again(1, "carried")
     expect final_words() == ["Build a park.", "Spend 100.", "Open in May."]
+    expect history(1) == [1, 2, 3, 4] and reopened_motions() == "[]"
   })
 }
 
@@ -1016,10 +1027,12 @@ test "an annulled withdrawal reopens what fell by it, and uses up no putting" {
     ann = start_budget()
     _ = move(ann, "Hire a keeper.", depends_on: [1])
     expect fallen(withdraw(ann, 1)) == [2]
-    expect annul(1).status() == 201 and statuses() == "open open"
+    expect annul(1).status() == 201 and statuses() == "open open" and reopened_motions() == "[1,2]"
     expect withdraw(ann, 2).int_at("step") == 2 and ann.get(steps).int_at("steps.size") == 2
+    expect history(2) == [2] and reopened_motions() == "[1]"
     expect put(clerk(), 1).int_at("putting") == 1
     expect record(clerk(), 1, "carried").int_at("step") == 3
+    expect history(2) == [1, 2] and history(1) == [1, 3]
     expect ann.get(steps).text_at("steps.0.fell.0.reason")
       == "It depends on proposal 1, which was withdrawn."
   })
@@ -1077,6 +1090,22 @@ test "only a clerk annuls, with a reason and between votes, and it's saved once"
     start([])
     expect ann.get(steps).body == listed.body and listed.json_at("steps") == "[{first.body}]"
     expect order() == [2, 1] and put(chair, 2).int_at("putting") == 2
+  })
+}
+
+test "the public can't tell what a reopened proposal says, even from an annulled step" {
+  set_time_limit(120s)
+  two_worlds.run(with_server, worlds => {
+    ann = start_meeting()
+    _ = worlds.secretly_either(
+      owner: ann,
+      outsiders: [anonymous()],
+      () => ann.post(motions, `{"title":"A bus","clauses":["Run a bus."],"depends_on":[1]}`),
+      () => ann.post(motions, `{"title":"Fees","clauses":["Charge.","Fine."],"depends_on":[1]}`),
+    )
+    expect fallen(vote(1, "rejected")) == [2] and annul(1).status() == 201
+    vote_again(1, "carried")
+    worlds.also_get(public_paths)
   })
 }
 

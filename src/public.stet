@@ -19,7 +19,7 @@ pub fn add_routes(edit router: http.Router<Bearer>) {
   router.query("GET /meetings/:id/motions/:number", show_motion)
 }
 
-// A settled motion has no open amendments, so all of its history can be shown.
+// A settled motion has no open amendments, so all of them can be shown.
 fn is_published(agenda: Agenda, number: Number) -> Bool {
   agenda.has(number) and agenda.motion_of(number) == number and not agenda.is_open(number)
 }
@@ -31,11 +31,24 @@ fn published(agenda: Agenda) -> List<Number> {
   agenda.numbers().filter(number => is_published(agenda, number))
 }
 
+// The open motions that an annulled step had settled.
+fn reopened(record: Proceedings) -> List<Number> {
+  claim is_ascending(result)
+  claim every number: Number { result.has(number) == is_reopened_motion(record, number) }
+
+  record.agenda.numbers().filter(number => {
+    record.agenda.motion_of(number) == number
+      and record.agenda.is_open(number)
+      and record.annulled.any((_, it) => it.fates.has(number))
+  })
+}
+
 data MeetingView is Json {
   id: Int,
   title: Text,
   amendment_order: AmendmentOrder,
   motions: List<Heading>,
+  reopened: List<Number>,
 }
 
 fn show_meeting(_: Anyone, edit tx: Tx, id: Int) -> MeetingView {
@@ -49,10 +62,11 @@ fn meeting_view(meeting: Meeting, id: Int) -> MeetingView {
     title: meeting.title,
     amendment_order: meeting.proceedings.rule,
     motions: published(papers).map(number => views.heading(meeting, number)),
+    reopened: reopened(meeting.proceedings),
   }
 }
 
-// `history` has every step that settled one of `proposals`. Each step is whole, even if it began in
+// `history` has the steps that settled one of `proposals`. Each step is whole, even if it began in
 // another motion, so that every fall can be traced.
 data MotionView is Json {
   number: Number,
@@ -85,14 +99,24 @@ fn in_effect(agenda: Agenda, numbers: [Number]) -> List<Number> {
   numbers.filter(number => agenda.would_take_effect(number))
 }
 
-// The steps that settled them, in order.
-fn steps_of(agenda: Agenda, numbers: [Number]) -> List<Int> {
+// The steps that settled them, in order. An annulled one is left out while it names an open
+// proposal.
+fn steps_of(record: Proceedings, numbers: [Number]) -> List<Int> {
   claim result.strictly_sorted((a, b) => a < b)
   claim every step: Int {
-    result.has(step) == any number in numbers { fate_of(agenda.fates, number)?.step == step }
+    result.has(step)
+      == (is_public(record, step)
+        and any number in numbers { recorded(record, step, number) is not none })
   }
 
-  Set.of(numbers.filter_map(number => agenda.fate(number)?.step)).keys().sorted()
+  standing = numbers.filter_map(number => record.agenda.fate(number)?.step)
+  annulled = record.annulled.keys().filter(step => {
+    fates = record.annulled[step].fates
+    numbers.any(number => fates.has(number))
+      and not fates.any((number, _) => record.agenda.is_open(number))
+  })
+
+  Set.of(standing + annulled).keys().sorted()
 }
 
 fn motion_view(meeting: Meeting, number: Number) -> MotionView? {
@@ -117,6 +141,6 @@ fn motion_view(meeting: Meeting, number: Number) -> MotionView? {
     },
     proposals: family.map(other => views.proposal(meeting, other)),
     took_effect: in_effect(papers, family),
-    history: steps_of(papers, family).map(step => views.step(meeting, step)),
+    history: steps_of(meeting.proceedings, family).map(step => views.step(meeting, step)),
   }
 }

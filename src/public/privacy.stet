@@ -2,19 +2,44 @@
 // code.
 part of public
 
-// The two may have different open proposals, and more or fewer, and a different question.
+// The two may have different open proposals, and more or fewer, and a different question. They may
+// also differ in any annulled step that names an open proposal, if the same motions are reopened.
 spec fn settled_alike(a: Meeting, b: Meeting) -> Bool {
   a.title == b.title
     and a.proceedings.rule == b.proceedings.rule
-    and a.proceedings.minutes == b.proceedings.minutes
-    and (every minute in a.proceedings.minutes {
-      a.names.get(minute.recorded_by) == b.names.get(minute.recorded_by)
+    and (every step: Int {
+      is_public(a.proceedings, step) == is_public(b.proceedings, step)
+        and if is_public(a.proceedings, step) { minuted_alike(a, b, step) }
+    })
+    and (every number: Number {
+      is_reopened_motion(a.proceedings, number) == is_reopened_motion(b.proceedings, number)
     })
     and have_same_record(a.proceedings.agenda, b.proceedings.agenda)
     and every at, proposal in a.proceedings.agenda.proposals {
       a.proceedings.agenda.fates[at] is none
         or a.names.get(proposal.mover) == b.names.get(proposal.mover)
     }
+}
+
+// All that it settled is settled now, as it is if the step stands.
+spec fn is_public(record: Proceedings, step: Int) -> Bool {
+  1 <= step <= record.agenda.steps and every number: Number {
+    recorded(record, step, number) is none or fate_of(record.agenda.fates, number) is not none
+  }
+}
+
+spec fn minuted_alike(a: Meeting, b: Meeting, step: Int) -> Bool {
+  minute = a.proceedings.minutes.get(step - 1) else return false
+  annulment = a.proceedings.annulled.get(step)?.annulment
+  b.proceedings.minutes.get(step - 1) == minute
+    and b.proceedings.annulled.get(step)?.annulment == annulment
+    and a.names.get(minute.recorded_by) == b.names.get(minute.recorded_by)
+    and (if annulment is some(it) { a.names.get(it.recorded_by) == b.names.get(it.recorded_by) })
+    and have_same_step(a.proceedings, b.proceedings, step)
+}
+
+spec fn have_same_step(a: Proceedings, b: Proceedings, step: Int) -> Bool {
+  every number: Number { recorded(a, step, number) == recorded(b, step, number) }
 }
 
 spec fn have_same_record(a: Agenda, b: Agenda) -> Bool {
@@ -29,6 +54,13 @@ spec fn is_settled_motion(agenda: Agenda, number: Number) -> Bool {
   fate_of(agenda.fates, number) is not none and agenda.proposals[number - 1].ancestors.is_empty()
 }
 
+spec fn is_reopened_motion(record: Proceedings, number: Number) -> Bool {
+  number <= record.agenda.proposals.size
+    and record.agenda.proposals[number - 1].ancestors.is_empty()
+    and fate_of(record.agenda.fates, number) is none
+    and any _, it in record.annulled { it.fates.has(number) }
+}
+
 pub proof fn meeting_hides_open_proposals(a: Meeting, b: Meeting, id: Int) {
   require settled_alike(a, b)
   claim if meeting_view(a, id) returns first and meeting_view(b, id) returns second {
@@ -39,6 +71,7 @@ pub proof fn meeting_hides_open_proposals(a: Meeting, b: Meeting, id: Int) {
       published(b.proceedings.agenda),
       (x, y) => x < y,
     )
+    same_members_sorted(reopened(a.proceedings), reopened(b.proceedings), (x, y) => x < y)
   }
 }
 
@@ -51,7 +84,7 @@ pub proof fn motion_hides_open_proposals(a: Meeting, b: Meeting, number: Number)
     if is_settled_motion(papers, number) {
       families_agree(papers, others, number)
       effects_agree(papers, others, family_of(papers, number))
-      lists_of_steps_agree(papers, others, family_of(papers, number))
+      lists_of_steps_agree(a, b, family_of(papers, number))
       prove every other in family_of(papers, number) {
         if views.proposal(a, other) returns x and views.proposal(b, other) returns y { x == y }
       }
@@ -65,7 +98,7 @@ pub proof fn motion_hides_open_proposals(a: Meeting, b: Meeting, number: Number)
         [],
         wording.final_text(others, number),
       )
-      prove every step: Int {
+      prove every step in steps_of(a.proceedings, family_of(papers, number)) {
         if views.step(a, step) returns x and views.step(b, step) returns y { x == y }
       } by {
         steps_agree(a, b, step)
@@ -91,9 +124,7 @@ proof fn families_agree(a: Agenda, b: Agenda, motion: Number) {
 }
 
 proof fn steps_agree(a: Meeting, b: Meeting, step: Int) {
-  require settled_alike(a, b),
-    not a.proceedings.annulled.has(step),
-    not b.proceedings.annulled.has(step)
+  require settled_alike(a, b), is_public(a.proceedings, step)
   claim if views.step(a, step) returns first and views.step(b, step) returns second {
     first == second
   } by {
@@ -103,17 +134,9 @@ proof fn steps_agree(a: Meeting, b: Meeting, step: Int) {
   }
 }
 
-// The step did the same in both, and all that it settled is settled now.
-spec fn have_same_step(a: Proceedings, b: Proceedings, step: Int) -> Bool {
-  have_same_record(a.agenda, b.agenda) and every number: Number {
-    recorded(a, step, number) == recorded(b, step, number)
-      and (recorded(a, step, number) is none or fate_of(a.agenda.fates, number) is not none)
-  }
-}
-
 // Each proposal that a fall's reason mentions is settled.
 proof fn falls_agree(a: Proceedings, b: Proceedings, step: Int, number: Number) {
-  require have_same_step(a, b, step)
+  require have_same_record(a.agenda, b.agenda), have_same_step(a, b, step), is_public(a, step)
   claim if views.fall(a, step, number) returns first
       and views.fall(b, step, number) returns second {
     first == second
@@ -125,7 +148,7 @@ spec fn are_settled(agenda: Agenda, numbers: [Number]) -> Bool {
 }
 
 proof fn lists_of_falls_agree(a: Proceedings, b: Proceedings, step: Int, numbers: [Number]) {
-  require have_same_step(a, b, step)
+  require have_same_record(a.agenda, b.agenda), have_same_step(a, b, step), is_public(a, step)
   claim if views.falls(a, step, numbers) returns first
       and views.falls(b, step, numbers) returns second {
     first == second
@@ -144,13 +167,13 @@ proof fn lists_of_falls_agree(a: Proceedings, b: Proceedings, step: Int, numbers
   }
 }
 
-proof fn lists_of_steps_agree(a: Agenda, b: Agenda, numbers: [Number]) {
-  require have_same_record(a, b), are_settled(a, numbers)
-  claim if steps_of(a, numbers) returns first and steps_of(b, numbers) returns second {
+proof fn lists_of_steps_agree(a: Meeting, b: Meeting, numbers: [Number]) {
+  require settled_alike(a, b)
+  claim if steps_of(a.proceedings, numbers) returns first
+      and steps_of(b.proceedings, numbers) returns second {
     first == second
   } by {
-    (ours, theirs) = (steps_of(a, numbers), steps_of(b, numbers))
-    prove every number in numbers { fate_of(a.fates, number) == fate_of(b.fates, number) }
+    (ours, theirs) = (steps_of(a.proceedings, numbers), steps_of(b.proceedings, numbers))
     prove every step in ours { theirs.has(step) }
     prove every step in theirs { ours.has(step) }
     same_members_sorted(ours, theirs, (x, y) => x < y)
