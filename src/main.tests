@@ -1159,28 +1159,59 @@ fn vote_on(edit desk: Desk, number: Int, carries: Bool) {
   expect asked.json_at("falls_if_carried") == json.encode(fallen_since(desk, if_carried))
   expect asked.json_at("falls_if_rejected") == json.encode(fallen_since(desk, if_rejected))
 
-  step = record(clerk(), number, if carries { "carried" } else { "rejected" })
+  step = record_for(desk.putting(number), number, if carries { "carried" } else { "rejected" })
   after = if carries { if_carried } else { if_rejected }
   expect fallen(step) == fallen_since(desk, after)
   desk = after
 }
 
+fn annul_one(edit desk: Desk, step: Int) {
+  (before, reply) = (clerk().get(steps), annul(step))
+  if desk.objection_to_annulling(step) is some((code, words)) {
+    expect refusal(reply) == "409 {code}" and reply.text_at("error").starts_with(words)
+    expect clerk().get(steps).body == before.body
+    return
+  }
+
+  // The list of steps gains the annulment, and nothing else in it changes.
+  was = before.json_at("steps.{step - 1}")
+  expect reply.body.replace(",\"annulled\":{reply.json_at("annulled")}", "") == was
+  expect clerk().get(steps).body == before.body.replace(was, reply.body)
+  expect desk.annul(step)
+  expect_public_record(desk)
+}
+
+fn expect_public_record(desk: Desk) {
+  all_motions = desk.papers.keys().filter(number => desk.papers[number].parent is none)
+  (open, annulled) = (desk.open_papers(), desk.steps.filter(it => it.is_annulled))
+  expect reopened_motions() == json.encode(
+    all_motions.filter(it => open.has(it) and annulled.any(step => step.results.has(it)))
+  )
+  for motion in all_motions.filter(it => not open.has(it)) {
+    expect history(motion) == desk.history(motion)
+  }
+}
+
 // Each request loads the meeting afresh, so this also tests the statements that save and load it.
 test "the server agrees with the model" {
   set_time_limit(120s)
-  (rule, seed) = (each(AmendmentOrder.all), each(0..3))
+  (rule, seed) = (each(AmendmentOrder.all), each(0..4))
   with_server(() => {
     _ = clerk().post(
       "/meetings",
       json.object().text("title", "March").text("amendment_order", rule.name).finish(),
     )
     ann = add_account("Ann")
-    var rng = random.new(u64(Int(rule) * 3 + seed)), desk = Desk {}
+    var rng = random.new(u64(if seed < 3 { Int(rule) * 3 + seed } else { 12 + Int(rule) }))
+    var desk = Desk {}
     for _ in 0..40 { submit_one(edit rng, edit desk, rule, ann) }
-    var late_submissions = 10
+    var late_submissions = 10, annulments = if seed < 3 { 0 } else { 12 }
     while desk.order(rule).first() is some(next) {
       expect order() == desk.order(rule)
-      if late_submissions > 0 and rng.below(2) == 0 {
+      if annulments > 0 and desk.steps.size > 0 and rng.below(3) == 0 {
+        annulments -= 1
+        annul_one(edit desk, rng.below(desk.steps.size) + 1)
+      } else if late_submissions > 0 and rng.below(2) == 0 {
         late_submissions -= 1
         submit_one(edit rng, edit desk, rule, ann)
       } else if rng.below(12) == 0 and rng.choice(desk.open_papers()) is some(number) {
@@ -1192,6 +1223,7 @@ test "the server agrees with the model" {
     }
 
     expect statuses() == desk.papers.values().map(paper => paper.status.name).join(" ")
+    expect_public_record(desk)
     for number, paper in desk.papers {
       if paper.parent is none and paper.status == :carried {
         expect_text(anonymous().get("{motions}/{number}"), "final_text", desk.text(number))

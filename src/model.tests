@@ -1,5 +1,6 @@
 // A plain model of a meeting, as a clerk would keep it on paper: a carried amendment is pasted into
-// its parent, and the papers are then looked through until nothing more falls.
+// its parent, and the papers are then looked through until nothing more falls. To annul a step,
+// the clerk starts again with clean papers, and copies out the other results.
 import random { Rng }
 import ./agenda { Number, Proposal, Status }
 import ./drafts { draft }
@@ -16,7 +17,18 @@ pub data Paper {
   status: Status = :open,
 }
 
-pub data Desk { papers: Map<Int, Paper> = Map() }
+// A vote or a withdrawal, with what it did to each paper that it settled, and the clauses that it
+// altered.
+pub data Step {
+  decided: Int,
+  results: Map<Int, Status>,
+  altered: List<Text>,
+  is_annulled: Bool = false,
+}
+
+pub fn Step.is_vote(self) -> Bool { @results[@decided] != :withdrawn }
+
+pub data Desk { papers: Map<Int, Paper> = Map(), steps: List<Step> = [] }
 
 pub fn Desk.submit(edit self, proposal: Proposal) {
   number = @papers.size + 1
@@ -40,17 +52,32 @@ pub fn Desk.submit(edit self, proposal: Proposal) {
 }
 
 pub fn Desk.carry(edit self, number: Int) {
+  (open, altered) = (@open_papers(), @altered_by(number))
+  @paste_in(number, altered)
+  for other in @open_papers() {
+    if @beats(number, other) { @papers[other].status = :fell }
+  }
+
+  @clear_out()
+  @write_down(number, open, altered)
+}
+
+fn Desk.write_down(edit self, decided: Int, were_open: [Int], altered: [Text] = []) {
+  settled = were_open.filter(number => @papers[number].status != :open)
+  @steps.push(Step {
+    decided,
+    altered,
+    results: Map.of(settled, number => (number, @papers[number].status)),
+  })
+}
+
+fn Desk.paste_in(edit self, number: Int, altered: [Text]) {
   @papers[number].status = :carried
   if @papers[number].parent is not none {
-    altered = @altered_by(number)
     @papers[number].edits.retain((clause, _) => altered.has(clause))
     for part in copy @papers[number].pasted_in {
       @papers[part].changing.retain(clause => altered.has(clause))
     }
-  }
-
-  for other in @open_papers() {
-    if @beats(number, other) { @papers[other].status = :fell }
   }
 
   winner = copy @papers[number]
@@ -58,8 +85,6 @@ pub fn Desk.carry(edit self, number: Int) {
     for clause, text in winner.edits { @papers[parent].edits[clause] = text }
     @papers[parent].pasted_in.extend(winner.pasted_in)
   }
-
-  @clear_out()
 }
 
 // The clauses that would read differently if this paper were pasted in.
@@ -80,8 +105,10 @@ fn Desk.beats(self, number: Int, other: Int) -> Bool {
 }
 
 pub fn Desk.defeat(edit self, number: Int, status: Status) {
+  open = @open_papers()
   @papers[number].status = status
   @clear_out()
+  @write_down(number, open)
 }
 
 fn Desk.clear_out(edit self) {
@@ -264,6 +291,72 @@ pub fn Desk.gets_stuck(self) -> Bool {
   }
 
   not left.is_empty()
+}
+
+// ## Annulling a step
+
+// Returns whether each vote that stands still alters the clauses that it did.
+pub fn Desk.annul(edit self, step: Int) -> Bool {
+  @steps[step - 1].is_annulled = true
+  submitted = @papers.values().map(paper => copy paper.submitted)
+  @papers = Map()
+  for proposal in submitted { @submit(proposal) }
+  var alters_the_same = true
+  for it in @steps.filter(it => not it.is_annulled) {
+    if it.results[it.decided] == :carried {
+      if @altered_by(it.decided) != it.altered { alters_the_same = false }
+      @paste_in(it.decided, it.altered)
+    }
+
+    for number, status in it.results { @papers[number].status = status }
+  }
+
+  alters_the_same
+}
+
+// The steps that the public is shown with a settled motion.
+pub fn Desk.history(self, motion: Int) -> List<Int> {
+  List.filled_by(@steps.size, at => at + 1).filter(step => {
+    settled = @steps[step - 1].results.keys()
+    settled.any(number => @stack(number).has(motion))
+      and settled.all(number => @papers[number].status != :open)
+  })
+}
+
+// It's for runs in which no question is taken back.
+pub fn Desk.putting(self, number: Int) -> Int {
+  1 + @steps.count(it => it.is_annulled and it.is_vote() and it.decided == number)
+}
+
+// Returns the code that annulling a step is refused with, and how the error begins.
+pub fn Desk.objection_to_annulling(self, step: Int) -> (Text, Text)? {
+  if @steps[step - 1].is_annulled { return ("already_annulled", "") }
+  var trial = copy self
+  _ = trial.annul(step)
+  for later in reverse step + 1..=@steps.size {
+    it = @steps[later - 1]
+    if it.is_annulled { continue }
+    if @steps[step - 1].results.any((number, _) => trial.is_kept_shut(number, it))
+        or (it.is_vote() and not trial.has_what_it_needs(it.decided)) {
+      return ("built_on", "step {later} ")
+    }
+  }
+
+  if trial.gets_stuck() { ("circular_dependency", "") } else { none }
+}
+
+// Whether the step settled a paper above this one, or would have it fall at once.
+fn Desk.is_kept_shut(self, number: Int, step: Step) -> Bool {
+  needed = @papers[number].needs.flat_map(other => @stack(other))
+  @beats(step.decided, number) or step.results.any((other, status) => {
+    @is_under(number, other) or (status != :carried and needed.has(other))
+  })
+}
+
+fn Desk.has_what_it_needs(self, number: Int) -> Bool {
+  @papers[number].needs
+    .flat_map(needed => @stack(needed))
+    .all(level => @papers[level].status == :carried or @is_under(number, level))
 }
 
 // ## Random proposals

@@ -157,9 +157,37 @@ fn vote_on_next(edit rng: Rng, edit meeting: Proceedings, edit desk: Desk, numbe
 
   carries = rng.below(4) > 0
   after = by_number(wording.text_with(meeting.agenda, number))
-  meeting.record_vote(number, 1, carries, a_minute())
+  meeting.record_vote(number, desk.putting(number), carries, a_minute())
   expect_fair_falls(meeting.agenda, before, after)
   if carries { desk.carry(number) } else { desk.defeat(number, :rejected) }
+}
+
+// Returns the refusal's code, if there was one.
+fn annul_one(edit rng: Rng, edit meeting: Proceedings, edit desk: Desk) -> Text? {
+  step = rng.below(desk.steps.size) + 1
+  (objection, before) = (desk.objection_to_annulling(step), copy meeting)
+  meeting.annul(step, an_annulment()) catch refusal {
+    expect objection is some((code, words)) and refusal.code == code and "{refusal}".contains(words)
+    expect meeting == before
+    return some(copy refusal.code)
+  }
+
+  // Whatever the model says, just that step's proposals are open again.
+  expect meeting.agenda.fates
+    == before.agenda.fates.map(fate => if fate?.step == step { none } else { copy fate })
+  expect objection is none and desk.annul(step)
+  none
+}
+
+// Each step still reads as the model wrote it down at the time.
+fn expect_whole_record(meeting: Proceedings, desk: Desk) {
+  expect meeting.agenda.steps == desk.steps.size
+  for at, step in desk.steps {
+    results = meeting.settled_in(at + 1)
+      .map(number => (Int(number), meeting.outcome_in(at + 1, number).status()))
+    expect Map.of_pairs(results) == step.results
+    expect meeting.annulled.has(at + 1) == step.is_annulled
+  }
 }
 
 fn expect_agreement(papers: Agenda, desk: Desk) {
@@ -169,7 +197,7 @@ fn expect_agreement(papers: Agenda, desk: Desk) {
 }
 
 // Returns the codes of the refusals that it met.
-fn run_meeting(seed: u64, rule: AmendmentOrder) -> Set<Text> {
+fn run_meeting(seed: u64, rule: AmendmentOrder, annuls: Bool = false) -> Set<Text> {
   var rng = random.new(seed), desk = Desk {}, codes = Set<Text>()
   var meeting =
     Proceedings.restore(rule, Agenda.new(), [], none, Map()) else panic("it has no proposals")
@@ -180,20 +208,23 @@ fn run_meeting(seed: u64, rule: AmendmentOrder) -> Set<Text> {
     expect order.map(number => Int(number)) == desk.order(meeting.rule)
 
     // Proposals come first, then they're mixed with votes, and then the room only votes.
-    if turn < 25 or (turn < 60 and rng.below(2) == 0) {
+    if annuls and turn < 100 and desk.steps.size > 0 and rng.below(3) == 0 {
+      if annul_one(edit rng, edit meeting, edit desk) is some(code) { codes.add("annul {code}") }
+    } else if turn < 25 or (turn < 60 and rng.below(2) == 0) {
       if submit_one(edit rng, edit meeting, edit desk) is some(code) { codes.add(code) }
-    } else if rng.below(12) == 0 and rng.choice(order) is some(number) {
+    } else if rng.below(if annuls { 4 } else { 12 }) == 0 and rng.choice(order) is some(number) {
       meeting.withdraw(number, a_minute())
       desk.defeat(number, :withdrawn)
     } else if order.first() is some(number) {
       vote_on_next(edit rng, edit meeting, edit desk, number)
-    } else if turn >= 60 {
+    } else if turn >= if annuls { 100 } else { 60 } {
       break
     }
 
     expect_agreement(meeting.agenda, desk)
   }
 
+  expect_whole_record(meeting, desk)
   papers = meeting.agenda
   for number in papers.numbers().filter(number => papers.motion_of(number) == number) {
     expected = if desk.papers[number].status == :carried { desk.text(number) } else { Map() }
@@ -226,6 +257,38 @@ test "the random meetings meet each kind of refusal" {
     "settled",
     "unknown_proposal",
   ]
+}
+
+test "a meeting agrees with the model, and can go on to its end, however its steps are annulled" (
+  seed: u64,
+  rule: AmendmentOrder,
+) {
+  _ = run_meeting(seed, rule, annuls: true)
+}
+
+test "the random meetings have annulments that are refused" {
+  codes = run_meeting(0, :as_submitted, annuls: true)
+  expect codes.has("annul already_annulled") and codes.has("annul built_on")
+}
+
+// Those meetings almost never reach a circle. Here 5 is withdrawn, and the rule is turned around so
+// that two later amendments can depend the other way.
+test "an annulment is refused for a circle exactly if the model gets stuck" {
+  pairs: List<(Number, Number)> = [(2, 3), (2, 4), (3, 4)]
+  var rng = random.new(0), desk = Desk {}
+  var meeting = meeting_of([draft([]), draft([1]), draft([1]), draft([1])])
+  first = pairs[each(0..3)]
+  meeting.submit(draft([1, first.1], depends_on: [first.0]))
+  meeting.withdraw(5, a_minute())
+  meeting.choose_rule(:latest_first)
+  later = [pairs[each(0..3)], pairs[each(0..3)]]
+  for (parent, needed) in later { meeting.submit(draft([1, parent], depends_on: [needed])) }
+
+  for proposal in meeting.agenda.proposals { desk.submit(proposal) }
+  desk.defeat(5, :withdrawn)
+  is_circle = later.has(first) or (first == (2, 4) and later.has((2, 3)) and later.has((3, 4)))
+  expect (annul_one(edit rng, edit meeting, edit desk) == "circular_dependency") == is_circle
+  expect meeting.remaining_votes().map(number => Int(number)) == desk.order(meeting.rule)
 }
 
 // An earlier build accepted any dependency that made no circle.
