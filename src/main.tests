@@ -1109,6 +1109,83 @@ test "the public can't tell what a reopened proposal says, even from an annulled
   })
 }
 
+test "when two clerks annul a vote at once, it's annulled once, and uses up one putting" {
+  with_server(() => {
+    _ = start_budget()
+    _ = vote(1, "carried")
+    (clerks, names) = ([clerk(), add_account("Di", "clerk")], ["admin", "Di"])
+    replies = simulate(only: [], () => tasks.map_index(2, at => annul(1, clerks[at])))
+    winner = if replies[0].status() == 201 { 0 } else { 1 }
+    expect refusal(replies[1 - winner]) == "409 already_annulled"
+    expect clerk().get(steps).text_at("steps.0.annulled.recorded_by") == names[winner]
+    expect put(clerk(), 1).int_at("putting") == 2
+  })
+}
+
+test "when an annulment races a question or a withdrawal that would rest on it, one goes first" {
+  with_server(() => {
+    ann = start_budget()
+    _ = amend(ann, 1, add_trees)
+    _ = vote(2, "carried")
+    puts = each(true, false)
+    codes = simulate(only: [], () => tasks.map_index(2, at => {
+      if at == 0 { return annul(1).status() }
+      if puts { put(clerk(), 1).status() } else { withdraw(ann, 1).status() }
+    }))
+
+    if puts {
+      expect (codes[0], codes[1], statuses()) is (201, 409, "open open")
+        | (409, 200, "open carried")
+    } else {
+      expect (codes[0], codes[1], statuses()) is (201, 201, "withdrawn fell")
+        | (409, 201, "withdrawn carried")
+    }
+  })
+}
+
+test "whatever fails, an annulment is saved whole, and its retry gets the step" {
+  set_time_limit(120s)
+  with_server(() => {
+    ann = start_budget()
+    for text in ["Spend 80.", "Spend 120."] { _ = amend(ann, 1, replacing("2", text)) }
+    _ = vote(2, "carried")
+    keyed = clerk().with_header("idempotency-key", "annul 1")
+    _ = simulate(() => annul(1, keyed))
+    expect statuses() is "open carried fell" | "open open open"
+
+    retried = annul(1, keyed)
+    expect retried.status() == 201 and ann.get(steps).json_at("steps") == "[{retried.body}]"
+    expect statuses() == "open open open" and put(clerk(), 2).int_at("putting") == 2
+  })
+}
+
+test "a vote that's repeated with its key after an annulment isn't recorded again" {
+  with_server(() => {
+    _ = start_budget()
+    _ = put(clerk(), 1)
+    keyed = clerk().with_header("idempotency-key", "vote on 1")
+    first = record(keyed, 1, "carried")
+    expect annul(1).status() == 201 and put(clerk(), 1).status() == 200
+    expect record(keyed, 1, "carried").body == first.body and statuses() == "open"
+  })
+}
+
+test "an older build's steps can be annulled, and only in their own meeting" {
+  test_db.run(main, database.Migrations.steps[..19], inserts: older_record, () => {
+    (ours, theirs) = (clerk().get(steps), clerk().get("/meetings/2/steps"))
+    expect is_built_on(annul(3), 4) and annul(4).status() == 201
+    expect annul(3).json_at("fell") == ours.json_at("steps.2.fell")
+    expect statuses() == "open open open carried open rejected" and order() == [2, 3, 5, 1]
+    expect theirs.int_at("steps.size") == 3 and clerk().get("/meetings/2/steps").body == theirs.body
+
+    // This time, 3 doesn't fall over the date that 4 had restored.
+    vote_again(2, "carried")
+    _ = vote(3, "carried")
+    vote_again(1, "carried")
+    expect final_words() == ["Build a park.", "Spend 80.", "Open in July."]
+  })
+}
+
 // ## Random meetings, beside the model
 
 fn send(member: TestClient, proposal: Proposal) -> Reply {
