@@ -92,6 +92,17 @@ def longest_chain():
     assert len(public.call("GET", meeting)["motions"]) == 1
     assert public.call("GET", f"{meeting}/motions/1")["took_effect"] == [1, 2]
 
+    steps = clerk.call("GET", f"{meeting}/steps")["steps"]
+    assert clerk.send("POST", f"{meeting}/steps/2/annulment", {"reason": "A slip."})[1]["code"] == "built_on"
+    for step in reversed(steps):
+        reply = clerk.call("POST", f"{meeting}/steps/{step['step']}/annulment", {"reason": "α" * 500})
+        step["annulled"] = reply["annulled"]
+        assert reply == step
+    assert len(clerk.call("GET", f"{meeting}/order")["votes"]) == 1000
+    assert public.call("GET", meeting)["reopened"] == [1]
+    steps.append(clerk.call("POST", f"{meeting}/proposals/1/withdrawal"))
+    assert public.call("GET", f"{meeting}/motions/1")["history"] == steps
+
 
 def most_left_unaltered():
     """Each amendment gives all 500 clauses the words that they have, and lists a conflict."""

@@ -1,0 +1,73 @@
+#!/usr/bin/env python3
+"""The meetings that give annulments most to do. It needs PROGRAM, PORT and DATABASE_URL."""
+import os
+import sys
+import time
+
+sys.path.insert(0, os.path.join(os.path.dirname(os.path.abspath(__file__)), "..", "test"))
+from council import Client, server
+
+port = int(os.environ["PORT"])
+slowest = {}
+
+
+def timed(name, client, method, path, body=None):
+    began = time.monotonic()
+    reply = client.call(method, path, body)
+    slowest[name] = max(slowest.get(name, 0), time.monotonic() - began)
+    return reply
+
+
+def new_meeting():
+    return f"/meetings/{clerk.call('POST', '/meetings', {'title': 'Budget'})['id']}"
+
+
+def longest_record():
+    meeting = new_meeting()
+
+    # JSON writes each of this title's characters as a six-byte escape.
+    title = "\x01" * 200
+    members[1].call("POST", f"{meeting}/motions", {"title": title, "clauses": ["Words."] * 500})
+    for number in range(2, 1001):
+        change = {"action": "replace", "clause": "1" if number == 2 else "500", "text": f"By {number}."}
+        body = {"title": title, "changes": [change]}
+        members[number % 4].call("POST", f"{meeting}/proposals/{2 if number == 1000 else 1}/amendments", body)
+    clerk.vote(meeting, 1000, "carried")
+
+    # Each time that the first amendment is carried, all the others fall.
+    for putting in range(1, 102):
+        assert timed("question", clerk, "PUT", f"{meeting}/question", {"proposal": 2})["putting"] == putting
+        step = timed("vote", clerk, "POST", f"{meeting}/votes", {"proposal": 2, "putting": putting, "result": "carried"})
+        assert len(step["fell"]) == 997
+        annulment = f"{meeting}/steps/{step['step']}/annulment"
+        if putting <= 100:
+            timed("annulment", clerk, "POST", annulment, {"reason": "\x01" * 500})
+
+    assert clerk.send("POST", annulment, {"reason": "Again."})[1]["code"] == "meeting_full"
+    clerk.vote(meeting, 1, "carried")
+    timed("meeting", Client(port), "GET", meeting)
+    steps = timed("steps", members[0], "GET", f"{meeting}/steps")["steps"]
+    assert len(steps) == 103
+    assert timed("public record", Client(port), "GET", f"{meeting}/motions/1")["history"] == steps
+
+
+def most_to_compare():
+    """Half of the amendments are reopened, and each names the clauses that the other half spared."""
+    meeting = new_meeting()
+    members[1].call("POST", f"{meeting}/motions", {"title": "M", "clauses": ["x"] * 9})
+    changes = [{"action": "replace", "clause": clause, "text": "x"} for clause in "123456789"]
+    for number in range(2, 1001):
+        parent = 2 if 2 < number <= 500 else 1
+        members[number % 4].call("POST", f"{meeting}/proposals/{parent}/amendments", {"title": "A", "changes": changes})
+    clerk.call("POST", f"{meeting}/proposals/2/withdrawal")
+    for number in range(501, 1001):
+        clerk.vote(meeting, number, "carried")
+    step = timed("annulment among rivals", clerk, "POST", f"{meeting}/steps/1/annulment", {"reason": "A slip."})
+    assert len(step["fell"]) == 498
+
+
+with server(port) as clerk:
+    members = [clerk.add_member(f"Member {number}") for number in range(4)]
+    longest_record()
+    most_to_compare()
+    print("; ".join(f"{name}: {seconds:.2f} s" for name, seconds in slowest.items()))
