@@ -163,6 +163,17 @@ pub proof fn rivals_never_share_a_text(agenda: Agenda, assumed: [Number], a: Num
   }
 }
 
+// A step never has two votes.
+pub proof fn step_has_one_vote(agenda: Agenda, a: Number, b: Number) {
+  require is_vote(fate_of(agenda.fates, a)), is_vote(fate_of(agenda.fates, b))
+  claim a == b or fate_of(agenda.fates, a)?.step != fate_of(agenda.fates, b)?.step
+
+  if fate_of(agenda.fates, a) is some(it) and a != b and fate_of(agenda.fates, b)?.step == it.step {
+    prove stands(agenda.fates, it.step)
+    prove agenda.fates.count(fate => decided_in(fate) == it.step) >= 2
+  }
+}
+
 pub fn Agenda.new() -> Agenda { Agenda {} }
 
 // ## Looking things up

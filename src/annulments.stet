@@ -1,5 +1,5 @@
 // What's kept of the steps that a clerk has annulled. Nothing here uses a port.
-import ./agenda { Agenda, Fate, Number, Proposal, is_vote, stands, within }
+import ./agenda { Agenda, Fate, Number, Proposal, fate_of, is_vote, stands, within }
 
 pub data Annulment { reason: Text, recorded_by: Int, at: Moment }
 
@@ -38,6 +38,35 @@ pub spec fn have_a_vote(annulled: Annulled) -> Bool {
   }
 }
 
+pub proof fn step_is_whole(agenda: Agenda, step: Int, fates: Map<Number, Fate>) {
+  require every number: Number {
+    fate = fate_of(agenda.fates, number)
+    fates.get(number) == if fate?.step == step { fate } else { none }
+  }
+
+  claim is_whole(agenda.proposals, step, fates)
+}
+
+// Equal steps may list their fates in different orders, as they do once they're loaded.
+pub proof fn loading_keeps_the_record(
+  saved: Annulled,
+  loaded: Annulled,
+  before: Agenda,
+  after: Agenda,
+) {
+  require complete_the_record(saved, before), loaded == saved, after == before
+  claim complete_the_record(loaded, after)
+
+  prove every at, proposal in after.proposals {
+    proposal.ancestors == before.proposals[at].ancestors
+  }
+
+  prove every step, it in loaded { is_whole(after.proposals, step, it.fates) } by {
+    prove saved.has(step) and is_whole(before.proposals, step, saved[step].fates)
+    prove every number: Number { it.fates.get(number) == saved[step].fates.get(number) }
+  }
+}
+
 // Tests what was saved, since another program may have written to the database.
 pub fn are_sound(annulled: Annulled, agenda: Agenda) -> Bool {
   claim result == complete_the_record(annulled, agenda)
@@ -65,5 +94,10 @@ fn is_within(agenda: Agenda, inner: Number, outer: Number) -> Bool {
 
 // Returns the proposal that was voted on, unless the step was a withdrawal.
 pub fn AnnulledStep.voted_on(self) -> Number? {
+  claim if result is some(number) { is_vote(@fates.get(number)) }
+  claim if result is none {
+    every _, fate in @fates { not is_vote(fate) }
+  }
+
   @fates.keys().first_where(number => @fates[number].outcome is :carried | :rejected)
 }

@@ -435,7 +435,18 @@ pub fn Proceedings.annul(edit self, step: Int, take annulment: Annulment) {
   }
 
   kept = AnnulledStep { annulment, fates: @agenda.fates_of_step(step) }
-  if kept.voted_on() is some(number) { @taken_back.get_or_insert(number, 0) += 1 }
+  proof annulments.step_is_whole(@agenda, step, kept.fates)
+  voted = kept.voted_on()
+  prove every number: Number {
+    (voted == number)
+      == (is_vote(fate_of(@agenda.fates, number)) and fate_of(@agenda.fates, number)?.step == step)
+  } by {
+    if voted is some(it) and is_vote(fate_of(@agenda.fates, number)) {
+      agenda.step_has_one_vote(@agenda, it, number)
+    }
+  }
+
+  if voted is some(number) { @taken_back.get_or_insert(number, 0) += 1 }
   @annulled[step] = kept
   @agenda = reopened
 }

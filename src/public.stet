@@ -7,7 +7,7 @@ import server/db { Tx }
 import server/http { Anyone }
 import server/verbs { Verbs }
 import ./access { Bearer }
-import ./agenda { Agenda, Number, Status, fate_of, is_ascending, was_carried }
+import ./agenda { Agenda, Number, Status, fate_of, is_ascending, was_carried, within }
 import ./proceedings { Proceedings, recorded }
 import ./storage { Meeting }
 import ./views { Heading, ProposalView, StepView }
@@ -103,20 +103,28 @@ fn in_effect(agenda: Agenda, numbers: [Number]) -> List<Number> {
 // proposal.
 fn steps_of(record: Proceedings, numbers: [Number]) -> List<Int> {
   claim result.strictly_sorted((a, b) => a < b)
-  claim every step: Int {
-    result.has(step)
-      == (is_public(record, step)
-        and any number in numbers { recorded(record, step, number) is not none })
+  claim every step: Int { result.has(step) == is_in_history(record, step, numbers) }
+
+  var steps = Set.of(numbers.filter_map(number => record.agenda.fate(number)?.step))
+  spec standing = steps
+  for step, annulled in record.annulled {
+    invariant every it: Int {
+      steps.has(it)
+        == (standing.has(it)
+          or (record.annulled.has(it) and not _rest.has(it) and is_in_history(record, it, numbers)))
+    }
+
+    is_theirs = numbers.any(number => annulled.fates.has(number))
+    is_settled = record.settled_in(step).all(number => not record.agenda.is_open(number))
+    prove is_settled == is_public(record, step)
+    if is_theirs and is_settled { steps.add(step) }
   }
 
-  standing = numbers.filter_map(number => record.agenda.fate(number)?.step)
-  annulled = record.annulled.keys().filter(step => {
-    fates = record.annulled[step].fates
-    numbers.any(number => fates.has(number))
-      and not fates.any((number, _) => record.agenda.is_open(number))
-  })
+  steps.keys().sorted()
+}
 
-  Set.of(standing + annulled).keys().sorted()
+spec fn is_in_history(record: Proceedings, step: Int, numbers: [Number]) -> Bool {
+  is_public(record, step) and any number in numbers { recorded(record, step, number) is not none }
 }
 
 fn motion_view(meeting: Meeting, number: Number) -> MotionView? {

@@ -103,6 +103,12 @@ pub fn restore(
 
   proposals = with_changes(try proposals_of(rows.proposals), rows.changes)
   annulled = try with_fates(annulments_of(rows.annulments), rows.fates)
+  prove every saved: Proceedings {
+    if are_record_of(rows, saved) {
+      saved.annulled == annulled and saved.agenda.fates.size == proposals.size
+    }
+  }
+
   fates = try fates_of(rows.fates, proposals.size, annulled)
   minutes = try minutes_of(rows.minutes)
   restored = try Agenda.restore(proposals, fates, minutes.size)
@@ -110,6 +116,20 @@ pub fn restore(
     if restored == saved.agenda { voting_order.has_no_circle(restored) }
   } by {
     voting_order.loading_makes_no_circle(saved.agenda, restored)
+  }
+
+  prove every saved: Proceedings {
+    if are_record_of(rows, saved) {
+      annulled == saved.annulled and restored == saved.agenda and minutes == saved.minutes
+    }
+  }
+
+  prove every saved: Proceedings {
+    if restored == saved.agenda and annulled == saved.annulled {
+      annulments.complete_the_record(annulled, restored)
+    }
+  } by {
+    annulments.loading_keeps_the_record(saved.annulled, annulled, saved.agenda, restored)
   }
 
   Proceedings.restore(rule, restored, minutes, question, taken_back, annulled)
@@ -276,6 +296,20 @@ fn fates_of(rows: [FateRow], count: Size, annulled: Annulled) -> List<Fate?>? {
     if not annulled.has(row.step) { fates[row.proposal - 1] = try row.fate() }
   }
 
+  prove every saved: Proceedings {
+    if saved.agenda.fates.size == count
+        and saved.annulled == annulled
+        and list_every_fate(rows, saved) {
+      every at, fate in saved.agenda.fates { fate is none or fates[at] is not none }
+    }
+  } by {
+    prove every at, fate in saved.agenda.fates {
+      if fate is some(it) {
+        not saved.annulled.has(it.step) and recorded(saved, it.step, at + 1) == fate
+      }
+    }
+  }
+
   fates
 }
 
@@ -339,15 +373,45 @@ fn annulment_rows(meeting_id: Int, annulled: Annulled, saved: Annulled) -> List<
 
 // They have no fates yet.
 fn annulments_of(rows: [AnnulmentRow]) -> Annulled {
+  claim every saved: Annulled {
+    if list_annulments(rows, saved, []) { are_bare(result, saved) }
+  }
+
   Map.of(rows, row => {
     annulment = Annulment { reason: row.reason, recorded_by: row.recorded_by, at: row.at }
     (row.step, AnnulledStep { annulment, fates: Map() })
   })
 }
 
-fn with_fates(take annulled: Annulled, rows: [FateRow]) -> Annulled? {
-  for row in rows {
+fn with_fates(bare: Annulled, rows: [FateRow]) -> Annulled? {
+  claim every saved: Proceedings {
+    if are_bare(bare, saved.annulled) and list_every_fate(rows, saved) { result == saved.annulled }
+  }
+
+  var annulled = copy bare
+  for done, row in rows {
+    invariant every step: Int { annulled.get(step)?.annulment == bare.get(step)?.annulment }
+    invariant every seen in rows[..done] {
+      if annulled.get(seen.step) is some(it) { it.fates.has(seen.proposal) }
+    }
+
+    invariant every saved: Proceedings {
+      if are_bare(bare, saved.annulled) and list_every_fate(rows, saved) {
+        every step, it in annulled {
+          every number, fate in it.fates { recorded(saved, step, number) == fate }
+        }
+      }
+    }
+
     if edit annulled.get(row.step) is some(it) { it.fates[row.proposal] = try row.fate() }
+  }
+
+  prove every saved: Proceedings {
+    if are_bare(bare, saved.annulled) and list_every_fate(rows, saved) {
+      every step, it in annulled {
+        every number: Number { it.fates.get(number) == recorded(saved, step, number) }
+      }
+    }
   }
 
   annulled

@@ -294,3 +294,87 @@ proof fn addition_beats_nothing(before: Agenda, proposals: [Proposal], fates: [F
     }
   }
 }
+
+// ## Reopening a step
+
+// The refusal is enough. No amendment is left open under a settled proposal, nothing that's carried
+// lacks a dependency, and nothing is reopened that should fall.
+pub proof fn reopening_does_no_harm(agenda: Agenda, step: Int, after: [Fate?]) {
+  require not is_built_on(agenda, step), identical(after, without_step(agenda.fates, step))
+  claim amendments_go_first(agenda.proposals, after)
+  claim dependencies_are_met(agenda.proposals, after)
+  claim open_proposals_have_purpose(agenda.proposals, after)
+  claim losers_have_fallen(agenda.proposals, after)
+
+  proposals = agenda.proposals
+  prove every other in 1..proposals.size + 1 {
+    after[other - 1] is none or not is_in_the_way(agenda, other, step)
+  } by {
+    if after[other - 1] is some(it) { prove not rests_on(agenda, it.step, step) }
+  }
+
+  prove every other in 1..proposals.size + 1 {
+    after[other - 1] is none or not is_over(agenda, other, step)
+  }
+
+  prove identical(opened_up(agenda, step), after)
+  prove every other in 1..proposals.size + 1 {
+    after[other - 1] is none or not is_vote_that_needs(agenda, other, step)
+  }
+
+  prove every at, proposal in proposals {
+    every needed in proposal.depends_on {
+      after[at] is not none or not lost(proposals, after, needed)
+    }
+  } by {
+    if agenda.fates[at]?.step == step {
+      prove is_needed_by(agenda, needed, step)
+      prove every other in 1..proposals.size + 1 {
+        if within(proposals, needed, other) { not was_defeated(after, other) }
+      }
+    }
+  }
+
+  prove every number in 1..proposals.size + 1 {
+    every own in number..proposals.size + 1 {
+      every rival in 1..proposals.size + 1 {
+        if after[number - 1] is none { not beaten(proposals, after, number, own, rival) }
+      }
+    }
+  } by {
+    if beaten(proposals, after, number, own, rival) {
+      prove was_carried(after, rival)
+      if agenda.fates[number - 1] is none {
+        was_beaten_before_reopening(agenda, step, after, number, own, rival)
+      } else {
+        prove loses_to(proposals, after, number, rival)
+        prove beats_one_of(agenda, rival, step)
+        prove is_in_the_way(agenda, rival, step)
+      }
+    }
+  }
+}
+
+// Each level of either side is carried, or else is above the open proposal, and so was open too.
+proof fn was_beaten_before_reopening(
+  agenda: Agenda,
+  step: Int,
+  after: [Fate?],
+  number: Number,
+  own: Number,
+  rival: Number,
+) {
+  require identical(after, without_step(agenda.fates, step)), fate_of(agenda.fates, number) is none
+  require number <= agenda.proposals.size, beaten(agenda.proposals, after, number, own, rival)
+  claim beaten(agenda.proposals, agenda.fates, number, own, rival)
+
+  proposals = agenda.proposals
+  prove every above in levels_above(proposals, number) { fate_of(agenda.fates, above) is none }
+  prove every level: Number {
+    if within(proposals, own, level) or within(proposals, rival, level) {
+      identical(fate_of(after, level), fate_of(agenda.fates, level))
+    }
+  }
+
+  prove faces(proposals, agenda.fates, number, own, rival)
+}

@@ -332,43 +332,62 @@ pub spec fn is_built_on(agenda: Agenda, step: Int) -> Bool {
 }
 
 spec fn rests_on(agenda: Agenda, later: Int, step: Int) -> Bool {
-  later != step and any other in 1..agenda.proposals.size + 1 {
-    fate_of(agenda.fates, other)?.step == later and is_in_the_way(agenda, other, step)
-  }
+  later != step
+    and any at, fate in agenda.fates { fate?.step == later and is_in_the_way(agenda, at + 1, step) }
 }
 
 // Its result can't stand if the step is reopened.
-spec fn is_in_the_way(agenda: Agenda, other: Int, step: Int) -> Bool {
-  is_vote_that_needs(agenda, other, step) or any number in 1..agenda.proposals.size + 1 {
-    fate_of(agenda.fates, number)?.step == step
-      and (within(agenda.proposals, number, other) or would_bring_down(agenda, other, number, step))
+spec fn is_in_the_way(agenda: Agenda, other: Number, step: Int) -> Bool {
+  opaque
+  is_over(agenda, other, step)
+    or (was_defeated(agenda.fates, other) and has_a_dependency_of(agenda, other, step))
+    or has_a_winner_over(agenda, other, step)
+    or is_vote_that_needs(agenda, other, step)
+}
+
+// It is, or is above, a proposal that the step settled.
+spec fn is_over(agenda: Agenda, other: Number, step: Int) -> Bool {
+  any at, fate in agenda.fates {
+    fate?.step == step and within(agenda.proposals, at + 1, other)
   }
 }
 
-// It's defeated and has what `number` depends on, or else it has a rival that beats `number`.
-spec fn would_bring_down(agenda: Agenda, other: Int, number: Int, step: Int) -> Bool {
-  (proposals, size) = (agenda.proposals, agenda.proposals.size)
-  1 <= number <= size
-    and ((was_defeated(agenda.fates, other)
-        and any needed in proposals[number - 1].depends_on { within(proposals, needed, other) })
-      or any rival in 1..size + 1 {
-        within(proposals, rival, other)
-          and loses_to(proposals, opened_up(agenda, step), number, rival)
-      })
+// It is, or is above, something that one of those depends on.
+spec fn has_a_dependency_of(agenda: Agenda, other: Number, step: Int) -> Bool {
+  any needed: Number {
+    within(agenda.proposals, needed, other) and is_needed_by(agenda, needed, step)
+  }
+}
+
+spec fn is_needed_by(agenda: Agenda, needed: Number, step: Int) -> Bool {
+  any at, fate in agenda.fates {
+    fate?.step == step and agenda.proposals[at].depends_on.has(needed)
+  }
+}
+
+// It is, or is above, a rival that one of those would lose to.
+spec fn has_a_winner_over(agenda: Agenda, other: Number, step: Int) -> Bool {
+  any rival: Number {
+    within(agenda.proposals, rival, other) and beats_one_of(agenda, rival, step)
+  }
+}
+
+spec fn beats_one_of(agenda: Agenda, rival: Number, step: Int) -> Bool {
+  opaque
+  any at, fate in agenda.fates {
+    fate?.step == step and loses_to(agenda.proposals, opened_up(agenda, step), at + 1, rival)
+  }
 }
 
 spec fn loses_to(proposals: [Proposal], fates: [Fate?], number: Int, rival: Int) -> Bool {
+  opaque
   any own in number..proposals.size + 1 { beaten(proposals, fates, number, own, rival) }
 }
 
 // The fates as they'd be if what the step settled were open, along with all that's above that.
 spec fn opened_up(agenda: Agenda, step: Int) -> [Fate?] {
   range_list(1, agenda.proposals.size + 1).map(other => {
-    is_over_it = any number in 1..agenda.proposals.size + 1 {
-      fate_of(agenda.fates, number)?.step == step and within(agenda.proposals, number, other)
-    }
-
-    if is_over_it { none } else { fate_of(agenda.fates, other) }
+    if is_over(agenda, other, step) { none } else { fate_of(agenda.fates, other) }
   })
 }
 

@@ -140,6 +140,20 @@ proof fn falls_agree(a: Proceedings, b: Proceedings, step: Int, number: Number) 
   claim if views.fall(a, step, number) returns first
       and views.fall(b, step, number) returns second {
     first == second
+  } by {
+    if recorded(a, step, number) is some(fate) and fate.outcome is :fell(cause) {
+      prove fate_of(a.agenda.fates, number) is not none
+      prove recorded(a, step, cause.because) is not none
+      prove fate_of(a.agenda.fates, cause.because) is not none
+      prove a.outcome_in(step, number) == b.outcome_in(step, number)
+      prove a.outcome_in(step, cause.because) == b.outcome_in(step, cause.because)
+      if cause.link is :conflicts(conflict) {
+        prove within(a.agenda.proposals, conflict.own, number)
+        prove within(a.agenda.proposals, conflict.rival, cause.because)
+        prove fate_of(a.agenda.fates, conflict.own) is not none
+        prove fate_of(a.agenda.fates, conflict.rival) is not none
+      }
+    }
   }
 }
 

@@ -124,3 +124,9 @@ spec fn are_outlines(outlines: [Proposal], proposals: [Proposal]) -> Bool {
 spec fn same_but_for_changes(a: Proposal, b: Proposal) -> Bool {
   identical(a, Proposal { ..b, changes: a.changes })
 }
+
+// They're the annulled steps, with their fates left out.
+spec fn are_bare(bare: Annulled, annulled: Annulled) -> Bool {
+  (every step: Int { bare.get(step)?.annulment == annulled.get(step)?.annulment })
+    and every _, it in bare { it.fates.is_empty() }
+}
