@@ -1,7 +1,7 @@
 # Notes
 
 ## Open questions
-None.
+- **Should the list of steps and a motion's history be paged?** Each is one reply, as the ticket has it. That's about 130 MB at worst, after 100 annulments of steps that each settled 1,000 proposals with the longest titles. Anyone may ask for that history.
 
 ## Rules that must always hold
 A step *stands* unless it has been annulled. A proposal is only settled, carried or fallen by a step that stands.

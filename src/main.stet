@@ -51,6 +51,7 @@ fn main() {
   }
 
   // In the fullest meeting, a request computes for about a tenth of a second (slow/most_rivals.py).
+  // Listing the longest record takes under a second (slow/most_annulments.py).
   http_config = http.Config { max_body: 65_536, cpu: 2s, staff_role: Int(Role.clerk) }
 
   // Check the settings first, since a migration can't be undone.

@@ -8,6 +8,8 @@ pub fn Agenda.reopen(edit self, step: Int) {
   claim if fails { identical(self, old self) }
 
   if @latest_resting_on(step) is some(later) { fail Refusal.built_on(later) }
+
+  // What's left is tested against the rules, as a saved agenda is.
   self = Agenda.restore(@proposals, cleared(@fates, Set.of(@settled_in(step))), @steps)
     else panic("no other step rests on this one")
 }
