@@ -170,6 +170,8 @@ pub proof fn step_has_one_vote(agenda: Agenda, a: Number, b: Number) {
 
   if fate_of(agenda.fates, a) is some(it) and a != b and fate_of(agenda.fates, b)?.step == it.step {
     prove stands(agenda.fates, it.step)
+
+    // Otherwise the step would have decided both.
     prove agenda.fates.count(fate => decided_in(fate) == it.step) >= 2
   }
 }

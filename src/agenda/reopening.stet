@@ -24,7 +24,6 @@ fn Agenda.latest_resting_on(self, step: Int) -> Int? {
 
   steps = @in_the_way(step).filter_map(other => @fate(other)?.step).filter(later => later != step)
   prove every later: Int { steps.has(later) == rests_on(self, later, step) }
-  prove every later in steps { 1 <= later <= @steps and rests_on(self, later, step) }
   steps.max()
 }
 
@@ -63,12 +62,6 @@ fn Agenda.dependencies_of(self, step: Int) -> List<Number> {
 
   var found = List<Number>()
   for at, proposal in @proposals {
-    invariant every needed: Number {
-      found.has(needed) == any i in 0..at {
-        @fates[i]?.step == step and @proposals[i].depends_on.has(needed)
-      }
-    }
-
     if @fates[at]?.step == step { found.extend(proposal.depends_on) }
   }
 

@@ -188,6 +188,8 @@ proof fn lists_of_steps_agree(a: Meeting, b: Meeting, numbers: [Number]) {
     first == second
   } by {
     (ours, theirs) = (steps_of(a.proceedings, numbers), steps_of(b.proceedings, numbers))
+
+    // Each has the other's steps, and both are in order.
     prove every step in ours { theirs.has(step) }
     prove every step in theirs { ours.has(step) }
     same_members_sorted(ours, theirs, (x, y) => x < y)
