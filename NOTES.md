@@ -1,10 +1,10 @@
 # Notes
 
 ## Open questions
-- **Should the list of steps and a motion's history be paged?** Each is one reply, as the ticket has it. That's about 130 MB at worst, after 100 annulments of steps that each settled 1,000 proposals with the longest titles. Anyone may ask for that history.
+- **Should an annulment's `reason` be hidden if its step names a withheld motion?** It's the clerk's own text, so it stays public as it was written. If it quotes that motion, and the step is in another motion's history, the public still reads the quote. Nor can a copy of the words in a motion that was carried or rejected be taken down.
 
 ## Rules that must always hold
-A step *stands* unless it has been annulled. A proposal is only settled, carried or fallen by a step that stands.
+A step *stands* unless it has been annulled. A proposal is only settled, carried or fallen by a step that stands. A motion is *withheld* while it's marked, and is withdrawn or fallen.
 
 1. An amendment is always settled before the proposal that it amends.
 2. A proposal falls only with a traceable chain back to a vote or a withdrawal.
@@ -19,6 +19,8 @@ A step *stands* unless it has been annulled. A proposal is only settled, carried
 11. A result is recorded only for the putting that it names.
 12. A carried amendment brings nothing down over a clause whose words it didn't alter.
 13. An annulment reopens exactly what its step settled, and is refused if a step that stands rests on that one.
+14. No public reply has the title or the words of a withheld motion, or of its amendments.
+15. Marking a motion, or clearing its mark, changes no result, order or text, and no reply that needs an account.
 
 ## Other rules
 - If a proposal is withdrawn, or falls, its open amendments fall in the same step. So "settled before" is strict for a vote, and otherwise means that no amendment is left open.
@@ -31,7 +33,11 @@ A step *stands* unless it has been annulled. A proposal is only settled, carried
 - A motion brings its own clauses, and can't change an earlier text such as a bylaw. Only amendments replace, add or remove clauses.
 - The council only chooses the order of amendments to the same proposal. Majorities, quorums and casting votes are left to the clerk, who records the result.
 - Only people with an account see a proposal while it's open. The public can still tell that there are some, from `reopened`, from gaps in the numbers of settled proposals and steps, and from their links.
-- A withdrawn motion is public, in full. So a member can publish any text by submitting and withdrawing it. Annulling that only hides it until it's settled again.
+- A withdrawn motion is public, in full, until a clerk marks it. So a member can publish any text for that long.
+- Marking a motion that's open, carried or rejected gets `cannot_withhold` even if it still has an earlier mark, since it wouldn't be withheld.
+- No reply shows the mark of a motion that isn't withheld, and nothing records who set or cleared a mark.
+- While a marked motion is reopened, another motion's history gives the titles of its amendments that are still settled, as for any open motion.
+- Marking or clearing that's repeated with its `Idempotency-Key` gets 204 and does nothing, even if the mark has changed since.
 - A dependency on an amendment is met once that is part of the text that the dependent amends. So the dependent also waits for the proposals above that one, which may be a whole motion.
 - An amendment that was carried keeps that result if its parent is then defeated, but it has no effect.
 - If an amendment has been carried into a proposal, and then loses to a rival, that whole proposal falls.
@@ -48,9 +54,10 @@ A step *stands* unless it has been annulled. A proposal is only settled, carried
 - In a meeting that an earlier build stored, earlier puttings are forgotten, so a question that's put counts as 1.
 - A tally is optional. A result of `carried` is refused if more voted against than in favor.
 - A meeting never closes, so a motion may be added after the others are settled.
-- A settled motion's public history names its movers and whoever recorded each step. It also gives the title of any other motion's proposal that was settled in one of those steps.
+- A settled motion's public history names its movers and whoever recorded each step. It also gives the title of any other motion's proposal that was settled in one of those steps, unless that motion is withheld. Then the step or the fall has no `title`, and keeps all else, including any clause number in a fall's `reason`.
 - That history has an annulled step once every proposal that it had settled is settled again. The clerk's `reason` is then public as it was written, whatever it mentions.
 - A write that's under way when its token is revoked is either saved before the revocation is answered, or gets 401.
 - An account is never deleted or given another role. The first clerk's only token is ADMIN_TOKEN. A request to revoke or replace it is refused, so change the setting and restart each copy.
 - A meeting holds 100 annulments. It holds 1,000 proposals and 2 MB, and one member may use a quarter of each. Withdrawn proposals count, and each change or link counts as 200 bytes besides its text.
 - Amendments go 10 levels deep. A proposal has up to 500 clauses or changes, 100 links of each kind and a title of 200 characters. A clause has up to 20,000 bytes.
+- Neither the list of steps nor a history is paged. It's a known limit that each is about 130 MB at worst, after 100 annulments of steps that each settled 1,000 proposals with the longest titles. Anyone may ask for that history.
