@@ -28,7 +28,7 @@ pub data Step {
 
 pub fn Step.is_vote(self) -> Bool { @results[@decided] != :withdrawn }
 
-pub data Desk { papers: Map<Int, Paper> = Map(), steps: List<Step> = [] }
+pub data Desk { papers: Map<Int, Paper> = Map(), steps: List<Step> = [], marks: List<Int> = [] }
 
 pub fn Desk.submit(edit self, proposal: Proposal) {
   number = @papers.size + 1
@@ -357,6 +357,28 @@ fn Desk.has_what_it_needs(self, number: Int) -> Bool {
   @papers[number].needs
     .flat_map(needed => @stack(needed))
     .all(level => @papers[level].status == :carried or @is_under(number, level))
+}
+
+// ## Withholding a motion
+
+// Marks a paper or clears its mark, and returns the status that the clerk is answered with.
+pub fn Desk.set_mark(edit self, number: Int, is_marked: Bool) -> Int {
+  if not @papers.has(number) or @papers[number].parent is not none { return 404 }
+  if is_marked and @papers[number].status is :open | :carried | :rejected { return 409 }
+  @marks.retain(other => other != number)
+  if is_marked { @marks.push(number) }
+  204
+}
+
+pub fn Desk.withheld(self) -> List<Int> {
+  @marks.filter(number => @papers[number].status is :withdrawn | :fell).sorted()
+}
+
+// It's most often a motion, and may be no paper at all.
+pub fn Desk.random_to_mark(self, edit rng: Rng) -> Int {
+  motions = @papers.keys().filter(number => @papers[number].parent is none)
+  if rng.below(4) > 0 and rng.choice(motions) is some(motion) { return motion }
+  rng.below(@papers.size + 1) + 1
 }
 
 // ## Random proposals

@@ -21,6 +21,9 @@ pub data Minute { recorded_by: Int, at: Moment, tally: Tally? = none }
 // How many times each proposal's question has been taken back or its vote annulled, if ever.
 pub type TakenBack = Map<Number, Count>
 
+// The motions that a clerk has marked. A mark only has an effect while its motion is dropped.
+pub type Marked = Set<Number>
+
 pub type Proceedings {
   pub readonly rule: AmendmentOrder,
   pub readonly agenda: Agenda,
@@ -30,6 +33,7 @@ pub type Proceedings {
   pub readonly question: Number?,
   pub readonly taken_back: TakenBack,
   pub readonly annulled: Annulled,
+  pub readonly marked: Marked,
 }
   claim keeps_its_rules(@agenda, @minutes, @question, @annulled)
 
@@ -39,6 +43,7 @@ pub type Proceedings {
   claim every method { votes_were_put(old self, self) }
   claim every method { keeps_the_chosen_rule(old self, self) }
   claim every method { never_reuses_a_putting(old self, self) }
+  claim every method { keeps_marks_apart(old self, self) }
 
 // Each step has its minute, and either stands or is annulled. No votes wait for each other in a
 // circle, and a question that's put is open and ready for its vote.
@@ -137,6 +142,32 @@ pub spec fn putting_of(meeting: Proceedings, number: Number) -> Int {
   if meeting.taken_back.get(number) is some(times) { times + 1 } else { 1 }
 }
 
+// Only a dropped motion gains a mark, and whatever changes the marks changes nothing else. So a
+// mark outlasts an annulment.
+pub spec fn keeps_marks_apart(before: Proceedings, after: Proceedings) -> Bool {
+  (every number in after.marked {
+    before.marked.has(number) or is_dropped_motion(before.agenda, number)
+  }) and (identical(after.marked, before.marked) or same_but_for_marks(before, after))
+}
+
+spec fn same_but_for_marks(before: Proceedings, after: Proceedings) -> Bool {
+  identical(after, Proceedings { ..before, marked: after.marked })
+}
+
+pub spec fn is_motion(agenda: Agenda, number: Number) -> Bool {
+  number <= agenda.proposals.size and agenda.proposals[number - 1].ancestors.is_empty()
+}
+
+pub spec fn is_dropped_motion(agenda: Agenda, number: Number) -> Bool {
+  is_motion(agenda, number)
+    and fate_of(agenda.fates, number) is some(fate)
+    and fate.outcome is :withdrawn | :fell(_)
+}
+
+pub spec fn is_withheld_motion(meeting: Proceedings, number: Number) -> Bool {
+  meeting.marked.has(number) and is_dropped_motion(meeting.agenda, number)
+}
+
 // A question is put in one request and voted on in another, which loads an equal agenda.
 pub proof fn question_reads_the_same_when_loaded(saved: Agenda, loaded: Agenda, number: Number) {
   require loaded == saved, saved.has(number)
@@ -233,6 +264,7 @@ pub fn Proceedings.restore(
   question: Number?,
   take taken_back: TakenBack,
   take annulled: Annulled = Map(),
+  take marked: Marked = Set(),
 ) -> Proceedings? {
   claim (result is not none) == keeps_its_rules(agenda, minutes, question, annulled)
   claim if result is some(it) {
@@ -242,6 +274,7 @@ pub fn Proceedings.restore(
       and it.question == question
       and identical(it.taken_back, taken_back)
       and identical(it.annulled, annulled)
+      and identical(it.marked, marked)
   }
 
   if minutes.size != agenda.steps or voting_order.has_circle(agenda) { return none }
@@ -251,7 +284,7 @@ pub fn Proceedings.restore(
     return none
   }
 
-  Proceedings { rule, agenda, minutes, question, taken_back, annulled }
+  Proceedings { rule, agenda, minutes, question, taken_back, annulled, marked }
 }
 
 // What a step settled, whether or not it has been annulled since.
@@ -455,4 +488,46 @@ spec fn reopens_no_circle(agenda: Agenda, step: Int) -> Bool {
   every after: Agenda {
     if is_reopening(agenda, after, step) { has_no_circle(after) }
   }
+}
+
+// ## Withholding a motion from the public
+
+pub fn Proceedings.is_withheld(self, number: Number) -> Bool {
+  claim result == is_withheld_motion(self, number)
+
+  @marked.has(number) and @has_motion(number) and @is_dropped(number)
+}
+
+pub fn Proceedings.mark(edit self, number: Number) {
+  claim succeeds == is_dropped_motion(old @agenda, number)
+  claim same_but_for_marks(old self, self)
+  claim every it: Number {
+    @marked.has(it) == ((old @marked).has(it) or (succeeds and it == number))
+  }
+
+  if not @has_motion(number) { fail error.not_found() }
+  if not @is_dropped(number) {
+    fail error.conflict("motion {number} is neither withdrawn nor fallen", code: "cannot_withhold")
+  }
+
+  @marked.add(number)
+}
+
+pub fn Proceedings.clear_mark(edit self, number: Number) {
+  claim succeeds == is_motion(old @agenda, number)
+  claim same_but_for_marks(old self, self)
+  claim every it: Number {
+    @marked.has(it) == ((old @marked).has(it) and (fails or it != number))
+  }
+
+  if not @has_motion(number) { fail error.not_found() }
+  _ = @marked.swap_remove(number)
+}
+
+fn Proceedings.has_motion(self, number: Number) -> Bool {
+  @agenda.has(number) and @agenda.motion_of(number) == number
+}
+
+fn Proceedings.is_dropped(self, number: Number) -> Bool {
+  @agenda.status(number) is :withdrawn | :fell
 }

@@ -111,6 +111,39 @@ test "a saved meeting is refused if an annulled step stands too, or names what i
   expect (restored is not none) == (fault == 5)
 }
 
+// ## Withholding a motion
+
+// Returns the status that a clerk would be answered with.
+fn Proceedings.try_set_mark(edit self, number: Number, is_marked: Bool) -> Int {
+  {
+    if is_marked { @mark(number) } else { @clear_mark(number) }
+  } catch refusal {
+    return refusal.status
+  }
+
+  204
+}
+
+fn Proceedings.withheld(self) -> List<Int> {
+  @agenda.numbers().filter(number => @is_withheld(number)).map(number => Int(number))
+}
+
+test "a mark outlasts an annulment, and only counts while its motion is withdrawn or fallen" {
+  var meeting = meeting_of([draft([]), draft([], depends_on: [1])])
+  meeting.withdraw(1, a_minute())
+  for number in [1, 2] { meeting.mark(number) }
+  expect meeting.withheld() == [1, 2]
+  expect meeting.try_annul(1) is none and meeting.withheld() == []
+  expect meeting.try_set_mark(1, true) == 409
+
+  clears = each(true, false)
+  if clears { meeting.clear_mark(2) }
+  meeting.put_question(1)
+  meeting.record_vote(1, 1, false, a_minute())
+  expect meeting.withheld() == if clears { [] } else { [2] }
+  expect meeting.try_set_mark(1, true) == 409 and meeting.marked.has(1)
+}
+
 // ## Whole meetings, run at random beside the model
 
 fn by_number(text: [Clause]) -> Map<Text, Text> {
@@ -179,6 +212,13 @@ fn annul_one(edit rng: Rng, edit meeting: Proceedings, edit desk: Desk) -> Text?
   none
 }
 
+fn mark_one(edit rng: Rng, edit meeting: Proceedings, edit desk: Desk) {
+  (number, is_marked) = (desk.random_to_mark(edit rng), rng.below(4) > 0)
+  expect meeting.withheld() == desk.withheld()
+  expect meeting.try_set_mark(number, is_marked) == desk.set_mark(number, is_marked)
+  expect meeting.withheld() == desk.withheld()
+}
+
 // Each step still reads as the model wrote it down at the time.
 fn expect_whole_record(meeting: Proceedings, desk: Desk) {
   expect meeting.agenda.steps == desk.steps.size
@@ -199,6 +239,7 @@ fn expect_agreement(papers: Agenda, desk: Desk) {
 // Returns the codes of the refusals that it met.
 fn run_meeting(seed: u64, rule: AmendmentOrder, annuls: Bool = false) -> Set<Text> {
   var rng = random.new(seed), desk = Desk {}, codes = Set<Text>()
+  var marking_rng = random.new(~seed)
   var meeting =
     Proceedings.restore(rule, Agenda.new(), [], none, Map()) else panic("it has no proposals")
   for turn in 0..200 {
@@ -221,6 +262,7 @@ fn run_meeting(seed: u64, rule: AmendmentOrder, annuls: Bool = false) -> Set<Tex
       break
     }
 
+    mark_one(edit marking_rng, edit meeting, edit desk)
     expect_agreement(meeting.agenda, desk)
   }
 
