@@ -224,5 +224,11 @@ pub Migrations is db.Schema {
             and step not in (select step from annulment where meeting_id = new.meeting_id))
         """,
     ),
+
+    // An older build would show the public a motion that's withheld.
+    db.step(
+      "add_marked",
+      "alter table meeting add marked bigint[] not null default array[]::bigint[]",
+    ).block_rollback(),
   ]
 }

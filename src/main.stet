@@ -11,6 +11,7 @@ import server/http
 import ./access { Bearer, Role }
 import ./accounts
 import ./database
+import ./marks
 import ./meetings
 import ./proposals
 import ./public
@@ -36,6 +37,7 @@ fn add_routes(edit router: http.Router<Bearer>) {
   proposals.add_routes(edit router)
   questions.add_routes(edit router)
   votes.add_routes(edit router)
+  marks.add_routes(edit router)
   public.add_routes(edit router)
   router.health("/healthz", () => true)
 }

@@ -1186,6 +1186,148 @@ test "an older build's steps can be annulled, and only in their own meeting" {
   })
 }
 
+// ## Withholding a motion
+
+fn mark(number: Int, client: TestClient = clerk()) -> Reply {
+  client.put("{motions}/{number}/withholding", "")
+}
+
+fn clear_mark(number: Int, client: TestClient = clerk()) -> Reply {
+  client.delete("{motions}/{number}/withholding")
+}
+
+fn withheld_motions() -> Text { anonymous().get("/meetings/1").json_at("withheld") }
+
+fn bodies(client: TestClient, paths: [Text]) -> List<Text> {
+  paths.map(path => copy client.get(path).body)
+}
+
+const insult: Str = `{"title":"Insult","clauses":["Rude words."]}`
+
+// Starts meeting 1, and returns the member who has submitted its two motions.
+fn start_with_insult() -> TestClient {
+  _ = clerk().post("/meetings", `{"title":"March"}`)
+  ann = add_account("Ann")
+  for motion in [insult, `{"title":"Park","clauses":["Build a park."]}`] {
+    expect ann.post(motions, motion).status() == 201
+  }
+
+  ann
+}
+
+test "a withheld motion leaves the public record, and only its number is shown" {
+  with_server(() => {
+    _ = withdraw(start_with_insult(), 1)
+    _ = vote(2, "carried")
+    other = anonymous().get("{motions}/2")
+    expect anonymous().get("{motions}/1").contains("Rude words.") and other.status() == 200
+    expect withheld_motions() == "[]"
+
+    for _ in 0..2 { expect mark(1).status() == 204 }
+    expect anonymous().get("{motions}/1").status() == 404 and withheld_motions() == "[1]"
+    expect anonymous().get("/meetings/1").json_at("motions")
+      == `[{"number":2,"title":"Park","status":"carried"}]`
+    expect anonymous().get("{motions}/2").body == other.body
+  })
+}
+
+const account_paths: List<Text> = [
+  "/meetings/1/proposals",
+  "/meetings/1/proposals/1",
+  "/meetings/1/proposals/2",
+  "/meetings/1/proposals/3",
+  "/meetings/1/steps",
+  "/meetings/1/order",
+  "/meetings/1/question",
+]
+
+test "a mark changes nothing for members, and clearing it shows the motion just as it was" {
+  with_server(() => {
+    ann = start_with_insult()
+    _ = amend(ann, 1, replacing("1", "Ruder words."))
+    expect fallen(withdraw(ann, 1)) == [3]
+    (for_members, for_all) = (bodies(ann, account_paths), bodies(anonymous(), public_paths))
+    expect mark(1).status() == 204 and bodies(ann, account_paths) == for_members
+    expect withheld_motions() == "[1]"
+
+    for _ in 0..2 { expect clear_mark(1).status() == 204 }
+    expect bodies(anonymous(), public_paths) == for_all
+      and bodies(ann, account_paths) == for_members
+  })
+}
+
+test "only a motion that's withdrawn or has fallen can be marked" {
+  with_server(() => {
+    ann = start_with_insult()
+    expect refusal(mark(1)) == "409 cannot_withhold" and clear_mark(1).status() == 204
+    _ = amend(ann, 1, replacing("1", "Ruder words."))
+    expect withdraw(ann, 3).status() == 201
+    for number in [0, 3, 9] {
+      expect mark(number).status() == 404 and clear_mark(number).status() == 404
+    }
+
+    _ = move(ann, "More rude words.", depends_on: [1])
+    expect fallen(vote(1, "rejected")) == [4]
+    _ = vote(2, "carried")
+    for number in [1, 2] {
+      expect refusal(mark(number)) == "409 cannot_withhold" and clear_mark(number).status() == 204
+    }
+
+    expect mark(4).status() == 204 and withheld_motions() == "[4]"
+  })
+}
+
+test "only a clerk marks or clears, even while a question is put, and the mark is saved" {
+  with_server(() => {
+    (ann, chair) = (start_with_insult(), add_account("Cy", "chair"))
+    _ = withdraw(ann, 1)
+    asked = put(chair, 2)
+    for client in [ann, chair] { expect mark(1, client).status() == 403 }
+    expect mark(1, anonymous()).status() == 401
+    for reply in [mark(1), clear_mark(1), mark(1)] { expect reply.status() == 204 }
+    expect ann.get(question).body == asked.body and record_for(1, 2, "carried").status() == 201
+
+    kill()
+    start([])
+    for client in [ann, chair] { expect clear_mark(1, client).status() == 403 }
+    expect clear_mark(1, anonymous()).status() == 401 and withheld_motions() == "[1]"
+  })
+}
+
+test "a marked motion that's reopened is withheld if it's withdrawn again, but not if it's rejected" {
+  with_server(() => {
+    ann = start_with_insult()
+    _ = withdraw(ann, 1)
+    expect mark(1).status() == 204 and annul(1).status() == 201
+    expect reopened_motions() == "[1]" and withheld_motions() == "[]" and order() == [1, 2]
+    expect refusal(mark(1)) == "409 cannot_withhold"
+
+    expect withdraw(ann, 1).int_at("step") == 2
+    expect withheld_motions() == "[1]" and reopened_motions() == "[]"
+    expect anonymous().get("{motions}/1").status() == 404
+
+    expect annul(2).status() == 201 and vote(1, "rejected").int_at("step") == 3
+    expect withheld_motions() == "[]" and history(1) == [1, 2, 3]
+    expect anonymous().get("{motions}/1").json_at("history") == ann.get(steps).json_at("steps")
+  })
+}
+
+test "an older build's meetings open with no marks, and a mark stays in its own meeting" {
+  stored: List<Sql> = [
+    "insert into meeting (title, amendment_order) values ('March', 'by_clause'), ('May', 'by_clause')",
+    "insert into proposal select id, 1, null, 'Insult', 1, array[]::bigint[], array[]::bigint[] from meeting",
+    "insert into clause_change select id, 1, '1', 'add', 'Rude words.' from meeting",
+    "insert into minute select id, 1, 1, now() from meeting",
+    "insert into fate (meeting_id, proposal, step, status) select id, 1, 1, 'withdrawn' from meeting",
+  ]
+  test_db.run(main, database.Migrations.steps[..28], inserts: stored, () => {
+    expect withheld_motions() == "[]" and anonymous().get("{motions}/1").contains("Rude words.")
+    expect mark(1).status() == 204 and withheld_motions() == "[1]"
+    expect anonymous().get("/meetings/2/motions/1").contains("Rude words.")
+    expect clerk().put("/meetings/3/motions/1/withholding", "").status() == 404
+  })
+}
+
 // ## Random meetings, beside the model
 
 fn send(member: TestClient, proposal: Proposal) -> Reply {
@@ -1482,12 +1624,14 @@ fn set_up_member(name: Str) -> Customer {
   _ = anonymous().get("{meeting}/motions/1")
   _ = member.post("{meeting}/proposals/3/withdrawal", "")
   _ = clerk().post("{meeting}/steps/2/annulment", `{"reason":"Misheard."}`)
+  _ = member.post("{meeting}/proposals/3/withdrawal", "")
+  _ = clerk().put("{meeting}/motions/3/withholding", "")
   Customer {
     people: [chair, member],
     staff: [clerk()],
     staff_only: [
       "/accounts/*", "POST /meetings", "/meetings/:id/rules", "/meetings/:id/votes",
-      "/meetings/:id/steps/:step/annulment",
+      "/meetings/:id/steps/:step/annulment", "/meetings/:id/motions/:number/withholding",
     ],
     refused: [(member, "PUT DELETE /meetings/*")],
   }

@@ -1,4 +1,5 @@
-// What anyone may read: each motion once it's settled, with its final text and its history.
+// What anyone may read: each motion once it's settled, with its final text and its history, unless
+// a clerk has withheld it.
 part public/privacy
 
 import error
@@ -8,7 +9,7 @@ import server/http { Anyone }
 import server/verbs { Verbs }
 import ./access { Bearer }
 import ./agenda { Agenda, Number, Status, fate_of, is_ascending, was_carried, within }
-import ./proceedings { Proceedings, recorded }
+import ./proceedings { Proceedings, is_withheld_motion, recorded }
 import ./storage { Meeting }
 import ./views { Heading, ProposalView, StepView }
 import ./voting_order { AmendmentOrder }
@@ -20,15 +21,25 @@ pub fn add_routes(edit router: http.Router<Bearer>) {
 }
 
 // A settled motion has no open amendments, so all of them can be shown.
-fn is_published(agenda: Agenda, number: Number) -> Bool {
-  agenda.has(number) and agenda.motion_of(number) == number and not agenda.is_open(number)
+fn is_published(record: Proceedings, number: Number) -> Bool {
+  record.agenda.has(number)
+    and record.agenda.motion_of(number) == number
+    and not record.agenda.is_open(number)
+    and not record.is_withheld(number)
 }
 
-fn published(agenda: Agenda) -> List<Number> {
+fn published(record: Proceedings) -> List<Number> {
   claim is_ascending(result)
-  claim every number: Number { result.has(number) == is_settled_motion(agenda, number) }
+  claim every number: Number { result.has(number) == is_public_motion(record, number) }
 
-  agenda.numbers().filter(number => is_published(agenda, number))
+  record.agenda.numbers().filter(number => is_published(record, number))
+}
+
+fn withheld(record: Proceedings) -> List<Number> {
+  claim is_ascending(result)
+  claim every number: Number { result.has(number) == is_withheld_motion(record, number) }
+
+  record.agenda.numbers().filter(number => record.is_withheld(number))
 }
 
 // The open motions that an annulled step had settled.
@@ -49,6 +60,7 @@ data MeetingView is Json {
   amendment_order: AmendmentOrder,
   motions: List<Heading>,
   reopened: List<Number>,
+  withheld: List<Number>,
 }
 
 fn show_meeting(_: Anyone, edit tx: Tx, id: Int) -> MeetingView {
@@ -56,13 +68,13 @@ fn show_meeting(_: Anyone, edit tx: Tx, id: Int) -> MeetingView {
 }
 
 fn meeting_view(meeting: Meeting, id: Int) -> MeetingView {
-  papers = meeting.proceedings.agenda
   MeetingView {
     id,
     title: meeting.title,
     amendment_order: meeting.proceedings.rule,
-    motions: published(papers).map(number => views.heading(meeting, number)),
+    motions: published(meeting.proceedings).map(number => views.heading(meeting, number)),
     reopened: reopened(meeting.proceedings),
+    withheld: withheld(meeting.proceedings),
   }
 }
 
@@ -129,13 +141,13 @@ spec fn is_in_history(record: Proceedings, step: Int, numbers: [Number]) -> Bool
 
 fn motion_view(meeting: Meeting, number: Number) -> MotionView? {
   spec agenda = meeting.proceedings.agenda
-  claim (result is not none) == is_settled_motion(agenda, number)
+  claim (result is not none) == is_public_motion(meeting.proceedings, number)
   claim if result is some(view) and wording.final_text(agenda, number) returns text {
     view.final_text == if was_carried(agenda.fates, number) { some(text) } else { none }
   }
 
   papers = meeting.proceedings.agenda
-  if not is_published(papers, number) { return none }
+  if not is_published(meeting.proceedings, number) { return none }
 
   family = family_of(papers, number)
   MotionView {

@@ -1,7 +1,7 @@
 import ./drafts { draft }
 
 fn empty_meeting() -> Proceedings {
-  restore(:as_submitted, none, Map(), Rows {}) else panic("it has no rows")
+  restore(:as_submitted, none, Map(), Set(), Rows {}) else panic("it has no rows")
 }
 
 // It has each kind of result, and each kind of fall.
@@ -38,7 +38,7 @@ test "a meeting is restored from its rows, whichever way its changes and results
     saved.fates.reverse()
   }
 
-  expect restore(:as_submitted, none, Map(), saved) == full_meeting()
+  expect restore(:as_submitted, none, Map(), Set(), saved) == full_meeting()
   expect added(1, full_meeting(), full_meeting()) == Rows {}
 }
 
@@ -56,11 +56,11 @@ test "an annulment only adds its own row, and a proposal that's settled again is
   saved.minutes += later.minutes
   saved.fates += later.fates
   if each(true, false) { saved.fates.reverse() }
-  expect restore(:as_submitted, none, meeting.taken_back, saved) == meeting
+  expect restore(:as_submitted, none, meeting.taken_back, Set(), saved) == meeting
 }
 
 test "a gap in the proposals or the minutes is refused" {
   var saved = added(1, empty_meeting(), full_meeting())
   if each(true, false) { saved.proposals[5].number = 7 } else { saved.minutes[2].step = 4 }
-  expect restore(:as_submitted, none, Map(), saved) is none
+  expect restore(:as_submitted, none, Map(), Set(), saved) is none
 }

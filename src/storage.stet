@@ -5,8 +5,8 @@ import server/db { Tx }
 import ./access { Bearer }
 import ./agenda { Number }
 import ./proceedings {
-  Count, Proceedings, adds_to, annuls_nothing_in_use, keeps_the_chosen_rule, keeps_the_freeze,
-  never_reuses_a_putting, votes_were_put,
+  Count, Proceedings, adds_to, annuls_nothing_in_use, keeps_marks_apart, keeps_the_chosen_rule,
+  keeps_the_freeze, never_reuses_a_putting, votes_were_put,
 }
 import ./rows { AnnulmentRow, ChangeRow, FateRow, MinuteRow, ProposalRow, Rows }
 import ./voting_order { AmendmentOrder }
@@ -14,7 +14,13 @@ import ./voting_order { AmendmentOrder }
 // `names` has those of the accounts that the proceedings mention.
 pub data Meeting { title: Text, proceedings: Proceedings, names: Map<Int, Text> }
 
-data MeetingRow is Row { id: Int, title: Text, amendment_order: AmendmentOrder, question: Number? }
+data MeetingRow is Row {
+  id: Int,
+  title: Text,
+  amendment_order: AmendmentOrder,
+  question: Number?,
+  marked: List<Number>,
+}
 
 data TakenBackRow is Row { proposal: Number, times: Count }
 
@@ -45,7 +51,9 @@ pub fn change(
   save(edit tx, rows.added(id, before, after))
   save_taken_back(edit tx, id, before, after)
   tx.must_change("""
-    update {access.meetings()} set amendment_order = {after.rule}, question = {after.question}
+    update {access.meetings()}
+    set amendment_order = {after.rule}, question = {after.question},
+      marked = {after.marked.keys()}::bigint[]
     where id = {id}
     """)
   with_names(edit tx, row, after)
@@ -63,6 +71,7 @@ fn keeping_the_rules(
   claim if succeeds { votes_were_put(old meeting, meeting) }
   claim if succeeds { keeps_the_chosen_rule(old meeting, meeting) }
   claim if succeeds { never_reuses_a_putting(old meeting, meeting) }
+  claim if succeeds { keeps_marks_apart(old meeting, meeting) }
 
   apply(edit meeting)
 }
@@ -83,7 +92,7 @@ fn load_proceedings(edit tx: Tx, meeting: MeetingRow) -> Proceedings {
 
   counts = tx.all<TakenBackRow>("select * from {access.taken_back()} where meeting_id = {id}")
   taken_back = Map.of(counts, row => (row.proposal, row.times))
-  rows.restore(meeting.amendment_order, meeting.question, taken_back, saved)
+  rows.restore(meeting.amendment_order, meeting.question, taken_back, Set.of(meeting.marked), saved)
     else fail error.other("the rows of meeting {id} break its rules")
 }
 

@@ -54,6 +54,10 @@ spec fn is_settled_motion(agenda: Agenda, number: Number) -> Bool {
   fate_of(agenda.fates, number) is not none and agenda.proposals[number - 1].ancestors.is_empty()
 }
 
+spec fn is_public_motion(record: Proceedings, number: Number) -> Bool {
+  is_settled_motion(record.agenda, number) and not is_withheld_motion(record, number)
+}
+
 spec fn is_reopened_motion(record: Proceedings, number: Number) -> Bool {
   number <= record.agenda.proposals.size
     and record.agenda.proposals[number - 1].ancestors.is_empty()
@@ -66,11 +70,7 @@ pub proof fn meeting_hides_open_proposals(a: Meeting, b: Meeting, id: Int) {
   claim if meeting_view(a, id) returns first and meeting_view(b, id) returns second {
     first == second
   } by {
-    same_members_sorted(
-      published(a.proceedings.agenda),
-      published(b.proceedings.agenda),
-      (x, y) => x < y,
-    )
+    same_members_sorted(published(a.proceedings), published(b.proceedings), (x, y) => x < y)
     same_members_sorted(reopened(a.proceedings), reopened(b.proceedings), (x, y) => x < y)
   }
 }
