@@ -1312,6 +1312,71 @@ test "a marked motion that's reopened is withheld if it's withdrawn again, but n
   })
 }
 
+test "another motion's history keeps a step that a withheld motion began, without its titles" {
+  with_server(() => {
+    ann = start_with_insult()
+    _ = amend(ann, 1, replacing("1", "Ruder words."))
+    _ = amend(ann, 3, replacing("1", "The rudest words."))
+    _ = move(ann, "Buy soap.", depends_on: [4])
+    expect fallen(withdraw(ann, 1)) == [3, 4, 5]
+    (whole, for_members) = (anonymous().get("{motions}/5"), bodies(ann, account_paths))
+    expect whole.contains("Insult") and whole.contains("An amendment")
+
+    expect mark(1).status() == 204 and bodies(ann, account_paths) == for_members
+    expect anonymous().get("{motions}/5").body
+      == whole.body.replace(`"title":"Insult",`, "").replace(`"title":"An amendment",`, "")
+    expect clear_mark(1).status() == 204 and anonymous().get("{motions}/5").body == whole.body
+  })
+}
+
+test "a withheld motion's title leaves the steps that it fell in, even one that's annulled" {
+  with_server(() => {
+    ann = start_meeting()
+    _ = ann.post(motions, `{"title":"Insult","clauses":["Rude words."],"depends_on":[1]}`)
+    expect fallen(vote(1, "rejected")) == [2] and annul(1).status() == 201
+    expect fallen(withdraw(ann, 1)) == [2]
+    whole = anonymous().get("{motions}/1")
+    expect whole.body.count("Insult") == 2 and mark(2).status() == 204
+
+    // An account makes no difference to a public reply.
+    for client in [anonymous(), ann, clerk()] {
+      expect client.get("{motions}/1").body == whole.body.replace(`"title":"Insult",`, "")
+      expect client.get("{motions}/2").status() == 404
+    }
+
+    // The reply to a change is for the council, and has each title.
+    expect annul(2).text_at("fell.0.title") == "Insult"
+    expect withdraw(ann, 1).text_at("fell.0.title") == "Insult" and withheld_motions() == "[2]"
+  })
+}
+
+// Motion 3 depends on an amendment (2) to motion 1, which is withheld.
+fn withhold_with_dependent(ann: TestClient, motion: Str, amendment: Str) -> Reply {
+  _ = ann.post(motions, motion)
+  _ = ann.post("/meetings/1/proposals/1/amendments", amendment)
+  _ = move(ann, "Buy soap.", depends_on: [2])
+  expect fallen(withdraw(ann, 1)) == [2, 3] and annul(1).status() == 201
+  expect fallen(vote(2, "rejected")) == [3] and withdraw(ann, 1).status() == 201
+  mark(1)
+}
+
+test "the public can't tell what a withheld motion or its amendment says" {
+  set_time_limit(120s)
+  two_worlds.run(with_server, worlds => {
+    _ = clerk().post("/meetings", `{"title":"March"}`)
+    ann = add_account("Ann")
+    worse = `{"title":"Worse","changes":[` + replacing("1", "Ruder words.") + "]}"
+    _ = worlds.secretly_either(
+      owner: ann,
+      outsiders: [anonymous()],
+      () => withhold_with_dependent(ann, insult, worse),
+      () => withhold_with_dependent(ann, park, `{"title":"Trees","changes":[` + add_trees + "]}"),
+    )
+    expect history(3) == [1, 2]
+    worlds.also_get(public_paths)
+  })
+}
+
 test "an older build's meetings open with no marks, and a mark stays in its own meeting" {
   stored: List<Sql> = [
     "insert into meeting (title, amendment_order) values ('March', 'by_clause'), ('May', 'by_clause')",

@@ -113,10 +113,10 @@ fn show_proposal(_: SignedIn<Bearer>, edit tx: Tx, id: Int, number: Number) -> D
     proposal: views.proposal(meeting, number),
     text: if papers.is_open(number) { wording.text_with(papers, number) } else { none },
     chain: if settled_in is some(step) {
-      views.falls(meeting.proceedings, step, papers.chain(number))
+      views.falls(meeting.proceedings, step, papers.chain(number), :council)
     } else {
       []
     },
-    step: settled_in.map(step => views.step(meeting, step)),
+    step: settled_in.map(step => views.step(meeting, step, :council)),
   }
 }

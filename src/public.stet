@@ -79,7 +79,7 @@ fn meeting_view(meeting: Meeting, id: Int) -> MeetingView {
 }
 
 // `history` has the steps that settled one of `proposals`. Each step is whole, even if it began in
-// another motion, so that every fall can be traced.
+// another motion, so that every fall can be traced. It only lacks the titles that are withheld.
 data MotionView is Json {
   number: Number,
   title: Text,
@@ -161,6 +161,6 @@ fn motion_view(meeting: Meeting, number: Number) -> MotionView? {
     },
     proposals: family.map(other => views.proposal(meeting, other)),
     took_effect: in_effect(papers, family),
-    history: steps_of(meeting.proceedings, family).map(step => views.step(meeting, step)),
+    history: steps_of(meeting.proceedings, family).map(step => views.step(meeting, step, :public)),
   }
 }

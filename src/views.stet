@@ -1,9 +1,9 @@
 // What replies say of proposals, and of how they were settled.
 import json { Json }
 import server/row_ids
-import ./agenda { Agenda, Cause, Conflict, Number, Status }
+import ./agenda { Agenda, Cause, Conflict, Number, Status, levels_above }
 import ./clauses { WrittenChange }
-import ./proceedings { Proceedings, Tally }
+import ./proceedings { Proceedings, Tally, is_withheld_motion }
 import ./storage { Meeting }
 
 pub data Heading is Json { number: Number, title: Text, status: Status, amends: Number? }
@@ -45,11 +45,34 @@ pub fn proposal(meeting: Meeting, number: Number) -> ProposalView {
   }
 }
 
+// Who a step is shown to. The council is everyone with an account.
+pub type Audience = council | public
+
+// A step may be in one motion's public history, and name a withheld motion or its amendments.
+fn title(record: Proceedings, number: Number, audience: Audience) -> Text? {
+  claim result
+    == if audience is :public and is_hidden(record, number) {
+      none
+    } else {
+      some(record.agenda.proposals[number - 1].title)
+    }
+
+  if audience is :public and record.is_withheld(record.agenda.motion_of(number)) { return none }
+  record.agenda.proposal(number).title
+}
+
+// It's a withheld motion, or amends one at any depth.
+pub spec fn is_hidden(record: Proceedings, number: Number) -> Bool {
+  is_withheld_motion(record, number) or any above in levels_above(record.agenda.proposals, number) {
+    is_withheld_motion(record, above)
+  }
+}
+
 // A vote or a withdrawal, with all that fell by it. It reads the same once it's annulled.
 pub data StepView is Json {
   step: Int,
   proposal: Number,
-  title: Text,
+  title: Text?,
   result: Status,
   tally: Tally?,
   recorded_by: Text,
@@ -69,9 +92,9 @@ pub StepView is row_ids.Searchable {
 }
 
 // `because` is the step's own proposal, or another that fell in that step.
-pub data Fall is Json { proposal: Number, title: Text, because: Number, reason: Text }
+pub data Fall is Json { proposal: Number, title: Text?, because: Number, reason: Text }
 
-pub fn step(meeting: Meeting, step: Int) -> StepView {
+pub fn step(meeting: Meeting, step: Int, audience: Audience) -> StepView {
   (record, minute) = (meeting.proceedings, meeting.proceedings.minutes[step - 1])
   settled = record.settled_in(step)
   decided = settled.first_where(number => record.outcome_in(step, number) is not :fell(_))
@@ -79,12 +102,12 @@ pub fn step(meeting: Meeting, step: Int) -> StepView {
   StepView {
     step,
     proposal: decided,
-    title: record.agenda.proposal(decided).title,
+    title: title(record, decided, audience),
     result: record.outcome_in(step, decided).status(),
     tally: minute.tally,
     recorded_by: meeting.names[minute.recorded_by],
     at: minute.at,
-    fell: falls(record, step, settled),
+    fell: falls(record, step, settled, audience),
     annulled: annulment(meeting, step),
   }
 }
@@ -95,15 +118,15 @@ fn annulment(meeting: Meeting, step: Int) -> AnnulmentView? {
 }
 
 // Says why each of these fell in the step that settled them, and leaves out any that didn't.
-pub fn falls(record: Proceedings, step: Int, numbers: [Number]) -> List<Fall> {
-  numbers.filter_map(number => fall(record, step, number))
+pub fn falls(record: Proceedings, step: Int, numbers: [Number], audience: Audience) -> List<Fall> {
+  numbers.filter_map(number => fall(record, step, number, audience))
 }
 
-pub fn fall(record: Proceedings, step: Int, number: Number) -> Fall? {
+pub fn fall(record: Proceedings, step: Int, number: Number, audience: Audience) -> Fall? {
   :fell(cause) = record.outcome_in(step, number) else return none
   Fall {
     proposal: number,
-    title: record.agenda.proposal(number).title,
+    title: title(record, number, audience),
     because: cause.because,
     reason: reason(record.agenda, number, cause, record.outcome_in(step, cause.because).status()),
   }

@@ -51,7 +51,7 @@ fn withdraw(caller: SignedIn<Bearer>, edit tx: Tx, id: Int, number: Number) -> C
 }
 
 fn last_step(meeting: Meeting) -> Created<StepView> {
-  Created(views.step(meeting, meeting.proceedings.agenda.steps))
+  Created(views.step(meeting, meeting.proceedings.agenda.steps, :council))
 }
 
 data Listed is Json { steps: List<StepView> }
@@ -59,7 +59,10 @@ data Listed is Json { steps: List<StepView> }
 fn list_steps(_: SignedIn<Bearer>, edit tx: Tx, id: Int) -> Listed {
   meeting = storage.load(edit tx, id)
   Listed {
-    steps: List.filled_by(meeting.proceedings.agenda.steps, at => views.step(meeting, at + 1)),
+    steps: List.filled_by(
+      meeting.proceedings.agenda.steps,
+      at => views.step(meeting, at + 1, :council),
+    ),
   }
 }
 
@@ -74,5 +77,5 @@ fn annul(clerk: Clerk, edit tx: Tx, id: Int, step: Int, new: NewAnnulment) -> Cr
   bearer = access.bearer_of(clerk)
   annulment = Annulment { reason: new.reason, recorded_by: bearer.account, at: Clock.now() }
   saved = storage.change(edit tx, bearer, id, proceedings => proceedings.annul(step, annulment))
-  Created(views.step(saved, step))
+  Created(views.step(saved, step, :council))
 }

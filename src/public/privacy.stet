@@ -99,7 +99,9 @@ pub proof fn motion_hides_open_proposals(a: Meeting, b: Meeting, number: Number)
         wording.final_text(others, number),
       )
       prove every step in steps_of(a.proceedings, family_of(papers, number)) {
-        if views.step(a, step) returns x and views.step(b, step) returns y { x == y }
+        if views.step(a, step, :public) returns x and views.step(b, step, :public) returns y {
+          x == y
+        }
       } by {
         steps_agree(a, b, step)
       }
@@ -125,7 +127,8 @@ proof fn families_agree(a: Agenda, b: Agenda, motion: Number) {
 
 proof fn steps_agree(a: Meeting, b: Meeting, step: Int) {
   require settled_alike(a, b), is_public(a.proceedings, step)
-  claim if views.step(a, step) returns first and views.step(b, step) returns second {
+  claim if views.step(a, step, :public) returns first
+      and views.step(b, step, :public) returns second {
     first == second
   } by {
     (ours, theirs) = (a.proceedings, b.proceedings)
@@ -137,8 +140,8 @@ proof fn steps_agree(a: Meeting, b: Meeting, step: Int) {
 // Each proposal that a fall's reason mentions is settled.
 proof fn falls_agree(a: Proceedings, b: Proceedings, step: Int, number: Number) {
   require have_same_record(a.agenda, b.agenda), have_same_step(a, b, step), is_public(a, step)
-  claim if views.fall(a, step, number) returns first
-      and views.fall(b, step, number) returns second {
+  claim if views.fall(a, step, number, :public) returns first
+      and views.fall(b, step, number, :public) returns second {
     first == second
   } by {
     if recorded(a, step, number) is some(fate) and fate.outcome is :fell(cause) {
@@ -163,20 +166,20 @@ spec fn are_settled(agenda: Agenda, numbers: [Number]) -> Bool {
 
 proof fn lists_of_falls_agree(a: Proceedings, b: Proceedings, step: Int, numbers: [Number]) {
   require have_same_record(a.agenda, b.agenda), have_same_step(a, b, step), is_public(a, step)
-  claim if views.falls(a, step, numbers) returns first
-      and views.falls(b, step, numbers) returns second {
+  claim if views.falls(a, step, numbers, :public) returns first
+      and views.falls(b, step, numbers, :public) returns second {
     first == second
   } by {
     prove every number in numbers {
-      identical(views.fall(a, step, number), views.fall(b, step, number))
+      identical(views.fall(a, step, number, :public), views.fall(b, step, number, :public))
     } by {
       falls_agree(a, b, step, number)
     }
 
     filter_map_same(
       numbers,
-      number => views.fall(a, step, number),
-      number => views.fall(b, step, number),
+      number => views.fall(a, step, number, :public),
+      number => views.fall(b, step, number, :public),
     )
   }
 }
