@@ -1377,6 +1377,50 @@ test "the public can't tell what a withheld motion or its amendment says" {
   })
 }
 
+test "when clerks mark and clear different motions at once, none of that is lost" {
+  with_server(() => {
+    (ann, deputy) = (start_with_insult(), add_account("Di", "clerk"))
+    _ = move(ann, "More rude words.")
+    for number in [1, 2, 3] { _ = withdraw(ann, number) }
+    _ = mark(2)
+    codes = simulate(only: [], () => tasks.map_index(3, at => match at {
+      0 => mark(3).status()
+      1 => mark(1, deputy).status()
+      else => clear_mark(2, deputy).status()
+    }))
+
+    expect codes == [204, 204, 204] and withheld_motions() == "[1,3]"
+  })
+}
+
+test "a mark that races an annulment is either refused, or outlasts it" {
+  with_server(() => {
+    (ann, deputy) = (start_with_insult(), add_account("Di", "clerk"))
+    _ = withdraw(ann, 1)
+    codes = simulate(only: [], () => tasks.map_index(2, at => {
+      if at == 0 { mark(1).status() } else { annul(1, deputy).status() }
+    }))
+
+    expect codes[1] == 201 and withheld_motions() == "[]" and withdraw(ann, 1).status() == 201
+    expect (codes[0], withheld_motions()) is (204, "[1]") | (409, "[]")
+  })
+}
+
+test "whatever fails, a mark that's answered is saved, and its retry withholds the motion" {
+  set_time_limit(120s)
+  with_server(() => {
+    _ = withdraw(start_with_insult(), 1)
+    keyed = clerk().with_header("idempotency-key", "mark 1")
+    reply = simulate(() => mark(1, keyed))
+    if reply.end is :status(204) { expect withheld_motions() == "[1]" }
+    expect mark(1, keyed).status() == 204 and withheld_motions() == "[1]"
+
+    // A late repeat doesn't undo what a clerk has done since.
+    _ = clear_mark(1)
+    expect mark(1, keyed).status() == 204 and withheld_motions() == "[]"
+  })
+}
+
 test "an older build's meetings open with no marks, and a mark stays in its own meeting" {
   stored: List<Sql> = [
     "insert into meeting (title, amendment_order) values ('March', 'by_clause'), ('May', 'by_clause')",
@@ -1471,27 +1515,54 @@ fn expect_public_record(desk: Desk) {
   expect reopened_motions() == json.encode(
     all_motions.filter(it => open.has(it) and annulled.any(step => step.results.has(it)))
   )
+  expect withheld_motions() == json.encode(desk.withheld())
   for motion in all_motions.filter(it => not open.has(it)) {
-    expect history(motion) == desk.history(motion)
+    if desk.withheld().has(motion) {
+      expect anonymous().get("{motions}/{motion}").status() == 404
+    } else {
+      expect history(motion) == desk.history(motion)
+      expect_titles(desk, anonymous().get("{motions}/{motion}"))
+    }
   }
+}
+
+fn expect_titles(desk: Desk, shown: Reply) {
+  for at in 0..shown.int_at("history.size") {
+    step = "history.{at}"
+    for path in [step]
+        + List.filled_by(shown.int_at("{step}.fell.size"), it => "{step}.fell.{it}") {
+      entry = json.parse(shown.json_at(path))
+      expect (entry.at("title").opt_text() is none)
+        == desk.is_kept_from_public(entry.at("proposal").int())
+    }
+  }
+}
+
+fn set_mark(edit desk: Desk, number: Int, is_marked: Bool) {
+  reply = if is_marked { mark(number) } else { clear_mark(number) }
+  expect reply.status() == desk.set_mark(number, is_marked)
 }
 
 // Each request loads the meeting afresh, so this also tests the statements that save and load it.
 test "the server agrees with the model" {
   set_time_limit(120s)
-  (rule, seed) = (each(AmendmentOrder.all), each(0..4))
+  (rule, seed) = (each(AmendmentOrder.all), each(0..5))
   with_server(() => {
     _ = clerk().post(
       "/meetings",
       json.object().text("title", "March").text("amendment_order", rule.name).finish(),
     )
     ann = add_account("Ann")
-    var rng = random.new(u64(if seed < 3 { Int(rule) * 3 + seed } else { 12 + Int(rule) }))
+    var rng = random.new(u64(if seed < 3 { Int(rule) * 3 + seed } else { 4 * seed + Int(rule) }))
     var desk = Desk {}
     for _ in 0..40 { submit_one(edit rng, edit desk, rule, ann) }
     var late_submissions = 10, annulments = if seed < 3 { 0 } else { 12 }
     while desk.order(rule).first() is some(next) {
       expect order() == desk.order(rule)
+      if seed == 4 {
+        set_mark(edit desk, desk.random_to_mark(edit rng), rng.below(4) > 0)
+      }
+
       if annulments > 0 and desk.steps.size > 0 and rng.below(3) == 0 {
         annulments -= 1
         annul_one(edit desk, rng.below(desk.steps.size) + 1)
@@ -1512,6 +1583,13 @@ test "the server agrees with the model" {
       if paper.parent is none and paper.status == :carried {
         expect_text(anonymous().get("{motions}/{number}"), "final_text", desk.text(number))
       }
+    }
+
+    // Few falls cross from one motion to another, so each motion is marked in turn.
+    for motion in desk.papers.keys().filter(number => desk.papers[number].parent is none) {
+      set_mark(edit desk, motion, true)
+      expect_public_record(desk)
+      set_mark(edit desk, motion, false)
     }
   })
 }

@@ -374,6 +374,10 @@ pub fn Desk.withheld(self) -> List<Int> {
   @marks.filter(number => @papers[number].status is :withdrawn | :fell).sorted()
 }
 
+pub fn Desk.is_kept_from_public(self, number: Int) -> Bool {
+  @withheld().any(motion => @stack(number).has(motion))
+}
+
 // It's most often a motion, and may be no paper at all.
 pub fn Desk.random_to_mark(self, edit rng: Rng) -> Int {
   motions = @papers.keys().filter(number => @papers[number].parent is none)
