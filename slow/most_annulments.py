@@ -49,6 +49,7 @@ def longest_record():
     steps = timed("steps", members[0], "GET", f"{meeting}/steps")["steps"]
     assert len(steps) == 103
     assert timed("public record", Client(port), "GET", f"{meeting}/motions/1")["history"] == steps
+    timed("clearing a mark", clerk, "DELETE", f"{meeting}/motions/1/withholding")
 
 
 def most_to_compare():

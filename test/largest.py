@@ -119,6 +119,26 @@ def most_left_unaltered():
     assert {clause["source"] for clause in public.call("GET", f"{meeting}/motions/1")["final_text"]} == {1}
 
 
+def most_withheld():
+    """Each motion falls with the first, and all but the last are withheld."""
+    meeting = new_meeting()
+    for number in range(1, 1001):
+        body = {"title": f"Insult {number}", "clauses": ["Rude words."], "depends_on": [1] if number > 1 else []}
+        members[number % 5].call("POST", f"{meeting}/motions", body)
+    step = clerk.call("POST", f"{meeting}/proposals/1/withdrawal")
+    for number in range(999, 0, -1):
+        clerk.call("PUT", f"{meeting}/motions/{number}/withholding")
+
+    shown = public.call("GET", meeting)
+    assert shown["withheld"] == [*range(1, 1000)] and [motion["number"] for motion in shown["motions"]] == [1000]
+    last = public.call("GET", f"{meeting}/motions/1000")
+    assert len(last["history"][0]["fell"]) == 999
+    assert set(re.findall(r"Insult \d+", json.dumps(last))) == {"Insult 1000"}
+    assert clerk.call("GET", f"{meeting}/steps")["steps"] == [step]
+    clerk.call("DELETE", f"{meeting}/motions/1/withholding")
+    assert public.call("GET", f"{meeting}/motions/1")["title"] == "Insult 1"
+
+
 with server(port) as clerk:
     members = [clerk.add_member(f"Member {number}") for number in range(5)]
     longest_texts()
@@ -127,3 +147,4 @@ with server(port) as clerk:
     deepest_amendment()
     longest_chain()
     most_left_unaltered()
+    most_withheld()
