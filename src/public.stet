@@ -8,7 +8,9 @@ import server/db { Tx }
 import server/http { Anyone }
 import server/verbs { Verbs }
 import ./access { Bearer }
-import ./agenda { Agenda, Number, Status, fate_of, is_ascending, was_carried, within }
+import ./agenda {
+  Agenda, Conflict, Number, Proposal, Status, fate_of, is_ascending, was_carried, within,
+}
 import ./proceedings { Proceedings, is_withheld_motion, recorded }
 import ./storage { Meeting }
 import ./views { Heading, ProposalView, StepView }

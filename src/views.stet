@@ -49,7 +49,7 @@ pub fn proposal(meeting: Meeting, number: Number) -> ProposalView {
 pub type Audience = council | public
 
 // A step may be in one motion's public history, and name a withheld motion or its amendments.
-fn title(record: Proceedings, number: Number, audience: Audience) -> Text? {
+pub fn title(record: Proceedings, number: Number, audience: Audience) -> Text? {
   claim result
     == if audience is :public and is_hidden(record, number) {
       none
@@ -148,7 +148,7 @@ fn reason(agenda: Agenda, number: Number, cause: Cause, status: Status) -> Text 
   }
 }
 
-fn clash(agenda: Agenda, number: Number, conflict: Conflict) -> Text {
+pub fn clash(agenda: Agenda, number: Number, conflict: Conflict) -> Text {
   (own, rival) = (agenda.proposal(conflict.own), agenda.proposal(conflict.rival))
   subject: Text = if conflict.own == number { "It" } else { "Its amendment {conflict.own}" }
   if own.conflicts_with.has(conflict.rival) or rival.conflicts_with.has(conflict.own) {

@@ -1,9 +1,10 @@
-// Proves that what the public is shown doesn't depend on any open proposal. Nothing calls this
-// code.
+// Proves that what the public is shown doesn't depend on any open proposal, or on what a withheld
+// motion or its amendments say. Nothing calls this code.
 part of public
 
 // The two may have different open proposals, and more or fewer, and a different question. They may
 // also differ in any annulled step that names an open proposal, if the same motions are reopened.
+// They withhold the same motions, whose titles and words may differ, as may their amendments'.
 spec fn settled_alike(a: Meeting, b: Meeting) -> Bool {
   a.title == b.title
     and a.proceedings.rule == b.proceedings.rule
@@ -14,7 +15,7 @@ spec fn settled_alike(a: Meeting, b: Meeting) -> Bool {
     and (every number: Number {
       is_reopened_motion(a.proceedings, number) == is_reopened_motion(b.proceedings, number)
     })
-    and have_same_record(a.proceedings.agenda, b.proceedings.agenda)
+    and have_same_record(a.proceedings, b.proceedings)
     and every at, proposal in a.proceedings.agenda.proposals {
       a.proceedings.agenda.fates[at] is none
         or a.names.get(proposal.mover) == b.names.get(proposal.mover)
@@ -42,12 +43,21 @@ spec fn have_same_step(a: Proceedings, b: Proceedings, step: Int) -> Bool {
   every number: Number { recorded(a, step, number) == recorded(b, step, number) }
 }
 
-spec fn have_same_record(a: Agenda, b: Agenda) -> Bool {
+spec fn have_same_record(a: Proceedings, b: Proceedings) -> Bool {
   every number: Number {
-    fate_of(a.fates, number) == fate_of(b.fates, number)
-      and (fate_of(a.fates, number) is none
-        or identical(a.proposals[number - 1], b.proposals[number - 1]))
+    fate_of(a.agenda.fates, number) == fate_of(b.agenda.fates, number)
+      and is_withheld_motion(a, number) == is_withheld_motion(b, number)
+      and if fate_of(a.agenda.fates, number) is not none {
+        (ours, theirs) = (a.agenda.proposals[number - 1], b.agenda.proposals[number - 1])
+        same_but_for_words(ours, theirs) and (views.is_hidden(a, number) or identical(ours, theirs))
+      }
   }
+}
+
+// They name the same clauses, since a fall's reason may give the number of one.
+spec fn same_but_for_words(a: Proposal, b: Proposal) -> Bool {
+  identical(a, Proposal { ..b, title: a.title, changes: a.changes })
+    and a.changes.keys() == b.changes.keys()
 }
 
 spec fn is_settled_motion(agenda: Agenda, number: Number) -> Bool {
@@ -65,25 +75,26 @@ spec fn is_reopened_motion(record: Proceedings, number: Number) -> Bool {
     and any _, it in record.annulled { it.fates.has(number) }
 }
 
-pub proof fn meeting_hides_open_proposals(a: Meeting, b: Meeting, id: Int) {
+pub proof fn meeting_hides_what_is_private(a: Meeting, b: Meeting, id: Int) {
   require settled_alike(a, b)
   claim if meeting_view(a, id) returns first and meeting_view(b, id) returns second {
     first == second
   } by {
     same_members_sorted(published(a.proceedings), published(b.proceedings), (x, y) => x < y)
     same_members_sorted(reopened(a.proceedings), reopened(b.proceedings), (x, y) => x < y)
+    same_members_sorted(withheld(a.proceedings), withheld(b.proceedings), (x, y) => x < y)
   }
 }
 
-pub proof fn motion_hides_open_proposals(a: Meeting, b: Meeting, number: Number) {
+pub proof fn motion_hides_what_is_private(a: Meeting, b: Meeting, number: Number) {
   require settled_alike(a, b)
   claim if motion_view(a, number) returns first and motion_view(b, number) returns second {
     first == second
   } by {
     (papers, others) = (a.proceedings.agenda, b.proceedings.agenda)
-    if is_settled_motion(papers, number) {
-      families_agree(papers, others, number)
-      effects_agree(papers, others, family_of(papers, number))
+    if is_public_motion(a.proceedings, number) {
+      families_agree(a.proceedings, b.proceedings, number)
+      effects_agree(a.proceedings, b.proceedings, family_of(papers, number))
       lists_of_steps_agree(a, b, family_of(papers, number))
       prove every other in family_of(papers, number) {
         if views.proposal(a, other) returns x and views.proposal(b, other) returns y { x == y }
@@ -116,12 +127,15 @@ pub proof fn motion_hides_open_proposals(a: Meeting, b: Meeting, number: Number)
   }
 }
 
-proof fn families_agree(a: Agenda, b: Agenda, motion: Number) {
-  require have_same_record(a, b), is_settled_motion(a, motion)
-  claim if family_of(a, motion) returns first and family_of(b, motion) returns second {
-    first == second and every number in first { fate_of(a.fates, number) is not none }
+proof fn families_agree(a: Proceedings, b: Proceedings, motion: Number) {
+  require have_same_record(a, b), is_public_motion(a, motion)
+  claim if family_of(a.agenda, motion) returns first
+      and family_of(b.agenda, motion) returns second {
+    first == second and every number in first {
+      fate_of(a.agenda.fates, number) is not none and not views.is_hidden(a, number)
+    }
   } by {
-    same_members_sorted(family_of(a, motion), family_of(b, motion), (x, y) => x < y)
+    same_members_sorted(family_of(a.agenda, motion), family_of(b.agenda, motion), (x, y) => x < y)
   }
 }
 
@@ -139,7 +153,7 @@ proof fn steps_agree(a: Meeting, b: Meeting, step: Int) {
 
 // Each proposal that a fall's reason mentions is settled.
 proof fn falls_agree(a: Proceedings, b: Proceedings, step: Int, number: Number) {
-  require have_same_record(a.agenda, b.agenda), have_same_step(a, b, step), is_public(a, step)
+  require have_same_record(a, b), have_same_step(a, b, step), is_public(a, step)
   claim if views.fall(a, step, number, :public) returns first
       and views.fall(b, step, number, :public) returns second {
     first == second
@@ -150,13 +164,32 @@ proof fn falls_agree(a: Proceedings, b: Proceedings, step: Int, number: Number) 
       prove fate_of(a.agenda.fates, cause.because) is not none
       prove a.outcome_in(step, number) == b.outcome_in(step, number)
       prove a.outcome_in(step, cause.because) == b.outcome_in(step, cause.because)
+      prove views.is_hidden(a, number) == views.is_hidden(b, number)
+      prove views.title(a, number, :public) == views.title(b, number, :public)
       if cause.link is :conflicts(conflict) {
         prove within(a.agenda.proposals, conflict.own, number)
         prove within(a.agenda.proposals, conflict.rival, cause.because)
         prove fate_of(a.agenda.fates, conflict.own) is not none
         prove fate_of(a.agenda.fates, conflict.rival) is not none
+        clashes_agree(a.agenda, b.agenda, number, conflict)
       }
     }
+  }
+}
+
+proof fn clashes_agree(a: Agenda, b: Agenda, number: Number, conflict: Conflict) {
+  require a.has(conflict.own), a.has(conflict.rival), b.has(conflict.own), b.has(conflict.rival)
+  require same_but_for_words(a.proposal(conflict.own), b.proposal(conflict.own))
+  require same_but_for_words(a.proposal(conflict.rival), b.proposal(conflict.rival))
+  claim if views.clash(a, number, conflict) returns first
+      and views.clash(b, number, conflict) returns second {
+    first == second
+  } by {
+    filter_same(
+      a.proposal(conflict.own).changes.keys(),
+      clause => a.proposal(conflict.rival).changes.has(clause),
+      clause => b.proposal(conflict.rival).changes.has(clause),
+    )
   }
 }
 
@@ -165,7 +198,7 @@ spec fn are_settled(agenda: Agenda, numbers: [Number]) -> Bool {
 }
 
 proof fn lists_of_falls_agree(a: Proceedings, b: Proceedings, step: Int, numbers: [Number]) {
-  require have_same_record(a.agenda, b.agenda), have_same_step(a, b, step), is_public(a, step)
+  require have_same_record(a, b), have_same_step(a, b, step), is_public(a, step)
   claim if views.falls(a, step, numbers, :public) returns first
       and views.falls(b, step, numbers, :public) returns second {
     first == second
@@ -199,12 +232,17 @@ proof fn lists_of_steps_agree(a: Meeting, b: Meeting, numbers: [Number]) {
   }
 }
 
-proof fn effects_agree(a: Agenda, b: Agenda, numbers: [Number]) {
-  require have_same_record(a, b), are_settled(a, numbers)
-  claim if in_effect(a, numbers) returns first and in_effect(b, numbers) returns second {
+proof fn effects_agree(a: Proceedings, b: Proceedings, numbers: [Number]) {
+  require have_same_record(a, b), are_settled(a.agenda, numbers)
+  claim if in_effect(a.agenda, numbers) returns first
+      and in_effect(b.agenda, numbers) returns second {
     first == second
   } by {
-    filter_same(numbers, number => a.took_effect(number), number => b.took_effect(number))
+    filter_same(
+      numbers,
+      number => a.agenda.took_effect(number),
+      number => b.agenda.took_effect(number),
+    )
   }
 }
 
