@@ -70,6 +70,15 @@ fn show_meeting(_: Anyone, edit tx: Tx, id: Int) -> MeetingView {
 }
 
 fn meeting_view(meeting: Meeting, id: Int) -> MeetingView {
+  claim is_ascending(result.withheld)
+  claim every number: Number {
+    result.withheld.has(number) == is_withheld_motion(meeting.proceedings, number)
+  }
+
+  claim every number: Number {
+    result.motions.any(it => it.number == number) == is_public_motion(meeting.proceedings, number)
+  }
+
   MeetingView {
     id,
     title: meeting.title,
