@@ -33,3 +33,25 @@ README.md or NOTES.md gives each of these. I tried them, and each could hurt som
 - 300 random meetings stored by the build at 6281253, and then migrated. Their words, results and chains were the same, and they ran to their end through 557 annulments.
 - 40 members submitting at once, 20 requests at once under one key, 39 marks at once, clerks revoking each other, and votes during a flood of reads.
 - A second copy killed 42 times during 2,400 writes that were retried. None was lost or doubled.
+
+## 2027-01-09, second review, at 78ded9c
+No new bug. The code hasn't changed since the review above, so its bug is still open. I didn't repeat that one.
+
+### For the owner to decide
+These aren't in the list above. I tried each, and each could hurt someone.
+1. **A member can still jump the queue.** 2 replaces clause 1. 3 replaces clause 2 with "Spend 80.", and 4 with "Spend 120." The mover of 4 then amends 2 with 5, which replaces clause 2 with "Spend 120." The order is 5, 2, 3, 4, 1. Carry 5 and 2, and "Spend 80." falls without a vote. The chair is only warned at the vote on 2, after 5 is part of it. An earlier ticket called this outcome a fault when a dependency caused it, but NOTES.md lets an amendment change clauses that its parent doesn't touch.
+2. **An annulment can put the wrong rival first,** with no change of rule. Under `latest_first`, 2 is carried. Then come the rivals 3 and 4, and 5, which amends 4 and depends on 2. The order is 5, 4, 3, 1. Annul the vote on 2, and it's 3, 2, 5, 4, 1, so carrying 3 brings 4 down without a vote. The ticket for annulments allows this, but README.md only names earlier builds and a change of rule as causes.
+3. **One clerk can take a carried motion out of the public record.** They annul its vote, withdraw it and mark it. The public then has only its number in `withheld`, and no sign of the vote, the annulment or its reason. Likewise, once a rejection is annulled, the mover can withdraw the motion before it's put again.
+4. **A clerk can act under a member's name.** They issue that member's token, and submit and withdraw a motion with it. The public record names only the member, whose own token stops working. Two accounts may also have the same name, and a proposal gives only its mover's name.
+5. **A reused key gets 204 and revokes nothing.** Revoke a token with an `Idempotency-Key`, issue a new one, and revoke with the same key. The new token still works. Taking a question back behaves the same way. NOTES.md only warns of this for marks.
+6. **A key only lasts a day,** which README.md doesn't say. I moved a stored key's expiry back by a day and repeated its submission, which added a second motion.
+7. **Four members can close a meeting to everyone else.** They fill its 2 MB with motions. The clerk withdraws those, and another member's one-line amendment still gets `meeting_full`.
+8. **An older copy that's left running still publishes a withheld motion.** With the build at 872cd99 beside this one, the mark got 204, and the older copy was still serving the motion 45 s later. README.md says to stop it first. It does refuse to start again.
+
+### What else I tried
+- 440 random meetings, with about 7,200 annulments and 2,700 `built_on` refusals. Annulling a step at once always restored the order, the question and every wording. `built_on` always named a later step that stood, and every meeting could be annulled back to its start.
+- Cutting the database's connections about 1,000 times, often at a commit, during 1,200 requests that were retried. No write was lost or doubled. With the database unreachable, requests get 503 and then recover, though `/healthz` says "ok" throughout.
+- Four copies migrating an empty schema at once, a new ADMIN_TOKEN, and `pg_dump` and `pg_restore` while a question was put, under another time zone and date style.
+- 60 members submitting at once to a meeting of 800 amendments, and 30 meetings voting at once. One member sending refused writes on 400 connections didn't slow the clerk.
+- A full meeting that members built alone, ten levels deep with about 8,000 dependencies. Submitting, showing the question, withdrawing and annulling each took under 0.1 s.
+- One key used by two members, in two meetings, after a refusal and across a new token. Clauses that look like SQL, arrays or escapes, clause numbers such as 1NULL, repeated and misspelled JSON fields, and a motion with every clause removed.
