@@ -1,0 +1,62 @@
+"""Writes a large meeting straight to the database, since its requests would take minutes."""
+import os
+import subprocess
+
+
+def array(items):
+    return "{" + ",".join(map(str, items)) + "}"
+
+
+def replacing(clauses, text):
+    return [("replace", clause, text) for clause in clauses]
+
+
+class Papers:
+    """It begins with motion 1, which has 500 clauses that say "x", and motion 2, which is withdrawn."""
+
+    def __init__(self):
+        self.proposals, self.results = [], []
+        self.add(None, [("add", clause, "x") for clause in range(1, 501)])
+        self.settle(self.add(None, [("add", 1, "x")]), "withdrawn")
+
+    def add(self, parent, changes, conflicts_with=()):
+        self.proposals.append((parent, changes, conflicts_with))
+        return len(self.proposals)
+
+    def settle(self, number, status, spared=()):
+        """Nothing may fall by it."""
+        self.results.append((number, status, spared))
+
+    def add_carried_pair(self, parent, clauses, conflicts_with):
+        """The second amends the first, and gives the clauses back their words."""
+        first = self.add(parent, replacing(clauses, "y"))
+        self.settle(self.add(first, replacing(clauses, "x"), conflicts_with), "carried")
+        self.settle(first, "carried", spared=clauses)
+
+    def store(self, clerk, movers):
+        """Returns the new meeting's path. `movers` are the ids of the members who share its proposals."""
+        meeting = clerk.call("POST", "/meetings", {"title": "Budget"})["id"]
+        proposals, clause_changes, used = [], [], {mover: [] for mover in movers}
+        for number, (parent, changes, conflicts_with) in enumerate(self.proposals, 1):
+            mover = min(movers, key=lambda it: (len(used[it]) == 250, sum(used[it])))
+            used[mover].append(1 + 201 * len(changes) + 200 * len(conflicts_with))
+            proposals.append((number, parent or r"\N", "A", mover, array([]), array(conflicts_with)))
+            clause_changes += [(number, *change) for change in changes]
+
+        # The service would have accepted that much.
+        assert len(proposals) <= 1000 and sum(map(sum, used.values())) <= 2_000_000
+        assert all(len(sizes) <= 250 and sum(sizes) <= 500_000 for sizes in used.values())
+
+        steps = list(enumerate(self.results, 1))
+        script = ""
+        for table, columns, rows in [
+            ("proposal", "number, parent, title, mover, depends_on, conflicts_with", proposals),
+            ("clause_change", "proposal, action, clause, text", clause_changes),
+            ("minute", "step, recorded_by, at", [(step, 1, "now") for step, _ in steps]),
+            ("fate", "step, proposal, status, spared", [(step, *it[:2], array(it[2])) for step, it in steps]),
+        ]:
+            lines = "".join("\t".join(map(str, (meeting, *row))) + "\n" for row in rows)
+            script += f"copy {table} (meeting_id, {columns}) from stdin;\n{lines}\\.\n"
+        command = ["psql", "-X", "-q", "-v", "ON_ERROR_STOP=1", "-f", "-", os.environ["DATABASE_URL"]]
+        subprocess.run(command, input=script, text=True, check=True)
+        return f"/meetings/{meeting}"
