@@ -1,6 +1,7 @@
 #!/usr/bin/env python3
 """Runs the meetings that cost most to their end. A request gets 500 if it needs too much CPU time."""
 import os
+import random
 import sys
 
 sys.path.insert(0, os.path.dirname(os.path.abspath(__file__)))
@@ -27,7 +28,70 @@ def pairs_under_wide_amendments(depth, pairs):
     assert public.call("GET", f"{meeting}/motions/2")["status"] == "withdrawn"
 
 
+def add_branch(rng, papers, proposals, items, is_carried):
+    """Adds nested amendments to motion 1, and fills the room that's left with amendments to the
+    lowest. No two are rivals once either is carried, so a search for one never ends early. Returns
+    the nested ones, from the top."""
+    depth = rng.choice([1, 4, 8])
+    width = min(490, int(items * rng.choice([0.01, 0.3, 0.6])) // depth)
+    levels = []
+    for _ in range(depth):
+        levels.append(papers.add(levels[-1] if levels else 1, replacing(range(1, width + 1), "x")))
+
+    conflicts_with = [2] * rng.choice([0, 1])
+    count = proposals - depth
+    each = min(10, (items - depth * width) // count - len(conflicts_with))
+    clauses = range(501 - each, 501)
+    kind = rng.choice(["pairs", "the same words", "new clauses"])
+    if kind == "pairs" and is_carried:
+        for _ in range(count // 2):
+            papers.add_carried_pair(levels[-1], clauses, conflicts_with)
+        return levels
+
+    for _ in range(count):
+        added = [("add", f"{len(papers.proposals)}{letter}", "x") for letter in "ABCDEFGHIJ"[:each]]
+        number = papers.add(levels[-1], added if kind == "new clauses" else replacing(clauses, "x"), conflicts_with)
+        if is_carried:
+            papers.settle(number, "carried", spared=[] if kind == "new clauses" else clauses)
+    return levels
+
+
+def full_meeting(seed):
+    """One branch is carried while the other is open, and each route is tried on the way to the end."""
+    rng, papers = random.Random(seed), Papers()
+    share = rng.choice([0.1, 0.5, 0.9])
+    first = add_branch(rng, papers, int(996 * share), int(8_800 * share), is_carried=True)
+    is_carried = rng.choice([False, True])
+    second = add_branch(rng, papers, int(996 * (1 - share)), int(8_800 * (1 - share)), is_carried)
+    meeting = papers.store(clerk, movers)
+
+    for number in reversed(first):
+        assert clerk.vote(meeting, number, "carried")["fell"] == []
+    changes = [{"action": "replace", "clause": str(clause), "text": "x"} for clause in range(1, 491)]
+    body = {"title": "A", "changes": changes, "depends_on": [first[-1]] * 100}
+    last = member.call("POST", f"{meeting}/proposals/{second[-1]}/amendments", body)["number"]
+    step = clerk.call("POST", f"{meeting}/proposals/{second[0]}/withdrawal")["step"]
+    clerk.call("POST", f"{meeting}/steps/{step}/annulment", {"reason": "A slip."})
+    for path in ["order", "question", "proposals", f"proposals/{last}", "steps"]:
+        member.call("GET", f"{meeting}/{path}")
+
+    if is_carried:
+        for number in [last, *reversed(second)]:
+            assert clerk.vote(meeting, number, "carried")["fell"] == []
+    else:
+        clerk.call("POST", f"{meeting}/proposals/{second[0]}/withdrawal")
+    clerk.vote(meeting, 1, "carried")
+    assert clerk.call("GET", f"{meeting}/order")["votes"] == []
+    assert {clause["text"] for clause in public.call("GET", f"{meeting}/motions/1")["final_text"]} == {"x"}
+
+
 with server(port) as clerk:
+    member = clerk.add_member("Ann")
     movers = [clerk.call("POST", "/accounts", {"name": "A member", "role": "member"})["id"] for _ in range(8)]
     pairs_under_wide_amendments(depth=2, pairs=497)
     pairs_under_wide_amendments(depth=8, pairs=495)
+
+    # To draw more meetings, pass their number.
+    for seed in range(int(sys.argv[1]) if sys.argv[1:] else 12):
+        print(f"full meeting {seed}", flush=True)
+        full_meeting(seed)
