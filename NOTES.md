@@ -21,6 +21,7 @@ A step *stands* unless it has been annulled. A proposal is only settled, carried
 13. An annulment reopens exactly what its step settled, and is refused if a step that stands rests on that one.
 14. No public reply has the title or the words of a withheld motion, or of its amendments.
 15. Marking a motion, or clearing its mark, changes no result, order or text, and no reply that needs an account.
+16. A meeting that the service accepted can always be read, and run to its end.
 
 ## Other rules
 - If a proposal is withdrawn, or falls, its open amendments fall in the same step. So "settled before" is strict for a vote, and otherwise means that no amendment is left open.

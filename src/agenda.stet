@@ -1,4 +1,5 @@
 // One meeting's proposals, and what has become of each. Nothing here uses a port.
+part agenda/changing
 part agenda/links
 part agenda/proofs
 part agenda/reopening
@@ -239,13 +240,13 @@ pub fn Agenda.is_lost(self, number: Number) -> Bool {
   lost_by(@proposals, @fates, number) is not none
 }
 
-pub fn Agenda.are_rivals(self, a: Number, b: Number) -> Bool {
-  are_rivals(@proposals, @fates, a, b)
-}
+// This goes through the whole agenda, so call it outside any loop.
+pub fn Agenda.changing(self) -> Changing { Changing.of(@proposals, @fates) }
 
-// Whether it names the clause, and still counts as changing it.
-pub fn Agenda.is_changing(self, number: Number, clause: ClauseNumber) -> Bool {
-  is_changing(@proposals, @fates, number, clause)
+pub fn Agenda.are_rivals(self, changing: Changing, a: Number, b: Number) -> Bool {
+  proved require changing.is_that_of(@proposals, @fates)
+
+  are_rivals(@proposals, changing, a, b)
 }
 
 // Whether it was carried at every level, supposing that those in `assumed` are.
@@ -301,7 +302,8 @@ pub fn Agenda.add(edit self, take proposal: Proposal) -> Number {
   var proposals = copy @proposals, fates = copy @fates
   proposals.push(proposal)
   fates.push(none)
-  if lost_conflict(proposals, fates, proposals.size, carried(fates)) is some(conflict) {
+  changing = Changing.of(proposals, fates)
+  if lost_conflict(proposals, fates, changing, proposals.size, carried(fates)) is some(conflict) {
     fail Refusal.outvoted(conflict.rival)
   }
 
@@ -370,6 +372,7 @@ fn Agenda.settle(edit self, number: Number, outcome: Outcome, spared: [ClauseNum
   var fates = copy @fates
   fates[number - 1] = Fate { step, outcome, spared }
 
+  changing = Changing.of(@proposals, fates)  // A fall spares nothing, so this stays right.
   winners =
     carried(fates).filter(other => outcome is :carried and is_within(@proposals, other, number))
 
@@ -387,6 +390,7 @@ fn Agenda.settle(edit self, number: Number, outcome: Outcome, spared: [ClauseNum
     }
 
     invariant every i in at..fates.size { i == number - 1 or fates[i] == @fates[i] }
+    invariant changing.is_that_of(@proposals, fates)
     invariant falls_are_justified(@proposals, fates)
     invariant conflicts_are_live(@proposals, @fates, fates, number)
     invariant every i in 0..at {
@@ -403,7 +407,7 @@ fn Agenda.settle(edit self, number: Number, outcome: Outcome, spared: [ClauseNum
     if fates[at] is not none { continue }
     cause = lost_parent(fates, proposal)
       else lost_dependency(@proposals, fates, proposal)
-      else lost_conflict(@proposals, fates, at + 1, winners)
+      else lost_conflict(@proposals, fates, changing, at + 1, winners)
         .map(conflict => Cause { because: number, link: :conflicts(conflict) })
       else continue
     spec earlier = fates

@@ -52,7 +52,7 @@ fn main() {
     fail config.invalid("ADMIN_TOKEN", "it's under 16 bytes, so it could be guessed")
   }
 
-  // In the fullest meeting, a request computes for about a tenth of a second (slow/most_rivals.py).
+  // In the fullest meeting, a request computes for about a tenth of a second (test/costliest.py).
   // Listing the longest record takes under a second (slow/most_annulments.py).
   http_config = http.Config { max_body: 65_536, cpu: 2s, staff_role: Int(Role.clerk) }
 

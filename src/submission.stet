@@ -1,5 +1,5 @@
 // What a new proposal has to meet before it joins the agenda.
-import ./agenda { Agenda, Number, Proposal }
+import ./agenda { Agenda, Changing, Number, Proposal }
 import ./clauses { ClauseNumber }
 import ./voting_order { AmendmentOrder, has_no_circle, is_addition, is_insertion }
 import ./wording
@@ -34,8 +34,9 @@ pub fn submit(take agenda: Agenda, rule: AmendmentOrder, take proposal: Proposal
   spec before = agenda
   number = agenda.add(proposal)
   proof voting_order.addition_makes_no_circle(before, old proposal, agenda)
-  check_changes(agenda, number)
-  check_conflicts(agenda, number)
+  changing = agenda.changing()
+  check_changes(agenda, changing, number)
+  check_conflicts(agenda, changing, number)
   if circular is some(needed) { fail Flaw.circular_dependency(needed) }
   if late is some(needed) { fail Flaw.dependency_too_late(needed) }
   proof if has_no_circle(before) {
@@ -46,12 +47,12 @@ pub fn submit(take agenda: Agenda, rule: AmendmentOrder, take proposal: Proposal
 }
 
 // Changes that fit now will fit at the vote, since whatever else changes those clauses is a rival.
-fn check_changes(agenda: Agenda, number: Number) {
+fn check_changes(agenda: Agenda, changing: Changing, number: Number) {
   present = Set.of(wording.text_without(agenda, number).map(clause => copy clause.number))
   for clause, change in agenda.proposal(number).changes {
     if change is :add(_) {
       if present.has(clause) { fail Flaw.clause_exists(clause) }
-      if also_added_by(agenda, number, clause) is some(other) {
+      if also_added_by(agenda, changing, number, clause) is some(other) {
         fail Flaw.clause_taken(clause, other)
       }
     } else if not present.has(clause) {
@@ -62,12 +63,17 @@ fn check_changes(agenda: Agenda, number: Number) {
 
 // Two members who each add "clause 4" seldom mean them as alternatives, yet the first to be carried
 // would bring down the other. So the second has to choose another number, or declare the conflict.
-fn also_added_by(agenda: Agenda, number: Number, clause: ClauseNumber) -> Number? {
+fn also_added_by(
+  agenda: Agenda,
+  changing: Changing,
+  number: Number,
+  clause: ClauseNumber,
+) -> Number? {
   proposal = agenda.proposal(number)
   for other in 1..number {
     if agenda.motion_of(other) == agenda.motion_of(number)
         and agenda.proposal(other).changes.get(clause) is some(:add(_))
-        and agenda.is_changing(other, clause)
+        and changing.has(other, clause)
         and not agenda.is_lost(other)
         and not proposal.ancestors.has(other)
         and not proposal.conflicts_with.has(other) {
@@ -78,7 +84,9 @@ fn also_added_by(agenda: Agenda, number: Number, clause: ClauseNumber) -> Number
   none
 }
 
-fn check_conflicts(agenda: Agenda, number: Number) {
+fn check_conflicts(agenda: Agenda, changing: Changing, number: Number) {
+  proved require changing.is_that_of(agenda.proposals, agenda.fates)
+
   proposal = agenda.proposal(number)
   if proposal.conflicts_with.first_where(other => proposal.ancestors.has(other)) is some(above) {
     fail Flaw.conflicts_with_parent(above)
@@ -87,7 +95,7 @@ fn check_conflicts(agenda: Agenda, number: Number) {
   // Such a proposal would fall whichever way its dependency went.
   for needed in proposal.depends_on {
     for level in agenda.levels(needed) {
-      if agenda.levels(number).any(own => agenda.are_rivals(own, level)) {
+      if agenda.levels(number).any(own => agenda.are_rivals(changing, own, level)) {
         fail Flaw.depends_on_rival(needed)
       }
     }

@@ -100,6 +100,7 @@ type Sources = Map<ClauseNumber, Number>
 fn last_changes(agenda: Agenda, motion: Number, assumed: [Number]) -> Sources {
   claim are_last_changes(agenda, motion, assumed, agenda.proposals.size, result)
 
+  changing = agenda.changing()
   var sources: Sources = Map()
   for at, proposal in agenda.proposals {
     invariant are_last_changes(agenda, motion, assumed, at, sources)
@@ -117,7 +118,7 @@ fn last_changes(agenda: Agenda, motion: Number, assumed: [Number]) -> Sources {
             }
         }
 
-        if agenda.is_changing(number, clause) { sources[clause] = number }
+        if changing.has(number, clause) { sources[clause] = number }
       }
     }
   }

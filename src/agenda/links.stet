@@ -57,23 +57,6 @@ fn has_dependencies(proposals: [Proposal], fates: [Fate?], number: Number) -> Bo
   proposal.depends_on.all(needed => is_secured(proposals, fates, needed, proposal.ancestors))
 }
 
-fn is_changing(
-  proposals: [Proposal],
-  fates: [Fate?],
-  number: Number,
-  clause: ClauseNumber,
-) -> Bool {
-  claim result == changes(proposals, fates, number, clause)
-
-  proposals[number - 1].changes.has(clause)
-    and not is_sparing(fates[number - 1], clause)
-    and not proposals[number - 1].ancestors.any(above => is_sparing(fates[above - 1], clause))
-}
-
-fn is_sparing(fate: Fate?, clause: ClauseNumber) -> Bool {
-  fate is some(it) and it.spared.has(clause)
-}
-
 fn is_declared(proposals: [Proposal], a: Number, b: Number) -> Bool {
   proposals[a - 1].conflicts_with.has(b) or proposals[b - 1].conflicts_with.has(a)
 }
@@ -91,34 +74,12 @@ fn could_be_rivals(proposals: [Proposal], a: Number, b: Number) -> Bool {
 }
 
 // They are, unless a vote has spared each clause that they share.
-fn are_rivals(proposals: [Proposal], fates: [Fate?], a: Number, b: Number) -> Bool {
-  claim result == rivals(proposals, fates, a, b)
-
-  could_be_rivals(proposals, a, b)
-    and (is_declared(proposals, a, b)
-      or proposals[a - 1].changes.any((clause, _) => is_contested(proposals, fates, a, b, clause)))
-}
-
-fn is_contested(
-  proposals: [Proposal],
-  fates: [Fate?],
-  a: Number,
-  b: Number,
-  clause: ClauseNumber,
-) -> Bool {
-  is_changing(proposals, fates, b, clause) and is_changing(proposals, fates, a, clause)
-}
-
-// Returns the first clause that both count as changing.
-fn first_contested(proposals: [Proposal], fates: [Fate?], a: Number, b: Number) -> ClauseNumber? {
-  claim (result is not none) == both_change_a_clause(proposals, fates, a, b)
-  claim if result is some(clause) {
-    changes(proposals, fates, a, clause) and changes(proposals, fates, b, clause)
+fn are_rivals(proposals: [Proposal], changing: Changing, a: Number, b: Number) -> Bool {
+  claim every fates: List<Fate?> {
+    if changing.is_that_of(proposals, fates) { result == rivals(proposals, fates, a, b) }
   }
 
-  contested =
-    proposals[a - 1].changes.keys().filter(clause => is_contested(proposals, fates, a, b, clause))
-  copy try contested.min_by(clause => clauses.position(clause))
+  could_be_rivals(proposals, a, b) and (is_declared(proposals, a, b) or changing.overlaps(a, b))
 }
 
 // A rival only wins once it's in the text that the proposal amends. Until then, it may yet be lost
@@ -126,15 +87,17 @@ fn first_contested(proposals: [Proposal], fates: [Fate?], a: Number, b: Number) 
 fn is_beaten(
   proposals: [Proposal],
   fates: [Fate?],
+  changing: Changing,
   number: Number,
   own: Number,
   rival: Number,
 ) -> Bool {
+  proved require changing.is_that_of(proposals, fates)
   claim result == beaten(proposals, fates, number, own, rival)
 
   is_secured(proposals, fates, rival, proposals[number - 1].ancestors)
     and is_part_of(proposals, fates, own, number)
-    and are_rivals(proposals, fates, own, rival)
+    and are_rivals(proposals, changing, own, rival)
 }
 
 // ## Finding why a proposal falls
@@ -182,9 +145,11 @@ fn lost_dependency(proposals: [Proposal], fates: [Fate?], proposal: Proposal) ->
 fn lost_conflict(
   proposals: [Proposal],
   fates: [Fate?],
+  changing: Changing,
   number: Number,
   winners: [Number],
 ) -> Conflict? {
+  proved require changing.is_that_of(proposals, fates)
   claim if result is some(conflict) {
     winners.has(conflict.rival)
       and beaten(proposals, fates, number, conflict.own, conflict.rival)
@@ -200,9 +165,9 @@ fn lost_conflict(
   for own in number..fates.size + 1 {
     if not is_part_of(proposals, fates, own, number) { continue }
     for rival in winners {
-      if not is_beaten(proposals, fates, number, own, rival) { continue }
+      if not is_beaten(proposals, fates, changing, number, own, rival) { continue }
       if is_declared(proposals, own, rival) { return Conflict { own, rival } }
-      return Conflict { own, rival, clause: first_contested(proposals, fates, own, rival) }
+      return Conflict { own, rival, clause: changing.first_contested(own, rival) }
     }
   }
 

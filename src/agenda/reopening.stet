@@ -96,14 +96,14 @@ fn Agenda.winners_over(self, step: Int) -> List<Number> {
   prove every other: Number { above.has(other) == is_over(self, other, step) }
   prove identical(fates, opened_up(self, step))
 
-  candidates = carried(fates)
+  (changing, candidates) = (Changing.of(@proposals, fates), carried(fates))
   var winners = List<Number>()
   for at, number in reopened {
     invariant every rival: Number {
       winners.has(rival) == any done in reopened[..at] { loses_to(@proposals, fates, done, rival) }
     }
 
-    found = beating(@proposals, fates, number, candidates)
+    found = beating(@proposals, fates, changing, number, candidates)
     prove every rival: Number {
       found.has(rival) == loses_to(@proposals, fates, number, rival)
     }
@@ -118,10 +118,11 @@ fn Agenda.winners_over(self, step: Int) -> List<Number> {
 fn beating(
   proposals: [Proposal],
   fates: [Fate?],
+  changing: Changing,
   number: Number,
   winners: [Number],
 ) -> List<Number> {
-  proved require fates.size == proposals.size
+  proved require fates.size == proposals.size and changing.is_that_of(proposals, fates)
   claim every rival: Number {
     result.has(rival) == (winners.has(rival) and loses_to(proposals, fates, number, rival))
   }
@@ -135,7 +136,9 @@ fn beating(
     if is_part_of(proposals, fates, own, number) { parts.push(own) }
   }
 
-  winners.filter(rival => parts.any(own => is_beaten(proposals, fates, number, own, rival)))
+  winners.filter(
+    rival => parts.any(own => is_beaten(proposals, fates, changing, number, own, rival))
+  )
 }
 
 // Returns each proposal that was voted on, and whose own dependencies would no longer all be met.

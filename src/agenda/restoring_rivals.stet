@@ -45,7 +45,7 @@ fn has_lost(
 
   may_be_rival = winners.possible_rivals(proposals, fates, own)
   any rival in 1..fates.size + 1 {
-    may_be_rival[rival - 1] and is_beaten(proposals, fates, number, own, rival)
+    may_be_rival[rival - 1] and is_beaten(proposals, fates, winners.changing, number, own, rival)
   }
 }
 
@@ -67,7 +67,7 @@ fn meets_earlier_rival(proposals: [Proposal], fates: [Fate?], winners: Winners, 
     may_be_rival[b - 1]
       and is_secured(proposals, fates, a, proposals[b - 1].ancestors)
       and is_secured(proposals, fates, b, proposals[a - 1].ancestors)
-      and are_rivals(proposals, fates, a, b)
+      and are_rivals(proposals, winners.changing, a, b)
   }
 }
 
@@ -75,11 +75,13 @@ fn meets_earlier_rival(proposals: [Proposal], fates: [Fate?], winners: Winners, 
 type Winners {
   by_clause: Map<ClauseNumber, List<Number>>,  // the amendments that change each clause
   with_conflicts: List<Number>,                // those that list a conflict
+  changing: Changing,
 }
 
 spec fn Winners.are_those_of(self, proposals: [Proposal], fates: [Fate?]) -> Bool {
   fates.size == proposals.size
     and (every at, proposal in proposals { follows(proposals, at, proposal) })
+    and @changing.is_that_of(proposals, fates)
     and (every number in @with_conflicts { number <= proposals.size })
     and (every at, proposal in proposals {
       if was_carried(fates, at + 1) and proposal.conflicts_with.size > 0 {
@@ -116,6 +118,7 @@ fn Winners.of(proposals: [Proposal], fates: [Fate?]) -> Winners {
     and every at, proposal in proposals { follows(proposals, at, proposal) }
   claim result.are_those_of(proposals, fates)
 
+  changing = Changing.of(proposals, fates)
   var by_clause = Map<ClauseNumber, List<Number>>()
   for at, proposal in proposals {
     if not is_carried(fates[at]) or proposal.ancestors.is_empty() { continue }
@@ -127,15 +130,13 @@ fn Winners.of(proposals: [Proposal], fates: [Fate?]) -> Winners {
           or (by_clause.get(done) is some(numbers) and numbers.has(at + 1))
       }
 
-      if is_changing(proposals, fates, at + 1, clause) {
-        by_clause.get_or_insert(clause, []).push(at + 1)
-      }
+      if changing.has(at + 1, clause) { by_clause.get_or_insert(clause, []).push(at + 1) }
     }
   }
 
   with_conflicts =
     carried(fates).filter(number => not proposals[number - 1].conflicts_with.is_empty())
-  Winners { by_clause, with_conflicts }
+  Winners { by_clause, with_conflicts, changing }
 }
 
 // Marks each of the proposal's rivals that was carried, and perhaps some other proposals.
@@ -153,10 +154,15 @@ fn Winners.possible_rivals(
   proposal = proposals[number - 1]
   var marks = List.filled(fates.size, false)
   mark(edit marks, proposal.conflicts_with)
-  mark(edit marks, @with_conflicts)
+  mark(edit marks, @with_conflicts.filter(other => proposals[other - 1].conflicts_with.has(number)))
   spec listed = marks
   for clause, _ in proposal.changes {
     invariant marks.size == fates.size and every at, was in listed { marks[at] or not was }
+    invariant every done, numbers in @by_clause {
+      _rest.has(done)
+        or not proposal.changes.has(done)
+        or every other in numbers { marks[other - 1] }
+    }
 
     if @by_clause.get(clause) is some(numbers) { mark(edit marks, numbers) }
   }
