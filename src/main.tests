@@ -1437,6 +1437,71 @@ test "an older build's meetings open with no marks, and a mark stays in its own 
   })
 }
 
+// ## Withholding an amendment
+
+fn mark_proposal(number: Int, client: TestClient = clerk()) -> Reply {
+  client.put("/meetings/1/proposals/{number}/withholding", "")
+}
+
+fn clear_proposals_mark(number: Int, client: TestClient = clerk()) -> Reply {
+  client.delete("/meetings/1/proposals/{number}/withholding")
+}
+
+fn amend_as(title: Str, member: TestClient, number: Int, changes: Str, links: Str = "") {
+  body = `{"title":` + "{json.quote(title)},\"changes\":[{changes}]{links}" + "}"
+  expect member.post("/meetings/1/proposals/{number}/amendments", body).status() == 201
+}
+
+test "a withheld amendment and its own keep their entries in the public record, but not their words" {
+  with_server(() => {
+    ann = start_budget()
+    (rude, ruder) = (replacing("1", "Rude words."), replacing("1", "Ruder words."))
+    amend_as("Insult", ann, 1, rude)
+    amend_as("Worse", ann, 2, ruder)
+    _ = amend(ann, 1, replacing("2", "Spend 80."))
+    expect fallen(withdraw(ann, 2)) == [3] and refusal(mark_proposal(4)) == "409 cannot_withhold"
+    _ = vote(4, "rejected")
+    expect refusal(mark_proposal(4)) == "409 cannot_withhold"
+    _ = vote(1, "carried")
+    (whole, for_members) = (anonymous().get("{motions}/1"), bodies(ann, account_paths))
+    expect whole.int_at("proposals.size") == 4 and history(1) == [1, 2, 3]
+    expect mark_proposal(9).status() == 404 and clear_proposals_mark(9).status() == 404
+    expect mark(2).status() == 404 and mark_proposal(2, ann).status() == 403
+    expect mark_proposal(2).status() == 204
+    expect clear_mark(2).status() == 404 and clear_proposals_mark(2, ann).status() == 403
+
+    var shown = copy whole.body
+    for title in ["Insult", "Worse"] { shown = shown.replace("\"title\":\"{title}\",", "") }
+    for change in [rude, ruder] { shown = shown.replace("\"changes\":[{change}],", "") }
+    expect not shown.contains("Rude") and shown.contains("It amends proposal 2")
+    for _ in 0..2 {
+      expect anonymous().get("{motions}/1").body == shown and withheld_motions() == "[]"
+      expect bodies(ann, account_paths) == for_members
+      kill()
+      start([])
+    }
+
+    expect clear_proposals_mark(2).status() == 204
+    expect anonymous().get("{motions}/1").body == whole.body
+  })
+}
+
+test "an amendment is withheld even while its motion is open, and only motions are listed" {
+  with_server(() => {
+    ann = start_budget()
+    _ = ann.post(motions, insult)
+    amend_as("Address", ann, 2, replacing("1", "Ruder words."), `,"depends_on":[1]`)
+    expect fallen(vote(1, "rejected")) == [3] and anonymous().get("{motions}/1").contains("Address")
+    expect mark_proposal(3).status() == 204 and history(1) == [1]
+    expect not anonymous().get("{motions}/1").contains("Address")
+
+    expect withdraw(ann, 2).int_at("step") == 2 and mark_proposal(2).status() == 204
+    expect withheld_motions() == "[2]" and annul(2).status() == 201
+    expect reopened_motions() == "[2]" and withheld_motions() == "[]" and history(1) == [1]
+    expect not anonymous().get("{motions}/1").contains("Address")
+  })
+}
+
 // ## Random meetings, beside the model
 
 fn send(member: TestClient, proposal: Proposal) -> Reply {
