@@ -1580,7 +1580,7 @@ fn expect_public_record(desk: Desk) {
   expect reopened_motions() == json.encode(
     all_motions.filter(it => open.has(it) and annulled.any(step => step.results.has(it)))
   )
-  expect withheld_motions() == json.encode(desk.withheld())
+  expect withheld_motions() == json.encode(desk.withheld().filter(it => all_motions.has(it)))
   for motion in all_motions.filter(it => not open.has(it)) {
     if desk.withheld().has(motion) {
       expect anonymous().get("{motions}/{motion}").status() == 404
@@ -1592,6 +1592,13 @@ fn expect_public_record(desk: Desk) {
 }
 
 fn expect_titles(desk: Desk, shown: Reply) {
+  for at in 0..shown.int_at("proposals.size") {
+    entry = json.parse(shown.json_at("proposals.{at}"))
+    is_hidden = desk.is_kept_from_public(entry.at("number").int())
+    expect (entry.at("title").opt_text() is none) == is_hidden
+    expect shown.json_at("proposals.{at}").contains(`"changes"`) != is_hidden
+  }
+
   for at in 0..shown.int_at("history.size") {
     step = "history.{at}"
     for path in [step]
@@ -1604,7 +1611,7 @@ fn expect_titles(desk: Desk, shown: Reply) {
 }
 
 fn set_mark(edit desk: Desk, number: Int, is_marked: Bool) {
-  reply = if is_marked { mark(number) } else { clear_mark(number) }
+  reply = if is_marked { mark_proposal(number) } else { clear_proposals_mark(number) }
   expect reply.status() == desk.set_mark(number, is_marked)
 }
 
@@ -1656,6 +1663,9 @@ test "the server agrees with the model" {
       expect_public_record(desk)
       set_mark(edit desk, motion, false)
     }
+
+    for number in desk.papers.keys() { set_mark(edit desk, number, rng.below(2) == 0) }
+    expect_public_record(desk)
   })
 }
 

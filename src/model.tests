@@ -359,11 +359,11 @@ fn Desk.has_what_it_needs(self, number: Int) -> Bool {
     .all(level => @papers[level].status == :carried or @is_under(number, level))
 }
 
-// ## Withholding a motion
+// ## Withholding a proposal
 
 // Marks a paper or clears its mark, and returns the status that the clerk is answered with.
 pub fn Desk.set_mark(edit self, number: Int, is_marked: Bool) -> Int {
-  if not @papers.has(number) or @papers[number].parent is not none { return 404 }
+  if not @papers.has(number) { return 404 }
   if is_marked and @papers[number].status is :open | :carried | :rejected { return 409 }
   @marks.retain(other => other != number)
   if is_marked { @marks.push(number) }
@@ -375,13 +375,13 @@ pub fn Desk.withheld(self) -> List<Int> {
 }
 
 pub fn Desk.is_kept_from_public(self, number: Int) -> Bool {
-  @withheld().any(motion => @stack(number).has(motion))
+  @withheld().any(above => @stack(number).has(above))
 }
 
-// It's most often a motion, and may be no paper at all.
+// It's often a motion, and may be no paper at all.
 pub fn Desk.random_to_mark(self, edit rng: Rng) -> Int {
   motions = @papers.keys().filter(number => @papers[number].parent is none)
-  if rng.below(4) > 0 and rng.choice(motions) is some(motion) { return motion }
+  if rng.below(2) > 0 and rng.choice(motions) is some(motion) { return motion }
   rng.below(@papers.size + 1) + 1
 }
 

@@ -21,7 +21,7 @@ pub data Minute { recorded_by: Int, at: Moment, tally: Tally? = none }
 // How many times each proposal's question has been taken back or its vote annulled, if ever.
 pub type TakenBack = Map<Number, Count>
 
-// The motions that a clerk has marked. A mark only has an effect while its motion is dropped.
+// The proposals that a clerk has marked. A mark only has an effect while its proposal is dropped.
 pub type Marked = Set<Number>
 
 pub type Proceedings {
@@ -142,12 +142,11 @@ pub spec fn putting_of(meeting: Proceedings, number: Number) -> Int {
   if meeting.taken_back.get(number) is some(times) { times + 1 } else { 1 }
 }
 
-// Only a dropped motion gains a mark, and whatever changes the marks changes nothing else. So a
+// Only a dropped proposal gains a mark, and whatever changes the marks changes nothing else. So a
 // mark outlasts an annulment.
 pub spec fn keeps_marks_apart(before: Proceedings, after: Proceedings) -> Bool {
-  (every number in after.marked {
-    before.marked.has(number) or is_dropped_motion(before.agenda, number)
-  }) and (identical(after.marked, before.marked) or same_but_for_marks(before, after))
+  (every number in after.marked { before.marked.has(number) or can_be_withheld(before, number) })
+    and (identical(after.marked, before.marked) or same_but_for_marks(before, after))
 }
 
 spec fn same_but_for_marks(before: Proceedings, after: Proceedings) -> Bool {
@@ -158,14 +157,16 @@ pub spec fn is_motion(agenda: Agenda, number: Number) -> Bool {
   number <= agenda.proposals.size and agenda.proposals[number - 1].ancestors.is_empty()
 }
 
-pub spec fn is_dropped_motion(agenda: Agenda, number: Number) -> Bool {
-  is_motion(agenda, number)
-    and fate_of(agenda.fates, number) is some(fate)
-    and fate.outcome is :withdrawn | :fell(_)
+spec fn can_be_withheld(meeting: Proceedings, number: Number) -> Bool {
+  fate_of(meeting.agenda.fates, number) is some(fate) and fate.outcome is :withdrawn | :fell(_)
+}
+
+pub spec fn is_withheld_proposal(meeting: Proceedings, number: Number) -> Bool {
+  meeting.marked.has(number) and can_be_withheld(meeting, number)
 }
 
 pub spec fn is_withheld_motion(meeting: Proceedings, number: Number) -> Bool {
-  meeting.marked.has(number) and is_dropped_motion(meeting.agenda, number)
+  is_motion(meeting.agenda, number) and is_withheld_proposal(meeting, number)
 }
 
 // A question is put in one request and voted on in another, which loads an equal agenda.
@@ -493,13 +494,13 @@ spec fn reopens_no_circle(agenda: Agenda, step: Int) -> Bool {
 // ## Withholding a motion from the public
 
 pub fn Proceedings.is_withheld(self, number: Number) -> Bool {
-  claim result == is_withheld_motion(self, number)
+  claim result == is_withheld_proposal(self, number)
 
   @marked.has(number) and @has_motion(number) and @is_dropped(number)
 }
 
 pub fn Proceedings.mark(edit self, number: Number) {
-  claim succeeds == is_dropped_motion(old @agenda, number)
+  claim succeeds == can_be_withheld(old self, number)
   claim same_but_for_marks(old self, self)
   claim every it: Number {
     @marked.has(it) == ((old @marked).has(it) or (succeeds and it == number))
@@ -514,7 +515,7 @@ pub fn Proceedings.mark(edit self, number: Number) {
 }
 
 pub fn Proceedings.clear_mark(edit self, number: Number) {
-  claim succeeds == is_motion(old @agenda, number)
+  claim succeeds == (number <= old @agenda.proposals.size)
   claim same_but_for_marks(old self, self)
   claim every it: Number {
     @marked.has(it) == ((old @marked).has(it) and (fails or it != number))

@@ -11,7 +11,7 @@ import ./access { Bearer }
 import ./agenda {
   Agenda, Conflict, Number, Proposal, Status, fate_of, is_ascending, was_carried, within,
 }
-import ./proceedings { Proceedings, is_withheld_motion, recorded }
+import ./proceedings { Proceedings, is_withheld_motion, is_withheld_proposal, recorded }
 import ./storage { Meeting }
 import ./views { Heading, ProposalView, StepView }
 import ./voting_order { AmendmentOrder }

@@ -3,7 +3,7 @@ import json { Json }
 import server/row_ids
 import ./agenda { Agenda, Cause, Conflict, Number, Status, levels_above }
 import ./clauses { WrittenChange }
-import ./proceedings { Proceedings, Tally, is_withheld_motion }
+import ./proceedings { Proceedings, Tally, is_withheld_proposal }
 import ./storage { Meeting }
 
 pub data Heading is Json { number: Number, title: Text, status: Status, amends: Number? }
@@ -61,11 +61,12 @@ pub fn title(record: Proceedings, number: Number, audience: Audience) -> Text? {
   record.agenda.proposal(number).title
 }
 
-// It's a withheld motion, or amends one at any depth.
+// It's withheld, or amends a withheld proposal at any depth.
 pub spec fn is_hidden(record: Proceedings, number: Number) -> Bool {
-  is_withheld_motion(record, number) or any above in levels_above(record.agenda.proposals, number) {
-    is_withheld_motion(record, above)
-  }
+  is_withheld_proposal(record, number)
+    or any above in levels_above(record.agenda.proposals, number) {
+      is_withheld_proposal(record, above)
+    }
 }
 
 // A vote or a withdrawal, with all that fell by it. It reads the same once it's annulled.

@@ -1,10 +1,10 @@
 // Proves that what the public is shown doesn't depend on any open proposal, or on what a withheld
-// motion or its amendments say. Nothing calls this code.
+// proposal or its amendments say. Nothing calls this code.
 part of public
 
 // The two may have different open proposals, and more or fewer, and a different question. They may
 // also differ in any annulled step that names an open proposal, if the same motions are reopened.
-// They withhold the same motions, whose titles and words may differ, as may their amendments'.
+// They withhold the same proposals, whose titles and words may differ, as may their amendments'.
 spec fn settled_alike(a: Meeting, b: Meeting) -> Bool {
   a.title == b.title
     and a.proceedings.rule == b.proceedings.rule
@@ -46,7 +46,7 @@ spec fn have_same_step(a: Proceedings, b: Proceedings, step: Int) -> Bool {
 spec fn have_same_record(a: Proceedings, b: Proceedings) -> Bool {
   every number: Number {
     fate_of(a.agenda.fates, number) == fate_of(b.agenda.fates, number)
-      and is_withheld_motion(a, number) == is_withheld_motion(b, number)
+      and is_withheld_proposal(a, number) == is_withheld_proposal(b, number)
       and if fate_of(a.agenda.fates, number) is not none {
         (ours, theirs) = (a.agenda.proposals[number - 1], b.agenda.proposals[number - 1])
         same_but_for_words(ours, theirs) and (views.is_hidden(a, number) or identical(ours, theirs))
