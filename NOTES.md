@@ -4,7 +4,7 @@
 - **Should an annulment's `reason` be hidden if its step names a withheld motion?** It's the clerk's own text, so it stays public as it was written. If it quotes that motion, and the step is in another motion's history, the public still reads the quote. Nor can a copy of the words in a motion that was carried or rejected be taken down.
 
 ## Rules that must always hold
-A step *stands* unless it has been annulled. A proposal is only settled, carried or fallen by a step that stands. A motion is *withheld* while it's marked, and is withdrawn or fallen.
+A step *stands* unless it has been annulled. A proposal is only settled, carried or fallen by a step that stands. A proposal is *withheld* while it's marked, and is withdrawn or fallen.
 
 1. An amendment is always settled before the proposal that it amends.
 2. A proposal falls only with a traceable chain back to a vote or a withdrawal.
@@ -19,8 +19,8 @@ A step *stands* unless it has been annulled. A proposal is only settled, carried
 11. A result is recorded only for the putting that it names.
 12. A carried amendment brings nothing down over a clause whose words it didn't alter.
 13. An annulment reopens exactly what its step settled, and is refused if a step that stands rests on that one.
-14. No public reply has the title or the words of a withheld motion, or of its amendments.
-15. Marking a motion, or clearing its mark, changes no result, order or text, and no reply that needs an account.
+14. No public reply has the title or the words of a withheld proposal, or of its amendments.
+15. Marking a proposal, or clearing its mark, changes no result, order or text, and no reply that needs an account.
 16. A meeting that the service accepted can always be read, and run to its end.
 
 ## Other rules
@@ -34,10 +34,10 @@ A step *stands* unless it has been annulled. A proposal is only settled, carried
 - A motion brings its own clauses, and can't change an earlier text such as a bylaw. Only amendments replace, add or remove clauses.
 - The council only chooses the order of amendments to the same proposal. Majorities, quorums and casting votes are left to the clerk, who records the result.
 - Only people with an account see a proposal while it's open. The public can still tell that there are some, from `reopened`, from gaps in the numbers of settled proposals and steps, and from their links.
-- A withdrawn motion is public, in full, until a clerk marks it. So a member can publish any text for that long.
-- Marking a motion that's open, carried or rejected gets `cannot_withhold` even if it still has an earlier mark, since it wouldn't be withheld.
-- No reply shows the mark of a motion that isn't withheld, and nothing records who set or cleared a mark.
-- While a marked motion is reopened, another motion's history gives the titles of its amendments that are still settled, as for any open motion.
+- A withdrawn motion is public, in full, until a clerk marks it, and so is a withdrawn amendment once its motion is settled. So a member can publish any text for that long.
+- Marking a proposal that's open, carried or rejected gets `cannot_withhold` even if it still has an earlier mark, since it wouldn't be withheld.
+- No reply shows the mark of a proposal that isn't withheld, and nothing records who set or cleared a mark.
+- While a marked motion is reopened, another motion's history gives the titles of its amendments that are still settled, as for any open motion. Those can be marked too.
 - Marking or clearing that's repeated with its `Idempotency-Key` gets 204 and does nothing, even if the mark has changed since.
 - A dependency on an amendment is met once that is part of the text that the dependent amends. So the dependent also waits for the proposals above that one, which may be a whole motion.
 - An amendment that was carried keeps that result if its parent is then defeated, but it has no effect.
@@ -55,7 +55,7 @@ A step *stands* unless it has been annulled. A proposal is only settled, carried
 - In a meeting that an earlier build stored, earlier puttings are forgotten, so a question that's put counts as 1.
 - A tally is optional. A result of `carried` is refused if more voted against than in favor.
 - A meeting never closes, so a motion may be added after the others are settled.
-- A settled motion's public history names its movers and whoever recorded each step. It also gives the title of any other motion's proposal that was settled in one of those steps, unless that motion is withheld. Then the step or the fall has no `title`, and keeps all else, including any clause number in a fall's `reason`.
+- A settled motion's public history names its movers and whoever recorded each step. It also gives the title of any other motion's proposal that was settled in one of those steps, unless that proposal is withheld, or is under one that is. Then the step or the fall has no `title`, and keeps all else, including any clause number in a fall's `reason`.
 - That history has an annulled step once every proposal that it had settled is settled again. The clerk's `reason` is then public as it was written, whatever it mentions.
 - A write that's under way when its token is revoked is either saved before the revocation is answered, or gets 401.
 - An account is never deleted or given another role. The first clerk's only token is ADMIN_TOKEN. A request to revoke or replace it is refused, so change the setting and restart each copy.

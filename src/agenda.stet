@@ -227,6 +227,10 @@ pub fn Agenda.fates_of_step(self, step: Int) -> Map<Number, Fate> {
   found
 }
 
+pub fn Agenda.has_motion(self, number: Number) -> Bool {
+  @has(number) and @motion_of(number) == number
+}
+
 pub fn Agenda.motion_of(self, number: Number) -> Number {
   @proposal(number).ancestors.first() else number
 }

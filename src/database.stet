@@ -230,5 +230,11 @@ pub Migrations is db.Schema {
       "add_marked",
       "alter table meeting add marked bigint[] not null default array[]::bigint[]",
     ).block_rollback(),
+
+    // An older build would show the public an amendment that's withheld.
+    db.step(
+      "mark_amendments",
+      "comment on column meeting.marked is 'The marked proposals, which may be amendments'",
+    ).block_rollback(),
   ]
 }

@@ -1844,12 +1844,15 @@ fn set_up_member(name: Str) -> Customer {
   _ = clerk().post("{meeting}/steps/2/annulment", `{"reason":"Misheard."}`)
   _ = member.post("{meeting}/proposals/3/withdrawal", "")
   _ = clerk().put("{meeting}/motions/3/withholding", "")
+  _ = member.post("{meeting}/proposals/4/withdrawal", "")
+  _ = clerk().put("{meeting}/proposals/4/withholding", "")
   Customer {
     people: [chair, member],
     staff: [clerk()],
     staff_only: [
       "/accounts/*", "POST /meetings", "/meetings/:id/rules", "/meetings/:id/votes",
       "/meetings/:id/steps/:step/annulment", "/meetings/:id/motions/:number/withholding",
+      "/meetings/:id/proposals/:number/withholding",
     ],
     refused: [(member, "PUT DELETE /meetings/*")],
   }

@@ -3,7 +3,7 @@ import error
 import json { Json }
 import ./agenda {
   Agenda, Fate, Number, Outcome, Proposal, Refusal, fate_of, is_ascending, is_built_on,
-  is_reopening, is_vote, is_vote_on, was_carried,
+  is_reopening, is_vote, is_vote_on, levels_above, was_carried,
 }
 import ./annulments { Annulled, AnnulledStep, Annulment }
 import ./quotas
@@ -153,7 +153,7 @@ spec fn same_but_for_marks(before: Proceedings, after: Proceedings) -> Bool {
   identical(after, Proceedings { ..before, marked: after.marked })
 }
 
-pub spec fn is_motion(agenda: Agenda, number: Number) -> Bool {
+spec fn is_motion(agenda: Agenda, number: Number) -> Bool {
   number <= agenda.proposals.size and agenda.proposals[number - 1].ancestors.is_empty()
 }
 
@@ -167,6 +167,14 @@ pub spec fn is_withheld_proposal(meeting: Proceedings, number: Number) -> Bool {
 
 pub spec fn is_withheld_motion(meeting: Proceedings, number: Number) -> Bool {
   is_motion(meeting.agenda, number) and is_withheld_proposal(meeting, number)
+}
+
+// It's withheld, or amends a withheld proposal at any depth.
+pub spec fn is_hidden(meeting: Proceedings, number: Number) -> Bool {
+  is_withheld_proposal(meeting, number)
+    or any above in levels_above(meeting.agenda.proposals, number) {
+      is_withheld_proposal(meeting, above)
+    }
 }
 
 // A question is put in one request and voted on in another, which loads an equal agenda.
@@ -491,12 +499,20 @@ spec fn reopens_no_circle(agenda: Agenda, step: Int) -> Bool {
   }
 }
 
-// ## Withholding a motion from the public
+// ## Withholding a proposal from the public
 
 pub fn Proceedings.is_withheld(self, number: Number) -> Bool {
   claim result == is_withheld_proposal(self, number)
 
-  @marked.has(number) and @has_motion(number) and @is_dropped(number)
+  @marked.has(number) and @agenda.has(number) and @is_dropped(number)
+}
+
+// Returns the proposals whose titles and words the public isn't shown.
+pub fn Proceedings.hidden(self) -> List<Number> {
+  claim is_ascending(result)
+  claim every number: Number { result.has(number) == is_hidden(self, number) }
+
+  @agenda.numbers().filter(number => @agenda.levels(number).any(level => @is_withheld(level)))
 }
 
 pub fn Proceedings.mark(edit self, number: Number) {
@@ -506,9 +522,10 @@ pub fn Proceedings.mark(edit self, number: Number) {
     @marked.has(it) == ((old @marked).has(it) or (succeeds and it == number))
   }
 
-  if not @has_motion(number) { fail error.not_found() }
+  if not @agenda.has(number) { fail error.not_found() }
   if not @is_dropped(number) {
-    fail error.conflict("motion {number} is neither withdrawn nor fallen", code: "cannot_withhold")
+    kind: Literal = if @agenda.has_motion(number) { "motion" } else { "amendment" }
+    fail error.conflict("{kind} {number} is neither withdrawn nor fallen", code: "cannot_withhold")
   }
 
   @marked.add(number)
@@ -521,12 +538,8 @@ pub fn Proceedings.clear_mark(edit self, number: Number) {
     @marked.has(it) == ((old @marked).has(it) and (fails or it != number))
   }
 
-  if not @has_motion(number) { fail error.not_found() }
+  if not @agenda.has(number) { fail error.not_found() }
   _ = @marked.swap_remove(number)
-}
-
-fn Proceedings.has_motion(self, number: Number) -> Bool {
-  @agenda.has(number) and @agenda.motion_of(number) == number
 }
 
 fn Proceedings.is_dropped(self, number: Number) -> Bool {

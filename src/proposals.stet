@@ -93,7 +93,8 @@ data Listed is Json { proposals: List<ProposalView> }
 fn list_proposals(_: SignedIn<Bearer>, edit tx: Tx, id: Int) -> Listed {
   meeting = storage.load(edit tx, id)
   Listed {
-    proposals: meeting.proceedings.agenda.numbers().map(number => views.proposal(meeting, number)),
+    proposals: meeting.proceedings.agenda.numbers()
+      .map(number => views.proposal(meeting, number, :council)),
   }
 }
 
@@ -110,7 +111,7 @@ fn show_proposal(_: SignedIn<Bearer>, edit tx: Tx, id: Int, number: Number) -> D
   if not papers.has(number) { fail error.not_found() }
   settled_in = papers.fate(number)?.step
   Detail {
-    proposal: views.proposal(meeting, number),
+    proposal: views.proposal(meeting, number, :council),
     text: if papers.is_open(number) { wording.text_with(papers, number) } else { none },
     chain: if settled_in is some(step) {
       views.falls(meeting.proceedings, step, papers.chain(number), :council)

@@ -11,9 +11,9 @@ import ./access { Bearer }
 import ./agenda {
   Agenda, Conflict, Number, Proposal, Status, fate_of, is_ascending, was_carried, within,
 }
-import ./proceedings { Proceedings, is_withheld_motion, is_withheld_proposal, recorded }
+import ./proceedings { Proceedings, is_hidden, is_withheld_motion, is_withheld_proposal, recorded }
 import ./storage { Meeting }
-import ./views { Heading, ProposalView, StepView }
+import ./views { Audience, Heading, ProposalView, StepView }
 import ./voting_order { AmendmentOrder }
 import ./wording { Clause }
 
@@ -22,10 +22,9 @@ pub fn add_routes(edit router: http.Router<Bearer>) {
   router.query("GET /meetings/:id/motions/:number", show_motion)
 }
 
-// A settled motion has no open amendments, so all of them can be shown.
+// A settled motion has no open amendments, so all of them can be listed.
 fn is_published(record: Proceedings, number: Number) -> Bool {
-  record.agenda.has(number)
-    and record.agenda.motion_of(number) == number
+  record.agenda.has_motion(number)
     and not record.agenda.is_open(number)
     and not record.is_withheld(number)
 }
@@ -41,7 +40,8 @@ fn withheld(record: Proceedings) -> List<Number> {
   claim is_ascending(result)
   claim every number: Number { result.has(number) == is_withheld_motion(record, number) }
 
-  record.agenda.numbers().filter(number => record.is_withheld(number))
+  record.agenda.numbers()
+    .filter(number => record.agenda.has_motion(number) and record.is_withheld(number))
 }
 
 // The open motions that an annulled step had settled.
@@ -90,7 +90,7 @@ fn meeting_view(meeting: Meeting, id: Int) -> MeetingView {
 }
 
 // `history` has the steps that settled one of `proposals`. Each step is whole, even if it began in
-// another motion, so that every fall can be traced. It only lacks the titles that are withheld.
+// another motion, so that every fall can be traced. It only lacks what's withheld.
 data MotionView is Json {
   number: Number,
   title: Text,
@@ -157,10 +157,22 @@ fn motion_view(meeting: Meeting, number: Number) -> MotionView? {
     view.final_text == if was_carried(agenda.fates, number) { some(text) } else { none }
   }
 
+  // It lists the motion and each of its amendments, and leaves out only what's hidden.
+  claim if result is some(view) {
+    (every other: Number {
+      view.proposals.any(it => it.number == other)
+        == (other <= agenda.proposals.size and wording.motion_over(agenda, other) == number)
+    })
+      and every it in view.proposals {
+        (it.title is none) == is_hidden(meeting.proceedings, it.number)
+          and (it.changes is none) == is_hidden(meeting.proceedings, it.number)
+      }
+  }
+
   papers = meeting.proceedings.agenda
   if not is_published(meeting.proceedings, number) { return none }
 
-  family = family_of(papers, number)
+  (family, audience) = (family_of(papers, number), Audience.public_of(meeting.proceedings))
   MotionView {
     number,
     title: papers.proposal(number).title,
@@ -170,8 +182,8 @@ fn motion_view(meeting: Meeting, number: Number) -> MotionView? {
     } else {
       none
     },
-    proposals: family.map(other => views.proposal(meeting, other)),
+    proposals: family.map(other => views.proposal(meeting, other, audience)),
     took_effect: in_effect(papers, family),
-    history: steps_of(meeting.proceedings, family).map(step => views.step(meeting, step, :public)),
+    history: steps_of(meeting.proceedings, family).map(step => views.step(meeting, step, audience)),
   }
 }

@@ -95,7 +95,7 @@ fn question(meeting: Meeting) -> Question {
   Question {
     is_put: meeting.proceedings.question is not none,
     putting: meeting.proceedings.question.map(it => meeting.proceedings.putting(it)),
-    proposal: views.proposal(meeting, number),
+    proposal: views.proposal(meeting, number, :council),
     changes,
     text,
     falls_if_carried: would_fall(papers, number, carries: true),

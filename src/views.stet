@@ -1,9 +1,9 @@
 // What replies say of proposals, and of how they were settled.
 import json { Json }
 import server/row_ids
-import ./agenda { Agenda, Cause, Conflict, Number, Status, levels_above }
+import ./agenda { Agenda, Cause, Conflict, Number, Status }
 import ./clauses { WrittenChange }
-import ./proceedings { Proceedings, Tally, is_withheld_proposal }
+import ./proceedings { Proceedings, Tally, is_hidden }
 import ./storage { Meeting }
 
 pub data Heading is Json { number: Number, title: Text, status: Status, amends: Number? }
@@ -19,54 +19,63 @@ pub fn heading(meeting: Meeting, number: Number) -> Heading {
   }
 }
 
+// Who a reply is for. The council is everyone with an account. The public isn't shown what the
+// `hidden` proposals say.
+pub type Audience = council | public(hidden: Set<Number>)
+
+pub fn Audience.public_of(record: Proceedings) -> Audience {
+  claim is_public_of(result, record)
+
+  :public(Set.of(record.hidden()))
+}
+
+pub spec fn is_public_of(audience: Audience, record: Proceedings) -> Bool {
+  audience is :public(hidden)
+    and every number: Number { hidden.has(number) == is_hidden(record, number) }
+}
+
+fn Audience.may_read(self, number: Number) -> Bool {
+  not (self is :public(hidden) and hidden.has(number))
+}
+
+pub fn title(record: Proceedings, number: Number, audience: Audience) -> Text? {
+  claim if audience is :council { result == record.agenda.proposals[number - 1].title }
+  claim if is_public_of(audience, record) {
+    result
+      == if is_hidden(record, number) {
+        none
+      } else {
+        some(record.agenda.proposals[number - 1].title)
+      }
+  }
+
+  if audience.may_read(number) { record.agenda.proposal(number).title } else { none }
+}
+
 // `changes` are as they were submitted.
 pub data ProposalView is Json {
   number: Number,
-  title: Text,
+  title: Text?,
   mover: Text,
   status: Status,
   amends: Number?,
-  changes: List<WrittenChange>,
+  changes: List<WrittenChange>?,
   depends_on: List<Number>,
   conflicts_with: List<Number>,
 }
 
-pub fn proposal(meeting: Meeting, number: Number) -> ProposalView {
+pub fn proposal(meeting: Meeting, number: Number, audience: Audience) -> ProposalView {
   submitted = meeting.proceedings.agenda.proposal(number)
   ProposalView {
     number,
-    title: submitted.title,
+    title: title(meeting.proceedings, number, audience),
     mover: meeting.names[submitted.mover],
     status: meeting.proceedings.agenda.status(number),
     amends: submitted.parent(),
-    changes: clauses.written(submitted.changes),
+    changes: if audience.may_read(number) { clauses.written(submitted.changes) } else { none },
     depends_on: submitted.depends_on,
     conflicts_with: submitted.conflicts_with,
   }
-}
-
-// Who a step is shown to. The council is everyone with an account.
-pub type Audience = council | public
-
-// A step may be in one motion's public history, and name a withheld motion or its amendments.
-pub fn title(record: Proceedings, number: Number, audience: Audience) -> Text? {
-  claim result
-    == if audience is :public and is_hidden(record, number) {
-      none
-    } else {
-      some(record.agenda.proposals[number - 1].title)
-    }
-
-  if audience is :public and record.is_withheld(record.agenda.motion_of(number)) { return none }
-  record.agenda.proposal(number).title
-}
-
-// It's withheld, or amends a withheld proposal at any depth.
-pub spec fn is_hidden(record: Proceedings, number: Number) -> Bool {
-  is_withheld_proposal(record, number)
-    or any above in levels_above(record.agenda.proposals, number) {
-      is_withheld_proposal(record, above)
-    }
 }
 
 // A vote or a withdrawal, with all that fell by it. It reads the same once it's annulled.

@@ -49,7 +49,7 @@ spec fn have_same_record(a: Proceedings, b: Proceedings) -> Bool {
       and is_withheld_proposal(a, number) == is_withheld_proposal(b, number)
       and if fate_of(a.agenda.fates, number) is not none {
         (ours, theirs) = (a.agenda.proposals[number - 1], b.agenda.proposals[number - 1])
-        same_but_for_words(ours, theirs) and (views.is_hidden(a, number) or identical(ours, theirs))
+        same_but_for_words(ours, theirs) and (is_hidden(a, number) or identical(ours, theirs))
       }
   }
 }
@@ -93,11 +93,16 @@ pub proof fn motion_hides_what_is_private(a: Meeting, b: Meeting, number: Number
   } by {
     (papers, others) = (a.proceedings.agenda, b.proceedings.agenda)
     if is_public_motion(a.proceedings, number) {
+      audience = Audience.public_of(a.proceedings)
+      audiences_agree(a.proceedings, b.proceedings)
       families_agree(a.proceedings, b.proceedings, number)
       effects_agree(a.proceedings, b.proceedings, family_of(papers, number))
       lists_of_steps_agree(a, b, family_of(papers, number))
       prove every other in family_of(papers, number) {
-        if views.proposal(a, other) returns x and views.proposal(b, other) returns y { x == y }
+        if views.proposal(a, other, audience) returns x
+            and views.proposal(b, other, audience) returns y {
+          x == y
+        }
       }
 
       wording.texts_agree(
@@ -110,11 +115,11 @@ pub proof fn motion_hides_what_is_private(a: Meeting, b: Meeting, number: Number
         wording.final_text(others, number),
       )
       prove every step in steps_of(a.proceedings, family_of(papers, number)) {
-        if views.step(a, step, :public) returns x and views.step(b, step, :public) returns y {
+        if views.step(a, step, audience) returns x and views.step(b, step, audience) returns y {
           x == y
         }
       } by {
-        steps_agree(a, b, step)
+        steps_agree(a, b, step, audience)
       }
 
       if motion_view(a, number) is some(p) and motion_view(b, number) is some(q) {
@@ -127,35 +132,51 @@ pub proof fn motion_hides_what_is_private(a: Meeting, b: Meeting, number: Number
   }
 }
 
+proof fn audiences_agree(a: Proceedings, b: Proceedings) {
+  require have_same_record(a, b)
+  claim if Audience.public_of(a) returns first and Audience.public_of(b) returns second {
+    identical(first, second)
+  } by {
+    prove every number: Number { is_hidden(a, number) == is_hidden(b, number) }
+    same_members_sorted(a.hidden(), b.hidden(), (x, y) => x < y)
+  }
+}
+
 proof fn families_agree(a: Proceedings, b: Proceedings, motion: Number) {
   require have_same_record(a, b), is_public_motion(a, motion)
   claim if family_of(a.agenda, motion) returns first
       and family_of(b.agenda, motion) returns second {
-    first == second and every number in first {
-      fate_of(a.agenda.fates, number) is not none and not views.is_hidden(a, number)
-    }
+    first == second and every number in first { fate_of(a.agenda.fates, number) is not none }
   } by {
     same_members_sorted(family_of(a.agenda, motion), family_of(b.agenda, motion), (x, y) => x < y)
   }
 }
 
-proof fn steps_agree(a: Meeting, b: Meeting, step: Int) {
+proof fn steps_agree(a: Meeting, b: Meeting, step: Int, audience: Audience) {
   require settled_alike(a, b), is_public(a.proceedings, step)
-  claim if views.step(a, step, :public) returns first
-      and views.step(b, step, :public) returns second {
+  require views.is_public_of(audience, a.proceedings)
+  claim if views.step(a, step, audience) returns first
+      and views.step(b, step, audience) returns second {
     first == second
   } by {
     (ours, theirs) = (a.proceedings, b.proceedings)
     same_members_sorted(ours.settled_in(step), theirs.settled_in(step), (x, y) => x < y)
-    lists_of_falls_agree(ours, theirs, step, ours.settled_in(step))
+    lists_of_falls_agree(ours, theirs, step, ours.settled_in(step), audience)
   }
 }
 
 // Each proposal that a fall's reason mentions is settled.
-proof fn falls_agree(a: Proceedings, b: Proceedings, step: Int, number: Number) {
+proof fn falls_agree(
+  a: Proceedings,
+  b: Proceedings,
+  step: Int,
+  number: Number,
+  audience: Audience,
+) {
   require have_same_record(a, b), have_same_step(a, b, step), is_public(a, step)
-  claim if views.fall(a, step, number, :public) returns first
-      and views.fall(b, step, number, :public) returns second {
+  require views.is_public_of(audience, a)
+  claim if views.fall(a, step, number, audience) returns first
+      and views.fall(b, step, number, audience) returns second {
     first == second
   } by {
     if recorded(a, step, number) is some(fate) and fate.outcome is :fell(cause) {
@@ -164,8 +185,7 @@ proof fn falls_agree(a: Proceedings, b: Proceedings, step: Int, number: Number) 
       prove fate_of(a.agenda.fates, cause.because) is not none
       prove a.outcome_in(step, number) == b.outcome_in(step, number)
       prove a.outcome_in(step, cause.because) == b.outcome_in(step, cause.because)
-      prove views.is_hidden(a, number) == views.is_hidden(b, number)
-      prove views.title(a, number, :public) == views.title(b, number, :public)
+      prove views.title(a, number, audience) == views.title(b, number, audience)
       if cause.link is :conflicts(conflict) {
         prove within(a.agenda.proposals, conflict.own, number)
         prove within(a.agenda.proposals, conflict.rival, cause.because)
@@ -197,22 +217,29 @@ spec fn are_settled(agenda: Agenda, numbers: [Number]) -> Bool {
   every number in numbers { fate_of(agenda.fates, number) is not none }
 }
 
-proof fn lists_of_falls_agree(a: Proceedings, b: Proceedings, step: Int, numbers: [Number]) {
+proof fn lists_of_falls_agree(
+  a: Proceedings,
+  b: Proceedings,
+  step: Int,
+  numbers: [Number],
+  audience: Audience,
+) {
   require have_same_record(a, b), have_same_step(a, b, step), is_public(a, step)
-  claim if views.falls(a, step, numbers, :public) returns first
-      and views.falls(b, step, numbers, :public) returns second {
+  require views.is_public_of(audience, a)
+  claim if views.falls(a, step, numbers, audience) returns first
+      and views.falls(b, step, numbers, audience) returns second {
     first == second
   } by {
     prove every number in numbers {
-      identical(views.fall(a, step, number, :public), views.fall(b, step, number, :public))
+      identical(views.fall(a, step, number, audience), views.fall(b, step, number, audience))
     } by {
-      falls_agree(a, b, step, number)
+      falls_agree(a, b, step, number, audience)
     }
 
     filter_map_same(
       numbers,
-      number => views.fall(a, step, number, :public),
-      number => views.fall(b, step, number, :public),
+      number => views.fall(a, step, number, audience),
+      number => views.fall(b, step, number, audience),
     )
   }
 }
