@@ -1502,6 +1502,65 @@ test "an amendment is withheld even while its motion is open, and only motions a
   })
 }
 
+// ## What has ever been carried
+
+test "a motion that has ever been carried stays public, whatever mark it has" {
+  with_server(() => {
+    ann = start_budget()
+    expect withdraw(ann, 1).status() == 201 and mark_proposal(1).status() == 204
+    expect annul(1, reason: "Not withdrawn.").status() == 201
+    expect vote(1, "carried").int_at("step") == 2
+    expect annul(2).status() == 201 and withdraw(ann, 1).int_at("step") == 3
+    expect withheld_motions() == "[]" and history(1) == [1, 2, 3]
+    shown = anonymous().get("{motions}/1")
+    expect shown.text_at("history.0.annulled.reason") == "Not withdrawn."
+    expect shown.text_at("history.1.annulled.reason") == "Misheard."
+    for reply in [mark(1), mark_proposal(1)] { expect refusal(reply) == "409 cannot_withhold" }
+    expect clear_proposals_mark(1).status() == 204
+  })
+}
+
+test "a motion that has only been rejected can be withheld, and both paths share its mark" {
+  with_server(() => {
+    ann = start_budget()
+    _ = vote(1, "rejected")
+    expect annul(1).status() == 201 and withdraw(ann, 1).status() == 201
+    whole = anonymous().get("{motions}/1")
+    expect mark_proposal(1).status() == 204 and withheld_motions() == "[1]"
+    expect clear_mark(1).status() == 204 and withheld_motions() == "[]"
+    expect whole.status() == 200 and anonymous().get("{motions}/1").body == whole.body
+  })
+}
+
+test "an amendment that has ever been carried is only hidden with a proposal above it" {
+  with_server(() => {
+    ann = start_budget()
+    _ = amend(ann, 1, replacing("1", "Build a pool."))
+    amend_as("Lido", ann, 2, replacing("1", "Build a lido."))
+    _ = vote(3, "carried")
+    expect annul(1).status() == 201 and fallen(withdraw(ann, 2)) == [3]
+    _ = vote(1, "carried")
+    expect refusal(mark_proposal(3)) == "409 cannot_withhold"
+    expect anonymous().get("{motions}/1").contains("Lido") and mark_proposal(2).status() == 204
+    expect history(1) == [1, 2, 3] and not anonymous().get("{motions}/1").contains("Lido")
+  })
+}
+
+test "a carried motion that an older build withheld is public again" {
+  stored: List<Sql> = [
+    "insert into meeting (title, amendment_order, marked) values ('March', 'by_clause', array[1])",
+    "insert into proposal values (1, 1, null, 'Park', 1, array[]::bigint[], array[]::bigint[])",
+    "insert into clause_change values (1, 1, '1', 'add', 'Build a park.')",
+    "insert into minute select 1, step, 1, now() from generate_series(1, 2) step",
+    "insert into fate (meeting_id, proposal, step, status) values (1, 1, 1, 'carried')",
+    "insert into annulment values (1, 1, 'Misheard.', 1, now())",
+    "insert into fate (meeting_id, proposal, step, status) values (1, 1, 2, 'withdrawn')",
+  ]
+  test_db.run(main, database.Migrations.steps[..29], inserts: stored, () => {
+    expect withheld_motions() == "[]" and history(1) == [1, 2]
+  })
+}
+
 // ## Random meetings, beside the model
 
 fn send(member: TestClient, proposal: Proposal) -> Reply {
