@@ -364,14 +364,19 @@ fn Desk.has_what_it_needs(self, number: Int) -> Bool {
 // Marks a paper or clears its mark, and returns the status that the clerk is answered with.
 pub fn Desk.set_mark(edit self, number: Int, is_marked: Bool) -> Int {
   if not @papers.has(number) { return 404 }
-  if is_marked and @papers[number].status is :open | :carried | :rejected { return 409 }
+  if is_marked and not @may_be_withheld(number) { return 409 }
   @marks.retain(other => other != number)
   if is_marked { @marks.push(number) }
   204
 }
 
+fn Desk.may_be_withheld(self, number: Int) -> Bool {
+  @papers[number].status is :withdrawn | :fell
+    and not @steps.any(step => step.results.get(number) == :carried)
+}
+
 pub fn Desk.withheld(self) -> List<Int> {
-  @marks.filter(number => @papers[number].status is :withdrawn | :fell).sorted()
+  @marks.filter(number => @may_be_withheld(number)).sorted()
 }
 
 pub fn Desk.is_kept_from_public(self, number: Int) -> Bool {

@@ -21,7 +21,8 @@ pub data Minute { recorded_by: Int, at: Moment, tally: Tally? = none }
 // How many times each proposal's question has been taken back or its vote annulled, if ever.
 pub type TakenBack = Map<Number, Count>
 
-// The proposals that a clerk has marked. A mark only has an effect while its proposal is dropped.
+// The proposals that a clerk has marked. A mark only has an effect while its proposal is dropped,
+// and has none once that has ever been carried.
 pub type Marked = Set<Number>
 
 pub type Proceedings {
@@ -142,8 +143,8 @@ pub spec fn putting_of(meeting: Proceedings, number: Number) -> Int {
   if meeting.taken_back.get(number) is some(times) { times + 1 } else { 1 }
 }
 
-// Only a dropped proposal gains a mark, and whatever changes the marks changes nothing else. So a
-// mark outlasts an annulment.
+// Only a dropped proposal that was never carried gains a mark, and whatever changes the marks
+// changes nothing else. So a mark outlasts an annulment.
 pub spec fn keeps_marks_apart(before: Proceedings, after: Proceedings) -> Bool {
   (every number in after.marked { before.marked.has(number) or can_be_withheld(before, number) })
     and (identical(after.marked, before.marked) or same_but_for_marks(before, after))
@@ -157,8 +158,15 @@ spec fn is_motion(agenda: Agenda, number: Number) -> Bool {
   number <= agenda.proposals.size and agenda.proposals[number - 1].ancestors.is_empty()
 }
 
+// A vote carried it, whether or not that has been annulled since.
+pub spec fn was_ever_carried(meeting: Proceedings, number: Number) -> Bool {
+  any step in 1..meeting.agenda.steps + 1 { recorded(meeting, step, number)?.outcome == :carried }
+}
+
 spec fn can_be_withheld(meeting: Proceedings, number: Number) -> Bool {
-  fate_of(meeting.agenda.fates, number) is some(fate) and fate.outcome is :withdrawn | :fell(_)
+  fate_of(meeting.agenda.fates, number) is some(fate)
+    and fate.outcome is :withdrawn | :fell(_)
+    and not was_ever_carried(meeting, number)
 }
 
 pub spec fn is_withheld_proposal(meeting: Proceedings, number: Number) -> Bool {

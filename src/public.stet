@@ -11,7 +11,9 @@ import ./access { Bearer }
 import ./agenda {
   Agenda, Conflict, Number, Proposal, Status, fate_of, is_ascending, was_carried, within,
 }
-import ./proceedings { Proceedings, is_hidden, is_withheld_motion, is_withheld_proposal, recorded }
+import ./proceedings {
+  Proceedings, is_hidden, is_withheld_motion, is_withheld_proposal, recorded, was_ever_carried,
+}
 import ./storage { Meeting }
 import ./views { Audience, Heading, ProposalView, StepView }
 import ./voting_order { AmendmentOrder }
@@ -77,6 +79,14 @@ fn meeting_view(meeting: Meeting, id: Int) -> MeetingView {
 
   claim every number: Number {
     result.motions.any(it => it.number == number) == is_public_motion(meeting.proceedings, number)
+  }
+
+  // No mark hides a motion that the council has ever carried.
+  claim every number: Number {
+    if is_settled_motion(meeting.proceedings.agenda, number)
+        and was_ever_carried(meeting.proceedings, number) {
+      result.motions.any(it => it.number == number) and not result.withheld.has(number)
+    }
   }
 
   MeetingView {
@@ -153,6 +163,10 @@ spec fn is_in_history(record: Proceedings, step: Int, numbers: [Number]) -> Bool
 fn motion_view(meeting: Meeting, number: Number) -> MotionView? {
   spec agenda = meeting.proceedings.agenda
   claim (result is not none) == is_public_motion(meeting.proceedings, number)
+  claim if is_settled_motion(agenda, number) and was_ever_carried(meeting.proceedings, number) {
+    result is not none
+  }
+
   claim if result is some(view) and wording.final_text(agenda, number) returns text {
     view.final_text == if was_carried(agenda.fates, number) { some(text) } else { none }
   }
