@@ -4,7 +4,7 @@
 - **Should an annulment's `reason` be hidden if its step names a withheld motion?** It's the clerk's own text, so it stays public as it was written. If it quotes that motion, and the step is in another motion's history, the public still reads the quote. Nor can a copy of the words in a motion that was carried or rejected be taken down.
 
 ## Rules that must always hold
-A step *stands* unless it has been annulled. A proposal is only settled, carried or fallen by a step that stands. A proposal is *withheld* while it's marked, and is withdrawn or fallen.
+A step *stands* unless it has been annulled. A proposal is only settled, carried or fallen by a step that stands. A proposal is *withheld* while it's marked, is withdrawn or fallen, and has never been carried, even by a step that's annulled.
 
 1. An amendment is always settled before the proposal that it amends.
 2. A proposal falls only with a traceable chain back to a vote or a withdrawal.
@@ -22,6 +22,7 @@ A step *stands* unless it has been annulled. A proposal is only settled, carried
 14. No public reply has the title or the words of a withheld proposal, or of its amendments.
 15. Marking a proposal, or clearing its mark, changes no result, order or text, and no reply that needs an account.
 16. A meeting that the service accepted can always be read, and run to its end.
+17. No mark hides a motion that the council has ever carried.
 
 ## Other rules
 - If a proposal is withdrawn, or falls, its open amendments fall in the same step. So "settled before" is strict for a vote, and otherwise means that no amendment is left open.
@@ -35,7 +36,7 @@ A step *stands* unless it has been annulled. A proposal is only settled, carried
 - The council only chooses the order of amendments to the same proposal. Majorities, quorums and casting votes are left to the clerk, who records the result.
 - Only people with an account see a proposal while it's open. The public can still tell that there are some, from `reopened`, from gaps in the numbers of settled proposals and steps, and from their links.
 - A withdrawn motion is public, in full, until a clerk marks it, and so is a withdrawn amendment once its motion is settled. So a member can publish any text for that long.
-- Marking a proposal that's open, carried or rejected gets `cannot_withhold` even if it still has an earlier mark, since it wouldn't be withheld.
+- Marking a proposal that's open or rejected, or has ever been carried, gets `cannot_withhold` even if it still has an earlier mark, since it wouldn't be withheld.
 - No reply shows the mark of a proposal that isn't withheld, and nothing records who set or cleared a mark.
 - While a marked motion is reopened, another motion's history gives the titles of its amendments that are still settled, as for any open motion. Those can be marked too.
 - Marking or clearing that's repeated with its `Idempotency-Key` gets 204 and does nothing, even if the mark has changed since.

@@ -512,7 +512,10 @@ spec fn reopens_no_circle(agenda: Agenda, step: Int) -> Bool {
 pub fn Proceedings.is_withheld(self, number: Number) -> Bool {
   claim result == is_withheld_proposal(self, number)
 
-  @marked.has(number) and @agenda.has(number) and @is_dropped(number)
+  @marked.has(number)
+    and @agenda.has(number)
+    and @is_dropped(number)
+    and not @was_once_carried(number)
 }
 
 // Returns the proposals whose titles and words the public isn't shown.
@@ -531,9 +534,13 @@ pub fn Proceedings.mark(edit self, number: Number) {
   }
 
   if not @agenda.has(number) { fail error.not_found() }
+  kind: Literal = if @agenda.has_motion(number) { "motion" } else { "amendment" }
   if not @is_dropped(number) {
-    kind: Literal = if @agenda.has_motion(number) { "motion" } else { "amendment" }
     fail error.conflict("{kind} {number} is neither withdrawn nor fallen", code: "cannot_withhold")
+  }
+
+  if @was_once_carried(number) {
+    fail error.conflict("{kind} {number} was once carried", code: "cannot_withhold")
   }
 
   @marked.add(number)
@@ -552,4 +559,9 @@ pub fn Proceedings.clear_mark(edit self, number: Number) {
 
 fn Proceedings.is_dropped(self, number: Number) -> Bool {
   @agenda.status(number) is :withdrawn | :fell
+}
+
+// Whether it was carried by a vote that has been annulled.
+fn Proceedings.was_once_carried(self, number: Number) -> Bool {
+  @annulled.any((_, it) => it.fates.get(number)?.outcome == :carried)
 }
