@@ -541,6 +541,76 @@ test "if a change of rule makes an amendment's dependency late, what it amends w
   })
 }
 
+// ## Jumping the queue
+
+// Amendment 2 is about the park, and 3 and 4 are rivals over what to spend.
+fn start_with_rivals(rule: Str = "as_submitted") -> TestClient {
+  ann = start_budget(rule)
+  _ = amend(ann, 1, replacing("1", "Build a pool."))
+  for text in ["Spend 80.", "Spend 120."] { _ = amend(ann, 1, replacing("2", text)) }
+  ann
+}
+
+fn jumps_ahead_of(reply: Reply, rival: Int) -> Bool {
+  reply.status() == 409
+    and reply.text_at("code") == "jumps_queue"
+    and reply.text_at("error").contains("proposal {rival},")
+}
+
+test "a rival can't get ahead by being tacked onto an earlier amendment" {
+  with_server(() => {
+    ann = start_with_rivals()
+    expect jumps_ahead_of(amend(ann, 2, replacing("2", "Spend 120.")), 3)
+    expect jumps_ahead_of(
+      amend(ann, 2, replacing("1", "Build a lido."), `,"conflicts_with":[4]`),
+      4,
+    )
+    expect order() == [2, 3, 4, 1]
+  })
+}
+
+test "an amendment to an amendment may take up a free clause, or a rivalry that keeps its turn" {
+  with_server(() => {
+    ann = start_with_rivals()
+    expect amend(ann, 2, replacing("3", "Open in June.")).status() == 201
+    expect amend(ann, 3, replacing("2", "Spend 90.")).status() == 201
+    expect amend(ann, 4, replacing("1", "Build a lido.")).status() == 201
+    expect order() == [5, 2, 6, 3, 7, 4, 1]
+  })
+}
+
+test "jumping the queue is judged by the listed order, at any depth, and after the other refusals" {
+  with_server(() => {
+    ann = start_with_rivals("latest_first")
+    _ = amend(ann, 1, replacing("3", "Open in June."))
+    expect amend(ann, 3, replacing("2", "Spend 90.")).int_at("number") == 6
+    expect amend(ann, 5, replacing("3", "Open in July.")).int_at("number") == 7
+    expect order() == [7, 5, 4, 6, 3, 2, 1]
+
+    dearer = replacing("2", "Spend 130.")
+    expect jumps_ahead_of(amend(ann, 7, dearer), 4)
+    expect refusal(amend(ann, 7, dearer, `,"depends_on":[2]`)) == "409 dependency_too_late"
+    expect refusal(amend(ann, 7, dearer + "," + replacing("9", "None."))) == "409 clause_missing"
+    expect withdraw(ann, 4).status() == 201 and jumps_ahead_of(amend(ann, 7, dearer), 6)
+
+    // Another motion has no place in this one's queue, and nor have its amendments.
+    _ = move(ann, "Buy buses.")
+    expect amend(ann, 8, replacing("1", "Buy trams.")).int_at("number") == 9
+    expect amend(ann, 7, replacing("3", "Open now."), `,"conflicts_with":[8,9]`).status() == 201
+  })
+}
+
+test "an amendment that jumps the queue stands if it's stored, or if its rival is reopened later" {
+  with_server(() => {
+    ann = start_with_rivals()
+    for number in [3, 4] { _ = withdraw(ann, number) }
+    expect amend(ann, 2, replacing("2", "Spend 120.")).int_at("number") == 5
+    expect annul(1).status() == 201 and order() == [5, 2, 3, 1]
+    _ = vote(5, "carried")
+    expect fallen(vote(2, "carried")) == [3]
+  })
+}
+
 // ## Putting a question again
 
 fn record_for(putting: Int, number: Int, result: Str) -> Reply {
