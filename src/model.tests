@@ -246,6 +246,7 @@ pub fn Desk.objections(self, proposal: Proposal, rule: AmendmentOrder) -> Set<Te
     order = @order(rule)
     after_parent = order[(order.find(parent) else panic("it's open")) + 1..]
     if trial.lacks_dependency(new, after_parent) { return Set.of(["dependency_too_late"]) }
+    if trial.overtaken_by(new, after_parent) is not none { return Set.of(["jumps_queue"]) }
   }
 
   codes
@@ -275,11 +276,30 @@ fn Desk.takes_number_of(self, new: Int, other: Int) -> Bool {
 fn Desk.are_at_odds(self, a: Int, b: Int) -> Bool {
   ours = @stack(a).filter(number => not @stack(b).has(number))
   theirs = @stack(b).filter(number => not @stack(a).has(number))
-  ours.any(one => theirs.any(other => {
-    (first, second) = (@papers[one].changing, @papers[other].changing)
-    overlap = @share_a_motion(a, b) and first.any(clause => second.has(clause))
-    overlap or @papers[one].excludes.has(other) or @papers[other].excludes.has(one)
-  }))
+  ours.any(one => theirs.any(other => @are_rivals(one, other)))
+}
+
+fn Desk.are_rivals(self, a: Int, b: Int) -> Bool {
+  (first, second) = (@papers[a].changing, @papers[b].changing)
+  overlap = @share_a_motion(a, b) and first.any(clause => second.has(clause))
+  (overlap or @papers[a].excludes.has(b) or @papers[b].excludes.has(a))
+    and not (@is_under(a, b) or @is_under(b, a))
+}
+
+// The first of these amendments whose rival would be new in the stack that the paper joins.
+fn Desk.overtaken_by(self, new: Int, later: [Int]) -> Int? {
+  later.first_where(other => {
+    @share_a_motion(new, other) and @stack(new).filter(level => @are_rivals(level, other)) == [new]
+  })
+}
+
+// The amendment that a proposal which jumps the queue is refused over.
+pub fn Desk.named_in_refusal(self, proposal: Proposal, rule: AmendmentOrder) -> Int {
+  var trial = copy self
+  trial.submit(proposal)
+  order = @order(rule)
+  at = order.find_where(number => proposal.parent() == number) else panic("its parent is open")
+  trial.overtaken_by(trial.papers.size, order[at + 1..]) else panic("it jumps the queue")
 }
 
 // Whether some papers are never reached, in whatever order the votes are taken.

@@ -420,6 +420,10 @@ pub fn Proceedings.submit(edit self, take proposal: Proposal) {
     is_insertion(listed, @agenda.proposals.size, order)
   }
 
+  claim if succeeds and @remaining_votes() returns order {
+    submission.keeps_to_the_queue(@agenda, @agenda.proposals.size, order)
+  }
+
   @check_not_frozen()
   quotas.check(@agenda, proposal)
 

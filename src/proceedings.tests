@@ -144,6 +144,32 @@ test "a mark outlasts an annulment, and only counts while its motion is withdraw
   expect meeting.try_set_mark(1, true) == 409 and meeting.marked.has(1)
 }
 
+// ## Jumping the queue
+
+// How each proposal would end, in a room that carries all that's put to it.
+fn if_all_is_carried(take meeting: Proceedings) -> List<agenda.Status> {
+  while meeting.next_vote() is some(number) {
+    meeting.put_question(number)
+    meeting.record_vote(number, 1, true, a_minute())
+  }
+
+  meeting.agenda.numbers().map(number => meeting.agenda.status(number))
+}
+
+// Each amendment here has words of its own, so none restores a clause and lets a rival off.
+test "under as_submitted, no new amendment costs an earlier one its vote" (seed: u64) {
+  var rng = random.new(seed), meeting = meeting_of([draft([], "+1=a +2=b +3=c +4=d +5=e +6=f")])
+  for turn in 0..15 {
+    count = meeting.agenda.proposals.size
+    changes = List.filled_by(rng.below(2) + 1, _ => "{rng.below(6) + 1}=by{turn}").join(" ")
+    excludes: List<Number> = if rng.below(4) == 0 { [rng.below(count) + 1] } else { [] }
+    proposal = draft(meeting.agenda.levels(rng.below(count) + 1), changes, [], excludes)
+    before = if_all_is_carried(meeting)
+    meeting.submit(proposal) catch _ { continue }
+    expect if_all_is_carried(meeting)[..count] == before
+  }
+}
+
 // ## Whole meetings, run at random beside the model
 
 fn by_number(text: [Clause]) -> Map<Text, Text> {
@@ -157,6 +183,10 @@ fn submit_one(edit rng: Rng, edit meeting: Proceedings, edit desk: Desk) -> Text
   listed = meeting.remaining_votes()
   meeting.submit(proposal) catch refusal {
     expect objections.has(refusal.code)
+    if refusal.code == "jumps_queue" {
+      expect "{refusal}".contains("proposal {desk.named_in_refusal(proposal, meeting.rule)},")
+    }
+
     return some(copy refusal.code)
   }
 
@@ -295,6 +325,7 @@ test "the random meetings meet each kind of refusal" {
     "dependency_lost",
     "dependency_too_late",
     "depends_on_rival",
+    "jumps_queue",
     "rival_carried",
     "settled",
     "unknown_proposal",

@@ -1,5 +1,5 @@
 // What a new proposal has to meet before it joins the agenda.
-import ./agenda { Agenda, Changing, Number, Proposal }
+import ./agenda { Agenda, Changing, Number, Proposal, levels_above, rivals }
 import ./clauses { ClauseNumber }
 import ./voting_order { AmendmentOrder, has_no_circle, is_addition, is_insertion }
 import ./wording
@@ -23,6 +23,10 @@ pub fn submit(take agenda: Agenda, rule: AmendmentOrder, take proposal: Proposal
       and voting_order.remaining(old agenda, rule) returns listed
       and voting_order.remaining(result, rule) returns order {
     is_insertion(listed, result.proposals.size, order)
+  }
+
+  claim if succeeds and voting_order.remaining(result, rule) returns order {
+    keeps_to_the_queue(result, result.proposals.size, order)
   }
 
   for linked in proposal.depends_on + proposal.conflicts_with {
@@ -100,4 +104,25 @@ fn check_conflicts(agenda: Agenda, changing: Changing, number: Number) {
       }
     }
   }
+}
+
+// ## Jumping the queue
+
+// If it's an amendment to an amendment, it brings no new rival for any amendment to its motion
+// that's listed after its parent.
+pub spec fn keeps_to_the_queue(agenda: Agenda, new: Int, order: [Number]) -> Bool {
+  above = levels_above(agenda.proposals, new)
+  every at, parent in order {
+    if above.size >= 2 and above.last() == parent {
+      every other in order[at + 1..] { not is_new_rival(agenda, new, other) }
+    }
+  }
+}
+
+// They amend the same motion and are rivals, though nothing above `new` is the other's rival.
+spec fn is_new_rival(agenda: Agenda, new: Int, other: Int) -> Bool {
+  above = levels_above(agenda.proposals, new)
+  levels_above(agenda.proposals, other).first() == above.first()
+    and rivals(agenda.proposals, agenda.fates, new, other)
+    and every level in above { not rivals(agenda.proposals, agenda.fates, level, other) }
 }
