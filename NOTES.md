@@ -43,12 +43,13 @@ A step *stands* unless it has been annulled. A proposal is only settled, carried
 - A dependency on an amendment is met once that is part of the text that the dependent amends. So the dependent also waits for the proposals above that one, which may be a whole motion.
 - An amendment that was carried keeps that result if its parent is then defeated, but it has no effect.
 - If an amendment has been carried into a proposal, and then loses to a rival, that whole proposal falls.
-- An amendment to an amendment may change clauses that its parent doesn't touch.
+- An amendment to an amendment may change clauses that its parent doesn't touch, unless that jumps the queue.
+- For `jumps_queue`, each amendment above the new one only counts with the changes and conflicts that it was submitted with, and not with those of amendments that were carried into it.
 - Once an amendment that alters a clause has been carried into a text, no new amendment to that text may change the clause again.
 - A clause whose words were restored has, as its `source`, the proposal that gave it those words before the carried amendment. So the public text of a meeting that an earlier build stored can show another `source` than it did, though never other words.
 - Unless its step is annulled, a fall stands, with its reason, even if a later vote restores the clause's words. So does one that an earlier build recorded over an unaltered clause, but that amendment can now be submitted again.
 - A proposal is refused if it would fall at once, conflicts with what it amends, depends directly on its own rival or on a rival of what it amends, or would make votes wait for each other in a circle.
-- `dependency_too_late` is only given if nothing else is wrong, and names the first late dependency in `depends_on`.
+- `dependency_too_late` comes after every refusal but `jumps_queue`, and names the first late dependency in `depends_on`.
 - An amendment may not add a clause under a number that another live amendment counts as adding, unless it amends that one or lists it in `conflicts_with`.
 - Amendments are ranked as they were submitted, without their own amendments, and a tie goes to the earlier one.
 - A proposal can't be edited. Its mover may withdraw it, even after it has been amended.

@@ -31,8 +31,8 @@ def longest_record():
     for number in range(2, 1001):
         change = {"action": "replace", "clause": "1" if number == 2 else "500", "text": f"By {number}."}
         body = {"title": title, "changes": [change]}
-        members[number % 4].call("POST", f"{meeting}/proposals/{2 if number == 1000 else 1}/amendments", body)
-    clerk.vote(meeting, 1000, "carried")
+        members[number % 4].call("POST", f"{meeting}/proposals/{2 if number == 3 else 1}/amendments", body)
+    clerk.vote(meeting, 3, "carried")
 
     # Each time that the first amendment is carried, all the others fall.
     for putting in range(1, 102):

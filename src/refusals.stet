@@ -54,6 +54,10 @@ pub fn of_submission(flaw: Flaw) -> Error {
       "it depends on proposal {needed}, and that wouldn't be met until after the vote on what this amends",
       code: "dependency_too_late",
     )
+    :jumps_queue(other) => error.conflict(
+      "it would be a rival of proposal {other}, which is listed after what this amends",
+      code: "jumps_queue",
+    )
   }
 }
 

@@ -13,6 +13,7 @@ pub type Flaw =
   | depends_on_rival(Number)
   | circular_dependency(Number)
   | dependency_too_late(Number)
+  | jumps_queue(Number)  // That amendment would lose its turn.
 
 // Returns the agenda with the proposal at its end.
 pub fn submit(take agenda: Agenda, rule: AmendmentOrder, take proposal: Proposal) -> Agenda {
@@ -43,6 +44,7 @@ pub fn submit(take agenda: Agenda, rule: AmendmentOrder, take proposal: Proposal
   check_conflicts(agenda, changing, number)
   if circular is some(needed) { fail Flaw.circular_dependency(needed) }
   if late is some(needed) { fail Flaw.dependency_too_late(needed) }
+  if overtaken(agenda, changing, rule, number) is some(other) { fail Flaw.jumps_queue(other) }
   proof if has_no_circle(before) {
     voting_order.addition_keeps_the_order(before, rule, old proposal, agenda)
   }
@@ -107,6 +109,24 @@ fn check_conflicts(agenda: Agenda, changing: Changing, number: Number) {
 }
 
 // ## Jumping the queue
+
+// Returns the first amendment that this one would get ahead of, by being carried with its parent.
+fn overtaken(agenda: Agenda, changing: Changing, rule: AmendmentOrder, new: Number) -> Number? {
+  proved require changing.is_that_of(agenda.proposals, agenda.fates)
+  claim if voting_order.remaining(agenda, rule) returns order {
+    (result is none) == keeps_to_the_queue(agenda, new, order)
+  }
+
+  above = agenda.proposal(new).ancestors
+  [motion, .., parent] = above else return none
+  order = voting_order.remaining(agenda, rule)
+  at = order.find(parent) else panic("an open proposal is in the order")
+  order[at + 1..].first_where(other => {
+    agenda.proposal(other).ancestors.first() == motion
+      and agenda.are_rivals(changing, new, other)
+      and not above.any(level => agenda.are_rivals(changing, level, other))
+  })
+}
 
 // If it's an amendment to an amendment, it brings no new rival for any amendment to its motion
 // that's listed after its parent.

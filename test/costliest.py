@@ -28,6 +28,26 @@ def pairs_under_wide_amendments(depth, pairs):
     assert public.call("GET", f"{meeting}/motions/2")["status"] == "withdrawn"
 
 
+def amendment(clauses, text, **links):
+    changes = [{"action": "replace", "clause": str(clause), "text": text} for clause in clauses]
+    return {"title": "A", "changes": changes, **links}
+
+
+def longest_queue():
+    """The widest and deepest amendment is compared with each that's listed after its parent."""
+    papers, lowest = Papers(), 1
+    for _ in range(9):
+        lowest = papers.add(lowest, replacing(range(1, 500), "y"))
+    for _ in range(987):
+        papers.add(1, replacing(range(496, 500), "z"))
+    last = papers.add(1, replacing([500], "z"))
+
+    amendments = f"{papers.store(clerk, movers)}/proposals/{lowest}/amendments"
+    status, refusal = member.send("POST", amendments, amendment(range(1, 501), "x"))
+    assert (status, refusal["code"]) == (409, "jumps_queue") and f"proposal {last}," in refusal["error"]
+    assert member.call("POST", amendments, amendment(range(1, 500), "x"))["number"] == 1000
+
+
 def add_branch(rng, papers, proposals, items, is_carried):
     """Adds nested amendments to motion 1, and fills the room that's left with amendments to the
     lowest. No two are rivals once either is carried, so a search for one never ends early. Returns
@@ -67,8 +87,7 @@ def full_meeting(seed):
 
     for number in reversed(first):
         assert clerk.vote(meeting, number, "carried")["fell"] == []
-    changes = [{"action": "replace", "clause": str(clause), "text": "x"} for clause in range(1, 491)]
-    body = {"title": "A", "changes": changes, "depends_on": [first[-1]] * 100}
+    body = amendment(range(1, 491), "x", depends_on=[first[-1]] * 100)
     last = member.call("POST", f"{meeting}/proposals/{second[-1]}/amendments", body)["number"]
     step = clerk.call("POST", f"{meeting}/proposals/{second[0]}/withdrawal")["step"]
     clerk.call("POST", f"{meeting}/steps/{step}/annulment", {"reason": "A slip."})
@@ -90,6 +109,7 @@ with server(port) as clerk:
     movers = [clerk.call("POST", "/accounts", {"name": "A member", "role": "member"})["id"] for _ in range(8)]
     pairs_under_wide_amendments(depth=2, pairs=497)
     pairs_under_wide_amendments(depth=8, pairs=495)
+    longest_queue()
 
     # To draw more meetings, pass their number.
     for seed in range(int(sys.argv[1]) if sys.argv[1:] else 12):
