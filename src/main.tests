@@ -1631,6 +1631,44 @@ test "a carried motion that an older build withheld is public again" {
   })
 }
 
+// ## An annulment's reason
+
+test "an annulment's reason leaves the public record while its step's proposal is withheld" {
+  with_server(() => {
+    _ = clerk().post("/meetings", `{"title":"March"}`)
+    ann = add_account("Ann")
+    _ = (ann.post(motions, insult), move(ann, "Buy soap.", depends_on: [1]))
+    reason = "Insult was not withdrawn."
+    expect fallen(withdraw(ann, 1)) == [2] and annul(1, reason: reason).status() == 201
+    expect withdraw(ann, 1).int_at("step") == 2
+    whole = anonymous().get("{motions}/2")
+    expect whole.text_at("history.0.annulled.reason") == reason and mark_proposal(1).status() == 204
+
+    shown = anonymous().get("{motions}/2")
+    expect history(2) == [1, 2] and not shown.contains("Insult")
+    at = whole.json_at("history.0.annulled.at")
+    expect shown.json_at("history.0.annulled") == `{"recorded_by":"admin","at":` + at + "}"
+    expect ann.get(steps).text_at("steps.0.annulled.reason") == reason
+    expect clear_proposals_mark(1).status() == 204
+    expect anonymous().get("{motions}/2").body == whole.body
+  })
+}
+
+test "a reason also leaves for what fell in its step, or is under a withheld proposal, but no other" {
+  with_server(() => {
+    ann = start_budget()
+    for clause in ["1", "2"] { _ = amend(ann, 1, replacing(clause, "Other words.")) }
+    _ = amend(ann, 3, replacing("2", "Rude words."), `,"depends_on":[2]`)
+    _ = amend(ann, 1, replacing("3", "Open in June."))
+    expect fallen(withdraw(ann, 2)) == [4] and annul(1, reason: "The first.").status() == 201
+    expect withdraw(ann, 5).status() == 201 and annul(2, reason: "The second.").status() == 201
+    expect fallen(withdraw(ann, 1)) == [2, 3, 4, 5] and mark_proposal(each(3, 4)).status() == 204
+    shown = anonymous().get("{motions}/1")
+    expect history(1) == [1, 2, 3]
+    expect not shown.contains("The first.") and shown.contains("The second.")
+  })
+}
+
 // ## Random meetings, beside the model
 
 fn send(member: TestClient, proposal: Proposal) -> Reply {
