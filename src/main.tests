@@ -1420,12 +1420,12 @@ test "a withheld motion's title leaves the steps that it fell in, even one that'
   })
 }
 
-// Motion 3 depends on an amendment (2) to motion 1, which is withheld.
+// Motion 3 depends on an amendment (2) to motion 1, which is withheld, and which a reason quotes.
 fn withhold_with_dependent(ann: TestClient, motion: Str, amendment: Str) -> Reply {
   _ = ann.post(motions, motion)
   _ = ann.post("/meetings/1/proposals/1/amendments", amendment)
   _ = move(ann, "Buy soap.", depends_on: [2])
-  expect fallen(withdraw(ann, 1)) == [2, 3] and annul(1).status() == 201
+  expect fallen(withdraw(ann, 1)) == [2, 3] and annul(1, reason: motion).status() == 201
   expect fallen(vote(2, "rejected")) == [3] and withdraw(ann, 1).status() == 201
   mark(1)
 }
@@ -1753,12 +1753,12 @@ fn expect_public_record(desk: Desk) {
       expect anonymous().get("{motions}/{motion}").status() == 404
     } else {
       expect history(motion) == desk.history(motion)
-      expect_titles(desk, anonymous().get("{motions}/{motion}"))
+      expect_what_is_hidden(desk, anonymous().get("{motions}/{motion}"))
     }
   }
 }
 
-fn expect_titles(desk: Desk, shown: Reply) {
+fn expect_what_is_hidden(desk: Desk, shown: Reply) {
   for at in 0..shown.int_at("proposals.size") {
     entry = json.parse(shown.json_at("proposals.{at}"))
     is_hidden = desk.is_kept_from_public(entry.at("number").int())
@@ -1768,6 +1768,9 @@ fn expect_titles(desk: Desk, shown: Reply) {
 
   for at in 0..shown.int_at("history.size") {
     step = "history.{at}"
+    written = desk.steps[shown.int_at("{step}.step") - 1]
+    expect shown.json_at(step).contains("Misheard.")
+      == (written.is_annulled and not written.results.any((it, _) => desk.is_kept_from_public(it)))
     for path in [step]
         + List.filled_by(shown.int_at("{step}.fell.size"), it => "{step}.fell.{it}") {
       entry = json.parse(shown.json_at(path))

@@ -3,7 +3,7 @@ import json { Json }
 import server/row_ids
 import ./agenda { Agenda, Cause, Conflict, Number, Status }
 import ./clauses { WrittenChange }
-import ./proceedings { Proceedings, Tally, is_hidden }
+import ./proceedings { Proceedings, Tally, is_hidden, recorded }
 import ./storage { Meeting }
 
 pub data Heading is Json { number: Number, title: Text, status: Status, amends: Number? }
@@ -119,6 +119,13 @@ pub fn step(meeting: Meeting, step: Int, audience: Audience) -> StepView {
     at: minute.at,
     fell: falls(record, step, settled, audience),
     annulled: annulment(meeting, step),
+  }
+}
+
+// Its proposal is hidden, or so is one that fell in it.
+pub spec fn names_the_hidden(record: Proceedings, step: Int) -> Bool {
+  any number: Number {
+    recorded(record, step, number) is not none and is_hidden(record, number)
   }
 }
 

@@ -5,6 +5,7 @@ part of public
 // The two may have different open proposals, and more or fewer, and a different question. They may
 // also differ in any annulled step that names an open proposal, if the same motions are reopened.
 // They withhold the same proposals, whose titles and words may differ, as may their amendments'.
+// So may the reason for annulling a step that had settled one of those.
 spec fn settled_alike(a: Meeting, b: Meeting) -> Bool {
   a.title == b.title
     and a.proceedings.rule == b.proceedings.rule
@@ -33,10 +34,17 @@ spec fn minuted_alike(a: Meeting, b: Meeting, step: Int) -> Bool {
   minute = a.proceedings.minutes.get(step - 1) else return false
   annulment = a.proceedings.annulled.get(step)?.annulment
   b.proceedings.minutes.get(step - 1) == minute
-    and b.proceedings.annulled.get(step)?.annulment == annulment
+    and annulled_alike(a.proceedings, b.proceedings, step)
     and a.names.get(minute.recorded_by) == b.names.get(minute.recorded_by)
     and (if annulment is some(it) { a.names.get(it.recorded_by) == b.names.get(it.recorded_by) })
     and have_same_step(a.proceedings, b.proceedings, step)
+}
+
+spec fn annulled_alike(a: Proceedings, b: Proceedings, step: Int) -> Bool {
+  (ours, theirs) = (a.annulled.get(step)?.annulment, b.annulled.get(step)?.annulment)
+  ours?.recorded_by == theirs?.recorded_by
+    and ours?.at == theirs?.at
+    and (ours?.reason == theirs?.reason or views.names_the_hidden(a, step))
 }
 
 spec fn have_same_step(a: Proceedings, b: Proceedings, step: Int) -> Bool {
