@@ -1,7 +1,7 @@
 # Notes
 
 ## Open questions
-- **Should an annulment's `reason` be hidden if its step names a withheld motion?** It's the clerk's own text, so it stays public as it was written. If it quotes that motion, and the step is in another motion's history, the public still reads the quote. Nor can a copy of the words in a motion that was carried or rejected be taken down.
+None.
 
 ## Rules that must always hold
 A step *stands* unless it has been annulled. A proposal is only settled, carried or fallen by a step that stands. A proposal is *withheld* while it's marked, is withdrawn or fallen, and has never been carried, even by a step that's annulled.
@@ -19,7 +19,7 @@ A step *stands* unless it has been annulled. A proposal is only settled, carried
 11. A result is recorded only for the putting that it names.
 12. A carried amendment brings nothing down over a clause whose words it didn't alter.
 13. An annulment reopens exactly what its step settled, and is refused if a step that stands rests on that one.
-14. No public reply has the title or the words of a withheld proposal, or of its amendments.
+14. No public reply has the title or the words of a withheld proposal, or of its amendments. The limit is that words which are repeated in another proposal stay public, and so do those in the reason for annulling a step that had settled none of these.
 15. Marking a proposal, or clearing its mark, changes no result, order or text, and no reply that needs an account.
 16. A meeting that the service accepted can always be read, and run to its end.
 17. No mark hides a motion that the council has ever carried.
@@ -58,7 +58,7 @@ A step *stands* unless it has been annulled. A proposal is only settled, carried
 - A tally is optional. A result of `carried` is refused if more voted against than in favor.
 - A meeting never closes, so a motion may be added after the others are settled.
 - A settled motion's public history names its movers and whoever recorded each step. It also gives the title of any other motion's proposal that was settled in one of those steps, unless that proposal is withheld, or is under one that is. Then the step or the fall has no `title`, and keeps all else, including any clause number in a fall's `reason`.
-- That history has an annulled step once every proposal that it had settled is settled again. The clerk's `reason` is then public as it was written, whatever it mentions.
+- That history has an annulled step once every proposal that it had settled is settled again. Unless one of those is hidden, the clerk's `reason` is then public as it was written, whatever it mentions. So a motion's annulled vote isn't in its history while something that fell by it is open, though the motion can't be withheld.
 - A write that's under way when its token is revoked is either saved before the revocation is answered, or gets 401.
 - An account is never deleted or given another role. The first clerk's only token is ADMIN_TOKEN. A request to revoke or replace it is refused, so change the setting and restart each copy.
 - A meeting holds 100 annulments. It holds 1,000 proposals and 2 MB, and one member may use a quarter of each. Withdrawn proposals count, and each change or link counts as 200 bytes besides its text.

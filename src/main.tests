@@ -1410,7 +1410,8 @@ test "a withheld motion's title leaves the steps that it fell in, even one that'
 
     // An account makes no difference to a public reply.
     for client in [anonymous(), ann, clerk()] {
-      expect client.get("{motions}/1").body == whole.body.replace(`"title":"Insult",`, "")
+      expect client.get("{motions}/1").body
+        == whole.body.replace(`"title":"Insult",`, "").replace(`"reason":"Misheard.",`, "")
       expect client.get("{motions}/2").status() == 404
     }
 

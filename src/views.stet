@@ -91,7 +91,7 @@ pub data StepView is Json {
   annulled: AnnulmentView?,
 }
 
-pub data AnnulmentView is Json { reason: Text, recorded_by: Text, at: Moment }
+pub data AnnulmentView is Json { reason: Text?, recorded_by: Text, at: Moment }
 
 // The rows that these come from are never deleted, so a repeated request may be shown them again.
 pub StepView is row_ids.Searchable {
@@ -118,7 +118,7 @@ pub fn step(meeting: Meeting, step: Int, audience: Audience) -> StepView {
     recorded_by: meeting.names[minute.recorded_by],
     at: minute.at,
     fell: falls(record, step, settled, audience),
-    annulled: annulment(meeting, step),
+    annulled: annulment(meeting, step, audience),
   }
 }
 
@@ -129,9 +129,29 @@ pub spec fn names_the_hidden(record: Proceedings, step: Int) -> Bool {
   }
 }
 
-fn annulment(meeting: Meeting, step: Int) -> AnnulmentView? {
-  it = (try meeting.proceedings.annulled.get(step)).annulment
-  AnnulmentView { reason: it.reason, recorded_by: meeting.names[it.recorded_by], at: it.at }
+// The clerk's reason may well quote what the step had settled, so it's hidden with any of that.
+pub fn annulment(meeting: Meeting, step: Int, audience: Audience) -> AnnulmentView? {
+  spec record = meeting.proceedings
+  claim if is_public_of(audience, record) {
+    result?.reason
+      == if names_the_hidden(record, step) {
+        none
+      } else {
+        record.annulled.get(step)?.annulment.reason
+      }
+  }
+
+  annulled = try meeting.proceedings.annulled.get(step)
+  it = annulled.annulment
+  AnnulmentView {
+    reason: if annulled.fates.all((number, _) => audience.may_read(number)) {
+      it.reason
+    } else {
+      none
+    },
+    recorded_by: meeting.names[it.recorded_by],
+    at: it.at,
+  }
 }
 
 // Says why each of these fell in the step that settled them, and leaves out any that didn't.

@@ -170,6 +170,24 @@ proof fn steps_agree(a: Meeting, b: Meeting, step: Int, audience: Audience) {
     (ours, theirs) = (a.proceedings, b.proceedings)
     same_members_sorted(ours.settled_in(step), theirs.settled_in(step), (x, y) => x < y)
     lists_of_falls_agree(ours, theirs, step, ours.settled_in(step), audience)
+    annulments_agree(a, b, step, audience)
+  }
+}
+
+proof fn annulments_agree(a: Meeting, b: Meeting, step: Int, audience: Audience) {
+  require minuted_alike(a, b, step), views.is_public_of(audience, a.proceedings)
+  claim if views.annulment(a, step, audience) returns first
+      and views.annulment(b, step, audience) returns second {
+    first == second
+  } by {
+    if a.proceedings.annulled.get(step) is some(ours)
+        and b.proceedings.annulled.get(step) is some(theirs) {
+      prove every number: Number {
+        ours.fates.get(number) == recorded(a.proceedings, step, number)
+      }
+
+      prove every number: Number { ours.fates.has(number) == theirs.fates.has(number) }
+    }
   }
 }
 
