@@ -170,8 +170,6 @@ pub proof fn step_has_one_vote(agenda: Agenda, a: Number, b: Number) {
   claim a == b or fate_of(agenda.fates, a)?.step != fate_of(agenda.fates, b)?.step
 
   if fate_of(agenda.fates, a) is some(it) and a != b and fate_of(agenda.fates, b)?.step == it.step {
-    prove stands(agenda.fates, it.step)
-
     // Otherwise the step would have decided both.
     prove agenda.fates.count(fate => decided_in(fate) == it.step) >= 2
   }

@@ -257,17 +257,10 @@ proof fn fall_keeps_the_reasons(
   claim falls_are_justified(proposals, after) and conflicts_are_live(proposals, first, after, voted)
 
   prove every other: Int { was_carried(after, other) == was_carried(before, other) }
-  prove every other: Int {
-    every clause: ClauseNumber {
-      spares(after, other, clause) == spares(before, other, clause)
-    }
-  }
 
   prove every conflict: Conflict {
     is_live(proposals, after, conflict) == is_live(proposals, before, conflict)
   }
-
-  prove falls_are_justified(proposals, after)
 }
 
 // A new proposal hasn't been carried, so it's neither a winner nor part of another proposal.

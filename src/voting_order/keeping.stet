@@ -86,16 +86,13 @@ proof fn orders_agree(before: Turns, proposal: Proposal, after: Turns) {
   new = after.agenda.proposals.size
   if after.order.find(new) is some(place_of_new) {
     others = after.order[..place_of_new] + after.order[place_of_new + 1..]
-    prove every it in others { it != new and before.order.has(it) }
 
     // There's no first place at which they differ.
     count = min(others.size, before.order.size)
     places = range_list(0, count)
-    prove every at in 0..count { places[at] == at }
     if places.find_where(at => others[at] != before.order[at]) is some(at) {
       prove every i in 0..at { others[i] == before.order[i] }
       shifted = if at < place_of_new { at } else { at + 1 }
-      prove after.order[shifted] == others[at]
       next_votes_agree(before, proposal, after, at, shifted)
     }
 

@@ -178,6 +178,7 @@ pub proof fn addition_makes_no_circle(before: Agenda, proposal: Proposal, after:
           has_no_circle(after)
         }
       } by {
+        // So the same lemma applies, with those votes first.
         amendment_makes_no_circle(before, proposal, after, earlier)
       }
     } else {
