@@ -51,6 +51,16 @@ def longest_record():
     assert timed("public record", Client(port), "GET", f"{meeting}/motions/1")["history"] == steps
     timed("clearing a mark", clerk, "DELETE", f"{meeting}/motions/1/withholding")
 
+    # Whether a mark counts is looked up in each annulled step.
+    for number in range(900, 1001):
+        timed("marking", clerk, "PUT", f"{meeting}/proposals/{number}/withholding")
+    for step in steps:
+        for fall in step["fell"][-101:]:
+            del fall["title"]
+        if "annulled" in step:
+            del step["annulled"]["reason"]
+    assert timed("public record with marks", Client(port), "GET", f"{meeting}/motions/1")["history"] == steps
+
 
 def most_to_compare():
     """Half of the amendments are reopened, and each names the clauses that the other half spared."""
