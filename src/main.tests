@@ -75,6 +75,20 @@ test "a clerk is told that ADMIN_TOKEN can't be revoked or replaced by a request
   })
 }
 
+test "a revocation that reuses its key revokes nothing" {
+  with_server(() => {
+    ann = add_account("Ann")
+    keyed = clerk().with_header("idempotency-key", "revoke 2")
+    expect keyed.delete("/accounts/2/token").status() == 204
+    renewed = with_token("Ann", clerk().post("/accounts/2/token", "").text_at("token"))
+    expect keyed.delete("/accounts/2/token").status() == 204
+
+    _ = clerk().post("/meetings", `{"title":"March"}`)
+    expect ann.get("/meetings/1/order").status() == 401
+    expect renewed.get("/meetings/1/order").status() == 200
+  })
+}
+
 test "only a clerk adds a meeting" {
   with_server(() => {
     expect anonymous().post("/meetings", `{"title":"March"}`).status() == 401
@@ -92,6 +106,17 @@ test "anyone can list the meetings, newest first, with the rule that each follow
     expect anonymous().get("/meetings").json_at("items.0")
       == `{"id":2,"title":"April","amendment_order":"by_clause"}`
     expect anonymous().get("/meetings").text_at("items.1.amendment_order") == "as_submitted"
+  })
+}
+
+test "meetings are listed 100 at a time" {
+  with_server(() => {
+    for _ in 0..101 { _ = clerk().post("/meetings", `{"title":"March"}`) }
+    first = anonymous().get("/meetings")
+    expect List.filled_by(first.int_at("items.size"), at => first.int_at("items.{at}.id"))
+      == List.filled_by(100, at => 101 - at)
+    second = anonymous().get("/meetings?after={first.text_at("next")}")
+    expect second.int_at("items.size") == 1 and second.int_at("items.0.id") == 1
   })
 }
 
@@ -541,6 +566,18 @@ test "if a change of rule makes an amendment's dependency late, what it amends w
   })
 }
 
+test "an annulment can make a dependency late too, so that a rival goes first" {
+  with_server(() => {
+    ann = start_budget("latest_first")
+    _ = amend(ann, 1, replacing("1", "Build a pool."))
+    _ = vote(2, "carried")
+    for text in ["Spend 80.", "Spend 120."] { _ = amend(ann, 1, replacing("2", text)) }
+    _ = amend(ann, 4, replacing("2", "Spend 130."), `,"depends_on":[2]`)
+    expect order() == [5, 4, 3, 1]
+    expect annul(1).status() == 201 and order() == [3, 2, 5, 4, 1]
+  })
+}
+
 // ## Jumping the queue
 
 // Amendment 2 is about the park, and 3 and 4 are rivals over what to spend.
@@ -652,6 +689,19 @@ test "a result for a putting that there hasn't been is refused, after the other 
     expect record(clerk(), 1, "carried", `,"putting":2,"tally":{"in_favor":4,"against":5}`).status()
       == 400
     expect record_for(1, 1, "carried").status() == 201
+  })
+}
+
+test "taking a question back with a reused key leaves it put" {
+  with_server(() => {
+    _ = start_budget()
+    keyed = clerk().with_header("idempotency-key", "take back 1")
+    for _ in 0..2 {
+      expect put(clerk(), 1).status() == 200 and keyed.delete(question).status() == 204
+    }
+
+    asked = clerk().get(question)
+    expect asked.json_at("is_put") == "true" and asked.int_at("putting") == 2
   })
 }
 
@@ -781,6 +831,20 @@ test "an amendment that comes to nothing keeps its declared conflicts, and frees
   })
 }
 
+test "a dependency is met by an amendment that was carried but altered nothing" {
+  with_server(() => {
+    ann = start_budget()
+    _ = amend(ann, 1, replacing("2", "Spend 80."))
+    _ = amend(ann, 2, replacing("2", "Spend 100."))
+    _ = move(ann, "Hire a keeper.", depends_on: [2])
+    for number in [3, 2, 1] { expect fallen(vote(number, "carried")) == [] }
+    expect order() == [4]
+    motion = anonymous().get("{motions}/1")
+    expect motion.json_at("took_effect") == "[1,2,3]"
+    expect motion.json_at("final_text.1") == `{"number":"2","text":"Spend 100.","source":1}`
+  })
+}
+
 test "a new amendment is only refused over a clause that a carried one altered" {
   with_server(() => {
     ann = start_budget()
@@ -902,6 +966,20 @@ test "the public gets the final text with its history, once the motion is settle
     expect motion.json_at("took_effect") == "[1,2,3]" and motion.int_at("proposals.size") == 5
     expect List.filled_by(5, at => motion.int_at("history.{at}.proposal")) == [3, 2, 5, 4, 1]
     expect motion.json_at("history.4.tally") == `{"in_favor":7,"against":2,"abstained":1}`
+  })
+}
+
+test "a motion whose clauses have all been removed is put and carried with an empty text" {
+  with_server(() => {
+    removals = ["1", "2", "3"].map(
+      clause => json.object().text("action", "remove").text("clause", clause).finish()
+    )
+    _ = amend(start_budget(), 1, removals.join(","))
+    _ = vote(2, "carried")
+    asked = clerk().get(question)
+    expect asked.int_at("proposal.number") == 1 and asked.json_at("text") == "[]"
+    _ = vote(1, "carried")
+    expect anonymous().get("{motions}/1").json_at("final_text") == "[]"
   })
 }
 
@@ -1588,6 +1666,29 @@ test "a motion that has ever been carried stays public, whatever mark it has" {
     expect shown.text_at("history.1.annulled.reason") == "Misheard."
     for reply in [mark(1), mark_proposal(1)] { expect refusal(reply) == "409 cannot_withhold" }
     expect clear_proposals_mark(1).status() == 204
+  })
+}
+
+test "a motion's annulled vote is out of its history while a rival is open, but still bars a mark" {
+  with_server(() => {
+    ann = start_budget()
+    _ = ann.post(motions, `{"title":"A pool","clauses":["Build a pool."],"conflicts_with":[1]}`)
+    expect fallen(vote(1, "carried")) == [2]
+    expect annul(1).status() == 201 and withdraw(ann, 1).int_at("step") == 2
+    expect history(1) == [2] and refusal(mark_proposal(1)) == "409 cannot_withhold"
+    expect withdraw(ann, 2).status() == 201 and history(1) == [1, 2]
+  })
+}
+
+test "a refused mark says whether the proposal isn't dropped, or was once carried" {
+  with_server(() => {
+    ann = start_budget()
+    _ = move(ann, "Buy buses.")
+    _ = amend(ann, 1, replacing("2", "Spend 80."))
+    _ = vote(3, "carried")
+    expect annul(1).status() == 201 and fallen(withdraw(ann, 1)) == [3]
+    expect mark_proposal(2).text_at("error") == "motion 2 is neither withdrawn nor fallen"
+    expect mark_proposal(3).text_at("error") == "amendment 3 was once carried"
   })
 }
 
