@@ -127,17 +127,20 @@ const motions: Str = "/meetings/1/motions"
 const park: Str =
   `{"title":"The park","clauses":["Build a park.","Open it at dawn.","Allow dogs."]}`
 
-// Starts meeting 1, and returns the member who has submitted its first motion.
-fn start_meeting() -> TestClient {
-  _ = clerk().post("/meetings", `{"title":"March"}`)
+const budget: Str = `{"title":"The park","clauses":["Build a park.","Spend 100.","Open in May."]}`
+
+// Starts meeting 1, and returns the member who has submitted these motions to it.
+fn start_meeting(submitted: [Str], rule: Str = "as_submitted") -> TestClient {
+  body = json.object().text("title", "March").text("amendment_order", rule).finish()
+  expect clerk().post("/meetings", body).int_at("id") == 1
   ann = add_account("Ann")
-  expect ann.post(motions, park).int_at("number") == 1
+  for at, motion in submitted { expect ann.post(motions, motion).int_at("number") == at + 1 }
   ann
 }
 
 test "a member's motion is saved, with its clauses numbered" {
   with_server(() => {
-    ann = start_meeting()
+    ann = start_meeting([park])
     expect ann.post(motions, `{"title":"A bus","clauses":["Run a bus."],"depends_on":[1]}`).status()
       == 201
     kill()
@@ -152,7 +155,7 @@ test "a member's motion is saved, with its clauses numbered" {
 
 test "only members and the chair submit, and only those with an account read what's submitted" {
   with_server(() => {
-    ann = start_meeting()
+    ann = start_meeting([park])
     expect add_account("Cy", "chair").post(motions, park).int_at("number") == 2
     expect clerk().post(motions, park).status() == 403
     expect anonymous().post(motions, park).status() == 401
@@ -164,7 +167,7 @@ test "only members and the chair submit, and only those with an account read wha
 
 test "motions that are submitted at once each get a number of their own" {
   with_server(() => {
-    members = [start_meeting(), add_account("Bo"), add_account("Di")]
+    members = [start_meeting([park]), add_account("Bo"), add_account("Di")]
     numbers = tasks.map_index(3, at => members[at].post(motions, park).int_at("number"))
     expect numbers.sorted() == [2, 3, 4]
   })
@@ -174,10 +177,22 @@ fn replacing(clause: Str, text: Str) -> Text {
   json.object().text("action", "replace").text("clause", clause).text("text", text).finish()
 }
 
-// `links` is more of the body, such as `,"depends_on":[2]`.
-fn amend(member: TestClient, number: Int, changes: Str, links: Str = "") -> Reply {
-  body = `{"title":"An amendment","changes":[` + changes + "]" + links + "}"
-  member.post("/meetings/1/proposals/{number}/amendments", body)
+// `changes` are JSON objects, with commas between them.
+fn amend(
+  member: TestClient,
+  number: Int,
+  changes: Str,
+  depends_on: [Int] = [],
+  conflicts_with: [Int] = [],
+  title: Str = "An amendment",
+) -> Reply {
+  var fields = "\"title\":{json.quote(title)},\"changes\":[{changes}]"
+  if not depends_on.is_empty() { fields += ",\"depends_on\":{json.encode(depends_on)}" }
+  if not conflicts_with.is_empty() {
+    fields += ",\"conflicts_with\":{json.encode(conflicts_with)}"
+  }
+
+  member.post("/meetings/1/proposals/{number}/amendments", "\{" + fields + "}")
 }
 
 fn refusal(reply: Reply) -> Text { "{reply.status()} {reply.text_at("code")}" }
@@ -187,7 +202,7 @@ const remove_dogs: Str = `{"action":"remove","clause":"3"}`
 
 test "an amendment can be amended in turn" {
   with_server(() => {
-    ann = start_meeting()
+    ann = start_meeting([park])
     expect amend(ann, 1, "{remove_dogs},{add_trees}").int_at("number") == 2
     expect amend(ann, 2, replacing("2A", "Plant oaks.")).int_at("number") == 3
     listed = ann.get("/meetings/1/proposals")
@@ -198,7 +213,7 @@ test "an amendment can be amended in turn" {
 
 test "a malformed amendment is refused" {
   with_server(() => {
-    ann = start_meeting()
+    ann = start_meeting([park])
     for changes in [
       "",
       "{remove_dogs},{remove_dogs}",
@@ -218,18 +233,17 @@ test "a malformed amendment is refused" {
 
 test "a refusal says which clause or link is at fault" {
   with_server(() => {
-    ann = start_meeting()
+    ann = start_meeting([park])
     _ = amend(ann, 1, add_trees)
     _ = ann.post(motions, `{"title":"A bus","clauses":["Run a bus."],"depends_on":[1]}`)
     missing = amend(ann, 1, replacing("2A", "Plant oaks."))
     expect refusal(missing) == "409 clause_missing" and missing.text_at("field") == "clause 2A"
     expect refusal(amend(ann, 2, add_trees)) == "409 clause_exists"
     expect refusal(amend(ann, 1, add_trees)) == "409 clause_taken"
-    expect refusal(amend(ann, 1, remove_dogs, `,"depends_on":[4]`)) == "400 unknown_proposal"
-    expect refusal(amend(ann, 1, remove_dogs, `,"depends_on":[3]`)) == "409 circular_dependency"
-    expect refusal(amend(ann, 1, remove_dogs, `,"conflicts_with":[1]`))
-      == "409 conflicts_with_parent"
-    expect refusal(amend(ann, 1, remove_dogs, `,"depends_on":[2],"conflicts_with":[2]`))
+    expect refusal(amend(ann, 1, remove_dogs, depends_on: [4])) == "400 unknown_proposal"
+    expect refusal(amend(ann, 1, remove_dogs, depends_on: [3])) == "409 circular_dependency"
+    expect refusal(amend(ann, 1, remove_dogs, conflicts_with: [1])) == "409 conflicts_with_parent"
+    expect refusal(amend(ann, 1, remove_dogs, depends_on: [2], conflicts_with: [2]))
       == "409 depends_on_rival"
   })
 }
@@ -249,10 +263,10 @@ fn statuses() -> Text {
 
 test "a withdrawal is saved, and says what fell by it" {
   with_server(() => {
-    ann = start_meeting()
+    ann = start_meeting([park])
     _ = amend(ann, 1, add_trees)
     _ = amend(ann, 2, replacing("2A", "Plant oaks."))
-    _ = amend(ann, 1, remove_dogs, `,"depends_on":[3]`)
+    _ = amend(ann, 1, remove_dogs, depends_on: [3])
     step = withdraw(ann, 2)
     expect step.text_at("result") == "withdrawn" and step.text_at("recorded_by") == "Ann"
     expect step.text_at("fell.0.reason") == "It amends proposal 2, which was withdrawn."
@@ -261,13 +275,13 @@ test "a withdrawal is saved, and says what fell by it" {
 
     expect refusal(withdraw(ann, 3)) == "409 settled"
     expect refusal(amend(ann, 2, remove_dogs)) == "409 settled"
-    expect refusal(amend(ann, 1, remove_dogs, `,"depends_on":[4]`)) == "409 dependency_lost"
+    expect refusal(amend(ann, 1, remove_dogs, depends_on: [4])) == "409 dependency_lost"
   })
 }
 
 test "only its mover or a clerk withdraws a proposal" {
   with_server(() => {
-    _ = start_meeting()
+    _ = start_meeting([park])
     expect withdraw(add_account("Bo"), 1).status() == 403
     expect withdraw(add_account("Cy", "chair"), 1).status() == 403
     expect withdraw(anonymous(), 1).status() == 401
@@ -278,7 +292,7 @@ test "only its mover or a clerk withdraws a proposal" {
 
 test "an amendment that races its parent's withdrawal either falls or is refused" {
   with_server(() => {
-    (ann, bo) = (start_meeting(), add_account("Bo"))
+    (ann, bo) = (start_meeting([park]), add_account("Bo"))
     replies = simulate(only: [], () => tasks.map_index(2, at => {
       if at == 0 { amend(bo, 1, add_trees) } else { withdraw(ann, 1) }
     }))
@@ -289,9 +303,9 @@ test "an amendment that races its parent's withdrawal either falls or is refused
 
 test "a proposal shows its wording while it's open, and its chain once it has fallen" {
   with_server(() => {
-    ann = start_meeting()
+    ann = start_meeting([park])
     _ = amend(ann, 1, add_trees)
-    _ = amend(ann, 1, remove_dogs, `,"depends_on":[2]`)
+    _ = amend(ann, 1, remove_dogs, depends_on: [2])
     _ = amend(ann, 3, replacing("1", "Build a wood."))
     open = ann.get("/meetings/1/proposals/4")
     expect open.int_at("text.size") == 2 and open.text_at("text.0.text") == "Build a wood."
@@ -316,10 +330,10 @@ fn put(client: TestClient, number: Int) -> Reply {
 
 test "the chair gets the next proposal's exact wording, and what each result would bring down" {
   with_server(() => {
-    (ann, chair) = (start_meeting(), add_account("Cy", "chair"))
+    (ann, chair) = (start_meeting([park]), add_account("Cy", "chair"))
     _ = amend(ann, 1, "{remove_dogs},{add_trees}")
     _ = amend(ann, 1, replacing("3", "Allow cats."))
-    _ = amend(ann, 1, replacing("1", "Build a wood."), `,"depends_on":[2]`)
+    _ = amend(ann, 1, replacing("1", "Build a wood."), depends_on: [2])
 
     asked = chair.get(question)
     expect asked.int_at("proposal.number") == 2 and asked.json_at("is_put") == "false"
@@ -335,7 +349,7 @@ test "the chair gets the next proposal's exact wording, and what each result wou
 
 test "only the chair or a clerk puts the question, and only on the next proposal" {
   with_server(() => {
-    ann = start_meeting()
+    ann = start_meeting([park])
     _ = amend(ann, 1, add_trees)
     expect put(ann, 2).status() == 403 and ann.delete(question).status() == 403
     expect anonymous().get(question).status() == 401
@@ -347,7 +361,7 @@ test "only the chair or a clerk puts the question, and only on the next proposal
 
 test "nothing is submitted or withdrawn while a question is put, even after a restart" {
   with_server(() => {
-    ann = start_meeting()
+    ann = start_meeting([park])
     expect put(clerk(), 1).status() == 200
     kill()
     start([])
@@ -361,7 +375,7 @@ test "nothing is submitted or withdrawn while a question is put, even after a re
 
 test "when an amendment races the question, exactly one of them gets in" {
   with_server(() => {
-    ann = start_meeting()
+    ann = start_meeting([park])
     results = simulate(only: [], () => tasks.map_index(2, at => {
       if at == 0 { amend(ann, 1, add_trees).status() } else { put(clerk(), 1).status() }
     }))
@@ -387,7 +401,7 @@ fn vote(number: Int, result: Str) -> Reply {
 
 test "a carried amendment is worked into the next question" {
   with_server(() => {
-    ann = start_meeting()
+    ann = start_meeting([park])
     _ = amend(ann, 1, add_trees)
     _ = amend(ann, 2, replacing("2A", "Plant oaks."))
     _ = vote(3, "carried")
@@ -401,11 +415,11 @@ test "a carried amendment is worked into the next question" {
 
 test "the clerk is told which proposals fall after each result, and why" {
   with_server(() => {
-    ann = start_meeting()
+    ann = start_meeting([park])
     _ = amend(ann, 1, add_trees)
     _ = amend(ann, 2, remove_dogs)
     _ = amend(ann, 1, replacing("3", "Allow cats."))
-    _ = amend(ann, 1, replacing("1", "Build a lawn."), `,"conflicts_with":[2]`)
+    _ = amend(ann, 1, replacing("1", "Build a lawn."), conflicts_with: [2])
     _ = ann.post(motions, `{"title":"Signs","clauses":["Put up signs."],"depends_on":[3]}`)
     expect vote(3, "carried").json_at("fell") == "[]"
 
@@ -422,7 +436,7 @@ test "the clerk is told which proposals fall after each result, and why" {
 
 test "only a clerk records a result, and only for the question that's put" {
   with_server(() => {
-    (ann, chair) = (start_meeting(), add_account("Cy", "chair"))
+    (ann, chair) = (start_meeting([park]), add_account("Cy", "chair"))
     _ = amend(ann, 1, add_trees)
     expect refusal(record(clerk(), 2, "carried")) == "409 not_put"
     _ = put(chair, 2)
@@ -441,7 +455,7 @@ test "only a clerk records a result, and only for the question that's put" {
 
 test "when two clerks record different results at once, only one counts" {
   with_server(() => {
-    _ = start_meeting()
+    _ = start_meeting([park])
     (clerks, results) = ([clerk(), add_account("Di", "clerk")], ["carried", "rejected"])
     _ = put(clerk(), 1)
     codes = simulate(
@@ -455,7 +469,7 @@ test "when two clerks record different results at once, only one counts" {
 test "whatever fails, a vote is saved whole, and its retry gets the same answer" {
   set_time_limit(120s)
   with_server(() => {
-    ann = start_meeting()
+    ann = start_meeting([park])
     for text in ["Allow cats.", "Allow birds."] { _ = amend(ann, 1, replacing("3", text)) }
     _ = put(clerk(), 2)
     keyed = clerk().with_header("idempotency-key", "vote on 2")
@@ -472,7 +486,7 @@ const steps: Str = "/meetings/1/steps"
 
 test "any account can list the steps, in order and as they were answered" {
   with_server(() => {
-    ann = start_meeting()
+    ann = start_meeting([park])
     expect ann.get(steps).json_at("steps") == "[]"
     for text in ["Allow cats.", "Allow birds."] { _ = amend(ann, 1, replacing("3", text)) }
     (first, second) = (vote(2, "carried"), withdraw(ann, 1))
@@ -497,7 +511,7 @@ fn choose(client: TestClient, rule: Str) -> Reply {
 
 test "the clerk sees the votes in the council's order, which is fixed once voting begins" {
   with_server(() => {
-    ann = start_meeting()
+    ann = start_meeting([park])
     for changes in [add_trees, remove_dogs, replacing("1", "Build a wood.")] {
       _ = amend(ann, 1, changes)
     }
@@ -515,40 +529,30 @@ test "the clerk sees the votes in the council's order, which is fixed once votin
   })
 }
 
-// Starts meeting 1 under this rule, and returns the member who has submitted its first motion.
-fn start_budget(rule: Str = "as_submitted") -> TestClient {
-  body = json.object().text("title", "March").text("amendment_order", rule).finish()
-  _ = clerk().post("/meetings", body)
-  ann = add_account("Ann")
-  motion = `{"title":"The park","clauses":["Build a park.","Spend 100.","Open in May."]}`
-  expect ann.post(motions, motion).int_at("number") == 1
-  ann
-}
-
 fn fallen(step: Reply) -> List<Int> {
   List.filled_by(step.int_at("fell.size"), at => step.int_at("fell.{at}.proposal"))
 }
 
 test "an amendment is refused if what it amends would have to wait for its dependency" {
   with_server(() => {
-    ann = start_budget()
+    ann = start_meeting([budget])
     _ = amend(ann, 1, replacing("1", "Build a pool."))
     for text in ["Spend 80.", "Spend 120."] { _ = amend(ann, 1, replacing("2", text)) }
-    late = amend(ann, 2, replacing("1", "Build a lido."), `,"depends_on":[1,4]`)
+    late = amend(ann, 2, replacing("1", "Build a lido."), depends_on: [1, 4])
     expect order() == [2, 3, 4, 1]
     expect refusal(late) == "409 dependency_too_late" and late.contains("proposal 4")
-    expect refusal(amend(ann, 2, replacing("1", "Build a lido."), `,"depends_on":[4]`))
+    expect refusal(amend(ann, 2, replacing("1", "Build a lido."), depends_on: [4]))
       == "409 dependency_too_late"
-    expect refusal(amend(ann, 2, replacing("9", "Build a lido."), `,"depends_on":[4]`))
+    expect refusal(amend(ann, 2, replacing("9", "Build a lido."), depends_on: [4]))
       == "409 clause_missing"
   })
 }
 
 test "a dependency keeps its turn, and the dependent waits with its amendments" {
   with_server(() => {
-    ann = start_budget("latest_first")
+    ann = start_meeting([budget], "latest_first")
     for text in ["Spend 80.", "Spend 120."] { _ = amend(ann, 1, replacing("2", text)) }
-    _ = amend(ann, 1, replacing("3", "Open in June."), `,"depends_on":[2]`)
+    _ = amend(ann, 1, replacing("3", "Open in June."), depends_on: [2])
     _ = amend(ann, 4, replacing("3", "Open in July."))
     expect order() == [3, 2, 5, 4, 1]
     expect fallen(vote(3, "carried")) == [2, 4, 5]
@@ -557,9 +561,9 @@ test "a dependency keeps its turn, and the dependent waits with its amendments" 
 
 test "if a change of rule makes an amendment's dependency late, what it amends waits too" {
   with_server(() => {
-    ann = start_budget()
+    ann = start_meeting([budget])
     for clause in ["1", "2", "3"] { _ = amend(ann, 1, replacing(clause, "Other words.")) }
-    expect amend(ann, 4, replacing("3", "Open in July."), `,"depends_on":[2]`).status() == 201
+    expect amend(ann, 4, replacing("3", "Open in July."), depends_on: [2]).status() == 201
     expect order() == [2, 3, 5, 4, 1]
     expect choose(clerk(), "latest_first").status() == 204
     expect order() == [3, 2, 5, 4, 1]
@@ -568,11 +572,11 @@ test "if a change of rule makes an amendment's dependency late, what it amends w
 
 test "an annulment can make a dependency late too, so that a rival goes first" {
   with_server(() => {
-    ann = start_budget("latest_first")
+    ann = start_meeting([budget], "latest_first")
     _ = amend(ann, 1, replacing("1", "Build a pool."))
     _ = vote(2, "carried")
     for text in ["Spend 80.", "Spend 120."] { _ = amend(ann, 1, replacing("2", text)) }
-    _ = amend(ann, 4, replacing("2", "Spend 130."), `,"depends_on":[2]`)
+    _ = amend(ann, 4, replacing("2", "Spend 130."), depends_on: [2])
     expect order() == [5, 4, 3, 1]
     expect annul(1).status() == 201 and order() == [3, 2, 5, 4, 1]
   })
@@ -582,7 +586,7 @@ test "an annulment can make a dependency late too, so that a rival goes first" {
 
 // Amendment 2 is about the park, and 3 and 4 are rivals over what to spend.
 fn start_with_rivals(rule: Str = "as_submitted") -> TestClient {
-  ann = start_budget(rule)
+  ann = start_meeting([budget], rule)
   _ = amend(ann, 1, replacing("1", "Build a pool."))
   for text in ["Spend 80.", "Spend 120."] { _ = amend(ann, 1, replacing("2", text)) }
   ann
@@ -598,10 +602,7 @@ test "a rival can't get ahead by being tacked onto an earlier amendment" {
   with_server(() => {
     ann = start_with_rivals()
     expect jumps_ahead_of(amend(ann, 2, replacing("2", "Spend 120.")), 3)
-    expect jumps_ahead_of(
-      amend(ann, 2, replacing("1", "Build a lido."), `,"conflicts_with":[4]`),
-      4,
-    )
+    expect jumps_ahead_of(amend(ann, 2, replacing("1", "Build a lido."), conflicts_with: [4]), 4)
     expect order() == [2, 3, 4, 1]
   })
 }
@@ -626,14 +627,14 @@ test "jumping the queue is judged by the listed order, at any depth, and after t
 
     dearer = replacing("2", "Spend 130.")
     expect jumps_ahead_of(amend(ann, 7, dearer), 4)
-    expect refusal(amend(ann, 7, dearer, `,"depends_on":[2]`)) == "409 dependency_too_late"
+    expect refusal(amend(ann, 7, dearer, depends_on: [2])) == "409 dependency_too_late"
     expect refusal(amend(ann, 7, dearer + "," + replacing("9", "None."))) == "409 clause_missing"
     expect withdraw(ann, 4).status() == 201 and jumps_ahead_of(amend(ann, 7, dearer), 6)
 
     // Another motion has no place in this one's queue, and nor have its amendments.
     _ = move(ann, "Buy buses.")
     expect amend(ann, 8, replacing("1", "Buy trams.")).int_at("number") == 9
-    expect amend(ann, 7, replacing("3", "Open now."), `,"conflicts_with":[8,9]`).status() == 201
+    expect amend(ann, 7, replacing("3", "Open now."), conflicts_with: [8, 9]).status() == 201
   })
 }
 
@@ -656,7 +657,7 @@ fn record_for(putting: Int, number: Int, result: Str) -> Reply {
 
 test "a result is refused if its question has been taken back and put again" {
   with_server(() => {
-    (ann, chair) = (start_budget(), add_account("Cy", "chair"))
+    (ann, chair) = (start_meeting([budget]), add_account("Cy", "chair"))
     first = [put(chair, 1), put(chair, 1)]
     expect chair.delete(question).status() == 204
     _ = amend(ann, 1, replacing("2", "Spend 900."))
@@ -678,7 +679,7 @@ test "a result is refused if its question has been taken back and put again" {
 
 test "a result for a putting that there hasn't been is refused, after the other refusals" {
   with_server(() => {
-    _ = start_budget()
+    _ = start_meeting([budget])
     expect refusal(record_for(2, 1, "carried")) == "409 not_put"
     expect clerk().delete(question).status() == 204 and put(clerk(), 1).int_at("putting") == 1
     for putting in [-1, 0, 2] {
@@ -694,7 +695,7 @@ test "a result for a putting that there hasn't been is refused, after the other 
 
 test "taking a question back with a reused key leaves it put" {
   with_server(() => {
-    _ = start_budget()
+    _ = start_meeting([budget])
     keyed = clerk().with_header("idempotency-key", "take back 1")
     for _ in 0..2 {
       expect put(clerk(), 1).status() == 200 and keyed.delete(question).status() == 204
@@ -707,7 +708,7 @@ test "taking a question back with a reused key leaves it put" {
 
 test "a result that races a new putting is only recorded for the one that it names" {
   with_server(() => {
-    (_, chair) = (start_budget(), add_account("Cy", "chair"))
+    (_, chair) = (start_meeting([budget]), add_account("Cy", "chair"))
     _ = put(chair, 1)
     codes = simulate(only: [], () => tasks.map_index(2, at => {
       if at == 0 { return record(clerk(), 1, "carried").status() }
@@ -743,7 +744,7 @@ test "a result is recorded exactly if it's for the putting that's before the roo
   set_time_limit(120s)
   seed = each(0..6)
   with_server(() => {
-    ann = start_budget("latest_first")
+    ann = start_meeting([budget], "latest_first")
     var rng = random.new(u64(seed)), readings = List<Reading>(), current: Reading? = none
     for turn in 0..100 {
       next = order().first() else break
@@ -804,7 +805,7 @@ fn spend_80_in_june() -> Text {
 
 test "a carried amendment brings nothing down over a clause whose words were restored" {
   with_server(() => {
-    ann = start_budget()
+    ann = start_meeting([budget])
     _ = amend(ann, 1, spend_80_in_june())
     _ = amend(ann, 1, replacing("3", "Open in July."))
     _ = amend(ann, 2, replacing("3", "Open in May."))
@@ -821,10 +822,10 @@ test "a carried amendment brings nothing down over a clause whose words were res
 
 test "an amendment that comes to nothing keeps its declared conflicts, and frees its clause's number" {
   with_server(() => {
-    ann = start_budget()
+    ann = start_meeting([budget])
     _ = amend(ann, 1, `{"action":"add","clause":"2A","text":"Add a cafe."}`)
     _ = amend(ann, 2, `{"action":"remove","clause":"2A"}`)
-    _ = amend(ann, 1, replacing("1", "Build a pool."), `,"conflicts_with":[2]`)
+    _ = amend(ann, 1, replacing("1", "Build a pool."), conflicts_with: [2])
     _ = vote(3, "carried")
     expect fallen(vote(2, "carried")) == [4]
     expect amend(ann, 1, `{"action":"add","clause":"2A","text":"Add a kiosk."}`).status() == 201
@@ -833,7 +834,7 @@ test "an amendment that comes to nothing keeps its declared conflicts, and frees
 
 test "a dependency is met by an amendment that was carried but altered nothing" {
   with_server(() => {
-    ann = start_budget()
+    ann = start_meeting([budget])
     _ = amend(ann, 1, replacing("2", "Spend 80."))
     _ = amend(ann, 2, replacing("2", "Spend 100."))
     _ = move(ann, "Hire a keeper.", depends_on: [2])
@@ -847,19 +848,19 @@ test "a dependency is met by an amendment that was carried but altered nothing" 
 
 test "a new amendment is only refused over a clause that a carried one altered" {
   with_server(() => {
-    ann = start_budget()
+    ann = start_meeting([budget])
     _ = amend(ann, 1, replacing("1", "Build a pool."))
     _ = amend(ann, 2, replacing("3", "Open in May."))
     for number in [3, 2] { _ = vote(number, "carried") }
-    links = each("", `,"depends_on":[3]`)
-    expect amend(ann, 1, replacing("3", "Open in July."), links).status() == 201
+    needs: List<Int> = if each(true, false) { [3] } else { [] }
+    expect amend(ann, 1, replacing("3", "Open in July."), depends_on: needs).status() == 201
     expect refusal(amend(ann, 1, replacing("1", "Build a lido."))) == "409 rival_carried"
   })
 }
 
 test "an open amendment counts as changing every clause that it names" {
   with_server(() => {
-    ann = start_budget("latest_first")
+    ann = start_meeting([budget], "latest_first")
     _ = amend(ann, 1, spend_80_in_june())
     _ = amend(ann, 2, replacing("3", "Open in May."))
     _ = vote(3, "carried")
@@ -871,7 +872,7 @@ test "an open amendment counts as changing every clause that it names" {
 
 test "a fall's reason names a clause that was altered, even once a later vote has spared that" {
   with_server(() => {
-    ann = start_budget()
+    ann = start_meeting([budget])
     (same, other) = (replacing("1", "Build a park."), replacing("1", "Build a pool."))
     _ = amend(ann, 1, replacing("2", "Spend 80."))
     _ = amend(ann, 2, same + "," + replacing("2", "Spend 100."))
@@ -941,7 +942,7 @@ test "an older build's results, falls and words stand, and the clauses that it l
 
 test "the public gets the final text with its history, once the motion is settled" {
   with_server(() => {
-    ann = start_meeting()
+    ann = start_meeting([park])
     _ = amend(ann, 1, add_trees)
     _ = amend(ann, 2, replacing("2A", "Plant oaks."))
     _ = amend(ann, 1, replacing("2", "Open it at noon."))
@@ -974,7 +975,7 @@ test "a motion whose clauses have all been removed is put and carried with an em
     removals = ["1", "2", "3"].map(
       clause => json.object().text("action", "remove").text("clause", clause).finish()
     )
-    _ = amend(start_budget(), 1, removals.join(","))
+    _ = amend(start_meeting([budget]), 1, removals.join(","))
     _ = vote(2, "carried")
     asked = clerk().get(question)
     expect asked.int_at("proposal.number") == 1 and asked.json_at("text") == "[]"
@@ -985,7 +986,7 @@ test "a motion whose clauses have all been removed is put and carried with an em
 
 test "a motion that fell has no final text, and its history leads into the motion that's to blame" {
   with_server(() => {
-    ann = start_meeting()
+    ann = start_meeting([park])
     _ = amend(ann, 1, add_trees)
     _ = ann.post(motions, `{"title":"Rakes","clauses":["Buy rakes."],"depends_on":[2]}`)
     _ = vote(2, "rejected")
@@ -1000,7 +1001,7 @@ test "a motion that fell has no final text, and its history leads into the motio
 // Motion 1 is carried, and brings down an amendment (3) to motion 2, which stays open.
 fn settle_the_park(ann: TestClient) {
   _ = ann.post(motions, `{"title":"A bus","clauses":["Run a bus."]}`)
-  _ = amend(ann, 2, add_trees, `,"conflicts_with":[1]`)
+  _ = amend(ann, 2, add_trees, conflicts_with: [1])
   expect vote(1, "carried").int_at("fell.0.proposal") == 3
 }
 
@@ -1016,7 +1017,7 @@ test "the public can't tell that a proposal has been submitted, or put" {
   set_time_limit(120s)
   secret = each("motion", "amendment", "question")
   two_worlds.run(with_server, worlds => {
-    ann = start_meeting()
+    ann = start_meeting([park])
     settle_the_park(ann)
     _ = worlds.secretly(owner: ann, outsiders: [anonymous()], () => match secret {
       "motion" => ann.post(motions, `{"title":"Fees","clauses":["Charge a fee."],"depends_on":[1]}`)
@@ -1031,14 +1032,14 @@ test "the public can't tell that a proposal has been submitted, or put" {
 test "the public can't tell what an open proposal says, even if a settled one names it" {
   set_time_limit(120s)
   two_worlds.run(with_server, worlds => {
-    (ann, bo) = (start_meeting(), add_account("Bo"))
+    (ann, bo) = (start_meeting([park]), add_account("Bo"))
     _ = worlds.secretly_either(
       owner: ann,
       outsiders: [anonymous()],
       () => ann.post(motions, `{"title":"A bus","clauses":["Run a bus."]}`),
       () => bo.post(motions, `{"title":"Fees","clauses":["Charge.","Fine."],"depends_on":[1]}`),
     )
-    _ = amend(ann, 2, add_trees, `,"conflicts_with":[1]`)
+    _ = amend(ann, 2, add_trees, conflicts_with: [1])
     _ = ann.post(motions, `{"title":"Signs","clauses":["Put up signs."],"depends_on":[2]}`)
     expect withdraw(ann, 4).status() == 201
     expect vote(1, "carried").int_at("fell.0.proposal") == 3
@@ -1048,7 +1049,7 @@ test "the public can't tell what an open proposal says, even if a settled one na
 
 test "one meeting's proposals and results stay out of another's" {
   with_server(() => {
-    ann = start_meeting()
+    ann = start_meeting([park])
     _ = clerk().post("/meetings", `{"title":"April"}`)
     expect ann.post("/meetings/2/motions", `{"title":"A bus","clauses":["Run a bus."]}`)
         .int_at("number")
@@ -1092,7 +1093,7 @@ fn reopened_motions() -> Text { anonymous().get("/meetings/1").json_at("reopened
 
 test "a misheard vote is annulled and taken again, and the business done since stands" {
   with_server(() => {
-    (ann, deputy) = (start_budget(), add_account("Di", "clerk"))
+    (ann, deputy) = (start_meeting([budget]), add_account("Di", "clerk"))
     for text in ["Spend 80.", "Spend 120."] { _ = amend(ann, 1, replacing("2", text)) }
     _ = amend(ann, 1, replacing("3", "Open in June."))
     _ = put(clerk(), 2)
@@ -1128,7 +1129,7 @@ test "a misheard vote is annulled and taken again, and the business done since s
 
 test "a motion's vote is annulled before its amendment's, and the rule stays fixed" {
   with_server(() => {
-    _ = amend(start_budget(), 1, replacing("2", "Spend 80."))
+    _ = amend(start_meeting([budget]), 1, replacing("2", "Spend 80."))
     for number in [2, 1] { _ = vote(number, "carried") }
     expect is_built_on(annul(1), 2) and annul(2).status() == 201
     expect anonymous().get("{motions}/1").status() == 404
@@ -1144,7 +1145,7 @@ test "a motion's vote is annulled before its amendment's, and the rule stays fix
 
 test "a rejection can't be annulled once a rival has been carried" {
   with_server(() => {
-    ann = start_budget()
+    ann = start_meeting([budget])
     for text in ["Spend 80.", "Spend 120."] { _ = amend(ann, 1, replacing("2", text)) }
     _ = vote(2, "rejected")
     if each(true, false) {
@@ -1159,7 +1160,7 @@ test "a rejection can't be annulled once a rival has been carried" {
 
 test "a vote on a dependent rests on its dependency's, and another motion is left alone" {
   with_server(() => {
-    ann = start_budget()
+    ann = start_meeting([budget])
     _ = (move(ann, "Hire a keeper.", depends_on: [1]), move(ann, "Buy buses."))
     _ = (vote(1, "carried"), vote(2, "rejected"), vote(3, "carried"))
     buses = anonymous().get("{motions}/3")
@@ -1172,7 +1173,7 @@ test "a vote on a dependent rests on its dependency's, and another motion is lef
 
 test "an annulled withdrawal reopens what fell by it, and uses up no putting" {
   with_server(() => {
-    ann = start_budget()
+    ann = start_meeting([budget])
     _ = move(ann, "Hire a keeper.", depends_on: [1])
     expect fallen(withdraw(ann, 1)) == [2]
     expect annul(1).status() == 201 and statuses() == "open open" and reopened_motions() == "[1,2]"
@@ -1188,7 +1189,7 @@ test "an annulled withdrawal reopens what fell by it, and uses up no putting" {
 
 test "a reopened amendment counts as changing every clause that it names" {
   with_server(() => {
-    ann = start_budget()
+    ann = start_meeting([budget])
     _ = amend(ann, 1, replacing("1", "Build a pool.") + "," + replacing("3", "Open in May."))
     _ = vote(2, "carried")
     expect amend(ann, 1, replacing("3", "Open in July.")).int_at("number") == 3
@@ -1203,11 +1204,11 @@ test "a reopened amendment counts as changing every clause that it names" {
 
 test "an annulment is refused if votes would wait for each other in a circle" {
   with_server(() => {
-    ann = start_budget()
+    ann = start_meeting([budget])
     for clause in ["1", "2"] { _ = amend(ann, 1, replacing(clause, "Other words.")) }
-    _ = amend(ann, 3, replacing("2", "Spend 80."), `,"depends_on":[2]`)
+    _ = amend(ann, 3, replacing("2", "Spend 80."), depends_on: [2])
     expect withdraw(ann, 4).status() == 201 and choose(clerk(), "latest_first").status() == 204
-    expect amend(ann, 2, replacing("1", "Build a lido."), `,"depends_on":[3]`).status() == 201
+    expect amend(ann, 2, replacing("1", "Build a lido."), depends_on: [3]).status() == 201
     expect refusal(annul(1)) == "409 circular_dependency"
     expect withdraw(ann, 5).int_at("step") == 2
     expect annul(1).status() == 201 and order() == [2, 4, 3, 1]
@@ -1216,7 +1217,7 @@ test "an annulment is refused if votes would wait for each other in a circle" {
 
 test "only a clerk annuls, with a reason and between votes, and it's saved once" {
   with_server(() => {
-    (ann, chair) = (start_budget(), add_account("Cy", "chair"))
+    (ann, chair) = (start_meeting([budget]), add_account("Cy", "chair"))
     _ = amend(ann, 1, replacing("1", "Build a pool."))
     _ = vote(2, "carried")
     for client in [ann, chair] { expect annul(1, client).status() == 403 }
@@ -1244,7 +1245,7 @@ test "only a clerk annuls, with a reason and between votes, and it's saved once"
 test "the public can't tell what a reopened proposal says, even from an annulled step" {
   set_time_limit(120s)
   two_worlds.run(with_server, worlds => {
-    ann = start_meeting()
+    ann = start_meeting([park])
     _ = worlds.secretly_either(
       owner: ann,
       outsiders: [anonymous()],
@@ -1259,7 +1260,7 @@ test "the public can't tell what a reopened proposal says, even from an annulled
 
 test "when two clerks annul a vote at once, it's annulled once, and uses up one putting" {
   with_server(() => {
-    _ = start_budget()
+    _ = start_meeting([budget])
     _ = vote(1, "carried")
     (clerks, names) = ([clerk(), add_account("Di", "clerk")], ["admin", "Di"])
     replies = simulate(only: [], () => tasks.map_index(2, at => annul(1, clerks[at])))
@@ -1272,7 +1273,7 @@ test "when two clerks annul a vote at once, it's annulled once, and uses up one 
 
 test "when an annulment races a question or a withdrawal that would rest on it, one goes first" {
   with_server(() => {
-    ann = start_budget()
+    ann = start_meeting([budget])
     _ = amend(ann, 1, add_trees)
     _ = vote(2, "carried")
     puts = each(true, false)
@@ -1294,7 +1295,7 @@ test "when an annulment races a question or a withdrawal that would rest on it, 
 test "whatever fails, an annulment is saved whole, and its retry gets the step" {
   set_time_limit(120s)
   with_server(() => {
-    ann = start_budget()
+    ann = start_meeting([budget])
     for text in ["Spend 80.", "Spend 120."] { _ = amend(ann, 1, replacing("2", text)) }
     _ = vote(2, "carried")
     keyed = clerk().with_header("idempotency-key", "annul 1")
@@ -1309,7 +1310,7 @@ test "whatever fails, an annulment is saved whole, and its retry gets the step" 
 
 test "a vote that's repeated with its key after an annulment isn't recorded again" {
   with_server(() => {
-    _ = start_budget()
+    _ = start_meeting([budget])
     _ = put(clerk(), 1)
     keyed = clerk().with_header("idempotency-key", "vote on 1")
     first = record(keyed, 1, "carried")
@@ -1336,12 +1337,15 @@ test "an older build's steps can be annulled, and only in their own meeting" {
 
 // ## Withholding a motion
 
-fn mark(number: Int, client: TestClient = clerk()) -> Reply {
-  client.put("{motions}/{number}/withholding", "")
+// Both paths lead to the same mark, but the one for motions takes no amendment.
+type MarkPath = proposals | motions
+
+fn mark(number: Int, path: MarkPath = :proposals, client: TestClient = clerk()) -> Reply {
+  client.put("/meetings/1/{path.name}/{number}/withholding", "")
 }
 
-fn clear_mark(number: Int, client: TestClient = clerk()) -> Reply {
-  client.delete("{motions}/{number}/withholding")
+fn clear_mark(number: Int, path: MarkPath = :proposals, client: TestClient = clerk()) -> Reply {
+  client.delete("/meetings/1/{path.name}/{number}/withholding")
 }
 
 fn withheld_motions() -> Text { anonymous().get("/meetings/1").json_at("withheld") }
@@ -1352,29 +1356,18 @@ fn bodies(client: TestClient, paths: [Text]) -> List<Text> {
 
 const insult: Str = `{"title":"Insult","clauses":["Rude words."]}`
 
-// Starts meeting 1, and returns the member who has submitted its two motions.
-fn start_with_insult() -> TestClient {
-  _ = clerk().post("/meetings", `{"title":"March"}`)
-  ann = add_account("Ann")
-  for motion in [insult, `{"title":"Park","clauses":["Build a park."]}`] {
-    expect ann.post(motions, motion).status() == 201
-  }
-
-  ann
-}
-
 test "a withheld motion leaves the public record, and only its number is shown" {
   with_server(() => {
-    _ = withdraw(start_with_insult(), 1)
+    _ = withdraw(start_meeting([insult, park]), 1)
     _ = vote(2, "carried")
     other = anonymous().get("{motions}/2")
     expect anonymous().get("{motions}/1").contains("Rude words.") and other.status() == 200
     expect withheld_motions() == "[]"
 
-    for _ in 0..2 { expect mark(1).status() == 204 }
+    for _ in 0..2 { expect mark(1, :motions).status() == 204 }
     expect anonymous().get("{motions}/1").status() == 404 and withheld_motions() == "[1]"
     expect anonymous().get("/meetings/1").json_at("motions")
-      == `[{"number":2,"title":"Park","status":"carried"}]`
+      == `[{"number":2,"title":"The park","status":"carried"}]`
     expect anonymous().get("{motions}/2").body == other.body
   })
 }
@@ -1391,14 +1384,14 @@ const account_paths: List<Text> = [
 
 test "a mark changes nothing for members, and clearing it shows the motion just as it was" {
   with_server(() => {
-    ann = start_with_insult()
+    ann = start_meeting([insult, park])
     _ = amend(ann, 1, replacing("1", "Ruder words."))
     expect fallen(withdraw(ann, 1)) == [3]
     (for_members, for_all) = (bodies(ann, account_paths), bodies(anonymous(), public_paths))
-    expect mark(1).status() == 204 and bodies(ann, account_paths) == for_members
+    expect mark(1, :motions).status() == 204 and bodies(ann, account_paths) == for_members
     expect withheld_motions() == "[1]"
 
-    for _ in 0..2 { expect clear_mark(1).status() == 204 }
+    for _ in 0..2 { expect clear_mark(1, :motions).status() == 204 }
     expect bodies(anonymous(), public_paths) == for_all
       and bodies(ann, account_paths) == for_members
   })
@@ -1406,49 +1399,54 @@ test "a mark changes nothing for members, and clearing it shows the motion just 
 
 test "only a motion that's withdrawn or has fallen can be marked" {
   with_server(() => {
-    ann = start_with_insult()
-    expect refusal(mark(1)) == "409 cannot_withhold" and clear_mark(1).status() == 204
+    ann = start_meeting([insult, park])
+    expect refusal(mark(1, :motions)) == "409 cannot_withhold"
+      and clear_mark(1, :motions).status() == 204
     _ = amend(ann, 1, replacing("1", "Ruder words."))
     expect withdraw(ann, 3).status() == 201
     for number in [0, 3, 9] {
-      expect mark(number).status() == 404 and clear_mark(number).status() == 404
+      expect mark(number, :motions).status() == 404 and clear_mark(number, :motions).status() == 404
     }
 
     _ = move(ann, "More rude words.", depends_on: [1])
     expect fallen(vote(1, "rejected")) == [4]
     _ = vote(2, "carried")
     for number in [1, 2] {
-      expect refusal(mark(number)) == "409 cannot_withhold" and clear_mark(number).status() == 204
+      expect refusal(mark(number, :motions)) == "409 cannot_withhold"
+        and clear_mark(number, :motions).status() == 204
     }
 
-    expect mark(4).status() == 204 and withheld_motions() == "[4]"
+    expect mark(4, :motions).status() == 204 and withheld_motions() == "[4]"
   })
 }
 
 test "only a clerk marks or clears, even while a question is put, and the mark is saved" {
   with_server(() => {
-    (ann, chair) = (start_with_insult(), add_account("Cy", "chair"))
+    (ann, chair) = (start_meeting([insult, park]), add_account("Cy", "chair"))
     _ = withdraw(ann, 1)
     asked = put(chair, 2)
-    for client in [ann, chair] { expect mark(1, client).status() == 403 }
-    expect mark(1, anonymous()).status() == 401
-    for reply in [mark(1), clear_mark(1), mark(1)] { expect reply.status() == 204 }
+    for client in [ann, chair] { expect mark(1, :motions, client).status() == 403 }
+    expect mark(1, :motions, anonymous()).status() == 401
+    for reply in [mark(1, :motions), clear_mark(1, :motions), mark(1, :motions)] {
+      expect reply.status() == 204
+    }
+
     expect ann.get(question).body == asked.body and record_for(1, 2, "carried").status() == 201
 
     kill()
     start([])
-    for client in [ann, chair] { expect clear_mark(1, client).status() == 403 }
-    expect clear_mark(1, anonymous()).status() == 401 and withheld_motions() == "[1]"
+    for client in [ann, chair] { expect clear_mark(1, :motions, client).status() == 403 }
+    expect clear_mark(1, :motions, anonymous()).status() == 401 and withheld_motions() == "[1]"
   })
 }
 
 test "a marked motion that's reopened is withheld if it's withdrawn again, but not if it's rejected" {
   with_server(() => {
-    ann = start_with_insult()
+    ann = start_meeting([insult, park])
     _ = withdraw(ann, 1)
-    expect mark(1).status() == 204 and annul(1).status() == 201
+    expect mark(1, :motions).status() == 204 and annul(1).status() == 201
     expect reopened_motions() == "[1]" and withheld_motions() == "[]" and order() == [1, 2]
-    expect refusal(mark(1)) == "409 cannot_withhold"
+    expect refusal(mark(1, :motions)) == "409 cannot_withhold"
 
     expect withdraw(ann, 1).int_at("step") == 2
     expect withheld_motions() == "[1]" and reopened_motions() == "[]"
@@ -1462,7 +1460,7 @@ test "a marked motion that's reopened is withheld if it's withdrawn again, but n
 
 test "another motion's history keeps a step that a withheld motion began, without its titles" {
   with_server(() => {
-    ann = start_with_insult()
+    ann = start_meeting([insult, park])
     _ = amend(ann, 1, replacing("1", "Ruder words."))
     _ = amend(ann, 3, replacing("1", "The rudest words."))
     _ = move(ann, "Buy soap.", depends_on: [4])
@@ -1470,21 +1468,22 @@ test "another motion's history keeps a step that a withheld motion began, withou
     (whole, for_members) = (anonymous().get("{motions}/5"), bodies(ann, account_paths))
     expect whole.contains("Insult") and whole.contains("An amendment")
 
-    expect mark(1).status() == 204 and bodies(ann, account_paths) == for_members
+    expect mark(1, :motions).status() == 204 and bodies(ann, account_paths) == for_members
     expect anonymous().get("{motions}/5").body
       == whole.body.replace(`"title":"Insult",`, "").replace(`"title":"An amendment",`, "")
-    expect clear_mark(1).status() == 204 and anonymous().get("{motions}/5").body == whole.body
+    expect clear_mark(1, :motions).status() == 204
+      and anonymous().get("{motions}/5").body == whole.body
   })
 }
 
 test "a withheld motion's title leaves the steps that it fell in, even one that's annulled" {
   with_server(() => {
-    ann = start_meeting()
+    ann = start_meeting([park])
     _ = ann.post(motions, `{"title":"Insult","clauses":["Rude words."],"depends_on":[1]}`)
     expect fallen(vote(1, "rejected")) == [2] and annul(1).status() == 201
     expect fallen(withdraw(ann, 1)) == [2]
     whole = anonymous().get("{motions}/1")
-    expect whole.body.count("Insult") == 2 and mark(2).status() == 204
+    expect whole.body.count("Insult") == 2 and mark(2, :motions).status() == 204
 
     // An account makes no difference to a public reply.
     for client in [anonymous(), ann, clerk()] {
@@ -1506,14 +1505,13 @@ fn withhold_with_dependent(ann: TestClient, motion: Str, amendment: Str) -> Repl
   _ = move(ann, "Buy soap.", depends_on: [2])
   expect fallen(withdraw(ann, 1)) == [2, 3] and annul(1, reason: motion).status() == 201
   expect fallen(vote(2, "rejected")) == [3] and withdraw(ann, 1).status() == 201
-  mark(1)
+  mark(1, :motions)
 }
 
 test "the public can't tell what a withheld motion or its amendment says" {
   set_time_limit(120s)
   two_worlds.run(with_server, worlds => {
-    _ = clerk().post("/meetings", `{"title":"March"}`)
-    ann = add_account("Ann")
+    ann = start_meeting([])
     worse = `{"title":"Worse","changes":[` + replacing("1", "Ruder words.") + "]}"
     _ = worlds.secretly_either(
       owner: ann,
@@ -1528,14 +1526,14 @@ test "the public can't tell what a withheld motion or its amendment says" {
 
 test "when clerks mark and clear different motions at once, none of that is lost" {
   with_server(() => {
-    (ann, deputy) = (start_with_insult(), add_account("Di", "clerk"))
+    (ann, deputy) = (start_meeting([insult, park]), add_account("Di", "clerk"))
     _ = move(ann, "More rude words.")
     for number in [1, 2, 3] { _ = withdraw(ann, number) }
-    _ = mark(2)
+    _ = mark(2, :motions)
     codes = simulate(only: [], () => tasks.map_index(3, at => match at {
-      0 => mark(3).status()
-      1 => mark(1, deputy).status()
-      else => clear_mark(2, deputy).status()
+      0 => mark(3, :motions).status()
+      1 => mark(1, :motions, deputy).status()
+      else => clear_mark(2, :motions, deputy).status()
     }))
 
     expect codes == [204, 204, 204] and withheld_motions() == "[1,3]"
@@ -1544,10 +1542,10 @@ test "when clerks mark and clear different motions at once, none of that is lost
 
 test "a mark that races an annulment is either refused, or outlasts it" {
   with_server(() => {
-    (ann, deputy) = (start_with_insult(), add_account("Di", "clerk"))
+    (ann, deputy) = (start_meeting([insult, park]), add_account("Di", "clerk"))
     _ = withdraw(ann, 1)
     codes = simulate(only: [], () => tasks.map_index(2, at => {
-      if at == 0 { mark(1).status() } else { annul(1, deputy).status() }
+      if at == 0 { mark(1, :motions).status() } else { annul(1, deputy).status() }
     }))
 
     expect codes[1] == 201 and withheld_motions() == "[]" and withdraw(ann, 1).status() == 201
@@ -1558,15 +1556,15 @@ test "a mark that races an annulment is either refused, or outlasts it" {
 test "whatever fails, a mark that's answered is saved, and its retry withholds the motion" {
   set_time_limit(120s)
   with_server(() => {
-    _ = withdraw(start_with_insult(), 1)
+    _ = withdraw(start_meeting([insult, park]), 1)
     keyed = clerk().with_header("idempotency-key", "mark 1")
-    reply = simulate(() => mark(1, keyed))
+    reply = simulate(() => mark(1, :motions, keyed))
     if reply.end is :status(204) { expect withheld_motions() == "[1]" }
-    expect mark(1, keyed).status() == 204 and withheld_motions() == "[1]"
+    expect mark(1, :motions, keyed).status() == 204 and withheld_motions() == "[1]"
 
     // A late repeat doesn't undo what a clerk has done since.
-    _ = clear_mark(1)
-    expect mark(1, keyed).status() == 204 and withheld_motions() == "[]"
+    _ = clear_mark(1, :motions)
+    expect mark(1, :motions, keyed).status() == 204 and withheld_motions() == "[]"
   })
 }
 
@@ -1580,7 +1578,7 @@ test "an older build's meetings open with no marks, and a mark stays in its own 
   ]
   test_db.run(main, database.Migrations.steps[..28], inserts: stored, () => {
     expect withheld_motions() == "[]" and anonymous().get("{motions}/1").contains("Rude words.")
-    expect mark(1).status() == 204 and withheld_motions() == "[1]"
+    expect mark(1, :motions).status() == 204 and withheld_motions() == "[1]"
     expect anonymous().get("/meetings/2/motions/1").contains("Rude words.")
     expect clerk().put("/meetings/3/motions/1/withholding", "").status() == 404
   })
@@ -1588,36 +1586,23 @@ test "an older build's meetings open with no marks, and a mark stays in its own 
 
 // ## Withholding an amendment
 
-fn mark_proposal(number: Int, client: TestClient = clerk()) -> Reply {
-  client.put("/meetings/1/proposals/{number}/withholding", "")
-}
-
-fn clear_proposals_mark(number: Int, client: TestClient = clerk()) -> Reply {
-  client.delete("/meetings/1/proposals/{number}/withholding")
-}
-
-fn amend_as(title: Str, member: TestClient, number: Int, changes: Str, links: Str = "") {
-  body = `{"title":` + "{json.quote(title)},\"changes\":[{changes}]{links}" + "}"
-  expect member.post("/meetings/1/proposals/{number}/amendments", body).status() == 201
-}
-
 test "a withheld amendment and its own keep their entries in the public record, but not their words" {
   with_server(() => {
-    ann = start_budget()
+    ann = start_meeting([budget])
     (rude, ruder) = (replacing("1", "Rude words."), replacing("1", "Ruder words."))
-    amend_as("Insult", ann, 1, rude)
-    amend_as("Worse", ann, 2, ruder)
+    expect amend(ann, 1, rude, title: "Insult").status() == 201
+    expect amend(ann, 2, ruder, title: "Worse").status() == 201
     _ = amend(ann, 1, replacing("2", "Spend 80."))
-    expect fallen(withdraw(ann, 2)) == [3] and refusal(mark_proposal(4)) == "409 cannot_withhold"
+    expect fallen(withdraw(ann, 2)) == [3] and refusal(mark(4)) == "409 cannot_withhold"
     _ = vote(4, "rejected")
-    expect refusal(mark_proposal(4)) == "409 cannot_withhold"
+    expect refusal(mark(4)) == "409 cannot_withhold"
     _ = vote(1, "carried")
     (whole, for_members) = (anonymous().get("{motions}/1"), bodies(ann, account_paths))
     expect whole.int_at("proposals.size") == 4 and history(1) == [1, 2, 3]
-    expect mark_proposal(9).status() == 404 and clear_proposals_mark(9).status() == 404
-    expect mark(2).status() == 404 and mark_proposal(2, ann).status() == 403
-    expect mark_proposal(2).status() == 204
-    expect clear_mark(2).status() == 404 and clear_proposals_mark(2, ann).status() == 403
+    expect mark(9).status() == 404 and clear_mark(9).status() == 404
+    expect mark(2, :motions).status() == 404 and mark(2, client: ann).status() == 403
+    expect mark(2).status() == 204
+    expect clear_mark(2, :motions).status() == 404 and clear_mark(2, client: ann).status() == 403
 
     var shown = copy whole.body
     for title in ["Insult", "Worse"] { shown = shown.replace("\"title\":\"{title}\",", "") }
@@ -1630,21 +1615,21 @@ test "a withheld amendment and its own keep their entries in the public record, 
       start([])
     }
 
-    expect clear_proposals_mark(2).status() == 204
+    expect clear_mark(2).status() == 204
     expect anonymous().get("{motions}/1").body == whole.body
   })
 }
 
 test "an amendment is withheld even while its motion is open, and only motions are listed" {
   with_server(() => {
-    ann = start_budget()
-    _ = ann.post(motions, insult)
-    amend_as("Address", ann, 2, replacing("1", "Ruder words."), `,"depends_on":[1]`)
+    ann = start_meeting([budget, insult])
+    expect amend(ann, 2, replacing("1", "Ruder words."), depends_on: [1], title: "Address").status()
+      == 201
     expect fallen(vote(1, "rejected")) == [3] and anonymous().get("{motions}/1").contains("Address")
-    expect mark_proposal(3).status() == 204 and history(1) == [1]
+    expect mark(3).status() == 204 and history(1) == [1]
     expect not anonymous().get("{motions}/1").contains("Address")
 
-    expect withdraw(ann, 2).int_at("step") == 2 and mark_proposal(2).status() == 204
+    expect withdraw(ann, 2).int_at("step") == 2 and mark(2).status() == 204
     expect withheld_motions() == "[2]" and annul(2).status() == 201
     expect reopened_motions() == "[2]" and withheld_motions() == "[]" and history(1) == [1]
     expect not anonymous().get("{motions}/1").contains("Address")
@@ -1655,8 +1640,8 @@ test "an amendment is withheld even while its motion is open, and only motions a
 
 test "a motion that has ever been carried stays public, whatever mark it has" {
   with_server(() => {
-    ann = start_budget()
-    expect withdraw(ann, 1).status() == 201 and mark_proposal(1).status() == 204
+    ann = start_meeting([budget])
+    expect withdraw(ann, 1).status() == 201 and mark(1).status() == 204
     expect annul(1, reason: "Not withdrawn.").status() == 201
     expect vote(1, "carried").int_at("step") == 2
     expect annul(2).status() == 201 and withdraw(ann, 1).int_at("step") == 3
@@ -1664,56 +1649,56 @@ test "a motion that has ever been carried stays public, whatever mark it has" {
     shown = anonymous().get("{motions}/1")
     expect shown.text_at("history.0.annulled.reason") == "Not withdrawn."
     expect shown.text_at("history.1.annulled.reason") == "Misheard."
-    for reply in [mark(1), mark_proposal(1)] { expect refusal(reply) == "409 cannot_withhold" }
-    expect clear_proposals_mark(1).status() == 204
+    for reply in [mark(1, :motions), mark(1)] { expect refusal(reply) == "409 cannot_withhold" }
+    expect clear_mark(1).status() == 204
   })
 }
 
 test "a motion's annulled vote is out of its history while a rival is open, but still bars a mark" {
   with_server(() => {
-    ann = start_budget()
+    ann = start_meeting([budget])
     _ = ann.post(motions, `{"title":"A pool","clauses":["Build a pool."],"conflicts_with":[1]}`)
     expect fallen(vote(1, "carried")) == [2]
     expect annul(1).status() == 201 and withdraw(ann, 1).int_at("step") == 2
-    expect history(1) == [2] and refusal(mark_proposal(1)) == "409 cannot_withhold"
+    expect history(1) == [2] and refusal(mark(1)) == "409 cannot_withhold"
     expect withdraw(ann, 2).status() == 201 and history(1) == [1, 2]
   })
 }
 
 test "a refused mark says whether the proposal isn't dropped, or was once carried" {
   with_server(() => {
-    ann = start_budget()
+    ann = start_meeting([budget])
     _ = move(ann, "Buy buses.")
     _ = amend(ann, 1, replacing("2", "Spend 80."))
     _ = vote(3, "carried")
     expect annul(1).status() == 201 and fallen(withdraw(ann, 1)) == [3]
-    expect mark_proposal(2).text_at("error") == "motion 2 is neither withdrawn nor fallen"
-    expect mark_proposal(3).text_at("error") == "amendment 3 was once carried"
+    expect mark(2).text_at("error") == "motion 2 is neither withdrawn nor fallen"
+    expect mark(3).text_at("error") == "amendment 3 was once carried"
   })
 }
 
 test "a motion that has only been rejected can be withheld, and both paths share its mark" {
   with_server(() => {
-    ann = start_budget()
+    ann = start_meeting([budget])
     _ = vote(1, "rejected")
     expect annul(1).status() == 201 and withdraw(ann, 1).status() == 201
     whole = anonymous().get("{motions}/1")
-    expect mark_proposal(1).status() == 204 and withheld_motions() == "[1]"
-    expect clear_mark(1).status() == 204 and withheld_motions() == "[]"
+    expect mark(1).status() == 204 and withheld_motions() == "[1]"
+    expect clear_mark(1, :motions).status() == 204 and withheld_motions() == "[]"
     expect whole.status() == 200 and anonymous().get("{motions}/1").body == whole.body
   })
 }
 
 test "an amendment that has ever been carried is only hidden with a proposal above it" {
   with_server(() => {
-    ann = start_budget()
+    ann = start_meeting([budget])
     _ = amend(ann, 1, replacing("1", "Build a pool."))
-    amend_as("Lido", ann, 2, replacing("1", "Build a lido."))
+    expect amend(ann, 2, replacing("1", "Build a lido."), title: "Lido").status() == 201
     _ = vote(3, "carried")
     expect annul(1).status() == 201 and fallen(withdraw(ann, 2)) == [3]
     _ = vote(1, "carried")
-    expect refusal(mark_proposal(3)) == "409 cannot_withhold"
-    expect anonymous().get("{motions}/1").contains("Lido") and mark_proposal(2).status() == 204
+    expect refusal(mark(3)) == "409 cannot_withhold"
+    expect anonymous().get("{motions}/1").contains("Lido") and mark(2).status() == 204
     expect history(1) == [1, 2, 3] and not anonymous().get("{motions}/1").contains("Lido")
   })
 }
@@ -1737,34 +1722,33 @@ test "a carried motion that an older build withheld is public again" {
 
 test "an annulment's reason leaves the public record while its step's proposal is withheld" {
   with_server(() => {
-    _ = clerk().post("/meetings", `{"title":"March"}`)
-    ann = add_account("Ann")
-    _ = (ann.post(motions, insult), move(ann, "Buy soap.", depends_on: [1]))
+    ann = start_meeting([insult])
+    _ = move(ann, "Buy soap.", depends_on: [1])
     reason = "Insult was not withdrawn."
     expect fallen(withdraw(ann, 1)) == [2] and annul(1, reason: reason).status() == 201
     expect withdraw(ann, 1).int_at("step") == 2
     whole = anonymous().get("{motions}/2")
-    expect whole.text_at("history.0.annulled.reason") == reason and mark_proposal(1).status() == 204
+    expect whole.text_at("history.0.annulled.reason") == reason and mark(1).status() == 204
 
     shown = anonymous().get("{motions}/2")
     expect history(2) == [1, 2] and not shown.contains("Insult")
     at = whole.json_at("history.0.annulled.at")
     expect shown.json_at("history.0.annulled") == `{"recorded_by":"admin","at":` + at + "}"
     expect ann.get(steps).text_at("steps.0.annulled.reason") == reason
-    expect clear_proposals_mark(1).status() == 204
+    expect clear_mark(1).status() == 204
     expect anonymous().get("{motions}/2").body == whole.body
   })
 }
 
 test "a reason also leaves for what fell in its step, or is under a withheld proposal, but no other" {
   with_server(() => {
-    ann = start_budget()
+    ann = start_meeting([budget])
     for clause in ["1", "2"] { _ = amend(ann, 1, replacing(clause, "Other words.")) }
-    _ = amend(ann, 3, replacing("2", "Rude words."), `,"depends_on":[2]`)
+    _ = amend(ann, 3, replacing("2", "Rude words."), depends_on: [2])
     _ = amend(ann, 1, replacing("3", "Open in June."))
     expect fallen(withdraw(ann, 2)) == [4] and annul(1, reason: "The first.").status() == 201
     expect withdraw(ann, 5).status() == 201 and annul(2, reason: "The second.").status() == 201
-    expect fallen(withdraw(ann, 1)) == [2, 3, 4, 5] and mark_proposal(each(3, 4)).status() == 204
+    expect fallen(withdraw(ann, 1)) == [2, 3, 4, 5] and mark(each(3, 4)).status() == 204
     shown = anonymous().get("{motions}/1")
     expect history(1) == [1, 2, 3]
     expect not shown.contains("The first.") and shown.contains("The second.")
@@ -1883,7 +1867,7 @@ fn expect_what_is_hidden(desk: Desk, shown: Reply) {
 }
 
 fn set_mark(edit desk: Desk, number: Int, is_marked: Bool) {
-  reply = if is_marked { mark_proposal(number) } else { clear_proposals_mark(number) }
+  reply = if is_marked { mark(number) } else { clear_mark(number) }
   expect reply.status() == desk.set_mark(number, is_marked)
 }
 
@@ -1892,11 +1876,7 @@ test "the server agrees with the model" {
   set_time_limit(120s)
   (rule, seed) = (each(AmendmentOrder.all), each(0..5))
   with_server(() => {
-    _ = clerk().post(
-      "/meetings",
-      json.object().text("title", "March").text("amendment_order", rule.name).finish(),
-    )
-    ann = add_account("Ann")
+    ann = start_meeting([], rule.name)
     var rng = random.new(u64(if seed < 3 { Int(rule) * 3 + seed } else { 4 * seed + Int(rule) }))
     var desk = Desk {}
     for _ in 0..40 { submit_one(edit rng, edit desk, rule, ann) }
@@ -1983,7 +1963,7 @@ test "a clerk can't outrun a revocation by asking for a new token" {
 test "no result is recorded with a token once its revocation has been answered" {
   with_server(() => {
     deputy = add_account("Di", "clerk")
-    _ = start_meeting()
+    _ = start_meeting([park])
     _ = put(clerk(), 1)
     replies = while_locked("select id from meeting for update", at => {
       if at == 0 { return record(deputy, 1, "carried") }
@@ -2008,7 +1988,7 @@ fn tamper(statement: sql.Statement) -> Bool {
 
 test "the database refuses to rewrite the record" {
   with_server(() => {
-    _ = start_meeting()
+    _ = start_meeting([park])
     _ = vote(1, "carried")
     expect tamper("update {access.meetings()} set title = 'April'")
     expect not tamper("update {access.proposals()} set title = 'The pool'")
@@ -2029,7 +2009,7 @@ fn slip_in_result(proposal: Int, step: Int) -> Bool {
 
 test "the database keeps each annulment, and allows a proposal one result that stands" {
   with_server(() => {
-    _ = start_meeting().post(motions, park)
+    _ = start_meeting([park]).post(motions, park)
     _ = vote(1, "carried")
     expect tamper(
       "insert into {access.minutes()} (meeting_id, step, recorded_by, at) values (1, 2, 1, now())"
@@ -2068,7 +2048,7 @@ fn slip_in_clause(clause: Str) -> Bool {
 
 test "the database refuses a new clause for a proposal that has been put, or settled" {
   with_server(() => {
-    _ = start_meeting()
+    _ = start_meeting([park])
     expect slip_in_clause("4")
     _ = put(clerk(), 1)
     expect not slip_in_clause("5")
@@ -2079,7 +2059,7 @@ test "the database refuses a new clause for a proposal that has been put, or set
 
 test "a meeting whose rows break a rule is an error, and not a wrong answer" {
   with_server(() => {
-    ann = start_meeting()
+    ann = start_meeting([park])
     _ = vote(1, "carried")
     expect tamper("""
       insert into {access.proposals()} (meeting_id, number, parent, title, mover, depends_on, conflicts_with)
@@ -2091,7 +2071,7 @@ test "a meeting whose rows break a rule is an error, and not a wrong answer" {
 
 test "a meeting whose saved question is already settled is an error" {
   with_server(() => {
-    ann = start_meeting()
+    ann = start_meeting([park])
     _ = vote(1, "carried")
     expect tamper("update {access.meetings()} set question = 1")
     expect ann.get("/meetings/1/order").status() == 500
