@@ -31,6 +31,20 @@ fn with_token(name: Str, token: Str) -> TestClient {
 
 fn clerk() -> TestClient { with_token("admin", admin_token) }
 
+// The path of each item of a list in the reply, such as "fell.0" and "fell.1".
+fn items_of(reply: Reply, list: Str) -> List<Text> {
+  List.filled_by(reply.int_at("{list}.size"), at => "{list}.{at}")
+}
+
+// That field of each item.
+fn ints_of(reply: Reply, list: Str, field: Str) -> List<Int> {
+  items_of(reply, list).map(item => reply.int_at("{item}.{field}"))
+}
+
+fn texts_of(reply: Reply, list: Str, field: Str) -> List<Text> {
+  items_of(reply, list).map(item => reply.text_at("{item}.{field}"))
+}
+
 fn add_account(name: Str, role: Str = "member") -> TestClient {
   body = json.object().text("name", name).text("role", role).finish()
   id = clerk().post("/accounts", body).int_at("id")
@@ -113,10 +127,9 @@ test "meetings are listed 100 at a time" {
   with_server(() => {
     for _ in 0..101 { _ = clerk().post("/meetings", `{"title":"March"}`) }
     first = anonymous().get("/meetings")
-    expect List.filled_by(first.int_at("items.size"), at => first.int_at("items.{at}.id"))
-      == List.filled_by(100, at => 101 - at)
+    expect ints_of(first, "items", "id") == List.filled_by(100, at => 101 - at)
     second = anonymous().get("/meetings?after={first.text_at("next")}")
-    expect second.int_at("items.size") == 1 and second.int_at("items.0.id") == 1
+    expect ints_of(second, "items", "id") == [1]
   })
 }
 
@@ -255,10 +268,7 @@ fn withdraw(client: TestClient, number: Int) -> Reply {
 }
 
 fn statuses() -> Text {
-  listed = clerk().get("/meetings/1/proposals")
-  List
-    .filled_by(listed.int_at("proposals.size"), at => listed.text_at("proposals.{at}.status"))
-    .join(" ")
+  texts_of(clerk().get("/meetings/1/proposals"), "proposals", "status").join(" ")
 }
 
 test "a withdrawal is saved, and says what fell by it" {
@@ -500,10 +510,7 @@ test "any account can list the steps, in order and as they were answered" {
 
 // ## The order of votes
 
-fn order() -> List<Int> {
-  listed = clerk().get("/meetings/1/order")
-  List.filled_by(listed.int_at("votes.size"), at => listed.int_at("votes.{at}.number"))
-}
+fn order() -> List<Int> { ints_of(clerk().get("/meetings/1/order"), "votes", "number") }
 
 fn choose(client: TestClient, rule: Str) -> Reply {
   client.put("/meetings/1/rules", json.object().text("amendment_order", rule).finish())
@@ -529,9 +536,7 @@ test "the clerk sees the votes in the council's order, which is fixed once votin
   })
 }
 
-fn fallen(step: Reply) -> List<Int> {
-  List.filled_by(step.int_at("fell.size"), at => step.int_at("fell.{at}.proposal"))
-}
+fn fallen(step: Reply) -> List<Int> { ints_of(step, "fell", "proposal") }
 
 test "an amendment is refused if what it amends would have to wait for its dependency" {
   with_server(() => {
@@ -795,8 +800,7 @@ test "a result is recorded exactly if it's for the putting that's before the roo
 // ## Clauses that a carried amendment leaves as they were
 
 fn final_words() -> List<Text> {
-  shown = anonymous().get("{motions}/1")
-  List.filled_by(shown.int_at("final_text.size"), at => shown.text_at("final_text.{at}.text"))
+  texts_of(anonymous().get("{motions}/1"), "final_text", "text")
 }
 
 fn spend_80_in_june() -> Text {
@@ -965,7 +969,7 @@ test "the public gets the final text with its history, once the motion is settle
     expect motion.json_at("final_text") == read_out
     expect final_words() == ["Build a park.", "Open it at dawn.", "Plant oaks.", "Allow dogs."]
     expect motion.json_at("took_effect") == "[1,2,3]" and motion.int_at("proposals.size") == 5
-    expect List.filled_by(5, at => motion.int_at("history.{at}.proposal")) == [3, 2, 5, 4, 1]
+    expect ints_of(motion, "history", "proposal") == [3, 2, 5, 4, 1]
     expect motion.json_at("history.4.tally") == `{"in_favor":7,"against":2,"abstained":1}`
   })
 }
@@ -1085,8 +1089,7 @@ fn move(member: TestClient, clause: Str, depends_on: [Int] = []) -> Reply {
 }
 
 fn history(motion: Int) -> List<Int> {
-  shown = anonymous().get("{motions}/{motion}")
-  List.filled_by(shown.int_at("history.size"), at => shown.int_at("history.{at}.step"))
+  ints_of(anonymous().get("{motions}/{motion}"), "history", "step")
 }
 
 fn reopened_motions() -> Text { anonymous().get("/meetings/1").json_at("reopened") }
@@ -1783,10 +1786,8 @@ fn submit_one(edit rng: Rng, edit desk: Desk, rule: AmendmentOrder, member: Test
 }
 
 fn expect_text(reply: Reply, field: Str, text: Map<Text, Text>) {
-  shown = List.filled_by(
-    reply.int_at("{field}.size"),
-    at => (reply.text_at("{field}.{at}.number"), reply.text_at("{field}.{at}.text")),
-  )
+  shown =
+    items_of(reply, field).map(it => (reply.text_at("{it}.number"), reply.text_at("{it}.text")))
   expect shown == clauses_in_order.filter_map(clause => (copy clause, copy try text.get(clause)))
 }
 
@@ -1800,8 +1801,7 @@ fn vote_on(edit desk: Desk, number: Int, carries: Bool) {
   if_rejected.defeat(number, :rejected)
   asked = put(clerk(), number)
   expect_text(asked, "text", desk.text(number))
-  expect List.filled_by(asked.int_at("changes.size"), at => asked.text_at("changes.{at}.clause"))
-    == desk.altered_by(number)
+  expect texts_of(asked, "changes", "clause") == desk.altered_by(number)
   expect asked.json_at("falls_if_carried") == json.encode(fallen_since(desk, if_carried))
   expect asked.json_at("falls_if_rejected") == json.encode(fallen_since(desk, if_rejected))
 
@@ -1845,20 +1845,18 @@ fn expect_public_record(desk: Desk) {
 }
 
 fn expect_what_is_hidden(desk: Desk, shown: Reply) {
-  for at in 0..shown.int_at("proposals.size") {
-    entry = json.parse(shown.json_at("proposals.{at}"))
+  for path in items_of(shown, "proposals") {
+    entry = json.parse(shown.json_at(path))
     is_hidden = desk.is_kept_from_public(entry.at("number").int())
     expect (entry.at("title").opt_text() is none) == is_hidden
-    expect shown.json_at("proposals.{at}").contains(`"changes"`) != is_hidden
+    expect shown.json_at(path).contains(`"changes"`) != is_hidden
   }
 
-  for at in 0..shown.int_at("history.size") {
-    step = "history.{at}"
+  for step in items_of(shown, "history") {
     written = desk.steps[shown.int_at("{step}.step") - 1]
     expect shown.json_at(step).contains("Misheard.")
       == (written.is_annulled and not written.results.any((it, _) => desk.is_kept_from_public(it)))
-    for path in [step]
-        + List.filled_by(shown.int_at("{step}.fell.size"), it => "{step}.fell.{it}") {
+    for path in [copy step] + items_of(shown, "{step}.fell") {
       entry = json.parse(shown.json_at(path))
       expect (entry.at("title").opt_text() is none)
         == desk.is_kept_from_public(entry.at("proposal").int())
