@@ -25,6 +25,21 @@ with Keys, KeyChecks =
 
 fn with_server(scene: fn()) { test_db.run(main, database.Migrations.steps, scene) }
 
+// Some of the migrations, by their names in database.stet, and how many come before each. That
+// can't change, since migrations are only added at the end.
+table Migration             | place: Size {
+  admin_has_no_stored_token | 17
+  create_taken_back         | 18
+  add_spared                | 19
+  add_marked                | 28
+  mark_amendments           | 29
+}
+
+// The server starts on what was `stored` by the last build that didn't have that migration.
+fn with_older_database(stored: [Sql], before: Migration, scene: fn()) {
+  test_db.run(main, database.Migrations.steps[..before.place], inserts: stored, scene)
+}
+
 fn with_token(name: Str, token: Str) -> TestClient {
   as_user(name).with_header("authorization", "Bearer {token}")
 }
@@ -732,7 +747,7 @@ test "a question that an older build put is at its first putting, and only in it
     "insert into clause_change select id, 1, '1', 'add', 'Build a park.' from meeting",
     "update meeting set question = 1",
   ]
-  test_db.run(main, database.Migrations.steps[..18], inserts: stored, () => {
+  with_older_database(stored, before: :create_taken_back, () => {
     expect clerk().get(question).int_at("putting") == 1
     _ = clerk().delete(question)
     expect put(clerk(), 1).int_at("putting") == 2
@@ -919,7 +934,7 @@ const older_record: List<Sql> = [
 ]
 
 test "an older build's results, falls and words stand, and the clauses that it left alone are free" {
-  test_db.run(main, database.Migrations.steps[..19], inserts: older_record, () => {
+  with_older_database(older_record, before: :add_spared, () => {
     expect statuses() == "carried carried fell carried fell rejected"
     expect final_words() == ["Build a park.", "Spend 80.", "Open in May."]
     for at, clause in ["3", "1"] {
@@ -1323,7 +1338,7 @@ test "a vote that's repeated with its key after an annulment isn't recorded agai
 }
 
 test "an older build's steps can be annulled, and only in their own meeting" {
-  test_db.run(main, database.Migrations.steps[..19], inserts: older_record, () => {
+  with_older_database(older_record, before: :add_spared, () => {
     (ours, theirs) = (clerk().get(steps), clerk().get("/meetings/2/steps"))
     expect is_built_on(annul(3), 4) and annul(4).status() == 201
     expect annul(3).json_at("fell") == ours.json_at("steps.2.fell")
@@ -1579,7 +1594,7 @@ test "an older build's meetings open with no marks, and a mark stays in its own 
     "insert into minute select id, 1, 1, now() from meeting",
     "insert into fate (meeting_id, proposal, step, status) select id, 1, 1, 'withdrawn' from meeting",
   ]
-  test_db.run(main, database.Migrations.steps[..28], inserts: stored, () => {
+  with_older_database(stored, before: :add_marked, () => {
     expect withheld_motions() == "[]" and anonymous().get("{motions}/1").contains("Rude words.")
     expect mark(1, :motions).status() == 204 and withheld_motions() == "[1]"
     expect anonymous().get("/meetings/2/motions/1").contains("Rude words.")
@@ -1716,7 +1731,7 @@ test "a carried motion that an older build withheld is public again" {
     "insert into annulment values (1, 1, 'Misheard.', 1, now())",
     "insert into fate (meeting_id, proposal, step, status) values (1, 1, 2, 'withdrawn')",
   ]
-  test_db.run(main, database.Migrations.steps[..29], inserts: stored, () => {
+  with_older_database(stored, before: :mark_amendments, () => {
     expect withheld_motions() == "[]" and history(1) == [1, 2]
   })
 }
@@ -2025,12 +2040,11 @@ test "the database keeps each annulment, and allows a proposal one result that s
 }
 
 test "a token that an older build issued to the first clerk is revoked, and the others are kept" {
-  older = database.Migrations.steps[..17]
   issued: List<Sql> = [
     "insert into account (name, role) values ('Di', 'clerk')",
     "update account set token_hash = sha256(('the old token of ' || name)::bytea)",
   ]
-  test_db.run(main, older, inserts: issued, () => {
+  with_older_database(issued, before: :admin_has_no_stored_token, () => {
     expect with_token("old admin", "the old token of admin").get("/accounts").status() == 401
     expect with_token("Di", "the old token of Di").get("/accounts").status() == 200
     expect not tamper("update account set token_hash = 'x' where id = 1")
