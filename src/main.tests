@@ -1884,54 +1884,78 @@ fn set_mark(edit desk: Desk, number: Int, is_marked: Bool) {
   expect reply.status() == desk.set_mark(number, is_marked)
 }
 
-// Each request loads the meeting afresh, so this also tests the statements that save and load it.
+// Runs a random meeting to its end. On the way, the clerk tries up to `annulments` annulments, and
+// with `marks` also sets or clears a mark at each turn.
+fn run_beside_the_model(rule: AmendmentOrder, seed: Int, annulments: Int = 0, marks: Bool = false) {
+  ann = start_meeting([], rule.name)
+  var rng = random.new(u64(seed)), desk = Desk {}
+  for _ in 0..40 { submit_one(edit rng, edit desk, rule, ann) }
+  var submissions_left = 10, annulments_left = annulments
+  while desk.order(rule).first() is some(next) {
+    expect order() == desk.order(rule)
+    if marks {
+      set_mark(edit desk, desk.random_to_mark(edit rng), rng.below(4) > 0)
+    }
+
+    if annulments_left > 0 and desk.steps.size > 0 and rng.below(3) == 0 {
+      annulments_left -= 1
+      annul_one(edit desk, rng.below(desk.steps.size) + 1)
+    } else if submissions_left > 0 and rng.below(2) == 0 {
+      submissions_left -= 1
+      submit_one(edit rng, edit desk, rule, ann)
+    } else if rng.below(12) == 0 and rng.choice(desk.open_papers()) is some(number) {
+      expect withdraw(ann, number).status() == 201
+      desk.defeat(number, :withdrawn)
+    } else {
+      vote_on(edit desk, next, carries: rng.below(4) > 0)
+    }
+  }
+
+  expect_same_results(desk)
+  mark_afterwards(edit rng, edit desk)
+}
+
+fn expect_same_results(desk: Desk) {
+  expect statuses() == desk.papers.values().map(paper => paper.status.name).join(" ")
+  expect_public_record(desk)
+  for number, paper in desk.papers {
+    if paper.parent is none and paper.status == :carried {
+      expect_text(anonymous().get("{motions}/{number}"), "final_text", desk.text(number))
+    }
+  }
+}
+
+fn mark_afterwards(edit rng: Rng, edit desk: Desk) {
+  // Few falls cross from one motion to another, so each motion is marked in turn.
+  for motion in desk.papers.keys().filter(number => desk.papers[number].parent is none) {
+    set_mark(edit desk, motion, true)
+    expect_public_record(desk)
+    set_mark(edit desk, motion, false)
+  }
+
+  for number in desk.papers.keys() { set_mark(edit desk, number, rng.below(2) == 0) }
+  expect_public_record(desk)
+}
+
+// Each request loads the meeting afresh, so these also test the statements that save and load it.
+// A seed only picks the random choices, and no two runs share one.
 test "the server agrees with the model" {
   set_time_limit(120s)
-  (rule, seed) = (each(AmendmentOrder.all), each(0..5))
-  with_server(() => {
-    ann = start_meeting([], rule.name)
-    var rng = random.new(u64(if seed < 3 { Int(rule) * 3 + seed } else { 4 * seed + Int(rule) }))
-    var desk = Desk {}
-    for _ in 0..40 { submit_one(edit rng, edit desk, rule, ann) }
-    var late_submissions = 10, annulments = if seed < 3 { 0 } else { 12 }
-    while desk.order(rule).first() is some(next) {
-      expect order() == desk.order(rule)
-      if seed == 4 {
-        set_mark(edit desk, desk.random_to_mark(edit rng), rng.below(4) > 0)
-      }
+  rule = each(AmendmentOrder.all)
+  seed = 3 * Int(rule) + each(0..3)
+  with_server(() => run_beside_the_model(rule, seed))
+}
 
-      if annulments > 0 and desk.steps.size > 0 and rng.below(3) == 0 {
-        annulments -= 1
-        annul_one(edit desk, rng.below(desk.steps.size) + 1)
-      } else if late_submissions > 0 and rng.below(2) == 0 {
-        late_submissions -= 1
-        submit_one(edit rng, edit desk, rule, ann)
-      } else if rng.below(12) == 0 and rng.choice(desk.open_papers()) is some(number) {
-        expect withdraw(ann, number).status() == 201
-        desk.defeat(number, :withdrawn)
-      } else {
-        vote_on(edit desk, next, carries: rng.below(4) > 0)
-      }
-    }
+test "the server agrees with the model when steps are annulled" {
+  set_time_limit(120s)
+  rule = each(AmendmentOrder.all)
+  with_server(() => run_beside_the_model(rule, seed: 12 + Int(rule), annulments: 12))
+}
 
-    expect statuses() == desk.papers.values().map(paper => paper.status.name).join(" ")
-    expect_public_record(desk)
-    for number, paper in desk.papers {
-      if paper.parent is none and paper.status == :carried {
-        expect_text(anonymous().get("{motions}/{number}"), "final_text", desk.text(number))
-      }
-    }
-
-    // Few falls cross from one motion to another, so each motion is marked in turn.
-    for motion in desk.papers.keys().filter(number => desk.papers[number].parent is none) {
-      set_mark(edit desk, motion, true)
-      expect_public_record(desk)
-      set_mark(edit desk, motion, false)
-    }
-
-    for number in desk.papers.keys() { set_mark(edit desk, number, rng.below(2) == 0) }
-    expect_public_record(desk)
-  })
+test "the server agrees with the model when steps are annulled and proposals are marked" {
+  set_time_limit(120s)
+  rule = each(AmendmentOrder.all)
+  with_server(() => run_beside_the_model(rule, seed: 16 + Int(rule), annulments: 12, marks: true))
 }
 
 // ## Revoking a token while it's in use
