@@ -14,10 +14,15 @@ import ./agenda { Proposal, Status }
 import ./clauses
 import ./model { Desk, clauses_in_order }
 import ./voting_order { AmendmentOrder }
+import ./scenes/helpers {
+  add_account, add_trees, admin_token, amend, annul, budget, choose, clear_mark, clerk, fallen,
+  final_words, history, insult, ints_of, is_built_on, items_of, mark, motions, move, order, park,
+  public_paths, put, question, record, record_for, refusal, remove_dogs, reopened_motions,
+  replacing, start_meeting, statuses, steps, tamper, texts_of, vote, vote_again, with_token,
+  withdraw, withheld_motions,
+}
 
 with scenarios
-
-const admin_token: Str = "the admin's token for tests"
 
 // The test database accepts any client, so its password is empty.
 with Keys, KeyChecks =
@@ -38,32 +43,6 @@ table Migration             | place: Size {
 // The server starts on what was `stored` by the last build that didn't have that migration.
 fn with_older_database(stored: [Sql], before: Migration, scene: fn()) {
   test_db.run(main, database.Migrations.steps[..before.place], inserts: stored, scene)
-}
-
-fn with_token(name: Str, token: Str) -> TestClient {
-  as_user(name).with_header("authorization", "Bearer {token}")
-}
-
-fn clerk() -> TestClient { with_token("admin", admin_token) }
-
-// The path of each item of a list in the reply, such as "fell.0" and "fell.1".
-fn items_of(reply: Reply, list: Str) -> List<Text> {
-  List.filled_by(reply.int_at("{list}.size"), at => "{list}.{at}")
-}
-
-// That field of each item.
-fn ints_of(reply: Reply, list: Str, field: Str) -> List<Int> {
-  items_of(reply, list).map(item => reply.int_at("{item}.{field}"))
-}
-
-fn texts_of(reply: Reply, list: Str, field: Str) -> List<Text> {
-  items_of(reply, list).map(item => reply.text_at("{item}.{field}"))
-}
-
-fn add_account(name: Str, role: Str = "member") -> TestClient {
-  body = json.object().text("name", name).text("role", role).finish()
-  id = clerk().post("/accounts", body).int_at("id")
-  with_token(name, clerk().post("/accounts/{id}/token", "").text_at("token"))
 }
 
 test "only a clerk hands out tokens, and a replaced or revoked one stops working" {
@@ -150,22 +129,6 @@ test "meetings are listed 100 at a time" {
 
 // ## Proposals
 
-const motions: Str = "/meetings/1/motions"
-
-const park: Str =
-  `{"title":"The park","clauses":["Build a park.","Open it at dawn.","Allow dogs."]}`
-
-const budget: Str = `{"title":"The park","clauses":["Build a park.","Spend 100.","Open in May."]}`
-
-// Starts meeting 1, and returns the member who has submitted these motions to it.
-fn start_meeting(submitted: [Str], rule: Str = "as_submitted") -> TestClient {
-  body = json.object().text("title", "March").text("amendment_order", rule).finish()
-  expect clerk().post("/meetings", body).int_at("id") == 1
-  ann = add_account("Ann")
-  for at, motion in submitted { expect ann.post(motions, motion).int_at("number") == at + 1 }
-  ann
-}
-
 test "a member's motion is saved, with its clauses numbered" {
   with_server(() => {
     ann = start_meeting([park])
@@ -200,33 +163,6 @@ test "motions that are submitted at once each get a number of their own" {
     expect numbers.sorted() == [2, 3, 4]
   })
 }
-
-fn replacing(clause: Str, text: Str) -> Text {
-  json.object().text("action", "replace").text("clause", clause).text("text", text).finish()
-}
-
-// `changes` are JSON objects, with commas between them.
-fn amend(
-  member: TestClient,
-  number: Int,
-  changes: Str,
-  depends_on: [Int] = [],
-  conflicts_with: [Int] = [],
-  title: Str = "An amendment",
-) -> Reply {
-  var fields = "\"title\":{json.quote(title)},\"changes\":[{changes}]"
-  if not depends_on.is_empty() { fields += ",\"depends_on\":{json.encode(depends_on)}" }
-  if not conflicts_with.is_empty() {
-    fields += ",\"conflicts_with\":{json.encode(conflicts_with)}"
-  }
-
-  member.post("/meetings/1/proposals/{number}/amendments", "\{" + fields + "}")
-}
-
-fn refusal(reply: Reply) -> Text { "{reply.status()} {reply.text_at("code")}" }
-
-const add_trees: Str = `{"action":"add","clause":"2A","text":"Plant trees."}`
-const remove_dogs: Str = `{"action":"remove","clause":"3"}`
 
 test "an amendment can be amended in turn" {
   with_server(() => {
@@ -277,14 +213,6 @@ test "a refusal says which clause or link is at fault" {
 }
 
 // ## Withdrawals
-
-fn withdraw(client: TestClient, number: Int) -> Reply {
-  client.post("/meetings/1/proposals/{number}/withdrawal", "")
-}
-
-fn statuses() -> Text {
-  texts_of(clerk().get("/meetings/1/proposals"), "proposals", "status").join(" ")
-}
 
 test "a withdrawal is saved, and says what fell by it" {
   with_server(() => {
@@ -347,12 +275,6 @@ test "a proposal shows its wording while it's open, and its chain once it has fa
 
 // ## The question
 
-const question: Str = "/meetings/1/question"
-
-fn put(client: TestClient, number: Int) -> Reply {
-  client.put(question, json.object().int("proposal", number).finish())
-}
-
 test "the chair gets the next proposal's exact wording, and what each result would bring down" {
   with_server(() => {
     (ann, chair) = (start_meeting([park]), add_account("Cy", "chair"))
@@ -411,18 +333,6 @@ test "when an amendment races the question, exactly one of them gets in" {
 }
 
 // ## Votes
-
-// `more` is more of the body, such as a tally.
-fn record(client: TestClient, number: Int, result: Str, more: Str = "") -> Reply {
-  client.post("/meetings/1/votes", `{"proposal":` + "{number},\"result\":\"{result}\"{more}" + "}")
-}
-
-fn vote(number: Int, result: Str) -> Reply {
-  expect put(clerk(), number).status() == 200
-  step = record(clerk(), number, result)
-  expect step.status() == 201
-  step
-}
 
 test "a carried amendment is worked into the next question" {
   with_server(() => {
@@ -507,8 +417,6 @@ test "whatever fails, a vote is saved whole, and its retry gets the same answer"
   })
 }
 
-const steps: Str = "/meetings/1/steps"
-
 test "any account can list the steps, in order and as they were answered" {
   with_server(() => {
     ann = start_meeting([park])
@@ -524,12 +432,6 @@ test "any account can list the steps, in order and as they were answered" {
 }
 
 // ## The order of votes
-
-fn order() -> List<Int> { ints_of(clerk().get("/meetings/1/order"), "votes", "number") }
-
-fn choose(client: TestClient, rule: Str) -> Reply {
-  client.put("/meetings/1/rules", json.object().text("amendment_order", rule).finish())
-}
 
 test "the clerk sees the votes in the council's order, which is fixed once voting begins" {
   with_server(() => {
@@ -550,8 +452,6 @@ test "the clerk sees the votes in the council's order, which is fixed once votin
     expect order() == [2, 4, 1]
   })
 }
-
-fn fallen(step: Reply) -> List<Int> { ints_of(step, "fell", "proposal") }
 
 test "an amendment is refused if what it amends would have to wait for its dependency" {
   with_server(() => {
@@ -670,10 +570,6 @@ test "an amendment that jumps the queue stands if it's stored, or if its rival i
 }
 
 // ## Putting a question again
-
-fn record_for(putting: Int, number: Int, result: Str) -> Reply {
-  record(clerk(), number, result, ",\"putting\":{putting}")
-}
 
 test "a result is refused if its question has been taken back and put again" {
   with_server(() => {
@@ -813,10 +709,6 @@ test "a result is recorded exactly if it's for the putting that's before the roo
 }
 
 // ## Clauses that a carried amendment leaves as they were
-
-fn final_words() -> List<Text> {
-  texts_of(anonymous().get("{motions}/1"), "final_text", "text")
-}
 
 fn spend_80_in_june() -> Text {
   replacing("2", "Spend 80.") + "," + replacing("3", "Open in June.")
@@ -1024,14 +916,6 @@ fn settle_the_park(ann: TestClient) {
   expect vote(1, "carried").int_at("fell.0.proposal") == 3
 }
 
-const public_paths: List<Text> = [
-  "/meetings/1",
-  "/meetings/1/motions/1",
-  "/meetings/1/motions/2",
-  "/meetings/1/motions/3",
-  "/meetings/1/motions/4",
-]
-
 test "the public can't tell that a proposal has been submitted, or put" {
   set_time_limit(120s)
   secret = each("motion", "amendment", "question")
@@ -1083,31 +967,6 @@ test "one meeting's proposals and results stay out of another's" {
 }
 
 // ## Annulling a step
-
-fn annul(step: Int, client: TestClient = clerk(), reason: Str = "Misheard.") -> Reply {
-  client.post("{steps}/{step}/annulment", json.object().text("reason", reason).finish())
-}
-
-fn is_built_on(reply: Reply, later: Int) -> Bool {
-  refusal(reply) == "409 built_on" and reply.text_at("error").starts_with("step {later} ")
-}
-
-fn vote_again(number: Int, result: Str) {
-  expect put(clerk(), number).int_at("putting") == 2
-  expect record_for(2, number, result).status() == 201
-}
-
-fn move(member: TestClient, clause: Str, depends_on: [Int] = []) -> Reply {
-  body =
-    json.object().text("title", "A motion").put("clauses", [clause]).put("depends_on", depends_on)
-  member.post(motions, body.finish())
-}
-
-fn history(motion: Int) -> List<Int> {
-  ints_of(anonymous().get("{motions}/{motion}"), "history", "step")
-}
-
-fn reopened_motions() -> Text { anonymous().get("/meetings/1").json_at("reopened") }
 
 test "a misheard vote is annulled and taken again, and the business done since stands" {
   with_server(() => {
@@ -1355,24 +1214,9 @@ test "an older build's steps can be annulled, and only in their own meeting" {
 
 // ## Withholding a motion
 
-// Both paths lead to the same mark, but the one for motions takes no amendment.
-type MarkPath = proposals | motions
-
-fn mark(number: Int, path: MarkPath = :proposals, client: TestClient = clerk()) -> Reply {
-  client.put("/meetings/1/{path.name}/{number}/withholding", "")
-}
-
-fn clear_mark(number: Int, path: MarkPath = :proposals, client: TestClient = clerk()) -> Reply {
-  client.delete("/meetings/1/{path.name}/{number}/withholding")
-}
-
-fn withheld_motions() -> Text { anonymous().get("/meetings/1").json_at("withheld") }
-
 fn bodies(client: TestClient, paths: [Text]) -> List<Text> {
   paths.map(path => copy client.get(path).body)
 }
-
-const insult: Str = `{"title":"Insult","clauses":["Rude words."]}`
 
 test "a withheld motion leaves the public record, and only its number is shown" {
   with_server(() => {
@@ -2013,15 +1857,6 @@ test "no result is recorded with a token once its revocation has been answered" 
 }
 
 // ## The database
-
-// Returns whether a statement that's sent past the server is saved.
-fn tamper(statement: sql.Statement) -> Bool {
-  with db.Pool = db.new_pool(), db.Db = test_db.of_scene() {
-    _ = db.execute(statement) catch _ { return false }
-  }
-
-  true
-}
 
 test "the database refuses to rewrite the record" {
   with_server(() => {
