@@ -1,6 +1,5 @@
 // These tests run the real server beside an empty database, on a simulated network and clock.
 import json
-import keys { FakeKeys }
 import random { Rng }
 import sql
 import tasks
@@ -15,20 +14,16 @@ import ./clauses
 import ./model { Desk, clauses_in_order }
 import ./voting_order { AmendmentOrder }
 import ./scenes/helpers {
-  add_account, add_trees, admin_token, amend, annul, budget, choose, clear_mark, clerk, fallen,
-  final_words, history, insult, ints_of, is_built_on, items_of, mark, motions, move, order, park,
-  public_paths, put, question, record, record_for, refusal, remove_dogs, reopened_motions,
-  replacing, start_meeting, statuses, steps, tamper, texts_of, vote, vote_again, with_token,
-  withdraw, withheld_motions,
+  add_account, add_trees, amend, annul, budget, choose, clear_mark, clerk, fallen, final_words,
+  history, insult, ints_of, is_built_on, items_of, mark, motions, move, order, park, public_paths,
+  put, question, record, record_for, refusal, remove_dogs, reopened_motions, replacing,
+  start_meeting, statuses, steps, tamper, texts_of, vote, vote_again, with_token, withdraw,
+  withheld_motions,
 }
 
-with scenarios
+with main
 
-// The test database accepts any client, so its password is empty.
-with Keys, KeyChecks =
-  FakeKeys.with_keys([("DATABASE_URL", "".bytes), ("ADMIN_TOKEN", admin_token.bytes)])
-
-fn with_server(scene: fn()) { test_db.run(main, database.Migrations.steps, scene) }
+pub fn with_server(scene: fn()) { test_db.run(main, database.Migrations.steps, scene) }
 
 // Some of the migrations, by their names in database.stet, and how many come before each. That
 // can't change, since migrations are only added at the end.
@@ -43,234 +38,6 @@ table Migration             | place: Size {
 // The server starts on what was `stored` by the last build that didn't have that migration.
 fn with_older_database(stored: [Sql], before: Migration, scene: fn()) {
   test_db.run(main, database.Migrations.steps[..before.place], inserts: stored, scene)
-}
-
-test "only a clerk hands out tokens, and a replaced or revoked one stops working" {
-  with_server(() => {
-    (deputy, chair) = (add_account("Di", "clerk"), add_account("Cy", "chair"))
-    expect deputy.get("/accounts").text_at("items.2.role") == "chair"
-    expect chair.get("/accounts").status() == 403
-    expect chair.post("/accounts/2/token", "").status() == 403
-    expect chair.delete("/accounts/2/token").status() == 403
-    expect chair.post("/accounts", `{"name":"Ed","role":"clerk"}`).status() == 403
-
-    renewed = with_token("Di", clerk().post("/accounts/2/token", "").text_at("token"))
-    expect deputy.get("/accounts").status() == 401 and renewed.get("/accounts").status() == 200
-    expect clerk().delete("/accounts/2/token").status() == 204
-    expect renewed.get("/accounts").status() == 401
-  })
-}
-
-test "an account's token stops working exactly if revoking or replacing it is reported as done" {
-  with_server(() => {
-    holders = [clerk()] + Role.all.map(role => add_account("A {role.name}", role.name))
-    at = each(0..holders.size)
-    path = "/accounts/{at + 1}/token"
-    reply = if each(true, false) { clerk().delete(path) } else { clerk().post(path, "") }
-    for other, holder in holders {
-      is_refused = holder.get("/meetings/1/order").status() == 401
-      expect is_refused == (other == at and reply.status() < 300)
-    }
-  })
-}
-
-test "a clerk is told that ADMIN_TOKEN can't be revoked or replaced by a request" {
-  with_server(() => {
-    deputy = add_account("Di", "clerk")
-    for reply in [deputy.delete("/accounts/1/token"), deputy.post("/accounts/1/token", "")] {
-      expect reply.status() == 409 and reply.text_at("code") == "token_is_a_setting"
-    }
-  })
-}
-
-test "a revocation that reuses its key revokes nothing" {
-  with_server(() => {
-    ann = add_account("Ann")
-    keyed = clerk().with_header("idempotency-key", "revoke 2")
-    expect keyed.delete("/accounts/2/token").status() == 204
-    renewed = with_token("Ann", clerk().post("/accounts/2/token", "").text_at("token"))
-    expect keyed.delete("/accounts/2/token").status() == 204
-
-    _ = clerk().post("/meetings", `{"title":"March"}`)
-    expect ann.get("/meetings/1/order").status() == 401
-    expect renewed.get("/meetings/1/order").status() == 200
-  })
-}
-
-test "only a clerk adds a meeting" {
-  with_server(() => {
-    expect anonymous().post("/meetings", `{"title":"March"}`).status() == 401
-    expect add_account("Cy", "chair").post("/meetings", `{"title":"March"}`).status() == 403
-    expect clerk().post("/meetings", `{"title":"March"}`).int_at("id") == 1
-    expect clerk().post("/meetings", `{"title":" "}`).status() == 400
-  })
-}
-
-test "anyone can list the meetings, newest first, with the rule that each follows" {
-  with_server(() => {
-    _ = clerk().post("/meetings", `{"title":"March"}`)
-    _ = clerk().post("/meetings", `{"title":"April","amendment_order":"by_clause"}`)
-    expect clerk().post("/meetings", `{"title":"May","amendment_order":"by_lot"}`).status() == 400
-    expect anonymous().get("/meetings").json_at("items.0")
-      == `{"id":2,"title":"April","amendment_order":"by_clause"}`
-    expect anonymous().get("/meetings").text_at("items.1.amendment_order") == "as_submitted"
-  })
-}
-
-test "meetings are listed 100 at a time" {
-  with_server(() => {
-    for _ in 0..101 { _ = clerk().post("/meetings", `{"title":"March"}`) }
-    first = anonymous().get("/meetings")
-    expect ints_of(first, "items", "id") == List.filled_by(100, at => 101 - at)
-    second = anonymous().get("/meetings?after={first.text_at("next")}")
-    expect ints_of(second, "items", "id") == [1]
-  })
-}
-
-// ## Proposals
-
-test "a member's motion is saved, with its clauses numbered" {
-  with_server(() => {
-    ann = start_meeting([park])
-    expect ann.post(motions, `{"title":"A bus","clauses":["Run a bus."],"depends_on":[1]}`).status()
-      == 201
-    kill()
-    start([])
-    listed = clerk().get("/meetings/1/proposals")
-    expect listed.json_at("proposals.0.changes.2")
-      == `{"action":"add","clause":"3","text":"Allow dogs."}`
-    expect listed.text_at("proposals.1.mover") == "Ann"
-      and listed.json_at("proposals.1.depends_on") == "[1]"
-  })
-}
-
-test "only members and the chair submit, and only those with an account read what's submitted" {
-  with_server(() => {
-    ann = start_meeting([park])
-    expect add_account("Cy", "chair").post(motions, park).int_at("number") == 2
-    expect clerk().post(motions, park).status() == 403
-    expect anonymous().post(motions, park).status() == 401
-    expect anonymous().get("/meetings/1/proposals").status() == 401
-    expect ann.post("/meetings/2/motions", park).status() == 404
-    expect ann.post(motions, `{"title":"Nothing","clauses":[]}`).status() == 400
-  })
-}
-
-test "motions that are submitted at once each get a number of their own" {
-  with_server(() => {
-    members = [start_meeting([park]), add_account("Bo"), add_account("Di")]
-    numbers = tasks.map_index(3, at => members[at].post(motions, park).int_at("number"))
-    expect numbers.sorted() == [2, 3, 4]
-  })
-}
-
-test "an amendment can be amended in turn" {
-  with_server(() => {
-    ann = start_meeting([park])
-    expect amend(ann, 1, "{remove_dogs},{add_trees}").int_at("number") == 2
-    expect amend(ann, 2, replacing("2A", "Plant oaks.")).int_at("number") == 3
-    listed = ann.get("/meetings/1/proposals")
-    expect listed.json_at("proposals.1.changes") == "[{add_trees},{remove_dogs}]"
-    expect listed.int_at("proposals.2.amends") == 2
-  })
-}
-
-test "a malformed amendment is refused" {
-  with_server(() => {
-    ann = start_meeting([park])
-    for changes in [
-      "",
-      "{remove_dogs},{remove_dogs}",
-      `{"action":"remove","clause":"3","text":"No dogs."}`,
-      `{"action":"replace","clause":"3"}`,
-      replacing("3", " "),
-      replacing("3", "No\u{0}dogs."),
-      replacing("03", "No dogs."),
-    ] {
-      expect amend(ann, 1, changes).status() == 400
-    }
-
-    for number in [0, 2] { expect amend(ann, number, remove_dogs).status() == 404 }
-    expect ann.get("/meetings/1/proposals").int_at("proposals.size") == 1
-  })
-}
-
-test "a refusal says which clause or link is at fault" {
-  with_server(() => {
-    ann = start_meeting([park])
-    _ = amend(ann, 1, add_trees)
-    _ = ann.post(motions, `{"title":"A bus","clauses":["Run a bus."],"depends_on":[1]}`)
-    missing = amend(ann, 1, replacing("2A", "Plant oaks."))
-    expect refusal(missing) == "409 clause_missing" and missing.text_at("field") == "clause 2A"
-    expect refusal(amend(ann, 2, add_trees)) == "409 clause_exists"
-    expect refusal(amend(ann, 1, add_trees)) == "409 clause_taken"
-    expect refusal(amend(ann, 1, remove_dogs, depends_on: [4])) == "400 unknown_proposal"
-    expect refusal(amend(ann, 1, remove_dogs, depends_on: [3])) == "409 circular_dependency"
-    expect refusal(amend(ann, 1, remove_dogs, conflicts_with: [1])) == "409 conflicts_with_parent"
-    expect refusal(amend(ann, 1, remove_dogs, depends_on: [2], conflicts_with: [2]))
-      == "409 depends_on_rival"
-  })
-}
-
-// ## Withdrawals
-
-test "a withdrawal is saved, and says what fell by it" {
-  with_server(() => {
-    ann = start_meeting([park])
-    _ = amend(ann, 1, add_trees)
-    _ = amend(ann, 2, replacing("2A", "Plant oaks."))
-    _ = amend(ann, 1, remove_dogs, depends_on: [3])
-    step = withdraw(ann, 2)
-    expect step.text_at("result") == "withdrawn" and step.text_at("recorded_by") == "Ann"
-    expect step.text_at("fell.0.reason") == "It amends proposal 2, which was withdrawn."
-    expect step.text_at("fell.1.reason") == "It depends on proposal 3, which fell."
-    expect statuses() == "open withdrawn fell fell"
-
-    expect refusal(withdraw(ann, 3)) == "409 settled"
-    expect refusal(amend(ann, 2, remove_dogs)) == "409 settled"
-    expect refusal(amend(ann, 1, remove_dogs, depends_on: [4])) == "409 dependency_lost"
-  })
-}
-
-test "only its mover or a clerk withdraws a proposal" {
-  with_server(() => {
-    _ = start_meeting([park])
-    expect withdraw(add_account("Bo"), 1).status() == 403
-    expect withdraw(add_account("Cy", "chair"), 1).status() == 403
-    expect withdraw(anonymous(), 1).status() == 401
-    expect withdraw(clerk(), 2).status() == 404
-    expect withdraw(clerk(), 1).text_at("recorded_by") == "admin"
-  })
-}
-
-test "an amendment that races its parent's withdrawal either falls or is refused" {
-  with_server(() => {
-    (ann, bo) = (start_meeting([park]), add_account("Bo"))
-    replies = simulate(only: [], () => tasks.map_index(2, at => {
-      if at == 0 { amend(bo, 1, add_trees) } else { withdraw(ann, 1) }
-    }))
-
-    expect (replies[0].status(), statuses()) is (201, "withdrawn fell") | (409, "withdrawn")
-  })
-}
-
-test "a proposal shows its wording while it's open, and its chain once it has fallen" {
-  with_server(() => {
-    ann = start_meeting([park])
-    _ = amend(ann, 1, add_trees)
-    _ = amend(ann, 1, remove_dogs, depends_on: [2])
-    _ = amend(ann, 3, replacing("1", "Build a wood."))
-    open = ann.get("/meetings/1/proposals/4")
-    expect open.int_at("text.size") == 2 and open.text_at("text.0.text") == "Build a wood."
-    expect ann.get("/meetings/1/proposals/5").status() == 404
-    expect anonymous().get("/meetings/1/proposals/4").status() == 401
-
-    _ = withdraw(ann, 2)
-    fallen = ann.get("/meetings/1/proposals/4")
-    expect fallen.int_at("chain.size") == 2 and not fallen.contains("Open it at dawn.")
-    expect (fallen.int_at("chain.0.because"), fallen.int_at("chain.1.because")) == (3, 2)
-    expect fallen.int_at("step.proposal") == 2 and fallen.text_at("step.result") == "withdrawn"
-  })
 }
 
 // ## The question
@@ -947,22 +714,6 @@ test "the public can't tell what an open proposal says, even if a settled one na
     expect withdraw(ann, 4).status() == 201
     expect vote(1, "carried").int_at("fell.0.proposal") == 3
     worlds.also_get(public_paths)
-  })
-}
-
-test "one meeting's proposals and results stay out of another's" {
-  with_server(() => {
-    ann = start_meeting([park])
-    _ = clerk().post("/meetings", `{"title":"April"}`)
-    expect ann.post("/meetings/2/motions", `{"title":"A bus","clauses":["Run a bus."]}`)
-        .int_at("number")
-      == 1
-    _ = put(clerk(), 1)
-    expect ann.get("/meetings/2/question").json_at("is_put") == "false"
-    _ = record(clerk(), 1, "carried")
-    expect ann.get("/meetings/2/question").json_at("text")
-      == `[{"number":"1","text":"Run a bus.","source":1}]`
-    expect anonymous().get("/meetings/2/motions/1").status() == 404
   })
 }
 
@@ -1800,60 +1551,6 @@ test "the server agrees with the model when steps are annulled and proposals are
   set_time_limit(120s)
   rule = each(AmendmentOrder.all)
   with_server(() => run_beside_the_model(rule, seed: 16 + Int(rule), annulments: 12, marks: true))
-}
-
-// ## Revoking a token while it's in use
-
-// Locks the rows that `lock` selects for a second, as a slow request would. Meanwhile it sends two
-// requests, one just after the other, and returns their replies.
-fn while_locked(lock: sql.Statement<Int>, send: fn(Int) -> Reply) -> List<Reply> {
-  replies = tasks.map_index(3, at => {
-    if at < 2 {
-      _ = tasks.sleep(100ms * (at + 1))
-      return some(send(at))
-    }
-
-    with db.Pool = db.new_pool(), db.Db = test_db.of_scene() {
-      db.transaction_no_retry(tx => {
-        _ = tx.all<Int>(lock)
-        _ = tasks.sleep(1s)
-      })
-    }
-
-    none
-  })
-
-  replies.filter_map(reply => copy reply)
-}
-
-test "a clerk can't outrun a revocation by asking for a new token" {
-  with_server(() => {
-    deputy = add_account("Di", "clerk")
-    replies = while_locked("select id from account where id = 2 for update", at => {
-      if at == 0 {
-        clerk().delete("/accounts/2/token")
-      } else {
-        deputy.post("/accounts/2/token", "")
-      }
-    })
-
-    expect replies.map(reply => reply.status()) == [204, 401]
-  })
-}
-
-test "no result is recorded with a token once its revocation has been answered" {
-  with_server(() => {
-    deputy = add_account("Di", "clerk")
-    _ = start_meeting([park])
-    _ = put(clerk(), 1)
-    replies = while_locked("select id from meeting for update", at => {
-      if at == 0 { return record(deputy, 1, "carried") }
-      expect clerk().delete("/accounts/2/token").status() == 204
-      clerk().get("/meetings/1/proposals")
-    })
-
-    expect replies[1].text_at("proposals.0.status") == statuses()
-  })
 }
 
 // ## The database

@@ -5,10 +5,9 @@ import sql
 import server/db
 import server/scenarios { Reply, TestClient, anonymous, as_user }
 import server/test_db
+import ../main { admin_token }
 
 // ## Callers
-
-pub const admin_token: Str = "the admin's token for tests"
 
 pub fn with_token(name: Str, token: Str) -> TestClient {
   as_user(name).with_header("authorization", "Bearer {token}")
