@@ -8,7 +8,6 @@ import server/db { Schema }
 import server/scenarios { Reply, TestClient, anonymous, as_user, kill, start }
 import server/test_db
 import server/two_worlds
-import ./access { Role }
 import ./agenda { Proposal, Status }
 import ./clauses
 import ./model { Desk, clauses_in_order }
@@ -17,8 +16,7 @@ import ./scenes/helpers {
   add_account, add_trees, amend, annul, budget, choose, clear_mark, clerk, fallen, final_words,
   history, insult, ints_of, is_built_on, items_of, mark, motions, move, order, park, public_paths,
   put, question, record, record_for, refusal, remove_dogs, reopened_motions, replacing,
-  start_meeting, statuses, steps, tamper, texts_of, vote, vote_again, with_token, withdraw,
-  withheld_motions,
+  start_meeting, statuses, steps, texts_of, vote, vote_again, withdraw, withheld_motions,
 }
 
 with main
@@ -27,7 +25,7 @@ pub fn with_server(scene: fn()) { test_db.run(main, database.Migrations.steps, s
 
 // Some of the migrations, by their names in database.stet, and how many come before each. That
 // can't change, since migrations are only added at the end.
-table Migration             | place: Size {
+pub table Migration         | place: Size {
   admin_has_no_stored_token | 17
   create_taken_back         | 18
   add_spared                | 19
@@ -36,7 +34,7 @@ table Migration             | place: Size {
 }
 
 // The server starts on what was `stored` by the last build that didn't have that migration.
-fn with_older_database(stored: [Sql], before: Migration, scene: fn()) {
+pub fn with_older_database(stored: [Sql], before: Migration, scene: fn()) {
   test_db.run(main, database.Migrations.steps[..before.place], inserts: stored, scene)
 }
 
@@ -403,21 +401,6 @@ test "a result that races a new putting is only recorded for the one that it nam
   })
 }
 
-test "a question that an older build put is at its first putting, and only in its own meeting" {
-  stored: List<Sql> = [
-    "insert into meeting (title, amendment_order) values ('March', 'by_clause'), ('May', 'by_clause')",
-    "insert into proposal select id, 1, null, 'The park', 1, array[]::bigint[], array[]::bigint[] from meeting",
-    "insert into clause_change select id, 1, '1', 'add', 'Build a park.' from meeting",
-    "update meeting set question = 1",
-  ]
-  with_older_database(stored, before: :create_taken_back, () => {
-    expect clerk().get(question).int_at("putting") == 1
-    _ = clerk().delete(question)
-    expect put(clerk(), 1).int_at("putting") == 2
-    expect clerk().get("/meetings/2/question").int_at("putting") == 1
-  })
-}
-
 // What the room was read at one putting.
 data Reading { proposal: Int, putting: Int, text: Text }
 
@@ -559,60 +542,6 @@ test "a fall's reason names a clause that was altered, even once a later vote ha
     expect vote(3, "carried").text_at("fell.0.reason") == reason
     _ = vote(2, "carried")
     expect ann.get("/meetings/1/proposals/4").text_at("chain.0.reason") == reason
-  })
-}
-
-// In each of two meetings, 4 restores the date and takes out the cafe, and is carried into 2. Then
-// 2 is carried, and brings down 3 and 5. Only the first meeting's motion has been carried since.
-const older_record: List<Sql> = [
-  "insert into meeting (title, amendment_order) values ('March', 'as_submitted'), ('May', 'as_submitted')",
-  """
-    insert into proposal
-    select id, number, parent, 'A proposal', 1, array[]::bigint[], array[]::bigint[]
-    from meeting, (values (1, null), (2, 1), (3, 1), (4, 2), (5, 1), (6, 2)) row (number, parent)
-    """,
-  """
-    insert into clause_change select id, row.* from meeting, (values
-      (1, '1', 'add', 'Build a park.'), (1, '2', 'add', 'Spend 100.'), (1, '3', 'add', 'Open in May.'),
-      (2, '1', 'replace', 'Build a park.'), (2, '2', 'replace', 'Spend 80.'),
-      (2, '2A', 'add', 'Add a cafe.'), (2, '3', 'replace', 'Open in June.'),
-      (3, '3', 'replace', 'Open in July.'),
-      (4, '2A', 'remove', null), (4, '3', 'replace', 'Open in May.'),
-      (5, '1', 'replace', 'Build a pool.'), (5, '2', 'replace', 'Spend 120.'),
-      (6, '2', 'replace', 'Spend 100.')) row
-    """,
-  "insert into minute select id, step, 1, now() from meeting, generate_series(1, 5 - id) step",
-  """
-    insert into fate (meeting_id, proposal, step, status, because, own, rival)
-    select id, row.* from meeting, (values
-      (4, 1, 'carried', null, null, null), (6, 2, 'rejected', null, null, null),
-      (2, 3, 'carried', null, null, null), (3, 3, 'fell', 2, 3, 2), (5, 3, 'fell', 2, 5, 2),
-      (1, 4, 'carried', null, null, null)) row (proposal, step)
-    where step <= 5 - id
-    """,
-]
-
-test "an older build's results, falls and words stand, and the clauses that it left alone are free" {
-  with_older_database(older_record, before: :add_spared, () => {
-    expect statuses() == "carried carried fell carried fell rejected"
-    expect final_words() == ["Build a park.", "Spend 80.", "Open in May."]
-    for at, clause in ["3", "1"] {
-      expect anonymous().get("{motions}/1").text_at("history.2.fell.{at}.reason")
-        == "It changes clause {clause}, as does proposal 2, which was carried."
-    }
-
-    ann = add_account("Ann")
-    for (change, status) in [
-      (replacing("1", "Build a lido."), 201),
-      (replacing("2", "Spend 90."), 409),
-      (add_trees, 201),
-      (replacing("3", "Open in July."), 201),
-    ] {
-      body = `{"title":"Again","changes":[` + change + "]}"
-      expect ann.post("/meetings/2/proposals/1/amendments", body).status() == status
-    }
-
-    expect not tamper("update {access.fates()} set spared = array[]::text[]")
   })
 }
 
@@ -947,22 +876,6 @@ test "a vote that's repeated with its key after an annulment isn't recorded agai
   })
 }
 
-test "an older build's steps can be annulled, and only in their own meeting" {
-  with_older_database(older_record, before: :add_spared, () => {
-    (ours, theirs) = (clerk().get(steps), clerk().get("/meetings/2/steps"))
-    expect is_built_on(annul(3), 4) and annul(4).status() == 201
-    expect annul(3).json_at("fell") == ours.json_at("steps.2.fell")
-    expect statuses() == "open open open carried open rejected" and order() == [2, 3, 5, 1]
-    expect theirs.int_at("steps.size") == 3 and clerk().get("/meetings/2/steps").body == theirs.body
-
-    // This time, 3 doesn't fall over the date that 4 had restored.
-    vote_again(2, "carried")
-    _ = vote(3, "carried")
-    vote_again(1, "carried")
-    expect final_words() == ["Build a park.", "Spend 80.", "Open in July."]
-  })
-}
-
 // ## Withholding a motion
 
 fn bodies(client: TestClient, paths: [Text]) -> List<Text> {
@@ -1181,22 +1094,6 @@ test "whatever fails, a mark that's answered is saved, and its retry withholds t
   })
 }
 
-test "an older build's meetings open with no marks, and a mark stays in its own meeting" {
-  stored: List<Sql> = [
-    "insert into meeting (title, amendment_order) values ('March', 'by_clause'), ('May', 'by_clause')",
-    "insert into proposal select id, 1, null, 'Insult', 1, array[]::bigint[], array[]::bigint[] from meeting",
-    "insert into clause_change select id, 1, '1', 'add', 'Rude words.' from meeting",
-    "insert into minute select id, 1, 1, now() from meeting",
-    "insert into fate (meeting_id, proposal, step, status) select id, 1, 1, 'withdrawn' from meeting",
-  ]
-  with_older_database(stored, before: :add_marked, () => {
-    expect withheld_motions() == "[]" and anonymous().get("{motions}/1").contains("Rude words.")
-    expect mark(1, :motions).status() == 204 and withheld_motions() == "[1]"
-    expect anonymous().get("/meetings/2/motions/1").contains("Rude words.")
-    expect clerk().put("/meetings/3/motions/1/withholding", "").status() == 404
-  })
-}
-
 // ## Withholding an amendment
 
 test "a withheld amendment and its own keep their entries in the public record, but not their words" {
@@ -1313,21 +1210,6 @@ test "an amendment that has ever been carried is only hidden with a proposal abo
     expect refusal(mark(3)) == "409 cannot_withhold"
     expect anonymous().get("{motions}/1").contains("Lido") and mark(2).status() == 204
     expect history(1) == [1, 2, 3] and not anonymous().get("{motions}/1").contains("Lido")
-  })
-}
-
-test "a carried motion that an older build withheld is public again" {
-  stored: List<Sql> = [
-    "insert into meeting (title, amendment_order, marked) values ('March', 'by_clause', array[1])",
-    "insert into proposal values (1, 1, null, 'Park', 1, array[]::bigint[], array[]::bigint[])",
-    "insert into clause_change values (1, 1, '1', 'add', 'Build a park.')",
-    "insert into minute select 1, step, 1, now() from generate_series(1, 2) step",
-    "insert into fate (meeting_id, proposal, step, status) values (1, 1, 1, 'carried')",
-    "insert into annulment values (1, 1, 'Misheard.', 1, now())",
-    "insert into fate (meeting_id, proposal, step, status) values (1, 1, 2, 'withdrawn')",
-  ]
-  with_older_database(stored, before: :mark_amendments, () => {
-    expect withheld_motions() == "[]" and history(1) == [1, 2]
   })
 }
 
@@ -1551,99 +1433,6 @@ test "the server agrees with the model when steps are annulled and proposals are
   set_time_limit(120s)
   rule = each(AmendmentOrder.all)
   with_server(() => run_beside_the_model(rule, seed: 16 + Int(rule), annulments: 12, marks: true))
-}
-
-// ## The database
-
-test "the database refuses to rewrite the record" {
-  with_server(() => {
-    _ = start_meeting([park])
-    _ = vote(1, "carried")
-    expect tamper("update {access.meetings()} set title = 'April'")
-    expect not tamper("update {access.proposals()} set title = 'The pool'")
-    expect not tamper("update {access.changes()} set text = 'Build a pool.'")
-    expect not tamper("delete from {access.changes()}")
-    expect not tamper("update {access.minutes()} set in_favor = 9")
-    expect not tamper("update {access.fates()} set status = 'rejected'")
-    expect not tamper("delete from {access.fates()}")
-  })
-}
-
-fn slip_in_result(proposal: Int, step: Int) -> Bool {
-  tamper("""
-    insert into {access.fates()} (meeting_id, proposal, step, status)
-    values (1, {proposal}, {step}, 'rejected')
-    """)
-}
-
-test "the database keeps each annulment, and allows a proposal one result that stands" {
-  with_server(() => {
-    _ = start_meeting([park]).post(motions, park)
-    _ = vote(1, "carried")
-    expect tamper(
-      "insert into {access.minutes()} (meeting_id, step, recorded_by, at) values (1, 2, 1, now())"
-    )
-    expect not slip_in_result(1, step: 1) and not slip_in_result(1, step: 2)
-    expect tamper("""
-      insert into {access.annulments()} (meeting_id, step, reason, recorded_by, at)
-      values (1, 1, 'Misheard.', 1, now())
-      """)
-    expect not slip_in_result(2, step: 1) and slip_in_result(1, step: 2)
-    expect statuses() == "rejected open"
-    expect not tamper("update {access.annulments()} set reason = 'None.'")
-    expect not tamper("delete from {access.annulments()}")
-  })
-}
-
-test "a token that an older build issued to the first clerk is revoked, and the others are kept" {
-  issued: List<Sql> = [
-    "insert into account (name, role) values ('Di', 'clerk')",
-    "update account set token_hash = sha256(('the old token of ' || name)::bytea)",
-  ]
-  with_older_database(issued, before: :admin_has_no_stored_token, () => {
-    expect with_token("old admin", "the old token of admin").get("/accounts").status() == 401
-    expect with_token("Di", "the old token of Di").get("/accounts").status() == 200
-    expect not tamper("update account set token_hash = 'x' where id = 1")
-  })
-}
-
-fn slip_in_clause(clause: Str) -> Bool {
-  tamper("""
-    insert into {access.changes()} (meeting_id, proposal, clause, action, text)
-    values (1, 1, {clause}, 'add', 'Charge a fee.')
-    """)
-}
-
-test "the database refuses a new clause for a proposal that has been put, or settled" {
-  with_server(() => {
-    _ = start_meeting([park])
-    expect slip_in_clause("4")
-    _ = put(clerk(), 1)
-    expect not slip_in_clause("5")
-    _ = record(clerk(), 1, "carried")
-    expect not slip_in_clause("6")
-  })
-}
-
-test "a meeting whose rows break a rule is an error, and not a wrong answer" {
-  with_server(() => {
-    ann = start_meeting([park])
-    _ = vote(1, "carried")
-    expect tamper("""
-      insert into {access.proposals()} (meeting_id, number, parent, title, mover, depends_on, conflicts_with)
-      values (1, 2, 1, 'Too late', 2, array[]::bigint[], array[]::bigint[])
-      """)
-    expect ann.get("/meetings/1/order").status() == 500
-  })
-}
-
-test "a meeting whose saved question is already settled is an error" {
-  with_server(() => {
-    ann = start_meeting([park])
-    _ = vote(1, "carried")
-    expect tamper("update {access.meetings()} set question = 1")
-    expect ann.get("/meetings/1/order").status() == 500
-  })
 }
 
 // ## Every route
