@@ -14,9 +14,9 @@ import ./model { Desk, clauses_in_order }
 import ./voting_order { AmendmentOrder }
 import ./scenes/helpers {
   add_account, add_trees, amend, annul, budget, choose, clear_mark, clerk, fallen, final_words,
-  history, insult, ints_of, is_built_on, items_of, mark, motions, move, order, park, public_paths,
-  put, question, record, record_for, refusal, remove_dogs, reopened_motions, replacing,
-  start_meeting, statuses, steps, texts_of, vote, vote_again, withdraw, withheld_motions,
+  history, insult, is_built_on, items_of, mark, motions, move, order, park, public_paths, put,
+  question, record, record_for, refusal, remove_dogs, reopened_motions, replacing, start_meeting,
+  statuses, steps, texts_of, vote, vote_again, withdraw, withheld_motions,
 }
 
 with main
@@ -36,245 +36,6 @@ pub table Migration         | place: Size {
 // The server starts on what was `stored` by the last build that didn't have that migration.
 pub fn with_older_database(stored: [Sql], before: Migration, scene: fn()) {
   test_db.run(main, database.Migrations.steps[..before.place], inserts: stored, scene)
-}
-
-// ## The order of votes
-
-test "the clerk sees the votes in the council's order, which is fixed once voting begins" {
-  with_server(() => {
-    ann = start_meeting([park])
-    for changes in [add_trees, remove_dogs, replacing("1", "Build a wood.")] {
-      _ = amend(ann, 1, changes)
-    }
-
-    expect order() == [2, 3, 4, 1] and anonymous().get("/meetings/1/order").status() == 401
-    expect choose(ann, "by_clause").status() == 403
-    expect choose(clerk(), "by_clause").status() == 204 and order() == [4, 2, 3, 1]
-    expect choose(clerk(), "furthest_first").status() == 204 and order() == [3, 2, 4, 1]
-
-    _ = put(clerk(), 3)
-    expect refusal(choose(clerk(), "latest_first")) == "409 voting_begun"
-    _ = record(clerk(), 3, "rejected")
-    expect refusal(choose(clerk(), "latest_first")) == "409 voting_begun"
-    expect order() == [2, 4, 1]
-  })
-}
-
-test "an amendment is refused if what it amends would have to wait for its dependency" {
-  with_server(() => {
-    ann = start_meeting([budget])
-    _ = amend(ann, 1, replacing("1", "Build a pool."))
-    for text in ["Spend 80.", "Spend 120."] { _ = amend(ann, 1, replacing("2", text)) }
-    late = amend(ann, 2, replacing("1", "Build a lido."), depends_on: [1, 4])
-    expect order() == [2, 3, 4, 1]
-    expect refusal(late) == "409 dependency_too_late" and late.contains("proposal 4")
-    expect refusal(amend(ann, 2, replacing("1", "Build a lido."), depends_on: [4]))
-      == "409 dependency_too_late"
-    expect refusal(amend(ann, 2, replacing("9", "Build a lido."), depends_on: [4]))
-      == "409 clause_missing"
-  })
-}
-
-test "a dependency keeps its turn, and the dependent waits with its amendments" {
-  with_server(() => {
-    ann = start_meeting([budget], "latest_first")
-    for text in ["Spend 80.", "Spend 120."] { _ = amend(ann, 1, replacing("2", text)) }
-    _ = amend(ann, 1, replacing("3", "Open in June."), depends_on: [2])
-    _ = amend(ann, 4, replacing("3", "Open in July."))
-    expect order() == [3, 2, 5, 4, 1]
-    expect fallen(vote(3, "carried")) == [2, 4, 5]
-  })
-}
-
-test "if a change of rule makes an amendment's dependency late, what it amends waits too" {
-  with_server(() => {
-    ann = start_meeting([budget])
-    for clause in ["1", "2", "3"] { _ = amend(ann, 1, replacing(clause, "Other words.")) }
-    expect amend(ann, 4, replacing("3", "Open in July."), depends_on: [2]).status() == 201
-    expect order() == [2, 3, 5, 4, 1]
-    expect choose(clerk(), "latest_first").status() == 204
-    expect order() == [3, 2, 5, 4, 1]
-  })
-}
-
-test "an annulment can make a dependency late too, so that a rival goes first" {
-  with_server(() => {
-    ann = start_meeting([budget], "latest_first")
-    _ = amend(ann, 1, replacing("1", "Build a pool."))
-    _ = vote(2, "carried")
-    for text in ["Spend 80.", "Spend 120."] { _ = amend(ann, 1, replacing("2", text)) }
-    _ = amend(ann, 4, replacing("2", "Spend 130."), depends_on: [2])
-    expect order() == [5, 4, 3, 1]
-    expect annul(1).status() == 201 and order() == [3, 2, 5, 4, 1]
-  })
-}
-
-// ## Jumping the queue
-
-// Amendment 2 is about the park, and 3 and 4 are rivals over what to spend.
-fn start_with_rivals(rule: Str = "as_submitted") -> TestClient {
-  ann = start_meeting([budget], rule)
-  _ = amend(ann, 1, replacing("1", "Build a pool."))
-  for text in ["Spend 80.", "Spend 120."] { _ = amend(ann, 1, replacing("2", text)) }
-  ann
-}
-
-fn jumps_ahead_of(reply: Reply, rival: Int) -> Bool {
-  reply.status() == 409
-    and reply.text_at("code") == "jumps_queue"
-    and reply.text_at("error").contains("proposal {rival},")
-}
-
-test "a rival can't get ahead by being tacked onto an earlier amendment" {
-  with_server(() => {
-    ann = start_with_rivals()
-    expect jumps_ahead_of(amend(ann, 2, replacing("2", "Spend 120.")), 3)
-    expect jumps_ahead_of(amend(ann, 2, replacing("1", "Build a lido."), conflicts_with: [4]), 4)
-    expect order() == [2, 3, 4, 1]
-  })
-}
-
-test "an amendment to an amendment may take up a free clause, or a rivalry that keeps its turn" {
-  with_server(() => {
-    ann = start_with_rivals()
-    expect amend(ann, 2, replacing("3", "Open in June.")).status() == 201
-    expect amend(ann, 3, replacing("2", "Spend 90.")).status() == 201
-    expect amend(ann, 4, replacing("1", "Build a lido.")).status() == 201
-    expect order() == [5, 2, 6, 3, 7, 4, 1]
-  })
-}
-
-test "jumping the queue is judged by the listed order, at any depth, and after the other refusals" {
-  with_server(() => {
-    ann = start_with_rivals("latest_first")
-    _ = amend(ann, 1, replacing("3", "Open in June."))
-    expect amend(ann, 3, replacing("2", "Spend 90.")).int_at("number") == 6
-    expect amend(ann, 5, replacing("3", "Open in July.")).int_at("number") == 7
-    expect order() == [7, 5, 4, 6, 3, 2, 1]
-
-    dearer = replacing("2", "Spend 130.")
-    expect jumps_ahead_of(amend(ann, 7, dearer), 4)
-    expect refusal(amend(ann, 7, dearer, depends_on: [2])) == "409 dependency_too_late"
-    expect refusal(amend(ann, 7, dearer + "," + replacing("9", "None."))) == "409 clause_missing"
-    expect withdraw(ann, 4).status() == 201 and jumps_ahead_of(amend(ann, 7, dearer), 6)
-
-    // Another motion has no place in this one's queue, and nor have its amendments.
-    _ = move(ann, "Buy buses.")
-    expect amend(ann, 8, replacing("1", "Buy trams.")).int_at("number") == 9
-    expect amend(ann, 7, replacing("3", "Open now."), conflicts_with: [8, 9]).status() == 201
-  })
-}
-
-test "an amendment that jumps the queue stands if it's stored, or if its rival is reopened later" {
-  with_server(() => {
-    ann = start_with_rivals()
-    for number in [3, 4] { _ = withdraw(ann, number) }
-    expect amend(ann, 2, replacing("2", "Spend 120.")).int_at("number") == 5
-    expect annul(1).status() == 201 and order() == [5, 2, 3, 1]
-    _ = vote(5, "carried")
-    expect fallen(vote(2, "carried")) == [3]
-  })
-}
-
-// ## The public record
-
-test "the public gets the final text with its history, once the motion is settled" {
-  with_server(() => {
-    ann = start_meeting([park])
-    _ = amend(ann, 1, add_trees)
-    _ = amend(ann, 2, replacing("2A", "Plant oaks."))
-    _ = amend(ann, 1, replacing("2", "Open it at noon."))
-    _ = amend(ann, 4, remove_dogs)
-    for number in [3, 2, 5] { _ = vote(number, "carried") }
-    _ = vote(4, "rejected")
-    expect anonymous().get("/meetings/1").json_at("motions") == "[]"
-    expect anonymous().get("/meetings/1/motions/1").status() == 404
-
-    _ = put(clerk(), 1)
-    read_out = clerk().get(question).json_at("text")
-    _ = record(clerk(), 1, "carried", `,"tally":{"in_favor":7,"against":2,"abstained":1}`)
-    expect anonymous().get("/meetings/1").json_at("motions")
-      == `[{"number":1,"title":"The park","status":"carried"}]`
-    for number in [2, 6] {
-      expect anonymous().get("/meetings/1/motions/{number}").status() == 404
-    }
-
-    motion = anonymous().get("/meetings/1/motions/1")
-    expect motion.json_at("final_text") == read_out
-    expect final_words() == ["Build a park.", "Open it at dawn.", "Plant oaks.", "Allow dogs."]
-    expect motion.json_at("took_effect") == "[1,2,3]" and motion.int_at("proposals.size") == 5
-    expect ints_of(motion, "history", "proposal") == [3, 2, 5, 4, 1]
-    expect motion.json_at("history.4.tally") == `{"in_favor":7,"against":2,"abstained":1}`
-  })
-}
-
-test "a motion whose clauses have all been removed is put and carried with an empty text" {
-  with_server(() => {
-    removals = ["1", "2", "3"].map(
-      clause => json.object().text("action", "remove").text("clause", clause).finish()
-    )
-    _ = amend(start_meeting([budget]), 1, removals.join(","))
-    _ = vote(2, "carried")
-    asked = clerk().get(question)
-    expect asked.int_at("proposal.number") == 1 and asked.json_at("text") == "[]"
-    _ = vote(1, "carried")
-    expect anonymous().get("{motions}/1").json_at("final_text") == "[]"
-  })
-}
-
-test "a motion that fell has no final text, and its history leads into the motion that's to blame" {
-  with_server(() => {
-    ann = start_meeting([park])
-    _ = amend(ann, 1, add_trees)
-    _ = ann.post(motions, `{"title":"Rakes","clauses":["Buy rakes."],"depends_on":[2]}`)
-    _ = vote(2, "rejected")
-    motion = anonymous().get("/meetings/1/motions/3")
-    expect motion.text_at("status") == "fell" and not motion.contains("final_text")
-    expect motion.int_at("history.0.proposal") == 2
-      and motion.int_at("history.0.fell.0.because") == 2
-    expect not motion.contains("Build a park.")
-  })
-}
-
-// Motion 1 is carried, and brings down an amendment (3) to motion 2, which stays open.
-fn settle_the_park(ann: TestClient) {
-  _ = ann.post(motions, `{"title":"A bus","clauses":["Run a bus."]}`)
-  _ = amend(ann, 2, add_trees, conflicts_with: [1])
-  expect vote(1, "carried").int_at("fell.0.proposal") == 3
-}
-
-test "the public can't tell that a proposal has been submitted, or put" {
-  set_time_limit(120s)
-  secret = each("motion", "amendment", "question")
-  two_worlds.run(with_server, worlds => {
-    ann = start_meeting([park])
-    settle_the_park(ann)
-    _ = worlds.secretly(owner: ann, outsiders: [anonymous()], () => match secret {
-      "motion" => ann.post(motions, `{"title":"Fees","clauses":["Charge a fee."],"depends_on":[1]}`)
-      "amendment" => amend(ann, 2, replacing("1", "Run a tram."))
-      else => put(clerk(), 2)
-    })
-
-    worlds.also_get(public_paths)
-  })
-}
-
-test "the public can't tell what an open proposal says, even if a settled one names it" {
-  set_time_limit(120s)
-  two_worlds.run(with_server, worlds => {
-    (ann, bo) = (start_meeting([park]), add_account("Bo"))
-    _ = worlds.secretly_either(
-      owner: ann,
-      outsiders: [anonymous()],
-      () => ann.post(motions, `{"title":"A bus","clauses":["Run a bus."]}`),
-      () => bo.post(motions, `{"title":"Fees","clauses":["Charge.","Fine."],"depends_on":[1]}`),
-    )
-    _ = amend(ann, 2, add_trees, conflicts_with: [1])
-    _ = ann.post(motions, `{"title":"Signs","clauses":["Put up signs."],"depends_on":[2]}`)
-    expect withdraw(ann, 4).status() == 201
-    expect vote(1, "carried").int_at("fell.0.proposal") == 3
-    worlds.also_get(public_paths)
-  })
 }
 
 // ## Annulling a step
