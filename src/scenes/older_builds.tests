@@ -5,8 +5,7 @@ import ../access
 import ../main { with_older_database }
 import ./helpers {
   add_account, add_trees, annul, clerk, final_words, history, is_built_on, mark, motions, order,
-  park, put, question, replacing, statuses, steps, tamper, vote, vote_again, with_token,
-  withheld_motions,
+  put, question, replacing, statuses, steps, tamper, vote, vote_again, with_token, withheld_motions,
 }
 
 with main
