@@ -1,6 +1,9 @@
-// How a meeting stands. Each request that changes a meeting calls one method here.
+// How a meeting stands. Each request that changes a meeting calls one method, here or in a part.
+part proceedings/annulling
 part proceedings/proofs
+part proceedings/restoring
 part proceedings/rules
+part proceedings/withholding
 
 import error
 import json { Json }
@@ -49,36 +52,7 @@ pub type Proceedings {
   claim every method { never_reuses_a_putting(old self, self) }
   claim every method { keeps_marks_apart(old self, self) }
 
-// Returns none if what was saved breaks a rule.
-pub fn Proceedings.restore(
-  rule: AmendmentOrder,
-  take agenda: Agenda,
-  take minutes: List<Minute>,
-  question: Number?,
-  take taken_back: TakenBack,
-  take annulled: Annulled = Map(),
-  take marked: Marked = Set(),
-) -> Proceedings? {
-  claim (result is not none) == keeps_its_rules(agenda, minutes, question, annulled)
-  claim if result is some(it) {
-    it.rule == rule
-      and identical(it.agenda, agenda)
-      and it.minutes == minutes
-      and it.question == question
-      and identical(it.taken_back, taken_back)
-      and identical(it.annulled, annulled)
-      and identical(it.marked, marked)
-  }
-
-  if minutes.size != agenda.steps or voting_order.has_circle(agenda) { return none }
-  if not annulments.are_sound(annulled, agenda) { return none }
-  if question is some(put)
-      and not (agenda.has(put) and agenda.is_open(put) and agenda.is_ready_for_vote(put)) {
-    return none
-  }
-
-  Proceedings { rule, agenda, minutes, question, taken_back, annulled, marked }
-}
+// ## Reading the steps
 
 // What a step settled, whether or not it has been annulled since.
 pub fn Proceedings.settled_in(self, step: Int) -> List<Number> {
@@ -99,6 +73,8 @@ pub fn Proceedings.outcome_in(self, step: Int, number: Number) -> Outcome {
   if @agenda.fate(number) is some(fate) and fate.step == step { return fate.outcome }
   panic("the step settled it")
 }
+
+// ## The order of votes
 
 pub fn Proceedings.choose_rule(edit self, rule: AmendmentOrder) {
   has_voted = @agenda.numbers().any(number => @agenda.status(number) is :carried | :rejected)
@@ -126,6 +102,8 @@ pub fn Proceedings.next_vote(self) -> Number? {
 
   @question else @remaining_votes().first()
 }
+
+// ## Taking a vote
 
 pub fn Proceedings.put_question(edit self, number: Number) {
   claim if (old self).next_vote() returns next { succeeds == (next == number) }
@@ -180,6 +158,8 @@ pub fn Proceedings.record_vote(
   @question = none
 }
 
+// ## Submitting and withdrawing
+
 fn Proceedings.check_not_frozen(self) {
   if @question is some(number) {
     fail error.conflict("proposal {number} is being voted on", code: "vote_in_progress")
@@ -222,120 +202,4 @@ pub fn Proceedings.withdraw(edit self, number: Number, minute: Minute) {
   @check_not_frozen()
   @agenda.withdraw(number) catch refusal { fail refusals.of_agenda(refusal) }
   @minutes.push(minute)
-}
-
-pub fn Proceedings.annul(edit self, step: Int, take annulment: Annulment) {
-  claim if fails { identical(self, old self) }
-  claim if succeeds {
-    is_reopening(old @agenda, @agenda, step) and @annulled.get(step)?.annulment == old annulment
-  }
-
-  // It's only refused for one of these reasons, and always is for any of them.
-  claim succeeds
-    == (1 <= step <= old @agenda.steps
-      and old @question is none
-      and not (old @annulled).has(step)
-      and not is_built_on(old @agenda, step)
-      and reopens_no_circle(old @agenda, step)
-      and (old @annulled).size < 100)
-
-  claim if succeeds {
-    every number: Number {
-      was = fate_of(old @agenda.fates, number)
-      putting_of(self, number)
-        == putting_of(old self, number) + if is_vote(was) and was?.step == step { 1 } else { 0 }
-    }
-  }
-
-  if not (1 <= step <= @agenda.steps) { fail error.not_found() }
-  @check_not_frozen()
-  if @annulled.has(step) {
-    fail error.conflict("step {step} has already been annulled", code: "already_annulled")
-  }
-
-  // It's tried on a copy, so that a refusal leaves the agenda as it was.
-  var reopened = copy @agenda
-  reopened.reopen(step) catch refusal { fail refusals.of_agenda(refusal) }
-  if voting_order.has_circle(reopened) {
-    fail error.conflict("votes would wait for each other in a circle", code: "circular_dependency")
-  }
-
-  if @annulled.size >= quotas.max_annulments {
-    fail error.conflict("a meeting holds {quotas.max_annulments} annulments", code: "meeting_full")
-  }
-
-  kept = AnnulledStep { annulment, fates: @agenda.fates_of_step(step) }
-  proof annulments.step_is_whole(@agenda, step, kept.fates)
-  voted = kept.voted_on()
-  prove every number: Number {
-    (voted == number)
-      == (is_vote(fate_of(@agenda.fates, number)) and fate_of(@agenda.fates, number)?.step == step)
-  } by {
-    if voted is some(it) and is_vote(fate_of(@agenda.fates, number)) {
-      agenda.step_has_one_vote(@agenda, it, number)
-    }
-  }
-
-  if voted is some(number) { @taken_back.get_or_insert(number, 0) += 1 }
-  @annulled[step] = kept
-  @agenda = reopened
-}
-
-// ## Withholding a proposal from the public
-
-pub fn Proceedings.is_withheld(self, number: Number) -> Bool {
-  claim result == is_withheld_proposal(self, number)
-
-  @marked.has(number)
-    and @agenda.has(number)
-    and @is_dropped(number)
-    and not @was_once_carried(number)
-}
-
-// Returns the proposals whose titles and words the public isn't shown.
-pub fn Proceedings.hidden(self) -> List<Number> {
-  claim is_ascending(result)
-  claim every number: Number { result.has(number) == is_hidden(self, number) }
-
-  @agenda.numbers().filter(number => @agenda.levels(number).any(level => @is_withheld(level)))
-}
-
-pub fn Proceedings.mark(edit self, number: Number) {
-  claim succeeds == can_be_withheld(old self, number)
-  claim same_but_for_marks(old self, self)
-  claim every it: Number {
-    @marked.has(it) == ((old @marked).has(it) or (succeeds and it == number))
-  }
-
-  if not @agenda.has(number) { fail error.not_found() }
-  kind: Literal = if @agenda.has_motion(number) { "motion" } else { "amendment" }
-  if not @is_dropped(number) {
-    fail error.conflict("{kind} {number} is neither withdrawn nor fallen", code: "cannot_withhold")
-  }
-
-  if @was_once_carried(number) {
-    fail error.conflict("{kind} {number} was once carried", code: "cannot_withhold")
-  }
-
-  @marked.add(number)
-}
-
-pub fn Proceedings.clear_mark(edit self, number: Number) {
-  claim succeeds == (number <= old @agenda.proposals.size)
-  claim same_but_for_marks(old self, self)
-  claim every it: Number {
-    @marked.has(it) == ((old @marked).has(it) and (fails or it != number))
-  }
-
-  if not @agenda.has(number) { fail error.not_found() }
-  _ = @marked.swap_remove(number)
-}
-
-fn Proceedings.is_dropped(self, number: Number) -> Bool {
-  @agenda.status(number) is :withdrawn | :fell
-}
-
-// Whether it was carried by a vote that has been annulled.
-fn Proceedings.was_once_carried(self, number: Number) -> Bool {
-  @annulled.any((_, it) => it.fates.get(number)?.outcome == :carried)
 }
