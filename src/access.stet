@@ -141,7 +141,8 @@ Annulments is tables.Shared { name = "annulment" }
 
 pub fn annulments() -> sql.Writable<Annulments, sql.Everyone> { Annulments.rows() }
 
-pub type TakenBack {}
-TakenBack is tables.Shared { name = "taken_back" }
+// This table was named before an annulled vote could use up a putting too.
+pub type UsedPuttings {}
+UsedPuttings is tables.Shared { name = "taken_back" }
 
-pub fn taken_back() -> sql.Writable<TakenBack, sql.Everyone> { TakenBack.rows() }
+pub fn used_puttings() -> sql.Writable<UsedPuttings, sql.Everyone> { UsedPuttings.rows() }

@@ -24,8 +24,9 @@ pub data Tally is Json { in_favor: Count, against: Count, abstained: Count = 0 }
 // Who recorded a vote or a withdrawal, and when. A vote has a tally if it was counted.
 pub data Minute { recorded_by: Int, at: Moment, tally: Tally? = none }
 
-// How many times each proposal's question has been taken back or its vote annulled, if ever.
-pub type TakenBack = Map<Number, Count>
+// How many of each proposal's puttings are used up, if any. One is used up when its question is
+// taken back, or its vote is annulled.
+pub type UsedPuttings = Map<Number, Count>
 
 // The proposals that a clerk has marked. A mark only has an effect while its proposal is dropped,
 // and has none once that has ever been carried.
@@ -38,7 +39,7 @@ pub type Proceedings {
   // The proposal that has been put to the room. The agenda is frozen until its result is recorded,
   // so that a late amendment or withdrawal can't change what's being voted on.
   pub readonly question: Number?,
-  pub readonly taken_back: TakenBack,
+  pub readonly used_puttings: UsedPuttings,
   pub readonly annulled: Annulled,
   pub readonly marked: Marked,
 }
@@ -108,7 +109,7 @@ pub fn Proceedings.next_vote(self) -> Number? {
 pub fn Proceedings.put_question(edit self, number: Number) {
   claim if (old self).next_vote() returns next { succeeds == (next == number) }
   claim if succeeds { @question == number }
-  claim identical(@taken_back, old @taken_back)
+  claim identical(@used_puttings, old @used_puttings)
 
   next = @next_vote() else fail error.conflict("no proposal is open", code: "not_next")
   if number != next {
@@ -119,7 +120,7 @@ pub fn Proceedings.put_question(edit self, number: Number) {
 }
 
 // How many times a proposal has been put, counting the time that it's put now, or will be next.
-pub fn Proceedings.putting(self, number: Number) -> Int { (@taken_back.get(number) else 0) + 1 }
+pub fn Proceedings.putting(self, number: Number) -> Int { (@used_puttings.get(number) else 0) + 1 }
 
 pub fn Proceedings.take_question_back(edit self) {
   claim @question is none
@@ -129,7 +130,7 @@ pub fn Proceedings.take_question_back(edit self) {
   }
 
   put = @question else return
-  @taken_back.get_or_insert(put, 0) += 1
+  @used_puttings.get_or_insert(put, 0) += 1
   @question = none
 }
 

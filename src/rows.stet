@@ -5,7 +5,7 @@ import sql { Row }
 import ./agenda { Agenda, Cause, Conflict, Fate, Link, Number, Outcome, Proposal, Status, fate_of }
 import ./annulments { Annulled, AnnulledStep, Annulment }
 import ./clauses { ClauseNumber, WrittenChange }
-import ./proceedings { Count, Marked, Minute, Proceedings, TakenBack, Tally, adds_to, recorded }
+import ./proceedings { Count, Marked, Minute, Proceedings, UsedPuttings, Tally, adds_to, recorded }
 import ./voting_order { AmendmentOrder }
 
 // Proposals and minutes are in order, and the others may be in any. An annulled step keeps its
@@ -89,7 +89,7 @@ pub fn added(meeting_id: Int, before: Proceedings, after: Proceedings) -> Rows {
 pub fn restore(
   rule: AmendmentOrder,
   question: Number?,
-  take taken_back: TakenBack,
+  take used_puttings: UsedPuttings,
   take marked: Marked,
   rows: Rows,
 ) -> Proceedings? {
@@ -97,7 +97,7 @@ pub fn restore(
     if are_record_of(rows, saved)
         and saved.rule == rule
         and saved.question == question
-        and saved.taken_back == taken_back
+        and saved.used_puttings == used_puttings
         and saved.marked == marked {
       result == saved
     }
@@ -134,7 +134,7 @@ pub fn restore(
     annulments.loading_keeps_the_record(saved.annulled, annulled, saved.agenda, restored)
   }
 
-  Proceedings.restore(rule, restored, minutes, question, taken_back, annulled, marked)
+  Proceedings.restore(rule, restored, minutes, question, used_puttings, annulled, marked)
 }
 
 // ## Proposals

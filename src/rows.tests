@@ -56,7 +56,7 @@ test "an annulment only adds its own row, and a proposal that's settled again is
   saved.minutes += later.minutes
   saved.fates += later.fates
   if each(true, false) { saved.fates.reverse() }
-  expect restore(:as_submitted, none, meeting.taken_back, Set(), saved) == meeting
+  expect restore(:as_submitted, none, meeting.used_puttings, Set(), saved) == meeting
 }
 
 test "a gap in the proposals or the minutes is refused" {

@@ -22,7 +22,7 @@ data MeetingRow is Row {
   marked: List<Number>,
 }
 
-data TakenBackRow is Row { proposal: Number, times: Count }
+data UsedPuttingsRow is Row { proposal: Number, times: Count }
 
 pub fn load(edit tx: Tx, id: Int) -> Meeting {
   row = error.found(tx.find<MeetingRow>(access.meetings(), id))
@@ -49,7 +49,7 @@ pub fn change(
   var after = copy before
   keeping_the_rules(edit after, apply)
   save(edit tx, rows.added(id, before, after))
-  save_taken_back(edit tx, id, before, after)
+  save_used_puttings(edit tx, id, before, after)
   tx.must_change("""
     update {access.meetings()}
     set amendment_order = {after.rule}, question = {after.question},
@@ -90,10 +90,15 @@ fn load_proceedings(edit tx: Tx, meeting: MeetingRow) -> Proceedings {
     annulments: tx.all<AnnulmentRow>("select * from {access.annulments()} where meeting_id = {id}"),
   }
 
-  counts = tx.all<TakenBackRow>("select * from {access.taken_back()} where meeting_id = {id}")
-  taken_back = Map.of(counts, row => (row.proposal, row.times))
-  rows.restore(meeting.amendment_order, meeting.question, taken_back, Set.of(meeting.marked), saved)
-    else fail error.other("the rows of meeting {id} break its rules")
+  counts = tx.all<UsedPuttingsRow>("select * from {access.used_puttings()} where meeting_id = {id}")
+  used_puttings = Map.of(counts, row => (row.proposal, row.times))
+  rows.restore(
+    meeting.amendment_order,
+    meeting.question,
+    used_puttings,
+    Set.of(meeting.marked),
+    saved,
+  ) else fail error.other("the rows of meeting {id} break its rules")
 }
 
 fn save(edit tx: Tx, added: Rows) {
@@ -104,11 +109,11 @@ fn save(edit tx: Tx, added: Rows) {
   for row in added.annulments { tx.insert(access.annulments(), row) }
 }
 
-fn save_taken_back(edit tx: Tx, id: Int, before: Proceedings, after: Proceedings) {
-  for proposal, times in after.taken_back {
-    if before.taken_back.get(proposal) == times { continue }
+fn save_used_puttings(edit tx: Tx, id: Int, before: Proceedings, after: Proceedings) {
+  for proposal, times in after.used_puttings {
+    if before.used_puttings.get(proposal) == times { continue }
     tx.execute("""
-      insert into {access.taken_back()} (meeting_id, proposal, times) values ({id}, {proposal}, {times})
+      insert into {access.used_puttings()} (meeting_id, proposal, times) values ({id}, {proposal}, {times})
       on conflict (meeting_id, proposal) do update set times = excluded.times
       """)
   }

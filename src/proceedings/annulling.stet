@@ -53,7 +53,7 @@ pub fn Proceedings.annul(edit self, step: Int, take annulment: Annulment) {
     }
   }
 
-  if voted is some(number) { @taken_back.get_or_insert(number, 0) += 1 }
+  if voted is some(number) { @used_puttings.get_or_insert(number, 0) += 1 }
   @annulled[step] = kept
   @agenda = reopened
 }

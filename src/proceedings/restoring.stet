@@ -8,7 +8,7 @@ pub fn Proceedings.restore(
   take agenda: Agenda,
   take minutes: List<Minute>,
   question: Number?,
-  take taken_back: TakenBack,
+  take used_puttings: UsedPuttings,
   take annulled: Annulled = Map(),
   take marked: Marked = Set(),
 ) -> Proceedings? {
@@ -18,7 +18,7 @@ pub fn Proceedings.restore(
       and identical(it.agenda, agenda)
       and it.minutes == minutes
       and it.question == question
-      and identical(it.taken_back, taken_back)
+      and identical(it.used_puttings, used_puttings)
       and identical(it.annulled, annulled)
       and identical(it.marked, marked)
   }
@@ -30,5 +30,5 @@ pub fn Proceedings.restore(
     return none
   }
 
-  Proceedings { rule, agenda, minutes, question, taken_back, annulled, marked }
+  Proceedings { rule, agenda, minutes, question, used_puttings, annulled, marked }
 }

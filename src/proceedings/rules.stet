@@ -11,7 +11,7 @@ pub spec fn recorded(meeting: Proceedings, step: Int, number: Number) -> Fate? {
 }
 
 pub spec fn putting_of(meeting: Proceedings, number: Number) -> Int {
-  if meeting.taken_back.get(number) is some(times) { times + 1 } else { 1 }
+  if meeting.used_puttings.get(number) is some(times) { times + 1 } else { 1 }
 }
 
 spec fn reopens_no_circle(agenda: Agenda, step: Int) -> Bool {

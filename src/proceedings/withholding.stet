@@ -7,7 +7,7 @@ pub fn Proceedings.is_withheld(self, number: Number) -> Bool {
   @marked.has(number)
     and @agenda.has(number)
     and @is_dropped(number)
-    and not @was_once_carried(number)
+    and not @was_carried_in_annulled_step(number)
 }
 
 // Returns the proposals whose titles and words the public isn't shown.
@@ -31,7 +31,7 @@ pub fn Proceedings.mark(edit self, number: Number) {
     fail error.conflict("{kind} {number} is neither withdrawn nor fallen", code: "cannot_withhold")
   }
 
-  if @was_once_carried(number) {
+  if @was_carried_in_annulled_step(number) {
     fail error.conflict("{kind} {number} was once carried", code: "cannot_withhold")
   }
 
@@ -53,7 +53,7 @@ fn Proceedings.is_dropped(self, number: Number) -> Bool {
   @agenda.status(number) is :withdrawn | :fell
 }
 
-// Whether it was carried by a vote that has been annulled.
-fn Proceedings.was_once_carried(self, number: Number) -> Bool {
+// For a dropped proposal, that's the only way to have ever been carried.
+fn Proceedings.was_carried_in_annulled_step(self, number: Number) -> Bool {
   @annulled.any((_, it) => it.fates.get(number)?.outcome == :carried)
 }
