@@ -1,6 +1,8 @@
-// Short ways for tests to write proposals.
+// Short ways for tests to write proposals, and the meetings that hold them.
 import ./agenda { Agenda, Number, Proposal }
 import ./clauses { Change, ClauseNumber }
+import ./proceedings { WorkingState }
+import ./voting_order { AmendmentOrder }
 
 // `changes` is like "+4=trees 2=noon -3", which adds clause 4, replaces 2 and removes 3.
 pub fn draft(
@@ -30,4 +32,9 @@ pub fn agenda_of(proposals: [Proposal]) -> Agenda {
   var built = Agenda.new()
   for proposal in proposals { _ = built.add(proposal) }
   built
+}
+
+// No putting is used up, and nothing is marked.
+pub fn plain_state(rule: AmendmentOrder = :as_submitted, question: Number? = none) -> WorkingState {
+  WorkingState { rule, question, used_puttings: Map(), marked: Set() }
 }

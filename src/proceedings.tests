@@ -1,5 +1,5 @@
 import random { Rng }
-import ./drafts { agenda_of, draft }
+import ./drafts { agenda_of, draft, plain_state }
 import ./model { Desk }
 import ./wording { Clause }
 
@@ -9,22 +9,22 @@ test "a saved question has to be open, and ready for its vote" {
   var papers = agenda_of([draft([]), draft([1]), draft([1]), draft([], depends_on: [1])])
   papers.vote(2, true)
   number = each(1..6)
-  restored = Proceedings.restore(:as_submitted, papers, [a_minute()], number, Map())
+  restored = Proceedings.restore(plain_state(question: number), papers, [a_minute()], Map())
   expect (restored is not none) == (number == 3)
 }
 
 test "a saved meeting is refused if it lacks a minute, or if its votes wait in a circle" {
   var papers = agenda_of([draft([]), draft([], depends_on: [1]), draft([1], depends_on: [2])])
-  expect Proceedings.restore(:as_submitted, papers, [], none, Map()) is none
+  expect Proceedings.restore(plain_state(), papers, [], Map()) is none
   papers.withdraw(3)
-  expect Proceedings.restore(:as_submitted, papers, [], none, Map()) is none
-  expect Proceedings.restore(:as_submitted, papers, [a_minute()], none, Map()) is not none
+  expect Proceedings.restore(plain_state(), papers, [], Map()) is none
+  expect Proceedings.restore(plain_state(), papers, [a_minute()], Map()) is not none
 }
 
 test "a saved meeting is refused if a step that isn't annulled settled nothing" {
   fates: List<Fate?> = [Fate { step: 2, outcome: :carried }, none]
   papers = Agenda.restore([draft([]), draft([])], fates, 2) else panic("step 1 may be annulled")
-  expect Proceedings.restore(:as_submitted, papers, [a_minute(), a_minute()], none, Map()) is none
+  expect Proceedings.restore(plain_state(), papers, [a_minute(), a_minute()], Map()) is none
 }
 
 // ## Annulling a step
@@ -34,7 +34,7 @@ fn an_annulment() -> Annulment {
 }
 
 fn meeting_of(proposals: [Proposal]) -> Proceedings {
-  Proceedings.restore(:as_submitted, agenda_of(proposals), [], none, Map())
+  Proceedings.restore(plain_state(), agenda_of(proposals), [], Map())
     else panic("nothing is settled")
 }
 
@@ -107,7 +107,7 @@ test "a saved meeting is refused if an annulled step stands too, or names what i
     else => {}
   }
 
-  restored = Proceedings.restore(meeting.rule, papers, meeting.minutes, none, Map(), annulled)
+  restored = Proceedings.restore(plain_state(), papers, meeting.minutes, annulled)
   expect (restored is not none) == (fault == 5)
 }
 
@@ -270,8 +270,8 @@ fn expect_agreement(papers: Agenda, desk: Desk) {
 fn run_meeting(seed: u64, rule: AmendmentOrder, annuls: Bool = false) -> Set<Text> {
   var rng = random.new(seed), desk = Desk {}, codes = Set<Text>()
   var marking_rng = random.new(~seed)
-  var meeting =
-    Proceedings.restore(rule, Agenda.new(), [], none, Map()) else panic("it has no proposals")
+  var meeting = Proceedings.restore(plain_state(rule), Agenda.new(), [], Map())
+    else panic("it has no proposals")
   for turn in 0..200 {
     if turn == 15 and rng.choice(AmendmentOrder.all) is some(other) { meeting.choose_rule(other) }
     order = meeting.remaining_votes()
@@ -376,7 +376,7 @@ test "a stored meeting opens and is ordered as the model says, however late its 
     var with_it = copy papers, trial = copy desk
     _ = with_it.add(proposal)
     trial.submit(proposal)
-    restored = Proceedings.restore(rule, with_it, [], none, Map())
+    restored = Proceedings.restore(plain_state(rule), with_it, [], Map())
     expect (restored is none) == trial.gets_stuck()
     meeting = restored else continue
     expect meeting.remaining_votes().map(number => Int(number)) == trial.order(rule)

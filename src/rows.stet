@@ -5,8 +5,8 @@ import sql { Row }
 import ./agenda { Agenda, Cause, Conflict, Fate, Link, Number, Outcome, Proposal, Status, fate_of }
 import ./annulments { Annulled, AnnulledStep, Annulment }
 import ./clauses { ClauseNumber, WrittenChange }
-import ./proceedings { Count, Marked, Minute, Proceedings, UsedPuttings, Tally, adds_to, recorded }
-import ./voting_order { AmendmentOrder }
+import ./proceedings { Count, Minute, Proceedings, Tally, WorkingState, adds_to, recorded }
+import ./voting_order
 
 // Proposals and minutes are in order, and the others may be in any. An annulled step keeps its
 // minute and its fates.
@@ -86,19 +86,13 @@ pub fn added(meeting_id: Int, before: Proceedings, after: Proceedings) -> Rows {
 }
 
 // Returns none if the rows break a rule.
-pub fn restore(
-  rule: AmendmentOrder,
-  question: Number?,
-  take used_puttings: UsedPuttings,
-  take marked: Marked,
-  rows: Rows,
-) -> Proceedings? {
+pub fn restore(take state: WorkingState, rows: Rows) -> Proceedings? {
   claim every saved: Proceedings {
     if are_record_of(rows, saved)
-        and saved.rule == rule
-        and saved.question == question
-        and saved.used_puttings == used_puttings
-        and saved.marked == marked {
+        and saved.rule == state.rule
+        and saved.question == state.question
+        and saved.used_puttings == state.used_puttings
+        and saved.marked == state.marked {
       result == saved
     }
   }
@@ -134,7 +128,7 @@ pub fn restore(
     annulments.loading_keeps_the_record(saved.annulled, annulled, saved.agenda, restored)
   }
 
-  Proceedings.restore(rule, restored, minutes, question, used_puttings, annulled, marked)
+  Proceedings.restore(state, restored, minutes, annulled)
 }
 
 // ## Proposals

@@ -1,8 +1,6 @@
-import ./drafts { draft }
+import ./drafts { draft, plain_state }
 
-fn empty_meeting() -> Proceedings {
-  restore(:as_submitted, none, Map(), Set(), Rows {}) else panic("it has no rows")
-}
+fn empty_meeting() -> Proceedings { restore(plain_state(), Rows {}) else panic("it has no rows") }
 
 // It has each kind of result, and each kind of fall.
 fn full_meeting() -> Proceedings {
@@ -38,7 +36,7 @@ test "a meeting is restored from its rows, whichever way its changes and results
     saved.fates.reverse()
   }
 
-  expect restore(:as_submitted, none, Map(), Set(), saved) == full_meeting()
+  expect restore(plain_state(), saved) == full_meeting()
   expect added(1, full_meeting(), full_meeting()) == Rows {}
 }
 
@@ -56,11 +54,12 @@ test "an annulment only adds its own row, and a proposal that's settled again is
   saved.minutes += later.minutes
   saved.fates += later.fates
   if each(true, false) { saved.fates.reverse() }
-  expect restore(:as_submitted, none, meeting.used_puttings, Set(), saved) == meeting
+  state = WorkingState { ..plain_state(), used_puttings: meeting.used_puttings }
+  expect restore(state, saved) == meeting
 }
 
 test "a gap in the proposals or the minutes is refused" {
   var saved = added(1, empty_meeting(), full_meeting())
   if each(true, false) { saved.proposals[5].number = 7 } else { saved.minutes[2].step = 4 }
-  expect restore(:as_submitted, none, Map(), Set(), saved) is none
+  expect restore(plain_state(), saved) is none
 }

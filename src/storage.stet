@@ -5,8 +5,8 @@ import server/db { Tx }
 import ./access { Bearer }
 import ./agenda { Number }
 import ./proceedings {
-  Count, Proceedings, adds_to, annuls_nothing_in_use, keeps_marks_apart, keeps_the_chosen_rule,
-  keeps_the_freeze, never_reuses_a_putting, votes_were_put,
+  Count, Proceedings, WorkingState, adds_to, annuls_nothing_in_use, keeps_marks_apart,
+  keeps_the_chosen_rule, keeps_the_freeze, never_reuses_a_putting, votes_were_put,
 }
 import ./rows { AnnulmentRow, ChangeRow, FateRow, MinuteRow, ProposalRow, Rows }
 import ./voting_order { AmendmentOrder }
@@ -91,14 +91,14 @@ fn load_proceedings(edit tx: Tx, meeting: MeetingRow) -> Proceedings {
   }
 
   counts = tx.all<UsedPuttingsRow>("select * from {access.used_puttings()} where meeting_id = {id}")
-  used_puttings = Map.of(counts, row => (row.proposal, row.times))
-  rows.restore(
-    meeting.amendment_order,
-    meeting.question,
-    used_puttings,
-    Set.of(meeting.marked),
-    saved,
-  ) else fail error.other("the rows of meeting {id} break its rules")
+  state = WorkingState {
+    rule: meeting.amendment_order,
+    question: meeting.question,
+    used_puttings: Map.of(counts, row => (row.proposal, row.times)),
+    marked: Set.of(meeting.marked),
+  }
+
+  rows.restore(state, saved) else fail error.other("the rows of meeting {id} break its rules")
 }
 
 fn save(edit tx: Tx, added: Rows) {

@@ -2,27 +2,33 @@
 // are tested here.
 part of proceedings
 
+// What's saved in place, and so has no history. The rest is the record, which is only added to.
+pub data WorkingState {
+  rule: AmendmentOrder,
+  question: Number?,
+  used_puttings: UsedPuttings,
+  marked: Marked,
+}
+
 // Returns none if what was saved breaks a rule.
 pub fn Proceedings.restore(
-  rule: AmendmentOrder,
+  take state: WorkingState,
   take agenda: Agenda,
   take minutes: List<Minute>,
-  question: Number?,
-  take used_puttings: UsedPuttings,
-  take annulled: Annulled = Map(),
-  take marked: Marked = Set(),
+  take annulled: Annulled,
 ) -> Proceedings? {
-  claim (result is not none) == keeps_its_rules(agenda, minutes, question, annulled)
+  claim (result is not none) == keeps_its_rules(agenda, minutes, state.question, annulled)
   claim if result is some(it) {
-    it.rule == rule
+    it.rule == state.rule
       and identical(it.agenda, agenda)
       and it.minutes == minutes
-      and it.question == question
-      and identical(it.used_puttings, used_puttings)
+      and it.question == state.question
+      and identical(it.used_puttings, state.used_puttings)
       and identical(it.annulled, annulled)
-      and identical(it.marked, marked)
+      and identical(it.marked, state.marked)
   }
 
+  WorkingState { rule, question, used_puttings, marked } = take state
   if minutes.size != agenda.steps or voting_order.has_circle(agenda) { return none }
   if not annulments.are_sound(annulled, agenda) { return none }
   if question is some(put)
