@@ -33,7 +33,7 @@ fn an_annulment() -> Annulment {
   Annulment { reason: "Misheard.", recorded_by: 1, at: Moment.epoch() }
 }
 
-fn meeting_of(proposals: [Proposal]) -> Proceedings {
+fn proceedings_of(proposals: [Proposal]) -> Proceedings {
   Proceedings.restore(plain_state(), agenda_of(proposals), [], Map())
     else panic("nothing is settled")
 }
@@ -50,64 +50,66 @@ fn Proceedings.try_annul(edit self, step: Int) -> Text? {
 }
 
 test "an annulled step is kept, and only a vote uses up a putting and fixes the rule" {
-  var meeting = meeting_of([draft([]), draft([], depends_on: [1])])
+  var proceedings = proceedings_of([draft([]), draft([], depends_on: [1])])
   is_a_vote = each(true, false)
   if is_a_vote {
-    meeting.put_question(1)
-    meeting.record_vote(1, 1, false, a_minute())
+    proceedings.put_question(1)
+    proceedings.record_vote(1, 1, false, a_minute())
   } else {
-    meeting.withdraw(1, a_minute())
+    proceedings.withdraw(1, a_minute())
   }
 
-  fates = copy meeting.agenda.fates
-  expect meeting.try_annul(1) is none and meeting.remaining_votes() == [1, 2]
-  expect meeting.annulled[1].fates.values().map(fate => some(copy fate)) == fates
-  expect (meeting.putting(1), meeting.putting(2)) == (if is_a_vote { 2 } else { 1 }, 1)
+  fates = copy proceedings.agenda.fates
+  expect proceedings.try_annul(1) is none and proceedings.remaining_votes() == [1, 2]
+  expect proceedings.annulled[1].fates.values().map(fate => some(copy fate)) == fates
+  expect (proceedings.putting(1), proceedings.putting(2)) == (if is_a_vote { 2 } else { 1 }, 1)
   if is_a_vote {
-    expect meeting.choose_rule(:by_clause) fails error.Error { status: 409, .. }
+    expect proceedings.choose_rule(:by_clause) fails error.Error { status: 409, .. }
   } else {
-    meeting.choose_rule(:by_clause)
+    proceedings.choose_rule(:by_clause)
   }
 }
 
 test "a meeting holds 100 annulments, and each other refusal is given ahead of that" {
-  var meeting = meeting_of([draft([]), draft([1]), draft([1]), draft([1, 3], depends_on: [2])])
+  var proceedings =
+    proceedings_of([draft([]), draft([1]), draft([1]), draft([1, 3], depends_on: [2])])
   for step in 1..=100 {
-    meeting.withdraw(1, a_minute())
-    expect meeting.try_annul(step) is none
+    proceedings.withdraw(1, a_minute())
+    expect proceedings.try_annul(step) is none
   }
 
-  meeting.withdraw(4, a_minute())
-  expect meeting.try_annul(101) == "meeting_full"
-  meeting.choose_rule(:latest_first)
-  meeting.submit(draft([1, 2], depends_on: [3]))
-  expect meeting.try_annul(101) == "circular_dependency"
-  meeting.withdraw(3, a_minute())
-  expect meeting.try_annul(101) == "built_on" and meeting.try_annul(100) == "already_annulled"
-  meeting.put_question(2)
-  expect meeting.try_annul(each(100, 101)) == "vote_in_progress"
-  expect meeting.annul(each(0, 103), an_annulment()) fails error.Error { status: 404, .. }
+  proceedings.withdraw(4, a_minute())
+  expect proceedings.try_annul(101) == "meeting_full"
+  proceedings.choose_rule(:latest_first)
+  proceedings.submit(draft([1, 2], depends_on: [3]))
+  expect proceedings.try_annul(101) == "circular_dependency"
+  proceedings.withdraw(3, a_minute())
+  expect proceedings.try_annul(101) == "built_on"
+    and proceedings.try_annul(100) == "already_annulled"
+  proceedings.put_question(2)
+  expect proceedings.try_annul(each(100, 101)) == "vote_in_progress"
+  expect proceedings.annul(each(0, 103), an_annulment()) fails error.Error { status: 404, .. }
 }
 
 test "a saved meeting is refused if an annulled step stands too, or names what it didn't settle" {
-  var meeting = meeting_of([draft([]), draft([1]), draft([1], conflicts_with: [2])])
-  meeting.put_question(2)
-  meeting.record_vote(2, 1, true, a_minute())
-  var papers = copy meeting.agenda
-  meeting.annul(1, an_annulment())
-  var annulled = copy meeting.annulled
+  var proceedings = proceedings_of([draft([]), draft([1]), draft([1], conflicts_with: [2])])
+  proceedings.put_question(2)
+  proceedings.record_vote(2, 1, true, a_minute())
+  var papers = copy proceedings.agenda
+  proceedings.annul(1, an_annulment())
+  var annulled = copy proceedings.annulled
   fault = each(0..6)
-  if fault > 0 { papers = meeting.agenda }
+  if fault > 0 { papers = proceedings.agenda }
   match fault {
-    1 => annulled[2] = meeting.annulled[1]
+    1 => annulled[2] = proceedings.annulled[1]
     2 => _ = annulled[1].fates.swap_remove(2)
-    3 => annulled[1].fates[4] = meeting.annulled[1].fates[2]
+    3 => annulled[1].fates[4] = proceedings.annulled[1].fates[2]
     4 => annulled[1].fates[3].outcome =
       :fell(agenda.Cause { because: 2, link: :conflicts(agenda.Conflict { own: 3, rival: 1 }) })
     else => {}
   }
 
-  restored = Proceedings.restore(plain_state(), papers, meeting.minutes, annulled)
+  restored = Proceedings.restore(plain_state(), papers, proceedings.minutes, annulled)
   expect (restored is not none) == (fault == 5)
 }
 
@@ -129,44 +131,45 @@ fn Proceedings.withheld(self) -> List<Int> {
 }
 
 test "a mark outlasts an annulment, and only counts while its motion is withdrawn or fallen" {
-  var meeting = meeting_of([draft([]), draft([], depends_on: [1])])
-  meeting.withdraw(1, a_minute())
-  for number in [1, 2] { meeting.mark(number) }
-  expect meeting.withheld() == [1, 2]
-  expect meeting.try_annul(1) is none and meeting.withheld() == []
-  expect meeting.try_set_mark(1, true) == 409
+  var proceedings = proceedings_of([draft([]), draft([], depends_on: [1])])
+  proceedings.withdraw(1, a_minute())
+  for number in [1, 2] { proceedings.mark(number) }
+  expect proceedings.withheld() == [1, 2]
+  expect proceedings.try_annul(1) is none and proceedings.withheld() == []
+  expect proceedings.try_set_mark(1, true) == 409
 
   clears = each(true, false)
-  if clears { meeting.clear_mark(2) }
-  meeting.put_question(1)
-  meeting.record_vote(1, 1, false, a_minute())
-  expect meeting.withheld() == if clears { [] } else { [2] }
-  expect meeting.try_set_mark(1, true) == 409 and meeting.marked.has(1)
+  if clears { proceedings.clear_mark(2) }
+  proceedings.put_question(1)
+  proceedings.record_vote(1, 1, false, a_minute())
+  expect proceedings.withheld() == if clears { [] } else { [2] }
+  expect proceedings.try_set_mark(1, true) == 409 and proceedings.marked.has(1)
 }
 
 // ## Jumping the queue
 
 // How each proposal would end, in a room that carries all that's put to it.
-fn if_all_is_carried(take meeting: Proceedings) -> List<agenda.Status> {
-  while meeting.next_vote() is some(number) {
-    meeting.put_question(number)
-    meeting.record_vote(number, 1, true, a_minute())
+fn if_all_is_carried(take proceedings: Proceedings) -> List<agenda.Status> {
+  while proceedings.next_vote() is some(number) {
+    proceedings.put_question(number)
+    proceedings.record_vote(number, 1, true, a_minute())
   }
 
-  meeting.agenda.numbers().map(number => meeting.agenda.status(number))
+  proceedings.agenda.numbers().map(number => proceedings.agenda.status(number))
 }
 
 // Each amendment here has words of its own, so none restores a clause and lets a rival off.
 test "under as_submitted, no new amendment costs an earlier one its vote" (seed: u64) {
-  var rng = random.new(seed), meeting = meeting_of([draft([], "+1=a +2=b +3=c +4=d +5=e +6=f")])
+  var rng = random.new(seed)
+  var proceedings = proceedings_of([draft([], "+1=a +2=b +3=c +4=d +5=e +6=f")])
   for turn in 0..15 {
-    count = meeting.agenda.proposals.size
+    count = proceedings.agenda.proposals.size
     changes = List.filled_by(rng.below(2) + 1, _ => "{rng.below(6) + 1}=by{turn}").join(" ")
     excludes: List<Number> = if rng.below(4) == 0 { [rng.below(count) + 1] } else { [] }
-    proposal = draft(meeting.agenda.levels(rng.below(count) + 1), changes, [], excludes)
-    before = if_all_is_carried(meeting)
-    meeting.submit(proposal) catch _ { continue }
-    expect if_all_is_carried(meeting)[..count] == before
+    proposal = draft(proceedings.agenda.levels(rng.below(count) + 1), changes, [], excludes)
+    before = if_all_is_carried(proceedings)
+    proceedings.submit(proposal) catch _ { continue }
+    expect if_all_is_carried(proceedings)[..count] == before
   }
 }
 
@@ -177,21 +180,21 @@ fn by_number(text: [Clause]) -> Map<Text, Text> {
 }
 
 // Returns the refusal's code, if there was one.
-fn submit_one(edit rng: Rng, edit meeting: Proceedings, edit desk: Desk) -> Text? {
+fn submit_one(edit rng: Rng, edit proceedings: Proceedings, edit desk: Desk) -> Text? {
   proposal = desk.random_proposal(edit rng)
-  objections = desk.objections(proposal, meeting.rule)
-  listed = meeting.remaining_votes()
-  meeting.submit(proposal) catch refusal {
+  objections = desk.objections(proposal, proceedings.rule)
+  listed = proceedings.remaining_votes()
+  proceedings.submit(proposal) catch refusal {
     expect objections.has(refusal.code)
     if refusal.code == "jumps_queue" {
-      expect "{refusal}".contains("proposal {desk.named_in_refusal(proposal, meeting.rule)},")
+      expect "{refusal}".contains("proposal {desk.named_in_refusal(proposal, proceedings.rule)},")
     }
 
     return some(copy refusal.code)
   }
 
   // Whatever the model says, a new proposal never changes the order of those already listed.
-  expect meeting.remaining_votes().filter(number => listed.has(number)) == listed
+  expect proceedings.remaining_votes().filter(number => listed.has(number)) == listed
   expect objections.keys() == []
   desk.submit(proposal)
   none
@@ -208,55 +211,55 @@ fn expect_fair_falls(papers: Agenda, before: Map<Text, Text>, after: Map<Text, T
   }
 }
 
-fn vote_on_next(edit rng: Rng, edit meeting: Proceedings, edit desk: Desk, number: Number) {
-  meeting.put_question(number)
-  expect by_number(wording.text_with(meeting.agenda, number)) == desk.text(number)
+fn vote_on_next(edit rng: Rng, edit proceedings: Proceedings, edit desk: Desk, number: Number) {
+  proceedings.put_question(number)
+  expect by_number(wording.text_with(proceedings.agenda, number)) == desk.text(number)
 
   // The clauses that it was written against are still there, and the ones that it adds still
   // aren't.
-  before = by_number(wording.text_without(meeting.agenda, number))
-  expect meeting.agenda.proposal(number).changes
+  before = by_number(wording.text_without(proceedings.agenda, number))
+  expect proceedings.agenda.proposal(number).changes
     .all((clause, change) => before.has(clause) != (change is :add(_)))
 
   carries = rng.below(4) > 0
-  after = by_number(wording.text_with(meeting.agenda, number))
-  meeting.record_vote(number, desk.putting(number), carries, a_minute())
-  expect_fair_falls(meeting.agenda, before, after)
+  after = by_number(wording.text_with(proceedings.agenda, number))
+  proceedings.record_vote(number, desk.putting(number), carries, a_minute())
+  expect_fair_falls(proceedings.agenda, before, after)
   if carries { desk.carry(number) } else { desk.defeat(number, :rejected) }
 }
 
 // Returns the refusal's code, if there was one.
-fn annul_one(edit rng: Rng, edit meeting: Proceedings, edit desk: Desk) -> Text? {
+fn annul_one(edit rng: Rng, edit proceedings: Proceedings, edit desk: Desk) -> Text? {
   step = rng.below(desk.steps.size) + 1
-  (objection, before) = (desk.objection_to_annulling(step), copy meeting)
-  meeting.annul(step, an_annulment()) catch refusal {
+  (objection, before) = (desk.objection_to_annulling(step), copy proceedings)
+  proceedings.annul(step, an_annulment()) catch refusal {
     expect objection is some((code, words)) and refusal.code == code and "{refusal}".contains(words)
-    expect meeting == before
+    expect proceedings == before
     return some(copy refusal.code)
   }
 
   // Whatever the model says, just that step's proposals are open again.
-  expect meeting.agenda.fates
+  expect proceedings.agenda.fates
     == before.agenda.fates.map(fate => if fate?.step == step { none } else { copy fate })
   expect objection is none and desk.annul(step)
   none
 }
 
-fn mark_one(edit rng: Rng, edit meeting: Proceedings, edit desk: Desk) {
+fn mark_one(edit rng: Rng, edit proceedings: Proceedings, edit desk: Desk) {
   (number, is_marked) = (desk.random_to_mark(edit rng), rng.below(4) > 0)
-  expect meeting.withheld() == desk.withheld()
-  expect meeting.try_set_mark(number, is_marked) == desk.set_mark(number, is_marked)
-  expect meeting.withheld() == desk.withheld()
+  expect proceedings.withheld() == desk.withheld()
+  expect proceedings.try_set_mark(number, is_marked) == desk.set_mark(number, is_marked)
+  expect proceedings.withheld() == desk.withheld()
 }
 
 // Each step still reads as the model wrote it down at the time.
-fn expect_whole_record(meeting: Proceedings, desk: Desk) {
-  expect meeting.agenda.steps == desk.steps.size
+fn expect_whole_record(proceedings: Proceedings, desk: Desk) {
+  expect proceedings.agenda.steps == desk.steps.size
   for at, step in desk.steps {
-    results = meeting.settled_in(at + 1)
-      .map(number => (Int(number), meeting.outcome_in(at + 1, number).status()))
+    results = proceedings.settled_in(at + 1)
+      .map(number => (Int(number), proceedings.outcome_in(at + 1, number).status()))
     expect Map.of_pairs(results) == step.results
-    expect meeting.annulled.has(at + 1) == step.is_annulled
+    expect proceedings.annulled.has(at + 1) == step.is_annulled
   }
 }
 
@@ -270,34 +273,39 @@ fn expect_agreement(papers: Agenda, desk: Desk) {
 fn run_meeting(seed: u64, rule: AmendmentOrder, annuls: Bool = false) -> Set<Text> {
   var rng = random.new(seed), desk = Desk {}, codes = Set<Text>()
   var marking_rng = random.new(~seed)
-  var meeting = Proceedings.restore(plain_state(rule), Agenda.new(), [], Map())
+  var proceedings = Proceedings.restore(plain_state(rule), Agenda.new(), [], Map())
     else panic("it has no proposals")
   for turn in 0..200 {
-    if turn == 15 and rng.choice(AmendmentOrder.all) is some(other) { meeting.choose_rule(other) }
-    order = meeting.remaining_votes()
+    if turn == 15 and rng.choice(AmendmentOrder.all) is some(other) {
+      proceedings.choose_rule(other)
+    }
+
+    order = proceedings.remaining_votes()
     expect order.sorted().map(number => Int(number)) == desk.open_papers()
-    expect order.map(number => Int(number)) == desk.order(meeting.rule)
+    expect order.map(number => Int(number)) == desk.order(proceedings.rule)
 
     // Proposals come first, then they're mixed with votes, and then the room only votes.
     if annuls and turn < 100 and desk.steps.size > 0 and rng.below(3) == 0 {
-      if annul_one(edit rng, edit meeting, edit desk) is some(code) { codes.add("annul {code}") }
+      if annul_one(edit rng, edit proceedings, edit desk) is some(code) {
+        codes.add("annul {code}")
+      }
     } else if turn < 25 or (turn < 60 and rng.below(2) == 0) {
-      if submit_one(edit rng, edit meeting, edit desk) is some(code) { codes.add(code) }
+      if submit_one(edit rng, edit proceedings, edit desk) is some(code) { codes.add(code) }
     } else if rng.below(if annuls { 4 } else { 12 }) == 0 and rng.choice(order) is some(number) {
-      meeting.withdraw(number, a_minute())
+      proceedings.withdraw(number, a_minute())
       desk.defeat(number, :withdrawn)
     } else if order.first() is some(number) {
-      vote_on_next(edit rng, edit meeting, edit desk, number)
+      vote_on_next(edit rng, edit proceedings, edit desk, number)
     } else if turn >= if annuls { 100 } else { 60 } {
       break
     }
 
-    mark_one(edit marking_rng, edit meeting, edit desk)
-    expect_agreement(meeting.agenda, desk)
+    mark_one(edit marking_rng, edit proceedings, edit desk)
+    expect_agreement(proceedings.agenda, desk)
   }
 
-  expect_whole_record(meeting, desk)
-  papers = meeting.agenda
+  expect_whole_record(proceedings, desk)
+  papers = proceedings.agenda
   for number in papers.numbers().filter(number => papers.motion_of(number) == number) {
     expected = if desk.papers[number].status == :carried { desk.text(number) } else { Map() }
     expect not papers.is_open(number) and by_number(wording.final_text(papers, number)) == expected
@@ -349,19 +357,19 @@ test "the random meetings have annulments that are refused" {
 test "an annulment is refused for a circle exactly if the model gets stuck" {
   pairs: List<(Number, Number)> = [(2, 3), (2, 4), (3, 4)]
   var rng = random.new(0), desk = Desk {}
-  var meeting = meeting_of([draft([]), draft([1]), draft([1]), draft([1])])
+  var proceedings = proceedings_of([draft([]), draft([1]), draft([1]), draft([1])])
   first = pairs[each(0..3)]
-  meeting.submit(draft([1, first.1], depends_on: [first.0]))
-  meeting.withdraw(5, a_minute())
-  meeting.choose_rule(:latest_first)
+  proceedings.submit(draft([1, first.1], depends_on: [first.0]))
+  proceedings.withdraw(5, a_minute())
+  proceedings.choose_rule(:latest_first)
   later = [pairs[each(0..3)], pairs[each(0..3)]]
-  for (parent, needed) in later { meeting.submit(draft([1, parent], depends_on: [needed])) }
+  for (parent, needed) in later { proceedings.submit(draft([1, parent], depends_on: [needed])) }
 
-  for proposal in meeting.agenda.proposals { desk.submit(proposal) }
+  for proposal in proceedings.agenda.proposals { desk.submit(proposal) }
   desk.defeat(5, :withdrawn)
   is_circle = later.has(first) or (first == (2, 4) and later.has((2, 3)) and later.has((3, 4)))
-  expect (annul_one(edit rng, edit meeting, edit desk) == "circular_dependency") == is_circle
-  expect meeting.remaining_votes().map(number => Int(number)) == desk.order(meeting.rule)
+  expect (annul_one(edit rng, edit proceedings, edit desk) == "circular_dependency") == is_circle
+  expect proceedings.remaining_votes().map(number => Int(number)) == desk.order(proceedings.rule)
 }
 
 // An earlier build accepted any dependency that made no circle.
@@ -378,8 +386,8 @@ test "a stored meeting opens and is ordered as the model says, however late its 
     trial.submit(proposal)
     restored = Proceedings.restore(plain_state(rule), with_it, [], Map())
     expect (restored is none) == trial.gets_stuck()
-    meeting = restored else continue
-    expect meeting.remaining_votes().map(number => Int(number)) == trial.order(rule)
+    proceedings = restored else continue
+    expect proceedings.remaining_votes().map(number => Int(number)) == trial.order(rule)
     papers = with_it
     desk = trial
   }

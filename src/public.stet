@@ -25,36 +25,40 @@ pub fn add_routes(edit router: http.Router<Bearer>) {
 }
 
 // A settled motion has no open amendments, so all of them can be listed.
-fn is_published(record: Proceedings, number: Number) -> Bool {
-  record.agenda.has_motion(number)
-    and not record.agenda.is_open(number)
-    and not record.is_withheld(number)
+fn is_published(proceedings: Proceedings, number: Number) -> Bool {
+  proceedings.agenda.has_motion(number)
+    and not proceedings.agenda.is_open(number)
+    and not proceedings.is_withheld(number)
 }
 
-fn published(record: Proceedings) -> List<Number> {
+fn published(proceedings: Proceedings) -> List<Number> {
   claim is_ascending(result)
-  claim every number: Number { result.has(number) == is_public_motion(record, number) }
+  claim every number: Number { result.has(number) == is_public_motion(proceedings, number) }
 
-  record.agenda.numbers().filter(number => is_published(record, number))
+  proceedings.agenda.numbers().filter(number => is_published(proceedings, number))
 }
 
-fn withheld(record: Proceedings) -> List<Number> {
+fn withheld(proceedings: Proceedings) -> List<Number> {
   claim is_ascending(result)
-  claim every number: Number { result.has(number) == is_withheld_motion(record, number) }
+  claim every number: Number {
+    result.has(number) == is_withheld_motion(proceedings, number)
+  }
 
-  record.agenda.numbers()
-    .filter(number => record.agenda.has_motion(number) and record.is_withheld(number))
+  proceedings.agenda.numbers()
+    .filter(number => proceedings.agenda.has_motion(number) and proceedings.is_withheld(number))
 }
 
 // The open motions that an annulled step had settled.
-fn reopened(record: Proceedings) -> List<Number> {
+fn reopened(proceedings: Proceedings) -> List<Number> {
   claim is_ascending(result)
-  claim every number: Number { result.has(number) == is_reopened_motion(record, number) }
+  claim every number: Number {
+    result.has(number) == is_reopened_motion(proceedings, number)
+  }
 
-  record.agenda.numbers().filter(number => {
-    record.agenda.motion_of(number) == number
-      and record.agenda.is_open(number)
-      and record.annulled.any((_, it) => it.fates.has(number))
+  proceedings.agenda.numbers().filter(number => {
+    proceedings.agenda.motion_of(number) == number
+      and proceedings.agenda.is_open(number)
+      and proceedings.annulled.any((_, it) => it.fates.has(number))
   })
 }
 
@@ -134,30 +138,35 @@ fn in_effect(agenda: Agenda, numbers: [Number]) -> List<Number> {
 
 // The steps that settled them, in order. An annulled one is left out while it names an open
 // proposal.
-fn steps_of(record: Proceedings, numbers: [Number]) -> List<Int> {
+fn steps_of(proceedings: Proceedings, numbers: [Number]) -> List<Int> {
   claim result.strictly_sorted((a, b) => a < b)
-  claim every step: Int { result.has(step) == is_in_history(record, step, numbers) }
+  claim every step: Int {
+    result.has(step) == is_in_history(proceedings, step, numbers)
+  }
 
-  var steps = Set.of(numbers.filter_map(number => record.agenda.fate(number)?.step))
+  var steps = Set.of(numbers.filter_map(number => proceedings.agenda.fate(number)?.step))
   spec standing = steps
-  for step, annulled in record.annulled {
+  for step, annulled in proceedings.annulled {
     invariant every it: Int {
       steps.has(it)
         == (standing.has(it)
-          or (record.annulled.has(it) and not _rest.has(it) and is_in_history(record, it, numbers)))
+          or (proceedings.annulled.has(it)
+            and not _rest.has(it)
+            and is_in_history(proceedings, it, numbers)))
     }
 
     is_theirs = numbers.any(number => annulled.fates.has(number))
-    is_settled = record.settled_in(step).all(number => not record.agenda.is_open(number))
-    prove is_settled == is_public(record, step)
+    is_settled = proceedings.settled_in(step).all(number => not proceedings.agenda.is_open(number))
+    prove is_settled == is_public(proceedings, step)
     if is_theirs and is_settled { steps.add(step) }
   }
 
   steps.keys().sorted()
 }
 
-spec fn is_in_history(record: Proceedings, step: Int, numbers: [Number]) -> Bool {
-  is_public(record, step) and any number in numbers { recorded(record, step, number) is not none }
+spec fn is_in_history(proceedings: Proceedings, step: Int, numbers: [Number]) -> Bool {
+  is_public(proceedings, step)
+    and any number in numbers { recorded(proceedings, step, number) is not none }
 }
 
 fn motion_view(meeting: Meeting, number: Number) -> MotionView? {

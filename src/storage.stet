@@ -62,22 +62,22 @@ pub fn change(
 // These claims are proved of each closure that a route passes, so they cover routes that are added
 // later.
 fn keeping_the_rules(
-  edit meeting: Proceedings,
+  edit proceedings: Proceedings,
   apply: pure fn(edit Proceedings) fails error.Error,
 ) {
-  claim if succeeds { adds_to(old meeting, meeting) }
-  claim if succeeds { annuls_nothing_in_use(old meeting, meeting) }
-  claim if succeeds { keeps_the_freeze(old meeting, meeting) }
-  claim if succeeds { votes_were_put(old meeting, meeting) }
-  claim if succeeds { keeps_the_chosen_rule(old meeting, meeting) }
-  claim if succeeds { never_reuses_a_putting(old meeting, meeting) }
-  claim if succeeds { keeps_marks_apart(old meeting, meeting) }
+  claim if succeeds { adds_to(old proceedings, proceedings) }
+  claim if succeeds { annuls_nothing_in_use(old proceedings, proceedings) }
+  claim if succeeds { keeps_the_freeze(old proceedings, proceedings) }
+  claim if succeeds { votes_were_put(old proceedings, proceedings) }
+  claim if succeeds { keeps_the_chosen_rule(old proceedings, proceedings) }
+  claim if succeeds { never_reuses_a_putting(old proceedings, proceedings) }
+  claim if succeeds { keeps_marks_apart(old proceedings, proceedings) }
 
-  apply(edit meeting)
+  apply(edit proceedings)
 }
 
-fn load_proceedings(edit tx: Tx, meeting: MeetingRow) -> Proceedings {
-  id = meeting.id
+fn load_proceedings(edit tx: Tx, row: MeetingRow) -> Proceedings {
+  id = row.id
   saved = Rows {
     proposals: tx.all<ProposalRow>(
       "select * from {access.proposals()} where meeting_id = {id} order by number"
@@ -92,10 +92,10 @@ fn load_proceedings(edit tx: Tx, meeting: MeetingRow) -> Proceedings {
 
   counts = tx.all<UsedPuttingsRow>("select * from {access.used_puttings()} where meeting_id = {id}")
   state = WorkingState {
-    rule: meeting.amendment_order,
-    question: meeting.question,
-    used_puttings: Map.of(counts, row => (row.proposal, row.times)),
-    marked: Set.of(meeting.marked),
+    rule: row.amendment_order,
+    question: row.question,
+    used_puttings: Map.of(counts, it => (it.proposal, it.times)),
+    marked: Set.of(row.marked),
   }
 
   rows.restore(state, saved) else fail error.other("the rows of meeting {id} break its rules")

@@ -23,33 +23,33 @@ pub fn heading(meeting: Meeting, number: Number) -> Heading {
 // `hidden` proposals say.
 pub type Audience = council | public(hidden: Set<Number>)
 
-pub fn Audience.public_of(record: Proceedings) -> Audience {
-  claim is_public_of(result, record)
+pub fn Audience.public_of(proceedings: Proceedings) -> Audience {
+  claim is_public_of(result, proceedings)
 
-  :public(Set.of(record.hidden()))
+  :public(Set.of(proceedings.hidden()))
 }
 
-pub spec fn is_public_of(audience: Audience, record: Proceedings) -> Bool {
+pub spec fn is_public_of(audience: Audience, proceedings: Proceedings) -> Bool {
   audience is :public(hidden)
-    and every number: Number { hidden.has(number) == is_hidden(record, number) }
+    and every number: Number { hidden.has(number) == is_hidden(proceedings, number) }
 }
 
 fn Audience.may_read(self, number: Number) -> Bool {
   not (self is :public(hidden) and hidden.has(number))
 }
 
-pub fn title(record: Proceedings, number: Number, audience: Audience) -> Text? {
-  claim if audience is :council { result == record.agenda.proposals[number - 1].title }
-  claim if is_public_of(audience, record) {
+pub fn title(proceedings: Proceedings, number: Number, audience: Audience) -> Text? {
+  claim if audience is :council { result == proceedings.agenda.proposals[number - 1].title }
+  claim if is_public_of(audience, proceedings) {
     result
-      == if is_hidden(record, number) {
+      == if is_hidden(proceedings, number) {
         none
       } else {
-        some(record.agenda.proposals[number - 1].title)
+        some(proceedings.agenda.proposals[number - 1].title)
       }
   }
 
-  if audience.may_read(number) { record.agenda.proposal(number).title } else { none }
+  if audience.may_read(number) { proceedings.agenda.proposal(number).title } else { none }
 }
 
 // `changes` are as they were submitted.
@@ -105,39 +105,39 @@ pub StepView is row_ids.Searchable {
 pub data Fall is Json { proposal: Number, title: Text?, because: Number, reason: Text }
 
 pub fn step(meeting: Meeting, step: Int, audience: Audience) -> StepView {
-  (record, minute) = (meeting.proceedings, meeting.proceedings.minutes[step - 1])
-  settled = record.settled_in(step)
-  decided = settled.first_where(number => record.outcome_in(step, number) is not :fell(_))
+  (proceedings, minute) = (meeting.proceedings, meeting.proceedings.minutes[step - 1])
+  settled = proceedings.settled_in(step)
+  decided = settled.first_where(number => proceedings.outcome_in(step, number) is not :fell(_))
     else panic("a step begins with a vote or a withdrawal")
   StepView {
     step,
     proposal: decided,
-    title: title(record, decided, audience),
-    result: record.outcome_in(step, decided).status(),
+    title: title(proceedings, decided, audience),
+    result: proceedings.outcome_in(step, decided).status(),
     tally: minute.tally,
     recorded_by: meeting.names[minute.recorded_by],
     at: minute.at,
-    fell: falls(record, step, settled, audience),
+    fell: falls(proceedings, step, settled, audience),
     annulled: annulment(meeting, step, audience),
   }
 }
 
 // Its proposal is hidden, or so is one that fell in it.
-pub spec fn names_the_hidden(record: Proceedings, step: Int) -> Bool {
+pub spec fn names_the_hidden(proceedings: Proceedings, step: Int) -> Bool {
   any number: Number {
-    recorded(record, step, number) is not none and is_hidden(record, number)
+    recorded(proceedings, step, number) is not none and is_hidden(proceedings, number)
   }
 }
 
 // The clerk's reason may well quote what the step had settled, so it's hidden with any of that.
 pub fn annulment(meeting: Meeting, step: Int, audience: Audience) -> AnnulmentView? {
-  spec record = meeting.proceedings
-  claim if is_public_of(audience, record) {
+  spec proceedings = meeting.proceedings
+  claim if is_public_of(audience, proceedings) {
     result?.reason
-      == if names_the_hidden(record, step) {
+      == if names_the_hidden(proceedings, step) {
         none
       } else {
-        record.annulled.get(step)?.annulment.reason
+        proceedings.annulled.get(step)?.annulment.reason
       }
   }
 
@@ -155,17 +155,27 @@ pub fn annulment(meeting: Meeting, step: Int, audience: Audience) -> AnnulmentVi
 }
 
 // Says why each of these fell in the step that settled them, and leaves out any that didn't.
-pub fn falls(record: Proceedings, step: Int, numbers: [Number], audience: Audience) -> List<Fall> {
-  numbers.filter_map(number => fall(record, step, number, audience))
+pub fn falls(
+  proceedings: Proceedings,
+  step: Int,
+  numbers: [Number],
+  audience: Audience,
+) -> List<Fall> {
+  numbers.filter_map(number => fall(proceedings, step, number, audience))
 }
 
-pub fn fall(record: Proceedings, step: Int, number: Number, audience: Audience) -> Fall? {
-  :fell(cause) = record.outcome_in(step, number) else return none
+pub fn fall(proceedings: Proceedings, step: Int, number: Number, audience: Audience) -> Fall? {
+  :fell(cause) = proceedings.outcome_in(step, number) else return none
   Fall {
     proposal: number,
-    title: title(record, number, audience),
+    title: title(proceedings, number, audience),
     because: cause.because,
-    reason: reason(record.agenda, number, cause, record.outcome_in(step, cause.because).status()),
+    reason: reason(
+      proceedings.agenda,
+      number,
+      cause,
+      proceedings.outcome_in(step, cause.because).status(),
+    ),
   }
 }
 

@@ -4,14 +4,14 @@ part of proceedings
 // ## Terms
 
 // What a step did to a proposal, whether or not it has been annulled since.
-pub spec fn recorded(meeting: Proceedings, step: Int, number: Number) -> Fate? {
-  if meeting.annulled.get(step) is some(it) { return it.fates.get(number) }
-  fate = fate_of(meeting.agenda.fates, number)
+pub spec fn recorded(proceedings: Proceedings, step: Int, number: Number) -> Fate? {
+  if proceedings.annulled.get(step) is some(it) { return it.fates.get(number) }
+  fate = fate_of(proceedings.agenda.fates, number)
   if fate?.step == step { fate } else { none }
 }
 
-pub spec fn putting_of(meeting: Proceedings, number: Number) -> Int {
-  if meeting.used_puttings.get(number) is some(times) { times + 1 } else { 1 }
+pub spec fn putting_of(proceedings: Proceedings, number: Number) -> Int {
+  if proceedings.used_puttings.get(number) is some(times) { times + 1 } else { 1 }
 }
 
 spec fn reopens_no_circle(agenda: Agenda, step: Int) -> Bool {
@@ -27,29 +27,31 @@ spec fn is_motion(agenda: Agenda, number: Number) -> Bool {
 }
 
 // A vote carried it, whether or not that has been annulled since.
-pub spec fn was_ever_carried(meeting: Proceedings, number: Number) -> Bool {
-  any step in 1..meeting.agenda.steps + 1 { recorded(meeting, step, number)?.outcome == :carried }
+pub spec fn was_ever_carried(proceedings: Proceedings, number: Number) -> Bool {
+  any step in 1..proceedings.agenda.steps + 1 {
+    recorded(proceedings, step, number)?.outcome == :carried
+  }
 }
 
-spec fn can_be_withheld(meeting: Proceedings, number: Number) -> Bool {
-  fate_of(meeting.agenda.fates, number) is some(fate)
+spec fn can_be_withheld(proceedings: Proceedings, number: Number) -> Bool {
+  fate_of(proceedings.agenda.fates, number) is some(fate)
     and fate.outcome is :withdrawn | :fell(_)
-    and not was_ever_carried(meeting, number)
+    and not was_ever_carried(proceedings, number)
 }
 
-pub spec fn is_withheld_proposal(meeting: Proceedings, number: Number) -> Bool {
-  meeting.marked.has(number) and can_be_withheld(meeting, number)
+pub spec fn is_withheld_proposal(proceedings: Proceedings, number: Number) -> Bool {
+  proceedings.marked.has(number) and can_be_withheld(proceedings, number)
 }
 
-pub spec fn is_withheld_motion(meeting: Proceedings, number: Number) -> Bool {
-  is_motion(meeting.agenda, number) and is_withheld_proposal(meeting, number)
+pub spec fn is_withheld_motion(proceedings: Proceedings, number: Number) -> Bool {
+  is_motion(proceedings.agenda, number) and is_withheld_proposal(proceedings, number)
 }
 
 // It's withheld, or amends a withheld proposal at any depth.
-pub spec fn is_hidden(meeting: Proceedings, number: Number) -> Bool {
-  is_withheld_proposal(meeting, number)
-    or any above in levels_above(meeting.agenda.proposals, number) {
-      is_withheld_proposal(meeting, above)
+pub spec fn is_hidden(proceedings: Proceedings, number: Number) -> Bool {
+  is_withheld_proposal(proceedings, number)
+    or any above in levels_above(proceedings.agenda.proposals, number) {
+      is_withheld_proposal(proceedings, above)
     }
 }
 

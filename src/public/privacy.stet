@@ -24,9 +24,10 @@ spec fn settled_alike(a: Meeting, b: Meeting) -> Bool {
 }
 
 // All that it settled is settled now, as it is if the step stands.
-spec fn is_public(record: Proceedings, step: Int) -> Bool {
-  1 <= step <= record.agenda.steps and every number: Number {
-    recorded(record, step, number) is none or fate_of(record.agenda.fates, number) is not none
+spec fn is_public(proceedings: Proceedings, step: Int) -> Bool {
+  1 <= step <= proceedings.agenda.steps and every number: Number {
+    recorded(proceedings, step, number) is none
+      or fate_of(proceedings.agenda.fates, number) is not none
   }
 }
 
@@ -72,15 +73,15 @@ spec fn is_settled_motion(agenda: Agenda, number: Number) -> Bool {
   fate_of(agenda.fates, number) is not none and agenda.proposals[number - 1].ancestors.is_empty()
 }
 
-spec fn is_public_motion(record: Proceedings, number: Number) -> Bool {
-  is_settled_motion(record.agenda, number) and not is_withheld_motion(record, number)
+spec fn is_public_motion(proceedings: Proceedings, number: Number) -> Bool {
+  is_settled_motion(proceedings.agenda, number) and not is_withheld_motion(proceedings, number)
 }
 
-spec fn is_reopened_motion(record: Proceedings, number: Number) -> Bool {
-  number <= record.agenda.proposals.size
-    and record.agenda.proposals[number - 1].ancestors.is_empty()
-    and fate_of(record.agenda.fates, number) is none
-    and any _, it in record.annulled { it.fates.has(number) }
+spec fn is_reopened_motion(proceedings: Proceedings, number: Number) -> Bool {
+  number <= proceedings.agenda.proposals.size
+    and proceedings.agenda.proposals[number - 1].ancestors.is_empty()
+    and fate_of(proceedings.agenda.fates, number) is none
+    and any _, it in proceedings.annulled { it.fates.has(number) }
 }
 
 pub proof fn meeting_hides_what_is_private(a: Meeting, b: Meeting, id: Int) {

@@ -1,12 +1,12 @@
 // What it means for rows to be a meeting's record. These call none of the code that they judge.
 part of rows
 
-spec fn are_record_of(rows: Rows, meeting: Proceedings) -> Bool {
-  list_proposals(rows.proposals, meeting.agenda.proposals, 0)
-    and list_changes(rows.changes, meeting.agenda.proposals, 0)
-    and list_minutes(rows.minutes, meeting.minutes, 0)
-    and list_every_fate(rows.fates, meeting)
-    and list_annulments(rows.annulments, meeting.annulled, [])
+spec fn are_record_of(rows: Rows, proceedings: Proceedings) -> Bool {
+  list_proposals(rows.proposals, proceedings.agenda.proposals, 0)
+    and list_changes(rows.changes, proceedings.agenda.proposals, 0)
+    and list_minutes(rows.minutes, proceedings.minutes, 0)
+    and list_every_fate(rows.fates, proceedings)
+    and list_annulments(rows.annulments, proceedings.annulled, [])
 }
 
 spec fn is_union(all: Rows, saved: Rows, added: Rows) -> Bool {
@@ -55,13 +55,13 @@ spec fn list_fates(rows: [FateRow], fates: [Fate?], skipped: Size) -> Bool {
 }
 
 // They have what each step settled, whether or not it stands.
-spec fn list_every_fate(rows: [FateRow], meeting: Proceedings) -> Bool {
+spec fn list_every_fate(rows: [FateRow], proceedings: Proceedings) -> Bool {
   (every row in rows {
-    recorded(meeting, row.step, row.proposal) is some(fate) and is_fate(row, fate)
+    recorded(proceedings, row.step, row.proposal) is some(fate) and is_fate(row, fate)
   })
-    and every step in 1..meeting.agenda.steps + 1 {
+    and every step in 1..proceedings.agenda.steps + 1 {
       every number: Number {
-        recorded(meeting, step, number) is none
+        recorded(proceedings, step, number) is none
           or any row in rows { row.step == step and row.proposal == number }
       }
     }
