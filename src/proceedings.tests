@@ -1,4 +1,5 @@
 import random { Rng }
+import ./agenda { Cause, Conflict, Status }
 import ./drafts { agenda_of, draft, plain_state }
 import ./model { Desk }
 import ./wording { Clause }
@@ -6,25 +7,25 @@ import ./wording { Clause }
 fn a_minute() -> Minute { Minute { recorded_by: 1, at: Moment.epoch() } }
 
 test "a saved question has to be open, and ready for its vote" {
-  var papers = agenda_of([draft([]), draft([1]), draft([1]), draft([], depends_on: [1])])
-  papers.vote(2, true)
+  var agenda = agenda_of([draft([]), draft([1]), draft([1]), draft([], depends_on: [1])])
+  agenda.vote(2, true)
   number = each(1..6)
-  restored = Proceedings.restore(plain_state(question: number), papers, [a_minute()], Map())
+  restored = Proceedings.restore(plain_state(question: number), agenda, [a_minute()], Map())
   expect (restored is not none) == (number == 3)
 }
 
 test "a saved meeting is refused if it lacks a minute, or if its votes wait in a circle" {
-  var papers = agenda_of([draft([]), draft([], depends_on: [1]), draft([1], depends_on: [2])])
-  expect Proceedings.restore(plain_state(), papers, [], Map()) is none
-  papers.withdraw(3)
-  expect Proceedings.restore(plain_state(), papers, [], Map()) is none
-  expect Proceedings.restore(plain_state(), papers, [a_minute()], Map()) is not none
+  var agenda = agenda_of([draft([]), draft([], depends_on: [1]), draft([1], depends_on: [2])])
+  expect Proceedings.restore(plain_state(), agenda, [], Map()) is none
+  agenda.withdraw(3)
+  expect Proceedings.restore(plain_state(), agenda, [], Map()) is none
+  expect Proceedings.restore(plain_state(), agenda, [a_minute()], Map()) is not none
 }
 
 test "a saved meeting is refused if a step that isn't annulled settled nothing" {
   fates: List<Fate?> = [Fate { step: 2, outcome: :carried }, none]
-  papers = Agenda.restore([draft([]), draft([])], fates, 2) else panic("step 1 may be annulled")
-  expect Proceedings.restore(plain_state(), papers, [a_minute(), a_minute()], Map()) is none
+  agenda = Agenda.restore([draft([]), draft([])], fates, 2) else panic("step 1 may be annulled")
+  expect Proceedings.restore(plain_state(), agenda, [a_minute(), a_minute()], Map()) is none
 }
 
 // ## Annulling a step
@@ -95,21 +96,21 @@ test "a saved meeting is refused if an annulled step stands too, or names what i
   var proceedings = proceedings_of([draft([]), draft([1]), draft([1], conflicts_with: [2])])
   proceedings.put_question(2)
   proceedings.record_vote(2, 1, true, a_minute())
-  var papers = copy proceedings.agenda
+  var agenda = copy proceedings.agenda
   proceedings.annul(1, an_annulment())
   var annulled = copy proceedings.annulled
   fault = each(0..6)
-  if fault > 0 { papers = proceedings.agenda }
+  if fault > 0 { agenda = proceedings.agenda }
   match fault {
     1 => annulled[2] = proceedings.annulled[1]
     2 => _ = annulled[1].fates.swap_remove(2)
     3 => annulled[1].fates[4] = proceedings.annulled[1].fates[2]
     4 => annulled[1].fates[3].outcome =
-      :fell(agenda.Cause { because: 2, link: :conflicts(agenda.Conflict { own: 3, rival: 1 }) })
+      :fell(Cause { because: 2, link: :conflicts(Conflict { own: 3, rival: 1 }) })
     else => {}
   }
 
-  restored = Proceedings.restore(plain_state(), papers, proceedings.minutes, annulled)
+  restored = Proceedings.restore(plain_state(), agenda, proceedings.minutes, annulled)
   expect (restored is not none) == (fault == 5)
 }
 
@@ -149,7 +150,7 @@ test "a mark outlasts an annulment, and only counts while its motion is withdraw
 // ## Jumping the queue
 
 // How each proposal would end, in a room that carries all that's put to it.
-fn if_all_is_carried(take proceedings: Proceedings) -> List<agenda.Status> {
+fn if_all_is_carried(take proceedings: Proceedings) -> List<Status> {
   while proceedings.next_vote() is some(number) {
     proceedings.put_question(number)
     proceedings.record_vote(number, 1, true, a_minute())
@@ -201,10 +202,10 @@ fn submit_one(edit rng: Rng, edit proceedings: Proceedings, edit desk: Desk) -> 
 }
 
 // Whatever the model says, a conflict that nobody declared is over a clause that the vote altered.
-fn expect_fair_falls(papers: Agenda, before: Map<Text, Text>, after: Map<Text, Text>) {
-  for number in papers.settled_in(papers.steps) {
-    :conflicts(conflict) = (papers.cause(number) else continue).link else continue
-    (own, rival) = (papers.proposal(conflict.own), papers.proposal(conflict.rival))
+fn expect_fair_falls(agenda: Agenda, before: Map<Text, Text>, after: Map<Text, Text>) {
+  for number in agenda.settled_in(agenda.steps) {
+    :conflicts(conflict) = (agenda.cause(number) else continue).link else continue
+    (own, rival) = (agenda.proposal(conflict.own), agenda.proposal(conflict.rival))
     expect own.conflicts_with.has(conflict.rival)
       or rival.conflicts_with.has(conflict.own)
       or own.changes.any((clause, _) => before.get(clause) != after.get(clause))
@@ -263,9 +264,9 @@ fn expect_whole_record(proceedings: Proceedings, desk: Desk) {
   }
 }
 
-fn expect_agreement(papers: Agenda, desk: Desk) {
-  expect Agenda.restore(papers.proposals, papers.fates, papers.steps) == papers
-  expect papers.numbers().map(number => papers.status(number))
+fn expect_agreement(agenda: Agenda, desk: Desk) {
+  expect Agenda.restore(agenda.proposals, agenda.fates, agenda.steps) == agenda
+  expect agenda.numbers().map(number => agenda.status(number))
     == desk.papers.values().map(paper => paper.status)
 }
 
@@ -305,10 +306,10 @@ fn run_meeting(seed: u64, rule: AmendmentOrder, annuls: Bool = false) -> Set<Tex
   }
 
   expect_whole_record(proceedings, desk)
-  papers = proceedings.agenda
-  for number in papers.numbers().filter(number => papers.motion_of(number) == number) {
+  agenda = proceedings.agenda
+  for number in agenda.numbers().filter(number => agenda.motion_of(number) == number) {
     expected = if desk.papers[number].status == :carried { desk.text(number) } else { Map() }
-    expect not papers.is_open(number) and by_number(wording.final_text(papers, number)) == expected
+    expect not agenda.is_open(number) and by_number(wording.final_text(agenda, number)) == expected
   }
 
   codes
@@ -377,18 +378,18 @@ test "a stored meeting opens and is ordered as the model says, however late its 
   seed: u64,
   rule: AmendmentOrder,
 ) {
-  var rng = random.new(seed), desk = Desk {}, papers = Agenda.new()
+  var rng = random.new(seed), desk = Desk {}, agenda = Agenda.new()
   for _ in 0..25 {
     proposal = desk.random_proposal(edit rng)
     if desk.objections(proposal, rule).has("unknown_proposal") { continue }
-    var with_it = copy papers, trial = copy desk
+    var with_it = copy agenda, trial = copy desk
     _ = with_it.add(proposal)
     trial.submit(proposal)
     restored = Proceedings.restore(plain_state(rule), with_it, [], Map())
     expect (restored is none) == trial.gets_stuck()
     proceedings = restored else continue
     expect proceedings.remaining_votes().map(number => Int(number)) == trial.order(rule)
-    papers = with_it
+    agenda = with_it
     desk = trial
   }
 }

@@ -107,14 +107,14 @@ data Detail is Json {
 
 fn show_proposal(_: SignedIn<Bearer>, edit tx: Tx, id: Int, number: Number) -> Detail {
   meeting = storage.load(edit tx, id)
-  papers = meeting.proceedings.agenda
-  if not papers.has(number) { fail error.not_found() }
-  settled_in = papers.fate(number)?.step
+  agenda = meeting.proceedings.agenda
+  if not agenda.has(number) { fail error.not_found() }
+  settled_in = agenda.fate(number)?.step
   Detail {
     proposal: views.proposal(meeting, number, :council),
-    text: if papers.is_open(number) { wording.text_with(papers, number) } else { none },
+    text: if agenda.is_open(number) { wording.text_with(agenda, number) } else { none },
     chain: if settled_in is some(step) {
-      views.falls(meeting.proceedings, step, papers.chain(number), :council)
+      views.falls(meeting.proceedings, step, agenda.chain(number), :council)
     } else {
       []
     },

@@ -192,21 +192,22 @@ fn motion_view(meeting: Meeting, number: Number) -> MotionView? {
       }
   }
 
-  papers = meeting.proceedings.agenda
-  if not is_published(meeting.proceedings, number) { return none }
+  proceedings = meeting.proceedings
+  if not is_published(proceedings, number) { return none }
 
-  (family, audience) = (family_of(papers, number), Audience.public_of(meeting.proceedings))
+  family = family_of(proceedings.agenda, number)
+  audience = Audience.public_of(proceedings)
   MotionView {
     number,
-    title: papers.proposal(number).title,
-    status: papers.status(number),
-    final_text: if papers.status(number) == :carried {
-      wording.final_text(papers, number)
+    title: proceedings.agenda.proposal(number).title,
+    status: proceedings.agenda.status(number),
+    final_text: if proceedings.agenda.status(number) == :carried {
+      wording.final_text(proceedings.agenda, number)
     } else {
       none
     },
     proposals: family.map(other => views.proposal(meeting, other, audience)),
-    took_effect: in_effect(papers, family),
-    history: steps_of(meeting.proceedings, family).map(step => views.step(meeting, step, audience)),
+    took_effect: in_effect(proceedings.agenda, family),
+    history: steps_of(proceedings, family).map(step => views.step(meeting, step, audience)),
   }
 }

@@ -87,19 +87,20 @@ fn question(meeting: Meeting) -> Question {
     }
   }
 
-  papers = meeting.proceedings.agenda
-  number = meeting.proceedings.next_vote() else fail error.not_found("no proposal is open")
-  (before, text) = (wording.text_without(papers, number), wording.text_with(papers, number))
+  proceedings = meeting.proceedings
+  number = proceedings.next_vote() else fail error.not_found("no proposal is open")
+  before = wording.text_without(proceedings.agenda, number)
+  text = wording.text_with(proceedings.agenda, number)
   changes = differences(before, text)
-  proof differences_are_what_it_alters(papers, number, before, text, changes)
+  proof differences_are_what_it_alters(proceedings.agenda, number, before, text, changes)
   Question {
-    is_put: meeting.proceedings.question is not none,
-    putting: meeting.proceedings.question.map(it => meeting.proceedings.putting(it)),
+    is_put: proceedings.question is not none,
+    putting: proceedings.question.map(it => proceedings.putting(it)),
     proposal: views.proposal(meeting, number, :council),
     changes,
     text,
-    falls_if_carried: would_fall(papers, number, carries: true),
-    falls_if_rejected: would_fall(papers, number, carries: false),
+    falls_if_carried: would_fall(proceedings.agenda, number, carries: true),
+    falls_if_rejected: would_fall(proceedings.agenda, number, carries: false),
   }
 }
 

@@ -26,17 +26,17 @@ test "a new clause's number is only shared on purpose" {
   expect accepts(draft([1], "+4=benches", conflicts_with: [2]))
   expect accepts(draft([4], "+4=benches"))
 
-  var meeting = park()
-  meeting.vote(2, false)
-  expect submit(meeting, :as_submitted, draft([1], "+4=benches")).is_open(5)
+  var agenda = park()
+  agenda.vote(2, false)
+  expect submit(agenda, :as_submitted, draft([1], "+4=benches")).is_open(5)
 }
 
 test "a number is free again once the amendment that added it is lost with its parent" {
-  var meeting = submit(park(), :as_submitted, draft([1, 3], "+5=slides"))
-  meeting.vote(5, true)
-  expect submit(meeting, :as_submitted, draft([1], "+5=swings")) fails Flaw.clause_taken("5", 5)
-  meeting.vote(3, false)
-  expect submit(meeting, :as_submitted, draft([1], "+5=swings")).is_open(6)
+  var agenda = submit(park(), :as_submitted, draft([1, 3], "+5=slides"))
+  agenda.vote(5, true)
+  expect submit(agenda, :as_submitted, draft([1], "+5=swings")) fails Flaw.clause_taken("5", 5)
+  agenda.vote(3, false)
+  expect submit(agenda, :as_submitted, draft([1], "+5=swings")).is_open(6)
 }
 
 test "links have to name earlier proposals" {

@@ -9,12 +9,12 @@ import ./storage { Meeting }
 pub data Heading is Json { number: Number, title: Text, status: Status, amends: Number? }
 
 pub fn heading(meeting: Meeting, number: Number) -> Heading {
-  papers = meeting.proceedings.agenda
-  submitted = papers.proposal(number)
+  agenda = meeting.proceedings.agenda
+  submitted = agenda.proposal(number)
   Heading {
     number,
     title: submitted.title,
-    status: papers.status(number),
+    status: agenda.status(number),
     amends: submitted.parent(),
   }
 }
@@ -105,7 +105,8 @@ pub StepView is row_ids.Searchable {
 pub data Fall is Json { proposal: Number, title: Text?, because: Number, reason: Text }
 
 pub fn step(meeting: Meeting, step: Int, audience: Audience) -> StepView {
-  (proceedings, minute) = (meeting.proceedings, meeting.proceedings.minutes[step - 1])
+  proceedings = meeting.proceedings
+  minute = proceedings.minutes[step - 1]
   settled = proceedings.settled_in(step)
   decided = settled.first_where(number => proceedings.outcome_in(step, number) is not :fell(_))
     else panic("a step begins with a vote or a withdrawal")

@@ -19,22 +19,22 @@ test "the council's rule orders the amendments, and the motions stay as submitte
 }
 
 test "an amendment's own amendments come just before it, and what's settled is left out" {
-  var meeting = four_amendments()
-  for text in ["elms", "oaks"] { _ = meeting.add(draft([1, 3], "2A={text}")) }
-  meeting.withdraw(4)
-  expect remaining(meeting, :as_submitted) == [2, 7, 8, 3, 5, 1, 6]
-  expect remaining(meeting, :latest_first) == [5, 8, 7, 3, 2, 1, 6]
+  var agenda = four_amendments()
+  for text in ["elms", "oaks"] { _ = agenda.add(draft([1, 3], "2A={text}")) }
+  agenda.withdraw(4)
+  expect remaining(agenda, :as_submitted) == [2, 7, 8, 3, 5, 1, 6]
+  expect remaining(agenda, :latest_first) == [5, 8, 7, 3, 2, 1, 6]
   expect remaining(Agenda.new(), each(AmendmentOrder.all)).is_empty()
 }
 
 test "a dependent waits for its dependency's own turn" {
-  var meeting = four_amendments()
-  _ = meeting.add(draft([1], "1=pool", depends_on: [2]))
-  expect remaining(meeting, :latest_first) == [5, 4, 3, 2, 7, 1, 6]
+  var agenda = four_amendments()
+  _ = agenda.add(draft([1], "1=pool", depends_on: [2]))
+  expect remaining(agenda, :latest_first) == [5, 4, 3, 2, 7, 1, 6]
 }
 
 test "a stored amendment that depends on a later motion holds back only its own motion" {
-  meeting = agenda_of([
+  agenda = agenda_of([
     draft([], "+1=park"),
     draft([], "+1=bus"),
     draft([2], "1=tram"),
@@ -42,19 +42,19 @@ test "a stored amendment that depends on a later motion holds back only its own 
     draft([1], "1=pool"),
     draft([], "+1=fees"),
   ])
-  expect remaining(meeting, :as_submitted) == [5, 3, 2, 4, 1, 6]
+  expect remaining(agenda, :as_submitted) == [5, 3, 2, 4, 1, 6]
 }
 
 test "a dependency is circular only if it waits for the new proposal's parent" {
-  meeting = agenda_of([
+  agenda = agenda_of([
     draft([], "+1=park"),
     draft([], "+1=bus", depends_on: [1]),
     draft([], "+1=fees", depends_on: [2]),
     draft([], "+1=pool"),
     draft([1], "1=zoo"),
   ])
-  expect circular_dependency(meeting, draft([1], depends_on: [4, 3])) == 3
-  expect circular_dependency(meeting, draft([1, 5], depends_on: [2])) == 2
-  expect circular_dependency(meeting, draft([1], depends_on: [1, 4, 5])) is none
-  expect circular_dependency(meeting, draft([], depends_on: [3])) is none
+  expect circular_dependency(agenda, draft([1], depends_on: [4, 3])) == 3
+  expect circular_dependency(agenda, draft([1, 5], depends_on: [2])) == 2
+  expect circular_dependency(agenda, draft([1], depends_on: [1, 4, 5])) is none
+  expect circular_dependency(agenda, draft([], depends_on: [3])) is none
 }

@@ -139,7 +139,8 @@ fn Winners.of(proposals: [Proposal], fates: [Fate?]) -> Winners {
   Winners { by_clause, with_conflicts, changing }
 }
 
-// Marks each of the proposal's rivals that was carried, and perhaps some other proposals.
+// Has a flag for each proposal. It's set for each of this one's rivals that was carried, and
+// perhaps for some others.
 fn Winners.possible_rivals(
   self,
   proposals: [Proposal],
@@ -152,35 +153,38 @@ fn Winners.possible_rivals(
   }
 
   proposal = proposals[number - 1]
-  var marks = List.filled(fates.size, false)
-  mark(edit marks, proposal.conflicts_with)
-  mark(edit marks, @with_conflicts.filter(other => proposals[other - 1].conflicts_with.has(number)))
-  spec listed = marks
+  var flags = List.filled(fates.size, false)
+  set_flags(edit flags, proposal.conflicts_with)
+  set_flags(
+    edit flags,
+    @with_conflicts.filter(other => proposals[other - 1].conflicts_with.has(number)),
+  )
+  spec listed = flags
   for clause, _ in proposal.changes {
-    invariant marks.size == fates.size and every at, was in listed { marks[at] or not was }
+    invariant flags.size == fates.size and every at, was in listed { flags[at] or not was }
     invariant every done, numbers in @by_clause {
       _rest.has(done)
         or not proposal.changes.has(done)
-        or every other in numbers { marks[other - 1] }
+        or every other in numbers { flags[other - 1] }
     }
 
-    if @by_clause.get(clause) is some(numbers) { mark(edit marks, numbers) }
+    if @by_clause.get(clause) is some(numbers) { set_flags(edit flags, numbers) }
   }
 
   prove every other in 1..fates.size + 1 {
     if was_carried(fates, other)
         and proposals[other - 1].ancestors.size > 0
         and both_change_a_clause(proposals, fates, number, other) {
-      marks[other - 1]
+      flags[other - 1]
     }
   }
 
-  marks
+  flags
 }
 
-fn mark(edit marks: List<Bool>, numbers: [Number]) {
-  claim marks.size == (old marks).size
-    and every at, was in old marks { marks[at] == (was or numbers.has(at + 1)) }
+fn set_flags(edit flags: List<Bool>, numbers: [Number]) {
+  claim flags.size == (old flags).size
+    and every at, was in old flags { flags[at] == (was or numbers.has(at + 1)) }
 
-  for number in numbers { marks[number - 1] = true }
+  for number in numbers { flags[number - 1] = true }
 }

@@ -100,14 +100,14 @@ pub proof fn motion_hides_what_is_private(a: Meeting, b: Meeting, number: Number
   claim if motion_view(a, number) returns first and motion_view(b, number) returns second {
     first == second
   } by {
-    (papers, others) = (a.proceedings.agenda, b.proceedings.agenda)
+    (ours, theirs) = (a.proceedings.agenda, b.proceedings.agenda)
     if is_public_motion(a.proceedings, number) {
       audience = Audience.public_of(a.proceedings)
       audiences_agree(a.proceedings, b.proceedings)
       families_agree(a.proceedings, b.proceedings, number)
-      effects_agree(a.proceedings, b.proceedings, family_of(papers, number))
-      lists_of_steps_agree(a, b, family_of(papers, number))
-      prove every other in family_of(papers, number) {
+      effects_agree(a.proceedings, b.proceedings, family_of(ours, number))
+      lists_of_steps_agree(a, b, family_of(ours, number))
+      prove every other in family_of(ours, number) {
         if views.proposal(a, other, audience) returns x
             and views.proposal(b, other, audience) returns y {
           x == y
@@ -116,14 +116,14 @@ pub proof fn motion_hides_what_is_private(a: Meeting, b: Meeting, number: Number
 
       wording.texts_agree(
         number,
-        papers,
+        ours,
         [],
-        wording.final_text(papers, number),
-        others,
+        wording.final_text(ours, number),
+        theirs,
         [],
-        wording.final_text(others, number),
+        wording.final_text(theirs, number),
       )
-      prove every step in steps_of(a.proceedings, family_of(papers, number)) {
+      prove every step in steps_of(a.proceedings, family_of(ours, number)) {
         if views.step(a, step, audience) returns x and views.step(b, step, audience) returns y {
           x == y
         }
