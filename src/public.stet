@@ -1,6 +1,7 @@
 // What anyone may read: each motion once it's settled, with its final text and its history, unless
-// a clerk has withheld it.
+// a clerk has withheld it. public/rules.stet says exactly what that is.
 part public/privacy
+part public/rules
 
 import error
 import json { Json }
@@ -157,16 +158,11 @@ fn steps_of(proceedings: Proceedings, numbers: [Number]) -> List<Int> {
 
     is_theirs = numbers.any(number => annulled.fates.has(number))
     is_settled = proceedings.settled_in(step).all(number => not proceedings.agenda.is_open(number))
-    prove is_settled == is_public(proceedings, step)
+    prove is_settled == is_public_step(proceedings, step)
     if is_theirs and is_settled { steps.add(step) }
   }
 
   steps.keys().sorted()
-}
-
-spec fn is_in_history(proceedings: Proceedings, step: Int, numbers: [Number]) -> Bool {
-  is_public(proceedings, step)
-    and any number in numbers { recorded(proceedings, step, number) is not none }
 }
 
 fn motion_view(meeting: Meeting, number: Number) -> MotionView? {

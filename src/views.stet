@@ -24,12 +24,13 @@ pub fn heading(meeting: Meeting, number: Number) -> Heading {
 pub type Audience = council | public(hidden: Set<Number>)
 
 pub fn Audience.public_of(proceedings: Proceedings) -> Audience {
-  claim is_public_of(result, proceedings)
+  claim is_public_audience(result, proceedings)
 
   :public(Set.of(proceedings.hidden()))
 }
 
-pub spec fn is_public_of(audience: Audience, proceedings: Proceedings) -> Bool {
+// It's the public, and is kept from just the proposals that are hidden.
+pub spec fn is_public_audience(audience: Audience, proceedings: Proceedings) -> Bool {
   audience is :public(hidden)
     and every number: Number { hidden.has(number) == is_hidden(proceedings, number) }
 }
@@ -40,7 +41,7 @@ fn Audience.may_read(self, number: Number) -> Bool {
 
 pub fn title(proceedings: Proceedings, number: Number, audience: Audience) -> Text? {
   claim if audience is :council { result == proceedings.agenda.proposals[number - 1].title }
-  claim if is_public_of(audience, proceedings) {
+  claim if is_public_audience(audience, proceedings) {
     result
       == if is_hidden(proceedings, number) {
         none
@@ -133,7 +134,7 @@ pub spec fn names_the_hidden(proceedings: Proceedings, step: Int) -> Bool {
 // The clerk's reason may well quote what the step had settled, so it's hidden with any of that.
 pub fn annulment(meeting: Meeting, step: Int, audience: Audience) -> AnnulmentView? {
   spec proceedings = meeting.proceedings
-  claim if is_public_of(audience, proceedings) {
+  claim if is_public_audience(audience, proceedings) {
     result?.reason
       == if names_the_hidden(proceedings, step) {
         none

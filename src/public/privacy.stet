@@ -10,8 +10,8 @@ spec fn settled_alike(a: Meeting, b: Meeting) -> Bool {
   a.title == b.title
     and a.proceedings.rule == b.proceedings.rule
     and (every step: Int {
-      is_public(a.proceedings, step) == is_public(b.proceedings, step)
-        and if is_public(a.proceedings, step) { minuted_alike(a, b, step) }
+      is_public_step(a.proceedings, step) == is_public_step(b.proceedings, step)
+        and if is_public_step(a.proceedings, step) { minuted_alike(a, b, step) }
     })
     and (every number: Number {
       is_reopened_motion(a.proceedings, number) == is_reopened_motion(b.proceedings, number)
@@ -21,14 +21,6 @@ spec fn settled_alike(a: Meeting, b: Meeting) -> Bool {
       a.proceedings.agenda.fates[at] is none
         or a.names.get(proposal.mover) == b.names.get(proposal.mover)
     }
-}
-
-// All that it settled is settled now, as it is if the step stands.
-spec fn is_public(proceedings: Proceedings, step: Int) -> Bool {
-  1 <= step <= proceedings.agenda.steps and every number: Number {
-    recorded(proceedings, step, number) is none
-      or fate_of(proceedings.agenda.fates, number) is not none
-  }
 }
 
 spec fn minuted_alike(a: Meeting, b: Meeting, step: Int) -> Bool {
@@ -67,21 +59,6 @@ spec fn have_same_record(a: Proceedings, b: Proceedings) -> Bool {
 spec fn same_but_for_words(a: Proposal, b: Proposal) -> Bool {
   identical(a, Proposal { ..b, title: a.title, changes: a.changes })
     and a.changes.keys() == b.changes.keys()
-}
-
-spec fn is_settled_motion(agenda: Agenda, number: Number) -> Bool {
-  fate_of(agenda.fates, number) is not none and agenda.proposals[number - 1].ancestors.is_empty()
-}
-
-spec fn is_public_motion(proceedings: Proceedings, number: Number) -> Bool {
-  is_settled_motion(proceedings.agenda, number) and not is_withheld_motion(proceedings, number)
-}
-
-spec fn is_reopened_motion(proceedings: Proceedings, number: Number) -> Bool {
-  number <= proceedings.agenda.proposals.size
-    and proceedings.agenda.proposals[number - 1].ancestors.is_empty()
-    and fate_of(proceedings.agenda.fates, number) is none
-    and any _, it in proceedings.annulled { it.fates.has(number) }
 }
 
 pub proof fn meeting_hides_what_is_private(a: Meeting, b: Meeting, id: Int) {
@@ -162,8 +139,8 @@ proof fn families_agree(a: Proceedings, b: Proceedings, motion: Number) {
 }
 
 proof fn steps_agree(a: Meeting, b: Meeting, step: Int, audience: Audience) {
-  require settled_alike(a, b), is_public(a.proceedings, step)
-  require views.is_public_of(audience, a.proceedings)
+  require settled_alike(a, b), is_public_step(a.proceedings, step)
+  require views.is_public_audience(audience, a.proceedings)
   claim if views.step(a, step, audience) returns first
       and views.step(b, step, audience) returns second {
     first == second
@@ -176,7 +153,7 @@ proof fn steps_agree(a: Meeting, b: Meeting, step: Int, audience: Audience) {
 }
 
 proof fn annulments_agree(a: Meeting, b: Meeting, step: Int, audience: Audience) {
-  require minuted_alike(a, b, step), views.is_public_of(audience, a.proceedings)
+  require minuted_alike(a, b, step), views.is_public_audience(audience, a.proceedings)
   claim if views.annulment(a, step, audience) returns first
       and views.annulment(b, step, audience) returns second {
     first == second
@@ -200,8 +177,8 @@ proof fn falls_agree(
   number: Number,
   audience: Audience,
 ) {
-  require have_same_record(a, b), have_same_step(a, b, step), is_public(a, step)
-  require views.is_public_of(audience, a)
+  require have_same_record(a, b), have_same_step(a, b, step), is_public_step(a, step)
+  require views.is_public_audience(audience, a)
   claim if views.fall(a, step, number, audience) returns first
       and views.fall(b, step, number, audience) returns second {
     first == second
@@ -251,8 +228,8 @@ proof fn lists_of_falls_agree(
   numbers: [Number],
   audience: Audience,
 ) {
-  require have_same_record(a, b), have_same_step(a, b, step), is_public(a, step)
-  require views.is_public_of(audience, a)
+  require have_same_record(a, b), have_same_step(a, b, step), is_public_step(a, step)
+  require views.is_public_audience(audience, a)
   claim if views.falls(a, step, numbers, audience) returns first
       and views.falls(b, step, numbers, audience) returns second {
     first == second
