@@ -8,32 +8,39 @@ import ./agenda { Number }
 import ./storage
 
 pub fn add_routes(edit router: http.Router<Bearer>) {
-  router.change("PUT /meetings/:id/proposals/:number/withholding", mark)
-  router.change("DELETE /meetings/:id/proposals/:number/withholding", clear_mark)
+  router.change("PUT /meetings/:id/proposals/:number/withholding", mark_proposal)
+  router.change("DELETE /meetings/:id/proposals/:number/withholding", clear_proposal)
   router.change("PUT /meetings/:id/motions/:number/withholding", mark_motion)
-  router.change("DELETE /meetings/:id/motions/:number/withholding", clear_motions_mark)
+  router.change("DELETE /meetings/:id/motions/:number/withholding", clear_motion)
 }
 
-fn mark(clerk: Clerk, edit tx: Tx, id: Int, number: Number) {
-  _ = storage.change(edit tx, access.bearer_of(clerk), id, proceedings => proceedings.mark(number))
-}
+// What the path says that its number is. A motion has one mark, whichever path leads to it.
+type Kind = proposal | motion
 
-fn clear_mark(clerk: Clerk, edit tx: Tx, id: Int, number: Number) {
+type Action = mark | clear
+
+fn change_mark(clerk: Clerk, edit tx: Tx, id: Int, action: Action, kind: Kind, number: Number) {
   _ = storage.change(edit tx, access.bearer_of(clerk), id, proceedings => {
-    proceedings.clear_mark(number)
+    if kind == :motion and not proceedings.agenda.has_motion(number) { fail error.not_found() }
+    match action {
+      :mark => proceedings.mark(number)
+      :clear => proceedings.clear_mark(number)
+    }
   })
+}
+
+fn mark_proposal(clerk: Clerk, edit tx: Tx, id: Int, number: Number) {
+  change_mark(clerk, edit tx, id, :mark, :proposal, number)
+}
+
+fn clear_proposal(clerk: Clerk, edit tx: Tx, id: Int, number: Number) {
+  change_mark(clerk, edit tx, id, :clear, :proposal, number)
 }
 
 fn mark_motion(clerk: Clerk, edit tx: Tx, id: Int, number: Number) {
-  _ = storage.change(edit tx, access.bearer_of(clerk), id, proceedings => {
-    if not proceedings.agenda.has_motion(number) { fail error.not_found() }
-    proceedings.mark(number)
-  })
+  change_mark(clerk, edit tx, id, :mark, :motion, number)
 }
 
-fn clear_motions_mark(clerk: Clerk, edit tx: Tx, id: Int, number: Number) {
-  _ = storage.change(edit tx, access.bearer_of(clerk), id, proceedings => {
-    if not proceedings.agenda.has_motion(number) { fail error.not_found() }
-    proceedings.clear_mark(number)
-  })
+fn clear_motion(clerk: Clerk, edit tx: Tx, id: Int, number: Number) {
+  change_mark(clerk, edit tx, id, :clear, :motion, number)
 }
