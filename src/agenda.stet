@@ -175,8 +175,6 @@ pub proof fn step_has_one_vote(agenda: Agenda, a: Number, b: Number) {
   }
 }
 
-pub fn Agenda.new() -> Agenda { Agenda {} }
-
 // ## Looking things up
 
 pub fn Agenda.numbers(self) -> List<Number> {
@@ -194,12 +192,6 @@ pub fn Agenda.is_open(self, number: Number) -> Bool { @fate(number) is none }
 pub fn Agenda.status(self, number: Number) -> Status {
   fate = @fate(number) else return :open
   fate.outcome.status()
-}
-
-// Why it fell, if it did.
-pub fn Agenda.cause(self, number: Number) -> Cause? {
-  :fell(cause) = (try @fate(number)).outcome else return none
-  cause
 }
 
 pub fn Agenda.settled_in(self, step: Int) -> List<Number> {

@@ -1,5 +1,11 @@
 import ./drafts { agenda_of, draft }
 
+// Why it fell, if it did.
+fn Agenda.cause(self, number: Number) -> Cause? {
+  :fell(cause) = (try @fate(number)).outcome else return none
+  cause
+}
+
 // A motion (1), an amendment to it (2), and an amendment to that (3).
 fn three_levels() -> Agenda { agenda_of([draft([]), draft([1]), draft([1, 2])]) }
 

@@ -29,7 +29,7 @@ fn change(word: Str) -> (ClauseNumber, Change) {
 }
 
 pub fn agenda_of(proposals: [Proposal]) -> Agenda {
-  var built = Agenda.new()
+  var built = Agenda.restore([], [], 0) else panic("an empty agenda breaks no rule")
   for proposal in proposals { _ = built.add(proposal) }
   built
 }

@@ -204,7 +204,8 @@ fn submit_one(edit rng: Rng, edit proceedings: Proceedings, edit desk: Desk) -> 
 // Whatever the model says, a conflict that nobody declared is over a clause that the vote altered.
 fn expect_fair_falls(agenda: Agenda, before: Map<Text, Text>, after: Map<Text, Text>) {
   for number in agenda.settled_in(agenda.steps) {
-    :conflicts(conflict) = (agenda.cause(number) else continue).link else continue
+    :fell(cause) = (agenda.fate(number) else continue).outcome else continue
+    :conflicts(conflict) = cause.link else continue
     (own, rival) = (agenda.proposal(conflict.own), agenda.proposal(conflict.rival))
     expect own.conflicts_with.has(conflict.rival)
       or rival.conflicts_with.has(conflict.own)
@@ -274,7 +275,7 @@ fn expect_agreement(agenda: Agenda, desk: Desk) {
 fn run_meeting(seed: u64, rule: AmendmentOrder, annuls: Bool = false) -> Set<Text> {
   var rng = random.new(seed), desk = Desk {}, codes = Set<Text>()
   var marking_rng = random.new(~seed)
-  var proceedings = Proceedings.restore(plain_state(rule), Agenda.new(), [], Map())
+  var proceedings = Proceedings.restore(plain_state(rule), agenda_of([]), [], Map())
     else panic("it has no proposals")
   for turn in 0..200 {
     if turn == 15 and rng.choice(AmendmentOrder.all) is some(other) {
@@ -378,7 +379,7 @@ test "a stored meeting opens and is ordered as the model says, however late its 
   seed: u64,
   rule: AmendmentOrder,
 ) {
-  var rng = random.new(seed), desk = Desk {}, agenda = Agenda.new()
+  var rng = random.new(seed), desk = Desk {}, agenda = agenda_of([])
   for _ in 0..25 {
     proposal = desk.random_proposal(edit rng)
     if desk.objections(proposal, rule).has("unknown_proposal") { continue }

@@ -24,7 +24,7 @@ test "an amendment's own amendments come just before it, and what's settled is l
   agenda.withdraw(4)
   expect remaining(agenda, :as_submitted) == [2, 7, 8, 3, 5, 1, 6]
   expect remaining(agenda, :latest_first) == [5, 8, 7, 3, 2, 1, 6]
-  expect remaining(Agenda.new(), each(AmendmentOrder.all)).is_empty()
+  expect remaining(agenda_of([]), each(AmendmentOrder.all)).is_empty()
 }
 
 test "a dependent waits for its dependency's own turn" {
