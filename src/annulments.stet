@@ -1,5 +1,5 @@
 // What's kept of the steps that a clerk has annulled. Nothing here uses a port.
-import ./agenda { Agenda, Fate, Number, Proposal, fate_of, is_vote, stands, within }
+import ./agenda { Agenda, Fate, Number, Proposal, fate_of, is_vote, is_within, stands, within }
 
 pub data Annulment { reason: Text, recorded_by: Int, at: Moment }
 
@@ -84,12 +84,11 @@ fn AnnulledStep.is_sound(self, agenda: Agenda, step: Int) -> Bool {
     :fell(cause) = fate.outcome else return true
     if not @fates.has(cause.because) { return false }
     :conflicts(conflict) = cause.link else return true
-    is_within(agenda, conflict.own, number) and is_within(agenda, conflict.rival, cause.because)
+    agenda.has(conflict.own)
+      and agenda.has(conflict.rival)
+      and is_within(agenda.proposals, conflict.own, number)
+      and is_within(agenda.proposals, conflict.rival, cause.because)
   })
-}
-
-fn is_within(agenda: Agenda, inner: Number, outer: Number) -> Bool {
-  inner == outer or (agenda.has(inner) and agenda.proposal(inner).ancestors.has(outer))
 }
 
 // Returns the proposal that was voted on, unless the step was a withdrawal.

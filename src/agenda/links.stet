@@ -17,7 +17,7 @@ fn can_follow(proposals: [Proposal], count: Size, proposal: Proposal) -> Bool {
 }
 
 // Whether `inner` is `outer`, or amends it at any depth.
-fn is_within(proposals: [Proposal], inner: Number, outer: Number) -> Bool {
+pub fn is_within(proposals: [Proposal], inner: Number, outer: Number) -> Bool {
   inner == outer or proposals[inner - 1].ancestors.has(outer)
 }
 
