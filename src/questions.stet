@@ -33,6 +33,9 @@ data Question is Json {
   falls_if_rejected: List<Number>,
 }
 
+// The library asks where a change's reply gets its text, so that a repeat never shows a row that
+// has been deleted. These come from proposals, which never are, and this reply isn't kept for
+// repeats.
 Question is row_ids.Searchable {
   skip proposal
   skip changes
