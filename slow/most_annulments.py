@@ -5,9 +5,8 @@ import sys
 import time
 
 sys.path.insert(0, os.path.join(os.path.dirname(os.path.abspath(__file__)), "..", "test"))
-from council import Client, server
+from council import amendment, public, replacing, server
 
-port = int(os.environ["PORT"])
 slowest = {}
 
 
@@ -18,19 +17,14 @@ def timed(name, client, method, path, body=None):
     return reply
 
 
-def new_meeting():
-    return f"/meetings/{clerk.call('POST', '/meetings', {'title': 'Budget'})['id']}"
-
-
 def longest_record():
-    meeting = new_meeting()
+    meeting = clerk.new_meeting()
 
     # JSON writes each of this title's characters as a six-byte escape.
     title = "\x01" * 200
     members[1].call("POST", f"{meeting}/motions", {"title": title, "clauses": ["Words."] * 500})
     for number in range(2, 1001):
-        change = {"action": "replace", "clause": "1" if number == 2 else "500", "text": f"By {number}."}
-        body = {"title": title, "changes": [change]}
+        body = amendment(replacing([1 if number == 2 else 500], f"By {number}."), title)
         members[number % 4].call("POST", f"{meeting}/proposals/{2 if number == 3 else 1}/amendments", body)
     clerk.vote(meeting, 3, "carried")
 
@@ -45,10 +39,10 @@ def longest_record():
 
     assert clerk.send("POST", annulment, {"reason": "Again."})[1]["code"] == "meeting_full"
     clerk.vote(meeting, 1, "carried")
-    timed("meeting", Client(port), "GET", meeting)
+    timed("meeting", public, "GET", meeting)
     steps = timed("steps", members[0], "GET", f"{meeting}/steps")["steps"]
     assert len(steps) == 103
-    assert timed("public record", Client(port), "GET", f"{meeting}/motions/1")["history"] == steps
+    assert timed("public record", public, "GET", f"{meeting}/motions/1")["history"] == steps
     timed("clearing a mark", clerk, "DELETE", f"{meeting}/motions/1/withholding")
 
     # Whether a mark counts is looked up in each annulled step.
@@ -59,17 +53,17 @@ def longest_record():
             del fall["title"]
         if "annulled" in step:
             del step["annulled"]["reason"]
-    assert timed("public record with marks", Client(port), "GET", f"{meeting}/motions/1")["history"] == steps
+    assert timed("public record with marks", public, "GET", f"{meeting}/motions/1")["history"] == steps
 
 
 def most_to_compare():
     """Half of the amendments are reopened, and each names the clauses that the other half spared."""
-    meeting = new_meeting()
+    meeting = clerk.new_meeting()
     members[1].call("POST", f"{meeting}/motions", {"title": "M", "clauses": ["x"] * 9})
-    changes = [{"action": "replace", "clause": clause, "text": "x"} for clause in "123456789"]
+    body = amendment(replacing(range(1, 10), "x"))
     for number in range(2, 1001):
         parent = 2 if 2 < number <= 500 else 1
-        members[number % 4].call("POST", f"{meeting}/proposals/{parent}/amendments", {"title": "A", "changes": changes})
+        members[number % 4].call("POST", f"{meeting}/proposals/{parent}/amendments", body)
     clerk.call("POST", f"{meeting}/proposals/2/withdrawal")
     for number in range(501, 1001):
         clerk.vote(meeting, number, "carried")
@@ -77,7 +71,7 @@ def most_to_compare():
     assert len(step["fell"]) == 498
 
 
-with server(port) as clerk:
+with server() as clerk:
     members = [clerk.add_member(f"Member {number}") for number in range(4)]
     longest_record()
     most_to_compare()

@@ -7,18 +7,14 @@ import sys
 import time
 
 sys.path.insert(0, os.path.join(os.path.dirname(os.path.abspath(__file__)), "..", "test"))
-from council import Client, server
-
-port = int(os.environ["PORT"])
-public = Client(port)
+from council import amendment, public, replacing, server
 
 
 def pairs_under_wide_amendments(depth, pairs):
-    meeting = f"/meetings/{clerk.call('POST', '/meetings', {'title': 'Budget'})['id']}"
+    meeting = clerk.new_meeting()
 
     def amend(parent, clauses, text, **links):
-        changes = [{"action": "replace", "clause": str(clause), "text": text} for clause in clauses]
-        body = {"title": "A", "changes": changes, **links}
+        body = amendment(replacing(clauses, text), **links)
         return next(members).call("POST", f"{meeting}/proposals/{parent}/amendments", body)["number"]
 
     for count in (500, 1):
@@ -43,7 +39,7 @@ def pairs_under_wide_amendments(depth, pairs):
     print(f"slowest question and vote: {slowest:.2f} s")
 
 
-with server(port) as clerk:
+with server() as clerk:
     members = itertools.cycle([clerk.add_member(f"Member {number}") for number in range(8)])
     pairs_under_wide_amendments(depth=2, pairs=497)
     pairs_under_wide_amendments(depth=8, pairs=495)

@@ -1,26 +1,21 @@
 #!/usr/bin/env python3
 """Runs the meetings that cost most to their end. A request gets 500 if it needs too much CPU time."""
-import os
 import random
 import sys
 
-sys.path.insert(0, os.path.dirname(os.path.abspath(__file__)))
-from council import Client, server
-from papers import Papers, replacing
-
-port = int(os.environ["PORT"])
-public = Client(port)
+from council import adding, amendment, public, replacing, server
+from stored import StoredMeeting
 
 
 def pairs_under_wide_amendments(depth, pairs):
     """slow/most_spared.py builds the same meetings by requests."""
-    papers, levels = Papers(), [1]
+    stored, levels = StoredMeeting(), [1]
     for _ in range(depth):
-        levels.append(papers.add(levels[-1], replacing(range(1, 491), "x")))
+        levels.append(stored.add(levels[-1], replacing(range(1, 491), "x")))
     for _ in range(pairs):
-        papers.add_carried_pair(levels[-1], range(497, 501), conflicts_with=[2])
+        stored.add_carried_pair(levels[-1], range(497, 501), conflicts_with=[2])
 
-    meeting = papers.store(clerk, movers)
+    meeting = stored.store(clerk, movers)
     for number in reversed(levels):
         assert clerk.vote(meeting, number, "carried")["fell"] == []
     assert [clause["text"] for clause in public.call("GET", f"{meeting}/motions/1")["final_text"]] == ["x"] * 500
@@ -28,27 +23,22 @@ def pairs_under_wide_amendments(depth, pairs):
     assert public.call("GET", f"{meeting}/motions/2")["status"] == "withdrawn"
 
 
-def amendment(clauses, text, **links):
-    changes = [{"action": "replace", "clause": str(clause), "text": text} for clause in clauses]
-    return {"title": "A", "changes": changes, **links}
-
-
 def longest_queue():
     """The widest and deepest amendment is compared with each that's listed after its parent."""
-    papers, lowest = Papers(), 1
+    stored, lowest = StoredMeeting(), 1
     for _ in range(9):
-        lowest = papers.add(lowest, replacing(range(1, 500), "y"))
+        lowest = stored.add(lowest, replacing(range(1, 500), "y"))
     for _ in range(987):
-        papers.add(1, replacing(range(496, 500), "z"))
-    last = papers.add(1, replacing([500], "z"))
+        stored.add(1, replacing(range(496, 500), "z"))
+    last = stored.add(1, replacing([500], "z"))
 
-    amendments = f"{papers.store(clerk, movers)}/proposals/{lowest}/amendments"
-    status, refusal = member.send("POST", amendments, amendment(range(1, 501), "x"))
+    amendments = f"{stored.store(clerk, movers)}/proposals/{lowest}/amendments"
+    status, refusal = member.send("POST", amendments, amendment(replacing(range(1, 501), "x")))
     assert (status, refusal["code"]) == (409, "jumps_queue") and f"proposal {last}," in refusal["error"]
-    assert member.call("POST", amendments, amendment(range(1, 500), "x"))["number"] == 1000
+    assert member.call("POST", amendments, amendment(replacing(range(1, 500), "x")))["number"] == 1000
 
 
-def add_branch(rng, papers, proposals, items, is_carried):
+def add_branch(rng, stored, proposals, items, is_carried):
     """Adds nested amendments to motion 1, and fills the room that's left with amendments to the
     lowest. No two are rivals once either is carried, so a search for one never ends early. Returns
     the nested ones, from the top."""
@@ -56,7 +46,7 @@ def add_branch(rng, papers, proposals, items, is_carried):
     width = min(490, int(items * rng.choice([0.01, 0.3, 0.6])) // depth)
     levels = []
     for _ in range(depth):
-        levels.append(papers.add(levels[-1] if levels else 1, replacing(range(1, width + 1), "x")))
+        levels.append(stored.add(levels[-1] if levels else 1, replacing(range(1, width + 1), "x")))
 
     conflicts_with = [2] * rng.choice([0, 1])
     count = proposals - depth
@@ -65,29 +55,29 @@ def add_branch(rng, papers, proposals, items, is_carried):
     kind = rng.choice(["pairs", "the same words", "new clauses"])
     if kind == "pairs" and is_carried:
         for _ in range(count // 2):
-            papers.add_carried_pair(levels[-1], clauses, conflicts_with)
+            stored.add_carried_pair(levels[-1], clauses, conflicts_with)
         return levels
 
     for _ in range(count):
-        added = [("add", f"{len(papers.proposals)}{letter}", "x") for letter in "ABCDEFGHIJ"[:each]]
-        number = papers.add(levels[-1], added if kind == "new clauses" else replacing(clauses, "x"), conflicts_with)
+        added = adding([f"{len(stored.proposals)}{letter}" for letter in "ABCDEFGHIJ"[:each]], "x")
+        number = stored.add(levels[-1], added if kind == "new clauses" else replacing(clauses, "x"), conflicts_with)
         if is_carried:
-            papers.settle(number, "carried", spared=[] if kind == "new clauses" else clauses)
+            stored.settle(number, "carried", spared=[] if kind == "new clauses" else clauses)
     return levels
 
 
 def full_meeting(seed):
     """One branch is carried while the other is open, and each route is tried on the way to the end."""
-    rng, papers = random.Random(seed), Papers()
+    rng, stored = random.Random(seed), StoredMeeting()
     share = rng.choice([0.1, 0.5, 0.9])
-    first = add_branch(rng, papers, int(996 * share), int(8_800 * share), is_carried=True)
+    first = add_branch(rng, stored, int(996 * share), int(8_800 * share), is_carried=True)
     is_carried = rng.choice([False, True])
-    second = add_branch(rng, papers, int(996 * (1 - share)), int(8_800 * (1 - share)), is_carried)
-    meeting = papers.store(clerk, movers)
+    second = add_branch(rng, stored, int(996 * (1 - share)), int(8_800 * (1 - share)), is_carried)
+    meeting = stored.store(clerk, movers)
 
     for number in reversed(first):
         assert clerk.vote(meeting, number, "carried")["fell"] == []
-    body = amendment(range(1, 491), "x", depends_on=[first[-1]] * 100)
+    body = amendment(replacing(range(1, 491), "x"), depends_on=[first[-1]] * 100)
     last = member.call("POST", f"{meeting}/proposals/{second[-1]}/amendments", body)["number"]
     step = clerk.call("POST", f"{meeting}/proposals/{second[0]}/withdrawal")["step"]
     clerk.call("POST", f"{meeting}/steps/{step}/annulment", {"reason": "A slip."})
@@ -104,7 +94,7 @@ def full_meeting(seed):
     assert {clause["text"] for clause in public.call("GET", f"{meeting}/motions/1")["final_text"]} == {"x"}
 
 
-with server(port) as clerk:
+with server() as clerk:
     member = clerk.add_member("Ann")
     movers = [clerk.call("POST", "/accounts", {"name": "A member", "role": "member"})["id"] for _ in range(8)]
     pairs_under_wide_amendments(depth=2, pairs=497)

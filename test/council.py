@@ -1,4 +1,4 @@
-"""Starts the built server, for the scripts in this folder to call."""
+"""Starts the built server, and writes the requests that the scripts here and in slow/ send it."""
 import contextlib
 import json
 import os
@@ -8,10 +8,12 @@ import urllib.error
 import urllib.request
 
 CLERK = "a token for the scripts' clerk"
+PORT = int(os.environ["PORT"])
 
 
 @contextlib.contextmanager
-def server(port):
+def server(port=PORT):
+    """Yields its first clerk."""
     settings = dict(os.environ, ADMIN_TOKEN=CLERK, PORT=str(port))
     process = subprocess.Popen([os.environ["PROGRAM"]], env=settings)
     try:
@@ -29,7 +31,7 @@ def server(port):
 
 
 class Client:
-    def __init__(self, port, token=None):
+    def __init__(self, port=PORT, token=None):
         self.port, self.token = port, token
 
     def send(self, method, path, body=None):
@@ -54,6 +56,25 @@ class Client:
         account = self.call("POST", "/accounts", {"name": name, "role": "member"})["id"]
         return Client(self.port, self.call("POST", f"/accounts/{account}/token")["token"])
 
+    def new_meeting(self):
+        """Returns its path."""
+        return f"/meetings/{self.call('POST', '/meetings', {'title': 'Budget'})['id']}"
+
     def vote(self, meeting, number, result):
         self.call("PUT", f"{meeting}/question", {"proposal": number})
         return self.call("POST", f"{meeting}/votes", {"proposal": number, "result": result})
+
+
+public = Client()
+
+
+def adding(clauses, text):
+    return [{"action": "add", "clause": str(clause), "text": text} for clause in clauses]
+
+
+def replacing(clauses, text):
+    return [{"action": "replace", "clause": str(clause), "text": text} for clause in clauses]
+
+
+def amendment(changes, title="A", **links):
+    return {"title": title, "changes": changes, **links}

@@ -1,27 +1,13 @@
 #!/usr/bin/env python3
 """Fills meetings to their limits, and sends each route through them."""
 import json
-import os
 import re
-import sys
 
-sys.path.insert(0, os.path.dirname(os.path.abspath(__file__)))
-from council import Client, server
-
-port = int(os.environ["PORT"])
-public = Client(port)
-
-
-def amendment(clause, text="Some words.", action="add", **links):
-    return {"title": "An amendment", "changes": [{"action": action, "clause": clause, "text": text}], **links}
-
-
-def new_meeting():
-    return f"/meetings/{clerk.call('POST', '/meetings', {'title': 'Budget'})['id']}"
+from council import adding, amendment, public, replacing, server
 
 
 def longest_texts():
-    meeting = new_meeting()
+    meeting = clerk.new_meeting()
     motion = {"title": "Long", "clauses": ["x" * 20_000] * 24}
     for member in members[:4]:
         member.call("POST", f"{meeting}/motions", motion)
@@ -34,7 +20,7 @@ def longest_texts():
 
 def long_motion_in_greek():
     """Python, like many clients, writes each of these letters as a six-byte escape."""
-    members[0].call("POST", f"{new_meeting()}/motions", {"title": "Long", "clauses": ["α" * 9_000] * 20})
+    members[0].call("POST", f"{clerk.new_meeting()}/motions", {"title": "Long", "clauses": ["α" * 9_000] * 20})
 
 
 def spelled_out(body):
@@ -48,10 +34,10 @@ def spelled_out(body):
 def only_the_quota_limits_a_proposal():
     """It may have a member's whole share, and not a byte more, however its JSON is written."""
     for count in (25, 500):
-        meeting = new_meeting()
+        meeting = clerk.new_meeting()
         texts = ["x" * (500_000 // count - 200)] * count
         texts[0] = texts[0][1:]  # which leaves one byte for the title
-        changes = [{"action": "replace", "clause": str(at + 1), "text": text} for at, text in enumerate(texts)]
+        changes = [change for clause, text in enumerate(texts, 1) for change in replacing([clause], text)]
         for member, path, body in [
             (members[0], f"{meeting}/motions", {"clauses": texts}),
             (members[1], f"{meeting}/proposals/1/amendments", {"changes": changes}),
@@ -62,11 +48,13 @@ def only_the_quota_limits_a_proposal():
 
 
 def deepest_amendment():
-    meeting = new_meeting()
+    meeting = clerk.new_meeting()
     members[0].call("POST", f"{meeting}/motions", {"title": "Deep", "clauses": ["Words."] * 500})
     for level in range(1, 11):
-        members[0].call("POST", f"{meeting}/proposals/{level}/amendments", amendment("1", f"Level {level}.", "replace"))
-    assert members[0].send("POST", f"{meeting}/proposals/11/amendments", amendment("1A"))[1]["code"] == "too_deep"
+        body = amendment(replacing([1], f"Level {level}."))
+        members[0].call("POST", f"{meeting}/proposals/{level}/amendments", body)
+    body = amendment(adding(["1A"], "Some words."))
+    assert members[0].send("POST", f"{meeting}/proposals/11/amendments", body)[1]["code"] == "too_deep"
     for number in range(11, 0, -1):
         clerk.vote(meeting, number, "carried")
     text = public.call("GET", f"{meeting}/motions/1")["final_text"]
@@ -75,13 +63,13 @@ def deepest_amendment():
 
 def longest_chain():
     """Each amendment depends on the one before, and the rule asks for the last one first."""
-    meeting = new_meeting()
+    meeting = clerk.new_meeting()
     clerk.call("PUT", f"{meeting}/rules", {"amendment_order": "latest_first"})
     members[0].call("POST", f"{meeting}/motions", {"title": "Wide", "clauses": ["Words."]})
     amendments = f"{meeting}/proposals/1/amendments"
     for number in range(2, 1001):
-        members[number % 5].call("POST", amendments, amendment(str(number), depends_on=[number - 1]))
-    assert members[0].send("POST", amendments, amendment("1A"))[1]["code"] == "meeting_full"
+        members[number % 5].call("POST", amendments, amendment(adding([number], "Some words."), depends_on=[number - 1]))
+    assert members[0].send("POST", amendments, amendment(adding(["1A"], "Some words.")))[1]["code"] == "meeting_full"
 
     assert [vote["number"] for vote in clerk.call("GET", f"{meeting}/order")["votes"]] == [*range(2, 1001), 1]
     clerk.vote(meeting, 2, "carried")
@@ -106,13 +94,12 @@ def longest_chain():
 
 def most_left_unaltered():
     """Each amendment gives all 500 clauses the words that they have, and lists a conflict."""
-    meeting = new_meeting()
+    meeting = clerk.new_meeting()
     for count in (500, 1):
         members[2].call("POST", f"{meeting}/motions", {"title": "Wide", "clauses": ["x"] * count})
     clerk.call("POST", f"{meeting}/proposals/2/withdrawal")
-    changes = [{"action": "replace", "clause": str(at + 1), "text": "x"} for at in range(500)]
+    body = amendment(replacing(range(1, 501), "x"), title="The same", conflicts_with=[2])
     for number in range(3, 21):
-        body = {"title": "The same", "changes": changes, "conflicts_with": [2]}
         members[number % 5].call("POST", f"{meeting}/proposals/1/amendments", body)
     for number in [*range(3, 21), 1]:
         assert clerk.vote(meeting, number, "carried")["fell"] == []
@@ -121,7 +108,7 @@ def most_left_unaltered():
 
 def most_withheld():
     """Each motion falls with the first, and all but the last are withheld."""
-    meeting = new_meeting()
+    meeting = clerk.new_meeting()
     for number in range(1, 1001):
         body = {"title": f"Insult {number}", "clauses": ["Rude words."], "depends_on": [1] if number > 1 else []}
         members[number % 5].call("POST", f"{meeting}/motions", body)
@@ -139,7 +126,7 @@ def most_withheld():
     assert public.call("GET", f"{meeting}/motions/1")["title"] == "Insult 1"
 
 
-with server(port) as clerk:
+with server() as clerk:
     members = [clerk.add_member(f"Member {number}") for number in range(5)]
     longest_texts()
     only_the_quota_limits_a_proposal()

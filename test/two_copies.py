@@ -1,21 +1,15 @@
 #!/usr/bin/env python3
 """Members submit rival amendments to two copies of the server, while clerks vote on both."""
-import os
-import sys
 from concurrent.futures import ThreadPoolExecutor
 
-sys.path.insert(0, os.path.dirname(os.path.abspath(__file__)))
-from council import Client, server
-
-port = int(os.environ["PORT"])
-meeting = "/meetings/1"
+from council import PORT, Client, amendment, replacing, server
 
 
 def submit(member):
     accepted = {}
     for clause in range(1, 21):
         text = f"By {member.token[:8]}."
-        body = {"title": "An amendment", "changes": [{"action": "replace", "clause": str(clause), "text": text}]}
+        body = amendment(replacing([clause], text))
         status, reply = member.send("POST", f"{meeting}/proposals/1/amendments", body)
         if status == 201:
             accepted[reply["number"]] = (str(clause), text)
@@ -50,8 +44,8 @@ def carry_amendments(clerk, submitting):
         carried[number] = (change["clause"], change["after"])
 
 
-with server(port) as first, server(port + 1) as second, ThreadPoolExecutor(8) as pool:
-    first.call("POST", "/meetings", {"title": "March"})
+with server(PORT) as first, server(PORT + 1) as second, ThreadPoolExecutor(8) as pool:
+    meeting = first.new_meeting()
     members = [clerk.add_member("A member") for clerk in (first, second) * 3]
     members[0].call("POST", f"{meeting}/motions", {"title": "A motion", "clauses": ["Words."] * 20})
 
@@ -61,7 +55,7 @@ with server(port) as first, server(port + 1) as second, ThreadPoolExecutor(8) as
     carried = [entry for future in voting for entry in future.result().items()]
     first.vote(meeting, 1, "carried")
 
-    motion = Client(port + 1).call("GET", f"{meeting}/motions/1")
+    motion = Client(PORT + 1).call("GET", f"{meeting}/motions/1")
     assert sorted(number for number, _ in accepted) == [p["number"] for p in motion["proposals"][1:]]
     amended = [(c["source"], (c["number"], c["text"])) for c in motion["final_text"] if c["source"] != 1]
     assert carried and sorted(amended) == sorted(carried) and set(carried) <= set(accepted)

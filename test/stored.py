@@ -2,22 +2,20 @@
 import os
 import subprocess
 
+from council import adding, replacing
+
 
 def array(items):
     return "{" + ",".join(map(str, items)) + "}"
 
 
-def replacing(clauses, text):
-    return [("replace", clause, text) for clause in clauses]
-
-
-class Papers:
+class StoredMeeting:
     """It begins with motion 1, which has 500 clauses that say "x", and motion 2, which is withdrawn."""
 
     def __init__(self):
         self.proposals, self.results = [], []
-        self.add(None, [("add", clause, "x") for clause in range(1, 501)])
-        self.settle(self.add(None, [("add", 1, "x")]), "withdrawn")
+        self.add(None, adding(range(1, 501), "x"))
+        self.settle(self.add(None, adding([1], "x")), "withdrawn")
 
     def add(self, parent, changes, conflicts_with=()):
         self.proposals.append((parent, changes, conflicts_with))
@@ -35,13 +33,14 @@ class Papers:
 
     def store(self, clerk, movers):
         """Returns the new meeting's path. `movers` are the ids of the members who share its proposals."""
-        meeting = clerk.call("POST", "/meetings", {"title": "Budget"})["id"]
+        path = clerk.new_meeting()
+        meeting = path.removeprefix("/meetings/")
         proposals, clause_changes, used = [], [], {mover: [] for mover in movers}
         for number, (parent, changes, conflicts_with) in enumerate(self.proposals, 1):
             mover = min(movers, key=lambda it: (len(used[it]) == 250, sum(used[it])))
             used[mover].append(1 + 201 * len(changes) + 200 * len(conflicts_with))
             proposals.append((number, parent or r"\N", "A", mover, array([]), array(conflicts_with)))
-            clause_changes += [(number, *change) for change in changes]
+            clause_changes += [(number, it["action"], it["clause"], it["text"]) for it in changes]
 
         # The service would have accepted that much.
         assert len(proposals) <= 1000 and sum(map(sum, used.values())) <= 2_000_000
@@ -59,4 +58,4 @@ class Papers:
             script += f"copy {table} (meeting_id, {columns}) from stdin;\n{lines}\\.\n"
         command = ["psql", "-X", "-q", "-v", "ON_ERROR_STOP=1", "-f", "-", os.environ["DATABASE_URL"]]
         subprocess.run(command, input=script, text=True, check=True)
-        return f"/meetings/{meeting}"
+        return path
