@@ -22,7 +22,8 @@ data MeetingRow is Row {
   marked: List<Number>,
 }
 
-data UsedPuttingsRow is Row { proposal: Number, times: Count }
+// A count of used puttings. Like its table, it keeps the name that saved/ has recorded.
+data TakenBackRow is Row { proposal: Number, times: Count }
 
 pub fn load(edit tx: Tx, id: Int) -> Meeting {
   row = error.found(tx.find<MeetingRow>(access.meetings(), id))
@@ -90,7 +91,7 @@ fn load_proceedings(edit tx: Tx, row: MeetingRow) -> Proceedings {
     annulments: tx.all<AnnulmentRow>("select * from {access.annulments()} where meeting_id = {id}"),
   }
 
-  counts = tx.all<UsedPuttingsRow>("select * from {access.used_puttings()} where meeting_id = {id}")
+  counts = tx.all<TakenBackRow>("select * from {access.used_puttings()} where meeting_id = {id}")
   state = WorkingState {
     rule: row.amendment_order,
     question: row.question,
