@@ -4,7 +4,15 @@ import random
 import sys
 
 from council import adding, amendment, public, replacing, server
-from stored import StoredMeeting
+from stored import BYTES_PER_ITEM, MAX_BYTES, MAX_PROPOSALS, StoredMeeting
+
+# What a full meeting's two branches may share. It leaves room for the two motions, for the amendment
+# that's sent afterwards, and for one more.
+BRANCH_PROPOSALS = MAX_PROPOSALS - 4
+
+# A change has one letter of text. The two motions take 501 items, and that last amendment takes 490
+# changes and 100 links. What's left is rounded down to a hundred, which leaves room for the titles.
+BRANCH_ITEMS = (MAX_BYTES // (BYTES_PER_ITEM + 1) - 501 - (490 + 100)) // 100 * 100
 
 
 def pairs_under_wide_amendments(depth, pairs):
@@ -35,7 +43,7 @@ def longest_queue():
     amendments = f"{stored.store(clerk, movers)}/proposals/{lowest}/amendments"
     status, refusal = member.send("POST", amendments, amendment(replacing(range(1, 501), "x")))
     assert (status, refusal["code"]) == (409, "jumps_queue") and f"proposal {last}," in refusal["error"]
-    assert member.call("POST", amendments, amendment(replacing(range(1, 500), "x")))["number"] == 1000
+    assert member.call("POST", amendments, amendment(replacing(range(1, 500), "x")))["number"] == MAX_PROPOSALS
 
 
 def add_branch(rng, stored, proposals, items, is_carried):
@@ -70,9 +78,9 @@ def full_meeting(seed):
     """One branch is carried while the other is open, and each route is tried on the way to the end."""
     rng, stored = random.Random(seed), StoredMeeting()
     share = rng.choice([0.1, 0.5, 0.9])
-    first = add_branch(rng, stored, int(996 * share), int(8_800 * share), is_carried=True)
+    first = add_branch(rng, stored, int(BRANCH_PROPOSALS * share), int(BRANCH_ITEMS * share), is_carried=True)
     is_carried = rng.choice([False, True])
-    second = add_branch(rng, stored, int(996 * (1 - share)), int(8_800 * (1 - share)), is_carried)
+    second = add_branch(rng, stored, int(BRANCH_PROPOSALS * (1 - share)), int(BRANCH_ITEMS * (1 - share)), is_carried)
     meeting = stored.store(clerk, movers)
 
     for number in reversed(first):

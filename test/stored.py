@@ -4,6 +4,21 @@ import subprocess
 
 from council import adding, replacing
 
+# The limits in src/quotas.stet. An item is a change or a link, and counts besides any text.
+MAX_PROPOSALS = 1_000
+MAX_BYTES = 2_000_000
+BYTES_PER_ITEM = 200
+MEMBERS_PROPOSALS = MAX_PROPOSALS // 4
+MEMBERS_BYTES = MAX_BYTES // 4
+
+TITLE = "A"
+
+
+def size(changes, conflicts_with):
+    """What a proposal counts for, in bytes."""
+    items = len(changes) + len(conflicts_with)
+    return len(TITLE) + items * BYTES_PER_ITEM + sum(len(change["text"]) for change in changes)
+
 
 def array(items):
     return "{" + ",".join(map(str, items)) + "}"
@@ -37,14 +52,14 @@ class StoredMeeting:
         meeting = path.removeprefix("/meetings/")
         proposals, clause_changes, used = [], [], {mover: [] for mover in movers}
         for number, (parent, changes, conflicts_with) in enumerate(self.proposals, 1):
-            mover = min(movers, key=lambda it: (len(used[it]) == 250, sum(used[it])))
-            used[mover].append(1 + 201 * len(changes) + 200 * len(conflicts_with))
-            proposals.append((number, parent or r"\N", "A", mover, array([]), array(conflicts_with)))
+            mover = min(movers, key=lambda it: (len(used[it]) == MEMBERS_PROPOSALS, sum(used[it])))
+            used[mover].append(size(changes, conflicts_with))
+            proposals.append((number, parent or r"\N", TITLE, mover, array([]), array(conflicts_with)))
             clause_changes += [(number, it["action"], it["clause"], it["text"]) for it in changes]
 
         # The service would have accepted that much.
-        assert len(proposals) <= 1000 and sum(map(sum, used.values())) <= 2_000_000
-        assert all(len(sizes) <= 250 and sum(sizes) <= 500_000 for sizes in used.values())
+        assert len(proposals) <= MAX_PROPOSALS and sum(map(sum, used.values())) <= MAX_BYTES
+        assert all(len(sizes) <= MEMBERS_PROPOSALS and sum(sizes) <= MEMBERS_BYTES for sizes in used.values())
 
         steps = list(enumerate(self.results, 1))
         script = ""
