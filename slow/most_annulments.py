@@ -2,19 +2,10 @@
 """The meetings that give annulments most to do. It needs PROGRAM, PORT and DATABASE_URL."""
 import os
 import sys
-import time
 
 sys.path.insert(0, os.path.join(os.path.dirname(os.path.abspath(__file__)), "..", "test"))
 from council import amendment, public, replacing, server
-
-slowest = {}
-
-
-def timed(name, client, method, path, body=None):
-    began = time.monotonic()
-    reply = client.call(method, path, body)
-    slowest[name] = max(slowest.get(name, 0), time.monotonic() - began)
-    return reply
+from timing import report, timed
 
 
 def longest_record():
@@ -30,30 +21,42 @@ def longest_record():
 
     # Each time that the first amendment is carried, all the others fall.
     for putting in range(1, 102):
-        assert timed("question", clerk, "PUT", f"{meeting}/question", {"proposal": 2})["putting"] == putting
-        step = timed("vote", clerk, "POST", f"{meeting}/votes", {"proposal": 2, "putting": putting, "result": "carried"})
+        with timed("question"):
+            assert clerk.call("PUT", f"{meeting}/question", {"proposal": 2})["putting"] == putting
+        with timed("vote"):
+            step = clerk.call("POST", f"{meeting}/votes", {"proposal": 2, "putting": putting, "result": "carried"})
         assert len(step["fell"]) == 997
         annulment = f"{meeting}/steps/{step['step']}/annulment"
         if putting <= 100:
-            timed("annulment", clerk, "POST", annulment, {"reason": "\x01" * 500})
+            with timed("annulment"):
+                clerk.call("POST", annulment, {"reason": "\x01" * 500})
 
     assert clerk.send("POST", annulment, {"reason": "Again."})[1]["code"] == "meeting_full"
     clerk.vote(meeting, 1, "carried")
-    timed("meeting", public, "GET", meeting)
-    steps = timed("steps", members[0], "GET", f"{meeting}/steps")["steps"]
+    with timed("meeting"):
+        public.call("GET", meeting)
+    with timed("steps"):
+        steps = members[0].call("GET", f"{meeting}/steps")["steps"]
     assert len(steps) == 103
-    assert timed("public record", public, "GET", f"{meeting}/motions/1")["history"] == steps
-    timed("clearing a mark", clerk, "DELETE", f"{meeting}/motions/1/withholding")
+    with timed("public record"):
+        motion = public.call("GET", f"{meeting}/motions/1")
+    assert motion["history"] == steps
+    with timed("clearing a mark"):
+        clerk.call("DELETE", f"{meeting}/motions/1/withholding")
 
     # Whether a mark counts is looked up in each annulled step.
     for number in range(900, 1001):
-        timed("marking", clerk, "PUT", f"{meeting}/proposals/{number}/withholding")
+        with timed("marking"):
+            clerk.call("PUT", f"{meeting}/proposals/{number}/withholding")
     for step in steps:
         for fall in step["fell"][-101:]:
             del fall["title"]
         if "annulled" in step:
             del step["annulled"]["reason"]
-    assert timed("public record with marks", public, "GET", f"{meeting}/motions/1")["history"] == steps
+    with timed("public record with marks"):
+        motion = public.call("GET", f"{meeting}/motions/1")
+    assert motion["history"] == steps
+    report("longest record")
 
 
 def most_to_compare():
@@ -67,12 +70,13 @@ def most_to_compare():
     clerk.call("POST", f"{meeting}/proposals/2/withdrawal")
     for number in range(501, 1001):
         clerk.vote(meeting, number, "carried")
-    step = timed("annulment among rivals", clerk, "POST", f"{meeting}/steps/1/annulment", {"reason": "A slip."})
+    with timed("annulment among rivals"):
+        step = clerk.call("POST", f"{meeting}/steps/1/annulment", {"reason": "A slip."})
     assert len(step["fell"]) == 498
+    report("most to compare")
 
 
 with server() as clerk:
     members = [clerk.add_member(f"Member {number}") for number in range(4)]
     longest_record()
     most_to_compare()
-    print("; ".join(f"{name}: {seconds:.2f} s" for name, seconds in slowest.items()))

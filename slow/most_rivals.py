@@ -3,22 +3,16 @@
 carried. It needs PROGRAM, PORT and DATABASE_URL."""
 import os
 import sys
-import time
 
 sys.path.insert(0, os.path.join(os.path.dirname(os.path.abspath(__file__)), "..", "test"))
 from council import adding, amendment, public, replacing, server
+from timing import carry_everything, report, timed
 
 
-def carry_everything(meeting, clause_count):
-    slowest = 0
-    for vote in clerk.call("GET", f"{meeting}/order")["votes"]:
-        began = time.monotonic()
-        assert clerk.vote(meeting, vote["number"], "carried")["fell"] == []
-        slowest = max(slowest, time.monotonic() - began)
-
-    began = time.monotonic()
-    assert len(public.call("GET", f"{meeting}/motions/1")["final_text"]) == clause_count
-    print(f"slowest question and vote: {slowest:.2f} s; public record: {time.monotonic() - began:.2f} s")
+def run_to_its_end(meeting, clause_count):
+    carry_everything(clerk, meeting)
+    with timed("public record"):
+        assert len(public.call("GET", f"{meeting}/motions/1")["final_text"]) == clause_count
 
 
 def two_branches():
@@ -32,7 +26,8 @@ def two_branches():
         members[number % 4].call("POST", path, amendment(changes))
         if number < 20:
             parents[number % 2] = number
-    carry_everything(meeting, 1 + 999 * 9)
+    run_to_its_end(meeting, 1 + 999 * 9)
+    report("two branches")
 
 
 def nothing_altered():
@@ -44,7 +39,8 @@ def nothing_altered():
     body = amendment(replacing(range(1, 9), "x"), conflicts_with=[2])
     for number in range(3, 1001):
         members[number % 4].call("POST", f"{meeting}/proposals/1/amendments", body)
-    carry_everything(meeting, 8)
+    run_to_its_end(meeting, 8)
+    report("nothing altered")
 
 
 with server() as clerk:

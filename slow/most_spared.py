@@ -4,10 +4,10 @@ PROGRAM, PORT and DATABASE_URL."""
 import itertools
 import os
 import sys
-import time
 
 sys.path.insert(0, os.path.join(os.path.dirname(os.path.abspath(__file__)), "..", "test"))
 from council import amendment, public, replacing, server
+from timing import carry_everything, report
 
 
 def pairs_under_wide_amendments(depth, pairs):
@@ -26,17 +26,12 @@ def pairs_under_wide_amendments(depth, pairs):
     for _ in range(pairs):
         amend(amend(lowest, range(497, 501), "y"), range(497, 501), "x", conflicts_with=[2])
 
-    slowest = 0
-    for vote in clerk.call("GET", f"{meeting}/order")["votes"]:
-        began = time.monotonic()
-        step = clerk.vote(meeting, vote["number"], "carried")
-        slowest = max(slowest, time.monotonic() - began)
-
-    assert step["proposal"] == 1
+    carry_everything(clerk, meeting)
+    assert clerk.call("GET", f"{meeting}/steps")["steps"][-1]["proposal"] == 1
     assert [clause["text"] for clause in public.call("GET", f"{meeting}/motions/1")["final_text"]] == ["x"] * 500
     assert len(public.call("GET", meeting)["motions"]) == 2
     assert public.call("GET", f"{meeting}/motions/2")["status"] == "withdrawn"
-    print(f"slowest question and vote: {slowest:.2f} s")
+    report(f"{pairs} pairs at depth {depth}")
 
 
 with server() as clerk:
